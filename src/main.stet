@@ -7,10 +7,16 @@ import server/auth
 import server/config
 import server/http
 import server/members
+import server/private_rows
 import server/saved_state
 import ./accounts
 import ./exercise_routes
+import ./access
 import ./state { database }
+
+// Apart from the store's rules and indexes, one function looks inside a saved exercise, and its
+// claims say for whom.
+claim never uses private_rows.read_as except [access.open, state.State.rules]
 
 fn add_routes(edit router: http.Router<Text>) {
   accounts.add_routes(edit router)

@@ -1,17 +1,12 @@
 // These tests run the real server on a simulated network, disk and clock.
 import server/access_test { Customer }
 import server/request_search
-import server/scenarios { TestClient, anonymous, as_user, day, kill, start, wait }
+import server/scenarios { TestClient, anonymous, as_user, becomes_true, day, kill, start, wait }
 
 fn with_server(scenario: fn()) { scenarios.run(main, scenario) }
 
 fn sign_up(name: Str) -> TestClient {
   as_user(name).with_login(anonymous().post("/join", "name={name}&password={name}+password", :form))
-}
-
-fn log_in(name: Str) -> TestClient {
-  as_user(name)
-    .with_login(anonymous().post("/login", "name={name}&password={name}+password", :form))
 }
 
 const drill =
@@ -38,16 +33,66 @@ test "an exercise needs a day that makes sense" with scenarios {
   })
 }
 
+// Returns the new exercise's path.
+fn create_exercise(instructor: TestClient, name: Str = "Drill") -> Text {
+  "/exercises/{instructor.post("/exercises", drill.replace("Drill", name)).text_at("id")}"
+}
+
+fn enroll(instructor: TestClient, path: Str, name: Str) -> TestClient {
+  trainee = sign_up(name)
+  expect instructor.put("{path}/trainees/{name}", "").status() == 204
+  trainee
+}
+
+test "a trainee sees an exercise only while they're enrolled" with scenarios {
+  with_server(() => {
+    (ann, bo) = (sign_up("ann"), sign_up("bob"))
+    path = create_exercise(ann)
+    tom = enroll(ann, path, "tom")
+    expect tom.get(path).json_at("trainees") == `["tom"]`
+    expect tom.get("/exercises").text_at("exercises.0.name") == "Drill"
+    expect bo.get(path).status() == 404 and bo.get("/exercises").int_at("exercises.size") == 0
+    expect tom.put("{path}/trainees/bob", "").status() == 403 and tom.delete(path).status() == 403
+    expect ann.put("{path}/trainees/nobody", "").status() == 404
+
+    expect ann.delete("{path}/trainees/tom").status() == 204
+    expect tom.get(path).status() == 404
+    expect ann.delete(path).status() == 204 and ann.get(path).status() == 404
+  })
+}
+
+test "closing an account deletes its own exercises, and leaves the others" with scenarios {
+  with_server(() => {
+    ann = sign_up("ann")
+    anns = create_exercise(ann)
+    tom = enroll(ann, anns, "tom")
+    toms = create_exercise(tom)
+    expect tom.put("{toms}/trainees/ann", "").status() == 204
+
+    expect tom.delete("/me").status() == 204
+    expect becomes_true(10s, () => ann.get(toms).status() == 404)
+    expect ann.get(anns).json_at("trainees") == "[]"
+  })
+}
+
 // The next two tests find each route by themselves, and copy the requests that are sent here.
 fn set_up_customer(name: Str) -> Customer {
-  (instructor, spare) = (sign_up(name), log_in(name))
-  expect instructor.post("/exercises", drill.replace("Drill", name)).status() == 201
-  Customer { people: [instructor], leavers: [(spare, spare.new_request("POST", "/logout", ""))] }
+  instructor = sign_up(name)
+  path = create_exercise(instructor, name)
+  (trainee, spare) = (enroll(instructor, path, "{name}1"), enroll(instructor, path, "{name}2"))
+  Customer {
+    people: [instructor, trainee],
+    leavers: [(spare, instructor.new_request("DELETE", "{path}/trainees/{name}2", ""))],
+  }
 }
 
 test "each route keeps classes apart" with scenarios {
   set_time_limit(5m)
-  access_test.run(with_server, set_up_customer)
+
+  // Any instructor may enroll any member, by the name that they signed up with.
+  access_test.run(with_server, set_up_customer, [
+    :shared_input("PUT /exercises/:id/trainees/:name*", "name"),
+  ])
 }
 
 test "no sequence of requests breaks a rule" (seed: request_search.Seed) with scenarios {

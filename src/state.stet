@@ -4,10 +4,15 @@ import server/saved_state { Tx }
 import server/store
 import ./exercise { Exercise }
 
-pub data ExerciseIndexes { instructor: store.Index<Text> }
+pub data ExerciseIndexes { instructor: store.Index<Text>, person: store.Index<Text> }
 
 pub ExerciseIndexes is store.Indexes<Text, Private<Exercise>> {
-  fn add_keys(edit self, _id: Text, stored: Private<Exercise>) { @instructor.add(stored.owner) }
+  fn add_keys(edit self, _id: Text, stored: Private<Exercise>) {
+    exercise = stored.read_for_index(@person)
+    @instructor.add(exercise.instructor)
+    @person.add(exercise.instructor)
+    for trainee in exercise.trainees { @person.add(trainee) }
+  }
 }
 
 // A whole exercise is one row, since a plan ties all of its parts together. The row's owner is the
@@ -21,12 +26,27 @@ pub State is store.Tables
 
 pub const database = saved_state.Database<State>.new()
 
-// Deletes a removed member's exercises. The library calls it as that member.
-pub fn State.remove_member(edit self, edit tx: Tx, _member_id: Str) {
-  State { exercises: _ } = self  // A new table won't compile until it's listed here.
-  for id in @exercises.all_with_key(it => it.instructor, tx.user_id).keys() {
-    @exercises.remove(id)
+pub fn State.save(edit self, id: Str, take exercise: Exercise) {
+  instructor = copy exercise.instructor
+  @exercises.put(id, Private(instructor, exercise))
+}
+
+// An exercise that was just created has no `was`, and one that was deleted has no `now`.
+fn may_change(person: Str, was: Exercise?, now: Exercise?) -> Bool {
+  match (was, now) {
+    (some(before), some(after)) => before.instructor == after.instructor
+      and (before.instructor == person or trainee_may_change(person, before, after))
+    (some(only), none) | (none, some(only)) => only.instructor == person
+    (none, none) => true
   }
+}
+
+fn trainee_may_change(person: Str, before: Exercise, after: Exercise) -> Bool {
+  before.trainees.has(person)
+    and (after.name, after.now) == (before.name, before.now)
+    and after.scenario == before.scenario
+    and before.trainees.has_all(after.trainees)
+    and before.trainees.all(other => other == person or after.trainees.has(other))
 }
 
 pub State is saved_state.Stored {
@@ -35,11 +55,19 @@ pub State is saved_state.Stored {
   fn rules(before: State, after: State, edit tx: Tx) {
     State { exercises } = after  // A new table won't compile until it's listed here.
 
-    by_instructor = exercises.all_changes(before.exercises, (_, was, now) => {
-      was?.owner == now?.owner or [was?.owner, now?.owner].all(id => id is none or id == tx.user_id)
-    })
-
-    tx.guard_rule("only its instructor creates or deletes an exercise", by_instructor)
+    is_permitted = exercises.all_changes(
+      before.exercises,
+      (_, was, now) => may_change(
+        tx.user_id,
+        was.map(
+          stored => stored.read(private_rows.read_as(stored.owner)) else panic("it's the owner")
+        ),
+        now.map(
+          stored => stored.read(private_rows.read_as(stored.owner)) else panic("it's the owner")
+        ),
+      ),
+    )
+    tx.guard_rule("only the instructor changes the scenario, the clock or the class", is_permitted)
 
     tx.guard_rule(
       "an instructor has at most 100 exercises",

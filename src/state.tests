@@ -2,11 +2,12 @@
 // would notice if a rule were weakened or removed.
 import ./scenario { Scenario }
 
-fn add_exercise(edit state: State, instructor: Str, id: Str) {
+fn drill(instructor: Str) -> Exercise {
   scenario = Scenario { sunrise: 360, sunset: 1_260, reserve_minutes: 30 }
-  exercise = Exercise { name: "Drill", instructor, scenario, now: 360 }
-  state.exercises.put(id, Private(instructor, exercise))
+  Exercise { name: "Drill", instructor, scenario, now: 360, trainees: Set.of(["tom", "una"]) }
 }
+
+fn add_exercise(edit state: State, instructor: Str, id: Str) { state.save(id, drill(instructor)) }
 
 // Returns whether the rules let `user_id` make this edit, when Ann has one exercise.
 fn is_allowed(user_id: Str, make_edit: fn(edit State)) -> Bool {
@@ -16,6 +17,12 @@ fn is_allowed(user_id: Str, make_edit: fn(edit State)) -> Bool {
   make_edit(edit after)
   saved_state.run_rules(before, after, edit tx)
   tx.broken_rule is none
+}
+
+fn may_edit(user_id: Str, make_edit: fn(edit Exercise)) -> Bool {
+  var exercise = drill("ann")
+  make_edit(edit exercise)
+  is_allowed(user_id, state => state.save("0", exercise))
 }
 
 test "only its instructor creates or deletes an exercise" {
@@ -30,9 +37,13 @@ test "an instructor has at most 100 exercises" {
   expect not is_allowed("ann", state => for i in 1..101 { add_exercise(edit state, "ann", "{i}") })
 }
 
-test "a removed member's exercises are deleted, and nobody else's are" {
-  var state = State {}, tx = saved_state.fake_tx("ann", Moment.epoch())
-  for name in ["ann", "bo"] { add_exercise(edit state, name, name) }
-  state.remove_member(edit tx, "ann")
-  expect state.exercises.all().keys() == ["bo"]
+test "a trainee may leave, but not change the scenario, the clock or the class" {
+  expect may_edit("ann", exercise => exercise.now = 400)
+  expect may_edit("tom", exercise => exercise.dismiss("tom"))
+  expect not may_edit("ann", exercise => exercise.instructor = "tom")
+  expect not may_edit("tom", exercise => exercise.now = 400)
+  expect not may_edit("tom", exercise => exercise.scenario.reserve_minutes = 0)
+  expect not may_edit("tom", exercise => exercise.dismiss("una"))
+  expect not may_edit("tom", exercise => exercise.trainees.add("bo"))
+  expect not may_edit("bo", exercise => exercise.trainees.add("bo"))
 }

@@ -1,0 +1,72 @@
+// Who may do what. Handlers look inside an exercise only through these functions.
+import error
+import server/http { Request, Response, SignedIn }
+import server/private_rows { Private }
+import server/saved_state { Tx }
+import ./exercise { Exercise }
+import ./state { database, State }
+
+// The least that a caller has to be. An instructor may do all that a trainee may.
+pub type Role = trainee | instructor
+
+// Someone who isn't in the exercise gets 404, as if it didn't exist.
+fn open(state: State, person: Str, id: Str, role: Role) -> Exercise {
+  claim if succeeds { result.instructor == person or result.trainees.has(person) }
+  claim if succeeds and role is :instructor { result.instructor == person }
+
+  stored = error.found(state.exercises.get(id))
+  exercise = error.found(stored.read(private_rows.read_as(stored.owner)))
+  if not exercise.includes(person) { fail error.not_found() }
+  if role is :instructor and exercise.instructor != person {
+    fail error.forbidden("only the instructor may do that", code: "not_instructor")
+  }
+
+  exercise
+}
+
+pub fn exercise(state: State, caller: SignedIn<Text>, id: Str) -> Exercise {
+  open(state, caller.id, id, :trainee)
+}
+
+// Edits an exercise and saves it, in one change.
+pub fn change(
+  request: Request,
+  caller: SignedIn<Text>,
+  id: Str,
+  role: Role,
+  make_edit: fn(edit Exercise, Tx) -> Response fails error.Error,
+) -> Response {
+  database.write(request, caller, (state, tx) => {
+    var edited = open(state, tx.user_id, id, role)
+    trainees_before = edited.trainees.keys()
+    response = make_edit(edit edited, tx)
+
+    // Otherwise someone who was dismissed could repeat an idempotency key to read an old reply.
+    for trainee in trainees_before {
+      if not edited.includes(trainee) { tx.withhold_stored_responses(trainee) }
+    }
+
+    state.save(id, edited)
+    response
+  })
+}
+
+pub fn delete(edit state: State, tx: Tx, id: Str) {
+  _ = open(state, tx.user_id, id, :instructor)
+  state.exercises.remove(id)
+}
+
+// Deletes the exercises that a removed member ran, and takes them out of the others. The library
+// calls it as that member.
+pub fn remove_member(edit state: State, edit tx: Tx, _member_id: Str) {
+  State { exercises: _ } = state  // A new table won't compile until it's listed here.
+  for id in state.exercises.all_with_key(it => it.person, tx.user_id).keys() {
+    var left = open(state, tx.user_id, id, :trainee)
+    if left.instructor == tx.user_id {
+      state.exercises.remove(id)
+    } else {
+      left.dismiss(tx.user_id)
+      state.save(id, left)
+    }
+  }
+}
