@@ -11,6 +11,7 @@ import server/private_rows
 import server/saved_state
 import ./accounts
 import ./exercise_routes
+import ./scenario_routes
 import ./access
 import ./state { database }
 
@@ -21,6 +22,7 @@ claim never uses private_rows.read_as except [access.open, state.State.rules]
 fn add_routes(edit router: http.Router<Text>) {
   accounts.add_routes(edit router)
   exercise_routes.add_routes(edit router)
+  scenario_routes.add_routes(edit router)
   router.health("/healthz", () => true)
 }
 

@@ -1,4 +1,5 @@
 // These tests run the real server on a simulated network, disk and clock.
+import json
 import server/access_test { Customer }
 import server/request_search
 import server/scenarios { TestClient, anonymous, as_user, becomes_true, day, kill, start, wait }
@@ -75,10 +76,76 @@ test "closing an account deletes its own exercises, and leaves the others" with 
   })
 }
 
+const base = `{"name":"Proença","lat":39.73,"lon":-7.87}`
+const reservoir = `{"name":"Cabril","lat":39.93,"lon":-8.12,"suits":["light_amphibian"],"limit":3}`
+const fire = `{"name":"Sertã","lat":39.83,"lon":-8.1,"limit":3,"drop_every_minutes":4}`
+
+fn fire_boss(name: Str) -> Text {
+  json.object()
+    .put("name", name)
+    .put("kind", "light_amphibian")
+    .put("base", "Proença")
+    .put("speed_kmh", 270)
+    .put("endurance_minutes", 180)
+    .put("fill_minutes", 1)
+    .put("refuel_minutes", 30)
+    .put("duty_starts", "08:00")
+    .put("duty_ends", "20:00")
+    .finish()
+}
+
+fn enter_scenario(instructor: TestClient, path: Str) {
+  for (list, body) in [("bases", base), ("sources", reservoir), ("fires", fire)] {
+    expect instructor.post("{path}/{list}", body).status() == 201
+  }
+
+  for name in ["A1", "A2", "A3"] {
+    expect instructor.post("{path}/aircraft", fire_boss(name)).status() == 201
+  }
+}
+
+test "the scenario reads back after a crash, with its defaults" with scenarios {
+  with_server(() => {
+    ann = sign_up("ann")
+    path = create_exercise(ann)
+    enter_scenario(ann, path)
+    kill()
+    start([])
+
+    entered = ann.get("{path}/scenario")
+    expect entered.json_at("sources.0") == reservoir
+    expect entered.json_at("aircraft.2") == fire_boss("A3")
+    expect entered.int_at("bases.0.suits.size") == 3
+    expect entered.text_at("fires.0.starts") == "10:00"
+      and entered.text_at("fires.0.ends") == "20:30"
+  })
+}
+
+test "entries that make no sense are refused" with scenarios {
+  with_server(() => {
+    ann = sign_up("ann")
+    path = create_exercise(ann)
+    enter_scenario(ann, path)
+    helipad = `{"name":"Helipad","lat":39.8,"lon":-8,"suits":["helicopter"]}`
+    expect enroll(ann, path, "tom").post("{path}/bases", helipad).status() == 403
+    expect ann.post("{path}/bases", helipad).status() == 201
+    expect ann.post("{path}/fires", fire.replace("Sertã", "SERTÃ")).status() == 409
+    expect ann.post("{path}/fires", fire.replace("39.83", "91")).status() == 400
+    expect ann.post("{path}/fires", fire.replace("}", `,"ends":"09:00"}`)).status() == 400
+    expect ann.post("{path}/sources", reservoir.replace(`"light_amphibian"`, "")).status() == 400
+
+    mistakes = [("Proença", "Faro"), ("Proença", "Helipad"), ("180", "30"), ("20:00", "08:00")]
+    for (good, bad) in mistakes {
+      expect ann.post("{path}/aircraft", fire_boss("A4").replace(good, bad)).status() == 400
+    }
+  })
+}
+
 // The next two tests find each route by themselves, and copy the requests that are sent here.
 fn set_up_customer(name: Str) -> Customer {
   instructor = sign_up(name)
   path = create_exercise(instructor, name)
+  enter_scenario(instructor, path)
   (trainee, spare) = (enroll(instructor, path, "{name}1"), enroll(instructor, path, "{name}2"))
   Customer {
     people: [instructor, trainee],

@@ -1,9 +1,104 @@
 // What the instructor enters. The ranges are far wider than any real exercise needs.
+import error
+import json { Json }
+import unicode
 import ./clock { Minute }
+import ./geography { Position, Speed }
+
+pub const max_bases = 40
+pub const max_sources = 40
+pub const max_fires = 20
+pub const max_aircraft = 80
 
 pub type Name = Text
   where 1 <= it.char_count() <= 80 and not it.is_blank(), "must have 1 to 80 characters"
 
 pub type ReserveMinutes = Int where 0 <= it <= 240
+pub type Minutes = Int where 1 <= it <= 720
+pub type AircraftLimit = Int where 1 <= it <= max_aircraft
 
-pub data Scenario { sunrise: Minute, sunset: Minute, reserve_minutes: ReserveMinutes }
+pub type Kind = helicopter | light_amphibian | heavy_amphibian
+pub Kind is Json
+
+pub data Base { name: Name, position: Position, suits: List<Kind> }
+
+pub data Source {
+  name: Name,
+  position: Position,
+  suits: List<Kind>,
+  limit: AircraftLimit,
+  closed_at: Minute? = none,
+}
+
+// The fire wants a drop at least every `pace` minutes, from `starts` until `ends`.
+pub data Fire {
+  name: Name,
+  position: Position,
+  limit: AircraftLimit,
+  pace: Minutes,
+  starts: Minute,
+  ends: Minute,
+}
+
+// An aircraft begins the day at `base`, with full tanks, and is refueled after each landing.
+pub data Aircraft {
+  name: Name,
+  kind: Kind,
+  base: Size,
+  speed: Speed,
+  endurance_minutes: Minutes,
+  fill_minutes: Minutes,
+  refuel_minutes: Minutes,
+  duty_starts: Minute,
+  duty_ends: Minute,
+}
+
+// Nothing is ever removed from these lists, so the rest of the program refers to a base, a source,
+// a fire or an aircraft by its index.
+pub data Scenario {
+  sunrise: Minute,
+  sunset: Minute,
+  reserve_minutes: ReserveMinutes,
+  bases: List<Base> = [],
+  sources: List<Source> = [],
+  fires: List<Fire> = [],
+  aircraft: List<Aircraft> = [],
+}
+
+// Case doesn't matter, and nor does how an accent was typed.
+pub fn find_named<T>(items: [T], name: Str, name_of: fn(T) -> Text) -> Size? {
+  key = unicode.name_key(name)
+  items.find_where(item => unicode.name_key(name_of(item)) == key)
+}
+
+fn add_named<T>(edit items: List<T>, take new: T, most: Int, name_of: fn(T) -> Text) {
+  if find_named(items, name_of(new), name_of) is not none {
+    fail error.conflict("that name is in use", code: "name_taken")
+  }
+
+  if items.size >= most {
+    fail error.conflict("an exercise has at most {most}", code: "too_many")
+  }
+
+  items.push(new)
+}
+
+pub fn Scenario.add_base(edit self, take base: Base) {
+  add_named(edit @bases, base, max_bases, it => it.name)
+}
+
+pub fn Scenario.add_source(edit self, take source: Source) {
+  add_named(edit @sources, source, max_sources, it => it.name)
+}
+
+pub fn Scenario.add_fire(edit self, take fire: Fire) {
+  error.check(fire.starts < fire.ends, "a fire must end after it starts")
+  add_named(edit @fires, fire, max_fires, it => it.name)
+}
+
+pub fn Scenario.add_aircraft(edit self, take new: Aircraft) {
+  error.check(new.duty_starts < new.duty_ends, "duty must end after it starts")
+  error.check(new.endurance_minutes > @reserve_minutes, "endurance must be more than the reserve")
+  error.check(@bases[new.base].suits.has(new.kind), "that base doesn't suit this kind of aircraft")
+  add_named(edit @aircraft, new, max_aircraft, it => it.name)
+}
