@@ -5,6 +5,13 @@ pub const minutes_per_day = 1_440
 // Minutes since midnight.
 pub type Minute = Int where 0 <= it < minutes_per_day
 
+// The minutes from `from` up to, but not including, `until`.
+pub data Span { from: Minute, until: Minute }
+
+pub fn Span.has(self, minute: Int) -> Bool { @from <= minute < @until }
+
+pub fn Span.is_empty(self) -> Bool { @until <= @from }
+
 // A Minute as the API writes it, such as "09:05".
 pub data ClockTime { minute: Minute }
 

@@ -1,0 +1,56 @@
+// A flight is a timetable from one base to another, with circuits between water and one fire.
+import ./clock { Minute, Span, minutes_per_day }
+import ./geography { Position }
+import ./scenario { Aircraft, Scenario }
+
+pub const drop_minutes = 1
+
+// A turn is the point where an aircraft gives up on a source that has closed.
+pub type Task = fill(source: Size) | drop | turn(Position)
+
+// A drop's water lands as the aircraft `leaves`.
+pub data Stop { task: Task, arrives: Minute, leaves: Minute }
+
+pub data Flight {
+  aircraft: Size,
+  fire: Size,
+  from_base: Size,
+  takes_off: Minute,
+  stops: List<Stop>,
+  to_base: Size,
+  lands: Minute,
+}
+
+pub type Place = source(Size) | fire(Size)
+
+pub fn Flight.position_of(self, stop: Stop, scenario: Scenario) -> Position {
+  match stop.task {
+    :fill(source) => scenario.sources[source].position
+    :drop => scenario.fires[@fire].position
+    :turn(position) => position
+  }
+}
+
+pub fn Flight.drop_times(self) -> List<Minute> {
+  @stops.filter(stop => stop.task is :drop).map(stop => stop.leaves)
+}
+
+pub fn Flight.is_stop_at(self, stop: Stop, place: Place) -> Bool {
+  match place {
+    :source(source) => stop.task == :fill(source)
+    :fire(fire) => stop.task is :drop and @fire == fire
+  }
+}
+
+// When the flight counts against a place's limit: from its first arrival there until it leaves for
+// the last time. That's empty if it never goes there.
+pub fn Flight.span_at(self, place: Place) -> Span {
+  var span = Span { from: minutes_per_day - 1, until: 0 }
+  for stop in @stops {
+    if @is_stop_at(stop, place) {
+      span = Span { from: min(span.from, stop.arrives), until: max(span.until, stop.leaves) }
+    }
+  }
+
+  span
+}
