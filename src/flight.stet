@@ -35,6 +35,16 @@ pub fn Flight.drop_times(self) -> List<Minute> {
   @stops.filter(stop => stop.task is :drop).map(stop => stop.leaves)
 }
 
+// The sources that it fills at. There's more than one only if it was diverted.
+pub fn Flight.sources(self) -> List<Size> {
+  var sources = List<Size>()
+  for stop in @stops {
+    if stop.task is :fill(source) { sources.push_unique(source) }
+  }
+
+  sources
+}
+
 pub fn Flight.is_stop_at(self, stop: Stop, place: Place) -> Bool {
   match place {
     :source(source) => stop.task == :fill(source)

@@ -1,5 +1,8 @@
 // A small scenario with round numbers, for the tests of other modules. Everything is on one line of
 // longitude, and a place that's `n` minutes north is that long a flight from the base.
+import ./clock { Span }
+import ./flight { Flight }
+import ./gaps
 import ./geography { Position }
 import ./scenario { Aircraft, Base, Fire, Scenario, Source }
 
@@ -38,4 +41,11 @@ pub fn valley(aircraft_count: Int) -> Scenario {
     ],
     aircraft: List.filled_by(aircraft_count, i => amphibian("A{i}")),
   }
+}
+
+// The length of each gap over a fire, if these flights are flown.
+pub fn gap_minutes(scenario: Scenario, flights: [Flight], fire: Size = 0) -> List<Int> {
+  Fire { starts, ends, pace, .. } = scenario.fires[fire]
+  drops = flights.filter(flight => flight.fire == fire).flat_map(flight => flight.drop_times())
+  gaps.find(drops, Span { from: starts, until: ends }, pace).map(gap => gap.until - gap.from)
 }
