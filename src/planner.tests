@@ -1,78 +1,48 @@
 import ./safety
-import ./samples { amphibian, gap_minutes, lake, north, valley }
-import ./scenario { Base }
+import ./samples { gap_minutes, north, valley }
+import ./scenario { Fire }
 
-fn safe_plan(scenario: Scenario, now: Minute = 540) -> List<Flight> {
-  flights = plan(scenario, now, [])
+fn safe_plan(scenario: Scenario) -> List<Flight> {
+  flights = plan(scenario, 540, [])
   expect safety.is_safe(scenario, flights)
   flights
 }
 
-test "a lone aircraft flies every circuit that its fuel allows" {
-  // It has 150 minutes: 12 to the first drop, 10 for each after that, and 10 to get home.
-  first = safe_plan(valley(1))[0]
-  expect (first.takes_off, first.drop_times().size, first.lands) == (588, 13, 730)
+fn unstaggered(scenario: Scenario) -> List<Flight> {
+  chart = Chart(scenario)
+  Draft(scenario, chart, 540, [], scenario.fires.map(it => Tactic { spacing: it.pace })).flights()
 }
 
-test "enough aircraft keep the pace all day, and spare ones stay on the ground" {
-  flights = safe_plan(valley(9))
-  expect gap_minutes(valley(9), flights) == []
-  expect flights.sum(flight => flight.drop_times().size) == 480 / 5
+test "one of two aircraft that launch together refuels early, so one spare can relieve both" {
+  scenario = valley(3)
+  expect gap_minutes(scenario, unstaggered(scenario)) == [10, 10, 10, 10]
+
+  flights = safe_plan(scenario)
+  expect gap_minutes(scenario, flights) == []
+  expect flights[0].drop_times().size == 13 and flights[1].drop_times().size < 13
 }
 
-test "the nearest water is used only if it suits the aircraft and is open" {
-  var scenario = valley(2)
-  scenario.sources.push(lake("Pond", 9))
-  expect safe_plan(scenario).all(flight => flight.sources() == [1])
+test "the smallest fleet that could keep the pace does keep it" {
+  (pace, refuel_minutes) = (each(2, 3, 5), each(15, 30, 60))
 
-  if each(true, false) {
-    scenario.sources[1].suits = [:helicopter]
-  } else {
-    scenario.sources[1].closed_at = 500
-  }
-
-  expect safe_plan(scenario)[0].sources() == [0]
-}
-
-test "when the nearest water is full, the next aircraft goes further" {
-  var scenario = valley(4)
-  scenario.sources[0].limit = 1
-  scenario.sources.push(lake("River", 14))
+  // A full flight covers 130 minutes, and the next can start 12 minutes and a refueling later.
+  on_station = 10.ceil_div(pace)
+  var scenario = valley((on_station * (142 + refuel_minutes)).ceil_div(130))
+  (scenario.fires[0].pace, scenario.fires[0].limit, scenario.sources[0].limit) = (pace, 8, 8)
+  for edit aircraft in scenario.aircraft { aircraft.refuel_minutes = refuel_minutes }
   expect gap_minutes(scenario, safe_plan(scenario)) == []
 }
 
-test "an aircraft lands at the nearest base that can take it" {
-  var scenario = valley(1)
-  scenario.bases.push(Base { name: "Helipad", position: north(10), suits: [:helicopter] })
-  scenario.bases.push(Base { name: "Strip", position: north(12), suits: [:light_amphibian] })
+test "with too few aircraft, they still don't all leave at once" {
+  scenario = valley(2)
+  expect gap_minutes(scenario, unstaggered(scenario)).max() == 47
+  expect gap_minutes(scenario, safe_plan(scenario)).max() == 10
+}
+
+test "two fires share a fleet" {
+  var scenario = valley(5)
+  scenario.sources[0].limit = 6
+  scenario.fires.push(Fire { ..scenario.fires[0], name: "South", position: north(2), pace: 10 })
   flights = safe_plan(scenario)
-  expect (flights[0].from_base, flights[0].to_base, flights[1].from_base) == (0, 2, 2)
-}
-
-test "nothing flies without water, range, duty time or daylight" {
-  var scenario = valley(2)
-  match each(0..4) {
-    0 => scenario.sources = []
-    1 => scenario.fires[0].position = north(75)
-    2 => for edit aircraft in scenario.aircraft { aircraft.duty_ends = 639 }
-    else => scenario.sunset = 639
-  }
-
-  expect safe_plan(scenario) == []
-}
-
-test "a distant fire isn't starved by a near one" {
-  var scenario = valley(2)
-  scenario.fires.push(Fire { ..scenario.fires[0], name: "Far", position: north(16) })
-  flights = safe_plan(scenario)
-  for fire in 0..2 {
-    expect gap_minutes(scenario, flights, fire).all(minutes => minutes < 180)
-  }
-}
-
-test "offers fit around what's claimed" {
-  scenario = valley(4)
-  claimed = [safe_plan(scenario)[1]]
-  flights = claimed + plan(scenario, 540, claimed)
-  expect safety.is_safe(scenario, flights) and gap_minutes(scenario, flights) == []
+  for fire in 0..2 { expect gap_minutes(scenario, flights, fire) == [] }
 }

@@ -1,0 +1,244 @@
+// Plans the rest of the day in one pass. It keeps taking the fire whose next drop is due first, and
+// sends it the aircraft that can meet that drop best. planner.stet compares several passes.
+import bitset { BitSet }
+import ./circuit { Circuit, Run }
+import ./clock { Minute, minutes_per_day }
+import ./flight { Flight, drop_minutes }
+import ./geography { Meters, flying_minutes }
+import ./scenario { Aircraft, Fire, Scenario }
+import ./traffic { Traffic }
+
+// This bounds the work of a pass. It's over twelve flights each for the largest fleet.
+pub const max_flights = 1_000
+
+// How a pass treats one fire. It aims for a drop every `spacing` minutes, and sends an aircraft to
+// refuel early unless it would leave at least `stagger` minutes apart from every other.
+pub data Tactic { spacing: Int, stagger: Int = 0 }
+
+// How one aircraft would work one fire, and then fly to the nearest base that suits it.
+data Approach { circuits: List<Circuit>, to_base: Size, minutes_to_base: Size }
+
+// The distances that a pass needs many times.
+pub type Chart {
+  approaches: List<List<Approach>>,  // by fire and aircraft
+  base_to_source: List<List<Meters>>,
+}
+
+pub fn Chart.new(scenario: Scenario) -> Chart {
+  Chart {
+    approaches: scenario.fires.map(
+      fire => scenario.aircraft.map(it => approach(scenario, it, fire))
+    ),
+    base_to_source: scenario.bases.map(base => {
+      scenario.sources.map(source => base.position.meters_to(source.position))
+    }),
+  }
+}
+
+fn approach(scenario: Scenario, aircraft: Aircraft, fire: Fire) -> Approach {
+  to_base = scenario.bases.find_min_by(base => {
+    (not base.suits.has(aircraft.kind), fire.position.meters_to(base.position))
+  }) else panic("an aircraft has a base")
+
+  distance = fire.position.meters_to(scenario.bases[to_base].position)
+  Approach {
+    circuits: circuit.choices(scenario, aircraft, fire),
+    to_base,
+    minutes_to_base: flying_minutes(distance, aircraft.speed),
+  }
+}
+
+// Where an aircraft is after its last flight, and when it can leave.
+data Readiness { base: Size, at: Int }
+
+// What one fire still needs.
+type Demand {
+  tactic: Tactic,
+  dry: BitSet,  // the minutes that no drop covers yet
+  cursor: Int,  // The pass is done with the minutes before this.
+  drops: List<Minute> = [],
+  departures: List<Minute> = [],  // each flight's last drop
+}
+
+fn Demand.next_dry(self, from: Int) -> Size { @dry.first_from(from) else minutes_per_day }
+
+fn Demand.add_flight(edit self, drops: [Minute]) {
+  for drop in drops {
+    for minute in drop..min(drop + @tactic.spacing, minutes_per_day) { @dry.remove(minute) }
+  }
+
+  @drops.extend(drops)
+  if drops.last() is some(last) { @departures.push(last) }
+}
+
+// Returns how many of the run's circuits to fly.
+fn Demand.circuits_wanted(self, run: Run) -> Size {
+  // The last ones aren't flown if other aircraft already cover their minutes.
+  var count = run.count
+  while count > 1 and not @is_useful(run.drop_time(count - 1)) { count -= 1 }
+
+  // There's nothing to stagger for if this run finishes the job.
+  if @next_dry(run.drop_time(count - 1) + @tactic.spacing) == minutes_per_day { return count }
+  for fewer in reverse 1..count + 1 {
+    leaves = run.drop_time(fewer - 1)
+    if @departures.all(other => (other - leaves).abs() >= @tactic.stagger) { return fewer }
+  }
+
+  count
+}
+
+fn Demand.is_useful(self, drop: Int) -> Bool {
+  @next_dry(drop) < min(drop + @tactic.spacing, minutes_per_day)
+}
+
+// A flight before its timetable is written out.
+data Sortie { aircraft: Size, fire: Size, from_base: Size, takes_off: Int, run: Run, cost: Int }
+
+pub type Draft {
+  scenario: read Scenario,
+  chart: read Chart,
+  traffic: Traffic,
+  fleet: List<Readiness>,
+  demands: List<Demand>,
+  sorties: List<Sortie> = [],
+  pub readonly work: Int = 0,  // roughly how many circuits the pass weighed or booked
+}
+
+// Plans around the flights that are claimed, with one tactic for each fire.
+pub fn Draft.new(
+  scenario: Scenario,
+  chart: Chart,
+  now: Minute,
+  claimed: [Flight],
+  tactics: [Tactic],
+) -> Draft {
+  var fleet = scenario.aircraft.map(aircraft => {
+    Readiness { base: aircraft.base, at: max(now, max(scenario.sunrise, aircraft.duty_starts)) }
+  })
+
+  var demands = List.filled_by(scenario.fires.size, fire => {
+    var dry = BitSet.new()
+    _ = dry.add_range(scenario.fires[fire].starts, scenario.fires[fire].ends)
+    Demand { tactic: tactics[fire], dry, cursor: now }
+  })
+
+  for flight in claimed {
+    refueled = flight.lands + scenario.aircraft[flight.aircraft].refuel_minutes
+    fleet[flight.aircraft] = Readiness { base: flight.to_base, at: max(now, refueled) }
+    demands[flight.fire].add_flight(flight.drop_times())
+  }
+
+  var draft = Draft { scenario, chart, traffic: Traffic(scenario, claimed), fleet, demands }
+  draft.fill(max_flights - claimed.size)
+  draft.work += draft.demands.sum(demand => demand.drops.size)
+  draft
+}
+
+// The new flights. Each aircraft's are in the order that it flies them.
+pub fn Draft.flights(self) -> List<Flight> { @sorties.map(sortie => @flight_of(sortie)) }
+
+// Every drop on a fire, claimed or new.
+pub fn Draft.drops_on(self, fire: Size) -> [Minute] { @demands[fire].drops }
+
+fn Draft.fill(edit self, most: Int) {
+  while @sorties.size < most {
+    fire = @demands.find_min_by(demand => demand.next_dry(demand.cursor)) else return
+    due = @demands[fire].next_dry(@demands[fire].cursor)
+    if due == minutes_per_day { return }
+
+    @work += @chart.approaches[fire].sum(it => it.circuits.size)
+    sortie = @best_sortie(fire, due) else {
+      @demands[fire].cursor = minutes_per_day
+      continue
+    }
+
+    // An aircraft that would wait on the ground for room is offered to the other fires first.
+    is_held_up = sortie.run.first_drop > due and sortie.takes_off > @fleet[sortie.aircraft].at
+    @demands[fire].cursor = sortie.run.first_drop
+    if not is_held_up { @book(sortie) }
+  }
+}
+
+// Of the aircraft that can drop soonest, returns the one that spends the least time on each drop.
+fn Draft.best_sortie(self, fire: Size, due: Int) -> Sortie? {
+  var best: Sortie? = none
+  for aircraft, ready in @fleet {
+    if best is some(found) and ready.at >= found.run.first_drop { continue }
+    sortie = @best_source(aircraft, fire, due) else continue
+    if best is not some(found)
+        or (sortie.run.first_drop, sortie.cost) < (found.run.first_drop, found.cost) {
+      best = sortie
+    }
+  }
+
+  best
+}
+
+// Weighs how soon a source gives the first drop against how much time each drop takes.
+fn Draft.best_source(self, aircraft: Size, fire: Size, due: Int) -> Sortie? {
+  soonest = max(due, @fleet[aircraft].at)
+  var best: Sortie? = none
+  for circuit in @chart.approaches[fire][aircraft].circuits {
+    // The circuits only get longer from here.
+    if best is some(found) and soonest + circuit.period() >= found.cost { break }
+    sortie = @earliest_sortie(aircraft, fire, circuit, due) else continue
+    if best is not some(found) or sortie.cost < found.cost { best = sortie }
+  }
+
+  best
+}
+
+// Returns the longest sortie on this circuit whose first drop meets the earliest dry minute that it
+// can, or none if the aircraft can't fly the circuit today.
+fn Draft.earliest_sortie(self, index: Size, fire: Size, circuit: Circuit, due: Int) -> Sortie? {
+  (aircraft, ready) = (@scenario.aircraft[index], @fleet[index])
+  (at_source, at_fire) = (@traffic.sources[circuit.source], @traffic.fires[fire])
+  outbound = flying_minutes(@chart.base_to_source[ready.base][circuit.source], aircraft.speed)
+  to_first_drop = outbound + circuit.lead()
+  homebound = @chart.approaches[fire][index].minutes_to_base
+
+  var drop = max(due, ready.at + to_first_drop)
+  loop {
+    drop = @demands[fire].next_dry(drop)
+    takes_off = drop - to_first_drop
+    lands_by = latest_landing(aircraft, @scenario, takes_off)
+    deadline = min(lands_by - homebound, @scenario.fires[fire].ends - 1)
+    if drop > deadline { return none }
+
+    run = circuit.longest_run(drop, deadline, at_source, at_fire)
+    if run.count > 0 {
+      minutes_used = run.last_drop() + homebound + aircraft.refuel_minutes - takes_off
+      cost = drop + minutes_used.ceil_div(run.count)
+      return Sortie { aircraft: index, fire, from_base: ready.base, takes_off, run, cost }
+    }
+
+    source_has_room = at_source.next_free(drop - circuit.lead()) + circuit.lead()
+    fire_has_room = at_fire.next_free(drop - drop_minutes) + drop_minutes
+    drop = max(drop + 1, max(source_has_room, fire_has_room))
+  }
+}
+
+fn latest_landing(aircraft: Aircraft, scenario: Scenario, takes_off: Int) -> Int {
+  tanks_run_dry = takes_off + aircraft.endurance_minutes
+  min(tanks_run_dry, min(aircraft.duty_ends, scenario.sunset)) - scenario.reserve_minutes
+}
+
+fn Draft.book(edit self, take sortie: Sortie) {
+  edit run = sortie.run
+  run.count = @demands[sortie.fire].circuits_wanted(run)
+  @demands[sortie.fire].add_flight(List.filled_by(run.count, index => run.drop_time(index)))
+  @traffic.sources[run.circuit.source].book(run.span_at_source())
+  @traffic.fires[sortie.fire].book(run.span_at_fire())
+
+  Approach { to_base, minutes_to_base, .. } = @chart.approaches[sortie.fire][sortie.aircraft]
+  refueled = run.last_drop() + minutes_to_base + @scenario.aircraft[sortie.aircraft].refuel_minutes
+  @fleet[sortie.aircraft] = Readiness { base: to_base, at: refueled }
+  @sorties.push(sortie)
+}
+
+fn Draft.flight_of(self, sortie: Sortie) -> Flight {
+  Sortie { aircraft, fire, from_base, takes_off, run, .. } = sortie
+  Approach { to_base, minutes_to_base, .. } = @chart.approaches[fire][aircraft]
+  lands = run.last_drop() + minutes_to_base
+  Flight { aircraft, fire, from_base, takes_off, stops: run.stops(), to_base, lands }
+}
