@@ -10,6 +10,7 @@ import server/members
 import server/private_rows
 import server/saved_state
 import ./accounts
+import ./board
 import ./exercise_routes
 import ./scenario_routes
 import ./access
@@ -23,6 +24,7 @@ fn add_routes(edit router: http.Router<Text>) {
   accounts.add_routes(edit router)
   exercise_routes.add_routes(edit router)
   scenario_routes.add_routes(edit router)
+  board.add_routes(edit router)
   router.health("/healthz", () => true)
 }
 

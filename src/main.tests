@@ -141,6 +141,45 @@ test "entries that make no sense are refused" with scenarios {
   })
 }
 
+test "three aircraft keep the pace from their first drop until their duty ends" with scenarios {
+  with_server(() => {
+    ann = sign_up("ann")
+    path = create_exercise(ann)
+    enter_scenario(ann, path)
+
+    // The water is 7 minutes from the base, and the fire is 3 from the water and 6 from the base.
+    offers = ann.get("{path}/assignments")
+    first = ann.get("{path}/assignments/{offers.int_at("assignments.0.number")}")
+    expect first.text_at("takes_off") == "10:00" and first.json_at("sources") == `["Cabril"]`
+    expect first.int_at("circuits") == 17 and first.text_at("lands") == "12:26"
+    expect first.json_at("minutes_left_on_landing") == `{"fuel":34,"duty":454,"daylight":484}`
+    expect first.text_at("timetable.1.leaves") == "10:12"
+    expect first.json_at("refuels_early") == "false"
+    expect offers.json_at("assignments.1.refuels_early") == "true"
+
+    gaps = ann.get("{path}/gaps")
+    expect gaps.int_at("fires.0.gaps.size") == 2
+    expect gaps.json_at("fires.0.gaps.0") == `{"from":"10:00","until":"10:12","minutes":12}`
+    expect gaps.json_at("fires.0.gaps.1") == `{"from":"19:24","until":"20:30","minutes":66}`
+  })
+}
+
+test "an offer keeps its number until the plan changes it" with scenarios {
+  with_server(() => {
+    ann = sign_up("ann")
+    path = create_exercise(ann)
+    enter_scenario(ann, path)
+    before = ann.get("{path}/assignments")
+    expect ann.post("{path}/bases", `{"name":"Faro","lat":37.01,"lon":-7.97}`).status() == 201
+    expect ann.get("{path}/assignments").body == before.body
+
+    nearer = reservoir.replace("Cabril", "Zêzere").replace("39.93", "39.85")
+    expect ann.post("{path}/sources", nearer).status() == 201
+    expect ann.get("{path}/assignments/{before.int_at("assignments.0.number")}").status() == 410
+    expect ann.get("{path}/assignments/9999").status() == 404
+  })
+}
+
 // The next two tests find each route by themselves, and copy the requests that are sent here.
 fn set_up_customer(name: Str) -> Customer {
   instructor = sign_up(name)

@@ -31,7 +31,7 @@ fn add_base(caller: SignedIn<Text>, request: Request, id: Str, new: BaseEntry) -
   suits: List<Kind> = new.suits else Kind.all.map(kind => kind)
   base = Base { name: new.name, position: Position(new.lat, new.lon), suits }
   access.change(request, caller, id, :instructor, (exercise, _) => {
-    exercise.scenario.add_base(base)
+    exercise.edit_scenario(it => it.add_base(base))
     Created(base_entry(base)).respond()
   })
 }
@@ -53,7 +53,7 @@ fn add_source(caller: SignedIn<Text>, request: Request, id: Str, new: SourceEntr
   SourceEntry { name, lat, lon, suits, limit } = new
   source = Source { name, position: Position(lat, lon), suits, limit }
   access.change(request, caller, id, :instructor, (exercise, _) => {
-    exercise.scenario.add_source(source)
+    exercise.edit_scenario(it => it.add_source(source))
     Created(source_entry(source)).respond()
   })
 }
@@ -91,7 +91,7 @@ fn add_fire(caller: SignedIn<Text>, request: Request, id: Str, new: FireEntry) -
       ends: new.ends?.minute else exercise.scenario.sunset,
     }
 
-    exercise.scenario.add_fire(fire)
+    exercise.edit_scenario(it => it.add_fire(fire))
     Created(fire_entry(fire)).respond()
   })
 }
@@ -137,7 +137,7 @@ fn add_aircraft(caller: SignedIn<Text>, request: Request, id: Str, new: Aircraft
       duty_ends: new.duty_ends.minute,
     }
 
-    exercise.scenario.add_aircraft(aircraft)
+    exercise.edit_scenario(it => it.add_aircraft(aircraft))
     Created(aircraft_entry(aircraft, exercise.scenario.bases)).respond()
   })
 }

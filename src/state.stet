@@ -3,6 +3,7 @@ import server/private_rows { Private }
 import server/saved_state { Tx }
 import server/store
 import ./exercise { Exercise }
+import ./safety
 
 pub data ExerciseIndexes { instructor: store.Index<Text>, person: store.Index<Text> }
 
@@ -68,6 +69,14 @@ pub State is saved_state.Stored {
       ),
     )
     tx.guard_rule("only the instructor changes the scenario, the clock or the class", is_permitted)
+
+    is_safe = exercises.all_changes(before.exercises, (_, _, now) => {
+      stored = now else return true
+      exercise = stored.read(private_rows.read_as(stored.owner)) else panic("it's the owner")
+      safety.is_safe(exercise.scenario, exercise.flights())
+    })
+
+    tx.guard_rule("every plan is safe to fly", is_safe)
 
     tx.guard_rule(
       "an instructor has at most 100 exercises",

@@ -1,10 +1,10 @@
 // These tests break each rule in `State.rules` on purpose. The routes never do, so nothing else
 // would notice if a rule were weakened or removed.
-import ./scenario { Scenario }
+import ./samples { valley }
 
 fn drill(instructor: Str) -> Exercise {
-  scenario = Scenario { sunrise: 360, sunset: 1_260, reserve_minutes: 30 }
-  Exercise { name: "Drill", instructor, scenario, now: 360, trainees: Set.of(["tom", "una"]) }
+  trainees = Set<Text>.of(["tom", "una"])
+  Exercise { name: "Drill", instructor, scenario: valley(2), now: 360, trainees }
 }
 
 fn add_exercise(edit state: State, instructor: Str, id: Str) { state.save(id, drill(instructor)) }
@@ -46,4 +46,12 @@ test "a trainee may leave, but not change the scenario, the clock or the class" 
   expect not may_edit("tom", exercise => exercise.dismiss("una"))
   expect not may_edit("tom", exercise => exercise.trainees.add("bo"))
   expect not may_edit("bo", exercise => exercise.trainees.add("bo"))
+}
+
+test "not even the instructor can save a plan that isn't safe" {
+  expect may_edit("ann", exercise => exercise.edit_scenario(_ => {}) catch _ {})
+  expect not may_edit("ann", exercise => {
+    exercise.edit_scenario(_ => {}) catch _ {}
+    exercise.scenario.reserve_minutes += 10
+  })
 }

@@ -1,0 +1,134 @@
+// What everyone in an exercise reads: the assignments, and the gaps to expect over each fire.
+import json { Json }
+import server/http { SignedIn }
+import server/verbs { Verbs }
+import ./access
+import ./clock { ClockTime }
+import ./exercise { Assignment, Exercise }
+import ./flight { Flight, Stop }
+import ./state { database }
+
+pub fn add_routes(edit router: http.Router<Text>) {
+  router.read("GET /exercises/:id/assignments", list)
+  router.read("GET /exercises/:id/assignments/:number", show)
+  router.read("GET /exercises/:id/gaps", show_gaps)
+}
+
+data MinutesLeft { fuel: Int, duty: Int, daylight: Int }
+
+pub data AssignmentView is Json {
+  number: Int,
+  aircraft: Text,
+  fire: Text,
+  sources: List<Text>,
+  circuits: Int,
+  refuels_early: Bool,
+  from: Text,
+  takes_off: ClockTime,
+  to: Text,
+  lands: ClockTime,
+  minutes_left_on_landing: MinutesLeft,
+  timetable: List<StopView>? = none,  // Lists leave it out.
+}
+
+type TaskName = fill | drop | turn
+
+data StopView {
+  task: TaskName,
+  place: Text?,
+  lat: F64,
+  lon: F64,
+  arrives: ClockTime,
+  leaves: ClockTime,
+}
+
+fn summary(exercise: Exercise, assignment: Assignment) -> AssignmentView {
+  (scenario, flight) = (exercise.scenario, assignment.flight)
+  aircraft = scenario.aircraft[flight.aircraft]
+  fuel = aircraft.endurance_minutes - (flight.lands - flight.takes_off)
+  AssignmentView {
+    number: assignment.number,
+    aircraft: aircraft.name,
+    fire: scenario.fires[flight.fire].name,
+    sources: flight.sources().map(source => scenario.sources[source].name),
+    circuits: flight.drop_times().size,
+    refuels_early: refuels_early(exercise, flight, fuel - scenario.reserve_minutes),
+    from: scenario.bases[flight.from_base].name,
+    takes_off: ClockTime(flight.takes_off),
+    to: scenario.bases[flight.to_base].name,
+    lands: ClockTime(flight.lands),
+    minutes_left_on_landing: MinutesLeft {
+      fuel,
+      duty: aircraft.duty_ends - flight.lands,
+      daylight: scenario.sunset - flight.lands,
+    },
+  }
+}
+
+// True if the aircraft has the fuel for one more circuit, but goes to get ready for a later flight.
+fn refuels_early(exercise: Exercise, flight: Flight, spare_fuel: Int) -> Bool {
+  [.., fill, drop] = flight.stops else return false
+  period = (drop.leaves - fill.arrives) + (drop.arrives - fill.leaves)
+  drop.task is :drop and spare_fuel >= period and exercise.assignments.any(other => {
+    other.flight.aircraft == flight.aircraft and other.flight.takes_off > flight.lands
+  })
+}
+
+pub fn details(exercise: Exercise, assignment: Assignment) -> AssignmentView {
+  timetable = assignment.flight.stops.map(stop => stop_view(exercise, assignment, stop))
+  AssignmentView { ..summary(exercise, assignment), timetable }
+}
+
+fn stop_view(exercise: Exercise, assignment: Assignment, stop: Stop) -> StopView {
+  (scenario, flight) = (exercise.scenario, assignment.flight)
+  (task, place): (TaskName, Text?) = match stop.task {
+    :fill(source) => (:fill, scenario.sources[source].name)
+    :drop => (:drop, scenario.fires[flight.fire].name)
+    :turn(_) => (:turn, none)
+  }
+
+  position = flight.position_of(stop, scenario)
+  StopView {
+    task,
+    place,
+    lat: position.latitude(),
+    lon: position.longitude(),
+    arrives: ClockTime(stop.arrives),
+    leaves: ClockTime(stop.leaves),
+  }
+}
+
+data Assignments is Json { now: ClockTime, assignments: List<AssignmentView> }
+
+fn list(caller: SignedIn<Text>, id: Str) -> Assignments {
+  exercise = access.exercise(database.state(), caller, id)
+  var assignments = exercise.assignments.map(assignment => summary(exercise, assignment))
+  assignments.sort_by(view => (view.takes_off.minute, view.number))
+  Assignments { now: ClockTime(exercise.now), assignments }
+}
+
+fn show(caller: SignedIn<Text>, id: Str, number: Int) -> AssignmentView {
+  exercise = access.exercise(database.state(), caller, id)
+  details(exercise, exercise.assignments[exercise.find(number)])
+}
+
+data GapView { from: ClockTime, until: ClockTime, minutes: Int }
+data FireGaps { fire: Text, drop_every_minutes: Int, drops: Int, gaps: List<GapView> }
+data GapReport is Json { now: ClockTime, fires: List<FireGaps> }
+
+fn show_gaps(caller: SignedIn<Text>, id: Str) -> GapReport {
+  exercise = access.exercise(database.state(), caller, id)
+  var fires = List<FireGaps>()
+  for index, fire in exercise.scenario.fires {
+    gaps = exercise.gaps_over(index).map(gap => GapView {
+      from: ClockTime(gap.from),
+      until: ClockTime(gap.until),
+      minutes: gap.until - gap.from,
+    })
+
+    drops = exercise.drops_on(index).size
+    fires.push(FireGaps { fire: fire.name, drop_every_minutes: fire.pace, drops, gaps })
+  }
+
+  GapReport { now: ClockTime(exercise.now), fires }
+}
