@@ -1,10 +1,11 @@
 // What everyone in an exercise reads: the assignments, and the gaps to expect over each fire.
 import json { Json }
 import server/http { SignedIn }
+import server/members { Members }
 import server/verbs { Verbs }
 import ./access
 import ./clock { ClockTime }
-import ./exercise { Assignment, Exercise }
+import ./exercise { Assignment, Exercise, Status }
 import ./flight { Flight, Stop }
 import ./state { database }
 
@@ -18,6 +19,8 @@ data MinutesLeft { fuel: Int, duty: Int, daylight: Int }
 
 pub data AssignmentView is Json {
   number: Int,
+  status: Status,
+  pilot: Text?,
   aircraft: Text,
   fire: Text,
   sources: List<Text>,
@@ -42,12 +45,14 @@ data StopView {
   leaves: ClockTime,
 }
 
-fn summary(exercise: Exercise, assignment: Assignment) -> AssignmentView {
+fn summary(exercise: Exercise, assignment: Assignment, people: Members) -> AssignmentView {
   (scenario, flight) = (exercise.scenario, assignment.flight)
   aircraft = scenario.aircraft[flight.aircraft]
   fuel = aircraft.endurance_minutes - (flight.lands - flight.takes_off)
   AssignmentView {
     number: assignment.number,
+    status: assignment.status(exercise.now),
+    pilot: if assignment.pilot is some(id) { people.get(id)?.name } else { none },
     aircraft: aircraft.name,
     fire: scenario.fires[flight.fire].name,
     sources: flight.sources().map(source => scenario.sources[source].name),
@@ -74,9 +79,10 @@ fn refuels_early(exercise: Exercise, flight: Flight, spare_fuel: Int) -> Bool {
   })
 }
 
-pub fn details(exercise: Exercise, assignment: Assignment) -> AssignmentView {
+pub fn details(exercise: Exercise, number: Int, people: Members) -> AssignmentView {
+  assignment = exercise.assignments[exercise.find(number)]
   timetable = assignment.flight.stops.map(stop => stop_view(exercise, assignment, stop))
-  AssignmentView { ..summary(exercise, assignment), timetable }
+  AssignmentView { ..summary(exercise, assignment, people), timetable }
 }
 
 fn stop_view(exercise: Exercise, assignment: Assignment, stop: Stop) -> StopView {
@@ -102,14 +108,14 @@ data Assignments is Json { now: ClockTime, assignments: List<AssignmentView> }
 
 fn list(caller: SignedIn<Text>, id: Str) -> Assignments {
   exercise = access.exercise(database.state(), caller, id)
-  var assignments = exercise.assignments.map(assignment => summary(exercise, assignment))
+  people = database.members()
+  var assignments = exercise.assignments.map(assignment => summary(exercise, assignment, people))
   assignments.sort_by(view => (view.takes_off.minute, view.number))
   Assignments { now: ClockTime(exercise.now), assignments }
 }
 
 fn show(caller: SignedIn<Text>, id: Str, number: Int) -> AssignmentView {
-  exercise = access.exercise(database.state(), caller, id)
-  details(exercise, exercise.assignments[exercise.find(number)])
+  details(access.exercise(database.state(), caller, id), number, database.members())
 }
 
 data GapView { from: ClockTime, until: ClockTime, minutes: Int }

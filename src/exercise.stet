@@ -8,7 +8,24 @@ import ./scenario { Name, Scenario }
 
 const max_trainees = 200
 
-pub data Assignment { number: Int, flight: Flight }
+// An assignment is an offer until it has a pilot. After that, replanning leaves it alone.
+pub data Assignment { number: Int, flight: Flight, pilot: Text? = none }
+
+pub type Status = offered | claimed | airborne | landed
+
+// In the minute of its takeoff, a flight can still be claimed or given back.
+pub fn Assignment.status(self, now: Minute) -> Status {
+  if @pilot is none { return :offered }
+  if now <= @flight.takes_off {
+    :claimed
+  } else if now < @flight.lands {
+    :airborne
+  } else {
+    :landed
+  }
+}
+
+fn Assignment.holds_aircraft(self, now: Minute) -> Bool { @status(now) is :claimed | :airborne }
 
 pub data Exercise {
   name: Name,
@@ -33,7 +50,11 @@ pub fn Exercise.enroll(edit self, person: Str) {
   @trainees.add(person)
 }
 
-pub fn Exercise.dismiss(edit self, trainee: Str) { @trainees.retain(person => person != trainee) }
+// Their claims are offered again, though a flight that's in the air flies on.
+pub fn Exercise.dismiss(edit self, trainee: Str) {
+  @trainees.retain(person => person != trainee)
+  @give_back(trainee, @now)
+}
 
 pub fn Exercise.flights(self) -> List<Flight> { @assignments.map(it => it.flight) }
 
@@ -57,12 +78,79 @@ pub fn Exercise.edit_scenario(edit self, make_edit: fn(edit Scenario) fails erro
 // Replaces the offers. One that comes out the same keeps its number, and no number is used twice,
 // so a pilot never claims a flight other than the one that they read.
 fn Exercise.replan(edit self) {
-  offers = replace(edit @assignments, [])
+  offers = @assignments.filter(it => it.pilot is none)
+  @assignments.retain(it => it.pilot is not none)
   for flight in planner.plan(@scenario, @now, @flights()) {
     number = offers.first_where(offer => offer.flight == flight)?.number else @next_number
     if number == @next_number { @next_number += 1 }
     @assignments.push(Assignment { number, flight })
   }
+}
+
+// An offer that nobody claimed by its takeoff doesn't fly, so the day is planned again without it.
+pub fn Exercise.advance_to(edit self, now: Minute) {
+  if now < @now {
+    fail error.conflict("the clock can't go back", code: "clock_behind")
+  }
+
+  @now = now
+  if @assignments.any(it => it.pilot is none and it.flight.takes_off < now) { @replan() }
+}
+
+pub fn Exercise.claim_for(edit self, pilot: Str, number: Int) {
+  index = @find(number)
+  wanted = @assignments[index]
+  if wanted.pilot == pilot { return }
+  if wanted.pilot is not none { fail error.conflict("another pilot has it", code: "taken") }
+
+  for other_index, other in @assignments {
+    is_same_aircraft = other.flight.aircraft == wanted.flight.aircraft
+    if other.holds_aircraft(@now) and is_same_aircraft and other.pilot != pilot {
+      fail error.conflict("another pilot has that aircraft", code: "aircraft_held")
+    }
+
+    if other.holds_aircraft(@now) and not is_same_aircraft and other.pilot == pilot {
+      fail error.conflict("you have another aircraft until it lands", code: "pilot_busy")
+    }
+
+    // A later flight starts from where the earlier one lands.
+    if is_same_aircraft and other_index < index and other.pilot is none {
+      fail error.conflict("claim assignment {other.number} first", code: "out_of_order")
+    }
+  }
+
+  @assignments[index].pilot = pilot
+}
+
+// The pilot's later claims go back too, since they start from where this flight lands.
+pub fn Exercise.release(edit self, pilot: Str, number: Int) {
+  assignment = @assignments[@find_own(pilot, number)]
+  if assignment.status(@now) is not :claimed {
+    fail error.conflict("it has already taken off", code: "taken_off")
+  }
+
+  @give_back(pilot, assignment.flight.takes_off)
+}
+
+fn Exercise.find_own(self, pilot: Str, number: Int) -> Size {
+  index = @find(number)
+  if @assignments[index].pilot != pilot {
+    fail error.forbidden("you haven't claimed that assignment", code: "not_pilot")
+  }
+
+  index
+}
+
+fn Exercise.give_back(edit self, pilot: Str, from: Minute) {
+  for edit assignment in @assignments {
+    if assignment.pilot == pilot and assignment.flight.takes_off >= from { assignment.pilot = none }
+  }
+}
+
+// Until it has landed, a claim ties one pilot to one aircraft.
+pub fn Exercise.has_sound_crews(self) -> Bool {
+  held = @assignments.filter(it => it.holds_aircraft(@now))
+  held.all(a => held.all(b => (a.pilot == b.pilot) == (a.flight.aircraft == b.flight.aircraft)))
 }
 
 pub fn Exercise.drops_on(self, fire: Size) -> List<Minute> {

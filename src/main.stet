@@ -12,6 +12,7 @@ import server/saved_state
 import ./accounts
 import ./board
 import ./exercise_routes
+import ./flying_routes
 import ./scenario_routes
 import ./access
 import ./state { database }
@@ -25,6 +26,7 @@ fn add_routes(edit router: http.Router<Text>) {
   exercise_routes.add_routes(edit router)
   scenario_routes.add_routes(edit router)
   board.add_routes(edit router)
+  flying_routes.add_routes(edit router)
   router.health("/healthz", () => true)
 }
 

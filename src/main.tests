@@ -1,5 +1,6 @@
 // These tests run the real server on a simulated network, disk and clock.
 import json
+import tasks
 import server/access_test { Customer }
 import server/request_search
 import server/scenarios { TestClient, anonymous, as_user, becomes_true, day, kill, start, wait }
@@ -180,12 +181,93 @@ test "an offer keeps its number until the plan changes it" with scenarios {
   })
 }
 
+// The path of an aircraft's first assignment, or of a later one.
+fn assignment_of(client: TestClient, path: Str, aircraft: Str, index: Size = 0) -> Text {
+  board = client.get("{path}/assignments")
+  var numbers = List<Int>()
+  for i in 0..board.int_at("assignments.size") {
+    if board.text_at("assignments.{i}.aircraft") == aircraft {
+      numbers.push(board.int_at("assignments.{i}.number"))
+    }
+  }
+
+  "{path}/assignments/{numbers[index]}"
+}
+
+fn set_clock(instructor: TestClient, path: Str, now: Str) -> Int {
+  instructor.put("{path}/clock", json.object().put("now", now).finish()).status()
+}
+
+// Runs a scene with a scenario, its instructor, and two trainees.
+fn with_class(scene: fn(Str, TestClient, TestClient, TestClient)) {
+  with_server(() => {
+    ann = sign_up("ann")
+    path = create_exercise(ann)
+    enter_scenario(ann, path)
+    scene(path, ann, enroll(ann, path, "tom"), enroll(ann, path, "una"))
+  })
+}
+
+test "a pilot claims one aircraft's flights, in order" with scenarios {
+  with_class((path, _, tom, una) => {
+    (first, second) = (assignment_of(tom, path, "A1"), assignment_of(tom, path, "A1", 1))
+    expect tom.put("{second}/claim", "").text_at("error") == "out_of_order"
+    expect tom.put("{first}/claim", "").text_at("pilot") == "tom"
+    expect una.put("{first}/claim", "").text_at("error") == "taken"
+    expect una.put("{second}/claim", "").text_at("error") == "aircraft_held"
+    expect tom.put("{assignment_of(tom, path, "A2")}/claim", "").text_at("error") == "pilot_busy"
+    expect tom.put("{second}/claim", "").text_at("status") == "claimed"
+
+    expect una.delete("{first}/claim").status() == 403
+    expect tom.delete("{first}/claim").status() == 204
+    expect una.get(second).text_at("status") == "offered"
+  })
+}
+
+test "as the clock moves, a claim flies and an unclaimed offer lapses" with scenarios {
+  with_class((path, ann, tom, una) => {
+    (toms, unclaimed) = (assignment_of(tom, path, "A1"), assignment_of(tom, path, "A2"))
+    expect tom.put("{toms}/claim", "").status() == 200
+    expect set_clock(tom, path, "10:30") == 403 and set_clock(ann, path, "10:30") == 200
+    expect set_clock(ann, path, "10:29") == 409
+    expect tom.get(toms).text_at("status") == "airborne"
+    expect tom.delete("{toms}/claim").text_at("error") == "taken_off"
+    expect una.put("{unclaimed}/claim", "").status() == 410
+
+    expect set_clock(ann, path, "12:26") == 200 and tom.get(toms).text_at("status") == "landed"
+    expect una.put("{assignment_of(una, path, "A1", 1)}/claim", "").status() == 200
+  })
+}
+
+test "a dismissed trainee's claims are offered again" with scenarios {
+  with_class((path, ann, tom, una) => {
+    first = assignment_of(tom, path, "A1")
+    expect tom.put("{first}/claim", "").status() == 200
+    left = if each(true, false) { ann.delete("{path}/trainees/tom") } else { tom.delete("/me") }
+    expect left.status() == 204
+    expect becomes_true(10s, () => una.put("{first}/claim", "").status() == 200)
+  })
+}
+
+test "when two pilots claim at once, one gets it" with scenarios {
+  with_class((path, _, tom, una) => {
+    first = assignment_of(tom, path, "A1")
+    statuses =
+      simulate(only: [], () => tasks.map([tom, una], it => it.put("{first}/claim", "").status()))
+    expect statuses.sorted() == [200, 409]
+    expect tom.get(first).text_at("pilot") == if statuses[0] == 200 { "tom" } else { "una" }
+  })
+}
+
 // The next two tests find each route by themselves, and copy the requests that are sent here.
 fn set_up_customer(name: Str) -> Customer {
   instructor = sign_up(name)
   path = create_exercise(instructor, name)
   enter_scenario(instructor, path)
   (trainee, spare) = (enroll(instructor, path, "{name}1"), enroll(instructor, path, "{name}2"))
+  expect trainee.put("{assignment_of(trainee, path, "A1")}/claim", "").status() == 200
+  expect set_clock(instructor, path, "10:12") == 200
+  expect instructor.put("{assignment_of(instructor, path, "A2")}/claim", "").status() == 200
   Customer {
     people: [instructor, trainee],
     leavers: [(spare, instructor.new_request("DELETE", "{path}/trainees/{name}2", ""))],

@@ -2,7 +2,7 @@
 import server/private_rows { Private }
 import server/saved_state { Tx }
 import server/store
-import ./exercise { Exercise }
+import ./exercise { Assignment, Exercise }
 import ./safety
 
 pub data ExerciseIndexes { instructor: store.Index<Text>, person: store.Index<Text> }
@@ -48,6 +48,13 @@ fn trainee_may_change(person: Str, before: Exercise, after: Exercise) -> Bool {
     and after.scenario == before.scenario
     and before.trainees.has_all(after.trainees)
     and before.trainees.all(other => other == person or after.trainees.has(other))
+    and before.assignments.size == after.assignments.size
+    and every i, was in before.assignments { pilot_may_change(person, was, after.assignments[i]) }
+}
+
+fn pilot_may_change(person: Str, was: Assignment, now: Assignment) -> Bool {
+  is_theirs = [was.pilot, now.pilot].all(pilot => pilot is none or pilot == person)
+  was == now or (is_theirs and was.number == now.number and was.flight == now.flight)
 }
 
 pub State is saved_state.Stored {
@@ -68,12 +75,12 @@ pub State is saved_state.Stored {
         ),
       ),
     )
-    tx.guard_rule("only the instructor changes the scenario, the clock or the class", is_permitted)
+    tx.guard_rule("a trainee changes only their own claims", is_permitted)
 
     is_safe = exercises.all_changes(before.exercises, (_, _, now) => {
       stored = now else return true
       exercise = stored.read(private_rows.read_as(stored.owner)) else panic("it's the owner")
-      safety.is_safe(exercise.scenario, exercise.flights())
+      safety.is_safe(exercise.scenario, exercise.flights()) and exercise.has_sound_crews()
     })
 
     tx.guard_rule("every plan is safe to fly", is_safe)

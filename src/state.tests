@@ -10,19 +10,19 @@ fn drill(instructor: Str) -> Exercise {
 fn add_exercise(edit state: State, instructor: Str, id: Str) { state.save(id, drill(instructor)) }
 
 // Returns whether the rules let `user_id` make this edit, when Ann has one exercise.
-fn is_allowed(user_id: Str, make_edit: fn(edit State)) -> Bool {
+fn is_allowed(user_id: Str, make_edit: fn(edit State), saved: Exercise? = none) -> Bool {
   var before = State {}
-  add_exercise(edit before, "ann", "0")
+  before.save("0", saved else drill("ann"))
   var after = copy before, tx = saved_state.fake_tx(user_id, Moment.epoch())
   make_edit(edit after)
   saved_state.run_rules(before, after, edit tx)
   tx.broken_rule is none
 }
 
-fn may_edit(user_id: Str, make_edit: fn(edit Exercise)) -> Bool {
-  var exercise = drill("ann")
+fn may_edit(user_id: Str, make_edit: fn(edit Exercise), saved: Exercise? = none) -> Bool {
+  var exercise = saved else drill("ann")
   make_edit(edit exercise)
-  is_allowed(user_id, state => state.save("0", exercise))
+  is_allowed(user_id, state => state.save("0", exercise), saved)
 }
 
 test "only its instructor creates or deletes an exercise" {
@@ -54,4 +54,20 @@ test "not even the instructor can save a plan that isn't safe" {
     exercise.edit_scenario(_ => {}) catch _ {}
     exercise.scenario.reserve_minutes += 10
   })
+}
+
+test "a trainee changes only their own claims, and has one aircraft at a time" {
+  var flying = drill("ann")
+  flying.edit_scenario(_ => {})
+  flying.claim_for("tom", 1)
+  expect may_edit("tom", it => it.assignments[0].pilot = none, flying)
+  expect may_edit("una", it => it.assignments[1].pilot = "una", flying)
+  expect not may_edit("una", it => it.assignments[0].pilot = each(none, some("una")), flying)
+  expect not may_edit("tom", it => it.assignments[1].pilot = each("tom", "una"), flying)
+  expect not may_edit("tom", it => it.assignments[0].flight.takes_off -= 1, flying)
+  expect not may_edit("tom", it => _ = it.assignments.pop(), flying)
+
+  toms_next =
+    flying.assignments.find_last_where(it => it.flight.aircraft == 0) else panic("it flies")
+  expect not may_edit("una", it => it.assignments[toms_next].pilot = "una", flying)
 }

@@ -1,0 +1,43 @@
+// The routes that are used while an exercise runs: the instructor moves the clock, and pilots claim
+// assignments.
+import json { Json }
+import server/http { Request, Response, SignedIn }
+import server/saved_state { Tx }
+import server/verbs { Verbs }
+import ./access
+import ./board
+import ./clock { ClockTime }
+import ./exercise { Exercise }
+
+pub fn add_routes(edit router: http.Router<Text>) {
+  router.write("PUT /exercises/:id/clock", set_clock)
+  router.write("PUT /exercises/:id/assignments/:number/claim", claim_assignment)
+  router.write("DELETE /exercises/:id/assignments/:number/claim", release)
+}
+
+data ClockSetting is Json { now: ClockTime }
+
+fn set_clock(caller: SignedIn<Text>, request: Request, id: Str, setting: ClockSetting) -> Response {
+  access.change(request, caller, id, :instructor, (exercise, _) => {
+    exercise.advance_to(setting.now.minute)
+    http.json_of(200, setting)
+  })
+}
+
+fn claim_assignment(caller: SignedIn<Text>, request: Request, id: Str, number: Int) -> Response {
+  access.change(request, caller, id, :trainee, (exercise, tx) => {
+    exercise.claim_for(tx.user_id, number)
+    show_assignment(exercise, number, tx)
+  })
+}
+
+fn release(caller: SignedIn<Text>, request: Request, id: Str, number: Int) -> Response {
+  access.change(request, caller, id, :trainee, (exercise, tx) => {
+    exercise.release(tx.user_id, number)
+    http.empty(204)
+  })
+}
+
+fn show_assignment(exercise: Exercise, number: Int, tx: Tx) -> Response {
+  http.json_of(200, board.details(exercise, number, tx.members))
+}
