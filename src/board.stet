@@ -25,6 +25,7 @@ pub data AssignmentView is Json {
   fire: Text,
   sources: List<Text>,
   circuits: Int,
+  drops_reported: Int,
   refuels_early: Bool,
   from: Text,
   takes_off: ClockTime,
@@ -43,6 +44,8 @@ data StopView {
   lon: F64,
   arrives: ClockTime,
   leaves: ClockTime,
+  circuit: Int?,  // Only a drop has these two.
+  reported: Bool?,
 }
 
 fn summary(exercise: Exercise, assignment: Assignment, people: Members) -> AssignmentView {
@@ -57,6 +60,7 @@ fn summary(exercise: Exercise, assignment: Assignment, people: Members) -> Assig
     fire: scenario.fires[flight.fire].name,
     sources: flight.sources().map(source => scenario.sources[source].name),
     circuits: flight.drop_times().size,
+    drops_reported: assignment.reported.size,
     refuels_early: refuels_early(exercise, flight, fuel - scenario.reserve_minutes),
     from: scenario.bases[flight.from_base].name,
     takes_off: ClockTime(flight.takes_off),
@@ -93,6 +97,7 @@ fn stop_view(exercise: Exercise, assignment: Assignment, stop: Stop) -> StopView
     :turn(_) => (:turn, none)
   }
 
+  circuit = if stop.task is :drop { flight.drop_times().find(stop.leaves) } else { none }
   position = flight.position_of(stop, scenario)
   StopView {
     task,
@@ -101,6 +106,8 @@ fn stop_view(exercise: Exercise, assignment: Assignment, stop: Stop) -> StopView
     lon: position.longitude(),
     arrives: ClockTime(stop.arrives),
     leaves: ClockTime(stop.leaves),
+    circuit: circuit.map(index => index + 1),
+    reported: circuit.map(_ => assignment.reported.has(stop.leaves)),
   }
 }
 

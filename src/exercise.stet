@@ -9,7 +9,12 @@ import ./scenario { Name, Scenario }
 const max_trainees = 200
 
 // An assignment is an offer until it has a pilot. After that, replanning leaves it alone.
-pub data Assignment { number: Int, flight: Flight, pilot: Text? = none }
+pub data Assignment {
+  number: Int,
+  flight: Flight,
+  pilot: Text? = none,
+  reported: List<Minute> = [],  // the times of the drops that the pilot has reported
+}
 
 pub type Status = offered | claimed | airborne | landed
 
@@ -23,6 +28,11 @@ pub fn Assignment.status(self, now: Minute) -> Status {
   } else {
     :landed
   }
+}
+
+// Once its minute has passed, a drop counts only if the pilot has reported it.
+pub fn Assignment.counted_drops(self, now: Minute) -> List<Minute> {
+  @flight.drop_times().filter(drop => drop >= now or @reported.has(drop))
 }
 
 fn Assignment.holds_aircraft(self, now: Minute) -> Bool { @status(now) is :claimed | :airborne }
@@ -132,6 +142,19 @@ pub fn Exercise.release(edit self, pilot: Str, number: Int) {
   @give_back(pilot, assignment.flight.takes_off)
 }
 
+// Circuits are numbered from 1. A second report of the same drop changes nothing.
+pub fn Exercise.report_drop(edit self, pilot: Str, number: Int, circuit: Int) {
+  index = @find_own(pilot, number)
+  drops = @assignments[index].flight.drop_times()
+  if not (1 <= circuit <= drops.size) { fail error.not_found("it has no such circuit") }
+  drop = drops[circuit - 1]
+  if drop > @now {
+    fail error.conflict("the aircraft isn't there yet", code: "too_early")
+  }
+
+  @assignments[index].reported.push_unique(drop)
+}
+
 fn Exercise.find_own(self, pilot: Str, number: Int) -> Size {
   index = @find(number)
   if @assignments[index].pilot != pilot {
@@ -154,7 +177,7 @@ pub fn Exercise.has_sound_crews(self) -> Bool {
 }
 
 pub fn Exercise.drops_on(self, fire: Size) -> List<Minute> {
-  @assignments.filter(it => it.flight.fire == fire).flat_map(it => it.flight.drop_times())
+  @assignments.filter(it => it.flight.fire == fire).flat_map(it => it.counted_drops(@now))
 }
 
 pub fn Exercise.gaps_over(self, index: Size) -> List<Span> {

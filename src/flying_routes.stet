@@ -1,5 +1,5 @@
 // The routes that are used while an exercise runs: the instructor moves the clock, and pilots claim
-// assignments.
+// assignments and report drops.
 import json { Json }
 import server/http { Request, Response, SignedIn }
 import server/saved_state { Tx }
@@ -13,6 +13,7 @@ pub fn add_routes(edit router: http.Router<Text>) {
   router.write("PUT /exercises/:id/clock", set_clock)
   router.write("PUT /exercises/:id/assignments/:number/claim", claim_assignment)
   router.write("DELETE /exercises/:id/assignments/:number/claim", release)
+  router.write("PUT /exercises/:id/assignments/:number/drops/:circuit", report_drop)
 }
 
 data ClockSetting is Json { now: ClockTime }
@@ -35,6 +36,19 @@ fn release(caller: SignedIn<Text>, request: Request, id: Str, number: Int) -> Re
   access.change(request, caller, id, :trainee, (exercise, tx) => {
     exercise.release(tx.user_id, number)
     http.empty(204)
+  })
+}
+
+fn report_drop(
+  caller: SignedIn<Text>,
+  request: Request,
+  id: Str,
+  number: Int,
+  circuit: Int,
+) -> Response {
+  access.change(request, caller, id, :trainee, (exercise, tx) => {
+    exercise.report_drop(tx.user_id, number, circuit)
+    show_assignment(exercise, number, tx)
   })
 }
 

@@ -259,15 +259,48 @@ test "when two pilots claim at once, one gets it" with scenarios {
   })
 }
 
+test "a drop that's past shows as a gap until its pilot reports it" with scenarios {
+  with_class((path, ann, tom, una) => {
+    (toms, unas) = (assignment_of(tom, path, "A1"), assignment_of(una, path, "A2"))
+    expect tom.put("{toms}/claim", "").status() == 200
+      and una.put("{unas}/claim", "").status() == 200
+    expect tom.put("{toms}/drops/1", "").text_at("error") == "too_early"
+
+    // Tom's drops are at 10:12 and 10:20, and Una's is at 10:16.
+    expect set_clock(ann, path, "10:20") == 200
+    expect ann.get("{path}/gaps").text_at("fires.0.gaps.0.until") == "10:20"
+    expect una.put("{toms}/drops/1", "").status() == 403
+    expect tom.put("{toms}/drops/0", "").status() == 404
+      and tom.put("{toms}/drops/18", "").status() == 404
+    for _ in 0..2 {
+      expect tom.put("{toms}/drops/1", "").int_at("drops_reported") == 1
+    }
+
+    expect tom.get(toms).json_at("timetable.1.reported") == "true"
+    expect tom.get(toms).int_at("timetable.3.circuit") == 2
+    expect ann.get("{path}/gaps").json_at("fires.0.gaps.1")
+      == `{"from":"10:12","until":"10:20","minutes":8}`
+
+    expect una.put("{unas}/drops/1", "").status() == 200
+    expect ann.get("{path}/gaps").text_at("fires.0.gaps.1.from") == "19:24"
+  })
+}
+
 // The next two tests find each route by themselves, and copy the requests that are sent here.
 fn set_up_customer(name: Str) -> Customer {
   instructor = sign_up(name)
   path = create_exercise(instructor, name)
   enter_scenario(instructor, path)
   (trainee, spare) = (enroll(instructor, path, "{name}1"), enroll(instructor, path, "{name}2"))
-  expect trainee.put("{assignment_of(trainee, path, "A1")}/claim", "").status() == 200
+  flown = assignment_of(instructor, path, "A1")
+  expect instructor.put("{flown}/claim", "").status() == 200
   expect set_clock(instructor, path, "10:12") == 200
-  expect instructor.put("{assignment_of(instructor, path, "A2")}/claim", "").status() == 200
+  expect instructor.put("{flown}/drops/1", "").status() == 200
+
+  next = assignment_of(trainee, path, "A2")
+  expect trainee.put("{next}/claim", "").status() == 200
+  expect trainee.delete("{next}/claim").status() == 204
+  expect trainee.put("{next}/claim", "").status() == 200
   Customer {
     people: [instructor, trainee],
     leavers: [(spare, instructor.new_request("DELETE", "{path}/trainees/{name}2", ""))],
