@@ -45,6 +45,11 @@ pub fn Flight.sources(self) -> List<Size> {
   sources
 }
 
+// The index of the first fill that isn't finished at `now`. All later ones use the same source.
+pub fn Flight.next_fill(self, now: Minute) -> Size? {
+  @stops.find_where(stop => stop.task is :fill(_) and stop.leaves > now)
+}
+
 pub fn Flight.is_stop_at(self, stop: Stop, place: Place) -> Bool {
   match place {
     :source(source) => stop.task == :fill(source)

@@ -34,6 +34,22 @@ pub fn Position.meters_to(self, other: Position) -> Meters {
   (angle * earth_radius_meters).ceil().to_int(0, 21_000_000) else panic("the Earth is smaller")
 }
 
+// The point that's `fraction` of the way along the great circle to `other`.
+pub fn Position.part_way_to(self, other: Position, fraction: F64) -> Position {
+  angle = F64(@meters_to(other)) / earth_radius_meters
+  if angle == 0.0 { return self }
+
+  (a, b) = (@direction(((1.0 - fraction) * angle).sin()), other.direction((fraction * angle).sin()))
+  (x, y, z) = (a.0 + b.0, a.1 + b.1, a.2 + b.2)
+  Position(z.atan2(x.hypot(y)).to_degrees(), y.atan2(x).to_degrees())
+}
+
+// A vector of this length from the Earth's center toward the position.
+fn Position.direction(self, length: F64) -> (F64, F64, F64) {
+  (north, east) = (@latitude().to_radians(), @longitude().to_radians())
+  (length * north.cos() * east.cos(), length * north.cos() * east.sin(), length * north.sin())
+}
+
 // Rounds up, so a timetable never counts on more speed than the aircraft has.
 pub fn flying_minutes(distance: Meters, speed: Speed) -> Size {
   claim result * speed * 1_000 >= distance * 60
@@ -48,6 +64,13 @@ test "distances match known ones" {
   expect lisbon.meters_to(lisbon) == 0
   expect Position(0.0, 179.5).meters_to(Position(0.0, -179.5)) == 111_196
   expect Position(90.0, 0.0).meters_to(Position(-90.0, 0.0)) / 1_000 == 20_015
+}
+
+test "a point part of the way is on the shortest route" {
+  (lisbon, azores) = (Position(38.7223, -9.1393), Position(37.7412, -25.6756))
+  (quarter, whole) = (lisbon.part_way_to(azores, 0.25), lisbon.meters_to(azores))
+  expect (lisbon.meters_to(quarter) - whole / 4).abs() <= 2
+  expect lisbon.meters_to(quarter) + quarter.meters_to(azores) <= whole + 2
 }
 
 expect flying_minutes(10_000, 300) == 2 and flying_minutes(10_001, 300) == 3

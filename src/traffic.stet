@@ -31,6 +31,8 @@ pub fn Airspace.next_free(self, from: Int) -> Size { @free.first_from(from) else
 
 pub fn Airspace.next_full(self, from: Int) -> Size { @full.first_from(from) else minutes_per_day }
 
+fn Airspace.has_room(self, span: Span) -> Bool { @next_full(span.from) >= span.until }
+
 pub data Traffic { sources: List<Airspace>, fires: List<Airspace> }
 
 pub fn Traffic.new(scenario: Scenario, flights: [Flight]) -> Traffic {
@@ -47,6 +49,11 @@ pub fn Traffic.new(scenario: Scenario, flights: [Flight]) -> Traffic {
   }
 
   traffic
+}
+
+pub fn Traffic.has_room_for(self, flight: Flight) -> Bool {
+  @fires[flight.fire].has_room(flight.span_at(:fire(flight.fire)))
+    and flight.sources().all(source => @sources[source].has_room(flight.span_at(:source(source))))
 }
 
 test "a place is full only while its limit is reached" {

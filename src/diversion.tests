@@ -1,0 +1,62 @@
+import ./planner
+import ./safety
+import ./samples { lake, north, valley }
+
+// It takes off at 588, fills at 594, drops at 600 and every 10 minutes to 720, and lands at 730.
+fn planned() -> Flight { planner.plan(valley(1), 540, [])[0] }
+
+fn close_lake(take scenario: Scenario, now: Minute, others: [Flight] = []) -> Flight {
+  scenario.sources[0].closed_at = now
+  flight = divert(scenario, planned(), now, Traffic(scenario, others))
+  expect safety.is_safe(scenario, others + [flight]) and flight.lands <= 730
+  flight
+}
+
+fn with_river() -> Scenario {
+  var scenario = valley(2)
+  scenario.sources.push(lake("River", 15))
+  scenario
+}
+
+test "a loaded aircraft drops its water and then goes home" {
+  flight = close_lake(valley(1), each(605..=610))
+  expect flight.drop_times() == [600, 610] and flight.lands == 620
+}
+
+test "an empty aircraft turns where it is" {
+  flight = close_lake(valley(1), 591)
+  expect flight.stops.size == 1 and flight.lands == 594
+  expect flight.stops[0].task is :turn(here) and here.meters_to(north(3)) < 10
+}
+
+test "a fill that isn't finished gives no water" {
+  flight = close_lake(valley(1), 604)
+  expect flight.drop_times() == [600] and flight.lands == 610
+}
+
+test "it carries on from another source for as long as it was to fly" {
+  flight = close_lake(with_river(), 606)
+  expect flight.sources() == [0, 1]
+  expect flight.drop_times() == [600, 610, 622, 634, 646, 658, 670, 682, 694, 706, 718]
+}
+
+test "it doesn't go to water that's unsuitable or full" {
+  var scenario = with_river()
+  scenario.sources[1].suits = [:helicopter]
+  expect close_lake(scenario, 606).sources() == [0]
+
+  scenario = with_river()
+  scenario.sources[1].limit = 1
+  scenario.sources[0].closed_at = 0
+  other = Flight { ..planner.plan(scenario, 540, [])[0], aircraft: 1 }
+  expect close_lake(scenario, 606, [other]).sources() == [0]
+}
+
+test "the lake may close at any minute" {
+  for now in 589..715 {
+    for scenario in [valley(1), with_river()] {
+      drops = close_lake(scenario, now).drop_times()
+      expect planned().drop_times().all(drop => drop > now or drops.has(drop))
+    }
+  }
+}
