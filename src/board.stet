@@ -27,6 +27,7 @@ pub data AssignmentView is Json {
   circuits: Int,
   drops_reported: Int,
   refuels_early: Bool,
+  diverted: Bool,
   from: Text,
   takes_off: ClockTime,
   to: Text,
@@ -62,6 +63,7 @@ fn summary(exercise: Exercise, assignment: Assignment, people: Members) -> Assig
     circuits: flight.drop_times().size,
     drops_reported: assignment.reported.size,
     refuels_early: refuels_early(exercise, flight, fuel - scenario.reserve_minutes),
+    diverted: assignment.is_diverted,
     from: scenario.bases[flight.from_base].name,
     takes_off: ClockTime(flight.takes_off),
     to: scenario.bases[flight.to_base].name,

@@ -1,10 +1,12 @@
 // One exercise: its people, its scenario, its clock and its assignments. Nothing here uses a port.
 import error
 import ./clock { Minute, Span }
+import ./diversion
 import ./flight { Flight }
 import ./gaps
 import ./planner
 import ./scenario { Name, Scenario }
+import ./traffic { Traffic }
 
 const max_trainees = 200
 
@@ -14,6 +16,7 @@ pub data Assignment {
   flight: Flight,
   pilot: Text? = none,
   reported: List<Minute> = [],  // the times of the drops that the pilot has reported
+  is_diverted: Bool = false,
 }
 
 pub type Status = offered | claimed | airborne | landed
@@ -95,6 +98,45 @@ fn Exercise.replan(edit self) {
     if number == @next_number { @next_number += 1 }
     @assignments.push(Assignment { number, flight })
   }
+}
+
+// The numbers of the claimed assignments whose pilots need to be told.
+pub data Closure { diverted: List<Int> = [], withdrawn: List<Int> = [] }
+
+// Flights in the air are diverted, claims that haven't taken off are withdrawn, and the rest of the
+// day is planned again.
+pub fn Exercise.close_source(edit self, source: Size) -> Closure {
+  if @scenario.sources[source].closed_at is not none { return Closure {} }
+  @scenario.sources[source].closed_at = @now
+
+  claimed = @assignments.filter(it => it.pilot is not none)
+  for assignment in claimed {
+    if assignment.status(@now) is :claimed and assignment.flight.needs(source, @now) {
+      @give_back(assignment.pilot else panic("it's claimed"), assignment.flight.takes_off)
+    }
+  }
+
+  var closure = Closure {}
+  for assignment in claimed {
+    index = @find(assignment.number)
+    if @assignments[index].pilot is none {
+      closure.withdrawn.push(assignment.number)
+    } else if assignment.flight.needs(source, @now) {
+      @divert(index)
+      closure.diverted.push(assignment.number)
+    }
+  }
+
+  @replan()
+  closure
+}
+
+fn Exercise.divert(edit self, index: Size) {
+  Assignment { number, flight, .. } = @assignments[index]
+  others =
+    @assignments.filter(it => it.pilot is not none and it.number != number).map(it => it.flight)
+  @assignments[index].flight = diversion.divert(@scenario, flight, @now, Traffic(@scenario, others))
+  @assignments[index].is_diverted = true
 }
 
 // An offer that nobody claimed by its takeoff doesn't fly, so the day is planned again without it.

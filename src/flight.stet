@@ -50,6 +50,10 @@ pub fn Flight.next_fill(self, now: Minute) -> Size? {
   @stops.find_where(stop => stop.task is :fill(_) and stop.leaves > now)
 }
 
+pub fn Flight.needs(self, source: Size, now: Minute) -> Bool {
+  @next_fill(now) is some(index) and @stops[index].task == :fill(source)
+}
+
 pub fn Flight.is_stop_at(self, stop: Stop, place: Place) -> Bool {
   match place {
     :source(source) => stop.task == :fill(source)

@@ -1,16 +1,20 @@
-// The routes that are used while an exercise runs: the instructor moves the clock, and pilots claim
-// assignments and report drops.
+// The routes that are used while an exercise runs: the instructor moves the clock and closes
+// sources, and pilots claim assignments and report drops.
+import error
 import json { Json }
-import server/http { Request, Response, SignedIn }
+import server/http { Request, Response, SignedIn, WithSlashes }
 import server/saved_state { Tx }
 import server/verbs { Verbs }
 import ./access
 import ./board
 import ./clock { ClockTime }
 import ./exercise { Exercise }
+import ./scenario
 
 pub fn add_routes(edit router: http.Router<Text>) {
   router.write("PUT /exercises/:id/clock", set_clock)
+  router.write("PUT /exercises/:id/sources/:source*/closure", close_source)
+  router.write("DELETE /exercises/:id/sources/:source*/closure", reopen_source)
   router.write("PUT /exercises/:id/assignments/:number/claim", claim_assignment)
   router.write("DELETE /exercises/:id/assignments/:number/claim", release)
   router.write("PUT /exercises/:id/assignments/:number/drops/:circuit", report_drop)
@@ -23,6 +27,37 @@ fn set_clock(caller: SignedIn<Text>, request: Request, id: Str, setting: ClockSe
     exercise.advance_to(setting.now.minute)
     http.json_of(200, setting)
   })
+}
+
+data ClosureView is Json { diverted: List<Int>, withdrawn: List<Int> }
+
+fn close_source(
+  caller: SignedIn<Text>,
+  request: Request,
+  id: Str,
+  source: WithSlashes,
+) -> Response {
+  access.change(request, caller, id, :instructor, (exercise, _) => {
+    closure = exercise.close_source(source_named(exercise, source.text))
+    http.json_of(200, ClosureView { diverted: closure.diverted, withdrawn: closure.withdrawn })
+  })
+}
+
+fn reopen_source(
+  caller: SignedIn<Text>,
+  request: Request,
+  id: Str,
+  source: WithSlashes,
+) -> Response {
+  access.change(request, caller, id, :instructor, (exercise, _) => {
+    index = source_named(exercise, source.text)
+    exercise.edit_scenario(it => it.sources[index].closed_at = none)
+    http.empty(204)
+  })
+}
+
+fn source_named(exercise: Exercise, name: Str) -> Size {
+  error.found(scenario.find_named(exercise.scenario.sources, name, it => it.name))
 }
 
 fn claim_assignment(caller: SignedIn<Text>, request: Request, id: Str, number: Int) -> Response {

@@ -286,6 +286,75 @@ test "a drop that's past shows as a gap until its pilot reports it" with scenari
   })
 }
 
+const river = `{"name":"Rio Tejo","lat":39.66,"lon":-8.05,"suits":["light_amphibian"],"limit":3}`
+
+test "closing a source diverts those in the air, withdraws other claims, and replans"
+    with scenarios {
+  with_class((path, ann, tom, una) => {
+    expect ann.post("{path}/sources", river).status() == 201
+    (toms, toms_next) = (assignment_of(tom, path, "A1"), assignment_of(tom, path, "A1", 1))
+    numbers = [toms, toms_next].map(it => tom.put("{it}/claim", "").int_at("number"))
+    expect una.put("{assignment_of(una, path, "A2")}/claim", "").status() == 200
+    expect set_clock(ann, path, "10:10") == 200
+    expect tom.put("{path}/sources/Cabril/closure", "").status() == 403
+    expect ann.put("{path}/sources/Alqueva/closure", "").status() == 404
+
+    closure = ann.put("{path}/sources/cabril/closure", "")
+    expect closure.int_at("diverted.size") == 2 and closure.int_at("diverted.0") == numbers[0]
+    expect closure.json_at("withdrawn") == "[{numbers[1]}]" and tom.get(toms_next).status() == 410
+    expect tom.get(toms).json_at("sources") == `["Cabril","Rio Tejo"]`
+    expect tom.get(toms).json_at("diverted") == "true"
+    expect una.get(assignment_of(una, path, "A2")).text_at("timetable.0.task") == "turn"
+    expect una.get(assignment_of(una, path, "A3")).json_at("sources") == `["Rio Tejo"]`
+    expect una.get("{path}/scenario").json_at("closed_sources")
+      == `[{"name":"Cabril","since":"10:10"}]`
+
+    // With no water left, nothing drops after the load that Tom has on board.
+    expect ann.put("{path}/sources/Rio%20Tejo/closure", "").status() == 200
+    expect ann.get("{path}/gaps").json_at("fires.0.gaps.1")
+      == `{"from":"10:12","until":"20:30","minutes":618}`
+
+    expect ann.delete("{path}/sources/Cabril/closure").status() == 204
+    expect una.get(assignment_of(una, path, "A3")).json_at("sources") == `["Cabril"]`
+  })
+}
+
+test "a claim that races with a closure never ends up on the closed source" with scenarios {
+  with_class((path, ann, tom, _) => {
+    first = assignment_of(tom, path, "A1")
+    (claimed, closure) = simulate(
+      only: [],
+      () => tasks.all(
+        () => tom.put("{first}/claim", ""),
+        () => ann.put("{path}/sources/Cabril/closure", ""),
+      ),
+    )
+
+    expect claimed.status() == if closure.int_at("withdrawn.size") == 1 { 200 } else { 410 }
+    expect tom.get("{path}/assignments").int_at("assignments.size") == 0
+  })
+}
+
+// This runs many times, each with a crash, a power loss or a disk fault at a different point.
+test "whatever fails, an acknowledged report is kept, and a closure is saved whole or not at all"
+    with scenarios {
+  with_class((path, ann, tom, _) => {
+    toms = assignment_of(tom, path, "A1")
+    expect tom.put("{toms}/claim", "").status() == 200 and set_clock(ann, path, "10:12") == 200
+    (report, closure) = simulate(
+      () => tasks.all(
+        () => tom.put("{toms}/drops/1", ""),
+        () => ann.put("{path}/sources/Cabril/closure", ""),
+      )
+    )
+
+    is_closed = ann.get("{path}/scenario").int_at("closed_sources.size") == 1
+    expect tom.get(toms).int_at("circuits") == if is_closed { 1 } else { 17 }
+    if closure.end is :status(200) { expect is_closed }
+    if report.end is :status(200) { expect tom.get(toms).int_at("drops_reported") == 1 }
+  })
+}
+
 // The next two tests find each route by themselves, and copy the requests that are sent here.
 fn set_up_customer(name: Str) -> Customer {
   instructor = sign_up(name)
@@ -296,6 +365,17 @@ fn set_up_customer(name: Str) -> Customer {
   expect instructor.put("{flown}/claim", "").status() == 200
   expect set_clock(instructor, path, "10:12") == 200
   expect instructor.put("{flown}/drops/1", "").status() == 200
+
+  kinds = `"helicopter","light_amphibian","heavy_amphibian"`
+  airport = base.replace("Proença", name).replace("}", `,"suits":[` + kinds + "]}")
+  sea = river.replace("Rio Tejo", name).replace(`"light_amphibian"`, kinds)
+  canadair = fire_boss(name).replace("light", "heavy")
+  for (list, body) in [("bases", airport), ("sources", sea), ("aircraft", canadair)] {
+    expect instructor.post("{path}/{list}", body).status() == 201
+  }
+
+  expect instructor.put("{path}/sources/Cabril/closure", "").status() == 200
+  expect instructor.delete("{path}/sources/Cabril/closure").status() == 204
 
   next = assignment_of(trainee, path, "A2")
   expect trainee.put("{next}/claim", "").status() == 200
@@ -310,9 +390,13 @@ fn set_up_customer(name: Str) -> Customer {
 test "each route keeps classes apart" with scenarios {
   set_time_limit(5m)
 
-  // Any instructor may enroll any member, by the name that they signed up with.
   access_test.run(with_server, set_up_customer, [
+    // Any instructor may enroll any member, by the name that they signed up with.
     :shared_input("PUT /exercises/:id/trainees/:name*", "name"),
+
+    // A new entry may have a name that's also used in someone else's exercise.
+    :shared_input("POST /exercises/:id/sources", "name"),
+    :shared_input("POST /exercises/:id/aircraft", "name"),
   ])
 }
 

@@ -142,9 +142,12 @@ fn add_aircraft(caller: SignedIn<Text>, request: Request, id: Str, new: Aircraft
   })
 }
 
+data ClosedSource { name: Text, since: ClockTime }
+
 data Entries is Json {
   bases: List<BaseEntry>,
   sources: List<SourceEntry>,
+  closed_sources: List<ClosedSource>,
   fires: List<FireEntry>,
   aircraft: List<AircraftEntry>,
 }
@@ -155,6 +158,10 @@ fn show(caller: SignedIn<Text>, id: Str) -> Entries {
   Entries {
     bases: bases.map(base_entry),
     sources: sources.map(source_entry),
+    closed_sources: sources.filter_map(it => ClosedSource {
+      name: it.name,
+      since: ClockTime(try it.closed_at),
+    }),
     fires: fires.map(fire_entry),
     aircraft: aircraft.map(it => aircraft_entry(it, bases)),
   }
