@@ -1,0 +1,216 @@
+// Plays random exercises, and after each step holds the plan up to a plain model of the rules. The
+// model is written from SPEC.md and NOTES.md, and calls nothing of the planner's or safety.stet's.
+import random { Rng }
+import ./flight { Stop }
+import ./geography { Position }
+import ./safety
+import ./scenario { Aircraft, Base, Fire, Kind, Source }
+
+fn between(edit rng: Rng, low: Int, high: Int) -> Int { low + rng.below(high - low + 1) }
+
+// Some places are on top of each other, and some are too far away to reach.
+fn somewhere(edit rng: Rng) -> Position {
+  degrees = [0.0, 0.1, 0.3, 0.3, 0.6, 3.0][rng.below(6)]
+  Position(39.5 + rng.float() * degrees, -8.0 - rng.float() * degrees)
+}
+
+fn some_kinds(edit rng: Rng) -> List<Kind> {
+  left_out = rng.below(5)
+  Kind.all.filter(kind => Int(kind) != left_out)
+}
+
+fn add_something(edit scenario: Scenario, edit rng: Rng, name: Str, choice: Int) {
+  position = somewhere(edit rng)
+  (starts, ends) = (between(edit rng, 0, 800), between(edit rng, 801, 1_439))
+  match choice {
+    0 => scenario.add_base(Base { name, position, suits: some_kinds(edit rng) })
+    1 | 2 => {
+      suits = some_kinds(edit rng)
+      scenario.add_source(Source { name, position, suits, limit: between(edit rng, 1, 3) })
+    }
+    3 => {
+      (limit, pace) = (between(edit rng, 1, 4), between(edit rng, 1, 20))
+      scenario.add_fire(Fire { name, position, limit, pace, starts, ends })
+    }
+    else => {
+      base = rng.below(scenario.bases.size)
+      kinds = scenario.bases[base].suits
+      scenario.add_aircraft(Aircraft {
+        name,
+        kind: kinds[rng.below(kinds.size)],
+        base,
+        speed: between(edit rng, 100, 400),
+        endurance_minutes: scenario.reserve_minutes + between(edit rng, 1, 200),
+        fill_minutes: between(edit rng, 1, 3),
+        refuel_minutes: between(edit rng, 1, 60),
+        duty_starts: starts,
+        duty_ends: ends,
+      })
+    }
+  }
+}
+
+fn random_exercise(edit rng: Rng) -> Exercise {
+  var scenario = Scenario {
+    sunrise: between(edit rng, 0, 600),
+    sunset: between(edit rng, 900, 1_439),
+    reserve_minutes: [0, 20, 45][rng.below(3)],
+  }
+
+  for index, choice in [0, 0, 1, 1, 1, 3, 3, 4, 4, 4, 4, 4] {
+    add_something(edit scenario, edit rng, "{index}", choice)
+  }
+
+  var exercise = Exercise { name: "Drill", instructor: "ann", scenario, now: 600 }
+  exercise.replan()
+  exercise
+}
+
+fn take_step(edit exercise: Exercise, edit rng: Rng, name: Str) {
+  source = rng.below(exercise.scenario.sources.size)
+  chosen = rng.choice(exercise.assignments)?.number else 0
+  pilot = exercise.assignments.first_where(it => it.number == chosen)?.pilot else "nobody"
+  match rng.below(12) {
+    0 | 1 | 2 => exercise.advance_to(min(exercise.now + [1, 7, 25, 90][rng.below(4)], 1_439))
+    3 | 4 => _ = exercise.close_source(source)
+    5 => exercise.edit_scenario(it => for edit water in it.sources { water.closed_at = none })
+    6 => exercise.edit_scenario(it => add_something(edit it, edit rng, name, rng.below(5)))
+    7 => exercise.release(pilot, chosen) catch _ {}
+    8 => exercise.report_drop(pilot, chosen, between(edit rng, 1, 3)) catch _ {}
+    9 => exercise.claim_for("pilot {rng.below(6)}", chosen) catch _ {}
+    else => for offer in copy exercise.assignments {
+      if offer.flight.takes_off > exercise.now + 200 { continue }
+      exercise.claim_for("pilot {offer.flight.aircraft}", offer.number) catch _ {}
+    }
+  }
+}
+
+// By the chord through the Earth, which is another formula than the program's.
+fn kilometers(a: Position, b: Position) -> F64 {
+  (north_a, east_a) = (F64(a.north).to_radians() / 1e6, F64(a.east).to_radians() / 1e6)
+  (north_b, east_b) = (F64(b.north).to_radians() / 1e6, F64(b.east).to_radians() / 1e6)
+  x = north_a.cos() * east_a.cos() - north_b.cos() * east_b.cos()
+  y = north_a.cos() * east_a.sin() - north_b.cos() * east_b.sin()
+  2.0 * 6_371.0 * (x.hypot(y).hypot(north_a.sin() - north_b.sin()) / 2.0).asin()
+}
+
+// Follows one aircraft through its day.
+fn expect_flyable(scenario: Scenario, aircraft: Aircraft, flights: [Flight]) {
+  var here = scenario.bases[aircraft.base].position
+  var time = max(aircraft.duty_starts, scenario.sunrise)
+  for flight in flights.sorted_by(it => it.takes_off) {
+    expect flight.takes_off >= time
+    time = flight.takes_off
+    var is_loaded = false
+    for stop in flight.stops {
+      next = match stop.task {
+        :fill(index) => {
+          source = scenario.sources[index]
+          expect source.suits.has(aircraft.kind) and stop.leaves <= (source.closed_at else 1_440)
+          expect not is_loaded and stop.leaves - stop.arrives == aircraft.fill_minutes
+          source.position
+        }
+        :drop => {
+          expect is_loaded
+          scenario.fires[flight.fire].position
+        }
+        :turn(position) => position
+      }
+
+      expect kilometers(here, next) * 60.0 <= F64(aircraft.speed * (stop.arrives - time))
+      (here, time, is_loaded) = (next, stop.leaves, stop.task is :fill(_))
+    }
+
+    base = scenario.bases[flight.to_base]
+    expect base.suits.has(aircraft.kind) and not is_loaded
+    expect kilometers(here, base.position) * 60.0 <= F64(aircraft.speed * (flight.lands - time))
+    fuel = aircraft.endurance_minutes - (flight.lands - flight.takes_off)
+    left = [fuel, aircraft.duty_ends - flight.lands, scenario.sunset - flight.lands]
+    expect left.all(minutes => minutes >= scenario.reserve_minutes)
+    (here, time) = (base.position, flight.lands + aircraft.refuel_minutes)
+  }
+}
+
+// `visits` has each flight's stops at one place.
+fn expect_within(limit: Int, visits: [List<Stop>]) {
+  var crowd = List.filled(1_440, 0)
+  for stops in visits.filter(it => not it.is_empty()) {
+    for minute in stops[0].arrives..stops[stops.size - 1].leaves { crowd[minute] += 1 }
+  }
+
+  expect crowd.all(count => count <= limit)
+}
+
+fn expect_gaps(exercise: Exercise, index: Size) {
+  fire = exercise.scenario.fires[index]
+  var has_water = List.filled(1_440, false)
+  for assignment in exercise.assignments.filter(it => it.flight.fire == index) {
+    for stop in assignment.flight.stops {
+      counts = stop.leaves >= exercise.now or assignment.reported.has(stop.leaves)
+      if stop.task is :drop and counts { has_water[stop.leaves] = true }
+    }
+  }
+
+  var expected = List<Span>(), last = fire.starts
+  for minute in fire.starts + 1..=fire.ends {
+    if not has_water[minute] and minute < fire.ends { continue }
+    if minute - last > fire.pace { expected.push(Span { from: last, until: minute }) }
+    last = minute
+  }
+
+  expect exercise.gaps_over(index) == expected
+}
+
+fn expect_rules_hold(exercise: Exercise) {
+  (scenario, flights) = (exercise.scenario, exercise.flights())
+  for index, aircraft in scenario.aircraft {
+    expect_flyable(scenario, aircraft, flights.filter(it => it.aircraft == index))
+  }
+
+  for index, source in scenario.sources {
+    expect_within(
+      source.limit,
+      flights.map(it => it.stops.filter(stop => stop.task == :fill(index))),
+    )
+  }
+
+  for index, fire in scenario.fires {
+    here = flights.filter(it => it.fire == index)
+    expect_within(fire.limit, here.map(it => it.stops.filter(stop => stop.task is :drop)))
+    expect_gaps(exercise, index)
+  }
+
+  for a in exercise.assignments {
+    expect a.pilot is not none or a.flight.takes_off >= exercise.now
+    for b in exercise.assignments.filter(it => it.number != a.number and it.pilot == a.pilot) {
+      expect a.pilot is none
+        or a.flight.lands <= b.flight.takes_off
+        or b.flight.lands <= a.flight.takes_off
+    }
+  }
+}
+
+// What has been flown stays as it was, and a flight in the air never lands later than it was to.
+fn expect_history_kept(before: Exercise, after: Exercise) {
+  for was in before.assignments {
+    if was.pilot is none or was.flight.takes_off >= before.now { continue }
+    now = after.assignments[after.find(was.number)]
+    expect now.pilot == was.pilot and now.flight.lands <= was.flight.lands
+    expect was.reported.all(drop => now.reported.has(drop) and now.flight.drop_times().has(drop))
+    expect was.flight.stops.all(stop => stop.leaves > before.now or now.flight.stops.has(stop))
+  }
+}
+
+test "whatever happens in an exercise, its plan keeps the rules" {
+  var rng = random.new(u64(each(0..60)))
+  var exercise = random_exercise(edit rng)
+  for step in 0..40 {
+    before = copy exercise
+    take_step(edit exercise, edit rng, "step {step}")
+    expect_rules_hold(exercise)
+    expect_history_kept(before, exercise)
+
+    // The store would answer 500 if these failed.
+    expect safety.is_safe(exercise.scenario, exercise.flights()) and exercise.has_sound_crews()
+  }
+}
