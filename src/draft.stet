@@ -146,7 +146,6 @@ fn Draft.fill(edit self, most: Int) {
     due = @demands[fire].next_dry(@demands[fire].cursor)
     if due == minutes_per_day { return }
 
-    @work += @chart.approaches[fire].sum(it => it.circuits.size)
     sortie = @best_sortie(fire, due) else {
       @demands[fire].cursor = minutes_per_day
       continue
@@ -160,10 +159,10 @@ fn Draft.fill(edit self, most: Int) {
 }
 
 // Of the aircraft that can drop soonest, returns the one that spends the least time on each drop.
-fn Draft.best_sortie(self, fire: Size, due: Int) -> Sortie? {
+fn Draft.best_sortie(edit self, fire: Size, due: Int) -> Sortie? {
   var best: Sortie? = none
-  for aircraft, ready in @fleet {
-    if best is some(found) and ready.at >= found.run.first_drop { continue }
+  for aircraft in 0..@fleet.size {
+    if best is some(found) and @fleet[aircraft].at >= found.run.first_drop { continue }
     sortie = @best_source(aircraft, fire, due) else continue
     if best is not some(found)
         or (sortie.run.first_drop, sortie.cost) < (found.run.first_drop, found.cost) {
@@ -175,12 +174,13 @@ fn Draft.best_sortie(self, fire: Size, due: Int) -> Sortie? {
 }
 
 // Weighs how soon a source gives the first drop against how much time each drop takes.
-fn Draft.best_source(self, aircraft: Size, fire: Size, due: Int) -> Sortie? {
+fn Draft.best_source(edit self, aircraft: Size, fire: Size, due: Int) -> Sortie? {
   soonest = max(due, @fleet[aircraft].at)
   var best: Sortie? = none
   for circuit in @chart.approaches[fire][aircraft].circuits {
     // The circuits only get longer from here.
     if best is some(found) and soonest + circuit.period() >= found.cost { break }
+    @work += 1
     sortie = @earliest_sortie(aircraft, fire, circuit, due) else continue
     if best is not some(found) or sortie.cost < found.cost { best = sortie }
   }

@@ -24,9 +24,14 @@ claim never uses private_rows.read_as except [access.open, state.State.rules]
 fn add_routes(edit router: http.Router<Text>) {
   accounts.add_routes(edit router)
   exercise_routes.add_routes(edit router)
-  scenario_routes.add_routes(edit router)
   board.add_routes(edit router)
-  flying_routes.add_routes(edit router)
+
+  // These may replan, which takes the largest exercise close to the default limit.
+  router.with(http.Options { cpu: 1s }, group => {
+    scenario_routes.add_routes(edit group)
+    flying_routes.add_routes(edit group)
+  })
+
   router.health("/healthz", () => true)
 }
 

@@ -7,7 +7,8 @@ import ./flight { Flight }
 import ./gaps
 import ./scenario { Scenario }
 
-const max_work = 1_000_000
+// In a Draft's units. This takes about a tenth of a second, and other writes wait for it.
+const max_work = 2_000_000
 
 // In minutes, with the likeliest to help first.
 const staggers = [0, 40, 20, 60, 10, 30, 50, 15, 80, 25, 5, 35, 45, 70, 100]
@@ -20,6 +21,7 @@ const spacings = [100, 150, 200, 300, 125, 500, 1_000]
 // several short ones do. Between equals, fewer drops save fuel.
 type Score = (Int, Int)
 
+// `tactics`, `score` and `flights` are those of the best draft so far.
 type Search {
   scenario: read Scenario,
   chart: read Chart,
@@ -27,6 +29,7 @@ type Search {
   claimed: [Flight],
   tactics: List<Tactic>,
   score: Score? = none,
+  flights: List<Flight> = [],
   work: Int = 0,
 }
 
@@ -43,7 +46,7 @@ pub fn plan(scenario: Scenario, now: Minute, claimed: [Flight]) -> List<Flight> 
     for fire in 0..fire_count { search.tune(fire, fire + 1) }
   }
 
-  Draft(scenario, chart, now, claimed, search.tactics).flights()
+  take search.flights
 }
 
 // Tries each tactic on the fires from `first` up to `end`.
@@ -68,7 +71,9 @@ fn Search.try_tactics(edit self, take tactics: List<Tactic>) {
   draft = Draft(@scenario, @chart, @now, @claimed, tactics)
   score = score_of(draft, @scenario)
   @work += draft.work
-  if @score is not some(best) or score < best { (@tactics, @score) = (tactics, score) }
+  if @score is not some(best) or score < best {
+    (@tactics, @score, @flights) = (tactics, score, draft.flights())
+  }
 }
 
 fn score_of(draft: Draft, scenario: Scenario) -> Score {

@@ -1,14 +1,34 @@
-// Runs the built server, with real sockets and files.
+// Runs the largest exercises that the limits allow through the built server, with real sockets and
+// files, and prints each one's slowest request. Any reply but a 2xx fails the script.
 import exec
 import json { Json }
+import random { Rng }
 import settings
 import unix
 import web
 
-data Login is Json { name: Text, password: Text }
 data Joined is Json { token: Text }
-data NewExercise is Json { name: Text, sunrise: Text, sunset: Text, reserve_minutes: Int }
-data Summary is Json { id: Text, now: Text }
+data Created is Json { id: Text }
+data Assignment is Json { number: Int, aircraft: Text }
+data Board is Json { assignments: List<Assignment> }
+
+// `degrees` is the size of the square that the places are scattered over.
+table Shape | degrees: F64 | limit: Int | pace: Int | endurance: Int | refuel: Int {
+  country   | 2.5          | 6          | 5         | 180            | 30
+  crowded   | 0.5          | 1          | 1         | 180            | 1
+  hopping   | 0.1          | 80         | 1         | 12             | 1
+  nonstop   | 0.0          | 80         | 1         | 720            | 1
+  scattered | 2.0          | 2          | 1         | 25             | 1
+}
+
+type Session { api: web.Client, slowest: Duration = 0s }
+
+fn Session.call(edit self, method: Str, path: Url, body: Str = "") -> Text {
+  began = Clock.monotonic()
+  reply = @api.request(path, web.Request { method, body: :bytes("application/json", body) })
+  @slowest = max(@slowest, Clock.monotonic() - began)
+  reply.text()
+}
 
 // Starts the server, and waits until it says that it's ready.
 fn start() -> exec.Child {
@@ -19,14 +39,82 @@ fn start() -> exec.Child {
   server
 }
 
+fn place(edit rng: Rng, shape: Shape, index: Int) -> json.Writer {
+  json.object()
+    .put("name", "n{index}")
+    .put("lat", 38.5 + rng.float() * shape.degrees)
+    .put("lon", -9.0 + rng.float() * shape.degrees)
+}
+
+fn enter(edit session: Session, shape: Shape) -> Text {
+  day = `{"name":"Largest","sunrise":"00:00","sunset":"23:59","reserve_minutes":0}`
+  id = json.decode<Created>(session.call("POST", "/exercises", day)).id
+  var rng = random.new(1)
+  for i in 0..40 {
+    _ = session.call("POST", "/exercises/{id}/bases", place(edit rng, shape, i).finish())
+    source = place(edit rng, shape, i).put("suits", ["helicopter"]).put("limit", shape.limit)
+    _ = session.call("POST", "/exercises/{id}/sources", source.finish())
+  }
+
+  for i in 0..80 {
+    aircraft = json.object()
+      .put("name", "n{i}")
+      .put("kind", "helicopter")
+      .put("base", "n{i % 40}")
+      .put("speed_kmh", 180 + i)
+      .put("endurance_minutes", shape.endurance)
+      .put("fill_minutes", 1)
+      .put("refuel_minutes", shape.refuel)
+      .put("duty_starts", "00:00")
+      .put("duty_ends", "23:59")
+    _ = session.call("POST", "/exercises/{id}/aircraft", aircraft.finish())
+  }
+
+  for i in 0..20 {
+    fire = place(edit rng, shape, i).put("limit", shape.limit).put("drop_every_minutes", shape.pace)
+    _ = session.call("POST", "/exercises/{id}/fires", fire.finish())
+  }
+
+  id
+}
+
+// Claims one aircraft's day, and closes sources while it flies. Returns the board that's left.
+fn play(edit session: Session, id: Str) -> Text {
+  offers = json.decode<Board>(session.call("GET", "/exercises/{id}/assignments")).assignments
+  for offer in offers.filter(it => it.aircraft == offers[0].aircraft) {
+    _ = session.call("PUT", "/exercises/{id}/assignments/{offer.number}/claim")
+  }
+
+  _ = session.call("PUT", "/exercises/{id}/clock", `{"now":"00:30"}`)
+  for i in 0..5 {
+    _ = session.call("PUT", "/exercises/{id}/sources/n{i}/closure")
+  }
+
+  _ = session.call("GET", "/exercises/{id}/gaps")
+  _ = session.call("GET", "/exercises/{id}/scenario")
+  session.call("GET", "/exercises/{id}/assignments")
+}
+
 fn main() {
   url = settings.url("URL") else panic("URL isn't set")
-  var api = web.Client { site: web.site(url) }, server = start()
-  login = Login { name: "ann", password: "a long password" }
-  token = api.post_json<Joined>("/join", json.encode(login)).token
-  api.auth = web.bearer_from_secret(copy token, url)
-  new = NewExercise { name: "Drill", sunrise: "06:30", sunset: "20:30", reserve_minutes: 30 }
-  if api.post_json<Summary>("/exercises", json.encode(new)).now != "06:30" { panic("wrong clock") }
+  var session = Session { api: web.Client { site: web.site(url) } }, server = start()
+  joined = session.call("POST", "/join", `{"name":"ann","password":"a long password"}`)
+  session.api.auth = web.bearer_from_secret(json.decode<Joined>(joined).token, url)
+
+  var boards = Map<Text, Text>()
+  for shape in Shape.all {
+    session.slowest = 0s
+    id = enter(edit session, shape)
+    boards[id] = play(edit session, id)
+    count = json.decode<Board>(boards[id]).assignments.size
+    Console.print("{shape.name}: {count} assignments, and {session.slowest} at the slowest")
+  }
+
+  _ = exec.stop(server, :kill, 0s)
+  server = start()
+  for id, board in boards {
+    if session.call("GET", "/exercises/{id}/assignments") != board { panic("a plan was lost") }
+  }
 
   // On Windows, :term is a kill.
   stopped = exec.stop(server, :term, 10s)
