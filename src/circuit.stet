@@ -10,6 +10,12 @@ pub data Circuit { source: Size, fill: Minutes, leg: Size }
 
 // Returns the circuits that this aircraft could fly at this fire, shortest first.
 pub fn choices(scenario: Scenario, aircraft: Aircraft, fire: Fire) -> List<Circuit> {
+  claim every circuit in result {
+    scenario.sources.get(circuit.source) is some(source)
+      and source.closed_at is none
+      and source.suits.has(aircraft.kind)
+  }
+
   var circuits = List<Circuit>()
   for index, source in scenario.sources {
     if source.closed_at is none and source.suits.has(aircraft.kind) {
@@ -39,6 +45,8 @@ pub fn Circuit.longest_run(
   source: Airspace,
   fire: Airspace,
 ) -> Run {
+  claim if result.count > 0 { result.last_drop() <= deadline }
+
   source_allows = source.next_full(first_drop - @lead()) + @leg + drop_minutes
   fire_allows = fire.next_full(first_drop - drop_minutes)
   last = min(deadline, min(source_allows, fire_allows))
@@ -47,6 +55,8 @@ pub fn Circuit.longest_run(
 
 fn drops_between(first: Int, last: Int, period: Int) -> Size {
   require period > 0
+  claim if result > 0 { first + (result - 1) * period <= last }
+  claim first + result * period > last
 
   if last < first { 0 } else { (last - first) / period + 1 }
 }

@@ -219,6 +219,10 @@ fn Draft.earliest_sortie(self, index: Size, fire: Size, circuit: Circuit, due: I
 }
 
 fn latest_landing(aircraft: Aircraft, scenario: Scenario, takes_off: Int) -> Int {
+  claim aircraft.endurance_minutes - (result - takes_off) >= scenario.reserve_minutes
+  claim aircraft.duty_ends - result >= scenario.reserve_minutes
+  claim scenario.sunset - result >= scenario.reserve_minutes
+
   tanks_run_dry = takes_off + aircraft.endurance_minutes
   min(tanks_run_dry, min(aircraft.duty_ends, scenario.sunset)) - scenario.reserve_minutes
 }

@@ -150,6 +150,14 @@ pub fn Exercise.advance_to(edit self, now: Minute) {
 }
 
 pub fn Exercise.claim_for(edit self, pilot: Str, number: Int) {
+  claim if succeeds {
+    any it in @assignments { it.number == number and it.pilot == pilot }
+  }
+
+  // Nobody loses an assignment to another pilot's claim.
+  claim @assignments.size == old @assignments.size
+  claim every i, was in old @assignments { was.pilot is none or @assignments[i] == was }
+
   index = @find(number)
   wanted = @assignments[index]
   if wanted.pilot == pilot { return }
@@ -186,6 +194,12 @@ pub fn Exercise.release(edit self, pilot: Str, number: Int) {
 
 // Circuits are numbered from 1. A second report of the same drop changes nothing.
 pub fn Exercise.report_drop(edit self, pilot: Str, number: Int, circuit: Int) {
+  // A report changes only the pilot's own assignment, and never a timetable.
+  claim @assignments.size == old @assignments.size
+  claim every i, was in old @assignments {
+    @assignments[i].flight == was.flight and (was.pilot == pilot or @assignments[i] == was)
+  }
+
   index = @find_own(pilot, number)
   drops = @assignments[index].flight.drop_times()
   if not (1 <= circuit <= drops.size) { fail error.not_found("it has no such circuit") }

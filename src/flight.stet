@@ -64,6 +64,10 @@ pub fn Flight.is_stop_at(self, stop: Stop, place: Place) -> Bool {
 // When the flight counts against a place's limit: from its first arrival there until it leaves for
 // the last time. That's empty if it never goes there.
 pub fn Flight.span_at(self, place: Place) -> Span {
+  claim every stop in @stops {
+    if @is_stop_at(stop, place) { result.from <= stop.arrives and stop.leaves <= result.until }
+  }
+
   var span = Span { from: minutes_per_day - 1, until: 0 }
   for stop in @stops {
     if @is_stop_at(stop, place) {

@@ -1,11 +1,43 @@
 // Where a fire goes without water for longer than it should.
 import ./clock { Minute, Span }
 
+spec fn is_dry(drops: [Minute], from: Int, until: Int) -> Bool {
+  every drop in drops { drop <= from or until <= drop }
+}
+
 // Returns each stretch of the window that has no drop and is longer than the pace, in order. A gap
 // runs from one drop to the next, or from the window's start, or to its end.
 pub fn find(drops: [Minute], window: Span, pace: Int) -> List<Span> {
+  // Each gap is real.
+  claim every gap in result {
+    window.from <= gap.from
+      and gap.until <= window.until
+      and gap.until - gap.from > pace
+      and is_dry(drops, gap.from, gap.until)
+  }
+
+  // No dry stretch that's longer than the pace is left out.
+  claim every from in window.from..window.until {
+    every until in from + 1..window.until + 1 {
+      if until - from > pace and is_dry(drops, from, until) {
+        any gap in result { gap.from <= from and until <= gap.until }
+      }
+    }
+  }
+
   var gaps = List<Span>(), last = window.from
-  for drop in drops.sorted() {
+  in_order = drops.sorted()
+  for done, drop in in_order {
+    invariant every i in 0..done { in_order[i] <= last or in_order[i] >= window.until }
+    invariant last == window.from
+      or (last < window.until and any i in 0..done { in_order[i] == last })
+    invariant every gap in gaps {
+      window.from <= gap.from
+        and gap.until <= window.until
+        and gap.until - gap.from > pace
+        and is_dry(in_order, gap.from, gap.until)
+    }
+
     if drop <= last or drop >= window.until { continue }
     if drop - last > pace { gaps.push(Span { from: last, until: drop }) }
     last = drop

@@ -1,11 +1,73 @@
 // The check that every saved plan has to pass. It reads only the timetables and the scenario, and
 // shares none of the planner's scheduling, so a slip there can't hide itself here.
+import ./clock { Span }
 import ./flight { Flight, Place, Stop, drop_minutes }
 import ./geography { Position, flying_minutes }
 import ./scenario { Aircraft, Scenario }
 
+spec fn lands_with_reserve(scenario: Scenario, flight: Flight) -> Bool {
+  aircraft = scenario.aircraft.get(flight.aircraft) else return false
+  fuel_left = aircraft.endurance_minutes - (flight.lands - flight.takes_off)
+  fuel_left >= scenario.reserve_minutes
+    and aircraft.duty_ends - flight.lands >= scenario.reserve_minutes
+    and scenario.sunset - flight.lands >= scenario.reserve_minutes
+    and flight.takes_off >= aircraft.duty_starts
+    and flight.takes_off >= scenario.sunrise
+}
+
+spec fn uses_fit_water(scenario: Scenario, flight: Flight) -> Bool {
+  aircraft = scenario.aircraft.get(flight.aircraft) else return false
+  every stop in flight.stops {
+    if stop.task is :fill(index) {
+      scenario.sources.get(index) is some(source)
+        and source.suits.has(aircraft.kind)
+        and (source.closed_at is not some(closed_at) or stop.leaves <= closed_at)
+    }
+  }
+}
+
+spec fn is_refueled_between(scenario: Scenario, flights: [Flight]) -> Bool {
+  every i, later in flights {
+    every j in 0..i {
+      if flights[j].aircraft == later.aircraft {
+        scenario.aircraft.get(later.aircraft) is some(aircraft)
+          and later.takes_off - flights[j].lands >= aircraft.refuel_minutes
+      }
+    }
+  }
+}
+
+// It has arrived at the place by this minute, and has yet to leave it for the last time.
+spec fn is_assigned(flight: Flight, place: Place, minute: Int) -> Bool {
+  flight.stops.any(stop => flight.is_stop_at(stop, place) and stop.arrives <= minute)
+    and flight.stops.any(stop => flight.is_stop_at(stop, place) and minute < stop.leaves)
+}
+
+spec fn is_never_over(flights: [Flight], place: Place, limit: Int) -> Bool {
+  every minute: Int {
+    flights.count(flight => is_assigned(flight, place, minute)) <= limit
+  }
+}
+
 // Each aircraft's flights have to be listed in the order that it flies them.
 pub fn is_safe(scenario: Scenario, flights: [Flight]) -> Bool {
+  claim if result {
+    every flight in flights { lands_with_reserve(scenario, flight) }
+  }
+
+  claim if result {
+    every flight in flights { uses_fit_water(scenario, flight) }
+  }
+
+  claim if result { is_refueled_between(scenario, flights) }
+  claim if result {
+    every i, source in scenario.sources { is_never_over(flights, :source(i), source.limit) }
+  }
+
+  claim if result {
+    every i, fire in scenario.fires { is_never_over(flights, :fire(i), fire.limit) }
+  }
+
   flights.all(flight => is_safe_alone(scenario, flight))
     and follow_on(scenario, flights)
     and are_within_limits(scenario, flights)
@@ -85,6 +147,48 @@ fn are_within_limits(scenario: Scenario, flights: [Flight]) -> Bool {
 
 // A crowd only grows when someone arrives, so those are the only minutes to count.
 fn is_within_limit(flights: [Flight], place: Place, limit: Size) -> Bool {
+  claim if result { is_never_over(flights, place, limit) }
+
   spans = flights.map(flight => flight.span_at(place))
-  spans.all(span => span.is_empty() or spans.count(other => other.has(span.from)) <= limit)
+  holds = spans.all(span => span.is_empty() or spans.count(other => other.has(span.from)) <= limit)
+  prove if holds { is_never_over(flights, place, limit) } by {
+    prove every minute: Int {
+      flights.count(flight => is_assigned(flight, place, minute)) <= limit
+    } by {
+      arrivals_are_enough(spans, limit, minute)
+      spans_count_everyone(flights, spans, place, minute)
+    }
+  }
+
+  holds
+}
+
+spec fn crowd(spans: [Span], minute: Int) -> Int {
+  spans.count(span => span.from <= minute < span.until)
+}
+
+// Step back from any minute to the last one in which someone arrived. The crowd was no smaller
+// then.
+proof fn arrivals_are_enough(spans: [Span], limit: Size, minute: Int) {
+  require every span in spans { span.until <= span.from or crowd(spans, span.from) <= limit }
+  claim crowd(spans, minute) <= limit
+  decreases max(minute + 1, 0)
+
+  if minute >= 0 and not spans.any(span => span.from == minute and minute < span.until) {
+    arrivals_are_enough(spans, limit, minute - 1)
+    prove crowd(spans, minute) <= crowd(spans, minute - 1)
+  }
+}
+
+proof fn spans_count_everyone(flights: [Flight], spans: [Span], place: Place, minute: Int) {
+  require spans.size == flights.size
+  require every i, flight in flights {
+    if is_assigned(flight, place, minute) { spans[i].from <= minute < spans[i].until }
+  }
+
+  claim flights.count(flight => is_assigned(flight, place, minute)) <= crowd(spans, minute)
+
+  if flights.size > 0 {
+    spans_count_everyone(flights[..flights.size - 1], spans[..spans.size - 1], place, minute)
+  }
 }
