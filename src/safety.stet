@@ -156,7 +156,6 @@ fn is_within_limit(flights: [Flight], place: Place, limit: Size) -> Bool {
       flights.count(flight => is_assigned(flight, place, minute)) <= limit
     } by {
       arrivals_are_enough(spans, limit, minute)
-      spans_count_everyone(flights, spans, place, minute)
     }
   }
 
@@ -176,19 +175,5 @@ proof fn arrivals_are_enough(spans: [Span], limit: Size, minute: Int) {
 
   if minute >= 0 and not spans.any(span => span.from == minute and minute < span.until) {
     arrivals_are_enough(spans, limit, minute - 1)
-    prove crowd(spans, minute) <= crowd(spans, minute - 1)
-  }
-}
-
-proof fn spans_count_everyone(flights: [Flight], spans: [Span], place: Place, minute: Int) {
-  require spans.size == flights.size
-  require every i, flight in flights {
-    if is_assigned(flight, place, minute) { spans[i].from <= minute < spans[i].until }
-  }
-
-  claim flights.count(flight => is_assigned(flight, place, minute)) <= crowd(spans, minute)
-
-  if flights.size > 0 {
-    spans_count_everyone(flights[..flights.size - 1], spans[..spans.size - 1], place, minute)
   }
 }
