@@ -19,3 +19,32 @@
 5. The gap report hides no stretch without water that is longer than the requested pace.
 6. Only the people in an exercise see it. Only its instructor changes the scenario, and only the
    pilot who claimed an assignment reports its drops.
+
+## Other rules
+
+- Flights go by the great circle in still air, and each leg is rounded up to whole minutes. A drop
+  takes one minute. Fuel is counted in minutes, at one rate.
+- An aircraft starts the day at its base with full tanks, and takes `refuel_minutes` after every
+  landing. Duty hours belong to the aircraft's crew, and not to the trainee who plays them.
+- An assignment serves one fire, and lands at the base nearest that fire that suits the aircraft.
+  Nothing takes off before sunrise or its duty, and no flight is made just to move an aircraft.
+- Plans are compared by the squares of the minutes by which gaps exceed the pace, which favors several
+  short gaps to one long one. All fires count alike.
+- `refuels_early` means that the aircraft has fuel for another circuit, and flies again later.
+- A gap runs from drop to drop, or from the fire's start, or to its end. Offers count as if they
+  will be claimed. A drop whose minute has passed counts only if it was reported, which can be done
+  at any later time. A second report of it changes nothing.
+- An offer can be claimed up to and including the minute of its takeoff. Once the clock passes an
+  unclaimed one, the offers are replanned. An offer that changes gets a new number.
+- An aircraft's assignments are claimed in order. Until they have all landed, their pilot can't
+  claim another aircraft, and nobody else can claim that one.
+- Giving back a claim gives back that pilot's later ones. So does being dismissed or closing the
+  account, though a flight in the air flies on. Closing an account deletes the exercises that it ran.
+- Only a closure changes a claimed assignment. One that hasn't taken off is withdrawn, with its
+  pilot's later claims. One in the air drops what it has on board, and carries on at the same fire
+  from the source that gives it the most drops, or else goes to its base. It never waits for room,
+  and never lands later or elsewhere than planned. A fill that's unfinished at the closure is lost.
+- Entries can't be edited or removed. Their names are unique within a list, ignoring case.
+- An instructor has at most 100 exercises. Each has at most 200 trainees, 40 bases, 40 sources,
+  20 fires, 80 aircraft and 1,000 assignments. If a day would take more assignments, its end is
+  left unplanned and shows as a gap.
