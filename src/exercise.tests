@@ -4,6 +4,7 @@ import random { Rng }
 import ./flight { Stop }
 import ./geography { Position }
 import ./safety
+import ./samples { amphibian, valley }
 import ./scenario { Aircraft, Base, Fire, Kind, Source }
 
 fn between(edit rng: Rng, low: Int, high: Int) -> Int { low + rng.below(high - low + 1) }
@@ -213,4 +214,12 @@ test "whatever happens in an exercise, its plan keeps the rules" {
     // The store would answer 500 if these failed.
     expect safety.is_safe(exercise.scenario, exercise.flights()) and exercise.has_sound_crews()
   }
+}
+
+test "a full class and a full list refuse one more" {
+  var exercise = Exercise { name: "Drill", instructor: "ann", scenario: valley(80), now: 600 }
+  for index in 0..200 { exercise.enroll("trainee {index}") }
+  exercise.enroll("trainee 0")
+  expect exercise.enroll("one more") fails error.Error { status: 409, .. }
+  expect exercise.scenario.add_aircraft(amphibian("one more")) fails error.Error { status: 409, .. }
 }
