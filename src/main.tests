@@ -288,6 +288,25 @@ test "a drop that's past shows as a gap until its pilot reports it" with scenari
 
 const river = `{"name":"Rio Tejo","lat":39.66,"lon":-8.05,"suits":["light_amphibian"],"limit":3}`
 
+test "the example day with a drop every 7 minutes has gaps only at its two ends" with scenarios {
+  with_server(() => {
+    ann = sign_up("ann")
+    path = create_exercise(ann)
+    entries = [("bases", base), ("sources", reservoir), ("sources", river)]
+    for (list, body) in entries { expect ann.post("{path}/{list}", body).status() == 201 }
+    for name in ["A1", "A2", "A3"] {
+      expect ann.post("{path}/aircraft", fire_boss(name)).status() == 201
+    }
+
+    expect ann.post("{path}/fires", fire.replace(":4}", ":7}")).status() == 201
+    gaps = ann.get("{path}/gaps")
+    expect gaps.int_at("fires.0.gaps.size") == 2
+    expect gaps.json_at("fires.0.gaps.0") == `{"from":"10:00","until":"10:12","minutes":12}`
+    expect gaps.text_at("fires.0.gaps.1.from") >= "19:00"
+    expect gaps.text_at("fires.0.gaps.1.until") == "20:30"
+  })
+}
+
 test "closing a source diverts those in the air, withdraws other claims, and replans"
     with scenarios {
   with_class((path, ann, tom, una) => {

@@ -1,9 +1,11 @@
+import ./exercise { Exercise }
+import ./geography { Position }
 import ./safety
-import ./samples { amphibian, gap_minutes, north, valley }
+import ./samples { amphibian, at, example_day, gap_minutes, gaps_over, north, valley }
 import ./scenario { Aircraft, Base, Fire, Source }
 
-fn safe_plan(scenario: Scenario) -> List<Flight> {
-  flights = plan(scenario, 540, [])
+fn safe_plan(scenario: Scenario, now: Minute = 540) -> List<Flight> {
+  flights = plan(scenario, now, [])
   expect safety.is_safe(scenario, flights)
   flights
 }
@@ -73,4 +75,55 @@ test "the largest fleet is staggered as well as a small one" {
 
   flights = safe_plan(scenario)
   for index in 0..20 { expect gap_minutes(scenario, flights, index) == [8, 8] }
+}
+
+fn gaps_from_ten(scenario: Scenario) -> List<Span> {
+  gaps_over(scenario, safe_plan(scenario, at("10:00")))
+}
+
+// Expects one gap until the first drop, one from `last_drop` or later until sunset, and no other.
+fn expect_pace_kept(found: [Span], first_drop: Str, last_drop: Str) {
+  expect found.size == 2
+  expect found[0] == Span { from: at("10:00"), until: at(first_drop) }
+  expect found[1].from >= at(last_drop) and found[1].until == at("20:30")
+}
+
+test "the example day keeps every pace from 4 minutes to 15" {
+  pace = each(4..16)
+  found = gaps_from_ten(example_day(3, pace))
+  if pace < 12 {
+    expect_pace_kept(found, "10:12", "19:00")
+  } else {
+    expect found.size == 1 and found[0].from >= at("19:00")
+  }
+}
+
+test "two aircraft keep the example day's slower paces" {
+  found = gaps_from_ten(example_day(2, each(8, 12)))
+  expect found.all(gap => gap.from < at("10:12") or gap.from >= at("19:00"))
+}
+
+test "four aircraft keep the example day's pace from one source" {
+  var scenario = example_day(4, 4)
+  scenario.sources = [Source { ..scenario.sources[0], position: Position(39.72, -8.01), limit: 4 }]
+  scenario.fires[0].limit = 4
+  expect_pace_kept(gaps_from_ten(scenario), "10:09", "18:31")
+}
+
+test "six aircraft keep the example day's pace after Cabril closes" {
+  var scenario = example_day(6, 4)
+  for edit source in scenario.sources { source.limit = 4 }
+  scenario.fires[0].limit = 4
+
+  var exercise = Exercise { name: "Drill", instructor: "ann", scenario, now: at("10:00") }
+  _ = exercise.close_source(0)
+  expect safety.is_safe(exercise.scenario, exercise.flights())
+  expect_pace_kept(exercise.gaps_over(0), "10:11", "18:31")
+}
+
+test "two aircraft are too few for the example day, but fly until evening with only short gaps" {
+  found = gaps_from_ten(example_day(2, 4))
+  expect found.size > 2 and found[0].until == at("10:12")
+  expect found[1..found.size - 1].all(gap => gap.until - gap.from <= 8)
+  expect found[found.size - 1].from >= at("19:00")
 }

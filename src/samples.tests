@@ -1,10 +1,10 @@
-// A small scenario with round numbers, for the tests of other modules. Everything is on one line of
-// longitude, and a place that's `n` minutes north is that long a flight from the base.
-import ./clock { Span }
+// Small scenarios for the tests of other modules. The valley has round numbers: everything is on
+// one line of longitude, and a place that's `n` minutes north is that long a flight from the base.
+import ./clock { ClockTime, Minute, Span }
 import ./flight { Flight }
 import ./gaps
 import ./geography { Position }
-import ./scenario { Aircraft, Base, Fire, Scenario, Source }
+import ./scenario { Aircraft, Base, Fire, Minutes, Scenario, Source }
 
 // At 300 km/h, a minute is a little more than this many degrees.
 pub fn north(minutes: Int) -> Position { Position(39.0 + F64(minutes) * 0.0449, -8.0) }
@@ -43,9 +43,38 @@ pub fn valley(aircraft_count: Int) -> Scenario {
   }
 }
 
-// The length of each gap over a fire, if these flights are flown.
-pub fn gap_minutes(scenario: Scenario, flights: [Flight], fire: Size = 0) -> List<Int> {
+pub fn at(time: Str) -> Minute { ClockTime.read(time)?.minute else panic("that isn't a time") }
+
+// README.md's example, whose clock is at 10:00.
+pub fn example_day(aircraft_count: Int, pace: Minutes) -> Scenario {
+  Scenario {
+    ..valley(0),
+    bases: [Base { name: "Proença", position: Position(39.73, -7.87), suits: [:light_amphibian] }],
+    sources: [
+      Source { ..lake("Cabril", 0), position: Position(39.93, -8.12), limit: 3 },
+      Source { ..lake("Tejo", 0), position: Position(39.66, -8.05), limit: 3 },
+    ],
+    fires: [
+      Fire {
+        name: "Sertã",
+        position: Position(39.83, -8.1),
+        limit: 3,
+        pace,
+        starts: 600,
+        ends: 1_230,
+      },
+    ],
+    aircraft: List.filled_by(aircraft_count, i => Aircraft { ..amphibian("A{i + 1}"), speed: 270 }),
+  }
+}
+
+// The gaps over a fire, if these flights are flown.
+pub fn gaps_over(scenario: Scenario, flights: [Flight], fire: Size = 0) -> List<Span> {
   Fire { starts, ends, pace, .. } = scenario.fires[fire]
   drops = flights.filter(flight => flight.fire == fire).flat_map(flight => flight.drop_times())
-  gaps.find(drops, Span { from: starts, until: ends }, pace).map(gap => gap.until - gap.from)
+  gaps.find(drops, Span { from: starts, until: ends }, pace)
+}
+
+pub fn gap_minutes(scenario: Scenario, flights: [Flight], fire: Size = 0) -> List<Int> {
+  gaps_over(scenario, flights, fire).map(gap => gap.until - gap.from)
 }
