@@ -4,10 +4,8 @@ import random { Rng }
 import ./flight { Stop }
 import ./geography { Position }
 import ./safety
-import ./samples { amphibian, valley }
+import ./samples { amphibian, between, valley }
 import ./scenario { Aircraft, Base, Fire, Kind, Source }
-
-fn between(edit rng: Rng, low: Int, high: Int) -> Int { low + rng.below(high - low + 1) }
 
 // Some places are on top of each other, and some are too far away to reach.
 fn somewhere(edit rng: Rng) -> Position {

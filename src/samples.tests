@@ -1,5 +1,6 @@
 // Small scenarios for the tests of other modules. The valley has round numbers: everything is on
 // one line of longitude, and a place that's `n` minutes north is that long a flight from the base.
+import random { Rng }
 import ./clock { ClockTime, Minute, Span }
 import ./flight { Flight }
 import ./gaps
@@ -42,6 +43,8 @@ pub fn valley(aircraft_count: Int) -> Scenario {
     aircraft: List.filled_by(aircraft_count, i => amphibian("A{i}")),
   }
 }
+
+pub fn between(edit rng: Rng, low: Int, high: Int) -> Int { low + rng.below(high - low + 1) }
 
 pub fn at(time: Str) -> Minute { ClockTime.read(time)?.minute else panic("that isn't a time") }
 

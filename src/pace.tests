@@ -1,0 +1,80 @@
+// Draws days whose fleet is known to be enough, and expects the pace to be kept. What's enough is
+// worked out here by plain arithmetic, with nothing of the planner's.
+import random { Rng }
+import ./clock { Span }
+import ./flight { Flight }
+import ./geography { Position, flying_minutes }
+import ./planner
+import ./safety
+import ./samples { amphibian, between, gaps_over, lake, valley }
+import ./scenario { Aircraft, Fire, Scenario, Source }
+
+const start = 600
+const speed = 270
+
+// A plan may give up this much at either end of the time that aircraft can cover.
+const a_few_minutes = 5
+
+fn near(edit rng: Rng, place: Position, degrees: F64) -> Position {
+  (north, east) = (rng.float() * 2.0 - 1.0, rng.float() * 2.0 - 1.0)
+  Position(place.latitude() + north * degrees, place.longitude() + east * degrees)
+}
+
+fn minutes(from: Position, to: Position) -> Int { flying_minutes(from.meters_to(to), speed) }
+
+// `to_keep` has, for each fire, the time in which its pace has to be kept.
+data Day { scenario: Scenario, to_keep: List<Span> = [] }
+
+// Each fire has its own water, and two aircraft for each that has to be on station. A flight stays
+// on station for longer than a refueling takes, so those two could simply take turns.
+fn draw_day(edit rng: Rng) -> Day {
+  var day = Day { scenario: Scenario { ..valley(0), sources: [], fires: [] } }
+  base = day.scenario.bases[0].position
+  aircraft = Aircraft { ..amphibian("A"), speed, duty_ends: between(edit rng, 1_000, 1_260) }
+  lands_by = min(aircraft.duty_ends, day.scenario.sunset) - day.scenario.reserve_minutes
+  for _ in 0..[1, 1, 2, 3][rng.below(4)] {
+    position = near(edit rng, base, 0.25)
+    water = near(edit rng, position, 0.15)
+    (pace, leg) = (between(edit rng, 3, 15), minutes(water, position))
+    on_station = (2 * leg + 2).ceil_div(pace)
+    ends = [1_230, 1_230, between(edit rng, 900, 1_230)][rng.below(3)]
+
+    day.scenario.sources.push(Source { ..lake("Lake", 0), position: water, limit: 80 })
+    day.scenario.fires.push(Fire { name: "Fire", position, limit: 80, pace, starts: start, ends })
+    day.scenario.aircraft.grow_by(2 * on_station, aircraft)
+    day.to_keep.push(Span {
+      from: start + minutes(base, water) + leg + 2 + a_few_minutes,
+      until: min(ends, lands_by - minutes(position, base) - a_few_minutes),
+    })
+  }
+
+  day
+}
+
+// In a gap, drops are overdue from one pace after it begins. None may be overdue in `to_keep`.
+fn Day.expect_kept(self, flights: [Flight]) {
+  expect safety.is_safe(@scenario, flights)
+  for index, fire in @scenario.fires {
+    lost = gaps_over(@scenario, flights, index).filter(gap => {
+      gap.until > @to_keep[index].from and gap.from + fire.pace < @to_keep[index].until
+    })
+
+    expect lost == []
+  }
+}
+
+// The pace is kept in the first plan, and again when pilots have claimed some of it.
+fn Day.expect_pace_kept(self, edit rng: Rng) {
+  flights = planner.plan(@scenario, start, [])
+  @expect_kept(flights)
+
+  now = between(edit rng, start, 1_000)
+  claimed_until = @scenario.aircraft.map(_ => now + [0, 0, 100, 600][rng.below(4)])
+  claimed = flights.filter(flight => flight.takes_off < claimed_until[flight.aircraft])
+  @expect_kept(claimed + planner.plan(@scenario, now, claimed))
+}
+
+test "a fleet that's enough keeps the pace, however long its fires burn after it has left" {
+  var rng = random.new(u64(each(0..200)))
+  draw_day(edit rng).expect_pace_kept(edit rng)
+}
