@@ -51,6 +51,10 @@ fn approach(scenario: Scenario, aircraft: Aircraft, fire: Fire) -> Approach {
 // Where an aircraft is after its last flight, and when it can leave.
 data Readiness { base: Size, at: Int }
 
+fn earliest_takeoff(aircraft: Aircraft, scenario: Scenario, now: Minute) -> Minute {
+  max(now, max(scenario.sunrise, aircraft.duty_starts))
+}
+
 // What one fire still needs.
 type Demand {
   tactic: Tactic,
@@ -112,8 +116,40 @@ pub fn Draft.new(
   claimed: [Flight],
   tactics: [Tactic],
 ) -> Draft {
+  var draft = Draft.unfilled(scenario, chart, now, claimed, tactics)
+  draft.fill(max_flights - claimed.size)
+  draft.work += draft.demands.sum(demand => demand.drops.size)
+  draft
+}
+
+// Returns, for each fire, the minutes that are within some aircraft's day there: from when it could
+// first arrive until it must leave. Its stops to refuel aren't taken out.
+pub fn coverable(scenario: Scenario, chart: Chart, now: Minute, claimed: [Flight]) -> List<BitSet> {
+  tactics = scenario.fires.map(fire => Tactic { spacing: fire.pace })
+  var draft = Draft.unfilled(scenario, chart, now, claimed, tactics)
+  var minutes = List.filled(scenario.fires.size, BitSet.new())
+  for fire in 0..scenario.fires.size {
+    for index, aircraft in scenario.aircraft {
+      Sortie { takes_off, run, .. } = draft.best_source(index, fire, now) else continue
+      first_drop = earliest_takeoff(aircraft, scenario, now) + (run.first_drop - takes_off)
+      lands_by = min(aircraft.duty_ends, scenario.sunset) - scenario.reserve_minutes
+      last_drop = lands_by - chart.approaches[fire][index].minutes_to_base
+      _ = minutes[fire].add_range(first_drop, last_drop + 1)
+    }
+  }
+
+  minutes
+}
+
+fn Draft.unfilled(
+  scenario: Scenario,
+  chart: Chart,
+  now: Minute,
+  claimed: [Flight],
+  tactics: [Tactic],
+) -> Draft {
   var fleet = scenario.aircraft.map(aircraft => {
-    Readiness { base: aircraft.base, at: max(now, max(scenario.sunrise, aircraft.duty_starts)) }
+    Readiness { base: aircraft.base, at: earliest_takeoff(aircraft, scenario, now) }
   })
 
   var demands = List.filled_by(scenario.fires.size, fire => {
@@ -128,10 +164,7 @@ pub fn Draft.new(
     demands[flight.fire].add_flight(flight.drop_times())
   }
 
-  var draft = Draft { scenario, chart, traffic: Traffic(scenario, claimed), fleet, demands }
-  draft.fill(max_flights - claimed.size)
-  draft.work += draft.demands.sum(demand => demand.drops.size)
-  draft
+  Draft { scenario, chart, traffic: Traffic(scenario, claimed), fleet, demands }
 }
 
 // The new flights. Each aircraft's are in the order that it flies them.

@@ -1,6 +1,7 @@
 // Searches for the plan with the smallest gaps, by drafting the day with different tactics and
 // keeping the best draft. The search is bounded by work and not by time, so the same exercise
 // always gets the same plan.
+import bitset { BitSet }
 import ./clock { Minute, Span }
 import ./draft { Chart, Draft, Tactic }
 import ./flight { Flight }
@@ -17,9 +18,14 @@ const staggers = [0, 40, 20, 60, 10, 30, 50, 15, 80, 25, 5, 35, 45, 70, 100]
 // where they would otherwise come in bunches. These are percentages of the pace.
 const spacings = [100, 150, 200, 300, 125, 500, 1_000]
 
-// Lower is better. Each gap's lateness is squared, since one long gap lets a fire recover more than
-// several short ones do. Between equals, fewer drops save fuel.
-type Score = (Int, Int)
+// A gap that no plan could avoid may grow by this many minutes, if that keeps the pace elsewhere.
+const grace = 5
+
+// Lower is better, and the first field that differs decides. Each gap's minutes are squared, since
+// one long gap lets a fire recover more than several short ones do. That makes a minute off a long
+// gap worth a whole day of short ones, so what no aircraft can cover is only for breaking ties.
+data Score { avoidable_lateness: Int = 0, lateness: Int = 0, drops: Int = 0 }
+Score is Ordered
 
 // `tactics`, `score` and `flights` are those of the best draft so far.
 type Search {
@@ -27,6 +33,7 @@ type Search {
   chart: read Chart,
   now: Minute,
   claimed: [Flight],
+  coverable: List<BitSet>,
   tactics: List<Tactic>,
   score: Score? = none,
   flights: List<Flight> = [],
@@ -37,7 +44,8 @@ type Search {
 pub fn plan(scenario: Scenario, now: Minute, claimed: [Flight]) -> List<Flight> {
   chart = Chart(scenario)
   tactics = scenario.fires.map(fire => Tactic { spacing: fire.pace })
-  var search = Search { scenario, chart, now, claimed, tactics }
+  coverable = draft.coverable(scenario, chart, now, claimed)
+  var search = Search { scenario, chart, now, claimed, coverable, tactics }
 
   // One tactic for every fire comes first, as that's all that a large exercise has time for.
   fire_count = scenario.fires.size
@@ -53,7 +61,7 @@ pub fn plan(scenario: Scenario, now: Minute, claimed: [Flight]) -> List<Flight> 
 fn Search.tune(edit self, first: Size, end: Size) {
   for percent in spacings {
     for stagger in staggers {
-      if @work >= max_work or @score is some((0, _)) { return }
+      if @work >= max_work or @score?.lateness == 0 { return }
       var tactics = copy @tactics
       for fire in first..end {
         tactics[fire] = Tactic {
@@ -69,23 +77,30 @@ fn Search.tune(edit self, first: Size, end: Size) {
 
 fn Search.try_tactics(edit self, take tactics: List<Tactic>) {
   draft = Draft(@scenario, @chart, @now, @claimed, tactics)
-  score = score_of(draft, @scenario)
+  score = @score_of(draft)
   @work += draft.work
   if @score is not some(best) or score < best {
     (@tactics, @score, @flights) = (tactics, score, draft.flights())
   }
 }
 
-fn score_of(draft: Draft, scenario: Scenario) -> Score {
-  var lateness = 0, drop_count = 0
-  for index, fire in scenario.fires {
+fn Search.score_of(self, draft: Draft) -> Score {
+  var score = Score {}
+  for index, fire in @scenario.fires {
     drops = draft.drops_on(index)
     for gap in gaps.find(drops, Span { from: fire.starts, until: fire.ends }, fire.pace) {
-      lateness += (gap.until - gap.from - fire.pace).pow(2)
+      overdue = Span { from: gap.from + fire.pace, until: gap.until }
+      score.avoidable_lateness += avoidable_minutes(overdue, @coverable[index]).pow(2)
+      score.lateness += (overdue.until - overdue.from).pow(2)
     }
 
-    drop_count += drops.size
+    score.drops += drops.size
   }
 
-  (lateness, drop_count)
+  score
+}
+
+fn avoidable_minutes(overdue: Span, coverable: BitSet) -> Int {
+  minutes = coverable.count_in(overdue.from, overdue.until)
+  if minutes == overdue.until - overdue.from { minutes } else { max(minutes - grace, 0) }
 }
