@@ -127,3 +127,9 @@ test "two aircraft are too few for the example day, but fly until evening with o
   expect found[1..found.size - 1].all(gap => gap.until - gap.from <= 8)
   expect found[found.size - 1].from >= at("19:00")
 }
+
+test "an evening with too few crews doesn't cost the pace earlier in the day" {
+  var scenario = example_day(4, each(4..16))
+  for index in 0..3 { scenario.aircraft[index].duty_ends = at("17:00") }
+  expect gaps_from_ten(scenario).filter(gap => at("10:12") <= gap.from < at("16:00")) == []
+}
