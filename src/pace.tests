@@ -1,7 +1,7 @@
 // Draws days whose fleet is known to be enough, and expects the pace to be kept. What's enough is
 // worked out here by plain arithmetic, with nothing of the planner's.
 import random { Rng }
-import ./clock { Span }
+import ./clock { Minute, Span }
 import ./flight { Flight }
 import ./geography { Position, flying_minutes }
 import ./planner
@@ -27,11 +27,11 @@ data Day { scenario: Scenario, to_keep: List<Span> = [] }
 
 // Each fire has its own water, and two aircraft for each that has to be on station. A flight stays
 // on station for longer than a refueling takes, so those two could simply take turns.
-fn draw_day(edit rng: Rng) -> Day {
+fn draw_day(edit rng: Rng, duty_ends: Minute) -> Day {
   var day = Day { scenario: Scenario { ..valley(0), sources: [], fires: [] } }
   base = day.scenario.bases[0].position
-  aircraft = Aircraft { ..amphibian("A"), speed, duty_ends: between(edit rng, 1_000, 1_260) }
-  lands_by = min(aircraft.duty_ends, day.scenario.sunset) - day.scenario.reserve_minutes
+  aircraft = Aircraft { ..amphibian("A"), speed, duty_ends }
+  lands_by = min(duty_ends, day.scenario.sunset) - day.scenario.reserve_minutes
   for _ in 0..[1, 1, 2, 3][rng.below(4)] {
     position = near(edit rng, base, 0.25)
     water = near(edit rng, position, 0.15)
@@ -76,5 +76,13 @@ fn Day.expect_pace_kept(self, edit rng: Rng) {
 
 test "a fleet that's enough keeps the pace, however long its fires burn after it has left" {
   var rng = random.new(u64(each(0..200)))
-  draw_day(edit rng).expect_pace_kept(edit rng)
+  draw_day(edit rng, duty_ends: between(edit rng, 1_000, 1_260)).expect_pace_kept(edit rng)
+}
+
+test "a fleet that's enough keeps the pace, though a few other crews work longer and can't" {
+  var rng = random.new(u64(each(0..200)))
+  var day = draw_day(edit rng, duty_ends: between(edit rng, 900, 1_050))
+  late_crew = Aircraft { ..day.scenario.aircraft[0], duty_ends: 1_200 }
+  day.scenario.aircraft.grow_by(between(edit rng, 1, 2), late_crew)
+  day.expect_pace_kept(edit rng)
 }
