@@ -29,9 +29,11 @@
 - An assignment serves one fire, and lands at the base nearest that fire that suits the aircraft.
   Nothing takes off before sunrise or its duty, and no flight is made just to move an aircraft.
 - Plans are compared by the squares of the minutes by which gaps exceed the pace, which favors several
-  short gaps to one long one. All fires count alike. Minutes that no aircraft can cover, before the
-  first can arrive or after the last must leave, only break ties, and so do up to 5 more in the same
-  gap. They are all still reported.
+  short gaps to one long one. All fires count alike.
+- The hours in which enough aircraft are on duty to keep the pace come first, and drops are spread
+  out at a slower pace only outside them. Time that no aircraft can cover, before the first can
+  arrive or after the last must leave, only breaks ties, though it's still reported as a gap. A plan
+  may give up 5 minutes at either end to keep the pace in between.
 - `refuels_early` means that the aircraft has fuel for another circuit, and flies again later.
 - A gap runs from drop to drop, or from the fire's start, or to its end. Offers count as if they
   will be claimed. A drop whose minute has passed counts only if it was reported, which can be done

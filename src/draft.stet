@@ -13,14 +13,18 @@ pub const max_flights = 1_000
 
 // How a pass treats one fire. It aims for a drop every `spacing` minutes, and sends an aircraft to
 // refuel early unless it would leave at least `stagger` minutes apart from every other.
-pub data Tactic { spacing: Int, stagger: Int = 0 }
+pub data Tactic {
+  spacing: Int,
+  stagger: Int = 0,
+  keeps_pace_in: BitSet = BitSet.new(),  // In these minutes, it never aims slower than the pace.
+}
 
 // How one aircraft would work one fire, and then fly to the nearest base that suits it.
-data Approach { circuits: List<Circuit>, to_base: Size, minutes_to_base: Size }
+pub data Approach { circuits: List<Circuit>, to_base: Size, minutes_to_base: Size }
 
 // The distances that a pass needs many times.
 pub type Chart {
-  approaches: List<List<Approach>>,  // by fire and aircraft
+  pub readonly approaches: List<List<Approach>>,  // by fire and aircraft
   base_to_source: List<List<Meters>>,
 }
 
@@ -33,6 +37,10 @@ pub fn Chart.new(scenario: Scenario) -> Chart {
       scenario.sources.map(source => base.position.meters_to(source.position))
     }),
   }
+}
+
+pub fn Chart.minutes_to_first_drop(self, aircraft: Aircraft, base: Size, circuit: Circuit) -> Int {
+  flying_minutes(@base_to_source[base][circuit.source], aircraft.speed) + circuit.lead()
 }
 
 fn approach(scenario: Scenario, aircraft: Aircraft, fire: Fire) -> Approach {
@@ -51,12 +59,13 @@ fn approach(scenario: Scenario, aircraft: Aircraft, fire: Fire) -> Approach {
 // Where an aircraft is after its last flight, and when it can leave.
 data Readiness { base: Size, at: Int }
 
-fn earliest_takeoff(aircraft: Aircraft, scenario: Scenario, now: Minute) -> Minute {
+pub fn earliest_takeoff(aircraft: Aircraft, scenario: Scenario, now: Minute) -> Minute {
   max(now, max(scenario.sunrise, aircraft.duty_starts))
 }
 
 // What one fire still needs.
 type Demand {
+  pace: Int,
   tactic: Tactic,
   dry: BitSet,  // the minutes that no drop covers yet
   cursor: Int,  // The pass is done with the minutes before this.
@@ -66,9 +75,14 @@ type Demand {
 
 fn Demand.next_dry(self, from: Int) -> Size { @dry.first_from(from) else minutes_per_day }
 
+// When the pass wants the next drop after this one.
+fn Demand.due_after(self, drop: Int) -> Int {
+  min(drop + @tactic.spacing, @tactic.keeps_pace_in.first_from(drop + @pace) else minutes_per_day)
+}
+
 fn Demand.add_flight(edit self, drops: [Minute]) {
   for drop in drops {
-    for minute in drop..min(drop + @tactic.spacing, minutes_per_day) { @dry.remove(minute) }
+    for minute in drop..@due_after(drop) { @dry.remove(minute) }
   }
 
   @drops.extend(drops)
@@ -82,7 +96,7 @@ fn Demand.circuits_wanted(self, run: Run) -> Size {
   while count > 1 and not @is_useful(run.drop_time(count - 1)) { count -= 1 }
 
   // There's nothing to stagger for if this run finishes the job.
-  if @next_dry(run.drop_time(count - 1) + @tactic.spacing) == minutes_per_day { return count }
+  if @next_dry(@due_after(run.drop_time(count - 1))) == minutes_per_day { return count }
   for fewer in reverse 1..count + 1 {
     leaves = run.drop_time(fewer - 1)
     if @departures.all(other => (other - leaves).abs() >= @tactic.stagger) { return fewer }
@@ -91,9 +105,7 @@ fn Demand.circuits_wanted(self, run: Run) -> Size {
   count
 }
 
-fn Demand.is_useful(self, drop: Int) -> Bool {
-  @next_dry(drop) < min(drop + @tactic.spacing, minutes_per_day)
-}
+fn Demand.is_useful(self, drop: Int) -> Bool { @next_dry(drop) < @due_after(drop) }
 
 // A flight before its timetable is written out.
 data Sortie { aircraft: Size, fire: Size, from_base: Size, takes_off: Int, run: Run, cost: Int }
@@ -122,25 +134,6 @@ pub fn Draft.new(
   draft
 }
 
-// Returns, for each fire, the minutes that are within some aircraft's day there: from when it could
-// first arrive until it must leave. Its stops to refuel aren't taken out.
-pub fn coverable(scenario: Scenario, chart: Chart, now: Minute, claimed: [Flight]) -> List<BitSet> {
-  tactics = scenario.fires.map(fire => Tactic { spacing: fire.pace })
-  var draft = Draft.unfilled(scenario, chart, now, claimed, tactics)
-  var minutes = List.filled(scenario.fires.size, BitSet.new())
-  for fire in 0..scenario.fires.size {
-    for index, aircraft in scenario.aircraft {
-      Sortie { takes_off, run, .. } = draft.best_source(index, fire, now) else continue
-      first_drop = earliest_takeoff(aircraft, scenario, now) + (run.first_drop - takes_off)
-      lands_by = min(aircraft.duty_ends, scenario.sunset) - scenario.reserve_minutes
-      last_drop = lands_by - chart.approaches[fire][index].minutes_to_base
-      _ = minutes[fire].add_range(first_drop, last_drop + 1)
-    }
-  }
-
-  minutes
-}
-
 fn Draft.unfilled(
   scenario: Scenario,
   chart: Chart,
@@ -155,7 +148,7 @@ fn Draft.unfilled(
   var demands = List.filled_by(scenario.fires.size, fire => {
     var dry = BitSet.new()
     _ = dry.add_range(scenario.fires[fire].starts, scenario.fires[fire].ends)
-    Demand { tactic: tactics[fire], dry, cursor: now }
+    Demand { pace: scenario.fires[fire].pace, tactic: tactics[fire], dry, cursor: now }
   })
 
   for flight in claimed {
@@ -226,8 +219,7 @@ fn Draft.best_source(edit self, aircraft: Size, fire: Size, due: Int) -> Sortie?
 fn Draft.earliest_sortie(self, index: Size, fire: Size, circuit: Circuit, due: Int) -> Sortie? {
   (aircraft, ready) = (@scenario.aircraft[index], @fleet[index])
   (at_source, at_fire) = (@traffic.sources[circuit.source], @traffic.fires[fire])
-  outbound = flying_minutes(@chart.base_to_source[ready.base][circuit.source], aircraft.speed)
-  to_first_drop = outbound + circuit.lead()
+  to_first_drop = @chart.minutes_to_first_drop(aircraft, ready.base, circuit)
   homebound = @chart.approaches[fire][index].minutes_to_base
 
   var drop = max(due, ready.at + to_first_drop)

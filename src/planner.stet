@@ -6,6 +6,7 @@ import ./clock { Minute, Span }
 import ./draft { Chart, Draft, Tactic }
 import ./flight { Flight }
 import ./gaps
+import ./outlook { Outlook }
 import ./scenario { Scenario }
 
 // In a Draft's units. This takes about a tenth of a second, and other writes wait for it.
@@ -14,17 +15,23 @@ const max_work = 2_000_000
 // In minutes, with the likeliest to help first.
 const staggers = [0, 40, 20, 60, 10, 30, 50, 15, 80, 25, 5, 35, 45, 70, 100]
 
-// When there are too few aircraft for the pace, aiming for a slower one spreads their drops evenly
+// While there are too few aircraft for the pace, aiming for a slower one spreads their drops evenly
 // where they would otherwise come in bunches. These are percentages of the pace.
 const spacings = [100, 150, 200, 300, 125, 500, 1_000]
 
-// A gap that no plan could avoid may grow by this many minutes, if that keeps the pace elsewhere.
+// A gap that the fleet can't avoid may grow by this many minutes, to keep the pace elsewhere.
 const grace = 5
 
-// Lower is better, and the first field that differs decides. Each gap's minutes are squared, since
+// Lower is better, and the first field that differs decides. Each gap's lateness is squared, since
 // one long gap lets a fire recover more than several short ones do. That makes a minute off a long
-// gap worth a whole day of short ones, so what no aircraft can cover is only for breaking ties.
-data Score { avoidable_lateness: Int = 0, lateness: Int = 0, drops: Int = 0 }
+// gap worth a whole day of short ones, so gaps that the fleet can't avoid are weighed apart.
+data Score {
+  while_sustainable: Int = 0,
+  while_coverable: Int = 0,
+  all_day: Int = 0,
+  drops: Int = 0,  // Fewer save fuel.
+}
+
 Score is Ordered
 
 // `tactics`, `score` and `flights` are those of the best draft so far.
@@ -33,7 +40,7 @@ type Search {
   chart: read Chart,
   now: Minute,
   claimed: [Flight],
-  coverable: List<BitSet>,
+  outlooks: List<Outlook>,
   tactics: List<Tactic>,
   score: Score? = none,
   flights: List<Flight> = [],
@@ -44,8 +51,8 @@ type Search {
 pub fn plan(scenario: Scenario, now: Minute, claimed: [Flight]) -> List<Flight> {
   chart = Chart(scenario)
   tactics = scenario.fires.map(fire => Tactic { spacing: fire.pace })
-  coverable = draft.coverable(scenario, chart, now, claimed)
-  var search = Search { scenario, chart, now, claimed, coverable, tactics }
+  outlooks = outlook.of_fires(scenario, chart, now, claimed)
+  var search = Search { scenario, chart, now, claimed, outlooks, tactics }
 
   // One tactic for every fire comes first, as that's all that a large exercise has time for.
   fire_count = scenario.fires.size
@@ -61,12 +68,13 @@ pub fn plan(scenario: Scenario, now: Minute, claimed: [Flight]) -> List<Flight> 
 fn Search.tune(edit self, first: Size, end: Size) {
   for percent in spacings {
     for stagger in staggers {
-      if @work >= max_work or @score?.lateness == 0 { return }
+      if @work >= max_work or @score?.all_day == 0 { return }
       var tactics = copy @tactics
       for fire in first..end {
         tactics[fire] = Tactic {
           spacing: (@scenario.fires[fire].pace * percent).ceil_div(100),
           stagger,
+          keeps_pace_in: @outlooks[fire].sustainable,
         }
       }
 
@@ -90,8 +98,9 @@ fn Search.score_of(self, draft: Draft) -> Score {
     drops = draft.drops_on(index)
     for gap in gaps.find(drops, Span { from: fire.starts, until: fire.ends }, fire.pace) {
       overdue = Span { from: gap.from + fire.pace, until: gap.until }
-      score.avoidable_lateness += avoidable_minutes(overdue, @coverable[index]).pow(2)
-      score.lateness += (overdue.until - overdue.from).pow(2)
+      score.while_sustainable += lateness_in(@outlooks[index].sustainable, overdue).pow(2)
+      score.while_coverable += lateness_in(@outlooks[index].coverable, overdue).pow(2)
+      score.all_day += (overdue.until - overdue.from).pow(2)
     }
 
     score.drops += drops.size
@@ -100,7 +109,8 @@ fn Search.score_of(self, draft: Draft) -> Score {
   score
 }
 
-fn avoidable_minutes(overdue: Span, coverable: BitSet) -> Int {
-  minutes = coverable.count_in(overdue.from, overdue.until)
-  if minutes == overdue.until - overdue.from { minutes } else { max(minutes - grace, 0) }
+// Counts the overdue minutes that are among `minutes`, less the grace if there are others too.
+fn lateness_in(minutes: BitSet, overdue: Span) -> Int {
+  count = minutes.count_in(overdue.from, overdue.until)
+  if count == overdue.until - overdue.from { count } else { max(count - grace, 0) }
 }

@@ -1,0 +1,32 @@
+import ./samples { north, valley }
+
+// The first minute and the last.
+fn ends_of(minutes: BitSet) -> (Int, Int)? { (try minutes.first_from(0), try minutes.last()) }
+
+fn outlooks(scenario: Scenario, now: Minute = 540) -> List<Outlook> {
+  of_fires(scenario, Chart(scenario), now, [])
+}
+
+test "a fire is coverable from the first possible drop until the last" {
+  var scenario = valley(1)
+  scenario.fires[0].ends = scenario.sunset
+  expect ends_of(outlooks(scenario, now: 600)[0].coverable) == (612, 1_160)
+
+  scenario.fires[0].position = north(75)
+  expect outlooks(scenario)[0].coverable.is_empty()
+}
+
+test "the pace is sustainable while there's relief for those on station" {
+  expect outlooks(valley(2))[0].sustainable.is_empty()
+
+  var scenario = valley(3)
+  scenario.aircraft[2].duty_ends = 900
+  expect ends_of(outlooks(scenario)[0].sustainable) == (600, 860)
+}
+
+test "a second fire takes its share of the fleet while it burns" {
+  var scenario = valley(3)
+  scenario.fires.push(Fire { ..scenario.fires[0], starts: 800 })
+  found = outlooks(scenario)
+  expect ends_of(found[0].sustainable) == (600, 799) and found[1].sustainable.is_empty()
+}
