@@ -133,3 +133,17 @@ test "an evening with too few crews doesn't cost the pace earlier in the day" {
   for index in 0..3 { scenario.aircraft[index].duty_ends = at("17:00") }
   expect gaps_from_ten(scenario).filter(gap => at("10:12") <= gap.from < at("16:00")) == []
 }
+
+test "a sooner first drop doesn't fill a fire's limit with a circuit that's too long" {
+  // This water gives a drop at 10:09, but its circuit takes 10 minutes, and Cabril's takes 8.
+  var scenario = example_day(6, 4)
+  scenario.sources.push(Source { ..scenario.sources[0], position: Position(39.72, -8.01) })
+  scenario.fires[0].limit = 2
+  expect_pace_kept(gaps_from_ten(scenario), "10:12", "19:00")
+}
+
+test "a fire with room for one is served a drop at a time, if one aircraft's circuit is too long" {
+  var scenario = example_day(8, 7)
+  scenario.fires[0].limit = 1
+  expect_pace_kept(gaps_from_ten(scenario), "10:12", "19:00")
+}
