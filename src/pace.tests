@@ -25,9 +25,13 @@ fn minutes(from: Position, to: Position) -> Int { flying_minutes(from.meters_to(
 // `to_keep` has, for each fire, the time in which its pace has to be kept.
 data Day { scenario: Scenario, to_keep: List<Span> = [] }
 
+// How many aircraft a fire has room for.
+type Room = plenty | just_enough | one
+
 // Each fire has its own water, and two aircraft for each that has to be on station. A flight stays
-// on station for longer than a refueling takes, so those two could simply take turns.
-fn draw_day(edit rng: Rng, duty_ends: Minute) -> Day {
+// on station for longer than a refueling takes, so those two could simply take turns. A fire with
+// room for one has enough aircraft for each to refuel after a single drop.
+fn draw_day(edit rng: Rng, duty_ends: Minute, room: Room = :plenty) -> Day {
   var day = Day { scenario: Scenario { ..valley(0), sources: [], fires: [] } }
   base = day.scenario.bases[0].position
   aircraft = Aircraft { ..amphibian("A"), speed, duty_ends }
@@ -37,13 +41,21 @@ fn draw_day(edit rng: Rng, duty_ends: Minute) -> Day {
     water = near(edit rng, position, 0.15)
     (pace, leg) = (between(edit rng, 3, 15), minutes(water, position))
     on_station = (2 * leg + 2).ceil_div(pace)
+    to_first_drop = minutes(base, water) + leg + 2
+    round_trip = to_first_drop + minutes(position, base) + aircraft.refuel_minutes
+    (limit, fleet) = match room {
+      :plenty => (80, 2 * on_station)
+      :just_enough => (on_station, 2 * on_station)
+      :one => (1, round_trip.ceil_div(pace) + 1)
+    }
+
     ends = [1_230, 1_230, between(edit rng, 900, 1_230)][rng.below(3)]
 
     day.scenario.sources.push(Source { ..lake("Lake", 0), position: water, limit: 80 })
-    day.scenario.fires.push(Fire { name: "Fire", position, limit: 80, pace, starts: start, ends })
-    day.scenario.aircraft.grow_by(2 * on_station, aircraft)
+    day.scenario.fires.push(Fire { name: "Fire", position, limit, pace, starts: start, ends })
+    day.scenario.aircraft.grow_by(fleet, aircraft)
     day.to_keep.push(Span {
-      from: start + minutes(base, water) + leg + 2 + a_few_minutes,
+      from: start + to_first_drop + a_few_minutes,
       until: min(ends, lands_by - minutes(position, base) - a_few_minutes),
     })
   }
@@ -84,5 +96,27 @@ test "a fleet that's enough keeps the pace, though a few other crews work longer
   var day = draw_day(edit rng, duty_ends: between(edit rng, 900, 1_050))
   late_crew = Aircraft { ..day.scenario.aircraft[0], duty_ends: 1_200 }
   day.scenario.aircraft.grow_by(between(edit rng, 1, 2), late_crew)
+  day.expect_pace_kept(edit rng)
+}
+
+test "a fleet that's enough keeps the pace within tight limits, whatever other water there is" {
+  var rng = random.new(u64(each(0..100)))
+  var day = draw_day(edit rng, duty_ends: 1_200, room: each(Room.just_enough, :one))
+  by_the_base = near(edit rng, day.scenario.bases[0].position, 0.1)
+  day.scenario.sources.push(Source { ..day.scenario.sources[0], position: by_the_base })
+  day.expect_pace_kept(edit rng)
+}
+
+test "a fleet that's enough keeps the pace when other kinds of aircraft join it" {
+  var rng = random.new(u64(each(0..200)))
+  var day = draw_day(edit rng, duty_ends: 1_200)
+  for _ in 0..between(edit rng, 1, 4) {
+    day.scenario.aircraft.insert(0, Aircraft {
+      ..amphibian("B"),
+      speed: between(edit rng, 180, 350),
+      endurance_minutes: between(edit rng, 120, 240),
+    })
+  }
+
   day.expect_pace_kept(edit rng)
 }
