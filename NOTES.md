@@ -34,6 +34,8 @@
   out at a slower pace only outside them. Time that no aircraft can cover, before the first can
   arrive or after the last must leave, only breaks ties, though it's still reported as a gap. A plan
   may give up 5 minutes at either end to keep the pace in between.
+- To keep a pace, a plan may drop more often than was asked, or send flights of a single circuit
+  where a limit leaves no room for longer ones.
 - `refuels_early` means that the aircraft has fuel for another circuit, and flies again later.
 - A gap runs from drop to drop, or from the fire's start, or to its end. Offers count as if they
   will be claimed. A drop whose minute has passed counts only if it was reported, which can be done

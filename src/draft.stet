@@ -16,7 +16,11 @@ pub const max_flights = 1_000
 pub data Tactic {
   spacing: Int,
   stagger: Int = 0,
-  keeps_pace_in: BitSet = BitSet.new(),  // In these minutes, it never aims slower than the pace.
+  patience: Int = 1,  // the minutes that it delays a first drop by, to save one on every drop
+  drops_singly: Bool = false,  // A flight of one circuit hardly counts against a limit.
+
+  // In these minutes it never aims slower than the pace, and only in these does it drop singly.
+  sustainable: BitSet = BitSet.new(),
 }
 
 // How one aircraft would work one fire, and then fly to the nearest base that suits it.
@@ -77,7 +81,7 @@ fn Demand.next_dry(self, from: Int) -> Size { @dry.first_from(from) else minutes
 
 // When the pass wants the next drop after this one.
 fn Demand.due_after(self, drop: Int) -> Int {
-  min(drop + @tactic.spacing, @tactic.keeps_pace_in.first_from(drop + @pace) else minutes_per_day)
+  min(drop + @tactic.spacing, @tactic.sustainable.first_from(drop + @pace) else minutes_per_day)
 }
 
 fn Demand.add_flight(edit self, drops: [Minute]) {
@@ -91,8 +95,12 @@ fn Demand.add_flight(edit self, drops: [Minute]) {
 
 // Returns how many of the run's circuits to fly.
 fn Demand.circuits_wanted(self, run: Run) -> Size {
-  // The last ones aren't flown if other aircraft already cover their minutes.
   var count = run.count
+  if @tactic.drops_singly and @tactic.sustainable.first_from(run.first_drop) is some(from) {
+    while count > 1 and run.drop_time(count - 1) >= from { count -= 1 }
+  }
+
+  // The last ones aren't flown if other aircraft already cover their minutes.
   while count > 1 and not @is_useful(run.drop_time(count - 1)) { count -= 1 }
 
   // There's nothing to stagger for if this run finishes the job.
@@ -201,11 +209,11 @@ fn Draft.best_sortie(edit self, fire: Size, due: Int) -> Sortie? {
 
 // Weighs how soon a source gives the first drop against how much time each drop takes.
 fn Draft.best_source(edit self, aircraft: Size, fire: Size, due: Int) -> Sortie? {
-  soonest = max(due, @fleet[aircraft].at)
+  (soonest, patience) = (max(due, @fleet[aircraft].at), @demands[fire].tactic.patience)
   var best: Sortie? = none
   for circuit in @chart.approaches[fire][aircraft].circuits {
     // The circuits only get longer from here.
-    if best is some(found) and soonest + circuit.period() >= found.cost { break }
+    if best is some(found) and soonest + patience * circuit.period() >= found.cost { break }
     @work += 1
     sortie = @earliest_sortie(aircraft, fire, circuit, due) else continue
     if best is not some(found) or sortie.cost < found.cost { best = sortie }
@@ -233,7 +241,7 @@ fn Draft.earliest_sortie(self, index: Size, fire: Size, circuit: Circuit, due: I
     run = circuit.longest_run(drop, deadline, at_source, at_fire)
     if run.count > 0 {
       minutes_used = run.last_drop() + homebound + aircraft.refuel_minutes - takes_off
-      cost = drop + minutes_used.ceil_div(run.count)
+      cost = drop + @demands[fire].tactic.patience * minutes_used.ceil_div(run.count)
       return Sortie { aircraft: index, fire, from_base: ready.base, takes_off, run, cost }
     }
 

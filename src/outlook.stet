@@ -1,5 +1,6 @@
-// What can be asked of the fleet at each minute, by arithmetic alone. It leaves out the limits and
-// the claimed timetables, so it only guides the search, and the gap report never reads it.
+// What can be asked of the fleet at each minute, by arithmetic alone. It leaves out the claimed
+// timetables and other fires' traffic, so it only guides the search, and the gap report never reads
+// it.
 import bitset { BitSet }
 import ./clock { Minute, minutes_per_day }
 import ./draft { Chart, earliest_takeoff }
@@ -8,14 +9,17 @@ import ./scenario { Fire, Scenario }
 
 // The minutes of one fire.
 pub data Outlook {
-  coverable: BitSet,    // Some aircraft could have arrived, and needn't have left.
-  sustainable: BitSet,  // There are enough of those to keep the pace, even while some refuel.
+  coverable: BitSet = BitSet.new(),    // Some aircraft could have arrived, and needn't have left.
+  sustainable: BitSet = BitSet.new(),  // Enough could to keep the pace, even while some refuel.
 }
 
-// One aircraft's day at one fire. It would take `fleet_needed` such aircraft to keep the pace.
-data Shift { fire: Size, from: Int, until: Int, fleet_needed: F64 }
+// One aircraft's day at one fire. It could drop from `soonest`, and fly its shortest circuit from
+// `from`. It would take `fleet_needed` such aircraft to keep the pace.
+data Shift { fire: Size, soonest: Int, from: Int, until: Int, fleet_needed: F64 }
 
 pub fn of_fires(scenario: Scenario, chart: Chart, now: Minute, claimed: [Flight]) -> List<Outlook> {
+  var outlooks = List.filled(scenario.fires.size, Outlook {})
+
   // By fire and minute, the share of the pace that the fleet provides for.
   var shares = List.filled(scenario.fires.size, List.filled(minutes_per_day, 0.0))
   for index, aircraft in scenario.aircraft {
@@ -24,6 +28,7 @@ pub fn of_fires(scenario: Scenario, chart: Chart, now: Minute, claimed: [Flight]
     for fire_index, fire in scenario.fires {
       shift = find_shift(scenario, chart, now, index, base, fire_index) else continue
       for minute in fire.starts..fire.ends { needed[minute] += shift.fleet_needed }
+      _ = outlooks[fire_index].coverable.add_range(shift.soonest, shift.until)
       shifts.push(shift)
     }
 
@@ -33,18 +38,16 @@ pub fn of_fires(scenario: Scenario, chart: Chart, now: Minute, claimed: [Flight]
     }
   }
 
-  shares.map(by_minute => {
-    var outlook = Outlook { coverable: BitSet.new(), sustainable: BitSet.new() }
+  for fire, by_minute in shares {
     for minute, share in by_minute {
-      if share > 0.0 { outlook.coverable.add(minute) }
-      if share >= 1.0 { outlook.sustainable.add(minute) }
+      if share >= 1.0 { outlooks[fire].sustainable.add(minute) }
     }
+  }
 
-    outlook
-  })
+  outlooks
 }
 
-// Goes by the shortest circuit that the aircraft has the fuel for, starting from `base`.
+// Returns none if the aircraft, starting from `base`, hasn't the fuel or the time for a drop there.
 fn find_shift(
   scenario: Scenario,
   chart: Chart,
@@ -54,25 +57,32 @@ fn find_shift(
   fire: Size,
 ) -> Shift? {
   (aircraft, approach) = (scenario.aircraft[index], chart.approaches[fire][index])
-  Fire { pace, starts, ends, .. } = scenario.fires[fire]
-  for circuit in approach.circuits {
-    to_first_drop = chart.minutes_to_first_drop(aircraft, base, circuit)
-    transit = to_first_drop + approach.minutes_to_base
-    spare_fuel = aircraft.endurance_minutes - scenario.reserve_minutes - transit
-    if spare_fuel < 0 { continue }
+  fuel = aircraft.endurance_minutes - scenario.reserve_minutes - approach.minutes_to_base
+  circuits = approach.circuits.filter(it => chart.minutes_to_first_drop(aircraft, base, it) <= fuel)
+  soonest = try circuits.map(it => chart.minutes_to_first_drop(aircraft, base, it)).min()
 
-    period = circuit.period()
-    first_to_last_drop = spare_fuel / period * period
-    covered = first_to_last_drop + max(period, pace)
-    cycle = first_to_last_drop + transit + aircraft.refuel_minutes
-    lands_by = min(aircraft.duty_ends, scenario.sunset) - scenario.reserve_minutes
-    return Shift {
-      fire,
-      from: max(starts, earliest_takeoff(aircraft, scenario, now) + to_first_drop),
-      until: min(ends, lands_by - approach.minutes_to_base + 1),
-      fleet_needed: F64(period.ceil_div(pace) * cycle) / F64(covered),
-    }
+  Fire { pace, limit, starts, ends, .. } = scenario.fires[fire]
+  (circuit, period) = (circuits[0], circuits[0].period())
+  to_first_drop = chart.minutes_to_first_drop(aircraft, base, circuit)
+  turnaround = approach.minutes_to_base + aircraft.refuel_minutes + to_first_drop
+  on_station = period.ceil_div(pace)
+  fleet_needed = if on_station <= min(limit, scenario.sources[circuit.source].limit) {
+    working = (fuel - to_first_drop) / period * period
+    F64(on_station * (working + turnaround)) / F64(working + max(period, pace))
+  } else {
+    F64(turnaround) / F64(pace)  // There's room only for flights of a single drop.
   }
 
-  none
+  takes_off = earliest_takeoff(aircraft, scenario, now)
+  lands_by = min(aircraft.duty_ends, scenario.sunset) - scenario.reserve_minutes
+  until = min(ends, lands_by - approach.minutes_to_base + 1)
+  if takes_off + soonest >= until { return none }
+
+  Shift {
+    fire,
+    soonest: takes_off + soonest,
+    from: max(starts, takes_off + to_first_drop),
+    until,
+    fleet_needed,
+  }
 }

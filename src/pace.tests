@@ -100,7 +100,7 @@ test "a fleet that's enough keeps the pace, though a few other crews work longer
 }
 
 test "a fleet that's enough keeps the pace within tight limits, whatever other water there is" {
-  var rng = random.new(u64(each(0..100)))
+  var rng = random.new(u64(each(0..250)))
   var day = draw_day(edit rng, duty_ends: 1_200, room: each(Room.just_enough, :one))
   by_the_base = near(edit rng, day.scenario.bases[0].position, 0.1)
   day.scenario.sources.push(Source { ..day.scenario.sources[0], position: by_the_base })

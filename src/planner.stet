@@ -15,9 +15,31 @@ const max_work = 2_000_000
 // In minutes, with the likeliest to help first.
 const staggers = [0, 40, 20, 60, 10, 30, 50, 15, 80, 25, 5, 35, 45, 70, 100]
 
-// While there are too few aircraft for the pace, aiming for a slower one spreads their drops evenly
-// where they would otherwise come in bunches. These are percentages of the pace.
-const spacings = [100, 150, 200, 300, 125, 500, 1_000]
+// A Tactic, apart from what depends on the fire. Its spacing is `percent` of the pace.
+data Style { percent: Int = 100, patience: Int = 1, drops_singly: Bool = false }
+
+// The first is the usual one. The others are for when it loses the pace.
+const styles = [
+  Style {},
+
+  // Short circuits take fewer places under a limit, and a far source may be quicker to start from.
+  Style { patience: 10 },
+  Style { patience: 0 },
+  Style { patience: 0, drops_singly: true },
+
+  // Aircraft whose circuits differ drift together, so a faster pace leaves them a margin.
+  Style { percent: 75 },
+  Style { percent: 50 },
+
+  // While there are too few aircraft for the pace, aiming for a slower one spreads their drops
+  // evenly where they would otherwise come in bunches.
+  Style { percent: 150 },
+  Style { percent: 200 },
+  Style { percent: 300 },
+  Style { percent: 125 },
+  Style { percent: 500 },
+  Style { percent: 1_000 },
+]
 
 // A gap that the fleet can't avoid may grow by this many minutes, to keep the pace elsewhere.
 const grace = 5
@@ -56,34 +78,38 @@ pub fn plan(scenario: Scenario, now: Minute, claimed: [Flight]) -> List<Flight> 
 
   // One tactic for every fire comes first, as that's all that a large exercise has time for.
   fire_count = scenario.fires.size
-  search.tune(0, fire_count)
+  for stagger in staggers { search.try_on(0, fire_count, styles[0], stagger) }
+  search.tune(0, fire_count, styles[1..])
   if fire_count > 1 {
-    for fire in 0..fire_count { search.tune(fire, fire + 1) }
+    for fire in 0..fire_count { search.tune(fire, fire + 1, styles) }
   }
 
   take search.flights
 }
 
-// Tries each tactic on the fires from `first` up to `end`.
-fn Search.tune(edit self, first: Size, end: Size) {
-  for percent in spacings {
-    for stagger in staggers {
-      if @work >= max_work or @score?.all_day == 0 { return }
-      var tactics = copy @tactics
-      for fire in first..end {
-        tactics[fire] = Tactic {
-          spacing: (@scenario.fires[fire].pace * percent).ceil_div(100),
-          stagger,
-          keeps_pace_in: @outlooks[fire].sustainable,
-        }
-      }
-
-      @try_tactics(tactics)
+// Tries each tactic on the fires from `first` up to `end`, until the pace is kept.
+fn Search.tune(edit self, first: Size, end: Size, choices: [Style]) {
+  for stagger in staggers {
+    for style in choices {
+      if @score?.while_coverable == 0 { return }
+      @try_on(first, end, style, stagger)
     }
   }
 }
 
-fn Search.try_tactics(edit self, take tactics: List<Tactic>) {
+fn Search.try_on(edit self, first: Size, end: Size, style: Style, stagger: Int) {
+  if @work >= max_work or @score?.all_day == 0 { return }
+  var tactics = copy @tactics
+  for fire in first..end {
+    tactics[fire] = Tactic {
+      spacing: (@scenario.fires[fire].pace * style.percent).ceil_div(100),
+      stagger,
+      patience: style.patience,
+      drops_singly: style.drops_singly,
+      sustainable: @outlooks[fire].sustainable,
+    }
+  }
+
   draft = Draft(@scenario, @chart, @now, @claimed, tactics)
   score = @score_of(draft)
   @work += draft.work
