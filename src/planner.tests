@@ -142,3 +142,9 @@ test "a fire with room for one is served a drop at a time, if one aircraft's cir
   scenario.fires[0].limit = 1
   expect_pace_kept(gaps_from_ten(scenario), "10:11", "19:00")
 }
+
+test "a faster aircraft doesn't spoil the pace that the others could keep without it" {
+  var scenario = example_day(5, 4)
+  scenario.aircraft[0].speed = 400
+  expect gaps_from_ten(scenario).filter(gap => at("10:12") <= gap.from < at("19:00")) == []
+}
