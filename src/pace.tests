@@ -109,7 +109,7 @@ test "a fleet that's enough keeps the pace within tight limits, whatever other w
 
 test "a fleet that's enough keeps the pace when other kinds of aircraft join it" {
   var rng = random.new(u64(each(0..200)))
-  var day = draw_day(edit rng, duty_ends: 1_200)
+  var day = draw_day(edit rng, duty_ends: 1_200, room: each(Room.plenty, :just_enough))
   for _ in 0..between(edit rng, 1, 4) {
     day.scenario.aircraft.insert(0, Aircraft {
       ..amphibian("B"),
