@@ -11,16 +11,29 @@ import ./traffic { Traffic }
 // This bounds the work of a pass. It's over twelve flights each for the largest fleet.
 pub const max_flights = 1_000
 
+// A pass waits up to this long for a circuit of the length that it favors.
+const minutes_for_favored = 10
+
 // How a pass treats one fire. It aims for a drop every `spacing` minutes, and sends an aircraft to
 // refuel early unless it would leave at least `stagger` minutes apart from every other.
 pub data Tactic {
   spacing: Int,
   stagger: Int = 0,
-  patience: Int = 1,  // the minutes that it delays a first drop by, to save one on every drop
-  drops_singly: Bool = false,  // A flight of one circuit hardly counts against a limit.
+  favored_period: Int? = none,  // Circuits of one length keep in step with each other.
+  hurries: Bool = false,        // It takes the soonest drop, however long the circuit.
+  drops_singly: Bool = false,   // A flight of one circuit hardly counts against a limit.
 
   // In these minutes it never aims slower than the pace, and only in these does it drop singly.
   sustainable: BitSet = BitSet.new(),
+}
+
+fn Tactic.rank(self, first_drop: Int, circuit: Circuit) -> Int {
+  is_favored = @favored_period is none or @favored_period == circuit.period()
+  if is_favored { first_drop } else { first_drop + minutes_for_favored }
+}
+
+fn Tactic.cost(self, rank: Int, minutes_per_drop: Int) -> Int {
+  if @hurries { rank } else { rank + minutes_per_drop }
 }
 
 // How one aircraft would work one fire, and then fly to the nearest base that suits it.
@@ -115,8 +128,17 @@ fn Demand.circuits_wanted(self, run: Run) -> Size {
 
 fn Demand.is_useful(self, drop: Int) -> Bool { @next_dry(drop) < @due_after(drop) }
 
-// A flight before its timetable is written out.
-data Sortie { aircraft: Size, fire: Size, from_base: Size, takes_off: Int, run: Run, cost: Int }
+// A flight before its timetable is written out. `rank` is the minute of its first drop, or a later
+// one if its circuit isn't the favored one. `cost` adds the time that it spends on each drop.
+data Sortie {
+  aircraft: Size,
+  fire: Size,
+  from_base: Size,
+  takes_off: Int,
+  run: Run,
+  rank: Int,
+  cost: Int,
+}
 
 pub type Draft {
   scenario: read Scenario,
@@ -196,10 +218,9 @@ fn Draft.fill(edit self, most: Int) {
 fn Draft.best_sortie(edit self, fire: Size, due: Int) -> Sortie? {
   var best: Sortie? = none
   for aircraft in 0..@fleet.size {
-    if best is some(found) and @fleet[aircraft].at >= found.run.first_drop { continue }
+    if best is some(found) and @fleet[aircraft].at >= found.rank { continue }
     sortie = @best_source(aircraft, fire, due) else continue
-    if best is not some(found)
-        or (sortie.run.first_drop, sortie.cost) < (found.run.first_drop, found.cost) {
+    if best is not some(found) or (sortie.rank, sortie.cost) < (found.rank, found.cost) {
       best = sortie
     }
   }
@@ -209,11 +230,11 @@ fn Draft.best_sortie(edit self, fire: Size, due: Int) -> Sortie? {
 
 // Weighs how soon a source gives the first drop against how much time each drop takes.
 fn Draft.best_source(edit self, aircraft: Size, fire: Size, due: Int) -> Sortie? {
-  (soonest, patience) = (max(due, @fleet[aircraft].at), @demands[fire].tactic.patience)
+  (soonest, tactic) = (max(due, @fleet[aircraft].at), @demands[fire].tactic)
   var best: Sortie? = none
   for circuit in @chart.approaches[fire][aircraft].circuits {
     // The circuits only get longer from here.
-    if best is some(found) and soonest + patience * circuit.period() >= found.cost { break }
+    if best is some(found) and tactic.cost(soonest, circuit.period()) >= found.cost { break }
     @work += 1
     sortie = @earliest_sortie(aircraft, fire, circuit, due) else continue
     if best is not some(found) or sortie.cost < found.cost { best = sortie }
@@ -241,8 +262,9 @@ fn Draft.earliest_sortie(self, index: Size, fire: Size, circuit: Circuit, due: I
     run = circuit.longest_run(drop, deadline, at_source, at_fire)
     if run.count > 0 {
       minutes_used = run.last_drop() + homebound + aircraft.refuel_minutes - takes_off
-      cost = drop + @demands[fire].tactic.patience * minutes_used.ceil_div(run.count)
-      return Sortie { aircraft: index, fire, from_base: ready.base, takes_off, run, cost }
+      rank = @demands[fire].tactic.rank(drop, circuit)
+      cost = @demands[fire].tactic.cost(rank, minutes_used.ceil_div(run.count))
+      return Sortie { aircraft: index, fire, from_base: ready.base, takes_off, run, rank, cost }
     }
 
     source_has_room = at_source.next_free(drop - circuit.lead()) + circuit.lead()

@@ -7,15 +7,16 @@ import ./draft { Chart, earliest_takeoff }
 import ./flight { Flight }
 import ./scenario { Fire, Scenario }
 
-// The minutes of one fire.
+// What the fleet could do for one fire.
 pub data Outlook {
   coverable: BitSet = BitSet.new(),    // Some aircraft could have arrived, and needn't have left.
   sustainable: BitSet = BitSet.new(),  // Enough could to keep the pace, even while some refuel.
+  periods: List<Int> = [],             // of the aircraft's shortest circuits, the commonest first
 }
 
 // One aircraft's day at one fire. It could drop from `soonest`, and fly its shortest circuit from
 // `from`. It would take `fleet_needed` such aircraft to keep the pace.
-data Shift { fire: Size, soonest: Int, from: Int, until: Int, fleet_needed: F64 }
+data Shift { fire: Size, soonest: Int, from: Int, until: Int, period: Int, fleet_needed: F64 }
 
 pub fn of_fires(scenario: Scenario, chart: Chart, now: Minute, claimed: [Flight]) -> List<Outlook> {
   var outlooks = List.filled(scenario.fires.size, Outlook {})
@@ -29,6 +30,7 @@ pub fn of_fires(scenario: Scenario, chart: Chart, now: Minute, claimed: [Flight]
       shift = find_shift(scenario, chart, now, index, base, fire_index) else continue
       for minute in fire.starts..fire.ends { needed[minute] += shift.fleet_needed }
       _ = outlooks[fire_index].coverable.add_range(shift.soonest, shift.until)
+      outlooks[fire_index].periods.push(shift.period)
       shifts.push(shift)
     }
 
@@ -39,6 +41,7 @@ pub fn of_fires(scenario: Scenario, chart: Chart, now: Minute, claimed: [Flight]
   }
 
   for fire, by_minute in shares {
+    outlooks[fire].periods = commonest_first(outlooks[fire].periods)
     for minute, share in by_minute {
       if share >= 1.0 { outlooks[fire].sustainable.add(minute) }
     }
@@ -46,6 +49,12 @@ pub fn of_fires(scenario: Scenario, chart: Chart, now: Minute, claimed: [Flight]
 
   outlooks
 }
+
+fn commonest_first(periods: [Int]) -> List<Int> {
+  Set.of(periods).keys().sorted_by(period => (-periods.count(it => it == period), period))
+}
+
+expect commonest_first([10, 8, 12, 12, 8, 12, 6]) == [12, 8, 6, 10]
 
 // Returns none if the aircraft, starting from `base`, hasn't the fuel or the time for a drop there.
 fn find_shift(
@@ -83,6 +92,7 @@ fn find_shift(
     soonest: takes_off + soonest,
     from: max(starts, takes_off + to_first_drop),
     until,
+    period,
     fleet_needed,
   }
 }

@@ -15,19 +15,25 @@ const max_work = 2_000_000
 // In minutes, with the likeliest to help first.
 const staggers = [0, 40, 20, 60, 10, 30, 50, 15, 80, 25, 5, 35, 45, 70, 100]
 
-// A Tactic, apart from what depends on the fire. Its spacing is `percent` of the pace.
-data Style { percent: Int = 100, patience: Int = 1, drops_singly: Bool = false }
+// A Tactic, apart from what depends on the fire. Its spacing is `percent` of the pace, and `favors`
+// is an index into the fire's `Outlook.periods`.
+data Style {
+  percent: Int = 100,
+  favors: Size? = none,
+  hurries: Bool = false,
+  drops_singly: Bool = false,
+}
 
 // The first is the usual one. The others are for when it loses the pace.
 const styles = [
   Style {},
+  Style { hurries: true },
+  Style { hurries: true, drops_singly: true },
 
-  // Short circuits take fewer places under a limit, and a far source may be quicker to start from.
-  Style { patience: 10 },
-  Style { patience: 0 },
-  Style { patience: 0, drops_singly: true },
-
-  // Aircraft whose circuits differ drift together, so a faster pace leaves them a margin.
+  // Aircraft whose circuits differ drift together. These avoid mixing them, or leave a margin.
+  Style { favors: 0 },
+  Style { favors: 1 },
+  Style { favors: 2 },
   Style { percent: 75 },
   Style { percent: 50 },
 
@@ -104,7 +110,12 @@ fn Search.try_on(edit self, first: Size, end: Size, style: Style, stagger: Int) 
     tactics[fire] = Tactic {
       spacing: (@scenario.fires[fire].pace * style.percent).ceil_div(100),
       stagger,
-      patience: style.patience,
+      favored_period: if style.favors is some(index) {
+        @outlooks[fire].periods.get(index)
+      } else {
+        none
+      },
+      hurries: style.hurries,
       drops_singly: style.drops_singly,
       sustainable: @outlooks[fire].sustainable,
     }
