@@ -148,3 +148,12 @@ test "a faster aircraft doesn't spoil the pace that the others could keep withou
   scenario.aircraft[0].speed = 400
   expect gaps_from_ten(scenario).filter(gap => at("10:12") <= gap.from < at("19:00")) == []
 }
+
+test "an aircraft that can only shorten a gap still flies" {
+  // The first is away from 12:00 until 12:52, and the second can drop only from 12:01 to 12:03.
+  var scenario = valley(2)
+  scenario.fires[0].pace = 10
+  (scenario.aircraft[1].duty_starts, scenario.aircraft[1].duty_ends) = (at("11:49"), at("12:43"))
+  flights = safe_plan(scenario).filter(flight => flight.aircraft == 1)
+  expect flights.size == 1 and at("12:01") <= flights[0].drop_times()[0] <= at("12:03")
+}
