@@ -1,8 +1,8 @@
 // Plays random exercises, and after each step holds the plan up to a plain model of the rules. The
 // model is written from SPEC.md and NOTES.md, and calls nothing of the planner's or safety.stet's.
 import random { Rng }
-import ./flight { Stop }
-import ./geography { Position }
+import ./flight { Task }
+import ./geography { Position, flying_minutes }
 import ./safety
 import ./samples { amphibian, between, valley }
 import ./scenario { Aircraft, Base, Fire, Kind, Source }
@@ -49,14 +49,14 @@ fn add_something(edit scenario: Scenario, edit rng: Rng, name: Str, choice: Int)
   }
 }
 
-fn random_exercise(edit rng: Rng) -> Exercise {
+fn random_exercise(edit rng: Rng, fleet: Size) -> Exercise {
   var scenario = Scenario {
     sunrise: between(edit rng, 0, 600),
     sunset: between(edit rng, 900, 1_439),
     reserve_minutes: [0, 20, 45][rng.below(3)],
   }
 
-  for index, choice in [0, 0, 1, 1, 1, 3, 3, 4, 4, 4, 4, 4] {
+  for index, choice in [0, 0, 1, 1, 1, 3, 3] + List.filled(fleet, 4) {
     add_something(edit scenario, edit rng, "{index}", choice)
   }
 
@@ -130,14 +130,56 @@ fn expect_flyable(scenario: Scenario, aircraft: Aircraft, flights: [Flight]) {
   }
 }
 
-// `visits` has each flight's stops at one place.
-fn expect_within(limit: Int, visits: [List<Stop>]) {
-  var crowd = List.filled(1_440, 0)
-  for stops in visits.filter(it => not it.is_empty()) {
-    for minute in stops[0].arrives..stops[stops.size - 1].leaves { crowd[minute] += 1 }
+// How many aircraft count against a place's limit in each minute, if its stops are of this task.
+fn crowd(flights: [Flight], task: Task) -> List<Int> {
+  var counts = List.filled(1_440, 0)
+  for flight in flights {
+    stops = flight.stops.filter(stop => stop.task == task)
+    if stops.is_empty() { continue }
+    for minute in stops[0].arrives..stops[stops.size - 1].leaves { counts[minute] += 1 }
   }
 
-  expect crowd.all(count => count <= limit)
+  counts
+}
+
+// Tries a flight of one circuit to each minute of each gap, for each aircraft that has no flight.
+fn expect_none_idle(exercise: Exercise, index: Size, at_sources: [List<Int>], at_fire: [Int]) {
+  (scenario, flights) = (exercise.scenario, exercise.flights())
+  fire = scenario.fires[index]
+  drops = flights.filter(it => it.fire == index).flat_map(it => it.drop_times())
+  (first, last) = (drops.min() else return, drops.max() else return)
+  open = exercise.gaps_over(index)
+    .filter(gap => gap.from >= max(first, exercise.now) and gap.until <= last)
+  for number, aircraft in scenario.aircraft {
+    if flights.any(it => it.aircraft == number) { continue }
+    homes = scenario.bases.filter(base => base.suits.has(aircraft.kind))
+    home =
+      homes.map(base => minutes(aircraft, fire.position, base.position)).min() else panic("no base")
+    for which, source in scenario.sources {
+      if source.closed_at is not none or not source.suits.has(aircraft.kind) { continue }
+      to_water = minutes(aircraft, scenario.bases[aircraft.base].position, source.position)
+      to_fire = minutes(aircraft, source.position, fire.position)
+      for gap in open {
+        for drop in gap.from + 1..gap.until {
+          filled = drop - 1 - to_fire
+          takes_off = filled - aircraft.fill_minutes - to_water
+          reserve_ends = drop + home + scenario.reserve_minutes
+          could_drop = takes_off >= max(exercise.now, max(scenario.sunrise, aircraft.duty_starts))
+            and reserve_ends <= takes_off + aircraft.endurance_minutes
+            and reserve_ends <= min(aircraft.duty_ends, scenario.sunset)
+            and at_sources[which][filled - aircraft.fill_minutes..filled].all(
+              it => it < source.limit
+            )
+            and at_fire[drop - 1] < fire.limit
+          expect not could_drop
+        }
+      }
+    }
+  }
+}
+
+fn minutes(aircraft: Aircraft, from: Position, to: Position) -> Int {
+  flying_minutes(from.meters_to(to), aircraft.speed)
 }
 
 fn expect_gaps(exercise: Exercise, index: Size) {
@@ -166,17 +208,13 @@ fn expect_rules_hold(exercise: Exercise) {
     expect_flyable(scenario, aircraft, flights.filter(it => it.aircraft == index))
   }
 
-  for index, source in scenario.sources {
-    expect_within(
-      source.limit,
-      flights.map(it => it.stops.filter(stop => stop.task == :fill(index))),
-    )
-  }
-
+  at_sources = List.filled_by(scenario.sources.size, index => crowd(flights, :fill(index)))
+  for index, source in scenario.sources { expect at_sources[index].all(it => it <= source.limit) }
   for index, fire in scenario.fires {
-    here = flights.filter(it => it.fire == index)
-    expect_within(fire.limit, here.map(it => it.stops.filter(stop => stop.task is :drop)))
+    at_fire = crowd(flights.filter(it => it.fire == index), :drop)
+    expect at_fire.all(it => it <= fire.limit)
     expect_gaps(exercise, index)
+    expect_none_idle(exercise, index, at_sources, at_fire)
   }
 
   for a in exercise.assignments {
@@ -200,10 +238,10 @@ fn expect_history_kept(before: Exercise, after: Exercise) {
   }
 }
 
-test "whatever happens in an exercise, its plan keeps the rules" {
-  var rng = random.new(u64(each(0..60)))
-  var exercise = random_exercise(edit rng)
-  for step in 0..40 {
+fn play(seed: Int, fleet: Size, steps: Size) {
+  var rng = random.new(u64(seed))
+  var exercise = random_exercise(edit rng, fleet)
+  for step in 0..steps {
     before = copy exercise
     take_step(edit exercise, edit rng, "step {step}")
     expect_rules_hold(exercise)
@@ -212,6 +250,16 @@ test "whatever happens in an exercise, its plan keeps the rules" {
     // The store would answer 500 if these failed.
     expect safety.is_safe(exercise.scenario, exercise.flights()) and exercise.has_sound_crews()
   }
+}
+
+test "whatever happens in an exercise, its plan keeps the rules" {
+  set_time_limit(120s)
+  play(seed: each(0..60), fleet: 5, steps: 40)
+}
+
+test "the rules hold too when there are more aircraft than the limits have room for" {
+  set_time_limit(120s)
+  play(seed: each(0..60), fleet: 24, steps: 6)
 }
 
 test "a full class and a full list refuse one more" {
