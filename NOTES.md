@@ -19,6 +19,10 @@
 5. The gap report hides no stretch without water that is longer than the requested pace.
 6. Only the people in an exercise see it. Only its instructor changes the scenario, and only the
    pilot who claimed an assignment reports its drops.
+7. Between a fire's first and last planned drops, no gap lies wholly ahead of the clock while an
+   aircraft with no assignment all day could drop within it, inside its reserve and every limit. A
+   day at the cap of 1,000 assignments is excepted.
+8. No safety rule is bent, and no gap hidden, to keep the pace.
 
 ## Other rules
 

@@ -2,8 +2,9 @@
 // sends it the aircraft that can meet that drop best. planner.stet compares several passes.
 import bitset { BitSet }
 import ./circuit { Circuit, Run }
-import ./clock { Minute, minutes_per_day }
+import ./clock { Minute, Span, minutes_per_day }
 import ./flight { Flight, drop_minutes }
+import ./gaps
 import ./geography { Meters, flying_minutes }
 import ./scenario { Aircraft, Fire, Scenario }
 import ./traffic { Traffic }
@@ -90,6 +91,13 @@ type Demand {
   departures: List<Minute> = [],  // each flight's last drop
 }
 
+// Leaves dry just the gaps between the first drop and the last, from `margin` minutes into each.
+fn Demand.aim_into_gaps(edit self, margin: Int) {
+  @dry.clear()
+  window = Span { from: @drops.min() else return, until: @drops.max() else return }
+  for gap in gaps.find(@drops, window, @pace) { _ = @dry.add_range(gap.from + margin, gap.until) }
+}
+
 fn Demand.next_dry(self, from: Int) -> Size { @dry.first_from(from) else minutes_per_day }
 
 // When the pass wants the next drop after this one.
@@ -162,6 +170,35 @@ pub fn Draft.new(
   draft.fill(max_flights - claimed.size)
   draft.work += draft.demands.sum(demand => demand.drops.size)
   draft
+}
+
+// Returns more flights, for the gaps that these leave between a fire's first drop and its last.
+// With those too, no aircraft that's left without a flight could drop in such a gap.
+pub fn fill_gaps(scenario: Scenario, chart: Chart, now: Minute, flights: [Flight]) -> List<Flight> {
+  tactics = scenario.fires.map(fire => Tactic { spacing: fire.pace, hurries: true })
+  var draft = Draft.unfilled(scenario, chart, now, flights, tactics)
+  for edit demand in draft.demands { demand.aim_into_gaps(demand.pace) }
+  draft.fill(max_flights - flights.size)
+
+  // An idle aircraft that can't meet an overdue drop may still shorten a gap with an earlier one.
+  var idle = List.filled_by(scenario.aircraft.size, index => index)
+  idle.retain(index => {
+    flights.all(it => it.aircraft != index) and draft.sorties.all(it => it.aircraft != index)
+  })
+
+  for index, fire in scenario.fires {
+    for margin in [fire.pace.ceil_div(2), 1] {
+      draft.demands[index].aim_into_gaps(margin)
+      for aircraft in copy idle {
+        if flights.size + draft.sorties.size >= max_flights { break }
+        draft.book(draft.best_source(aircraft, index, now) else continue)
+        draft.demands[index].aim_into_gaps(margin)
+        idle.retain(other => other != aircraft)
+      }
+    }
+  }
+
+  draft.flights()
 }
 
 fn Draft.unfilled(

@@ -90,7 +90,7 @@ pub fn plan(scenario: Scenario, now: Minute, claimed: [Flight]) -> List<Flight> 
     for fire in 0..fire_count { search.tune(fire, fire + 1, styles) }
   }
 
-  take search.flights
+  search.flights + draft.fill_gaps(scenario, chart, now, claimed + search.flights)
 }
 
 // Tries each tactic on the fires from `first` up to `end`, until the pace is kept.
