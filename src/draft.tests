@@ -82,3 +82,18 @@ test "offers fit around what's claimed" {
   flights = claimed + plan(scenario, 540, claimed)
   expect safety.is_safe(scenario, flights) and gap_minutes(scenario, flights) == []
 }
+
+test "an idle aircraft fills a gap only while the day is under its cap on flights" {
+  var scenario = valley(1)
+  scenario.fires[0].pace = 10
+  var flights = safe_plan(scenario)
+
+  // It can drop only in the first minutes of a refueling, or else all through them.
+  (duty_starts, duty_ends) = (709, each(763, 1_200))
+  scenario.aircraft.push(Aircraft { ..amphibian("Spare"), duty_starts, duty_ends })
+
+  room = each(0, 1)
+  empty = Flight { ..flights[0], stops: [] }
+  flights = List.filled(max_flights - flights.size - room, empty) + flights
+  expect fill_gaps(scenario, Chart(scenario), 540, flights).size == room
+}
