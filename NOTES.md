@@ -2,12 +2,8 @@
 
 ## Open questions
 
-- **Does the reserve apply to duty time and daylight, or only to fuel?** The safer reading is
-  built: one reserve, in minutes, has to be left of all three on landing.
-- **When is an aircraft "assigned" to a source or a fire?** Here it counts from its first arrival
-  there until it leaves for the last time, including the minutes between circuits.
-- **Can a pilot run late?** Not here. A claimed aircraft keeps to its timetable by the exercise's
-  clock. A pilot reports a drop or doesn't, and a report never moves a landing.
+- **May an aircraft circle to wait for room?** Not here. In rule 7, "could drop" means by a flight
+  that goes straight from its base to the water, the fire and a base, as every assignment does.
 
 ## Rules that must always hold
 
@@ -26,6 +22,11 @@
 
 ## Other rules
 
+- One reserve, in minutes, applies to fuel, duty time and daylight.
+- An aircraft counts against the limit of a source or a fire from its first arrival there until it
+  leaves for the last time, including the minutes between circuits.
+- A claimed aircraft keeps to its timetable by the exercise's clock. A pilot reports a drop or
+  doesn't, and a report never moves a landing.
 - Flights go by the great circle in still air, and each leg is rounded up to whole minutes. A drop
   takes one minute. Fuel is counted in minutes, at one rate.
 - An aircraft starts the day at its base with full tanks, and takes `refuel_minutes` after every
@@ -47,7 +48,8 @@
 - An offer can be claimed up to and including the minute of its takeoff. Once the clock passes an
   unclaimed one, the offers are replanned. An offer that changes gets a new number.
 - An aircraft's assignments are claimed in order. Until they have all landed, their pilot can't
-  claim another aircraft, and nobody else can claim that one.
+  claim another aircraft, and nobody else can claim that one. It's offered no flight before a
+  claimed one.
 - Giving back a claim gives back that pilot's later ones. So does being dismissed or closing the
   account, though a flight in the air flies on. Closing an account deletes the exercises that it ran.
 - Only a closure changes a claimed assignment. One that hasn't taken off is withdrawn, with its
