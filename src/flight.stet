@@ -1,6 +1,7 @@
 // A flight is a timetable from one base to another, with circuits between water and one fire.
 import ./clock { Minute, Span, minutes_per_day }
 import ./geography { Position }
+import ./rules
 import ./scenario { Aircraft, Scenario }
 
 pub const drop_minutes = 1
@@ -64,12 +65,21 @@ pub fn Flight.is_stop_at(self, stop: Stop, place: Place) -> Bool {
 // When the flight counts against a place's limit: from its first arrival there until it leaves for
 // the last time. That's empty if it never goes there.
 pub fn Flight.span_at(self, place: Place) -> Span {
-  claim every stop in @stops {
-    if @is_stop_at(stop, place) { result.from <= stop.arrives and stop.leaves <= result.until }
-  }
+  claim every minute: Int { result.has(minute) == rules.is_assigned(self, place, minute) }
 
   var span = Span { from: minutes_per_day - 1, until: 0 }
-  for stop in @stops {
+  for done, stop in @stops {
+    invariant every i in 0..done {
+      if rules.is_at(@fire, @stops[i].task, place) {
+        span.from <= @stops[i].arrives and @stops[i].leaves <= span.until
+      }
+    }
+
+    invariant span.from == minutes_per_day - 1
+      or @stops.any(it => rules.is_at(@fire, it.task, place) and it.arrives == span.from)
+    invariant span.until == 0
+      or @stops.any(it => rules.is_at(@fire, it.task, place) and it.leaves == span.until)
+
     if @is_stop_at(stop, place) {
       span = Span { from: min(span.from, stop.arrives), until: max(span.until, stop.leaves) }
     }

@@ -50,6 +50,15 @@ fn Position.direction(self, length: F64) -> (F64, F64, F64) {
   (length * north.cos() * east.cos(), length * north.cos() * east.sin(), length * north.sin())
 }
 
+// An aircraft of this speed can cover the distance in this many minutes.
+pub spec fn can_fly(speed: Speed, from: Position, to: Position, minutes: Int) -> Bool {
+  opaque
+
+  claim result == (minutes >= flying_minutes(from.meters_to(to), speed))
+
+  minutes * speed * 1_000 >= from.meters_to(to) * 60
+}
+
 // Rounds up, so a timetable never counts on more speed than the aircraft has.
 pub fn flying_minutes(distance: Meters, speed: Speed) -> Size {
   claim result * speed * 1_000 >= distance * 60

@@ -3,70 +3,12 @@
 import ./clock { Span }
 import ./flight { Flight, Place, Stop, drop_minutes }
 import ./geography { Position, flying_minutes }
+import ./rules { crowd_at, is_never_over }
 import ./scenario { Aircraft, Scenario }
-
-spec fn lands_with_reserve(scenario: Scenario, flight: Flight) -> Bool {
-  aircraft = scenario.aircraft.get(flight.aircraft) else return false
-  fuel_left = aircraft.endurance_minutes - (flight.lands - flight.takes_off)
-  fuel_left >= scenario.reserve_minutes
-    and aircraft.duty_ends - flight.lands >= scenario.reserve_minutes
-    and scenario.sunset - flight.lands >= scenario.reserve_minutes
-    and flight.takes_off >= aircraft.duty_starts
-    and flight.takes_off >= scenario.sunrise
-}
-
-spec fn uses_fit_water(scenario: Scenario, flight: Flight) -> Bool {
-  aircraft = scenario.aircraft.get(flight.aircraft) else return false
-  every stop in flight.stops {
-    if stop.task is :fill(index) {
-      scenario.sources.get(index) is some(source)
-        and source.suits.has(aircraft.kind)
-        and (source.closed_at is not some(closed_at) or stop.leaves <= closed_at)
-    }
-  }
-}
-
-spec fn is_refueled_between(scenario: Scenario, flights: [Flight]) -> Bool {
-  every i, later in flights {
-    every j in 0..i {
-      if flights[j].aircraft == later.aircraft {
-        scenario.aircraft.get(later.aircraft) is some(aircraft)
-          and later.takes_off - flights[j].lands >= aircraft.refuel_minutes
-      }
-    }
-  }
-}
-
-// It has arrived at the place by this minute, and has yet to leave it for the last time.
-spec fn is_assigned(flight: Flight, place: Place, minute: Int) -> Bool {
-  flight.stops.any(stop => flight.is_stop_at(stop, place) and stop.arrives <= minute)
-    and flight.stops.any(stop => flight.is_stop_at(stop, place) and minute < stop.leaves)
-}
-
-spec fn is_never_over(flights: [Flight], place: Place, limit: Int) -> Bool {
-  every minute: Int {
-    flights.count(flight => is_assigned(flight, place, minute)) <= limit
-  }
-}
 
 // Each aircraft's flights have to be listed in the order that it flies them.
 pub fn is_safe(scenario: Scenario, flights: [Flight]) -> Bool {
-  claim if result {
-    every flight in flights { lands_with_reserve(scenario, flight) }
-  }
-
-  claim if result {
-    every flight in flights { uses_fit_water(scenario, flight) }
-  }
-
-  claim if result { is_refueled_between(scenario, flights) }
-  claim if result {
-    every i, source in scenario.sources { is_never_over(flights, :source(i), source.limit) }
-  }
-
-  claim if result {
-    every i, fire in scenario.fires { is_never_over(flights, :fire(i), fire.limit) }
-  }
+  claim result == rules.is_safe_plan(scenario, flights)
 
   flights.all(flight => is_safe_alone(scenario, flight))
     and follow_on(scenario, flights)
@@ -74,6 +16,8 @@ pub fn is_safe(scenario: Scenario, flights: [Flight]) -> Bool {
 }
 
 fn is_safe_alone(scenario: Scenario, flight: Flight) -> Bool {
+  claim result == (rules.is_flyable(scenario, flight) and rules.uses_fit_water(scenario, flight))
+
   aircraft = scenario.aircraft[flight.aircraft]
   keeps_reserve(scenario, aircraft, flight)
     and scenario.bases[flight.to_base].suits.has(aircraft.kind)
@@ -110,8 +54,18 @@ fn fills_before_each_drop(stops: [Stop]) -> Bool {
 }
 
 fn has_time_for_each_leg(scenario: Scenario, aircraft: Aircraft, flight: Flight) -> Bool {
+  proved require scenario.aircraft.get(flight.aircraft) == aircraft
+  claim result
+    == ((every i in 0..flight.stops.size { rules.can_reach_stop(scenario, flight, i) })
+      and scenario.bases.get(flight.to_base) is some(base)
+      and rules.can_reach(scenario, flight, flight.stops.size, base.position, flight.lands))
+
   var here = scenario.bases[flight.from_base].position, leaves = flight.takes_off
-  for stop in flight.stops {
+  for done, stop in flight.stops {
+    invariant rules.position_after(scenario, flight, done) == here
+    invariant rules.time_after(flight, done) == leaves
+    invariant every i in 0..done { rules.can_reach_stop(scenario, flight, i) }
+
     next = flight.position_of(stop, scenario)
     if not can_fly(aircraft, here, next, stop.arrives - leaves) { return false }
     (here, leaves) = (next, stop.leaves)
@@ -121,11 +75,17 @@ fn has_time_for_each_leg(scenario: Scenario, aircraft: Aircraft, flight: Flight)
 }
 
 fn can_fly(aircraft: Aircraft, from: Position, to: Position, minutes: Int) -> Bool {
+  claim result == geography.can_fly(aircraft.speed, from, to, minutes)
+
   minutes >= flying_minutes(from.meters_to(to), aircraft.speed)
 }
 
 // Each flight leaves from where its aircraft last landed, after there was time to refuel.
 fn follow_on(scenario: Scenario, flights: [Flight]) -> Bool {
+  claim result
+    == (rules.leave_from_last_landing(scenario, flights)
+      and rules.is_refueled_between(scenario, flights))
+
   every i, flight in flights {
     aircraft = scenario.aircraft[flight.aircraft]
     earlier = flights[..i]
@@ -137,6 +97,8 @@ fn follow_on(scenario: Scenario, flights: [Flight]) -> Bool {
 }
 
 fn are_within_limits(scenario: Scenario, flights: [Flight]) -> Bool {
+  claim result == rules.keeps_limits(scenario, flights)
+
   sources_are = every i, source in scenario.sources {
     is_within_limit(flights, :source(i), source.limit)
   }
@@ -147,16 +109,19 @@ fn are_within_limits(scenario: Scenario, flights: [Flight]) -> Bool {
 
 // A crowd only grows when someone arrives, so those are the only minutes to count.
 fn is_within_limit(flights: [Flight], place: Place, limit: Size) -> Bool {
-  claim if result { is_never_over(flights, place, limit) }
+  claim result == is_never_over(flights, place, limit)
 
   spans = flights.map(flight => flight.span_at(place))
   holds = spans.all(span => span.is_empty() or spans.count(other => other.has(span.from)) <= limit)
+  prove every minute: Int { crowd_at(flights, place, minute) == crowd(spans, minute) }
   prove if holds { is_never_over(flights, place, limit) } by {
-    prove every minute: Int {
-      flights.count(flight => is_assigned(flight, place, minute)) <= limit
-    } by {
+    prove every minute: Int { crowd_at(flights, place, minute) <= limit } by {
       arrivals_are_enough(spans, limit, minute)
     }
+  }
+
+  prove if is_never_over(flights, place, limit) { holds } by {
+    prove every span in spans { crowd_at(flights, place, span.from) <= limit }
   }
 
   holds
