@@ -4,7 +4,7 @@ import server/http { SignedIn }
 import server/members { Members }
 import server/verbs { Verbs }
 import ./access
-import ./clock { ClockTime }
+import ./clock { ClockTime, Span }
 import ./exercise { Assignment, Exercise, Status }
 import ./flight { Flight, Stop }
 import ./state { database }
@@ -131,19 +131,60 @@ data GapView { from: ClockTime, until: ClockTime, minutes: Int }
 data FireGaps { fire: Text, drop_every_minutes: Int, drops: Int, gaps: List<GapView> }
 data GapReport is Json { now: ClockTime, fires: List<FireGaps> }
 
-fn show_gaps(caller: SignedIn<Text>, id: Str) -> GapReport {
-  exercise = access.exercise(database.state(), caller, id)
-  var fires = List<FireGaps>()
-  for index, fire in exercise.scenario.fires {
-    gaps = exercise.gaps_over(index).map(gap => GapView {
-      from: ClockTime(gap.from),
-      until: ClockTime(gap.until),
-      minutes: gap.until - gap.from,
-    })
+// Each fire is listed with just its gaps, in order.
+spec fn GapReport.is_true_of(self, exercise: Exercise) -> Bool {
+  @now.minute == exercise.now
+    and @fires.size == exercise.scenario.fires.size
+    and every index, told in @fires { told.is_true_of(exercise, index) }
+}
 
-    drops = exercise.drops_on(index).size
-    fires.push(FireGaps { fire: fire.name, drop_every_minutes: fire.pace, drops, gaps })
+spec fn FireGaps.is_true_of(self, exercise: Exercise, index: Int) -> Bool {
+  fire = exercise.scenario.fires.get(index) else return false
+  are_real = every gap in @gaps {
+    exercise.is_gap(index, gap.from.minute, gap.until.minute)
+      and gap.minutes == gap.until.minute - gap.from.minute
   }
 
+  none_is_hidden = every dry: Span {
+    if exercise.is_gap(index, dry.from, dry.until) {
+      any gap in @gaps {
+        gap.from.minute <= dry.from and dry.until <= gap.until.minute
+      }
+    }
+  }
+
+  are_in_order = every i in 1..@gaps.size { @gaps[i - 1].until.minute <= @gaps[i].from.minute }
+  @fire == fire.name
+    and @drop_every_minutes == fire.pace
+    and are_real
+    and none_is_hidden
+    and are_in_order
+}
+
+fn show_gaps(caller: SignedIn<Text>, id: Str) -> GapReport {
+  claim if succeeds {
+    any access.exercise(_, _, asked) returned exercise {
+      asked == id and result.is_true_of(exercise)
+    }
+  }
+
+  claim if access.exercise returned _ { succeeds }
+
+  exercise = access.exercise(database.state(), caller, id)
+  fires = List.filled_by(exercise.scenario.fires.size, index => fire_gaps(exercise, index))
   GapReport { now: ClockTime(exercise.now), fires }
+}
+
+fn fire_gaps(exercise: Exercise, index: Size) -> FireGaps {
+  claim result.is_true_of(exercise, index)
+
+  fire = exercise.scenario.fires[index]
+  gaps = exercise.gaps_over(index).map(gap => GapView {
+    from: ClockTime(gap.from),
+    until: ClockTime(gap.until),
+    minutes: gap.until - gap.from,
+  })
+
+  drops = exercise.drops_on(index).size
+  FireGaps { fire: fire.name, drop_every_minutes: fire.pace, drops, gaps }
 }

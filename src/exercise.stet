@@ -232,11 +232,42 @@ pub fn Exercise.has_sound_crews(self) -> Bool {
   held.all(a => held.all(b => (a.pilot == b.pilot) == (a.flight.aircraft == b.flight.aircraft)))
 }
 
+// A drop on this fire is planned for this minute, and either it hasn't passed or it was reported.
+pub spec fn Exercise.has_drop(self, fire: Int, minute: Int) -> Bool {
+  any it in @assignments {
+    it.flight.fire == fire
+      and it.flight.stops.any(stop => stop.task is :drop and stop.leaves == minute)
+      and (minute >= @now or it.reported.has(minute))
+  }
+}
+
+// The fire burns all through this stretch, which is longer than its pace and has no drop inside it.
+pub spec fn Exercise.is_gap(self, index: Int, from: Int, until: Int) -> Bool {
+  fire = @scenario.fires.get(index) else return false
+  fire.starts <= from
+    and until <= fire.ends
+    and until - from > fire.pace
+    and every minute in from + 1..until { not @has_drop(index, minute) }
+}
+
 pub fn Exercise.drops_on(self, fire: Size) -> List<Minute> {
+  claim every drop in result { @has_drop(fire, drop) }
+  claim every minute: Minute {
+    if @has_drop(fire, minute) { result.has(minute) }
+  }
+
   @assignments.filter(it => it.flight.fire == fire).flat_map(it => it.counted_drops(@now))
 }
 
 pub fn Exercise.gaps_over(self, index: Size) -> List<Span> {
+  claim every gap in result { @is_gap(index, gap.from, gap.until) }
+  claim every i in 1..result.size { result[i - 1].until <= result[i].from }
+  claim every dry: Span {
+    if @is_gap(index, dry.from, dry.until) {
+      any gap in result { gap.from <= dry.from and dry.until <= gap.until }
+    }
+  }
+
   fire = @scenario.fires[index]
   gaps.find(@drops_on(index), Span { from: fire.starts, until: fire.ends }, fire.pace)
 }

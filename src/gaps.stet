@@ -1,7 +1,7 @@
 // Where a fire goes without water for longer than it should.
 import ./clock { Minute, Span }
 
-spec fn is_dry(drops: [Minute], from: Int, until: Int) -> Bool {
+pub spec fn is_dry(drops: [Minute], from: Int, until: Int) -> Bool {
   every drop in drops { drop <= from or until <= drop }
 }
 
@@ -25,12 +25,16 @@ pub fn find(drops: [Minute], window: Span, pace: Int) -> List<Span> {
     }
   }
 
+  // None is told twice.
+  claim every i in 1..result.size { result[i - 1].until <= result[i].from }
+
   var gaps = List<Span>(), last = window.from
   in_order = drops.sorted()
   for done, drop in in_order {
     invariant every i in 0..done { in_order[i] <= last or in_order[i] >= window.until }
     invariant last == window.from
       or (last < window.until and any i in 0..done { in_order[i] == last })
+    invariant every gap in gaps { gap.until <= last }
 
     if drop <= last or drop >= window.until { continue }
     if drop - last > pace { gaps.push(Span { from: last, until: drop }) }
