@@ -1,10 +1,13 @@
 // One exercise: its people, its scenario, its clock and its assignments. Nothing here uses a port.
+part exercise_rules
+
 import error
 import ./clock { Minute, Span }
 import ./diversion
 import ./flight { Flight }
 import ./gaps
 import ./planner
+import ./rules
 import ./scenario { Name, Scenario }
 import ./traffic { Traffic }
 
@@ -157,6 +160,12 @@ pub fn Exercise.claim_for(edit self, pilot: Str, number: Int) {
   // Nobody loses an assignment to another pilot's claim.
   claim @assignments.size == old @assignments.size
   claim every i, was in old @assignments { was.pilot is none or @assignments[i] == was }
+  claim if are_paired(old @assignments, @now) { are_paired(@assignments, @now) }
+
+  // An aircraft's next offer is refused only if the pilot or the aircraft is paired with another.
+  claim if (old @assignments).find_where(it => it.number == number) is some(at) {
+    if is_open_to(old @assignments, at, pilot, @now) { succeeds }
+  }
 
   index = @find(number)
   wanted = @assignments[index]
@@ -228,26 +237,10 @@ fn Exercise.give_back(edit self, pilot: Str, from: Minute) {
 
 // Until it has landed, a claim ties one pilot to one aircraft.
 pub fn Exercise.has_sound_crews(self) -> Bool {
+  claim result == are_paired(@assignments, @now)
+
   held = @assignments.filter(it => it.holds_aircraft(@now))
   held.all(a => held.all(b => (a.pilot == b.pilot) == (a.flight.aircraft == b.flight.aircraft)))
-}
-
-// A drop on this fire is planned for this minute, and either it hasn't passed or it was reported.
-pub spec fn Exercise.has_drop(self, fire: Int, minute: Int) -> Bool {
-  any it in @assignments {
-    it.flight.fire == fire
-      and it.flight.stops.any(stop => stop.task is :drop and stop.leaves == minute)
-      and (minute >= @now or it.reported.has(minute))
-  }
-}
-
-// The fire burns all through this stretch, which is longer than its pace and has no drop inside it.
-pub spec fn Exercise.is_gap(self, index: Int, from: Int, until: Int) -> Bool {
-  fire = @scenario.fires.get(index) else return false
-  fire.starts <= from
-    and until <= fire.ends
-    and until - from > fire.pace
-    and every minute in from + 1..until { not @has_drop(index, minute) }
 }
 
 pub fn Exercise.drops_on(self, fire: Size) -> List<Minute> {

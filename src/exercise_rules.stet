@@ -1,0 +1,60 @@
+// The words that claims about an exercise use. None of this runs.
+part of exercise
+
+// It has been claimed, and is yet to take off or to land.
+spec fn Assignment.is_held(self, now: Int) -> Bool {
+  @pilot is not none and (now <= @flight.takes_off or now < @flight.lands)
+}
+
+// A pilot has one aircraft at a time, and an aircraft has one pilot.
+spec fn are_paired(assignments: [Assignment], now: Int) -> Bool {
+  every a in assignments {
+    every b in assignments {
+      if a.is_held(now) and b.is_held(now) {
+        (a.pilot == b.pilot) == (a.flight.aircraft == b.flight.aircraft)
+      }
+    }
+  }
+}
+
+spec fn is_open_to(assignments: [Assignment], index: Int, pilot: Str, now: Int) -> Bool {
+  wanted = assignments.get(index) else return false
+  wanted.pilot is none and every i, other in assignments {
+    is_same_aircraft = other.flight.aircraft == wanted.flight.aircraft
+    (not other.is_held(now) or (other.pilot == pilot) == is_same_aircraft)
+      and (i >= index or not is_same_aircraft or other.pilot is not none)
+  }
+}
+
+// The harm that those rules prevent. For the rest of the day, two claimed flights that are in the
+// air together have neither their pilot nor their aircraft in common.
+pub proof fn nobody_is_in_two_places(exercise: Exercise, i: Int, j: Int, minute: Int) {
+  require rules.is_safe_plan(exercise.scenario, exercise.assignments.map(it => it.flight))
+  require are_paired(exercise.assignments, exercise.now)
+  require 0 <= i < j < exercise.assignments.size and minute >= exercise.now
+
+  spec a = exercise.assignments[i]
+  spec b = exercise.assignments[j]
+  claim if a.flight.takes_off <= minute < a.flight.lands
+      and b.flight.takes_off <= minute < b.flight.lands {
+    a.flight.aircraft != b.flight.aircraft and (a.pilot is none or a.pilot != b.pilot)
+  }
+}
+
+// A drop on this fire is planned for this minute, and either it hasn't passed or it was reported.
+pub spec fn Exercise.has_drop(self, fire: Int, minute: Int) -> Bool {
+  any it in @assignments {
+    it.flight.fire == fire
+      and it.flight.stops.any(stop => stop.task is :drop and stop.leaves == minute)
+      and (minute >= @now or it.reported.has(minute))
+  }
+}
+
+// The fire burns all through this stretch, which is longer than its pace and has no drop inside it.
+pub spec fn Exercise.is_gap(self, index: Int, from: Int, until: Int) -> Bool {
+  fire = @scenario.fires.get(index) else return false
+  fire.starts <= from
+    and until <= fire.ends
+    and until - from > fire.pace
+    and every minute in from + 1..until { not @has_drop(index, minute) }
+}
