@@ -38,6 +38,10 @@ pub fn Flight.drop_times(self) -> List<Minute> {
 
 // The sources that it fills at. There's more than one only if it was diverted.
 pub fn Flight.sources(self) -> List<Size> {
+  claim every stop in @stops {
+    if stop.task is :fill(source) { result.has(source) }
+  }
+
   var sources = List<Size>()
   for stop in @stops {
     if stop.task is :fill(source) { sources.push_unique(source) }
