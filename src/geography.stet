@@ -24,8 +24,16 @@ pub fn Position.longitude(self) -> F64 { F64(@east) / 1e6 }
 
 // The great-circle distance, by the haversine formula, rounded up.
 pub fn Position.meters_to(self, other: Position) -> Meters {
-  (from, to) = (@latitude().to_radians(), other.latitude().to_radians())
-  across = (other.longitude() - @longitude()).abs().to_radians()
+  // Taking the two in one order makes the way back the same length, however the floats round.
+  is_first = (@north, @east) <= (other.north, other.east)
+  if is_first { great_circle(self, other) } else { great_circle(other, self) }
+}
+
+pub proof fn is_as_far_back(a: Position, b: Position) { claim a.meters_to(b) == b.meters_to(a) }
+
+fn great_circle(a: Position, b: Position) -> Meters {
+  (from, to) = (a.latitude().to_radians(), b.latitude().to_radians())
+  across = (b.longitude() - a.longitude()).abs().to_radians()
   haversine =
     ((to - from).abs() / 2.0).sin().powi(2) + from.cos() * to.cos() * (across / 2.0).sin().powi(2)
 
