@@ -1,13 +1,16 @@
 // Plans the rest of the day in one pass. It keeps taking the fire whose next drop is due first, and
 // sends it the aircraft that can meet that drop best. planner.stet compares several passes.
+part proofs/draft
+
 import bitset { BitSet }
 import ./circuit { Circuit, Run }
 import ./clock { Minute, Span, minutes_per_day }
 import ./flight { Flight, drop_minutes }
 import ./gaps
 import ./geography { Meters, flying_minutes }
+import ./rules
 import ./scenario { Aircraft, Fire, Scenario }
-import ./traffic { Traffic }
+import ./traffic { Traffic, limits_hold_with_one_more, tracks_one_more }
 
 // This bounds the work of a pass. It's over twelve flights each for the largest fleet.
 pub const max_flights = 1_000
@@ -47,6 +50,8 @@ pub type Chart {
 }
 
 pub fn Chart.new(scenario: Scenario) -> Chart {
+  claim result.is_for(scenario)
+
   Chart {
     approaches: scenario.fires.map(
       fire => scenario.aircraft.map(it => approach(scenario, it, fire))
@@ -62,13 +67,20 @@ pub fn Chart.minutes_to_first_drop(self, aircraft: Aircraft, base: Size, circuit
 }
 
 fn approach(scenario: Scenario, aircraft: Aircraft, fire: Fire) -> Approach {
+  claim result.is_for(scenario, aircraft, fire)
+
   to_base = scenario.bases.find_min_by(base => {
     (not base.suits.has(aircraft.kind), fire.position.meters_to(base.position))
   }) else panic("an aircraft has a base")
 
-  distance = fire.position.meters_to(scenario.bases[to_base].position)
+  base = scenario.bases[to_base]
+  distance = fire.position.meters_to(base.position)
   Approach {
-    circuits: circuit.choices(scenario, aircraft, fire),
+    circuits: if base.suits.has(aircraft.kind) {
+      circuit.choices(scenario, aircraft, fire)
+    } else {
+      []
+    },
     to_base,
     minutes_to_base: flying_minutes(distance, aircraft.speed),
   }
@@ -98,7 +110,11 @@ fn Demand.aim_into_gaps(edit self, margin: Int) {
   for gap in gaps.find(@drops, window, @pace) { _ = @dry.add_range(gap.from + margin, gap.until) }
 }
 
-fn Demand.next_dry(self, from: Int) -> Size { @dry.first_from(from) else minutes_per_day }
+fn Demand.next_dry(self, from: Int) -> Size {
+  claim result >= min(from, minutes_per_day)
+
+  @dry.first_from(from) else minutes_per_day
+}
 
 // When the pass wants the next drop after this one.
 fn Demand.due_after(self, drop: Int) -> Int {
@@ -116,6 +132,8 @@ fn Demand.add_flight(edit self, drops: [Minute]) {
 
 // Returns how many of the run's circuits to fly.
 fn Demand.circuits_wanted(self, run: Run) -> Size {
+  claim result <= run.count and (result > 0 or run.count == 0)
+
   var count = run.count
   if @tactic.drops_singly and @tactic.sustainable.first_from(run.first_drop) is some(from) {
     while count > 1 and run.drop_time(count - 1) >= from { count -= 1 }
@@ -151,11 +169,22 @@ data Sortie {
 pub type Draft {
   scenario: read Scenario,
   chart: read Chart,
+  claimed: ProofOnly<List<Flight>>,
   traffic: Traffic,
   fleet: List<Readiness>,
   demands: List<Demand>,
   sorties: List<Sortie> = [],
   pub readonly work: Int = 0,  // roughly how many circuits the pass weighed or booked
+}
+  claim @chart.is_for(@scenario)
+  claim every new: List<Flight> {
+    if are_written_as(@chart, @sorties, new) {
+      accounts_for(@scenario, @fleet, @traffic, @claimed, new)
+    }
+  }
+
+pub spec fn Draft.is_around(self, scenario: Scenario, claimed: [Flight]) -> Bool {
+  identical(@scenario, scenario) and @claimed == claimed
 }
 
 // Plans around the flights that are claimed, with one tactic for each fire.
@@ -166,6 +195,9 @@ pub fn Draft.new(
   claimed: [Flight],
   tactics: [Tactic],
 ) -> Draft {
+  proved require chart.is_for(scenario)
+  claim result.is_around(scenario, claimed)
+
   var draft = Draft.unfilled(scenario, chart, now, claimed, tactics)
   draft.fill(max_flights - claimed.size)
   draft.work += draft.demands.sum(demand => demand.drops.size)
@@ -175,6 +207,9 @@ pub fn Draft.new(
 // Returns more flights, for the gaps that these leave between a fire's first drop and its last.
 // With those too, no aircraft that's left without a flight could drop in such a gap.
 pub fn fill_gaps(scenario: Scenario, chart: Chart, now: Minute, flights: [Flight]) -> List<Flight> {
+  proved require chart.is_for(scenario)
+  claim rules.can_join(scenario, flights, result)
+
   tactics = scenario.fires.map(fire => Tactic { spacing: fire.pace, hurries: true })
   var draft = Draft.unfilled(scenario, chart, now, flights, tactics)
   for edit demand in draft.demands { demand.aim_into_gaps(demand.pace) }
@@ -208,6 +243,9 @@ fn Draft.unfilled(
   claimed: [Flight],
   tactics: [Tactic],
 ) -> Draft {
+  proved require chart.is_for(scenario)
+  claim result.is_around(scenario, claimed)
+
   var fleet = scenario.aircraft.map(aircraft => {
     Readiness { base: aircraft.base, at: earliest_takeoff(aircraft, scenario, now) }
   })
@@ -218,17 +256,33 @@ fn Draft.unfilled(
     Demand { pace: scenario.fires[fire].pace, tactic: tactics[fire], dry, cursor: now }
   })
 
-  for flight in claimed {
+  for done, flight in claimed {
+    invariant is_ready_after(scenario, fleet, claimed[..done])
+
     refueled = flight.lands + scenario.aircraft[flight.aircraft].refuel_minutes
-    fleet[flight.aircraft] = Readiness { base: flight.to_base, at: max(now, refueled) }
+    at = max(fleet[flight.aircraft].at, refueled)
+    fleet[flight.aircraft] = Readiness { base: flight.to_base, at }
     demands[flight.fire].add_flight(flight.drop_times())
   }
 
-  Draft { scenario, chart, traffic: Traffic(scenario, claimed), fleet, demands }
+  Draft {
+    scenario,
+    chart,
+    claimed: proof_only(claimed),
+    traffic: Traffic(scenario, claimed),
+    fleet,
+    demands,
+  }
 }
 
 // The new flights. Each aircraft's are in the order that it flies them.
-pub fn Draft.flights(self) -> List<Flight> { @sorties.map(sortie => @flight_of(sortie)) }
+pub fn Draft.flights(self) -> List<Flight> {
+  claim rules.can_join(@scenario, @claimed, result)
+
+  flights = @sorties.map(sortie => @flight_of(sortie))
+  prove are_written_as(@chart, @sorties, flights)
+  flights
+}
 
 // Every drop on a fire, claimed or new.
 pub fn Draft.drops_on(self, fire: Size) -> [Minute] { @demands[fire].drops }
@@ -253,6 +307,8 @@ fn Draft.fill(edit self, most: Int) {
 
 // Of the aircraft that can drop soonest, returns the one that spends the least time on each drop.
 fn Draft.best_sortie(edit self, fire: Size, due: Int) -> Sortie? {
+  claim if result is some(sortie) { @can_book(sortie) }
+
   var best: Sortie? = none
   for aircraft in 0..@fleet.size {
     if best is some(found) and @fleet[aircraft].at >= found.rank { continue }
@@ -267,6 +323,8 @@ fn Draft.best_sortie(edit self, fire: Size, due: Int) -> Sortie? {
 
 // Weighs how soon a source gives the first drop against how much time each drop takes.
 fn Draft.best_source(edit self, aircraft: Size, fire: Size, due: Int) -> Sortie? {
+  claim if result is some(sortie) { @can_book(sortie) }
+
   (soonest, tactic) = (max(due, @fleet[aircraft].at), @demands[fire].tactic)
   var best: Sortie? = none
   for circuit in @chart.approaches[fire][aircraft].circuits {
@@ -283,6 +341,11 @@ fn Draft.best_source(edit self, aircraft: Size, fire: Size, due: Int) -> Sortie?
 // Returns the longest sortie on this circuit whose first drop meets the earliest dry minute that it
 // can, or none if the aircraft can't fly the circuit today.
 fn Draft.earliest_sortie(self, index: Size, fire: Size, circuit: Circuit, due: Int) -> Sortie? {
+  proved require @chart.approaches.get(fire) is some(row)
+    and row.get(index) is some(it)
+    and it.circuits.has(circuit)
+  claim if result is some(sortie) { @can_book(sortie) }
+
   (aircraft, ready) = (@scenario.aircraft[index], @fleet[index])
   (at_source, at_fire) = (@traffic.sources[circuit.source], @traffic.fires[fire])
   to_first_drop = @chart.minutes_to_first_drop(aircraft, ready.base, circuit)
@@ -290,6 +353,8 @@ fn Draft.earliest_sortie(self, index: Size, fire: Size, circuit: Circuit, due: I
 
   var drop = max(due, ready.at + to_first_drop)
   loop {
+    invariant drop >= ready.at + to_first_drop
+
     drop = @demands[fire].next_dry(drop)
     takes_off = drop - to_first_drop
     lands_by = latest_landing(aircraft, @scenario, takes_off)
@@ -320,8 +385,12 @@ fn latest_landing(aircraft: Aircraft, scenario: Scenario, takes_off: Int) -> Int
 }
 
 fn Draft.book(edit self, take sortie: Sortie) {
+  proved require @can_book(sortie)
+
+  spec (whole, fleet, traffic, sorties) = (sortie.run, @fleet, @traffic, @sorties)
   edit run = sortie.run
   run.count = @demands[sortie.fire].circuits_wanted(run)
+  proof circuit.fewer_circuits_end_sooner(whole, run)
   @demands[sortie.fire].add_flight(List.filled_by(run.count, index => run.drop_time(index)))
   @traffic.sources[run.circuit.source].book(run.span_at_source())
   @traffic.fires[sortie.fire].book(run.span_at_fire())
@@ -329,10 +398,35 @@ fn Draft.book(edit self, take sortie: Sortie) {
   Approach { to_base, minutes_to_base, .. } = @chart.approaches[sortie.fire][sortie.aircraft]
   refueled = run.last_drop() + minutes_to_base + @scenario.aircraft[sortie.aircraft].refuel_minutes
   @fleet[sortie.aircraft] = Readiness { base: to_base, at: refueled }
+  prove sortie.is_sound(@scenario, @chart) and sortie.fits(fleet, traffic)
+  prove sortie.is_counted(traffic, @traffic) and sortie.is_awaited(@scenario, @chart, fleet, @fleet)
+  prove every new: List<Flight> {
+    if are_written_as(@chart, sorties + [sortie], new) {
+      accounts_for(@scenario, @fleet, @traffic, @claimed, new)
+    }
+  } by {
+    spec last = new.size - 1
+    prove are_written_as(@chart, sorties, new[..last]) and new == new[..last] + [new[last]]
+    booking_is_accounted_for(
+      @scenario,
+      @chart,
+      sortie,
+      new[last],
+      @claimed,
+      new[..last],
+      fleet,
+      traffic,
+      @fleet,
+      @traffic,
+    )
+  }
+
   @sorties.push(sortie)
 }
 
 fn Draft.flight_of(self, sortie: Sortie) -> Flight {
+  claim sortie.is_written_as(@chart, result)
+
   Sortie { aircraft, fire, from_base, takes_off, run, .. } = sortie
   Approach { to_base, minutes_to_base, .. } = @chart.approaches[fire][aircraft]
   lands = run.last_drop() + minutes_to_base

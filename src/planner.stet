@@ -7,6 +7,7 @@ import ./draft { Chart, Draft, Tactic }
 import ./flight { Flight }
 import ./gaps
 import ./outlook { Outlook }
+import ./rules
 import ./scenario { Scenario }
 
 // In a Draft's units. This takes about a tenth of a second, and other writes wait for it.
@@ -74,9 +75,12 @@ type Search {
   flights: List<Flight> = [],
   work: Int = 0,
 }
+  claim @chart.is_for(@scenario) and rules.can_join(@scenario, @claimed, @flights)
 
 // Returns the flights to offer, given those that are claimed. Each aircraft's are in order.
 pub fn plan(scenario: Scenario, now: Minute, claimed: [Flight]) -> List<Flight> {
+  claim rules.can_join(scenario, claimed, result)
+
   chart = Chart(scenario)
   tactics = scenario.fires.map(fire => Tactic { spacing: fire.pace })
   outlooks = outlook.of_fires(scenario, chart, now, claimed)

@@ -1,5 +1,7 @@
 // What it means for a plan to be safe, which is rules 1 to 3 of NOTES.md and the first half of 4.
 // None of this runs. safety.stet's check is proved to accept just these plans.
+part proofs/rules
+
 import ./flight { Flight, Place, Task }
 import ./geography { Position, can_fly }
 import ./scenario { Scenario }
@@ -7,6 +9,11 @@ import ./scenario { Scenario }
 // Each aircraft's flights are listed in the order that it flies them.
 pub spec fn is_safe_plan(scenario: Scenario, flights: [Flight]) -> Bool {
   is_workable(scenario, flights) and every flight in flights { uses_fit_water(scenario, flight) }
+}
+
+// A safe plan is still safe with these new flights after it.
+pub spec fn can_join(scenario: Scenario, flights: [Flight], new: [Flight]) -> Bool {
+  not is_safe_plan(scenario, flights) or is_safe_plan(scenario, flights + new)
 }
 
 // The rules that closing a source can't break.
