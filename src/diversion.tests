@@ -60,3 +60,14 @@ test "the lake may close at any minute" {
     }
   }
 }
+
+test "if the way straight home were ever too long, it would fly its route without water" {
+  var scenario = valley(1)
+  scenario.sources[0].closed_at = 604
+  dry = fly_dry(scenario, planned(), 604)
+  expect safety.is_safe(scenario, [dry]) and dry.drop_times() == [600] and dry.lands == 730
+
+  // No real timetable lands this soon.
+  hasty = Flight { ..planned(), lands: 609 }
+  expect divert(scenario, hasty, 604, Traffic(scenario, [])).stops == dry.stops
+}

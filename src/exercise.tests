@@ -113,7 +113,10 @@ fn expect_flyable(scenario: Scenario, aircraft: Aircraft, flights: [Flight]) {
           expect is_loaded
           scenario.fires[flight.fire].position
         }
-        :turn(position) => position
+        :turn(position) => {
+          expect stop.leaves == stop.arrives  // Only the last resort of a diversion lingers.
+          position
+        }
       }
 
       expect kilometers(here, next) * 60.0 <= F64(aircraft.speed * (stop.arrives - time))

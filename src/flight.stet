@@ -50,13 +50,25 @@ pub fn Flight.sources(self) -> List<Size> {
   sources
 }
 
-// The index of the first fill that isn't finished at `now`. All later ones use the same source.
+// The index of the first fill that isn't finished at `now`.
 pub fn Flight.next_fill(self, now: Minute) -> Size? {
   @stops.find_where(stop => stop.task is :fill(_) and stop.leaves > now)
 }
 
 pub fn Flight.needs(self, source: Size, now: Minute) -> Bool {
-  @next_fill(now) is some(index) and @stops[index].task == :fill(source)
+  @stops.any(stop => stop.task == :fill(source) and stop.leaves > now)
+}
+
+// It differs from `was` only in what's still to come at `now`, and lands no later or elsewhere.
+pub fn Flight.carries_on(self, was: Flight, now: Minute) -> Bool {
+  is_same_flight = (@aircraft, @fire, @to_base) == (was.aircraft, was.fire, was.to_base)
+    and (@from_base, @takes_off) == (was.from_base, was.takes_off)
+  loses_nothing_done = every i, stop in was.stops { stop.leaves > now or @stops.get(i) == stop }
+  adds_nothing_done = every i, stop in @stops {
+    stop.leaves > now or was.stops.get(i) == stop or (stop.leaves == now and stop.task is :turn(_))
+  }
+
+  is_same_flight and loses_nothing_done and adds_nothing_done and now <= @lands <= was.lands
 }
 
 pub fn Flight.is_stop_at(self, stop: Stop, place: Place) -> Bool {

@@ -2,7 +2,7 @@
 // None of this runs. safety.stet's check is proved to accept just these plans.
 part proofs/rules
 
-import ./flight { Flight, Place, Task }
+import ./flight { Flight, Place, Stop, Task }
 import ./geography { Position, can_fly }
 import ./scenario { Scenario }
 
@@ -92,14 +92,15 @@ pub spec fn where_is(scenario: Scenario, fire: Int, task: Task) -> Position? {
 }
 
 pub spec fn uses_fit_water(scenario: Scenario, flight: Flight) -> Bool {
-  aircraft = scenario.aircraft.get(flight.aircraft) else return false
-  every stop in flight.stops {
-    if stop.task is :fill(index) {
-      scenario.sources.get(index) is some(source)
-        and source.suits.has(aircraft.kind)
-        and (source.closed_at is not some(closed_at) or stop.leaves <= closed_at)
-    }
-  }
+  every stop in flight.stops { has_fit_water(scenario, flight.aircraft, stop) }
+}
+
+// If it's a fill, the water suits the aircraft, and is open until the fill is finished.
+pub spec fn has_fit_water(scenario: Scenario, aircraft: Int, stop: Stop) -> Bool {
+  :fill(index) = stop.task else return true
+  source = scenario.sources.get(index) else return false
+  kind = scenario.aircraft.get(aircraft)?.kind else return false
+  source.suits.has(kind) and (source.closed_at is not some(closed_at) or stop.leaves <= closed_at)
 }
 
 pub spec fn leave_from_last_landing(scenario: Scenario, flights: [Flight]) -> Bool {
