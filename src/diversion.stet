@@ -7,7 +7,7 @@ part proofs/diversion
 
 import ./circuit { Run }
 import ./clock { Minute }
-import ./flight { Flight, Stop }
+import ./flight { Flight, Place, Stop }
 import ./geography { Position, flying_minutes }
 import ./rules
 import ./scenario { Scenario }

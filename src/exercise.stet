@@ -1,10 +1,10 @@
 // One exercise: its people, its scenario, its clock and its assignments. Nothing here uses a port.
-part exercise_rules
+part exercise_rules, proofs/exercise
 
 import error
 import ./clock { Minute, Span }
 import ./diversion
-import ./flight { Flight }
+import ./flight { Flight, Place }
 import ./gaps
 import ./planner
 import ./rules
@@ -68,6 +68,8 @@ pub fn Exercise.enroll(edit self, person: Str) {
 
 // Their claims are offered again, though a flight that's in the air flies on.
 pub fn Exercise.dismiss(edit self, trainee: Str) {
+  claim if (old self).is_sound() { @is_sound() }
+
   @trainees.retain(person => person != trainee)
   @give_back(trainee, @now)
 }
@@ -87,17 +89,44 @@ pub fn Exercise.find(self, number: Int) -> Size {
 }
 
 pub fn Exercise.edit_scenario(edit self, make_edit: fn(edit Scenario) fails error.Error) {
+  claim if succeeds and (old self).is_sound() and @scenario.only_opens_up(old @scenario) {
+    @is_sound()
+  }
+
   make_edit(edit @scenario)
+  proof rules.stays_safe(old @scenario, @scenario, flights_of(@assignments))
   @replan()
 }
 
-// Replaces the offers. One that comes out the same keeps its number, and no number is used twice,
-// so a pilot never claims a flight other than the one that they read.
 fn Exercise.replan(edit self) {
+  claim if (old self).is_sound() { @is_sound() }
+
+  earlier = @take_offers()
+  @make_offers(earlier)
+}
+
+fn Exercise.take_offers(edit self) -> List<Assignment> {
+  claim @assignments == claimed_of(old @assignments)
+  claim if (old self).is_sound() { @is_sound() }
+
+  proof claims_stand_alone(@scenario, @assignments)
   offers = @assignments.filter(it => it.pilot is none)
   @assignments.retain(it => it.pilot is not none)
-  for flight in planner.plan(@scenario, @now, @flights()) {
-    number = offers.first_where(offer => offer.flight == flight)?.number else @next_number
+  offers
+}
+
+// An offer that comes out the same as an earlier one keeps its number, and no number is used twice,
+// so a pilot never claims a flight other than the one that they read.
+fn Exercise.make_offers(edit self, earlier: [Assignment]) {
+  claim only_adds_offers(old @assignments, @assignments)
+  claim if (old self).is_sound() { @is_sound() }
+
+  flights = planner.plan(@scenario, @now, @flights())
+  for done, flight in flights {
+    invariant only_adds_offers(old @assignments, @assignments)
+    invariant flights_of(@assignments) == flights_of(old @assignments) + flights[..done]
+
+    number = earlier.first_where(offer => offer.flight == flight)?.number else @next_number
     if number == @next_number { @next_number += 1 }
     @assignments.push(Assignment { number, flight })
   }
@@ -109,41 +138,94 @@ pub data Closure { diverted: List<Int> = [], withdrawn: List<Int> = [] }
 // Flights in the air are diverted, claims that haven't taken off are withdrawn, and the rest of the
 // day is planned again.
 pub fn Exercise.close_source(edit self, source: Size) -> Closure {
-  if @scenario.sources[source].closed_at is not none { return Closure {} }
-  @scenario.sources[source].closed_at = @now
+  claim @scenario.sources.get(source)?.closed_at is not none
+  claim if (old self).is_sound() { @is_sound() }
 
-  claimed = @assignments.filter(it => it.pilot is not none)
-  for assignment in claimed {
+  if @scenario.sources[source].closed_at is not none { return Closure {} }
+  withdrawn = @withdraw_claims(source)
+  earlier = @take_offers()
+
+  spec open = self
+  @scenario.sources[source].closed_at = @now
+  proof rules.stays_workable(open.scenario, @scenario, flights_of(@assignments))
+  prove if open.is_sound() { @is_sound_but_for(source) }
+  diverted = @divert_flights(source)
+  @make_offers(earlier)
+  Closure { diverted, withdrawn }
+}
+
+fn Exercise.withdraw_claims(edit self, source: Size) -> List<Int> {
+  claim if (old self).is_sound() { @is_sound() }
+
+  before = copy @assignments
+  for assignment in before {
+    invariant if (old self).is_sound() { @is_sound() }
+
     if assignment.status(@now) is :claimed and assignment.flight.needs(source, @now) {
       @give_back(assignment.pilot else panic("it's claimed"), assignment.flight.takes_off)
     }
   }
 
-  var closure = Closure {}
-  for assignment in claimed {
-    index = @find(assignment.number)
-    if @assignments[index].pilot is none {
-      closure.withdrawn.push(assignment.number)
-    } else if assignment.flight.needs(source, @now) {
-      @divert(index)
-      closure.diverted.push(assignment.number)
-    }
+  var withdrawn = List<Int>()
+  for index, was in before {
+    if was.pilot != @assignments[index].pilot { withdrawn.push(was.number) }
   }
 
-  @replan()
-  closure
+  withdrawn
 }
 
-fn Exercise.divert(edit self, index: Size) {
-  Assignment { number, flight, .. } = @assignments[index]
-  others =
-    @assignments.filter(it => it.pilot is not none and it.number != number).map(it => it.flight)
-  @assignments[index].flight = diversion.divert(@scenario, flight, @now, Traffic(@scenario, others))
+fn Exercise.divert_flights(edit self, source: Size) -> List<Int> {
+  claim if (old self).is_sound_but_for(source) { @is_sound() }
+
+  var diverted = List<Int>()
+  for index in 0..@assignments.size {
+    invariant @assignments.size == old @assignments.size
+    invariant if (old self).is_sound_but_for(source) {
+      @is_sound_but_for(source)
+        and every i in 0..index { rules.uses_fit_water(@scenario, @assignments[i].flight) }
+    }
+
+    if not @assignments[index].flight.needs(source, @now) { continue }
+    @divert(index, proof_only(source))
+    diverted.push(@assignments[index].number)
+  }
+
+  diverted
+}
+
+fn Exercise.divert(edit self, index: Size, source: ProofOnly<Size>) {
+  claim @assignments.size == old @assignments.size
+  claim every i, was in old @assignments { i == index or @assignments[i] == was }
+  claim if (old self).is_sound_but_for(source) {
+    @is_sound_but_for(source) and rules.uses_fit_water(@scenario, @assignments[index].flight)
+  }
+
+  var others = @flights()
+  flight = others.remove(index)
+  traffic = Traffic(@scenario, others)
+  @assignments[index].flight = diversion.divert(@scenario, flight, @now, traffic)
   @assignments[index].is_diverted = true
+  prove if (old self).is_sound_but_for(source) {
+    rules.is_workable(@scenario, flights_of(@assignments))
+  } by {
+    prove diversion.can_divert(@scenario, flight, @now)
+    prove flights_of(@assignments)
+      == flights_of(old @assignments).with_item_at(index, @assignments[index].flight)
+    diversion.plan_stays_workable(
+      @scenario,
+      flights_of(old @assignments),
+      index,
+      @now,
+      traffic,
+      @assignments[index].flight,
+    )
+  }
 }
 
 // An offer that nobody claimed by its takeoff doesn't fly, so the day is planned again without it.
 pub fn Exercise.advance_to(edit self, now: Minute) {
+  claim if (old self).is_sound() { @is_sound() }
+
   if now < @now {
     fail error.conflict("the clock can't go back", code: "clock_behind")
   }
@@ -160,7 +242,7 @@ pub fn Exercise.claim_for(edit self, pilot: Str, number: Int) {
   // Nobody loses an assignment to another pilot's claim.
   claim @assignments.size == old @assignments.size
   claim every i, was in old @assignments { was.pilot is none or @assignments[i] == was }
-  claim if are_paired(old @assignments, @now) { are_paired(@assignments, @now) }
+  claim if (old self).is_sound() { @is_sound() }
 
   // An aircraft's next offer is refused only if the pilot or the aircraft is paired with another.
   claim if (old @assignments).find_where(it => it.number == number) is some(at) {
@@ -189,10 +271,13 @@ pub fn Exercise.claim_for(edit self, pilot: Str, number: Int) {
   }
 
   @assignments[index].pilot = pilot
+  prove flights_of(@assignments) == flights_of(old @assignments)
 }
 
 // The pilot's later claims go back too, since they start from where this flight lands.
 pub fn Exercise.release(edit self, pilot: Str, number: Int) {
+  claim if (old self).is_sound() { @is_sound() }
+
   assignment = @assignments[@find_own(pilot, number)]
   if assignment.status(@now) is not :claimed {
     fail error.conflict("it has already taken off", code: "taken_off")
@@ -209,6 +294,8 @@ pub fn Exercise.report_drop(edit self, pilot: Str, number: Int, circuit: Int) {
     @assignments[i].flight == was.flight and (was.pilot == pilot or @assignments[i] == was)
   }
 
+  claim if (old self).is_sound() { @is_sound() }
+
   index = @find_own(pilot, number)
   drops = @assignments[index].flight.drop_times()
   if not (1 <= circuit <= drops.size) { fail error.not_found("it has no such circuit") }
@@ -218,6 +305,7 @@ pub fn Exercise.report_drop(edit self, pilot: Str, number: Int, circuit: Int) {
   }
 
   @assignments[index].reported.push_unique(drop)
+  prove flights_of(@assignments) == flights_of(old @assignments)
 }
 
 fn Exercise.find_own(self, pilot: Str, number: Int) -> Size {
@@ -230,8 +318,15 @@ fn Exercise.find_own(self, pilot: Str, number: Int) -> Size {
 }
 
 fn Exercise.give_back(edit self, pilot: Str, from: Minute) {
+  claim is_given_back(old @assignments, @assignments, pilot, from)
+  claim if (old self).is_sound() and from >= @now { @is_sound() }
+
   for edit assignment in @assignments {
     if assignment.pilot == pilot and assignment.flight.takes_off >= from { assignment.pilot = none }
+  }
+
+  prove if (old self).is_sound() and from >= @now { @is_sound() } by {
+    giving_back_is_sound(old self, self, pilot, from)
   }
 }
 

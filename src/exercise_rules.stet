@@ -1,6 +1,26 @@
 // The words that claims about an exercise use. None of this runs.
 part of exercise
 
+// A new exercise is sound, and each change is proved to keep it so.
+pub spec fn Exercise.is_sound(self) -> Bool {
+  rules.is_safe_plan(@scenario, flights_of(@assignments))
+    and are_paired(@assignments, @now)
+    and are_claimed_in_order(@assignments)
+}
+
+spec fn flights_of(assignments: [Assignment]) -> [Flight] { assignments.map(it => it.flight) }
+
+// No claimed flight depends on an offer, so the offers can be dropped.
+spec fn are_claimed_in_order(assignments: [Assignment]) -> Bool {
+  every j, later in assignments {
+    every i in 0..j {
+      later.pilot is none
+        or assignments[i].flight.aircraft != later.flight.aircraft
+        or assignments[i].pilot is not none
+    }
+  }
+}
+
 // It has been claimed, and is yet to take off or to land.
 spec fn Assignment.is_held(self, now: Int) -> Bool {
   @pilot is not none and (now <= @flight.takes_off or now < @flight.lands)
@@ -29,7 +49,7 @@ spec fn is_open_to(assignments: [Assignment], index: Int, pilot: Str, now: Int) 
 // The harm that those rules prevent. For the rest of the day, two claimed flights that are in the
 // air together have neither their pilot nor their aircraft in common.
 pub proof fn nobody_is_in_two_places(exercise: Exercise, i: Int, j: Int, minute: Int) {
-  require rules.is_safe_plan(exercise.scenario, exercise.assignments.map(it => it.flight))
+  require rules.is_safe_plan(exercise.scenario, flights_of(exercise.assignments))
   require are_paired(exercise.assignments, exercise.now)
   require 0 <= i < j < exercise.assignments.size and minute >= exercise.now
 

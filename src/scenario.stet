@@ -65,6 +65,26 @@ pub data Scenario {
   aircraft: List<Aircraft> = [],
 }
 
+// It has all that `was` has, at the same indexes, though a source may have closed or reopened.
+pub spec fn Scenario.builds_on(self, was: Scenario) -> Bool {
+  @sunrise == was.sunrise
+    and @sunset == was.sunset
+    and @reserve_minutes == was.reserve_minutes
+    and was.bases.is_prefix_of(@bases)
+    and was.fires.is_prefix_of(@fires)
+    and was.aircraft.is_prefix_of(@aircraft)
+    and was.sources.size <= @sources.size
+    and every i, source in was.sources {
+      @sources[i] == Source { ..source, closed_at: @sources[i].closed_at }
+    }
+}
+
+// The same, where no source has closed.
+pub spec fn Scenario.only_opens_up(self, was: Scenario) -> Bool {
+  @builds_on(was)
+    and every i, source in was.sources { @sources[i].closed_at is none or @sources[i] == source }
+}
+
 // Case doesn't matter, and nor does how an accent was typed.
 pub fn find_named<T>(items: [T], name: Str, name_of: fn(T) -> Text) -> Size? {
   key = unicode.name_key(name)

@@ -158,3 +158,55 @@ proof fn flying_dry_is_safe(
   prove rules.uses_fit_water(scenario, dry)
   prove dry.carries_on(flight, now)
 }
+
+pub proof fn plan_stays_workable(
+  scenario: Scenario,
+  flights: [Flight],
+  index: Int,
+  now: Minute,
+  others: Traffic,
+  new: Flight,
+) {
+  require 0 <= index < flights.size and rules.is_workable(scenario, flights)
+  require others.tracks(scenario, flights.without(index))
+  require is_safe_diversion(scenario, flights[index], now, others, new)
+  claim rules.is_workable(scenario, flights.with_item_at(index, new))
+
+  spec after = flights.with_item_at(index, new)
+  prove every i, flight in after {
+    scenario.aircraft.get(flight.aircraft) is some(aircraft)
+      and flight.from_base == rules.base_after(after[..i], flight.aircraft, aircraft.base)
+  } by {
+    prove flight.aircraft == flights[i].aircraft and flight.from_base == flights[i].from_base
+    rules.same_landings(
+      flights[..i],
+      after[..i],
+      flight.aircraft,
+      scenario.aircraft[flight.aircraft].base,
+    )
+  }
+
+  prove rules.is_refueled_between(scenario, after)
+  prove every place: Place {
+    every minute: Int {
+      rest = rules.crowd_at(flights.without(index), place, minute)
+      rules.crowd_at(flights, place, minute)
+          == rest + Int(rules.is_assigned(flights[index], place, minute))
+        and rules.crowd_at(after, place, minute)
+          == rest + Int(rules.is_assigned(new, place, minute))
+    }
+  }
+
+  if takes_no_more_room(new, flights[index]) {
+    prove every place: Place {
+      every minute: Int {
+        not rules.is_assigned(new, place, minute)
+          or rules.is_assigned(flights[index], place, minute)
+      }
+    }
+
+    prove rules.keeps_limits(scenario, after)
+  } else {
+    prove rules.keeps_limits(scenario, after)
+  }
+}

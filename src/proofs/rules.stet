@@ -66,3 +66,85 @@ pub proof fn same_start(scenario: Scenario, a: Flight, b: Flight, done: Int) {
   claim position_after(scenario, a, done) == position_after(scenario, b, done)
   claim time_after(a, done) == time_after(b, done)
 }
+
+pub proof fn one_less_flight(scenario: Scenario, flights: [Flight], last: Flight) {
+  require is_safe_plan(scenario, flights + [last])
+  claim is_safe_plan(scenario, flights)
+  claim is_flyable(scenario, last) and uses_fit_water(scenario, last)
+  claim last.aircraft < scenario.aircraft.size
+  claim last.from_base == base_after(flights, last.aircraft, scenario.aircraft[last.aircraft].base)
+  claim every other in flights {
+    other.aircraft != last.aircraft
+      or other.lands + scenario.aircraft[last.aircraft].refuel_minutes <= last.takes_off
+  }
+
+  prove (flights + [last])[flights.size] == last
+  prove every i, flight in flights { (flights + [last])[i] == flight }
+  prove every i in 0..flights.size + 1 { (flights + [last])[..i] == flights[..i] }
+}
+
+pub proof fn same_landings(a: [Flight], b: [Flight], aircraft: Int, home: Int) {
+  require a.size == b.size
+    and every i, it in a { it.aircraft == b[i].aircraft and it.to_base == b[i].to_base }
+  claim base_after(a, aircraft, home) == base_after(b, aircraft, home)
+  decreases a.size
+
+  if a.size > 0 {
+    same_landings(a[..a.size - 1], b[..b.size - 1], aircraft, home)
+  }
+}
+
+pub proof fn stays_safe(was: Scenario, now: Scenario, flights: [Flight]) {
+  claim if now.only_opens_up(was) and is_safe_plan(was, flights) { is_safe_plan(now, flights) }
+
+  stays_workable(was, now, flights)
+}
+
+pub proof fn stays_workable(was: Scenario, now: Scenario, flights: [Flight]) {
+  claim if now.builds_on(was) and is_workable(was, flights) { is_workable(now, flights) }
+
+  if now.builds_on(was) and is_workable(was, flights) {
+    prove every flight in flights { is_flyable(now, flight) } by { stays_flyable(was, now, flight) }
+    prove every i in was.sources.size..now.sources.size {
+      is_never_over(flights, :source(i), 0)
+    } by {
+      nobody_goes_to_a_new_place(was, flights, :source(i))
+    }
+
+    prove every i in was.fires.size..now.fires.size { is_never_over(flights, :fire(i), 0) } by {
+      nobody_goes_to_a_new_place(was, flights, :fire(i))
+    }
+
+    prove keeps_limits(now, flights)
+  }
+}
+
+proof fn stays_flyable(was: Scenario, now: Scenario, flight: Flight) {
+  require now.builds_on(was) and is_flyable(was, flight)
+  claim is_flyable(now, flight)
+
+  prove every i in 0..flight.stops.size + 1 {
+    position_after(was, flight, i) is none
+      or position_after(now, flight, i) == position_after(was, flight, i)
+  }
+
+  prove every i in 0..flight.stops.size { can_make_stop(now, flight, i) } by {
+    prove can_make_stop(was, flight, i)
+  }
+}
+
+proof fn nobody_goes_to_a_new_place(scenario: Scenario, flights: [Flight], place: Place) {
+  require every flight in flights { is_flyable(scenario, flight) }
+  require match place {
+    :source(i) => i >= scenario.sources.size
+    :fire(i) => i >= scenario.fires.size
+  }
+
+  claim is_never_over(flights, place, 0)
+
+  prove every flight in flights {
+    every i, stop in flight.stops { not is_at(flight.fire, stop.task, place) }
+  } by {
+    prove can_make_stop(scenario, flight, i)
+  }
+}

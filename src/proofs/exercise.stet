@@ -1,0 +1,122 @@
+// Why each change keeps an exercise sound.
+part of exercise
+
+spec fn claimed_of(assignments: [Assignment]) -> [Assignment] {
+  assignments.filter(it => it.pilot is not none)
+}
+
+spec fn only_adds_offers(before: [Assignment], after: [Assignment]) -> Bool {
+  before.is_prefix_of(after) and every i in before.size..after.size {
+    after[i].pilot is none and after[i].reported.is_empty()
+  }
+}
+
+spec fn is_given_back(before: [Assignment], after: [Assignment], pilot: Str, from: Int) -> Bool {
+  after.size == before.size and every i, was in before {
+    after[i]
+      == if was.pilot == pilot and was.flight.takes_off >= from {
+        Assignment { ..was, pilot: none }
+      } else {
+        was
+      }
+  }
+}
+
+// The state in the middle of a closure: only unfinished fills at this source break a rule.
+spec fn Exercise.is_sound_but_for(self, source: Size) -> Bool {
+  rules.is_workable(@scenario, flights_of(@assignments))
+    and are_paired(@assignments, @now)
+    and are_claimed_in_order(@assignments)
+    and every it in @assignments {
+      every stop in it.flight.stops {
+        (stop.task == :fill(source) and stop.leaves > @now)
+          or rules.has_fit_water(@scenario, it.flight.aircraft, stop)
+      }
+    }
+}
+
+// An aircraft's later claims are the same pilot's, so they go back too.
+proof fn giving_back_is_sound(before: Exercise, after: Exercise, pilot: Str, from: Int) {
+  require before.is_sound() and from >= before.now
+  require after.scenario == before.scenario and after.now == before.now
+  require is_given_back(before.assignments, after.assignments, pilot, from)
+  claim after.is_sound()
+
+  spec flights = flights_of(before.assignments)
+  prove flights_of(after.assignments) == flights
+  prove every flight in flights { flight.takes_off <= flight.lands } by {
+    rules.stops_are_in_order(before.scenario, flight)
+  }
+
+  prove every j, later in before.assignments {
+    every i in 0..j {
+      flights[i].aircraft != flights[j].aircraft or flights[i].takes_off <= later.flight.takes_off
+    }
+  }
+
+  prove are_claimed_in_order(after.assignments)
+  prove are_paired(after.assignments, after.now)
+}
+
+proof fn claims_stand_alone(scenario: Scenario, all: [Assignment]) {
+  claim if rules.is_safe_plan(scenario, flights_of(all)) and are_claimed_in_order(all) {
+    rules.is_safe_plan(scenario, flights_of(claimed_of(all)))
+  }
+
+  decreases all.size
+
+  if all.size > 0 and rules.is_safe_plan(scenario, flights_of(all)) and are_claimed_in_order(all) {
+    spec earlier = all[..all.size - 1]
+    spec last = all[all.size - 1]
+    spec kept = flights_of(claimed_of(earlier))
+    prove all == earlier + [last]
+    prove flights_of(all) == flights_of(earlier) + [last.flight]
+    rules.one_less_flight(scenario, flights_of(earlier), last.flight)
+    claims_stand_alone(scenario, earlier)
+    if last.pilot is not none {
+      prove flights_of(claimed_of(all)) == kept + [last.flight]
+      prove rules.keeps_limits(scenario, flights_of(claimed_of(all))) by {
+        claims_are_no_more_crowded(all)
+      }
+
+      prove every it in earlier {
+        it.flight.aircraft != last.flight.aircraft or it.pilot is not none
+      }
+
+      claims_end_at_the_same_base(
+        earlier,
+        last.flight.aircraft,
+        scenario.aircraft[last.flight.aircraft].base,
+      )
+      prove every flight in kept { flights_of(earlier).has(flight) }
+      rules.one_more_flight(scenario, kept, last.flight)
+    } else {
+      prove claimed_of(all) == claimed_of(earlier)
+    }
+  }
+}
+
+proof fn claims_are_no_more_crowded(all: [Assignment]) {
+  claim every place: Place {
+    every minute: Int {
+      rules.crowd_at(flights_of(claimed_of(all)), place, minute)
+        <= rules.crowd_at(flights_of(all), place, minute)
+    }
+  }
+}
+
+proof fn claims_end_at_the_same_base(all: [Assignment], aircraft: Int, home: Int) {
+  require every it in all { it.flight.aircraft != aircraft or it.pilot is not none }
+  claim rules.base_after(flights_of(claimed_of(all)), aircraft, home)
+    == rules.base_after(flights_of(all), aircraft, home)
+  decreases all.size
+
+  if all.last() is some(last) {
+    spec earlier = all[..all.size - 1]
+    prove all == earlier + [last]
+    prove flights_of(all) == flights_of(earlier) + [last.flight]
+    prove flights_of(claimed_of(all))
+      == flights_of(claimed_of(earlier)) + if last.pilot is none { [] } else { [last.flight] }
+    claims_end_at_the_same_base(earlier, aircraft, home)
+  }
+}
