@@ -13,6 +13,11 @@ pub type Role = trainee | instructor
 fn open(state: State, person: Str, id: Str, role: Role) -> Exercise {
   claim if succeeds { result.instructor == person or result.trainees.has(person) }
   claim if succeeds and role is :instructor { result.instructor == person }
+  claim if succeeds {
+    state.exercise_at(id) is some(saved) and identical(saved, result)
+  }
+
+  claim if succeeds and state.is_valid() { result.is_sound() }
 
   stored = error.found(state.exercises.get(id))
   exercise = error.found(stored.read(private_rows.read_as(stored.owner)))
@@ -61,6 +66,8 @@ pub fn delete(edit state: State, tx: Tx, id: Str) {
 pub fn remove_member(edit state: State, edit tx: Tx, _member_id: Str) {
   State { exercises: _ } = state  // A new table won't compile until it's listed here.
   for id in state.exercises.all_with_key(it => it.person, tx.user_id).keys() {
+    invariant if (old state).is_valid() { state.is_valid() }
+
     var left = open(state, tx.user_id, id, :trainee)
     if left.instructor == tx.user_id {
       state.exercises.remove(id)

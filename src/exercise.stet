@@ -338,6 +338,16 @@ pub fn Exercise.has_sound_crews(self) -> Bool {
   held.all(a => held.all(b => (a.pilot == b.pilot) == (a.flight.aircraft == b.flight.aircraft)))
 }
 
+pub fn Exercise.has_claims_in_order(self) -> Bool {
+  claim result == are_claimed_in_order(@assignments)
+
+  every i, later in @assignments {
+    later.pilot is none or every j in 0..i {
+      @assignments[j].pilot is not none or @assignments[j].flight.aircraft != later.flight.aircraft
+    }
+  }
+}
+
 pub fn Exercise.drops_on(self, fire: Size) -> List<Minute> {
   claim every drop in result { @has_drop(fire, drop) }
   claim every minute: Minute {

@@ -252,6 +252,7 @@ fn play(seed: Int, fleet: Size, steps: Size) {
 
     // The store would answer 500 if these failed.
     expect safety.is_safe(exercise.scenario, exercise.flights()) and exercise.has_sound_crews()
+    expect exercise.has_claims_in_order()
   }
 }
 

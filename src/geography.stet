@@ -39,7 +39,9 @@ fn great_circle(a: Position, b: Position) -> Meters {
 
   // Rounding may put the haversine of two opposite points a hair over 1.
   angle = 2.0 * haversine.clamp(0.0, 1.0).sqrt().asin()
-  (angle * earth_radius_meters).ceil().to_int(0, 21_000_000) else panic("the Earth is smaller")
+
+  // No proof rules out a NaN here, and the rules need an answer, so it would be too far to fly.
+  (angle * earth_radius_meters).ceil().to_int(0, 21_000_000) else 21_000_000
 }
 
 // The point that's `fraction` of the way along the great circle to `other`.
@@ -81,6 +83,19 @@ test "distances match known ones" {
   expect lisbon.meters_to(lisbon) == 0
   expect Position(0.0, 179.5).meters_to(Position(0.0, -179.5)) == 111_196
   expect Position(90.0, 0.0).meters_to(Position(-90.0, 0.0)) / 1_000 == 20_015
+}
+
+test "any two places, even opposite ones, are at most half the Earth apart" (
+  lat: Latitude,
+  lon: Longitude,
+  other_lat: Latitude,
+  other_lon: Longitude,
+) {
+  here = Position(lat, lon)
+  expect here.meters_to(Position(other_lat, other_lon)) <= 20_015_116
+  expect 20_015_000
+    <= here.meters_to(Position(-lat, if lon > 0.0 { lon - 180.0 } else { lon + 180.0 }))
+    <= 20_015_116
 }
 
 test "a point part of the way is on the shortest route" {

@@ -25,11 +25,34 @@ pub type State {
 
 pub State is store.Tables
 
+// What's saved under this id. Only proofs can look inside a row this way.
+pub spec fn State.exercise_at(self, id: Str) -> Exercise? {
+  stored = @exercises.row(id) else return none
+  stored.read(private_rows.read_as(stored.owner))
+}
+
+pub spec fn State.is_valid(self) -> Bool {
+  every id: Text {
+    if @exercise_at(id) is some(exercise) { exercise.is_sound() }
+  }
+}
+
+pub proof fn new_state_is_valid() { claim State {}.is_valid() }
+
 pub const database = saved_state.Database<State>.new()
 
 pub fn State.save(edit self, id: Str, take exercise: Exercise) {
   instructor = copy exercise.instructor
   @exercises.put(id, Private(instructor, exercise))
+}
+
+// The check that every saved exercise has passed.
+fn is_sound(exercise: Exercise) -> Bool {
+  claim result == exercise.is_sound()
+
+  safety.is_safe(exercise.scenario, exercise.flights())
+    and exercise.has_sound_crews()
+    and exercise.has_claims_in_order()
 }
 
 // An exercise that was just created has no `was`, and one that was deleted has no `now`.
@@ -80,10 +103,15 @@ pub State is saved_state.Stored {
     is_safe = exercises.all_changes(before.exercises, (_, _, now) => {
       stored = now else return true
       exercise = stored.read(private_rows.read_as(stored.owner)) else panic("it's the owner")
-      safety.is_safe(exercise.scenario, exercise.flights()) and exercise.has_sound_crews()
+      is_sound(exercise)
     })
 
     tx.guard_rule("every plan is safe to fly", is_safe)
+
+    // No route can fail that check, so it never refuses a closure.
+    if not tx.skips_proof {
+      proved require if before.is_valid() { is_safe and after.is_valid() }
+    }
 
     tx.guard_rule(
       "an instructor has at most 100 exercises",

@@ -56,6 +56,14 @@ test "not even the instructor can save a plan that isn't safe" {
   })
 }
 
+test "an aircraft's later flight can't be claimed without its earlier one" {
+  var planned = drill("ann")
+  planned.edit_scenario(_ => {})
+  later = planned.assignments.find_last_where(it => it.flight.aircraft == 0) else panic("it flies")
+  expect may_edit("tom", it => it.assignments[0].pilot = "tom", planned)
+  expect not may_edit("tom", it => it.assignments[later].pilot = "tom", planned)
+}
+
 test "a trainee changes only their own claims, and has one aircraft at a time" {
   var flying = drill("ann")
   flying.edit_scenario(_ => {})
