@@ -64,9 +64,16 @@ pub fn delete(edit state: State, tx: Tx, id: Str) {
 // Deletes the exercises that a removed member ran, and takes them out of the others. The library
 // calls it as that member.
 pub fn remove_member(edit state: State, edit tx: Tx, _member_id: Str) {
+  claim if succeeds and (old state).is_valid() { state.is_valid() and state.follows(old state) }
+
   State { exercises: _ } = state  // A new table won't compile until it's listed here.
-  for id in state.exercises.all_with_key(it => it.person, tx.user_id).keys() {
+  ids = state.exercises.all_with_key(it => it.person, tx.user_id).keys()
+  for done, id in ids {
     invariant if (old state).is_valid() { state.is_valid() }
+    invariant state.follows(old state)
+    invariant every i in done..ids.size {
+      identical(state.exercises.row(ids[i]), (old state).exercises.row(ids[i]))
+    }
 
     var left = open(state, tx.user_id, id, :trainee)
     if left.instructor == tx.user_id {

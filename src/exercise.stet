@@ -6,6 +6,7 @@ import ./clock { Minute, Span }
 import ./diversion
 import ./flight { Flight, Place }
 import ./gaps
+import ./history
 import ./planner
 import ./rules
 import ./scenario { Name, Scenario }
@@ -69,6 +70,7 @@ pub fn Exercise.enroll(edit self, person: Str) {
 // Their claims are offered again, though a flight that's in the air flies on.
 pub fn Exercise.dismiss(edit self, trainee: Str) {
   claim if (old self).is_sound() { @is_sound() }
+  claim history.is_kept(old self, self)
 
   @trainees.retain(person => person != trainee)
   @give_back(trainee, @now)
@@ -93,6 +95,8 @@ pub fn Exercise.edit_scenario(edit self, make_edit: fn(edit Scenario) fails erro
     @is_sound()
   }
 
+  claim history.is_kept(old self, self)
+
   make_edit(edit @scenario)
   proof rules.stays_safe(old @scenario, @scenario, flights_of(@assignments))
   @replan()
@@ -100,6 +104,8 @@ pub fn Exercise.edit_scenario(edit self, make_edit: fn(edit Scenario) fails erro
 
 fn Exercise.replan(edit self) {
   claim if (old self).is_sound() { @is_sound() }
+  claim only_adds_offers(claimed_of(old @assignments), @assignments)
+  claim every was in old @assignments { was.pilot is none or @assignments.has(was) }
 
   earlier = @take_offers()
   @make_offers(earlier)
@@ -139,10 +145,16 @@ pub data Closure { diverted: List<Int> = [], withdrawn: List<Int> = [] }
 // day is planned again.
 pub fn Exercise.close_source(edit self, source: Size) -> Closure {
   claim @scenario.sources.get(source)?.closed_at is not none
-  claim if (old self).is_sound() { @is_sound() }
+  claim if (old self).is_sound() { @is_sound() and history.is_kept(old self, self) }
+
+  // Nobody is still sent to that water.
+  claim if (old self).is_sound() and (old @scenario).sources[source].closed_at is none {
+    every it in @assignments { not it.flight.needs(source, @now) }
+  }
 
   if @scenario.sources[source].closed_at is not none { return Closure {} }
   withdrawn = @withdraw_claims(source)
+  spec left = @assignments
   earlier = @take_offers()
 
   spec open = self
@@ -150,15 +162,24 @@ pub fn Exercise.close_source(edit self, source: Size) -> Closure {
   proof rules.stays_workable(open.scenario, @scenario, flights_of(@assignments))
   prove if open.is_sound() { @is_sound_but_for(source) }
   diverted = @divert_flights(source)
+  spec flying = @assignments
   @make_offers(earlier)
+  prove if (old self).is_sound() { history.is_kept(old self, self) } by {
+    closure_keeps_history(old self, source, left, flying, self)
+  }
+
   Closure { diverted, withdrawn }
 }
 
 fn Exercise.withdraw_claims(edit self, source: Size) -> List<Int> {
   claim if (old self).is_sound() { @is_sound() }
+  claim only_withdraws(old @assignments, @assignments, source, @now)
+  claim every it in @assignments { not it.must_be_withdrawn(source, @now) }
 
   before = copy @assignments
-  for assignment in before {
+  for done, assignment in before {
+    invariant only_withdraws(before, @assignments, source, @now)
+    invariant every i in 0..done { not @assignments[i].must_be_withdrawn(source, @now) }
     invariant if (old self).is_sound() { @is_sound() }
 
     if assignment.status(@now) is :claimed and assignment.flight.needs(source, @now) {
@@ -175,13 +196,17 @@ fn Exercise.withdraw_claims(edit self, source: Size) -> List<Int> {
 }
 
 fn Exercise.divert_flights(edit self, source: Size) -> List<Int> {
-  claim if (old self).is_sound_but_for(source) { @is_sound() }
+  claim if (old self).is_sound_but_for(source) {
+    @is_sound() and only_diverts(old @assignments, @assignments, source, @now)
+  }
 
   var diverted = List<Int>()
   for index in 0..@assignments.size {
     invariant @assignments.size == old @assignments.size
+    invariant every i in index..@assignments.size { @assignments[i] == (old @assignments)[i] }
     invariant if (old self).is_sound_but_for(source) {
       @is_sound_but_for(source)
+        and only_diverts(old @assignments, @assignments, source, @now)
         and every i in 0..index { rules.uses_fit_water(@scenario, @assignments[i].flight) }
     }
 
@@ -197,7 +222,9 @@ fn Exercise.divert(edit self, index: Size, source: ProofOnly<Size>) {
   claim @assignments.size == old @assignments.size
   claim every i, was in old @assignments { i == index or @assignments[i] == was }
   claim if (old self).is_sound_but_for(source) {
-    @is_sound_but_for(source) and rules.uses_fit_water(@scenario, @assignments[index].flight)
+    @is_sound_but_for(source)
+      and rules.uses_fit_water(@scenario, @assignments[index].flight)
+      and @assignments[index].is_diversion_of((old @assignments)[index], @now)
   }
 
   var others = @flights()
@@ -225,6 +252,7 @@ fn Exercise.divert(edit self, index: Size, source: ProofOnly<Size>) {
 // An offer that nobody claimed by its takeoff doesn't fly, so the day is planned again without it.
 pub fn Exercise.advance_to(edit self, now: Minute) {
   claim if (old self).is_sound() { @is_sound() }
+  claim history.is_kept(old self, self)
 
   if now < @now {
     fail error.conflict("the clock can't go back", code: "clock_behind")
@@ -243,6 +271,7 @@ pub fn Exercise.claim_for(edit self, pilot: Str, number: Int) {
   claim @assignments.size == old @assignments.size
   claim every i, was in old @assignments { was.pilot is none or @assignments[i] == was }
   claim if (old self).is_sound() { @is_sound() }
+  claim history.is_kept(old self, self)
 
   // An aircraft's next offer is refused only if the pilot or the aircraft is paired with another.
   claim if (old @assignments).find_where(it => it.number == number) is some(at) {
@@ -277,6 +306,7 @@ pub fn Exercise.claim_for(edit self, pilot: Str, number: Int) {
 // The pilot's later claims go back too, since they start from where this flight lands.
 pub fn Exercise.release(edit self, pilot: Str, number: Int) {
   claim if (old self).is_sound() { @is_sound() }
+  claim history.is_kept(old self, self)
 
   assignment = @assignments[@find_own(pilot, number)]
   if assignment.status(@now) is not :claimed {
@@ -295,6 +325,7 @@ pub fn Exercise.report_drop(edit self, pilot: Str, number: Int, circuit: Int) {
   }
 
   claim if (old self).is_sound() { @is_sound() }
+  claim history.is_kept(old self, self)
 
   index = @find_own(pilot, number)
   drops = @assignments[index].flight.drop_times()

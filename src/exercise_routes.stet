@@ -45,7 +45,7 @@ fn create(caller: SignedIn<Text>, request: Request, new: NewExercise) -> Respons
       now: new.now?.minute else sunrise,
     }
 
-    state.save(id, exercise)
+    state.add(id, exercise)
     Created(summary(id, exercise)).respond()
   })
 }

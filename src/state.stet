@@ -3,6 +3,7 @@ import server/private_rows { Private }
 import server/saved_state { Tx }
 import server/store
 import ./exercise { Assignment, Exercise }
+import ./history
 import ./safety
 
 pub data ExerciseIndexes { instructor: store.Index<Text>, person: store.Index<Text> }
@@ -37,13 +38,43 @@ pub spec fn State.is_valid(self) -> Bool {
   }
 }
 
+pub spec fn State.follows(self, before: State) -> Bool {
+  opaque
+  every id: Text {
+    identical(@exercises.row(id), before.exercises.row(id))
+      or is_next(before.exercise_at(id), @exercise_at(id))
+  }
+}
+
+pub spec fn is_next(was: Exercise?, now: Exercise?) -> Bool {
+  was is not some(earlier) or now is not some(later) or history.is_kept(earlier, later)
+}
+
 pub proof fn new_state_is_valid() { claim State {}.is_valid() }
 
 pub const database = saved_state.Database<State>.new()
 
+pub fn State.add(edit self, id: Str, take exercise: Exercise) {
+  claim if (old self).is_valid() and (old exercise).is_sound() { @is_valid() }
+  claim @follows(old self)
+
+  instructor = copy exercise.instructor
+  @exercises.insert(id, Private(instructor, exercise))
+}
+
 pub fn State.save(edit self, id: Str, take exercise: Exercise) {
+  claim @exercises.differs_only_at(old @exercises, id)
+  claim @exercise_at(id) is some(saved) and identical(saved, old exercise)
+  claim if (old self).is_valid() and (old exercise).is_sound() { @is_valid() }
+  claim if is_next((old self).exercise_at(id), old exercise) { @follows(old self) }
+
   instructor = copy exercise.instructor
   @exercises.put(id, Private(instructor, exercise))
+}
+
+// Only the rules may call this, as the claim in main.stet makes sure.
+fn look_inside(stored: Private<Exercise>) -> read Exercise {
+  stored.read(private_rows.read_as(stored.owner)) else panic("it's the owner")
 }
 
 // The check that every saved exercise has passed.
@@ -80,37 +111,43 @@ fn pilot_may_change(person: Str, was: Assignment, now: Assignment) -> Bool {
   was == now or (is_theirs and was.number == now.number and was.flight == now.flight)
 }
 
+fn are_sound(before: State, after: State) -> Bool {
+  claim if after.is_valid() { result }
+
+  after.exercises.all_changes(before.exercises, (_, _, now) => {
+    now is not some(stored) or is_sound(look_inside(stored))
+  })
+}
+
+fn keep_history(before: State, after: State) -> Bool {
+  claim if after.follows(before) { result }
+
+  after.exercises.all_changes(before.exercises, (_, was, now) => {
+    (some(earlier), some(later)) = (was, now) else return true
+    history.is_kept(look_inside(earlier), look_inside(later))
+  })
+}
+
 pub State is saved_state.Stored {
   keeps_members = true
 
   fn rules(before: State, after: State, edit tx: Tx) {
     State { exercises } = after  // A new table won't compile until it's listed here.
 
-    is_permitted = exercises.all_changes(
-      before.exercises,
-      (_, was, now) => may_change(
-        tx.user_id,
-        was.map(
-          stored => stored.read(private_rows.read_as(stored.owner)) else panic("it's the owner")
-        ),
-        now.map(
-          stored => stored.read(private_rows.read_as(stored.owner)) else panic("it's the owner")
-        ),
-      ),
-    )
-    tx.guard_rule("a trainee changes only their own claims", is_permitted)
-
-    is_safe = exercises.all_changes(before.exercises, (_, _, now) => {
-      stored = now else return true
-      exercise = stored.read(private_rows.read_as(stored.owner)) else panic("it's the owner")
-      is_sound(exercise)
+    is_permitted = exercises.all_changes(before.exercises, (_, was, now) => {
+      may_change(tx.user_id, was.map(look_inside), now.map(look_inside))
     })
 
+    is_safe = are_sound(before, after)
+    keeps_history = keep_history(before, after)
+    tx.guard_rule("a trainee changes only their own claims", is_permitted)
     tx.guard_rule("every plan is safe to fly", is_safe)
+    tx.guard_rule("only a closure changes a claimed timetable, and never its past", keeps_history)
 
-    // No route can fail that check, so it never refuses a closure.
+    // No route can break those two, so they never refuse a closure.
     if not tx.skips_proof {
       proved require if before.is_valid() { is_safe and after.is_valid() }
+      proved require if before.is_valid() { keeps_history }
     }
 
     tx.guard_rule(

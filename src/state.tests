@@ -1,5 +1,6 @@
 // These tests break each rule in `State.rules` on purpose. The routes never do, so nothing else
 // would notice if a rule were weakened or removed.
+import ./exercise { Closure }
 import ./samples { valley }
 
 fn drill(instructor: Str) -> Exercise {
@@ -78,4 +79,50 @@ test "a trainee changes only their own claims, and has one aircraft at a time" {
   toms_next =
     flying.assignments.find_last_where(it => it.flight.aircraft == 0) else panic("it flies")
   expect not may_edit("una", it => it.assignments[toms_next].pilot = "una", flying)
+}
+
+// Tom has both of the first aircraft's next flights. He dropped at 600, reported it, and will fill
+// at 604.
+fn under_way() -> Exercise {
+  var exercise = drill("ann")
+  exercise.edit_scenario(_ => {})
+  for offer in exercise.assignments.filter(it => it.flight.aircraft == 0)[..2] {
+    exercise.claim_for("tom", offer.number)
+  }
+
+  exercise.advance_to(602)
+  exercise.report_drop("tom", 1, 1)
+  exercise
+}
+
+test "without a closure, not even the instructor changes a claimed timetable or the past" {
+  saved = under_way()
+  expect saved.assignments[..2].all(it => it.pilot == "tom")
+  expect may_edit("ann", it => it.assignments[1].pilot = none, saved)
+  expect not may_edit("ann", it => it.assignments[each(0, 1)].flight.takes_off -= 1, saved)
+  expect not may_edit("ann", it => it.assignments[each(0, 1)].flight.stops.truncate(4), saved)
+  expect not may_edit("ann", it => it.assignments[each(0, 1)].number = 999, saved)
+  expect not may_edit("ann", it => it.assignments[0].reported = [], saved)
+  expect not may_edit("ann", it => it.now -= 1, saved)
+  expect not may_edit("ann", it => for edit one in it.assignments { one.pilot = none }, saved)
+}
+
+test "a closure leaves what was flown as it was, and puts off no landing" {
+  saved = under_way()
+  var closed = copy saved
+  expect closed.close_source(0)
+    == Closure { diverted: [1], withdrawn: [saved.assignments[1].number] }
+  expect is_allowed("ann", state => state.save("0", closed), saved)
+
+  // Each of these is safe to fly, so only the rule on history refuses it.
+  edit flight = closed.assignments[0].flight
+  match each(0..4) {
+    0 => flight.takes_off -= 1
+    1 => flight.stops = []
+    2 => flight.lands = saved.assignments[0].flight.lands + 1
+    else => closed.assignments = []
+  }
+
+  if closed.assignments.size > 0 { closed.scenario.aircraft[0].endurance_minutes += 10 }
+  expect is_sound(closed) and not is_allowed("ann", state => state.save("0", closed), saved)
 }

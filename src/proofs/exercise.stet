@@ -22,6 +22,75 @@ spec fn is_given_back(before: [Assignment], after: [Assignment], pilot: Str, fro
   }
 }
 
+spec fn Assignment.must_be_withdrawn(self, source: Size, now: Minute) -> Bool {
+  @pilot is not none and now <= @flight.takes_off and @flight.needs(source, now)
+}
+
+spec fn only_withdraws(
+  before: [Assignment],
+  after: [Assignment],
+  source: Size,
+  now: Minute,
+) -> Bool {
+  after.size == before.size and every i, was in before {
+    after[i] == was
+      or (after[i] == Assignment { ..was, pilot: none } and any cause in before {
+        cause.must_be_withdrawn(source, now)
+          and cause.pilot == was.pilot
+          and cause.flight.takes_off <= was.flight.takes_off
+      })
+  }
+}
+
+spec fn Assignment.is_diversion_of(self, was: Assignment, now: Minute) -> Bool {
+  self == Assignment { ..was, flight: @flight, is_diverted: true }
+    and @flight.carries_on(was.flight, now)
+}
+
+spec fn only_diverts(before: [Assignment], after: [Assignment], source: Size, now: Minute) -> Bool {
+  after.size == before.size and every i, was in before {
+    after[i] == was or (was.flight.needs(source, now) and after[i].is_diversion_of(was, now))
+  }
+}
+
+// `left` is what the withdrawals left, and `flying` is its claims once they're diverted.
+proof fn closure_keeps_history(
+  before: Exercise,
+  source: Size,
+  left: [Assignment],
+  flying: [Assignment],
+  after: Exercise,
+) {
+  require after.now == before.now
+  require before.scenario.sources.get(source) is some(it) and it.closed_at is none
+  require after.scenario.sources.get(source)?.closed_at is not none
+  require only_withdraws(before.assignments, left, source, before.now)
+  require every it in left { not it.must_be_withdrawn(source, before.now) }
+  require only_diverts(claimed_of(left), flying, source, before.now)
+  require only_adds_offers(flying, after.assignments)
+  claim history.is_kept(before, after)
+
+  prove every it in before.assignments {
+    not it.flight.needs(source, before.now) or history.loses_water(before, after, it.flight)
+  }
+
+  prove every i, was in before.assignments {
+    was.pilot is none
+      or after.assignments.any(
+        now => now.number == was.number and history.may_become(before, after, was, now)
+      )
+      or history.may_be_withdrawn(before, after, was)
+  } by {
+    if was.pilot is not none and left[i] == was {
+      prove claimed_of(left).has(was)
+      if claimed_of(left).find(was) is some(at) {
+        prove after.assignments[at] == flying[at]
+        prove history.may_become(before, after, was, after.assignments[at])
+      }
+    }
+  }
+}
+
 // The state in the middle of a closure: only unfinished fills at this source break a rule.
 spec fn Exercise.is_sound_but_for(self, source: Size) -> Bool {
   rules.is_workable(@scenario, flights_of(@assignments))

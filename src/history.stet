@@ -1,0 +1,48 @@
+// What a change may do to a claimed assignment, and to what has already happened. The store checks
+// this of every change.
+import ./exercise { Assignment, Exercise }
+import ./flight { Flight }
+
+// The clock doesn't go back, and each claimed assignment is still there unless it was withdrawn.
+pub fn is_kept(before: Exercise, after: Exercise) -> Bool {
+  after.now >= before.now and before.assignments.all(was => {
+    was.pilot is none
+      or after.assignments.any(
+        now => now.number == was.number and may_become(before, after, was, now)
+      )
+      or may_be_withdrawn(before, after, was)
+  })
+}
+
+// No report is lost. Until takeoff a claim may be given back, but its timetable is fixed. After
+// that it keeps its pilot, and a closure may change the part that's still to be flown.
+pub fn may_become(before: Exercise, after: Exercise, was: Assignment, now: Assignment) -> Bool {
+  is_unchanged = now.flight == was.flight
+  was.reported.all(drop => now.reported.has(drop))
+    and if was.flight.takes_off >= before.now {
+      is_unchanged
+    } else {
+      now.pilot == was.pilot
+        and (is_unchanged
+          or (loses_water(before, after, was.flight)
+            and now.flight.carries_on(was.flight, before.now)))
+    }
+}
+
+// It hasn't taken off, and it loses its water, or else an earlier claim of its pilot's does.
+pub fn may_be_withdrawn(before: Exercise, after: Exercise, was: Assignment) -> Bool {
+  before.assignments.any(cause => {
+    cause.pilot == was.pilot
+      and before.now <= cause.flight.takes_off <= was.flight.takes_off
+      and loses_water(before, after, cause.flight)
+  })
+}
+
+// This change closes a source at which the flight has yet to fill.
+pub fn loses_water(before: Exercise, after: Exercise, flight: Flight) -> Bool {
+  any index, source in before.scenario.sources {
+    source.closed_at is none
+      and after.scenario.sources.get(index)?.closed_at is not none
+      and flight.needs(index, before.now)
+  }
+}
