@@ -7,7 +7,7 @@ import ./exercise { Exercise }
 import ./state { database, State }
 
 // The least that a caller has to be. An instructor may do all that a trainee may.
-pub type Role = trainee | instructor
+type Role = trainee | instructor
 
 // Someone who isn't in the exercise gets 404, as if it didn't exist.
 fn open(state: State, person: Str, id: Str, role: Role) -> Exercise {
@@ -33,30 +33,58 @@ pub fn exercise(state: State, caller: SignedIn<Text>, id: Str) -> Exercise {
   open(state, caller.id, id, :trainee)
 }
 
-// Edits an exercise and saves it, in one change.
-pub fn change(
+// These two edit an exercise and save it, in one change. The role isn't a parameter, since the
+// proof of the store's rules has to know it for each route.
+pub fn as_instructor(
   request: Request,
   caller: SignedIn<Text>,
+  id: Str,
+  make_edit: fn(edit Exercise, Tx) -> Response fails error.Error,
+) -> Response {
+  database.write(
+    request,
+    caller,
+    (state, tx) => change(edit state, edit tx, id, :instructor, make_edit),
+  )
+}
+
+pub fn as_trainee(
+  request: Request,
+  caller: SignedIn<Text>,
+  id: Str,
+  make_edit: fn(edit Exercise, Tx) -> Response fails error.Error,
+) -> Response {
+  database.write(
+    request,
+    caller,
+    (state, tx) => change(edit state, edit tx, id, :trainee, make_edit),
+  )
+}
+
+fn change(
+  edit state: State,
+  edit tx: Tx,
   id: Str,
   role: Role,
   make_edit: fn(edit Exercise, Tx) -> Response fails error.Error,
 ) -> Response {
-  database.write(request, caller, (state, tx) => {
-    var edited = open(state, tx.user_id, id, role)
-    trainees_before = edited.trainees.keys()
-    response = make_edit(edit edited, tx)
+  var edited = open(state, tx.user_id, id, role)
+  trainees_before = edited.trainees.keys()
+  response = make_edit(edit edited, tx)
 
-    // Otherwise someone who was dismissed could repeat an idempotency key to read an old reply.
-    for trainee in trainees_before {
-      if not edited.includes(trainee) { tx.withhold_stored_responses(trainee) }
-    }
+  // Otherwise someone who was dismissed could repeat an idempotency key to read an old reply.
+  for trainee in trainees_before {
+    if not edited.includes(trainee) { tx.withhold_stored_responses(trainee) }
+  }
 
-    state.save(id, edited)
-    response
-  })
+  state.save(id, edited)
+  response
 }
 
 pub fn delete(edit state: State, tx: Tx, id: Str) {
+  claim if succeeds { state.follows(old state, tx.user_id) }
+  claim if (old state).is_valid() { state.is_valid() }
+
   _ = open(state, tx.user_id, id, :instructor)
   state.exercises.remove(id)
 }
@@ -64,13 +92,15 @@ pub fn delete(edit state: State, tx: Tx, id: Str) {
 // Deletes the exercises that a removed member ran, and takes them out of the others. The library
 // calls it as that member.
 pub fn remove_member(edit state: State, edit tx: Tx, _member_id: Str) {
-  claim if succeeds and (old state).is_valid() { state.is_valid() and state.follows(old state) }
+  claim if succeeds and (old state).is_valid() {
+    state.is_valid() and state.follows(old state, old tx.user_id)
+  }
 
   State { exercises: _ } = state  // A new table won't compile until it's listed here.
   ids = state.exercises.all_with_key(it => it.person, tx.user_id).keys()
   for done, id in ids {
     invariant if (old state).is_valid() { state.is_valid() }
-    invariant state.follows(old state)
+    invariant state.follows(old state, tx.user_id)
     invariant every i in done..ids.size {
       identical(state.exercises.row(ids[i]), (old state).exercises.row(ids[i]))
     }

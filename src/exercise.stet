@@ -71,6 +71,7 @@ pub fn Exercise.enroll(edit self, person: Str) {
 pub fn Exercise.dismiss(edit self, trainee: Str) {
   claim if (old self).is_sound() { @is_sound() }
   claim history.is_kept(old self, self)
+  claim history.is_trainees_change(trainee, old self, self)
 
   @trainees.retain(person => person != trainee)
   @give_back(trainee, @now)
@@ -272,6 +273,7 @@ pub fn Exercise.claim_for(edit self, pilot: Str, number: Int) {
   claim every i, was in old @assignments { was.pilot is none or @assignments[i] == was }
   claim if (old self).is_sound() { @is_sound() }
   claim history.is_kept(old self, self)
+  claim history.is_trainees_change(pilot, old self, self)
 
   // An aircraft's next offer is refused only if the pilot or the aircraft is paired with another.
   claim if (old @assignments).find_where(it => it.number == number) is some(at) {
@@ -307,6 +309,7 @@ pub fn Exercise.claim_for(edit self, pilot: Str, number: Int) {
 pub fn Exercise.release(edit self, pilot: Str, number: Int) {
   claim if (old self).is_sound() { @is_sound() }
   claim history.is_kept(old self, self)
+  claim history.is_trainees_change(pilot, old self, self)
 
   assignment = @assignments[@find_own(pilot, number)]
   if assignment.status(@now) is not :claimed {
@@ -318,6 +321,15 @@ pub fn Exercise.release(edit self, pilot: Str, number: Int) {
 
 // Circuits are numbered from 1. A second report of the same drop changes nothing.
 pub fn Exercise.report_drop(edit self, pilot: Str, number: Int, circuit: Int) {
+  // The pilot can report just the drops of their own flight that the clock has reached.
+  claim succeeds == ((old self).drop_to_report(pilot, number, circuit) is not none)
+  claim if (old self).drop_to_report(pilot, number, circuit) is some((at, drop)) {
+    every minute: Minute {
+      @assignments[at].reported.has(minute)
+        == (minute == drop or (old @assignments)[at].reported.has(minute))
+    }
+  }
+
   // A report changes only the pilot's own assignment, and never a timetable.
   claim @assignments.size == old @assignments.size
   claim every i, was in old @assignments {
@@ -326,6 +338,7 @@ pub fn Exercise.report_drop(edit self, pilot: Str, number: Int, circuit: Int) {
 
   claim if (old self).is_sound() { @is_sound() }
   claim history.is_kept(old self, self)
+  claim history.is_trainees_change(pilot, old self, self)
 
   index = @find_own(pilot, number)
   drops = @assignments[index].flight.drop_times()

@@ -93,14 +93,14 @@ fn delete(caller: SignedIn<Text>, request: Request, id: Str) -> Response {
 }
 
 fn enroll(caller: SignedIn<Text>, request: Request, id: Str, name: http.WithSlashes) -> Response {
-  access.change(request, caller, id, :instructor, (exercise, tx) => {
+  access.as_instructor(request, caller, id, (exercise, tx) => {
     exercise.enroll(error.found(tx.members.by_name(name.text)).id)
     http.empty(204)
   })
 }
 
 fn dismiss(caller: SignedIn<Text>, request: Request, id: Str, name: http.WithSlashes) -> Response {
-  access.change(request, caller, id, :instructor, (exercise, tx) => {
+  access.as_instructor(request, caller, id, (exercise, tx) => {
     member = error.found(tx.members.by_name(name.text))
     if not exercise.trainees.has(member.id) { fail error.not_found() }
     exercise.dismiss(member.id)

@@ -46,6 +46,18 @@ spec fn is_open_to(assignments: [Assignment], index: Int, pilot: Str, now: Int) 
   }
 }
 
+// The assignment's index and the drop's minute, if it's this pilot's and the minute has come.
+spec fn Exercise.drop_to_report(self, pilot: Str, number: Int, circuit: Int) -> (Int, Int)? {
+  index = @assignments.find_where(it => it.number == number) else return none
+  drops = @assignments[index].flight.stops.filter(stop => stop.task is :drop)
+  drop = drops.get(circuit - 1) else return none
+  if @assignments[index].pilot == pilot and drop.leaves <= @now {
+    (index, drop.leaves)
+  } else {
+    none
+  }
+}
+
 // The harm that those rules prevent. For the rest of the day, two claimed flights that are in the
 // air together have neither their pilot nor their aircraft in common.
 pub proof fn nobody_is_in_two_places(exercise: Exercise, i: Int, j: Int, minute: Int) {

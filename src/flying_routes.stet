@@ -23,7 +23,7 @@ pub fn add_routes(edit router: http.Router<Text>) {
 data ClockSetting is Json { now: ClockTime }
 
 fn set_clock(caller: SignedIn<Text>, request: Request, id: Str, setting: ClockSetting) -> Response {
-  access.change(request, caller, id, :instructor, (exercise, _) => {
+  access.as_instructor(request, caller, id, (exercise, _) => {
     exercise.advance_to(setting.now.minute)
     http.json_of(200, setting)
   })
@@ -37,7 +37,7 @@ fn close_source(
   id: Str,
   source: WithSlashes,
 ) -> Response {
-  access.change(request, caller, id, :instructor, (exercise, _) => {
+  access.as_instructor(request, caller, id, (exercise, _) => {
     closure = exercise.close_source(source_named(exercise, source.text))
     http.json_of(200, ClosureView { diverted: closure.diverted, withdrawn: closure.withdrawn })
   })
@@ -49,7 +49,7 @@ fn reopen_source(
   id: Str,
   source: WithSlashes,
 ) -> Response {
-  access.change(request, caller, id, :instructor, (exercise, _) => {
+  access.as_instructor(request, caller, id, (exercise, _) => {
     index = source_named(exercise, source.text)
     exercise.edit_scenario(it => it.sources[index].closed_at = none)
     http.empty(204)
@@ -61,14 +61,14 @@ fn source_named(exercise: Exercise, name: Str) -> Size {
 }
 
 fn claim_assignment(caller: SignedIn<Text>, request: Request, id: Str, number: Int) -> Response {
-  access.change(request, caller, id, :trainee, (exercise, tx) => {
+  access.as_trainee(request, caller, id, (exercise, tx) => {
     exercise.claim_for(tx.user_id, number)
     show_assignment(exercise, number, tx)
   })
 }
 
 fn release(caller: SignedIn<Text>, request: Request, id: Str, number: Int) -> Response {
-  access.change(request, caller, id, :trainee, (exercise, tx) => {
+  access.as_trainee(request, caller, id, (exercise, tx) => {
     exercise.release(tx.user_id, number)
     http.empty(204)
   })
@@ -81,7 +81,7 @@ fn report_drop(
   number: Int,
   circuit: Int,
 ) -> Response {
-  access.change(request, caller, id, :trainee, (exercise, tx) => {
+  access.as_trainee(request, caller, id, (exercise, tx) => {
     exercise.report_drop(tx.user_id, number, circuit)
     show_assignment(exercise, number, tx)
   })

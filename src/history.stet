@@ -1,5 +1,5 @@
-// What a change may do to a claimed assignment, and to what has already happened. The store checks
-// this of every change.
+// What a change may do to a claimed assignment and to what has already happened, and what a trainee
+// may change. The store checks these of every change.
 import ./exercise { Assignment, Exercise }
 import ./flight { Flight }
 
@@ -45,4 +45,19 @@ pub fn loses_water(before: Exercise, after: Exercise, flight: Flight) -> Bool {
       and after.scenario.sources.get(index)?.closed_at is not none
       and flight.needs(index, before.now)
   }
+}
+
+// A trainee may leave, and may change their own claims but not the timetables.
+pub fn is_trainees_change(person: Str, before: Exercise, after: Exercise) -> Bool {
+  (after.name, after.now) == (before.name, before.now)
+    and after.scenario == before.scenario
+    and before.trainees.has_all(after.trainees)
+    and before.trainees.all(other => other == person or after.trainees.has(other))
+    and before.assignments.size == after.assignments.size
+    and every i, was in before.assignments { pilot_may_change(person, was, after.assignments[i]) }
+}
+
+fn pilot_may_change(person: Str, was: Assignment, now: Assignment) -> Bool {
+  is_theirs = [was.pilot, now.pilot].all(pilot => pilot is none or pilot == person)
+  was == now or (is_theirs and was.number == now.number and was.flight == now.flight)
 }

@@ -269,7 +269,7 @@ test "a drop that's past shows as a gap until its pilot reports it" with scenari
     // Tom's drops are at 10:12 and 10:20, and Una's is at 10:16.
     expect set_clock(ann, path, "10:20") == 200
     expect ann.get("{path}/gaps").text_at("fires.0.gaps.0.until") == "10:20"
-    expect una.put("{toms}/drops/1", "").status() == 403
+    for other in [una, ann] { expect other.put("{toms}/drops/1", "").status() == 403 }
     expect tom.put("{toms}/drops/0", "").status() == 404
       and tom.put("{toms}/drops/18", "").status() == 404
     for _ in 0..2 {
@@ -402,6 +402,7 @@ fn set_up_customer(name: Str) -> Customer {
   expect trainee.put("{next}/claim", "").status() == 200
   Customer {
     people: [instructor, trainee],
+    refused: [(trainee, "POST PUT DELETE /exercises/:id/* except /exercises/:id/assignments/*")],
     leavers: [(spare, instructor.new_request("DELETE", "{path}/trainees/{name}2", ""))],
   }
 }

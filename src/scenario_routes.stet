@@ -30,7 +30,7 @@ fn base_entry(base: Base) -> BaseEntry {
 fn add_base(caller: SignedIn<Text>, request: Request, id: Str, new: BaseEntry) -> Response {
   suits: List<Kind> = new.suits else Kind.all.map(kind => kind)
   base = Base { name: new.name, position: Position(new.lat, new.lon), suits }
-  access.change(request, caller, id, :instructor, (exercise, _) => {
+  access.as_instructor(request, caller, id, (exercise, _) => {
     exercise.edit_scenario(it => it.add_base(base))
     Created(base_entry(base)).respond()
   })
@@ -52,7 +52,7 @@ fn source_entry(source: Source) -> SourceEntry {
 fn add_source(caller: SignedIn<Text>, request: Request, id: Str, new: SourceEntry) -> Response {
   SourceEntry { name, lat, lon, suits, limit } = new
   source = Source { name, position: Position(lat, lon), suits, limit }
-  access.change(request, caller, id, :instructor, (exercise, _) => {
+  access.as_instructor(request, caller, id, (exercise, _) => {
     exercise.edit_scenario(it => it.add_source(source))
     Created(source_entry(source)).respond()
   })
@@ -81,7 +81,7 @@ fn fire_entry(fire: Fire) -> FireEntry {
 }
 
 fn add_fire(caller: SignedIn<Text>, request: Request, id: Str, new: FireEntry) -> Response {
-  access.change(request, caller, id, :instructor, (exercise, _) => {
+  access.as_instructor(request, caller, id, (exercise, _) => {
     fire = Fire {
       name: new.name,
       position: Position(new.lat, new.lon),
@@ -123,7 +123,7 @@ fn aircraft_entry(aircraft: Aircraft, bases: [Base]) -> AircraftEntry {
 }
 
 fn add_aircraft(caller: SignedIn<Text>, request: Request, id: Str, new: AircraftEntry) -> Response {
-  access.change(request, caller, id, :instructor, (exercise, _) => {
+  access.as_instructor(request, caller, id, (exercise, _) => {
     base = scenario.find_named(exercise.scenario.bases, new.base, it => it.name)
     aircraft = Aircraft {
       name: new.name,

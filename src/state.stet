@@ -2,7 +2,7 @@
 import server/private_rows { Private }
 import server/saved_state { Tx }
 import server/store
-import ./exercise { Assignment, Exercise }
+import ./exercise { Exercise }
 import ./history
 import ./safety
 
@@ -38,16 +38,18 @@ pub spec fn State.is_valid(self) -> Bool {
   }
 }
 
-pub spec fn State.follows(self, before: State) -> Bool {
+// Each exercise that differs from what it was has changed in a way that this person may change it.
+pub spec fn State.follows(self, before: State, person: Str) -> Bool {
   opaque
   every id: Text {
     identical(@exercises.row(id), before.exercises.row(id))
-      or is_next(before.exercise_at(id), @exercise_at(id))
+      or is_next(person, before.exercise_at(id), @exercise_at(id))
   }
 }
 
-pub spec fn is_next(was: Exercise?, now: Exercise?) -> Bool {
-  was is not some(earlier) or now is not some(later) or history.is_kept(earlier, later)
+pub spec fn is_next(person: Str, was: Exercise?, now: Exercise?) -> Bool {
+  may_change(person, was, now)
+    and (was is not some(earlier) or now is not some(later) or history.is_kept(earlier, later))
 }
 
 pub proof fn new_state_is_valid() { claim State {}.is_valid() }
@@ -56,7 +58,7 @@ pub const database = saved_state.Database<State>.new()
 
 pub fn State.add(edit self, id: Str, take exercise: Exercise) {
   claim if (old self).is_valid() and (old exercise).is_sound() { @is_valid() }
-  claim @follows(old self)
+  claim @follows(old self, old exercise.instructor)
 
   instructor = copy exercise.instructor
   @exercises.insert(id, Private(instructor, exercise))
@@ -66,7 +68,9 @@ pub fn State.save(edit self, id: Str, take exercise: Exercise) {
   claim @exercises.differs_only_at(old @exercises, id)
   claim @exercise_at(id) is some(saved) and identical(saved, old exercise)
   claim if (old self).is_valid() and (old exercise).is_sound() { @is_valid() }
-  claim if is_next((old self).exercise_at(id), old exercise) { @follows(old self) }
+  claim every person: Text {
+    if is_next(person, (old self).exercise_at(id), old exercise) { @follows(old self, person) }
+  }
 
   instructor = copy exercise.instructor
   @exercises.put(id, Private(instructor, exercise))
@@ -90,25 +94,19 @@ fn is_sound(exercise: Exercise) -> Bool {
 fn may_change(person: Str, was: Exercise?, now: Exercise?) -> Bool {
   match (was, now) {
     (some(before), some(after)) => before.instructor == after.instructor
-      and (before.instructor == person or trainee_may_change(person, before, after))
+      and (before.instructor == person
+        or (before.trainees.has(person) and history.is_trainees_change(person, before, after)))
     (some(only), none) | (none, some(only)) => only.instructor == person
     (none, none) => true
   }
 }
 
-fn trainee_may_change(person: Str, before: Exercise, after: Exercise) -> Bool {
-  before.trainees.has(person)
-    and (after.name, after.now) == (before.name, before.now)
-    and after.scenario == before.scenario
-    and before.trainees.has_all(after.trainees)
-    and before.trainees.all(other => other == person or after.trainees.has(other))
-    and before.assignments.size == after.assignments.size
-    and every i, was in before.assignments { pilot_may_change(person, was, after.assignments[i]) }
-}
+fn are_permitted(person: Str, before: State, after: State) -> Bool {
+  claim if after.follows(before, person) { result }
 
-fn pilot_may_change(person: Str, was: Assignment, now: Assignment) -> Bool {
-  is_theirs = [was.pilot, now.pilot].all(pilot => pilot is none or pilot == person)
-  was == now or (is_theirs and was.number == now.number and was.flight == now.flight)
+  after.exercises.all_changes(before.exercises, (_, was, now) => {
+    may_change(person, was.map(look_inside), now.map(look_inside))
+  })
 }
 
 fn are_sound(before: State, after: State) -> Bool {
@@ -120,7 +118,9 @@ fn are_sound(before: State, after: State) -> Bool {
 }
 
 fn keep_history(before: State, after: State) -> Bool {
-  claim if after.follows(before) { result }
+  claim every person: Text {
+    if after.follows(before, person) { result }
+  }
 
   after.exercises.all_changes(before.exercises, (_, was, now) => {
     (some(earlier), some(later)) = (was, now) else return true
@@ -134,20 +134,19 @@ pub State is saved_state.Stored {
   fn rules(before: State, after: State, edit tx: Tx) {
     State { exercises } = after  // A new table won't compile until it's listed here.
 
-    is_permitted = exercises.all_changes(before.exercises, (_, was, now) => {
-      may_change(tx.user_id, was.map(look_inside), now.map(look_inside))
-    })
-
+    is_permitted = are_permitted(tx.user_id, before, after)
     is_safe = are_sound(before, after)
     keeps_history = keep_history(before, after)
     tx.guard_rule("a trainee changes only their own claims", is_permitted)
     tx.guard_rule("every plan is safe to fly", is_safe)
     tx.guard_rule("only a closure changes a claimed timetable, and never its past", keeps_history)
 
-    // No route can break those two, so they never refuse a closure.
+    // No route can break those three, so they never refuse a closure. And a route that let a
+    // trainee do what only the instructor may wouldn't be proved.
     if not tx.skips_proof {
       proved require if before.is_valid() { is_safe and after.is_valid() }
       proved require if before.is_valid() { keeps_history }
+      proved require if before.is_valid() { is_permitted }
     }
 
     tx.guard_rule(
