@@ -1,4 +1,6 @@
 // Who may do what. Handlers look inside an exercise only through these functions.
+part privacy
+
 import error
 import server/http { Request, Response, SignedIn }
 import server/private_rows { Private }
@@ -7,7 +9,7 @@ import ./exercise { Exercise }
 import ./state { database, State }
 
 // The least that a caller has to be. An instructor may do all that a trainee may.
-type Role = trainee | instructor
+pub type Role = trainee | instructor
 
 // Someone who isn't in the exercise gets 404, as if it didn't exist.
 fn open(state: State, person: Str, id: Str, role: Role) -> Exercise {
@@ -18,6 +20,14 @@ fn open(state: State, person: Str, id: Str, role: Role) -> Exercise {
   }
 
   claim if succeeds and state.is_valid() { result.is_sound() }
+  claim if is_outside(person, state.exercise_at(id)) {
+    fails refusal and identical(refusal, error.not_found())
+  }
+
+  // Nobody is refused who has the role.
+  claim if state.exercise_at(id) is some(it) {
+    if it.instructor == person or (role is :trainee and it.trainees.has(person)) { succeeds }
+  }
 
   stored = error.found(state.exercises.get(id))
   exercise = error.found(stored.read(private_rows.read_as(stored.owner)))
@@ -30,6 +40,11 @@ fn open(state: State, person: Str, id: Str, role: Role) -> Exercise {
 }
 
 pub fn exercise(state: State, caller: SignedIn<Text>, id: Str) -> Exercise {
+  claim if succeeds { not is_outside(caller.id, result) }
+  claim if succeeds {
+    state.exercise_at(id) is some(saved) and identical(saved, result)
+  }
+
   open(state, caller.id, id, :trainee)
 }
 
@@ -81,12 +96,17 @@ fn change(
   response
 }
 
-pub fn delete(edit state: State, tx: Tx, id: Str) {
+pub fn delete(edit state: State, edit tx: Tx, id: Str) {
   claim if succeeds { state.follows(old state, tx.user_id) }
   claim if (old state).is_valid() { state.is_valid() }
 
-  _ = open(state, tx.user_id, id, :instructor)
+  withhold_replies(edit tx, open(state, tx.user_id, id, :instructor))
   state.exercises.remove(id)
+}
+
+// Otherwise its trainees could still read parts of a deleted exercise, by repeating a request.
+fn withhold_replies(edit tx: Tx, deleted: Exercise) {
+  for trainee in deleted.trainees { tx.withhold_stored_responses(trainee) }
 }
 
 // Deletes the exercises that a removed member ran, and takes them out of the others. The library
@@ -107,6 +127,7 @@ pub fn remove_member(edit state: State, edit tx: Tx, _member_id: Str) {
 
     var left = open(state, tx.user_id, id, :trainee)
     if left.instructor == tx.user_id {
+      withhold_replies(edit tx, left)
       state.exercises.remove(id)
     } else {
       left.dismiss(tx.user_id)

@@ -87,7 +87,7 @@ fn show(caller: SignedIn<Text>, id: Str) -> Details {
 
 fn delete(caller: SignedIn<Text>, request: Request, id: Str) -> Response {
   database.write(request, caller, (state, tx) => {
-    access.delete(edit state, tx, id)
+    access.delete(edit state, edit tx, id)
     http.empty(204)
   })
 }

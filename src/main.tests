@@ -4,6 +4,7 @@ import tasks
 import server/access_test { Customer }
 import server/request_search
 import server/scenarios { TestClient, anonymous, as_user, becomes_true, day, kill, start, wait }
+import server/two_worlds
 
 fn with_server(scenario: fn()) { scenarios.run(main, scenario) }
 
@@ -422,6 +423,95 @@ test "each route keeps classes apart" with scenarios {
 
 test "no sequence of requests breaks a rule" (seed: request_search.Seed) with scenarios {
   request_search.run(with_server, seed, set_up_customer)
+}
+
+// two_worlds tries every word and number of a scene in every input, so this scenario is small. Its
+// plan is one assignment of one circuit, which is number 1.
+fn enter_small_scenario(instructor: TestClient, path: Str) {
+  short_fire = fire.replace("}", `,"ends":"10:14"}`)
+  entries = [
+    ("bases", base),
+    ("sources", reservoir),
+    ("fires", short_fire),
+    ("aircraft", fire_boss("A1")),
+  ]
+  for (list, body) in entries {
+    expect instructor.post("{path}/{list}", body).status() == 201
+  }
+}
+
+fn fly_and_close(ann: TestClient, tom: TestClient, path: Str) {
+  expect tom.put("{path}/assignments/1/claim", "").status() == 200
+    and set_clock(ann, path, "10:12") == 200
+  expect tom.put("{path}/assignments/1/drops/1", "").status() == 200
+  expect ann.put("{path}/sources/Cabril/closure", "").status() == 200
+}
+
+// Sends the requests whose inputs have to agree, which two_worlds can't make up by itself.
+fn pry(outsider: TestClient, path: Str) {
+  for number in [1, 2] {
+    _ = outsider.get("{path}/assignments/{number}")
+    _ = outsider.put("{path}/assignments/{number}/claim", "")
+    _ = outsider.put("{path}/assignments/{number}/drops/1", "")
+  }
+
+  _ = outsider.put("{path}/sources/Cabril/closure", "")
+  _ = outsider.put("{path}/clock", `{"now":"10:05"}`)
+  _ = outsider.post("{path}/aircraft", fire_boss("A1"))
+  _ = outsider.delete("{path}/trainees/tom")
+}
+
+// Trying every two of a scene's numbers in this route takes more than a test may, so `pry` sends
+// it.
+const pried_only = ["PUT /exercises/:id/assignments/:number/drops/:circuit"]
+
+test "an outsider can't tell that an exercise exists" with scenarios {
+  set_time_limit(5m)
+
+  two_worlds.run(with_server, worlds => {
+    (ann, tom, bob) = (sign_up("ann"), sign_up("tom"), sign_up("bob"))
+    expect bob.put("{create_exercise(bob)}/trainees/tom", "").status() == 204
+    created = worlds.secretly(owner: ann, outsiders: [bob, anonymous()], () => {
+      reply = ann.post("/exercises", drill)
+      path = "/exercises/{reply.text_at("id")}"
+      enter_small_scenario(ann, path)
+      expect ann.put("{path}/trainees/tom", "").status() == 204
+      fly_and_close(ann, tom, path)
+      reply
+    })
+
+    pry(bob, "/exercises/{created.text_at("id")}")
+  }, except: pried_only)
+}
+
+test "a dismissed trainee can't tell what has happened since" with scenarios {
+  set_time_limit(5m)
+
+  two_worlds.run(with_server, worlds => {
+    ann = sign_up("ann")
+    path = create_exercise(ann)
+    enter_small_scenario(ann, path)
+    (tom, una) = (enroll(ann, path, "tom"), enroll(ann, path, "una"))
+    expect una.put("{path}/assignments/1/claim", "").status() == 200
+    expect ann.delete("{path}/trainees/una").status() == 204
+    _ = worlds.secretly(owner: ann, outsiders: [una], () => {
+      fly_and_close(ann, tom, path)
+      ann.get(path)
+    })
+
+    pry(una, path)
+  }, except: pried_only)
+}
+
+test "someone who is no longer in an exercise can't have an old reply repeated" with scenarios {
+  with_class((path, ann, tom, _) => {
+    (claim_path, repeating) =
+      ("{assignment_of(tom, path, "A1")}/claim", tom.with_header("idempotency-key", "k"))
+    expect repeating.put(claim_path, "").contains("Cabril")
+    expect ann.delete(each("{path}/trainees/tom", path, "/me")).status() == 204
+    expect becomes_true(10s, () => tom.get(path).status() == 404)
+    expect not repeating.put(claim_path, "").contains("Cabril")
+  })
 }
 
 test "an old session needs the password to delete the account" with scenarios {
