@@ -241,18 +241,22 @@ fn expect_history_kept(before: Exercise, after: Exercise) {
   }
 }
 
+fn expect_sound_step(before: Exercise, after: Exercise) {
+  expect_rules_hold(after)
+  expect_history_kept(before, after)
+
+  // The store would answer 500 if these failed.
+  expect safety.is_safe(after.scenario, after.flights()) and after.has_sound_crews()
+  expect after.has_claims_in_order() and history.is_kept(before, after)
+}
+
 fn play(seed: Int, fleet: Size, steps: Size) {
   var rng = random.new(u64(seed))
   var exercise = random_exercise(edit rng, fleet)
   for step in 0..steps {
     before = copy exercise
     take_step(edit exercise, edit rng, "step {step}")
-    expect_rules_hold(exercise)
-    expect_history_kept(before, exercise)
-
-    // The store would answer 500 if these failed.
-    expect safety.is_safe(exercise.scenario, exercise.flights()) and exercise.has_sound_crews()
-    expect exercise.has_claims_in_order()
+    expect_sound_step(before, exercise)
   }
 }
 
@@ -264,6 +268,77 @@ test "whatever happens in an exercise, its plan keeps the rules" {
 test "the rules hold too when there are more aircraft than the limits have room for" {
   set_time_limit(120s)
   play(seed: each(0..60), fleet: 24, steps: 6)
+}
+
+fn one_of<T: Copy>(edit rng: Rng, choices: [T]) -> T { choices[rng.below(choices.size)] }
+
+// Its numbers are at the ends of what can be entered, and it may lie over a pole or the date line.
+fn extreme_exercise(edit rng: Rng) -> Exercise {
+  (lat, lon) = one_of(edit rng, [(39.5, -8.0), (90.0, 0.0), (-90.0, 180.0), (0.0, 180.0)])
+  degrees = one_of(edit rng, [0.0, 0.001, 0.2, 2.0, 40.0])
+  places = List.filled_by(7, _ => {
+    (north, east) = (lat + (rng.float() - 0.5) * degrees, lon + (rng.float() - 0.5) * degrees)
+    if north.abs() > 90.0 {
+      Position(2.0 * lat - north, rng.float() * 360.0 - 180.0)
+    } else {
+      Position(north, if east > 180.0 { east - 360.0 } else { east })
+    }
+  })
+
+  now = one_of(edit rng, [0, 720, 1_300, 1_430])
+  reserve_minutes = one_of(edit rng, [0, 0, 1, 240])
+  var scenario = Scenario { sunrise: 0, sunset: 1_439, reserve_minutes }
+  suits = Kind.all.map(kind => kind)
+  for index, position in places {
+    (name, limit) = ("{index}", one_of(edit rng, [1, 2, 80]))
+    pace = one_of(edit rng, [1, 30, 720])
+    match index {
+      0 | 1 => scenario.add_base(Base { name, position, suits })
+      2 | 3 => scenario.add_fire(Fire { name, position, limit, pace, starts: 0, ends: 1_439 })
+      else => scenario.add_source(Source { name, position, suits, limit })
+    }
+  }
+
+  for index in 0..3 {
+    scenario.add_aircraft(Aircraft {
+      ..amphibian("{index}"),
+      base: rng.below(2),
+      speed: one_of(edit rng, [50, 333, 1_000, 1_000]),
+      endurance_minutes: min(reserve_minutes + one_of(edit rng, [2, 60, 720, 720]), 720),
+      fill_minutes: one_of(edit rng, [1, 1, 20, 700]),
+      refuel_minutes: one_of(edit rng, [20, 720]),
+      duty_starts: 0,
+      duty_ends: 1_439,
+    })
+  }
+
+  var exercise = Exercise { name: "Drill", instructor: "ann", scenario, now }
+  exercise.replan()
+  exercise
+}
+
+// The proofs don't rule out a panic, which would refuse a closure too.
+test "sources may close again and again, anywhere on Earth and at the ends of every range" (
+  seed: u64,
+) {
+  set_time_limit(120s)
+
+  var rng = random.new(seed)
+  var exercise = extreme_exercise(edit rng)
+  for _ in 0..6 {
+    for offer in copy exercise.assignments {
+      exercise.claim_for("pilot {offer.flight.aircraft}", offer.number)
+    }
+
+    exercise.advance_to(min(exercise.now + one_of(edit rng, [0, 1, 1, 5, 100]), 1_439))
+    before = copy exercise
+    source = rng.below(3)
+    _ = exercise.close_source(source)
+    expect_sound_step(before, exercise)
+    if rng.below(3) > 0 {
+      exercise.edit_scenario(it => it.sources[source].closed_at = none)
+    }
+  }
 }
 
 test "a full class and a full list refuse one more" {

@@ -9,7 +9,8 @@ import web
 
 data Joined is Json { token: Text }
 data Created is Json { id: Text }
-data Assignment is Json { number: Int, aircraft: Text }
+data Assignment is Json { number: Int, aircraft: Text, takes_off: Text }
+data Closure is Json { diverted: List<Int> }
 data Board is Json { assignments: List<Assignment> }
 
 // `degrees` is the size of the square that the places are scattered over.
@@ -21,7 +22,7 @@ table Shape | degrees: F64 | limit: Int | pace: Int | endurance: Int | refuel: I
   scattered | 2.0          | 2          | 1         | 25             | 1
 }
 
-type Session { api: web.Client, slowest: Duration = 0s }
+type Session { url: Url, api: web.Client, tokens: Map<Text, Text> = Map(), slowest: Duration = 0s }
 
 fn Session.call(edit self, method: Str, path: Url, body: Str = "") -> Text {
   began = Clock.monotonic()
@@ -78,17 +79,37 @@ fn enter(edit session: Session, shape: Shape) -> Text {
   id
 }
 
-// Claims one aircraft's day, and closes sources while it flies. Returns the board that's left.
+fn Session.sign_up(edit self, name: Str) {
+  body = json.object().put("name", name).put("password", "a long password").finish()
+  token = json.decode<Joined>(@call("POST", "/join", body)).token
+  @tokens[name] = token
+}
+
+fn Session.act_as(edit self, name: Str) { @api.auth = web.bearer_from_secret(@tokens[name], @url) }
+
+// Claims one aircraft's day and everyone's first flights, and closes sources while they fly.
+// Returns the board that's left.
 fn play(edit session: Session, id: Str) -> Text {
+  for i in 0..80 {
+    _ = session.call("PUT", "/exercises/{id}/trainees/pilot-n{i}")
+  }
+
   offers = json.decode<Board>(session.call("GET", "/exercises/{id}/assignments")).assignments
-  for offer in offers.filter(it => it.aircraft == offers[0].aircraft) {
+  for offer in offers.filter(it => it.takes_off <= "00:30" or it.aircraft == offers[0].aircraft) {
+    session.act_as("pilot-{offer.aircraft}")
     _ = session.call("PUT", "/exercises/{id}/assignments/{offer.number}/claim")
   }
 
-  _ = session.call("PUT", "/exercises/{id}/clock", `{"now":"00:30"}`)
-  for i in 0..5 {
-    _ = session.call("PUT", "/exercises/{id}/sources/n{i}/closure")
+  session.act_as("ann")
+  var diverted = 0
+  for i in 0..10 {
+    now = json.object().put("now", if i < 5 { "00:03" } else { "00:30" }).finish()
+    _ = session.call("PUT", "/exercises/{id}/clock", now)
+    closure = session.call("PUT", "/exercises/{id}/sources/n{i}/closure")
+    diverted += json.decode<Closure>(closure).diverted.size
   }
+
+  if diverted == 0 { panic("no flight was diverted") }
 
   _ = session.call("GET", "/exercises/{id}/gaps")
   _ = session.call("GET", "/exercises/{id}/scenario")
@@ -97,9 +118,10 @@ fn play(edit session: Session, id: Str) -> Text {
 
 fn main() {
   url = settings.url("URL") else panic("URL isn't set")
-  var session = Session { api: web.Client { site: web.site(url) } }, server = start()
-  joined = session.call("POST", "/join", `{"name":"ann","password":"a long password"}`)
-  session.api.auth = web.bearer_from_secret(json.decode<Joined>(joined).token, url)
+  var session = Session { url, api: web.Client { site: web.site(url) } }, server = start()
+  session.sign_up("ann")
+  for i in 0..80 { session.sign_up("pilot-n{i}") }
+  session.act_as("ann")
 
   var boards = Map<Text, Text>()
   for shape in Shape.all {
