@@ -119,7 +119,6 @@ pub fn remove_member(edit state: State, edit tx: Tx, _member_id: Str) {
   State { exercises: _ } = state  // A new table won't compile until it's listed here.
   ids = state.exercises.all_with_key(it => it.person, tx.user_id).keys()
   for done, id in ids {
-    invariant if (old state).is_valid() { state.is_valid() }
     invariant state.follows(old state, tx.user_id)
     invariant every i in done..ids.size {
       identical(state.exercises.row(ids[i]), (old state).exercises.row(ids[i]))

@@ -29,6 +29,8 @@ pub fn choices(scenario: Scenario, aircraft: Aircraft, fire: Fire) -> List<Circu
   for index, source in scenario.sources {
     if source.closed_at is none and source.suits.has(aircraft.kind) {
       leg = flying_minutes(source.position.meters_to(fire.position), aircraft.speed)
+
+      // The one flying time serves for both ways.
       proof geography.is_as_far_back(source.position, fire.position)
       circuits.push(Circuit { source: index, fill: aircraft.fill_minutes, leg })
     }
@@ -132,10 +134,6 @@ pub fn Run.stops(self) -> List<Stop> {
     invariant stops.size == 2 * index
     invariant stops.last() is not some(last)
       or last.leaves == @first_drop + (index - 1) * (@circuit.fill + 2 * @circuit.leg + 1)
-    invariant every i, stop in stops {
-      stop.arrives == (if i == 0 { @starts() } else { stops[i - 1].leaves + @circuit.leg })
-        and if i % 2 == 0 { @is_fill(stop) } else { @is_drop(stop) }
-    }
 
     drop = @drop_time(index)
     prove @first_drop <= drop <= @ends()

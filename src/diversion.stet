@@ -37,10 +37,6 @@ pub fn divert(scenario: Scenario, flight: Flight, now: Minute, others: Traffic) 
   }
 
   for circuit in circuit.choices(scenario, aircraft, fire) {
-    invariant if can_divert(scenario, flight, now) {
-      is_safe_diversion(scenario, flight, now, others, best)
-    }
-
     water = scenario.sources[circuit.source].position
     first_drop = leaves + flying_minutes(here.meters_to(water), aircraft.speed) + circuit.lead()
     (at_source, at_fire) = (others.sources[circuit.source], others.fires[flight.fire])

@@ -177,6 +177,7 @@ pub type Draft {
   pub readonly work: Int = 0,  // roughly how many circuits the pass weighed or booked
 }
   claim @chart.is_for(@scenario)
+  // Its sorties, once written out as flights, keep a safe plan safe.
   claim every new: List<Flight> {
     if are_written_as(@chart, @sorties, new) {
       accounts_for(@scenario, @fleet, @traffic, @claimed, new)
@@ -280,7 +281,6 @@ pub fn Draft.flights(self) -> List<Flight> {
   claim rules.can_join(@scenario, @claimed, result)
 
   flights = @sorties.map(sortie => @flight_of(sortie))
-  prove are_written_as(@chart, @sorties, flights)
   flights
 }
 
@@ -398,15 +398,12 @@ fn Draft.book(edit self, take sortie: Sortie) {
   Approach { to_base, minutes_to_base, .. } = @chart.approaches[sortie.fire][sortie.aircraft]
   refueled = run.last_drop() + minutes_to_base + @scenario.aircraft[sortie.aircraft].refuel_minutes
   @fleet[sortie.aircraft] = Readiness { base: to_base, at: refueled }
-  prove sortie.is_sound(@scenario, @chart) and sortie.fits(fleet, traffic)
-  prove sortie.is_counted(traffic, @traffic) and sortie.is_awaited(@scenario, @chart, fleet, @fleet)
   prove every new: List<Flight> {
     if are_written_as(@chart, sorties + [sortie], new) {
       accounts_for(@scenario, @fleet, @traffic, @claimed, new)
     }
   } by {
     spec last = new.size - 1
-    prove are_written_as(@chart, sorties, new[..last]) and new == new[..last] + [new[last]]
     booking_is_accounted_for(
       @scenario,
       @chart,

@@ -130,7 +130,6 @@ fn Exercise.make_offers(edit self, earlier: [Assignment]) {
 
   flights = planner.plan(@scenario, @now, @flights())
   for done, flight in flights {
-    invariant only_adds_offers(old @assignments, @assignments)
     invariant flights_of(@assignments) == flights_of(old @assignments) + flights[..done]
 
     number = earlier.first_where(offer => offer.flight == flight)?.number else @next_number
@@ -178,11 +177,7 @@ fn Exercise.withdraw_claims(edit self, source: Size) -> List<Int> {
   claim every it in @assignments { not it.must_be_withdrawn(source, @now) }
 
   before = copy @assignments
-  for done, assignment in before {
-    invariant only_withdraws(before, @assignments, source, @now)
-    invariant every i in 0..done { not @assignments[i].must_be_withdrawn(source, @now) }
-    invariant if (old self).is_sound() { @is_sound() }
-
+  for assignment in before {
     if assignment.status(@now) is :claimed and assignment.flight.needs(source, @now) {
       @give_back(assignment.pilot else panic("it's claimed"), assignment.flight.takes_off)
     }
@@ -203,8 +198,6 @@ fn Exercise.divert_flights(edit self, source: Size) -> List<Int> {
 
   var diverted = List<Int>()
   for index in 0..@assignments.size {
-    invariant @assignments.size == old @assignments.size
-    invariant every i in index..@assignments.size { @assignments[i] == (old @assignments)[i] }
     invariant if (old self).is_sound_but_for(source) {
       @is_sound_but_for(source)
         and only_diverts(old @assignments, @assignments, source, @now)
@@ -236,9 +229,6 @@ fn Exercise.divert(edit self, index: Size, source: ProofOnly<Size>) {
   prove if (old self).is_sound_but_for(source) {
     rules.is_workable(@scenario, flights_of(@assignments))
   } by {
-    prove diversion.can_divert(@scenario, flight, @now)
-    prove flights_of(@assignments)
-      == flights_of(old @assignments).with_item_at(index, @assignments[index].flight)
     diversion.plan_stays_workable(
       @scenario,
       flights_of(old @assignments),
@@ -302,7 +292,6 @@ pub fn Exercise.claim_for(edit self, pilot: Str, number: Int) {
   }
 
   @assignments[index].pilot = pilot
-  prove flights_of(@assignments) == flights_of(old @assignments)
 }
 
 // The pilot's later claims go back too, since they start from where this flight lands.

@@ -34,7 +34,6 @@ pub fn find(drops: [Minute], window: Span, pace: Int) -> List<Span> {
     invariant every i in 0..done { in_order[i] <= last or in_order[i] >= window.until }
     invariant last == window.from
       or (last < window.until and any i in 0..done { in_order[i] == last })
-    invariant every gap in gaps { gap.until <= last }
 
     if drop <= last or drop >= window.until { continue }
     if drop - last > pace { gaps.push(Span { from: last, until: drop }) }

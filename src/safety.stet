@@ -113,7 +113,6 @@ fn is_within_limit(flights: [Flight], place: Place, limit: Size) -> Bool {
 
   spans = flights.map(flight => flight.span_at(place))
   holds = spans.all(span => span.is_empty() or spans.count(other => other.has(span.from)) <= limit)
-  prove every minute: Int { crowd_at(flights, place, minute) == crowd(spans, minute) }
   prove if holds { is_never_over(flights, place, limit) } by {
     prove every minute: Int { crowd_at(flights, place, minute) <= limit } by {
       arrivals_are_enough(spans, limit, minute)

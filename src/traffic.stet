@@ -43,12 +43,6 @@ pub fn Airspace.book(edit self, span: Span) {
   }
 
   for minute in span.from..span.until {
-    invariant @booked.size == minutes_per_day
-    invariant every at, count in @booked {
-      count == (old @booked)[at] + Int(span.from <= at < minute)
-        and @full.has(at) == (count >= @limit)
-    }
-
     @booked[minute] += 1
     if @booked[minute] == @limit {
       @full.add(minute)
@@ -134,8 +128,6 @@ pub fn Traffic.new(scenario: Scenario, flights: [Flight]) -> Traffic {
   }
 
   for done, flight in flights {
-    invariant traffic.tracks(scenario, flights[..done])
-
     spec before = traffic
     traffic.add(flight)
     proof tracks_one_more(scenario, before, traffic, flights[..done], flight)
@@ -150,7 +142,6 @@ fn Traffic.add(edit self, flight: Flight) {
   @fires[flight.fire].book(flight.span_at(:fire(flight.fire)))
   sources = flight.sources()
   for done, source in sources {
-    invariant @sources.size == old @sources.size
     invariant every i, it in @sources {
       it.limit == (old @sources)[i].limit and every minute: Int {
         it.count(minute)

@@ -1,3 +1,4 @@
+// What the planner and the diversions both need to know of a run.
 part of circuit
 
 // A flight that can reach the water in time after `done` stops can fly a run from there.
@@ -22,12 +23,7 @@ pub proof fn run_can_be_flown(scenario: Scenario, flight: Flight, done: Int, run
     == scenario.fires[flight.fire].position
   claim rules.time_after(flight, flight.stops.size) == run.ends()
 
-  prove every i in done..flight.stops.size { rules.can_make_stop(scenario, flight, i) } by {
-    prove flight.stops[i] == flight.stops[done..][i - done]
-    if i > done {
-      prove flight.stops[i - 1] == flight.stops[done..][i - done - 1]
-    }
-  }
+  prove every i in done..flight.stops.size { rules.can_make_stop(scenario, flight, i) }
 }
 
 pub proof fn fewer_circuits_end_sooner(run: Run, fewer: Run) {

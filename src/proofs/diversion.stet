@@ -72,9 +72,6 @@ proof fn going_home_is_safe(
   claim is_safe_diversion(scenario, flight, now, others, home)
 
   rules.same_start(scenario, Flight { ..flight, stops: home.stops }, home, home.stops.size)
-  prove rules.is_flyable(scenario, home)
-  prove home.carries_on(flight, now)
-  prove takes_no_more_room(home, flight)
 }
 
 proof fn rerouting_is_safe(
@@ -107,15 +104,9 @@ proof fn rerouting_is_safe(
   rules.same_start(scenario, Flight { ..flight, stops: flown }, new, flown.size)
   circuit.run_can_be_flown(scenario, new, flown.size, run)
   prove rules.is_flyable(scenario, new)
-  prove run.starts() >= now
   prove every i in flown.size..new.stops.size {
     new.stops[i].leaves > now and rules.has_fit_water(scenario, new.aircraft, new.stops[i])
-  } by {
-    prove new.stops[i] == new.stops[flown.size..][i - flown.size]
   }
-
-  prove rules.uses_fit_water(scenario, new)
-  prove new.carries_on(flight, now)
 }
 
 proof fn flying_dry_is_safe(
@@ -144,21 +135,15 @@ proof fn flying_dry_is_safe(
   claim is_safe_alone(scenario, flight, now, dry) and takes_no_more_room(dry, flight)
 
   rules.stops_are_in_order(scenario, flight)
-  prove is_cut_at(flight, now, first)
   prove every i in 0..dry.stops.size + 1 {
     rules.position_after(scenario, dry, i) == rules.position_after(scenario, flight, i)
       and rules.time_after(dry, i) == rules.time_after(flight, i)
   }
 
-  prove every i in 0..dry.stops.size { rules.can_make_stop(scenario, dry, i) } by {
-    prove rules.can_make_stop(scenario, flight, i)
-  }
-
-  prove rules.is_flyable(scenario, dry)
-  prove rules.uses_fit_water(scenario, dry)
-  prove dry.carries_on(flight, now)
+  prove every i in 0..dry.stops.size { rules.can_make_stop(scenario, dry, i) }
 }
 
+// Putting a diversion in place of its flight breaks no rule for any other.
 pub proof fn plan_stays_workable(
   scenario: Scenario,
   flights: [Flight],
@@ -176,17 +161,8 @@ pub proof fn plan_stays_workable(
   prove every i, flight in after {
     scenario.aircraft.get(flight.aircraft) is some(aircraft)
       and flight.from_base == rules.base_after(after[..i], flight.aircraft, aircraft.base)
-  } by {
-    prove flight.aircraft == flights[i].aircraft and flight.from_base == flights[i].from_base
-    rules.same_landings(
-      flights[..i],
-      after[..i],
-      flight.aircraft,
-      scenario.aircraft[flight.aircraft].base,
-    )
   }
 
-  prove rules.is_refueled_between(scenario, after)
   prove every place: Place {
     every minute: Int {
       rest = rules.crowd_at(flights.without(index), place, minute)
@@ -204,9 +180,5 @@ pub proof fn plan_stays_workable(
           or rules.is_assigned(flights[index], place, minute)
       }
     }
-
-    prove rules.keeps_limits(scenario, after)
-  } else {
-    prove rules.keeps_limits(scenario, after)
   }
 }

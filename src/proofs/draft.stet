@@ -197,16 +197,13 @@ proof fn booking_is_accounted_for(
 
   spec flights = claimed + new
   prove is_ready_after(scenario, fleet, flights) and traffic.tracks(scenario, flights)
-  prove claimed + (new + [flight]) == flights + [flight]
   sortie_is_safe_alone(scenario, chart, sortie, flight)
   prove traffic.can_take(flight) and traffic_after.has_added(traffic, flight) by {
     sortie_stays_in_its_spans(chart, sortie, flight)
   }
 
   tracks_one_more(scenario, traffic, traffic_after, flights, flight)
-  prove is_ready_after(scenario, fleet_after, flights + [flight])
   if rules.is_safe_plan(scenario, flights) {
     limits_hold_with_one_more(scenario, traffic, flights, flight)
-    rules.one_more_flight(scenario, flights, flight)
   }
 }

@@ -73,22 +73,6 @@ proof fn closure_keeps_history(
   prove every it in before.assignments {
     not it.flight.needs(source, before.now) or history.loses_water(before, after, it.flight)
   }
-
-  prove every i, was in before.assignments {
-    was.pilot is none
-      or after.assignments.any(
-        now => now.number == was.number and history.may_become(before, after, was, now)
-      )
-      or history.may_be_withdrawn(before, after, was)
-  } by {
-    if was.pilot is not none and left[i] == was {
-      prove claimed_of(left).has(was)
-      if claimed_of(left).find(was) is some(at) {
-        prove after.assignments[at] == flying[at]
-        prove history.may_become(before, after, was, after.assignments[at])
-      }
-    }
-  }
 }
 
 // The state in the middle of a closure: only unfinished fills at this source break a rule.
@@ -112,21 +96,12 @@ proof fn giving_back_is_sound(before: Exercise, after: Exercise, pilot: Str, fro
   claim after.is_sound()
 
   spec flights = flights_of(before.assignments)
-  prove flights_of(after.assignments) == flights
   prove every flight in flights { flight.takes_off <= flight.lands } by {
     rules.stops_are_in_order(before.scenario, flight)
   }
-
-  prove every j, later in before.assignments {
-    every i in 0..j {
-      flights[i].aircraft != flights[j].aircraft or flights[i].takes_off <= later.flight.takes_off
-    }
-  }
-
-  prove are_claimed_in_order(after.assignments)
-  prove are_paired(after.assignments, after.now)
 }
 
+// A safe plan is still safe without its offers.
 proof fn claims_stand_alone(scenario: Scenario, all: [Assignment]) {
   claim if rules.is_safe_plan(scenario, flights_of(all)) and are_claimed_in_order(all) {
     rules.is_safe_plan(scenario, flights_of(claimed_of(all)))
@@ -138,8 +113,6 @@ proof fn claims_stand_alone(scenario: Scenario, all: [Assignment]) {
     spec earlier = all[..all.size - 1]
     spec last = all[all.size - 1]
     spec kept = flights_of(claimed_of(earlier))
-    prove all == earlier + [last]
-    prove flights_of(all) == flights_of(earlier) + [last.flight]
     rules.one_less_flight(scenario, flights_of(earlier), last.flight)
     claims_stand_alone(scenario, earlier)
     if last.pilot is not none {
@@ -148,19 +121,12 @@ proof fn claims_stand_alone(scenario: Scenario, all: [Assignment]) {
         claims_are_no_more_crowded(all)
       }
 
-      prove every it in earlier {
-        it.flight.aircraft != last.flight.aircraft or it.pilot is not none
-      }
-
       claims_end_at_the_same_base(
         earlier,
         last.flight.aircraft,
         scenario.aircraft[last.flight.aircraft].base,
       )
-      prove every flight in kept { flights_of(earlier).has(flight) }
       rules.one_more_flight(scenario, kept, last.flight)
-    } else {
-      prove claimed_of(all) == claimed_of(earlier)
     }
   }
 }
@@ -182,10 +148,7 @@ proof fn claims_end_at_the_same_base(all: [Assignment], aircraft: Int, home: Int
 
   if all.last() is some(last) {
     spec earlier = all[..all.size - 1]
-    prove all == earlier + [last]
     prove flights_of(all) == flights_of(earlier) + [last.flight]
-    prove flights_of(claimed_of(all))
-      == flights_of(claimed_of(earlier)) + if last.pilot is none { [] } else { [last.flight] }
     claims_end_at_the_same_base(earlier, aircraft, home)
   }
 }

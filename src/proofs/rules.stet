@@ -1,3 +1,4 @@
+// How the rules carry over when a plan gains or loses a flight, or its scenario changes.
 part of rules
 
 pub proof fn one_more_flight(scenario: Scenario, flights: [Flight], flight: Flight) {
@@ -12,8 +13,6 @@ pub proof fn one_more_flight(scenario: Scenario, flights: [Flight], flight: Flig
   }
 
   claim is_safe_plan(scenario, flights + [flight])
-
-  prove every i in 0..flights.size + 1 { (flights + [flight])[..i] == flights[..i] }
 }
 
 // An aircraft is at one stop at a time, between its takeoff and its landing.
@@ -28,28 +27,9 @@ pub proof fn stops_are_in_order(scenario: Scenario, flight: Flight) {
     every i in 0..j { flight.stops[i].leaves <= later.arrives }
   }
 
-  prove every i, stop in flight.stops { time_after(flight, i) <= stop.arrives <= stop.leaves } by {
-    prove can_make_stop(scenario, flight, i)
-  }
+  prove every i, stop in flight.stops { time_after(flight, i) <= stop.arrives <= stop.leaves }
 
-  prove time_after(flight, flight.stops.size) <= flight.lands
-  prove every j in 0..flight.stops.size + 1 {
-    every i in 0..j + 1 { time_after(flight, i) <= time_after(flight, j) }
-  } by {
-    time_goes_on(flight, i, j)
-  }
-
-  prove every i, stop in flight.stops { stop.leaves == time_after(flight, i + 1) }
   prove time_after(flight, 0) == flight.takes_off
-}
-
-proof fn time_goes_on(flight: Flight, from: Int, to: Int) {
-  require 0 <= from <= to <= flight.stops.size
-  require every i, stop in flight.stops { time_after(flight, i) <= stop.leaves }
-  claim time_after(flight, from) <= time_after(flight, to)
-  decreases to
-
-  if from < to { time_goes_on(flight, from, to - 1) }
 }
 
 // Two flights that start alike are alike so far.
@@ -77,21 +57,6 @@ pub proof fn one_less_flight(scenario: Scenario, flights: [Flight], last: Flight
     other.aircraft != last.aircraft
       or other.lands + scenario.aircraft[last.aircraft].refuel_minutes <= last.takes_off
   }
-
-  prove (flights + [last])[flights.size] == last
-  prove every i, flight in flights { (flights + [last])[i] == flight }
-  prove every i in 0..flights.size + 1 { (flights + [last])[..i] == flights[..i] }
-}
-
-pub proof fn same_landings(a: [Flight], b: [Flight], aircraft: Int, home: Int) {
-  require a.size == b.size
-    and every i, it in a { it.aircraft == b[i].aircraft and it.to_base == b[i].to_base }
-  claim base_after(a, aircraft, home) == base_after(b, aircraft, home)
-  decreases a.size
-
-  if a.size > 0 {
-    same_landings(a[..a.size - 1], b[..b.size - 1], aircraft, home)
-  }
 }
 
 pub proof fn stays_safe(was: Scenario, now: Scenario, flights: [Flight]) {
@@ -105,17 +70,10 @@ pub proof fn stays_workable(was: Scenario, now: Scenario, flights: [Flight]) {
 
   if now.builds_on(was) and is_workable(was, flights) {
     prove every flight in flights { is_flyable(now, flight) } by { stays_flyable(was, now, flight) }
-    prove every i in was.sources.size..now.sources.size {
-      is_never_over(flights, :source(i), 0)
-    } by {
-      nobody_goes_to_a_new_place(was, flights, :source(i))
-    }
 
     prove every i in was.fires.size..now.fires.size { is_never_over(flights, :fire(i), 0) } by {
       nobody_goes_to_a_new_place(was, flights, :fire(i))
     }
-
-    prove keeps_limits(now, flights)
   }
 }
 
@@ -126,10 +84,6 @@ proof fn stays_flyable(was: Scenario, now: Scenario, flight: Flight) {
   prove every i in 0..flight.stops.size + 1 {
     position_after(was, flight, i) is none
       or position_after(now, flight, i) == position_after(was, flight, i)
-  }
-
-  prove every i in 0..flight.stops.size { can_make_stop(now, flight, i) } by {
-    prove can_make_stop(was, flight, i)
   }
 }
 
