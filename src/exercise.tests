@@ -241,7 +241,20 @@ fn expect_history_kept(before: Exercise, after: Exercise) {
   }
 }
 
+// Routes find an assignment by its number, so a number must never come to mean another flight.
+fn expect_numbers_kept(before: Exercise, after: Exercise) {
+  expect Set.of(after.assignments.map(it => it.number)).size == after.assignments.size
+  expect after.next_number >= before.next_number
+  for now in after.assignments {
+    expect 1 <= now.number < after.next_number
+    if now.number >= before.next_number { continue }
+    was = before.assignments[before.find(now.number)]
+    expect now.flight == was.flight or (was.pilot is not none and now.is_diverted)
+  }
+}
+
 fn expect_sound_step(before: Exercise, after: Exercise) {
+  expect_numbers_kept(before, after)
   expect_rules_hold(after)
   expect_history_kept(before, after)
 
