@@ -19,6 +19,7 @@
    aircraft with no assignment all day could drop within it, inside its reserve and every limit. A
    day at the cap of 1,000 assignments is excepted.
 8. No safety rule is bent, and no gap hidden, to keep the pace.
+9. Nothing but a closure changes a claimed timetable, and a closure leaves what was flown as it was.
 
 ## Other rules
 
@@ -56,8 +57,8 @@
   pilot's later claims. One in the air drops what it has on board, and carries on at the same fire
   from the source that gives it the most drops, or else goes to its base. It never waits for room,
   and never lands later or elsewhere than planned. A fill that's unfinished at the closure is lost.
-- When a trainee is dismissed, or their exercise is deleted, repeating any of their earlier writes by
-  its idempotency key gets 409 `already_done` in place of the old reply.
+- When a trainee is dismissed, or their exercise is deleted, repeating any of their earlier writes
+  by its idempotency key gets 409 `already_done` in place of the old reply.
 - Entries can't be edited or removed. Their names are unique within a list, ignoring case.
 - An instructor has at most 100 exercises. Each has at most 200 trainees, 40 bases, 40 sources,
   20 fires, 80 aircraft and 1,000 assignments. If a day would take more assignments, its end is
