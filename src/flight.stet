@@ -82,6 +82,9 @@ pub fn Flight.is_stop_at(self, stop: Stop, place: Place) -> Bool {
 // the last time. That's empty if it never goes there.
 pub fn Flight.span_at(self, place: Place) -> Span {
   claim every minute: Int { result.has(minute) == rules.is_assigned(self, place, minute) }
+  claim every stop in @stops {
+    if @is_stop_at(stop, place) { result.from <= stop.arrives and stop.leaves <= result.until }
+  }
 
   var span = Span { from: minutes_per_day - 1, until: 0 }
   for done, stop in @stops {
