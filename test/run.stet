@@ -47,9 +47,23 @@ fn place(edit rng: Rng, shape: Shape, index: Int) -> json.Writer {
     .put("lon", -9.0 + rng.float() * shape.degrees)
 }
 
-fn enter(edit session: Session, shape: Shape) -> Text {
+fn Session.create_exercise(edit self) -> Text {
   day = `{"name":"Largest","sunrise":"00:00","sunset":"23:59","reserve_minutes":0}`
-  id = json.decode<Created>(session.call("POST", "/exercises", day)).id
+  json.decode<Created>(@call("POST", "/exercises", day)).id
+}
+
+fn helicopter(index: Int, base: Str, speed: Int) -> json.Writer {
+  json.object()
+    .put("name", "n{index}")
+    .put("kind", "helicopter")
+    .put("base", base)
+    .put("speed_kmh", speed)
+    .put("duty_starts", "00:00")
+    .put("duty_ends", "23:59")
+}
+
+fn enter(edit session: Session, shape: Shape) -> Text {
+  id = session.create_exercise()
   var rng = random.new(1)
   for i in 0..40 {
     _ = session.call("POST", "/exercises/{id}/bases", place(edit rng, shape, i).finish())
@@ -58,16 +72,10 @@ fn enter(edit session: Session, shape: Shape) -> Text {
   }
 
   for i in 0..80 {
-    aircraft = json.object()
-      .put("name", "n{i}")
-      .put("kind", "helicopter")
-      .put("base", "n{i % 40}")
-      .put("speed_kmh", 180 + i)
+    aircraft = helicopter(i, "n{i % 40}", 180 + i)
       .put("endurance_minutes", shape.endurance)
       .put("fill_minutes", 1)
       .put("refuel_minutes", shape.refuel)
-      .put("duty_starts", "00:00")
-      .put("duty_ends", "23:59")
     _ = session.call("POST", "/exercises/{id}/aircraft", aircraft.finish())
   }
 
@@ -116,12 +124,46 @@ fn play(edit session: Session, id: Str) -> Text {
   session.call("GET", "/exercises/{id}/assignments")
 }
 
+fn north(name: Str, degrees: F64) -> json.Writer {
+  json.object().put("name", name).put("lat", 39.0 + degrees).put("lon", -8.0)
+}
+
+// Once the lake closes, a fleet that's mostly slow to fill has to queue for one far pond.
+fn close_all_but_a_pond(edit session: Session) {
+  id = session.create_exercise()
+  _ = session.call("POST", "/exercises/{id}/bases", north("Base", 0.0).finish())
+  for (name, degrees, limit) in [("Lake", 0.02, 80), ("Pond", 0.8, 1)] {
+    source = north(name, degrees).put("suits", ["helicopter"]).put("limit", limit)
+    _ = session.call("POST", "/exercises/{id}/sources", source.finish())
+  }
+
+  for i in 0..80 {
+    (endurance, fill, refuel) = if i < 10 { (60, 1, 1) } else { (120, 30, 60) }
+    aircraft = helicopter(i, "Base", 200 + i * 37 % 100)
+      .put("endurance_minutes", endurance)
+      .put("fill_minutes", fill)
+      .put("refuel_minutes", refuel)
+    _ = session.call("POST", "/exercises/{id}/aircraft", aircraft.finish())
+  }
+
+  for i in 0..20 {
+    fire = north("n{i}", 0.005 * F64(i)).put("limit", 3).put("drop_every_minutes", [2, 10][i % 2])
+    _ = session.call("POST", "/exercises/{id}/fires", fire.finish())
+  }
+
+  session.slowest = 0s
+  _ = session.call("PUT", "/exercises/{id}/sources/Lake/closure")
+  Console.print("closing all but a pond: {session.slowest}")
+}
+
 fn main() {
   url = settings.url("URL") else panic("URL isn't set")
   var session = Session { url, api: web.Client { site: web.site(url) } }, server = start()
   session.sign_up("ann")
   for i in 0..80 { session.sign_up("pilot-n{i}") }
   session.act_as("ann")
+
+  close_all_but_a_pond(edit session)
 
   var boards = Map<Text, Text>()
   for shape in Shape.all {
