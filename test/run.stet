@@ -128,17 +128,52 @@ fn north(name: Str, degrees: F64) -> json.Writer {
   json.object().put("name", name).put("lat", 39.0 + degrees).put("lon", -8.0)
 }
 
-// Once the lake closes, a fleet that's mostly slow to fill has to queue for one far pond.
-fn close_all_but_a_pond(edit session: Session) {
+// Once its lake closes, the fleet has to queue for ponds that have room for one. Places are in
+// degrees north of the base, and all but `quick_count` of the aircraft are slow to fill.
+data Queue {
+  ponds: List<F64>,
+  fire_spacing: F64,
+  paces: [Int; 2],
+  quick_count: Int,
+  slow_fill: Int,
+}
+
+const one_far_pond = Queue {
+  ponds: [0.8],
+  fire_spacing: 0.005,
+  paces: [2, 10],
+  quick_count: 10,
+  slow_fill: 30,
+}
+
+fn draw_queue(edit rng: Rng) -> Queue {
+  reach = [0.3, 0.8, 0.8][rng.below(3)]
+  Queue {
+    ponds: List.filled_by([1, 3, 10, 39][rng.below(4)], _ => reach * (0.8 + 0.2 * rng.float())),
+    fire_spacing: [0.0, 0.001, 0.005][rng.below(3)],
+    paces: [1 + rng.below(2), 1 + rng.below(10)],
+    quick_count: 5 + rng.below(40),
+    slow_fill: [3, 30, 60, 120][rng.below(4)],
+  }
+}
+
+fn close_lake(edit session: Session, queue: Queue) {
   id = session.create_exercise()
   _ = session.call("POST", "/exercises/{id}/bases", north("Base", 0.0).finish())
-  for (name, degrees, limit) in [("Lake", 0.02, 80), ("Pond", 0.8, 1)] {
-    source = north(name, degrees).put("suits", ["helicopter"]).put("limit", limit)
-    _ = session.call("POST", "/exercises/{id}/sources", source.finish())
+  for i, degrees in queue.ponds {
+    pond = north("n{i}", degrees).put("suits", ["helicopter"]).put("limit", 1)
+    _ = session.call("POST", "/exercises/{id}/sources", pond.finish())
   }
 
+  lake = north("Lake", 0.02).put("suits", ["helicopter"]).put("limit", 80)
+  _ = session.call("POST", "/exercises/{id}/sources", lake.finish())
   for i in 0..80 {
-    (endurance, fill, refuel) = if i < 10 { (60, 1, 1) } else { (120, 30, 60) }
+    (endurance, fill, refuel) = if i < queue.quick_count {
+      (60, 1, 1)
+    } else {
+      (90 + queue.slow_fill, queue.slow_fill, 60)
+    }
+
     aircraft = helicopter(i, "Base", 200 + i * 37 % 100)
       .put("endurance_minutes", endurance)
       .put("fill_minutes", fill)
@@ -147,13 +182,22 @@ fn close_all_but_a_pond(edit session: Session) {
   }
 
   for i in 0..20 {
-    fire = north("n{i}", 0.005 * F64(i)).put("limit", 3).put("drop_every_minutes", [2, 10][i % 2])
+    fire = north("n{i}", queue.fire_spacing * F64(i))
+      .put("limit", 3)
+      .put("drop_every_minutes", queue.paces[i % 2])
     _ = session.call("POST", "/exercises/{id}/fires", fire.finish())
   }
 
-  session.slowest = 0s
   _ = session.call("PUT", "/exercises/{id}/sources/Lake/closure")
-  Console.print("closing all but a pond: {session.slowest}")
+}
+
+fn play_queues(edit session: Session) {
+  var rng = random.new(1)
+  for queue in List.filled_by(8, _ => draw_queue(edit rng)) + [one_far_pond] {
+    session.slowest = 0s
+    close_lake(edit session, queue)
+    Console.print("{queue.ponds.size} ponds: {session.slowest} at the slowest")
+  }
 }
 
 fn main() {
@@ -163,7 +207,7 @@ fn main() {
   for i in 0..80 { session.sign_up("pilot-n{i}") }
   session.act_as("ann")
 
-  close_all_but_a_pond(edit session)
+  play_queues(edit session)
 
   var boards = Map<Text, Text>()
   for shape in Shape.all {
