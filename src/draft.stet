@@ -15,6 +15,10 @@ import ./traffic { Traffic, limits_hold_with_one_more, tracks_one_more }
 // This bounds the work of a pass. It's over twelve flights each for the largest fleet.
 pub const max_flights = 1_000
 
+// After this much work, a pass no longer offers a waiting aircraft to the other fires, which can
+// multiply the work by their number.
+const max_patient_work = 2_000_000
+
 // A pass waits up to this long for a circuit of the length that it favors.
 const minutes_for_favored = 10
 
@@ -174,7 +178,7 @@ pub type Draft {
   fleet: List<Readiness>,
   demands: List<Demand>,
   sorties: List<Sortie> = [],
-  pub readonly work: Int = 0,  // roughly how many circuits the pass weighed or booked
+  pub readonly work: Int = 0,  // roughly how many drops the pass tried or booked
 }
   claim @chart.is_for(@scenario)
   // Its sorties, once written out as flights, keep a safe plan safe.
@@ -301,7 +305,7 @@ fn Draft.fill(edit self, most: Int) {
     // An aircraft that would wait on the ground for room is offered to the other fires first.
     is_held_up = sortie.run.first_drop > due and sortie.takes_off > @fleet[sortie.aircraft].at
     @demands[fire].cursor = sortie.run.first_drop
-    if not is_held_up { @book(sortie) }
+    if not is_held_up or @work >= max_patient_work { @book(sortie) }
   }
 }
 
@@ -330,7 +334,6 @@ fn Draft.best_source(edit self, aircraft: Size, fire: Size, due: Int) -> Sortie?
   for circuit in @chart.approaches[fire][aircraft].circuits {
     // The circuits only get longer from here.
     if best is some(found) and tactic.cost(soonest, circuit.period()) >= found.cost { break }
-    @work += 1
     sortie = @earliest_sortie(aircraft, fire, circuit, due) else continue
     if best is not some(found) or sortie.cost < found.cost { best = sortie }
   }
@@ -340,7 +343,13 @@ fn Draft.best_source(edit self, aircraft: Size, fire: Size, due: Int) -> Sortie?
 
 // Returns the longest sortie on this circuit whose first drop meets the earliest dry minute that it
 // can, or none if the aircraft can't fly the circuit today.
-fn Draft.earliest_sortie(self, index: Size, fire: Size, circuit: Circuit, due: Int) -> Sortie? {
+fn Draft.earliest_sortie(
+  edit self,
+  index: Size,
+  fire: Size,
+  circuit: Circuit,
+  due: Int,
+) -> Sortie? {
   proved require @chart.approaches.get(fire) is some(row)
     and row.get(index) is some(it)
     and it.circuits.has(circuit)
@@ -355,6 +364,7 @@ fn Draft.earliest_sortie(self, index: Size, fire: Size, circuit: Circuit, due: I
   loop {
     invariant drop >= ready.at + to_first_drop
 
+    @work += 1
     drop = @demands[fire].next_dry(drop)
     takes_off = drop - to_first_drop
     lands_by = latest_landing(aircraft, @scenario, takes_off)
@@ -369,7 +379,7 @@ fn Draft.earliest_sortie(self, index: Size, fire: Size, circuit: Circuit, due: I
       return Sortie { aircraft: index, fire, from_base: ready.base, takes_off, run, rank, cost }
     }
 
-    source_has_room = at_source.next_free(drop - circuit.lead()) + circuit.lead()
+    source_has_room = at_source.next_chance(drop - circuit.lead(), circuit.fill) + circuit.lead()
     fire_has_room = at_fire.next_free(drop - drop_minutes) + drop_minutes
     drop = max(drop + 1, max(source_has_room, fire_has_room))
   }

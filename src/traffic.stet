@@ -60,6 +60,12 @@ pub fn Airspace.next_full(self, from: Int) -> Size {
   @full.first_from(from) else minutes_per_day
 }
 
+// A stay of this many minutes can't begin from `from` until the minute that's returned.
+pub fn Airspace.next_chance(self, from: Int, minutes: Int) -> Int {
+  full = @next_full(from)
+  if full < from + minutes { @next_free(full) } else { from }
+}
+
 fn Airspace.has_room(self, span: Span) -> Bool { @next_full(span.from) >= span.until }
 
 pub data Traffic { sources: List<Airspace>, fires: List<Airspace> }
@@ -170,4 +176,11 @@ test "a place is full only while its limit is reached" {
   expect airspace.next_full(0) == 20
     and airspace.next_free(20) == 30
     and airspace.next_free(19) == 19
+}
+
+test "a stay that doesn't fit before a place is full has to wait until it's free again" {
+  var airspace = Airspace(1)
+  airspace.book(Span { from: 20, until: 30 })
+  expect airspace.next_chance(15, 5) == 15
+  expect airspace.next_chance(each(16..30), 5) == 30
 }
