@@ -3,12 +3,9 @@
 import exec
 import json { Json }
 import random { Rng }
-import settings
 import unix
-import web
+import ./driver { Session, helicopter, north, start }
 
-data Joined is Json { token: Text }
-data Created is Json { id: Text }
 data Assignment is Json { number: Int, aircraft: Text, takes_off: Text }
 data Closure is Json { diverted: List<Int> }
 data Board is Json { assignments: List<Assignment> }
@@ -22,44 +19,11 @@ table Shape | degrees: F64 | limit: Int | pace: Int | endurance: Int | refuel: I
   scattered | 2.0          | 2          | 1         | 25             | 1
 }
 
-type Session { url: Url, api: web.Client, tokens: Map<Text, Text> = Map(), slowest: Duration = 0s }
-
-fn Session.call(edit self, method: Str, path: Url, body: Str = "") -> Text {
-  began = Clock.monotonic()
-  reply = @api.request(path, web.Request { method, body: :bytes("application/json", body) })
-  @slowest = max(@slowest, Clock.monotonic() - began)
-  reply.text()
-}
-
-// Starts the server, and waits until it says that it's ready.
-fn start() -> exec.Child {
-  program = settings.program("PROGRAM") else panic("PROGRAM isn't set")
-  options = exec.Start { output: :pipe, error: :inherit, overrides: exec.any_environment() }
-  :started(server) = exec.start(program, options) else panic("the server didn't start")
-  if Exec.stream(server, :output)?.next() is none { panic("the server didn't start") }
-  server
-}
-
 fn place(edit rng: Rng, shape: Shape, index: Int) -> json.Writer {
   json.object()
     .put("name", "n{index}")
     .put("lat", 38.5 + rng.float() * shape.degrees)
     .put("lon", -9.0 + rng.float() * shape.degrees)
-}
-
-fn Session.create_exercise(edit self) -> Text {
-  day = `{"name":"Largest","sunrise":"00:00","sunset":"23:59","reserve_minutes":0}`
-  json.decode<Created>(@call("POST", "/exercises", day)).id
-}
-
-fn helicopter(index: Int, base: Str, speed: Int) -> json.Writer {
-  json.object()
-    .put("name", "n{index}")
-    .put("kind", "helicopter")
-    .put("base", base)
-    .put("speed_kmh", speed)
-    .put("duty_starts", "00:00")
-    .put("duty_ends", "23:59")
 }
 
 fn enter(edit session: Session, shape: Shape) -> Text {
@@ -86,14 +50,6 @@ fn enter(edit session: Session, shape: Shape) -> Text {
 
   id
 }
-
-fn Session.sign_up(edit self, name: Str) {
-  body = json.object().put("name", name).put("password", "a long password").finish()
-  token = json.decode<Joined>(@call("POST", "/join", body)).token
-  @tokens[name] = token
-}
-
-fn Session.act_as(edit self, name: Str) { @api.auth = web.bearer_from_secret(@tokens[name], @url) }
 
 // Claims one aircraft's day and everyone's first flights, and closes sources while they fly.
 // Returns the board that's left.
@@ -122,10 +78,6 @@ fn play(edit session: Session, id: Str) -> Text {
   _ = session.call("GET", "/exercises/{id}/gaps")
   _ = session.call("GET", "/exercises/{id}/scenario")
   session.call("GET", "/exercises/{id}/assignments")
-}
-
-fn north(name: Str, degrees: F64) -> json.Writer {
-  json.object().put("name", name).put("lat", 39.0 + degrees).put("lon", -8.0)
 }
 
 // Once its lake closes, the fleet has to queue for ponds that have room for one. Places are in
@@ -201,8 +153,7 @@ fn play_queues(edit session: Session) {
 }
 
 fn main() {
-  url = settings.url("URL") else panic("URL isn't set")
-  var session = Session { url, api: web.Client { site: web.site(url) } }, server = start()
+  var session = Session(), server = start()
   session.sign_up("ann")
   for i in 0..80 { session.sign_up("pilot-n{i}") }
   session.act_as("ann")
