@@ -128,6 +128,16 @@ fn keep_history(before: State, after: State) -> Bool {
   })
 }
 
+fn count_changes(before: State, after: State) -> Int {
+  var count = 0
+  _ = after.exercises.all_changes(before.exercises, (_, _, _) => {
+    count += 1
+    true
+  })
+
+  count
+}
+
 pub State is saved_state.Stored {
   keeps_members = true
 
@@ -149,6 +159,8 @@ pub State is saved_state.Stored {
       proved require if before.is_valid() { is_permitted }
     }
 
+    // An exercise can be large, and other writers wait for a change.
+    tx.guard_rule("a change edits at most one exercise", count_changes(before, after) <= 1)
     tx.guard_rule(
       "an instructor has at most 100 exercises",
       exercises.count_by(it => it.instructor, tx.user_id) <= 100,

@@ -14,6 +14,10 @@ fn add_exercise(edit state: State, instructor: Str, id: Str) { state.save(id, dr
 fn is_allowed(user_id: Str, make_edit: fn(edit State), saved: Exercise? = none) -> Bool {
   var before = State {}
   before.save("0", saved else drill("ann"))
+  is_allowed_from(before, user_id, make_edit)
+}
+
+fn is_allowed_from(before: State, user_id: Str, make_edit: fn(edit State)) -> Bool {
   var after = copy before, tx = saved_state.fake_tx(user_id, Moment.epoch())
   make_edit(edit after)
   saved_state.run_rules(before, after, edit tx)
@@ -34,8 +38,18 @@ test "only its instructor creates or deletes an exercise" {
 }
 
 test "an instructor has at most 100 exercises" {
-  expect is_allowed("ann", state => for i in 1..100 { add_exercise(edit state, "ann", "{i}") })
-  expect not is_allowed("ann", state => for i in 1..101 { add_exercise(edit state, "ann", "{i}") })
+  var before = State {}
+  count = each(99, 100)
+  for i in 0..count { add_exercise(edit before, "ann", "{i}") }
+  expect is_allowed_from(before, "ann", it => add_exercise(edit it, "ann", "new")) == (count < 100)
+}
+
+test "a change edits at most one exercise" {
+  expect is_allowed("ann", state => add_exercise(edit state, "ann", "1"))
+  expect not is_allowed(
+    "ann",
+    state => for id in ["1", "2"] { add_exercise(edit state, "ann", id) },
+  )
 }
 
 test "a trainee may leave, but not change the scenario, the clock or the class" {
