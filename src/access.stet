@@ -109,28 +109,23 @@ fn withhold_replies(edit tx: Tx, deleted: Exercise) {
   for trainee in deleted.trainees { tx.withhold_stored_responses(trainee) }
 }
 
-// Deletes the exercises that a removed member ran, and takes them out of the others. The library
-// calls it as that member.
-pub fn remove_member(edit state: State, edit tx: Tx, _member_id: Str) {
+// Deletes one exercise that a removed member ran, or takes them out of one. The library calls it as
+// that member, in a change of its own each time, until it returns false.
+pub fn remove_member(edit state: State, edit tx: Tx, _member_id: Str) -> Bool {
   claim if succeeds and (old state).is_valid() {
     state.is_valid() and state.follows(old state, old tx.user_id)
   }
 
   State { exercises: _ } = state  // A new table won't compile until it's listed here.
-  ids = state.exercises.all_with_key(it => it.person, tx.user_id).keys()
-  for done, id in ids {
-    invariant state.follows(old state, tx.user_id)
-    invariant every i in done..ids.size {
-      identical(state.exercises.row(ids[i]), (old state).exercises.row(ids[i]))
-    }
-
-    var left = open(state, tx.user_id, id, :trainee)
-    if left.instructor == tx.user_id {
-      withhold_replies(edit tx, left)
-      state.exercises.remove(id)
-    } else {
-      left.dismiss(tx.user_id)
-      state.save(id, left)
-    }
+  [id, ..] = state.exercises.all_with_key(it => it.person, tx.user_id).keys() else return false
+  var left = open(state, tx.user_id, id, :trainee)
+  if left.instructor == tx.user_id {
+    withhold_replies(edit tx, left)
+    state.exercises.remove(id)
+  } else {
+    left.dismiss(tx.user_id)
+    state.save(id, left)
   }
+
+  true
 }
