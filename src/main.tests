@@ -64,6 +64,17 @@ test "a trainee sees an exercise only while they're enrolled" with scenarios {
   })
 }
 
+test "nobody joins by an email address only to find that they can't be enrolled" with scenarios {
+  with_server(() => {
+    joined = anonymous().post("/join", "name=tom%40example.pt&password=a+long+password", :form)
+    expect joined.status() == 400 and joined.text_at("error") == "bad_name"
+    expect anonymous()
+        .post("/login", "name=tom%40example.pt&password=a+long+password", :form)
+        .status()
+      == 401
+  })
+}
+
 test "closing an account deletes its own exercises, and leaves the others" with scenarios {
   with_server(() => {
     ann = sign_up("ann")
