@@ -75,6 +75,33 @@ test "nobody joins by an email address only to find that they can't be enrolled"
   })
 }
 
+// Names that a path or an account may treat specially, with each piece at either end and inside.
+fn odd_names() -> List<Text> {
+  marks = [".", "..", "/", "/./", "/../", `\..\`, ";", "@", "@b.pt", "%2F", "?", "#", "+", " ", "ç"]
+  controls = ["\t", "\n", "\u{0}", "\u{7f}", "\u{85}"]
+  var names = List<Text>()
+  for it in marks[..] + controls { names.extend(["{it}", "a{it}", "{it}b", "c{it}d"]) }
+  names
+}
+
+test "whoever can join can be enrolled and dismissed by that name" with scenarios {
+  with_server(() => {
+    ann = sign_up("ann")
+    path = create_exercise(ann)
+    for name in odd_names() {
+      wait(1h)  // Joining has a rate limit.
+      login = json.object().put("name", name).put("password", "a long password").finish()
+      joined = anonymous().post("/join", login)
+      if joined.status() == 200 {
+        trainee = "{path}/trainees/{name.percent_encode()}"
+        expect ann.put(trainee, "").status() == 204 and ann.delete(trainee).status() == 204
+      } else {
+        expect joined.text_at("error") is "bad_name" | "name_taken"
+      }
+    }
+  })
+}
+
 test "closing an account deletes its own exercises, and leaves the others" with scenarios {
   with_server(() => {
     ann = sign_up("ann")
