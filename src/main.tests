@@ -377,6 +377,20 @@ test "closing a source diverts those in the air, withdraws other claims, and rep
   })
 }
 
+fn source_called(name: Str) -> Text { reservoir.replace(`"Cabril"`, json.quote(name)) }
+
+test "a source can't have a name that no path can hold" with scenarios {
+  with_server(() => {
+    ann = sign_up("ann")
+    path = create_exercise(ann)
+    for name in ["Cabril\tnorte", ".."] {
+      expect ann.post("{path}/sources", source_called(name)).status() == 400
+    }
+
+    expect ann.post("{path}/sources", source_called("Sta. Luzia / Zêzere")).status() == 201
+  })
+}
+
 test "a claim that races with a closure never ends up on the closed source" with scenarios {
   with_class((path, ann, tom, _) => {
     first = assignment_of(tom, path, "A1")
