@@ -391,6 +391,22 @@ test "a source can't have a name that no path can hold" with scenarios {
   })
 }
 
+test "any source that can be entered can be closed and reopened by that name" with scenarios {
+  with_server(() => {
+    ann = sign_up("ann")
+    for name in odd_names() {
+      path = create_exercise(ann)
+      entered = ann.post("{path}/sources", source_called(name))
+      if entered.status() == 201 {
+        closure = "{path}/sources/{name.percent_encode()}/closure"
+        expect ann.put(closure, "").status() == 200 and ann.delete(closure).status() == 204
+      } else {
+        expect entered.status() == 400
+      }
+    }
+  })
+}
+
 test "a claim that races with a closure never ends up on the closed source" with scenarios {
   with_class((path, ann, tom, _) => {
     first = assignment_of(tom, path, "A1")
