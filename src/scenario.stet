@@ -107,7 +107,21 @@ pub fn Scenario.add_base(edit self, take base: Base) {
   add_named(edit @bases, base, max_bases, it => it.name)
 }
 
+const path_separators = ascii_set(`/\;`)
+
+// The server refuses a path that has a control byte, or a part that's . or ..
+fn can_be_in_path(name: Str) -> Bool {
+  name.bytes.all(byte => byte is not 0..=0x1f | 0x7f)
+    and name.split_in(path_separators).all(part => part is not "." | "..")
+}
+
+// A source is closed by a path that has its name.
 pub fn Scenario.add_source(edit self, take source: Source) {
+  error.check(
+    can_be_in_path(source.name),
+    "a source's name can't have a control character, or a part that's . or ..",
+  )
+
   add_named(edit @sources, source, max_sources, it => it.name)
 }
 
