@@ -40,6 +40,18 @@ test "it carries on from another source for as long as it was to fly" {
   expect flight.drop_times() == [600, 610, 622, 634, 646, 658, 670, 682, 694, 706, 718]
 }
 
+test "water that's on its way doesn't bring it to the fire before the fire starts" {
+  var scenario = valley(1)
+  scenario.sources = [lake("Lake", 13), lake("River", 5)]
+  flight = planner.plan(scenario, 540, [])[0]
+  expect flight.takes_off == 582 and flight.sources() == [0]
+
+  scenario.sources[0].closed_at = 584
+  diverted = divert(scenario, flight, 584, Traffic(scenario, []))
+  expect safety.is_safe(scenario, [diverted]) and diverted.sources() == [1]
+  expect diverted.drop_times()[0] == 600
+}
+
 test "it doesn't go to water that's unsuitable or full" {
   var scenario = with_river()
   scenario.sources[1].suits = [:helicopter]
