@@ -110,8 +110,9 @@ fn expect_flyable(scenario: Scenario, aircraft: Aircraft, flights: [Flight]) {
           source.position
         }
         :drop => {
-          expect is_loaded
-          scenario.fires[flight.fire].position
+          fire = scenario.fires[flight.fire]
+          expect is_loaded and fire.starts <= stop.leaves < fire.ends
+          fire.position
         }
         :turn(position) => {
           expect stop.leaves == stop.arrives  // Only the last resort of a diversion lingers.
@@ -281,6 +282,22 @@ test "whatever happens in an exercise, its plan keeps the rules" {
 test "the rules hold too when there are more aircraft than the limits have room for" {
   set_time_limit(120s)
   play(seed: each(0..60), fleet: 24, steps: 6)
+}
+
+test "a source may close just after the day's first takeoff, before any fire has started" {
+  set_time_limit(120s)
+
+  var rng = random.new(u64(each(0..200)))
+  var exercise = random_exercise(edit rng, fleet: 3)
+  for edit fire in exercise.scenario.fires { fire.starts = 800 }
+  exercise.replan()
+  first = exercise.assignments.min_by(it => it.flight.takes_off) else return
+  exercise.claim_for("tom", first.number)
+  exercise.advance_to(first.flight.takes_off + between(edit rng, 1, 3))
+
+  before = copy exercise
+  _ = exercise.close_source(first.flight.sources()[0])
+  expect_sound_step(before, exercise)
 }
 
 fn one_of<T: Copy>(edit rng: Rng, choices: [T]) -> T { choices[rng.below(choices.size)] }
