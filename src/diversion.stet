@@ -38,7 +38,8 @@ pub fn divert(scenario: Scenario, flight: Flight, now: Minute, others: Traffic) 
 
   for circuit in circuit.choices(scenario, aircraft, fire) {
     water = scenario.sources[circuit.source].position
-    first_drop = leaves + flying_minutes(here.meters_to(water), aircraft.speed) + circuit.lead()
+    soonest = leaves + flying_minutes(here.meters_to(water), aircraft.speed) + circuit.lead()
+    first_drop = max(soonest, fire.starts)
     (at_source, at_fire) = (others.sources[circuit.source], others.fires[flight.fire])
     run = circuit.longest_run(first_drop, flight.lands - homebound, at_source, at_fire)
     if run.count == 0 { continue }
