@@ -4,7 +4,7 @@ import random { Rng }
 import ./flight { Task }
 import ./geography { Position, flying_minutes }
 import ./safety
-import ./samples { amphibian, between, valley }
+import ./samples { amphibian, between, lake, north, valley }
 import ./scenario { Aircraft, Base, Fire, Kind, Source }
 
 // Some places are on top of each other, and some are too far away to reach.
@@ -369,6 +369,21 @@ test "sources may close again and again, anywhere on Earth and at the ends of ev
       exercise.edit_scenario(it => it.sources[source].closed_at = none)
     }
   }
+}
+
+test "a withdrawn claim's number is gone, even if the same flight is offered again" {
+  // The aircraft serves one fire from the lake, and later another from the river.
+  var scenario = valley(1)
+  scenario.fires[0].ends = 660
+  scenario.sources.push(lake("River", 20))
+  scenario.fires.push(Fire { ..scenario.fires[0], position: north(22), starts: 900, ends: 960 })
+  var exercise = Exercise { name: "Drill", instructor: "ann", scenario, now: 540 }
+  exercise.replan()
+  later = exercise.assignments[1].flight
+  for number in [1, 2] { exercise.claim_for("tom", number) }
+
+  expect exercise.close_source(0).withdrawn == [1, 2] and exercise.flights().has(later)
+  expect exercise.find(each(1, 2)) fails error.Error { status: 410, .. }
 }
 
 test "a full class and a full list refuse one more" {
