@@ -65,13 +65,30 @@ fn random_exercise(edit rng: Rng, fleet: Size) -> Exercise {
   exercise
 }
 
+// The reply has to list just the claims that were lost or changed, and a lost one has to be gone.
+fn close(edit exercise: Exercise, source: Size) {
+  claims = exercise.assignments.filter(it => it.pilot is not none)
+  closure = exercise.close_source(source)
+  var expected = Closure {}
+  for was in claims {
+    if exercise.assignments.first_where(it => it.number == was.number) is some(now) {
+      expect now.pilot == was.pilot
+      if now.flight != was.flight { expected.diverted.push(was.number) }
+    } else {
+      expected.withdrawn.push(was.number)
+    }
+  }
+
+  expect closure == expected
+}
+
 fn take_step(edit exercise: Exercise, edit rng: Rng, name: Str) {
   source = rng.below(exercise.scenario.sources.size)
   chosen = rng.choice(exercise.assignments)?.number else 0
   pilot = exercise.assignments.first_where(it => it.number == chosen)?.pilot else "nobody"
   match rng.below(12) {
     0 | 1 | 2 => exercise.advance_to(min(exercise.now + [1, 7, 25, 90][rng.below(4)], 1_439))
-    3 | 4 => _ = exercise.close_source(source)
+    3 | 4 => close(edit exercise, source)
     5 => exercise.edit_scenario(it => for edit water in it.sources { water.closed_at = none })
     6 => exercise.edit_scenario(it => add_something(edit it, edit rng, name, rng.below(5)))
     7 => exercise.release(pilot, chosen) catch _ {}
@@ -296,7 +313,7 @@ test "a source may close just after the day's first takeoff, before any fire has
   exercise.advance_to(first.flight.takes_off + between(edit rng, 1, 3))
 
   before = copy exercise
-  _ = exercise.close_source(first.flight.sources()[0])
+  close(edit exercise, first.flight.sources()[0])
   expect_sound_step(before, exercise)
 }
 
@@ -363,7 +380,7 @@ test "sources may close again and again, anywhere on Earth and at the ends of ev
     exercise.advance_to(min(exercise.now + one_of(edit rng, [0, 1, 1, 5, 100]), 1_439))
     before = copy exercise
     source = rng.below(3)
-    _ = exercise.close_source(source)
+    close(edit exercise, source)
     expect_sound_step(before, exercise)
     if rng.below(3) > 0 {
       exercise.edit_scenario(it => it.sources[source].closed_at = none)
