@@ -155,7 +155,9 @@ pub fn Exercise.close_source(edit self, source: Size) -> Closure {
   if @scenario.sources[source].closed_at is not none { return Closure {} }
   withdrawn = @withdraw_claims(source)
   spec left = @assignments
-  earlier = @take_offers()
+
+  // A withdrawn claim's number isn't offered again, since its 410 is how the pilot is told.
+  earlier = @take_offers().filter(offer => not withdrawn.has(offer.number))
 
   spec open = self
   @scenario.sources[source].closed_at = @now
