@@ -4,6 +4,18 @@
 
 - **May an aircraft circle to wait for room?** Not here. In rule 7, "could drop" means by a flight
   that goes straight from its base to the water, the fire and a base, as every assignment does.
+- **Should a member have to agree to be enrolled?** Today any instructor enrolls anyone, who can't
+  leave without closing their account. So a stranger can fill a member's list of exercises, or enroll
+  and dismiss them so that their repeated writes get 409. Invitations would stop both.
+- **Who may join?** Today anyone, and one account's 100 exercises can take about 160 MB of memory.
+  Each replan also holds up everyone's writes for up to 0.2 s. Before the service is open to the
+  public, it needs a code for joining, or quotas.
+- **Should an email address do as a name?** Today it's refused, since no mail is sent to confirm it.
+  Allowing it would let whoever types an address first be enrolled in its owner's place.
+- **Who reports the drops of a pilot who was dismissed in the air?** Today nobody can, so each is
+  expected until its minute and then shows as a gap. The instructor could take the flight over.
+- **Should the plan make up for a drop that wasn't reported?** Today the gap is shown, but offers are
+  planned as if the drop was made, since its report may still come.
 
 ## Rules that must always hold
 
@@ -52,14 +64,20 @@
   claim another aircraft, and nobody else can claim that one. It's offered no flight before a
   claimed one.
 - Giving back a claim gives back that pilot's later ones. So does being dismissed or closing the
-  account, though a flight in the air flies on. Closing an account deletes the exercises that it ran.
+  account, though a flight in the air flies on. What's given back is offered as it was, with no
+  replanning. Closing an account deletes the exercises that it ran, one at a time, after the reply.
 - Only a closure changes a claimed assignment. One that hasn't taken off is withdrawn, with its
   pilot's later claims. One in the air drops what it has on board, and carries on at the same fire
   from the source that gives it the most drops, or else goes to its base. It never waits for room,
   and never lands later or elsewhere than planned. A fill that's unfinished at the closure is lost.
+  If the same flight is offered again after a withdrawal, it has a new number.
+- Nothing drops on a fire before it starts or once it has ended. A diverted aircraft that would be
+  early takes longer over the leg to its new water.
 - When a trainee is dismissed, or their exercise is deleted, repeating any of their earlier writes
   by its idempotency key gets 409 `already_done` in place of the old reply.
 - Entries can't be edited or removed. Their names are unique within a list, ignoring case.
+- A source's name has to fit in the path that closes it. So it can't have a control character such
+  as a tab, and no part of it between `/`, `\` or `;` can be just `.` or `..`.
 - An instructor has at most 100 exercises. Each has at most 200 trainees, 40 bases, 40 sources,
   20 fires, 80 aircraft and 1,000 assignments. If a day would take more assignments, its end is
   left unplanned and shows as a gap.
