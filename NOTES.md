@@ -2,20 +2,9 @@
 
 ## Open questions
 
-- **May an aircraft circle to wait for room?** Not here. In rule 7, "could drop" means by a flight
-  that goes straight from its base to the water, the fire and a base, as every assignment does.
-- **Should a member have to agree to be enrolled?** Today any instructor enrolls anyone, who can't
-  leave without closing their account. So a stranger can fill a member's list of exercises, or enroll
-  and dismiss them so that their repeated writes get 409. Invitations would stop both.
-- **Who may join?** Today anyone, and one account's 100 exercises can take about 160 MB of memory.
-  Each replan also holds up everyone's writes for up to 0.2 s. Before the service is open to the
-  public, it needs a code for joining, or quotas.
-- **Should an email address do as a name?** Today it's refused, since no mail is sent to confirm it.
-  Allowing it would let whoever types an address first be enrolled in its owner's place.
-- **Who reports the drops of a pilot who was dismissed in the air?** Today nobody can, so each is
-  expected until its minute and then shows as a gap. The instructor could take the flight over.
-- **Should the plan make up for a drop that wasn't reported?** Today the gap is shown, but offers are
-  planned as if the drop was made, since its report may still come.
+- **May a redirected flight use the fuel that an earlier change left it?** Today "no later" means
+  than its present landing. So a flight that was sent home can seldom be redirected, and the way to
+  move aircraft off a fire is to redirect them before putting it out.
 
 ## Rules that must always hold
 
@@ -31,23 +20,33 @@
    aircraft with no assignment all day could drop within it, inside its reserve and every limit. A
    day at the cap of 1,000 assignments is excepted.
 8. No safety rule is bent, and no gap hidden, to keep the pace.
-9. Nothing but a closure changes a claimed timetable, and a closure leaves what was flown as it was.
+9. Only a closure, a redirect or putting a fire out changes a claimed timetable. Nothing that was
+   flown or reported changes, and every drop counts for just the fire that it fell on.
+10. A flight that's diverted, redirected or sent home keeps its reserve and every limit, and lands at
+    its planned base, no later. A refused command changes nothing.
+11. Offers to other fires never cost urgent fires a pace that they would keep, with the same claims,
+    if the other fires were offered nothing.
 
 ## Other rules
 
 - One reserve, in minutes, applies to fuel, duty time and daylight.
 - An aircraft counts against the limit of a source or a fire from its first arrival there until it
-  leaves for the last time, including the minutes between circuits.
+  leaves for the last time, including the minutes between circuits, or at another fire.
+- No aircraft circles to wait for room. In rule 7, "could drop" means by a flight that goes straight
+  from its base to the water, the fire and a base.
 - A claimed aircraft keeps to its timetable by the exercise's clock. A pilot reports a drop or
   doesn't, and a report never moves a landing.
 - Flights go by the great circle in still air, and each leg is rounded up to whole minutes. A drop
   takes one minute. Fuel is counted in minutes, at one rate.
 - An aircraft starts the day at its base with full tanks, and takes `refuel_minutes` after every
   landing. Duty hours belong to the aircraft's crew, and not to the trainee who plays them.
-- An assignment serves one fire, and lands at the base nearest that fire that suits the aircraft.
+- An offer serves one fire, and lands at the base nearest that fire that suits the aircraft.
   Nothing takes off before sunrise or its duty, and no flight is made just to move an aircraft.
-- Plans are compared by the squares of the minutes by which gaps exceed the pace, which favors several
-  short gaps to one long one. All fires count alike.
+- Plans are compared by the squares of the minutes by which gaps exceed the pace, which favors
+  several short gaps to one long one.
+- Urgent fires come first in the offers, and count alike among themselves. The other fires get
+  what's left, and count alike too. A day that keeps every pace unmarked still keeps them. Marking
+  or unmarking a fire changes no claim.
 - The hours in which enough aircraft are on duty to keep the pace come first, and drops are spread
   out at a slower pace only outside them. Time that no aircraft can cover, before the first can
   arrive or after the last must leave, only breaks ties, though it's still reported as a gap. A plan
@@ -57,7 +56,8 @@
 - `refuels_early` means that the aircraft has fuel for another circuit, and flies again later.
 - A gap runs from drop to drop, or from the fire's start, or to its end. Offers count as if they
   will be claimed. A drop whose minute has passed counts only if it was reported, which can be done
-  at any later time. A second report of it changes nothing.
+  at any later time. A second report of it changes nothing. Plans don't make up for an unreported
+  drop.
 - An offer can be claimed up to and including the minute of its takeoff. Once the clock passes an
   unclaimed one, the offers are replanned. An offer that changes gets a new number.
 - An aircraft's assignments are claimed in order. Until they have all landed, their pilot can't
@@ -65,19 +65,34 @@
   claimed one.
 - Giving back a claim gives back that pilot's later ones. So does being dismissed or closing the
   account, though a flight in the air flies on. What's given back is offered as it was, with no
-  replanning. Closing an account deletes the exercises that it ran, one at a time, after the reply.
-- Only a closure changes a claimed assignment. One that hasn't taken off is withdrawn, with its
-  pilot's later claims. One in the air drops what it has on board, and carries on at the same fire
+  replanning. A dismissed pilot can report that flight's drops once enrolled again, and nobody else
+  can. Closing an account deletes the exercises that it ran, one at a time, after the reply.
+- At a closure, a claim that needs the source and hasn't taken off is withdrawn, with its pilot's
+  later claims. One in the air drops what it has on board, and carries on at the same fire
   from the source that gives it the most drops, or else goes to its base. It never waits for room,
   and never lands later or elsewhere than planned. A fill that's unfinished at the closure is lost.
   If the same flight is offered again after a withdrawal, it has a new number.
+- A redirected flight turns where it is, loses an unfinished fill, and takes any water on board
+  straight to the new fire. Then it carries on as after a closure. It keeps its number, pilot,
+  finished stops and reports, its circuits go on counting, and other claims stay.
+- A redirect gets 404 or 410 for the assignment, then 400 for an unknown fire, and then 409
+  `not_airborne`. Naming the present fire changes nothing. Any other gets 409 `not_burning` if it
+  hasn't started or has ended, and 409 `cannot_serve` if the flight could make no drop there. That
+  includes a loaded flight that would find the fire full.
+- Putting a fire out makes it end at the present minute, for good, and start then too if it hadn't
+  started. One that has already ended stays as it is. A drop that's finished by that minute stands.
+  A flight with a drop still to make there goes straight to its base, with any water on board, and
+  shows as diverted. Claims on the fire that haven't taken off are withdrawn, as at a closure. It's
+  never refused because of the plan.
 - Nothing drops on a fire before it starts or once it has ended. A diverted aircraft that would be
   early takes longer over the leg to its new water.
 - When a trainee is dismissed, or their exercise is deleted, repeating any of their earlier writes
   by its idempotency key gets 409 `already_done` in place of the old reply.
-- Entries can't be edited or removed. Their names are unique within a list, ignoring case.
-- A source's name has to fit in the path that closes it. So it can't have a control character such
-  as a tab, and no part of it between `/`, `\` or `;` can be just `.` or `..`.
+- Entries can't be removed, or edited except by those commands. Their names are unique within a
+  list, ignoring case.
+- A source's or a new fire's name has to fit in a path. So it can't have a control character such as
+  a tab, and no part of it between `/`, `\` or `;` can be just `.` or `..`.
+- Anyone may join, and any instructor may enroll any member, with no invitation or code.
 - An instructor has at most 100 exercises. Each has at most 200 trainees, 40 bases, 40 sources,
   20 fires, 80 aircraft and 1,000 assignments. If a day would take more assignments, its end is
   left unplanned and shows as a gap.
