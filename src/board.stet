@@ -80,7 +80,7 @@ fn summary(exercise: Exercise, assignment: Assignment, people: Members) -> Assig
 fn refuels_early(exercise: Exercise, flight: Flight, spare_fuel: Int) -> Bool {
   [.., fill, drop] = flight.stops else return false
   period = (drop.leaves - fill.arrives) + (drop.arrives - fill.leaves)
-  drop.task is :drop and spare_fuel >= period and exercise.assignments.any(other => {
+  drop.task is :drop(_) and spare_fuel >= period and exercise.assignments.any(other => {
     other.flight.aircraft == flight.aircraft and other.flight.takes_off > flight.lands
   })
 }
@@ -95,12 +95,12 @@ fn stop_view(exercise: Exercise, assignment: Assignment, stop: Stop) -> StopView
   (scenario, flight) = (exercise.scenario, assignment.flight)
   (task, place): (TaskName, Text?) = match stop.task {
     :fill(source) => (:fill, scenario.sources[source].name)
-    :drop => (:drop, scenario.fires[flight.fire].name)
+    :drop(fire) => (:drop, scenario.fires[fire].name)
     :turn(_) => (:turn, none)
   }
 
-  circuit = if stop.task is :drop { flight.drop_times().find(stop.leaves) } else { none }
-  position = flight.position_of(stop, scenario)
+  circuit = if stop.task is :drop(_) { flight.drop_times().find(stop.leaves) } else { none }
+  position = stop.position(scenario)
   StopView {
     task,
     place,
@@ -138,7 +138,7 @@ spec fn GapReport.is_true_of(self, exercise: Exercise) -> Bool {
     and every index, told in @fires { told.is_true_of(exercise, index) }
 }
 
-spec fn FireGaps.is_true_of(self, exercise: Exercise, index: Int) -> Bool {
+spec fn FireGaps.is_true_of(self, exercise: Exercise, index: Size) -> Bool {
   fire = exercise.scenario.fires.get(index) else return false
   are_real = every gap in @gaps {
     exercise.is_gap(index, gap.from.minute, gap.until.minute)

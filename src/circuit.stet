@@ -65,12 +65,12 @@ pub spec fn Run.has_room(self, source: Airspace, fire: Airspace) -> Bool {
 }
 
 // These are its stops: a fill and a drop for each circuit, with a leg between any two.
-pub spec fn Run.has_stops(self, stops: [Stop]) -> Bool {
+pub spec fn Run.has_stops(self, fire: Size, stops: [Stop]) -> Bool {
   stops.size == 2 * @count
     and (stops.last() is not some(last) or last.leaves == @ends())
     and every i, stop in stops {
       stop.arrives == (if i == 0 { @starts() } else { stops[i - 1].leaves + @circuit.leg })
-        and if i % 2 == 0 { @is_fill(stop) } else { @is_drop(stop) }
+        and if i % 2 == 0 { @is_fill(stop) } else { @is_drop(fire, stop) }
     }
 }
 
@@ -81,8 +81,10 @@ spec fn Run.is_fill(self, stop: Stop) -> Bool {
     and stop.leaves <= @ends() - 1 - @circuit.leg
 }
 
-spec fn Run.is_drop(self, stop: Stop) -> Bool {
-  stop.task is :drop and stop.leaves == stop.arrives + 1 and @first_drop <= stop.leaves <= @ends()
+spec fn Run.is_drop(self, fire: Size, stop: Stop) -> Bool {
+  stop.task == :drop(fire)
+    and stop.leaves == stop.arrives + 1
+    and @first_drop <= stop.leaves <= @ends()
 }
 
 // Returns as many circuits as end by `deadline` and before either place is full, which may be 0.
@@ -126,8 +128,8 @@ pub fn Run.span_at_fire(self) -> Span {
   Span { from: @first_drop - drop_minutes, until: @last_drop() }
 }
 
-pub fn Run.stops(self) -> List<Stop> {
-  claim @has_stops(result)
+pub fn Run.stops(self, fire: Size) -> List<Stop> {
+  claim @has_stops(fire, result)
 
   var stops = List<Stop>()
   for index in 0..@count {
@@ -144,7 +146,7 @@ pub fn Run.stops(self) -> List<Stop> {
       leaves: at_water + @circuit.fill,
     })
 
-    stops.push(Stop { task: :drop, arrives: drop - drop_minutes, leaves: drop })
+    stops.push(Stop { task: :drop(fire), arrives: drop - drop_minutes, leaves: drop })
   }
 
   stops

@@ -45,7 +45,12 @@ pub fn divert(scenario: Scenario, flight: Flight, now: Minute, others: Traffic) 
     if run.count == 0 { continue }
 
     // The stops already flown may stretch its stay at a place, so the whole flight has to fit.
-    rerouted = Flight { ..flight, stops: flown + run.stops(), lands: run.last_drop() + homebound }
+    rerouted = Flight {
+      ..flight,
+      stops: flown + run.stops(flight.fire),
+      lands: run.last_drop() + homebound,
+    }
+
     if rerouted.drop_times().size > best.drop_times().size and others.has_room_for(rerouted) {
       prove if can_divert(scenario, flight, now) {
         is_safe_diversion(scenario, flight, now, others, rerouted)
@@ -70,11 +75,7 @@ fn fly_dry(scenario: Scenario, flight: Flight, now: Minute) -> Flight {
   first = flight.next_fill(now) else panic("only a flight that still needs water is diverted")
   stops = List.filled_by(flight.stops.size, index => {
     stop = flight.stops[index]
-    if index < first {
-      stop
-    } else {
-      Stop { ..stop, task: :turn(flight.position_of(stop, scenario)) }
-    }
+    if index < first { stop } else { Stop { ..stop, task: :turn(stop.position(scenario)) } }
   })
 
   dry = Flight { ..flight, stops }
@@ -108,7 +109,7 @@ fn stops_until_free(scenario: Scenario, flight: Flight, now: Minute) -> List<Sto
   if left >= now { return stops }
 
   fill = flight.stops[index]
-  water = flight.position_of(fill, scenario)
+  water = fill.position(scenario)
   here = if now >= fill.arrives {
     water
   } else {
@@ -134,5 +135,5 @@ fn departure(scenario: Scenario, flight: Flight, stops: [Stop]) -> (Position, Mi
   claim rules.time_after(Flight { ..flight, stops }, stops.size) == result.1
 
   last = stops.last() else return (scenario.bases[flight.from_base].position, flight.takes_off)
-  (flight.position_of(last, scenario), last.leaves)
+  (last.position(scenario), last.leaves)
 }

@@ -267,7 +267,7 @@ fn Draft.unfilled(
     refueled = flight.lands + scenario.aircraft[flight.aircraft].refuel_minutes
     at = max(fleet[flight.aircraft].at, refueled)
     fleet[flight.aircraft] = Readiness { base: flight.to_base, at }
-    demands[flight.fire].add_flight(flight.drop_times())
+    for fire in flight.fires() { demands[fire].add_flight(flight.drops_on(fire)) }
   }
 
   Draft {
@@ -437,5 +437,5 @@ fn Draft.flight_of(self, sortie: Sortie) -> Flight {
   Sortie { aircraft, fire, from_base, takes_off, run, .. } = sortie
   Approach { to_base, minutes_to_base, .. } = @chart.approaches[fire][aircraft]
   lands = run.last_drop() + minutes_to_base
-  Flight { aircraft, fire, from_base, takes_off, stops: run.stops(), to_base, lands }
+  Flight { aircraft, fire, from_base, takes_off, stops: run.stops(fire), to_base, lands }
 }

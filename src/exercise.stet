@@ -38,8 +38,8 @@ pub fn Assignment.status(self, now: Minute) -> Status {
 }
 
 // Once its minute has passed, a drop counts only if the pilot has reported it.
-pub fn Assignment.counted_drops(self, now: Minute) -> List<Minute> {
-  @flight.drop_times().filter(drop => drop >= now or @reported.has(drop))
+pub fn Assignment.counted_drops(self, fire: Size, now: Minute) -> List<Minute> {
+  @flight.drops_on(fire).filter(drop => drop >= now or @reported.has(drop))
 }
 
 fn Assignment.holds_aircraft(self, now: Minute) -> Bool { @status(now) is :claimed | :airborne }
@@ -389,7 +389,7 @@ pub fn Exercise.drops_on(self, fire: Size) -> List<Minute> {
     if @has_drop(fire, minute) { result.has(minute) }
   }
 
-  @assignments.filter(it => it.flight.fire == fire).flat_map(it => it.counted_drops(@now))
+  @assignments.flat_map(it => it.counted_drops(fire, @now))
 }
 
 pub fn Exercise.gaps_over(self, index: Size) -> List<Span> {

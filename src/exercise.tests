@@ -126,8 +126,8 @@ fn expect_flyable(scenario: Scenario, aircraft: Aircraft, flights: [Flight]) {
           expect not is_loaded and stop.leaves - stop.arrives == aircraft.fill_minutes
           source.position
         }
-        :drop => {
-          fire = scenario.fires[flight.fire]
+        :drop(index) => {
+          fire = scenario.fires[index]
           expect is_loaded and fire.starts <= stop.leaves < fire.ends
           fire.position
         }
@@ -167,7 +167,7 @@ fn crowd(flights: [Flight], task: Task) -> List<Int> {
 fn expect_none_idle(exercise: Exercise, index: Size, at_sources: [List<Int>], at_fire: [Int]) {
   (scenario, flights) = (exercise.scenario, exercise.flights())
   fire = scenario.fires[index]
-  drops = flights.filter(it => it.fire == index).flat_map(it => it.drop_times())
+  drops = flights.flat_map(it => it.drops_on(index))
   (first, last) = (drops.min() else return, drops.max() else return)
   open = exercise.gaps_over(index)
     .filter(gap => gap.from >= max(first, exercise.now) and gap.until <= last)
@@ -206,10 +206,10 @@ fn minutes(aircraft: Aircraft, from: Position, to: Position) -> Int {
 fn expect_gaps(exercise: Exercise, index: Size) {
   fire = exercise.scenario.fires[index]
   var has_water = List.filled(1_440, false)
-  for assignment in exercise.assignments.filter(it => it.flight.fire == index) {
+  for assignment in exercise.assignments {
     for stop in assignment.flight.stops {
       counts = stop.leaves >= exercise.now or assignment.reported.has(stop.leaves)
-      if stop.task is :drop and counts { has_water[stop.leaves] = true }
+      if stop.task == :drop(index) and counts { has_water[stop.leaves] = true }
     }
   }
 
@@ -232,7 +232,7 @@ fn expect_rules_hold(exercise: Exercise) {
   at_sources = List.filled_by(scenario.sources.size, index => crowd(flights, :fill(index)))
   for index, source in scenario.sources { expect at_sources[index].all(it => it <= source.limit) }
   for index, fire in scenario.fires {
-    at_fire = crowd(flights.filter(it => it.fire == index), :drop)
+    at_fire = crowd(flights, :drop(index))
     expect at_fire.all(it => it <= fire.limit)
     expect_gaps(exercise, index)
     expect_none_idle(exercise, index, at_sources, at_fire)

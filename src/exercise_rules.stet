@@ -49,7 +49,7 @@ spec fn is_open_to(assignments: [Assignment], index: Int, pilot: Str, now: Int) 
 // The assignment's index and the drop's minute, if it's this pilot's and the minute has come.
 spec fn Exercise.drop_to_report(self, pilot: Str, number: Int, circuit: Int) -> (Int, Int)? {
   index = @assignments.find_where(it => it.number == number) else return none
-  drops = @assignments[index].flight.stops.filter(stop => stop.task is :drop)
+  drops = @assignments[index].flight.stops.filter(stop => stop.task is :drop(_))
   drop = drops.get(circuit - 1) else return none
   if @assignments[index].pilot == pilot and drop.leaves <= @now {
     (index, drop.leaves)
@@ -74,16 +74,15 @@ pub proof fn nobody_is_in_two_places(exercise: Exercise, i: Int, j: Int, minute:
 }
 
 // A drop on this fire is planned for this minute, and either it hasn't passed or it was reported.
-pub spec fn Exercise.has_drop(self, fire: Int, minute: Int) -> Bool {
+pub spec fn Exercise.has_drop(self, fire: Size, minute: Int) -> Bool {
   any it in @assignments {
-    it.flight.fire == fire
-      and it.flight.stops.any(stop => stop.task is :drop and stop.leaves == minute)
+    it.flight.stops.any(stop => stop.task == :drop(fire) and stop.leaves == minute)
       and (minute >= @now or it.reported.has(minute))
   }
 }
 
 // The fire burns all through this stretch, which is longer than its pace and has no drop inside it.
-pub spec fn Exercise.is_gap(self, index: Int, from: Int, until: Int) -> Bool {
+pub spec fn Exercise.is_gap(self, index: Size, from: Int, until: Int) -> Bool {
   fire = @scenario.fires.get(index) else return false
   fire.starts <= from
     and until <= fire.ends

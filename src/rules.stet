@@ -50,14 +50,14 @@ pub spec fn can_make_stop(scenario: Scenario, flight: Flight, index: Int) -> Boo
   stop = flight.stops.get(index) else return false
   can_reach_stop(scenario, flight, index) and match stop.task {
     :fill(_) => stop.leaves - stop.arrives >= aircraft.fill_minutes
-    :drop => stop.leaves > stop.arrives and flight.stops.get(index - 1)?.task is some(:fill(_))
+    :drop(_) => stop.leaves > stop.arrives and flight.stops.get(index - 1)?.task is some(:fill(_))
     :turn(_) => stop.leaves >= stop.arrives
   }
 }
 
 pub spec fn can_reach_stop(scenario: Scenario, flight: Flight, index: Int) -> Bool {
   stop = flight.stops.get(index) else return false
-  position = where_is(scenario, flight.fire, stop.task) else return false
+  position = where_is(scenario, stop.task) else return false
   can_reach(scenario, flight, index, position, stop.arrives)
 }
 
@@ -76,17 +76,17 @@ pub spec fn can_reach(
 
 pub spec fn position_after(scenario: Scenario, flight: Flight, done: Int) -> Position? {
   last = flight.stops.get(done - 1) else return scenario.bases.get(flight.from_base)?.position
-  where_is(scenario, flight.fire, last.task)
+  where_is(scenario, last.task)
 }
 
 pub spec fn time_after(flight: Flight, done: Int) -> Int {
   flight.stops.get(done - 1)?.leaves else flight.takes_off
 }
 
-pub spec fn where_is(scenario: Scenario, fire: Int, task: Task) -> Position? {
+pub spec fn where_is(scenario: Scenario, task: Task) -> Position? {
   match task {
     :fill(source) => scenario.sources.get(source)?.position
-    :drop => scenario.fires.get(fire)?.position
+    :drop(fire) => scenario.fires.get(fire)?.position
     :turn(position) => position
   }
 }
@@ -145,14 +145,14 @@ pub spec fn crowd_at(flights: [Flight], place: Place, minute: Int) -> Int {
 
 // It has arrived at the place by this minute, and has yet to leave it for the last time.
 pub spec fn is_assigned(flight: Flight, place: Place, minute: Int) -> Bool {
-  flight.stops.any(stop => is_at(flight.fire, stop.task, place) and stop.arrives <= minute)
-    and flight.stops.any(stop => is_at(flight.fire, stop.task, place) and minute < stop.leaves)
+  flight.stops.any(stop => is_at(stop.task, place) and stop.arrives <= minute)
+    and flight.stops.any(stop => is_at(stop.task, place) and minute < stop.leaves)
 }
 
-pub spec fn is_at(fire: Size, task: Task, place: Place) -> Bool {
+pub spec fn is_at(task: Task, place: Place) -> Bool {
   match task {
     :fill(source) => place == :source(source)
-    :drop => place == :fire(fire)
+    :drop(fire) => place == :fire(fire)
     :turn(_) => false
   }
 }

@@ -42,14 +42,14 @@ fn is_sound_stop(scenario: Scenario, aircraft: Aircraft, stop: Stop) -> Bool {
       is_open = source.closed_at is not some(closed_at) or stop.leaves <= closed_at
       is_open and source.suits.has(aircraft.kind) and minutes >= aircraft.fill_minutes
     }
-    :drop => minutes >= drop_minutes
+    :drop(_) => minutes >= drop_minutes
     :turn(_) => minutes >= 0
   }
 }
 
 fn fills_before_each_drop(stops: [Stop]) -> Bool {
   every i, stop in stops {
-    stop.task is not :drop or (i > 0 and stops[i - 1].task is :fill(_))
+    stop.task is not :drop(_) or (i > 0 and stops[i - 1].task is :fill(_))
   }
 }
 
@@ -66,7 +66,7 @@ fn has_time_for_each_leg(scenario: Scenario, aircraft: Aircraft, flight: Flight)
     invariant rules.time_after(flight, done) == leaves
     invariant every i in 0..done { rules.can_reach_stop(scenario, flight, i) }
 
-    next = flight.position_of(stop, scenario)
+    next = stop.position(scenario)
     if not can_fly(aircraft, here, next, stop.arrives - leaves) { return false }
     (here, leaves) = (next, stop.leaves)
   }

@@ -1,13 +1,14 @@
 // Each rule is tried at its edge: a plan that just passes, and one that's a minute or an aircraft
 // worse.
 import ./samples { north, valley }
+import ./scenario { Fire }
 
 // Two circuits, which take 32 minutes from takeoff to landing.
 fn sortie(aircraft: Size, takes_off: Int) -> Flight {
   var stops = List<Stop>()
   for start in [takes_off + 6, takes_off + 16] {
     stops.push(Stop { task: :fill(0), arrives: start, leaves: start + 1 })
-    stops.push(Stop { task: :drop, arrives: start + 5, leaves: start + 6 })
+    stops.push(Stop { task: :drop(0), arrives: start + 5, leaves: start + 6 })
   }
 
   Flight { aircraft, fire: 0, from_base: 0, takes_off, stops, to_base: 0, lands: takes_off + 32 }
@@ -64,4 +65,12 @@ test "an aircraft counts against a limit between its circuits too" {
   if each(true, false) { scenario.sources[0].limit = 1 } else { scenario.fires[0].limit = 1 }
   expect is_safe(scenario, [sortie(0, 600), sortie(1, 611)])
   expect not is_safe(scenario, [sortie(0, 600), sortie(1, each(590, 600, 605, 610))])
+}
+
+test "a drop is at the fire that it falls on, whichever fire the flight has now" {
+  var scenario = valley(2)
+  scenario.fires[0].limit = 1
+  scenario.fires.push(Fire { ..scenario.fires[0], position: north(each(2, 40)) })
+  moved = Flight { ..sortie(0, 600), fire: 1 }
+  expect is_safe(scenario, [moved]) and not is_safe(scenario, [moved, sortie(1, 605)])
 }

@@ -74,7 +74,7 @@ pub fn example_day(aircraft_count: Int, pace: Minutes) -> Scenario {
 // The gaps over a fire, if these flights are flown.
 pub fn gaps_over(scenario: Scenario, flights: [Flight], fire: Size = 0) -> List<Span> {
   Fire { starts, ends, pace, .. } = scenario.fires[fire]
-  drops = flights.filter(flight => flight.fire == fire).flat_map(flight => flight.drop_times())
+  drops = flights.flat_map(flight => flight.drops_on(fire))
   gaps.find(drops, Span { from: starts, until: ends }, pace)
 }
 

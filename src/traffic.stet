@@ -145,8 +145,19 @@ pub fn Traffic.new(scenario: Scenario, flights: [Flight]) -> Traffic {
 fn Traffic.add(edit self, flight: Flight) {
   claim @has_added(old self, flight)
 
-  @fires[flight.fire].book(flight.span_at(:fire(flight.fire)))
-  sources = flight.sources()
+  (fires, sources) = (flight.fires(), flight.sources())
+  for done, fire in fires {
+    invariant every i, it in @fires {
+      it.limit == (old @fires)[i].limit and every minute: Int {
+        it.count(minute)
+          >= (old @fires)[i].count(minute)
+            + Int(fires[..done].has(i) and is_assigned(flight, :fire(i), minute))
+      }
+    }
+
+    @fires[fire].book(flight.span_at(:fire(fire)))
+  }
+
   for done, source in sources {
     invariant every i, it in @sources {
       it.limit == (old @sources)[i].limit and every minute: Int {
@@ -163,7 +174,7 @@ fn Traffic.add(edit self, flight: Flight) {
 pub fn Traffic.has_room_for(self, flight: Flight) -> Bool {
   claim if result { @can_take(flight) }
 
-  @fires[flight.fire].has_room(flight.span_at(:fire(flight.fire)))
+  flight.fires().all(fire => @fires[fire].has_room(flight.span_at(:fire(fire))))
     and flight.sources().all(source => @sources[source].has_room(flight.span_at(:source(source))))
 }
 

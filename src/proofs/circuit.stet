@@ -3,7 +3,9 @@ part of circuit
 
 // A flight that can reach the water in time after `done` stops can fly a run from there.
 pub proof fn run_can_be_flown(scenario: Scenario, flight: Flight, done: Int, run: Run) {
-  require 0 <= done <= flight.stops.size and run.count > 0 and run.has_stops(flight.stops[done..])
+  require 0 <= done <= flight.stops.size
+    and run.count > 0
+    and run.has_stops(flight.fire, flight.stops[done..])
   require flight.aircraft < scenario.aircraft.size and flight.fire < scenario.fires.size
   require run.circuit.suits(
     scenario,

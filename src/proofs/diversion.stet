@@ -25,7 +25,7 @@ pub spec fn is_safe_alone(scenario: Scenario, was: Flight, now: Minute, new: Fli
 }
 
 pub spec fn takes_no_more_room(new: Flight, was: Flight) -> Bool {
-  new.fire == was.fire and every stop in new.stops { stop.task is :turn(_) or was.stops.has(stop) }
+  every stop in new.stops { stop.task is :turn(_) or was.stops.has(stop) }
 }
 
 // The stop at `index` is a fill. Those before it need no more water, and the rest are unfinished.
@@ -85,7 +85,7 @@ proof fn rerouting_is_safe(
 ) {
   require rules.is_flyable(scenario, flight) and has_same_ends(new, flight) and others.can_take(new)
   require is_free_after(scenario, flight, now, flown) and flown.is_prefix_of(new.stops)
-  require run.count > 0 and run.has_stops(new.stops[flown.size..])
+  require run.count > 0 and run.has_stops(flight.fire, new.stops[flown.size..])
   require scenario.aircraft.get(flight.aircraft) is some(aircraft)
     and scenario.fires.get(flight.fire) is some(fire)
     and scenario.bases.get(flight.to_base) is some(base)
@@ -128,7 +128,7 @@ proof fn flying_dry_is_safe(
       stop.arrives == was.arrives
         and stop.leaves == was.leaves
         and stop.task is :turn(at)
-        and rules.where_is(scenario, flight.fire, was.task) == at
+        and rules.where_is(scenario, was.task) == at
     }
   }
 

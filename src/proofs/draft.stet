@@ -70,7 +70,7 @@ spec fn Sortie.is_written_as(self, chart: Chart, flight: Flight) -> Bool {
     and flight.fire == @fire
     and flight.from_base == @from_base
     and flight.takes_off == @takes_off
-    and @run.has_stops(flight.stops)
+    and @run.has_stops(@fire, flight.stops)
     and flight.to_base == approach.to_base
     and flight.lands == @run.ends() + approach.minutes_to_base
 }

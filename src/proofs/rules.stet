@@ -34,8 +34,7 @@ pub proof fn stops_are_in_order(scenario: Scenario, flight: Flight) {
 
 // Two flights that start alike are alike so far.
 pub proof fn same_start(scenario: Scenario, a: Flight, b: Flight, done: Int) {
-  require a.aircraft == b.aircraft and a.fire == b.fire
-  require a.from_base == b.from_base and a.takes_off == b.takes_off
+  require a.aircraft == b.aircraft and a.from_base == b.from_base and a.takes_off == b.takes_off
   require 0 <= done <= a.stops.size and done <= b.stops.size
   require every i in 0..done { a.stops[i] == b.stops[i] }
 
@@ -97,7 +96,7 @@ proof fn nobody_goes_to_a_new_place(scenario: Scenario, flights: [Flight], place
   claim is_never_over(flights, place, 0)
 
   prove every flight in flights {
-    every i, stop in flight.stops { not is_at(flight.fire, stop.task, place) }
+    every i, stop in flight.stops { not is_at(stop.task, place) }
   } by {
     prove can_make_stop(scenario, flight, i)
   }
