@@ -379,15 +379,19 @@ test "closing a source diverts those in the air, withdraws other claims, and rep
 
 fn source_called(name: Str) -> Text { reservoir.replace(`"Cabril"`, json.quote(name)) }
 
-test "a source can't have a name that no path can hold" with scenarios {
+fn fire_called(name: Str) -> Text { fire.replace(`"Sertã"`, json.quote(name)) }
+
+test "a source or a fire can't have a name that no path can hold" with scenarios {
   with_server(() => {
     ann = sign_up("ann")
     path = create_exercise(ann)
     for name in ["Cabril\tnorte", ".."] {
       expect ann.post("{path}/sources", source_called(name)).status() == 400
+      expect ann.post("{path}/fires", fire_called(name)).status() == 400
     }
 
     expect ann.post("{path}/sources", source_called("Sta. Luzia / Zêzere")).status() == 201
+    expect ann.post("{path}/fires", fire_called("Sta. Luzia / Zêzere")).status() == 201
   })
 }
 

@@ -109,13 +109,13 @@ pub fn Scenario.add_base(edit self, take base: Base) {
 
 const path_separators = ascii_set(`/\;`)
 
-// The server refuses a path that has a control byte, or a part that's . or ..
+// Commands name a source or a fire in their path. The server refuses a path that has a control
+// byte, or a part that's . or ..
 fn can_be_in_path(name: Str) -> Bool {
   name.bytes.all(byte => byte is not 0..=0x1f | 0x7f)
     and name.split_in(path_separators).all(part => part is not "." | "..")
 }
 
-// A source is closed by a path that has its name.
 pub fn Scenario.add_source(edit self, take source: Source) {
   error.check(
     can_be_in_path(source.name),
@@ -126,6 +126,11 @@ pub fn Scenario.add_source(edit self, take source: Source) {
 }
 
 pub fn Scenario.add_fire(edit self, take fire: Fire) {
+  error.check(
+    can_be_in_path(fire.name),
+    "a fire's name can't have a control character, or a part that's . or ..",
+  )
+
   error.check(fire.starts < fire.ends, "a fire must end after it starts")
   add_named(edit @fires, fire, max_fires, it => it.name)
 }
