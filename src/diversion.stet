@@ -1,5 +1,4 @@
-// What an aircraft in the air does when its source closes. It drops any water that it has, and then
-// carries on from another source, or else goes to its base.
+// What an aircraft in the air does when its source closes, or its fire is put out.
 //
 // It always lands at the base that was planned, and no later. So it keeps its reserve and its turn
 // to refuel, and its next flight is still possible.
@@ -13,29 +12,54 @@ import ./rules
 import ./scenario { Scenario }
 import ./traffic { Traffic }
 
-// `others` is the traffic of every other claimed flight.
+// Its source has closed. It drops any water that it has, and then carries on from another source,
+// or else goes to its base. `others` is the traffic of every other claimed flight.
 pub fn divert(scenario: Scenario, flight: Flight, now: Minute, others: Traffic) -> Flight {
   claim if can_divert(scenario, flight, now) {
     is_safe_diversion(scenario, flight, now, others, result)
   }
 
-  aircraft = scenario.aircraft[flight.aircraft]
-  flown = stops_until_free(scenario, flight, now)
-  (here, leaves) = departure(scenario, flight, flown)
-  base = scenario.bases[flight.to_base].position
-  fire = scenario.fires[flight.fire]
-  homebound = flying_minutes(fire.position.meters_to(base), aircraft.speed)
+  kept = flight.next_fill(now) else panic("only a flight that still needs water is diverted")
+  flown = stops_until_free(scenario, flight, now, kept)
+  home = go_home(scenario, flight, flown) else return fly_dry(scenario, flight, now, kept)
+  proof going_home_is_safe(scenario, flight, now, others, home)
+  carry_on(scenario, flight, now, others, home)
+}
 
-  direct = flying_minutes(here.meters_to(base), aircraft.speed)
-  if leaves + direct > flight.lands { return fly_dry(scenario, flight, now) }
-
-  var best = Flight { ..flight, stops: flown, lands: leaves + direct }
-  prove if can_divert(scenario, flight, now) {
-    is_safe_diversion(scenario, flight, now, others, best)
-  } by {
-    going_home_is_safe(scenario, flight, now, others, best)
+// Its fire is out. It goes straight to its base, with any water that it has.
+pub fn send_home(scenario: Scenario, flight: Flight, now: Minute) -> Flight {
+  claim if can_divert(scenario, flight, now) {
+    is_safe_alone(scenario, flight, now, result) and takes_no_more_room(result, flight)
   }
 
+  kept = flight.stops_done(now)
+  flown = stops_until_free(scenario, flight, now, kept)
+  go_home(scenario, flight, flown) else fly_dry(scenario, flight, now, kept)
+}
+
+// Flies to the base after these stops, or returns none if it would land later than planned.
+fn go_home(scenario: Scenario, flight: Flight, take stops: List<Stop>) -> Flight? {
+  (here, leaves) = departure(scenario, flight, stops)
+  base = scenario.bases[flight.to_base].position
+  lands = leaves + flying_minutes(here.meters_to(base), scenario.aircraft[flight.aircraft].speed)
+  if lands > flight.lands { none } else { Flight { ..flight, stops, lands } }
+}
+
+// Adds circuits to `home`, from the source that gives the most drops, if any has room.
+fn carry_on(
+  scenario: Scenario,
+  flight: Flight,
+  now: Minute,
+  others: Traffic,
+  home: Flight,
+) -> Flight {
+  (aircraft, fire) = (scenario.aircraft[flight.aircraft], scenario.fires[flight.fire])
+  flown = home.stops
+  (here, leaves) = departure(scenario, flight, flown)
+  base = scenario.bases[flight.to_base].position
+  homebound = flying_minutes(fire.position.meters_to(base), aircraft.speed)
+
+  var best = home
   for circuit in circuit.choices(scenario, aircraft, fire) {
     water = scenario.sources[circuit.source].position
     soonest = leaves + flying_minutes(here.meters_to(water), aircraft.speed) + circuit.lead()
@@ -65,35 +89,34 @@ pub fn divert(scenario: Scenario, flight: Flight, now: Minute, others: Traffic) 
   best
 }
 
-// Follows the planned route with no more water. The way straight to the base is never longer than
-// that, but no proof knows it of distances in floats, and a closure mustn't depend on it.
-fn fly_dry(scenario: Scenario, flight: Flight, now: Minute) -> Flight {
+// Follows the planned route with no fill or drop after the first `kept` stops. The way straight to
+// the base is never longer than that, but no proof knows it of distances in floats, and a closure
+// mustn't depend on it.
+fn fly_dry(scenario: Scenario, flight: Flight, now: Minute, kept: Size) -> Flight {
   claim if can_divert(scenario, flight, now) {
     is_safe_alone(scenario, flight, now, result) and takes_no_more_room(result, flight)
   }
 
-  first = flight.next_fill(now) else panic("only a flight that still needs water is diverted")
   stops = List.filled_by(flight.stops.size, index => {
     stop = flight.stops[index]
-    if index < first { stop } else { Stop { ..stop, task: :turn(stop.position(scenario)) } }
+    if index < kept { stop } else { Stop { ..stop, task: :turn(stop.position(scenario)) } }
   })
 
   dry = Flight { ..flight, stops }
   prove if can_divert(scenario, flight, now) {
     is_safe_alone(scenario, flight, now, dry) and takes_no_more_room(dry, flight)
   } by {
-    flying_dry_is_safe(scenario, flight, now, first, dry)
+    flying_dry_is_safe(scenario, flight, now, kept, dry)
   }
 
   dry
 }
 
-// The stops before the first fill that can't be finished. If the aircraft is already on its way
-// there, they end with the point where it turns.
-fn stops_until_free(scenario: Scenario, flight: Flight, now: Minute) -> List<Stop> {
+// The stops before the one at `index`. If the aircraft has already left the last of those, they end
+// with the point where it turns.
+fn stops_until_free(scenario: Scenario, flight: Flight, now: Minute, index: Size) -> List<Stop> {
   claim if can_divert(scenario, flight, now) { is_free_after(scenario, flight, now, result) }
 
-  index = flight.next_fill(now) else panic("only a flight that still needs water is diverted")
   var stops = copy flight.stops[..index]
   (from, left) = departure(scenario, flight, stops)
   prove if can_divert(scenario, flight, now) { is_cut_at(flight, now, index) } by {
@@ -108,12 +131,11 @@ fn stops_until_free(scenario: Scenario, flight: Flight, now: Minute) -> List<Sto
 
   if left >= now { return stops }
 
-  fill = flight.stops[index]
-  water = fill.position(scenario)
-  here = if now >= fill.arrives {
-    water
+  (to, arrives) = (flight.stops[index].position(scenario), flight.stops[index].arrives)
+  here = if now >= arrives {
+    to
   } else {
-    from.part_way_to(water, F64(now - left) / F64(fill.arrives - left))
+    from.part_way_to(to, F64(now - left) / F64(arrives - left))
   }
 
   // Rounding can put that point just past what the aircraft has had time to fly.

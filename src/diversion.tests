@@ -76,10 +76,29 @@ test "the lake may close at any minute" {
 test "if the way straight home were ever too long, it would fly its route without water" {
   var scenario = valley(1)
   scenario.sources[0].closed_at = 604
-  dry = fly_dry(scenario, planned(), 604)
+  dry = fly_dry(scenario, planned(), 604, kept: 2)
   expect safety.is_safe(scenario, [dry]) and dry.drop_times() == [600] and dry.lands == 730
 
   // No real timetable lands this soon.
   hasty = Flight { ..planned(), lands: 609 }
   expect divert(scenario, hasty, 604, Traffic(scenario, [])).stops == dry.stops
+}
+
+test "a flight that's sent home turns where it is, even with water on board" {
+  // It leaves the lake at 605, and is 2 minutes further from its base at 607.
+  flight = send_home(valley(1), planned(), 607)
+  expect flight.drop_times() == [600] and flight.lands == 615
+}
+
+test "a flight may be sent home at any minute, and keeps just the drops that it has finished" {
+  for now in 589..720 {
+    flight = send_home(valley(1), planned(), now)
+    expect safety.is_safe(valley(1), [flight]) and flight.lands <= now + 10
+    expect flight.drop_times() == planned().drop_times().filter(drop => drop <= now)
+  }
+}
+
+test "the last resort of a flight that's sent home drops nothing more" {
+  dry = send_home(valley(1), Flight { ..planned(), lands: 614 }, 607)
+  expect safety.is_safe(valley(1), [Flight { ..dry, lands: 730 }]) and dry.drop_times() == [600]
 }

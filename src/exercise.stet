@@ -141,46 +141,61 @@ fn Exercise.make_offers(edit self, earlier: [Assignment]) {
 // The numbers of the claimed assignments whose pilots need to be told.
 pub data Closure { diverted: List<Int> = [], withdrawn: List<Int> = [] }
 
-// Flights in the air are diverted, claims that haven't taken off are withdrawn, and the rest of the
-// day is planned again.
 pub fn Exercise.close_source(edit self, source: Size) -> Closure {
   claim @scenario.sources.get(source)?.closed_at is not none
   claim if (old self).is_sound() { @is_sound() and history.is_kept(old self, self) }
 
   // Nobody is still sent to that water.
   claim if (old self).is_sound() and (old @scenario).sources[source].closed_at is none {
-    every it in @assignments { not it.flight.needs(source, @now) }
+    every it in @assignments { not it.flight.needs(:source(source), @now) }
   }
 
   if @scenario.sources[source].closed_at is not none { return Closure {} }
-  withdrawn = @withdraw_claims(source)
+  @close(:source(source))
+}
+
+pub fn Exercise.put_out(edit self, fire: Size) -> Closure {
+  claim if (old self).is_sound() { @is_sound() and history.is_kept(old self, self) }
+
+  if @scenario.fires[fire].ends <= @now { return Closure {} }
+  @close(:fire(fire))
+}
+
+// Flights in the air that need the place are diverted, claims that haven't taken off are withdrawn,
+// and the rest of the day is planned again.
+fn Exercise.close(edit self, place: Place) -> Closure {
+  withdrawn = @withdraw_claims(place)
   spec left = @assignments
 
   // A withdrawn claim's number isn't offered again, since its 410 is how the pilot is told.
   earlier = @take_offers().filter(offer => not withdrawn.has(offer.number))
 
   spec open = self
-  @scenario.sources[source].closed_at = @now
+  match place {
+    :source(source) => @scenario.sources[source].closed_at = @now
+    :fire(fire) => @scenario.fires[fire].end_at(@now)
+  }
+
   proof rules.stays_workable(open.scenario, @scenario, flights_of(@assignments))
-  prove if open.is_sound() { @is_sound_but_for(source) }
-  diverted = @divert_flights(source)
+  prove if open.is_sound() { @is_sound_but_for(place) }
+  diverted = @divert_flights(place)
   spec flying = @assignments
   @make_offers(earlier)
   prove if (old self).is_sound() { history.is_kept(old self, self) } by {
-    closure_keeps_history(old self, source, left, flying, self)
+    closure_keeps_history(old self, place, left, flying, self)
   }
 
   Closure { diverted, withdrawn }
 }
 
-fn Exercise.withdraw_claims(edit self, source: Size) -> List<Int> {
+fn Exercise.withdraw_claims(edit self, place: Place) -> List<Int> {
   claim if (old self).is_sound() { @is_sound() }
-  claim only_withdraws(old @assignments, @assignments, source, @now)
-  claim every it in @assignments { not it.must_be_withdrawn(source, @now) }
+  claim only_withdraws(old @assignments, @assignments, place, @now)
+  claim every it in @assignments { not it.must_be_withdrawn(place, @now) }
 
   before = copy @assignments
   for assignment in before {
-    if assignment.status(@now) is :claimed and assignment.flight.needs(source, @now) {
+    if assignment.status(@now) is :claimed and assignment.flight.needs(place, @now) {
       @give_back(assignment.pilot else panic("it's claimed"), assignment.flight.takes_off)
     }
   }
@@ -193,32 +208,32 @@ fn Exercise.withdraw_claims(edit self, source: Size) -> List<Int> {
   withdrawn
 }
 
-fn Exercise.divert_flights(edit self, source: Size) -> List<Int> {
-  claim if (old self).is_sound_but_for(source) {
-    @is_sound() and only_diverts(old @assignments, @assignments, source, @now)
+fn Exercise.divert_flights(edit self, place: Place) -> List<Int> {
+  claim if (old self).is_sound_but_for(place) {
+    @is_sound() and only_diverts(old @assignments, @assignments, place, @now)
   }
 
   var diverted = List<Int>()
   for index in 0..@assignments.size {
-    invariant if (old self).is_sound_but_for(source) {
-      @is_sound_but_for(source)
-        and only_diverts(old @assignments, @assignments, source, @now)
+    invariant if (old self).is_sound_but_for(place) {
+      @is_sound_but_for(place)
+        and only_diverts(old @assignments, @assignments, place, @now)
         and every i in 0..index { rules.uses_fit_water(@scenario, @assignments[i].flight) }
     }
 
-    if not @assignments[index].flight.needs(source, @now) { continue }
-    @divert(index, proof_only(source))
+    if not @assignments[index].flight.needs(place, @now) { continue }
+    @divert(index, place)
     diverted.push(@assignments[index].number)
   }
 
   diverted
 }
 
-fn Exercise.divert(edit self, index: Size, source: ProofOnly<Size>) {
+fn Exercise.divert(edit self, index: Size, place: Place) {
   claim @assignments.size == old @assignments.size
   claim every i, was in old @assignments { i == index or @assignments[i] == was }
-  claim if (old self).is_sound_but_for(source) {
-    @is_sound_but_for(source)
+  claim if (old self).is_sound_but_for(place) {
+    @is_sound_but_for(place)
       and rules.uses_fit_water(@scenario, @assignments[index].flight)
       and @assignments[index].is_diversion_of((old @assignments)[index], @now)
   }
@@ -226,9 +241,13 @@ fn Exercise.divert(edit self, index: Size, source: ProofOnly<Size>) {
   var others = @flights()
   flight = others.remove(index)
   traffic = Traffic(@scenario, others)
-  @assignments[index].flight = diversion.divert(@scenario, flight, @now, traffic)
+  @assignments[index].flight = match place {
+    :source(_) => diversion.divert(@scenario, flight, @now, traffic)
+    :fire(_) => diversion.send_home(@scenario, flight, @now)
+  }
+
   @assignments[index].is_diverted = true
-  prove if (old self).is_sound_but_for(source) {
+  prove if (old self).is_sound_but_for(place) {
     rules.is_workable(@scenario, flights_of(@assignments))
   } by {
     diversion.plan_stays_workable(

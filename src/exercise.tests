@@ -66,9 +66,13 @@ fn random_exercise(edit rng: Rng, fleet: Size) -> Exercise {
 }
 
 // The reply has to list just the claims that were lost or changed, and a lost one has to be gone.
-fn close(edit exercise: Exercise, source: Size) {
+fn close(edit exercise: Exercise, place: Place) {
   claims = exercise.assignments.filter(it => it.pilot is not none)
-  closure = exercise.close_source(source)
+  closure = match place {
+    :source(source) => exercise.close_source(source)
+    :fire(fire) => exercise.put_out(fire)
+  }
+
   var expected = Closure {}
   for was in claims {
     if exercise.assignments.first_where(it => it.number == was.number) is some(now) {
@@ -88,7 +92,7 @@ fn take_step(edit exercise: Exercise, edit rng: Rng, name: Str) {
   pilot = exercise.assignments.first_where(it => it.number == chosen)?.pilot else "nobody"
   match rng.below(12) {
     0 | 1 | 2 => exercise.advance_to(min(exercise.now + [1, 7, 25, 90][rng.below(4)], 1_439))
-    3 | 4 => close(edit exercise, source)
+    3 | 4 => close(edit exercise, :source(source))
     5 => exercise.edit_scenario(it => for edit water in it.sources { water.closed_at = none })
     6 => exercise.edit_scenario(it => add_something(edit it, edit rng, name, rng.below(5)))
     7 => exercise.release(pilot, chosen) catch _ {}
@@ -101,6 +105,45 @@ fn take_step(edit exercise: Exercise, edit rng: Rng, name: Str) {
   }
 }
 
+// Just the flights with a drop still to make there are changed, and they go straight home.
+fn put_out(edit exercise: Exercise, index: Size) {
+  before = copy exercise
+  close(edit exercise, :fire(index))
+  (was, now) = (before.scenario.fires[index], before.now)
+  if was.ends <= now {
+    expect exercise == before
+    return
+  }
+
+  expect exercise.scenario.fires[index] == Fire { ..was, starts: min(was.starts, now), ends: now }
+  for flying in before.assignments.filter(it => it.status(now) is :airborne) {
+    flight = exercise.assignments[exercise.find(flying.number)].flight
+    if flying.flight.drops_on(index).all(drop => drop <= now) {
+      expect flight == flying.flight
+    } else {
+      expect_straight_home(exercise.scenario, flight, now)
+    }
+  }
+}
+
+// Rounding may put its turn in the next minute.
+fn expect_straight_home(scenario: Scenario, flight: Flight, now: Minute) {
+  last = flight.stops.last() else panic("it has at least turned")
+  (aircraft, base) = (scenario.aircraft[flight.aircraft], scenario.bases[flight.to_base])
+  expect last.leaves == now or (last.task is :turn(_) and last.leaves == now + 1)
+  expect flight.lands == last.leaves + minutes(aircraft, last.position(scenario), base.position)
+}
+
+// A step of an exercise in which the instructor moves the fleet too.
+fn take_command(edit exercise: Exercise, edit rng: Rng, name: Str) {
+  fire = rng.below(exercise.scenario.fires.size)
+  match rng.below(16) {
+    0 => put_out(edit exercise, fire)
+    1 => exercise.edit_scenario(it => add_something(edit it, edit rng, name, 3))
+    else => take_step(edit exercise, edit rng, name)
+  }
+}
+
 // By the chord through the Earth, which is another formula than the program's.
 fn kilometers(a: Position, b: Position) -> F64 {
   (north_a, east_a) = (F64(a.north).to_radians() / 1e6, F64(a.east).to_radians() / 1e6)
@@ -110,8 +153,9 @@ fn kilometers(a: Position, b: Position) -> F64 {
   2.0 * 6_371.0 * (x.hypot(y).hypot(north_a.sin() - north_b.sin()) / 2.0).asin()
 }
 
-// Follows one aircraft through its day.
-fn expect_flyable(scenario: Scenario, aircraft: Aircraft, flights: [Flight]) {
+// Follows one aircraft through its day. Once a fire is out, a drop in its last minute stands, and
+// water that was meant for it may be taken home.
+fn expect_flyable(scenario: Scenario, now: Minute, aircraft: Aircraft, flights: [Flight]) {
   var here = scenario.bases[aircraft.base].position
   var time = max(aircraft.duty_starts, scenario.sunrise)
   for flight in flights.sorted_by(it => it.takes_off) {
@@ -128,7 +172,8 @@ fn expect_flyable(scenario: Scenario, aircraft: Aircraft, flights: [Flight]) {
         }
         :drop(index) => {
           fire = scenario.fires[index]
-          expect is_loaded and fire.starts <= stop.leaves < fire.ends
+          expect is_loaded and fire.starts <= stop.leaves
+          expect stop.leaves < fire.ends or (stop.leaves == fire.ends and fire.ends <= now)
           fire.position
         }
         :turn(position) => {
@@ -138,11 +183,13 @@ fn expect_flyable(scenario: Scenario, aircraft: Aircraft, flights: [Flight]) {
       }
 
       expect kilometers(here, next) * 60.0 <= F64(aircraft.speed * (stop.arrives - time))
-      (here, time, is_loaded) = (next, stop.leaves, stop.task is :fill(_))
+      (here, time) = (next, stop.leaves)
+      if stop.task is not :turn(_) { is_loaded = stop.task is :fill(_) }
     }
 
     base = scenario.bases[flight.to_base]
-    expect base.suits.has(aircraft.kind) and not is_loaded
+    expect base.suits.has(aircraft.kind)
+    expect not is_loaded or scenario.fires[flight.fire].ends <= now
     expect kilometers(here, base.position) * 60.0 <= F64(aircraft.speed * (flight.lands - time))
     fuel = aircraft.endurance_minutes - (flight.lands - flight.takes_off)
     left = [fuel, aircraft.duty_ends - flight.lands, scenario.sunset - flight.lands]
@@ -226,7 +273,7 @@ fn expect_gaps(exercise: Exercise, index: Size) {
 fn expect_rules_hold(exercise: Exercise) {
   (scenario, flights) = (exercise.scenario, exercise.flights())
   for index, aircraft in scenario.aircraft {
-    expect_flyable(scenario, aircraft, flights.filter(it => it.aircraft == index))
+    expect_flyable(scenario, exercise.now, aircraft, flights.filter(it => it.aircraft == index))
   }
 
   at_sources = List.filled_by(scenario.sources.size, index => crowd(flights, :fill(index)))
@@ -281,24 +328,34 @@ fn expect_sound_step(before: Exercise, after: Exercise) {
   expect after.has_claims_in_order() and history.is_kept(before, after)
 }
 
-fn play(seed: Int, fleet: Size, steps: Size) {
+fn play(
+  seed: Int,
+  fleet: Size,
+  steps: Size,
+  take_one: fn(edit Exercise, edit Rng, Str) fails error.Error,
+) {
   var rng = random.new(u64(seed))
   var exercise = random_exercise(edit rng, fleet)
   for step in 0..steps {
     before = copy exercise
-    take_step(edit exercise, edit rng, "step {step}")
+    take_one(edit exercise, edit rng, "step {step}")
     expect_sound_step(before, exercise)
   }
 }
 
 test "whatever happens in an exercise, its plan keeps the rules" {
   set_time_limit(120s)
-  play(seed: each(0..60), fleet: 5, steps: 40)
+  play(seed: each(0..60), fleet: 5, steps: 40, take_one: take_step)
 }
 
 test "the rules hold too when there are more aircraft than the limits have room for" {
   set_time_limit(120s)
-  play(seed: each(0..60), fleet: 24, steps: 6)
+  play(seed: each(0..60), fleet: 24, steps: 6, take_one: take_step)
+}
+
+test "the rules hold too when the instructor moves the fleet" {
+  set_time_limit(120s)
+  play(seed: each(0..50), fleet: 5, steps: 40, take_one: take_command)
 }
 
 test "a source may close just after the day's first takeoff, before any fire has started" {
@@ -313,7 +370,7 @@ test "a source may close just after the day's first takeoff, before any fire has
   exercise.advance_to(first.flight.takes_off + between(edit rng, 1, 3))
 
   before = copy exercise
-  close(edit exercise, first.flight.sources()[0])
+  close(edit exercise, :source(first.flight.sources()[0]))
   expect_sound_step(before, exercise)
 }
 
@@ -364,6 +421,14 @@ fn extreme_exercise(edit rng: Rng) -> Exercise {
   exercise
 }
 
+fn fly_a_while(edit exercise: Exercise, edit rng: Rng) {
+  for offer in copy exercise.assignments {
+    exercise.claim_for("pilot {offer.flight.aircraft}", offer.number)
+  }
+
+  exercise.advance_to(min(exercise.now + one_of(edit rng, [0, 1, 1, 5, 100]), 1_439))
+}
+
 // The proofs don't rule out a panic, which would refuse a closure too.
 test "sources may close again and again, anywhere on Earth and at the ends of every range" (
   seed: u64,
@@ -373,18 +438,27 @@ test "sources may close again and again, anywhere on Earth and at the ends of ev
   var rng = random.new(seed)
   var exercise = extreme_exercise(edit rng)
   for _ in 0..6 {
-    for offer in copy exercise.assignments {
-      exercise.claim_for("pilot {offer.flight.aircraft}", offer.number)
-    }
-
-    exercise.advance_to(min(exercise.now + one_of(edit rng, [0, 1, 1, 5, 100]), 1_439))
+    fly_a_while(edit exercise, edit rng)
     before = copy exercise
     source = rng.below(3)
-    close(edit exercise, source)
+    close(edit exercise, :source(source))
     expect_sound_step(before, exercise)
     if rng.below(3) > 0 {
       exercise.edit_scenario(it => it.sources[source].closed_at = none)
     }
+  }
+}
+
+test "fires may be put out anywhere on Earth and at the ends of every range" (seed: u64) {
+  set_time_limit(120s)
+
+  var rng = random.new(seed)
+  var exercise = extreme_exercise(edit rng)
+  for fire in 0..2 {
+    fly_a_while(edit exercise, edit rng)
+    before = copy exercise
+    put_out(edit exercise, fire)
+    expect_sound_step(before, exercise)
   }
 }
 

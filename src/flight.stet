@@ -9,7 +9,7 @@ import ./scenario { Aircraft, Scenario }
 
 pub const drop_minutes = 1
 
-// A turn is the point where an aircraft gives up on a source that has closed.
+// A turn is the point where an aircraft gives up on where it was going.
 pub type Task = fill(source: Size) | drop(fire: Size) | turn(Position)
 
 // A drop's water lands as the aircraft `leaves`.
@@ -100,8 +100,14 @@ pub fn Flight.next_fill(self, now: Minute) -> Size? {
   @stops.find_where(stop => stop.task is :fill(_) and stop.leaves > now)
 }
 
-pub fn Flight.needs(self, source: Size, now: Minute) -> Bool {
-  @stops.any(stop => stop.task == :fill(source) and stop.leaves > now)
+// How many of its stops are finished at `now`.
+pub fn Flight.stops_done(self, now: Minute) -> Size {
+  @stops.find_where(stop => stop.leaves > now) else @stops.size
+}
+
+// It has a fill or a drop still to finish there.
+pub fn Flight.needs(self, place: Place, now: Minute) -> Bool {
+  @stops.any(stop => stop.is_at(place) and stop.leaves > now)
 }
 
 // It differs from `was` only in what's still to come at `now`, and lands no later or elsewhere.

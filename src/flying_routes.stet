@@ -1,5 +1,5 @@
-// The routes that are used while an exercise runs: the instructor moves the clock and closes
-// sources, and pilots claim assignments and report drops.
+// The routes that are used while an exercise runs: the instructor moves the clock and commands
+// the fleet, and pilots claim assignments and report drops.
 import error
 import json { Json }
 import server/http { Request, Response, SignedIn, WithSlashes }
@@ -15,6 +15,7 @@ pub fn add_routes(edit router: http.Router<Text>) {
   router.write("PUT /exercises/:id/clock", set_clock)
   router.write("PUT /exercises/:id/sources/:source*/closure", close_source)
   router.write("DELETE /exercises/:id/sources/:source*/closure", reopen_source)
+  router.write("PUT /exercises/:id/fires/:fire*/out", put_out)
   router.write("PUT /exercises/:id/assignments/:number/claim", claim_assignment)
   router.write("DELETE /exercises/:id/assignments/:number/claim", release)
   router.write("PUT /exercises/:id/assignments/:number/drops/:circuit", report_drop)
@@ -58,6 +59,17 @@ fn reopen_source(
 
 fn source_named(exercise: Exercise, name: Str) -> Size {
   error.found(scenario.find_named(exercise.scenario.sources, name, it => it.name))
+}
+
+fn put_out(caller: SignedIn<Text>, request: Request, id: Str, fire: WithSlashes) -> Response {
+  access.as_instructor(request, caller, id, (exercise, _) => {
+    closure = exercise.put_out(fire_named(exercise, fire.text))
+    http.json_of(200, ClosureView { diverted: closure.diverted, withdrawn: closure.withdrawn })
+  })
+}
+
+fn fire_named(exercise: Exercise, name: Str) -> Size {
+  error.found(scenario.find_named(exercise.scenario.fires, name, it => it.name))
 }
 
 fn claim_assignment(caller: SignedIn<Text>, request: Request, id: Str, number: Int) -> Response {

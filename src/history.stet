@@ -15,7 +15,7 @@ pub fn is_kept(before: Exercise, after: Exercise) -> Bool {
 }
 
 // No report is lost. Until takeoff a claim may be given back, but its timetable is fixed. After
-// that it keeps its pilot, and a closure may change the part that's still to be flown.
+// that it keeps its pilot, and the part that's still to be flown changes only if it loses a place.
 pub fn may_become(before: Exercise, after: Exercise, was: Assignment, now: Assignment) -> Bool {
   is_unchanged = now.flight == was.flight
   was.reported.all(drop => now.reported.has(drop))
@@ -24,27 +24,36 @@ pub fn may_become(before: Exercise, after: Exercise, was: Assignment, now: Assig
     } else {
       now.pilot == was.pilot
         and (is_unchanged
-          or (loses_water(before, after, was.flight)
+          or (loses_place(before, after, was.flight)
             and now.flight.carries_on(was.flight, before.now)))
     }
 }
 
-// It hasn't taken off, and it loses its water, or else an earlier claim of its pilot's does.
+// It hasn't taken off, and it loses a place, or else an earlier claim of its pilot's does.
 pub fn may_be_withdrawn(before: Exercise, after: Exercise, was: Assignment) -> Bool {
   before.assignments.any(cause => {
     cause.pilot == was.pilot
       and before.now <= cause.flight.takes_off <= was.flight.takes_off
-      and loses_water(before, after, cause.flight)
+      and loses_place(before, after, cause.flight)
   })
 }
 
-// This change closes a source at which the flight has yet to fill.
-pub fn loses_water(before: Exercise, after: Exercise, flight: Flight) -> Bool {
-  any index, source in before.scenario.sources {
+// This change closes a source at which the flight has yet to fill, or puts out a fire on which it
+// has yet to drop.
+pub fn loses_place(before: Exercise, after: Exercise, flight: Flight) -> Bool {
+  loses_source = any index, source in before.scenario.sources {
     source.closed_at is none
       and after.scenario.sources.get(index)?.closed_at is not none
-      and flight.needs(index, before.now)
+      and flight.needs(:source(index), before.now)
   }
+
+  loses_fire = any index, fire in before.scenario.fires {
+    fire.ends > before.now
+      and after.scenario.fires.get(index)?.ends == before.now
+      and flight.needs(:fire(index), before.now)
+  }
+
+  loses_source or loses_fire
 }
 
 // A trainee may leave, and may change their own claims but not the timetables.

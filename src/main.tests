@@ -3,7 +3,9 @@ import json
 import tasks
 import server/access_test { Customer }
 import server/request_search
-import server/scenarios { TestClient, anonymous, as_user, becomes_true, day, kill, start, wait }
+import server/scenarios {
+  Reply, TestClient, anonymous, as_user, becomes_true, day, kill, start, wait,
+}
 import server/two_worlds
 
 fn with_server(scenario: fn()) { scenarios.run(main, scenario) }
@@ -447,6 +449,113 @@ test "whatever fails, an acknowledged report is kept, and a closure is saved who
   })
 }
 
+const village = `{"name":"Village","lat":39.88,"lon":-8.15,"limit":3,"drop_every_minutes":4}`
+
+// Enters README.md's example, with the fire last, and returns its path.
+fn enter_example_day(instructor: TestClient, fleet: Size = 3, limit: Int = 3) -> Text {
+  path = create_exercise(instructor)
+  var entries: List<(Str, Text)> = [("bases", base), ("sources", reservoir), ("sources", river)]
+  for number in 1..=fleet { entries.push(("aircraft", fire_boss("A{number}"))) }
+  entries.push(("fires", fire))
+  for (list, body) in entries {
+    expect instructor.post("{path}/{list}", body.replace(`"limit":3`, "\"limit\":{limit}")).status()
+      == 201
+  }
+
+  path
+}
+
+// Runs a scene in which assignments 1 and 2 are at work on Sertã and have reported every drop, 3 is
+// claimed, and Village has just been entered. It's given the instructor, and the pilot of 1.
+fn at_half_past_ten(scene: fn(Str, TestClient, TestClient), new_fire: Str = village) {
+  with_server(() => {
+    ann = sign_up("ann")
+    path = enter_example_day(ann)
+    pilots = ["tom", "una", "val"].map(name => enroll(ann, path, name))
+    for i, pilot in pilots {
+      expect pilot.put("{path}/assignments/{i + 1}/claim", "").status() == 200
+    }
+
+    expect set_clock(ann, path, "10:30") == 200
+    for (number, circuit) in [(1, 1), (1, 2), (1, 3), (2, 1), (2, 2)] {
+      expect pilots[number - 1].put("{path}/assignments/{number}/drops/{circuit}", "").status()
+        == 200
+    }
+
+    expect ann.post("{path}/fires", new_fire).status() == 201
+    scene(path, ann, pilots[0])
+  })
+}
+
+fn landing(assignment: Reply) -> Text {
+  "{assignment.text_at("to")} at {assignment.text_at("lands")} after {assignment.int_at("circuits")}"
+}
+
+const serta = "Sert%C3%A3"
+const nobody = `{"diverted":[],"withdrawn":[]}`
+
+test "putting a fire out sends its flights home, withdraws its claims, and replans" with scenarios {
+  at_half_past_ten((path, ann, tom) => {
+    out = "{path}/fires/{serta}/out"
+    expect tom.put(out, "").status() == 403
+    expect ann.put("{path}/fires/Nowhere/out", "").status() == 404
+    expect ann.put(out, "").body == `{"diverted":[1,2],"withdrawn":[3]}`
+    expect landing(tom.get("{path}/assignments/1")) == "Proença at 10:37 after 3"
+    expect landing(tom.get("{path}/assignments/2")) == "Proença at 10:36 after 2"
+    expect tom.get("{path}/assignments/3").status() == 410
+
+    gaps = tom.get("{path}/gaps")
+    expect gaps.int_at("fires.0.drops") == 5
+    expect gaps.json_at("fires.0.gaps") == `[{"from":"10:00","until":"10:12","minutes":12}]`
+    expect gaps.text_at("fires.1.gaps.0.until") <= "10:46"
+
+    expect set_clock(ann, path, "10:35") == 200 and ann.put(out, "").body == nobody
+    expect tom.get("{path}/scenario").text_at("fires.0.ends") == "10:30"
+  })
+}
+
+test "a drop in the minute that its fire is put out stands, and can be reported later"
+    with scenarios {
+  at_half_past_ten((path, ann, tom) => {
+    expect set_clock(ann, path, "10:36") == 200
+      and ann.put("{path}/fires/{serta}/out", "").status() == 200
+    expect set_clock(ann, path, "11:00") == 200
+    expect tom.put("{path}/assignments/1/drops/4", "").int_at("drops_reported") == 4
+    expect tom.put("{path}/assignments/1/drops/5", "").status() == 404
+    expect tom.get("{path}/gaps").int_at("fires.0.drops") == 6
+  })
+}
+
+test "a fire that hasn't started is called off" with scenarios {
+  at_half_past_ten((path, ann, _) => {
+    later = fire_called("Third").replace("}", `,"starts":"14:00"}`)
+    expect ann.post("{path}/fires", later).status() == 201
+    expect ann.get("{path}/assignments").contains("Third")
+    expect ann.put("{path}/fires/third/out", "").body == nobody
+
+    entered = ann.get("{path}/scenario")
+    expect entered.text_at("fires.2.starts") == "10:30"
+      and entered.text_at("fires.2.ends") == "10:30"
+    expect ann.get("{path}/gaps").json_at("fires.2.gaps") == "[]"
+    expect not ann.get("{path}/assignments").contains("Third")
+  })
+}
+
+test "any fire that can be entered can be put out by that name" with scenarios {
+  with_server(() => {
+    ann = sign_up("ann")
+    for name in odd_names() {
+      path = create_exercise(ann)
+      entered = ann.post("{path}/fires", fire_called(name))
+      if entered.status() == 201 {
+        expect ann.put("{path}/fires/{name.percent_encode()}/out", "").status() == 200
+      } else {
+        expect entered.status() == 400
+      }
+    }
+  })
+}
+
 // The next two tests find each route by themselves, and copy the requests that are sent here.
 fn set_up_customer(name: Str) -> Customer {
   instructor = sign_up(name)
@@ -468,6 +577,8 @@ fn set_up_customer(name: Str) -> Customer {
 
   expect instructor.put("{path}/sources/Cabril/closure", "").status() == 200
   expect instructor.delete("{path}/sources/Cabril/closure").status() == 204
+  expect instructor.post("{path}/fires", village).status() == 201
+  expect instructor.put("{path}/fires/Village/out", "").status() == 200
 
   next = assignment_of(trainee, path, "A2")
   expect trainee.put("{next}/claim", "").status() == 200

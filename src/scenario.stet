@@ -40,6 +40,9 @@ pub data Fire {
   ends: Minute,
 }
 
+// A fire that hasn't started by then is called off.
+pub fn Fire.end_at(edit self, now: Minute) { (@starts, @ends) = (min(@starts, now), now) }
+
 // An aircraft begins the day at `base`, with full tanks, and is refueled after each landing.
 pub data Aircraft {
   name: Name,
@@ -65,13 +68,17 @@ pub data Scenario {
   aircraft: List<Aircraft> = [],
 }
 
-// It has all that `was` has, at the same indexes, though a source may have closed or reopened.
+// It has all that `was` has, at the same indexes. A source may have closed or reopened, and of a
+// fire only its position and its limit need be the same.
 pub spec fn Scenario.builds_on(self, was: Scenario) -> Bool {
   @sunrise == was.sunrise
     and @sunset == was.sunset
     and @reserve_minutes == was.reserve_minutes
     and was.bases.is_prefix_of(@bases)
-    and was.fires.is_prefix_of(@fires)
+    and was.fires.size <= @fires.size
+    and (every i, fire in was.fires {
+      @fires[i].position == fire.position and @fires[i].limit == fire.limit
+    })
     and was.aircraft.is_prefix_of(@aircraft)
     and was.sources.size <= @sources.size
     and every i, source in was.sources {

@@ -149,7 +149,7 @@ pub State is saved_state.Stored {
     keeps_history = keep_history(before, after)
     tx.guard_rule("a trainee changes only their own claims", is_permitted)
     tx.guard_rule("every plan is safe to fly", is_safe)
-    tx.guard_rule("only a closure changes a claimed timetable, and never its past", keeps_history)
+    tx.guard_rule("a claimed timetable changes only for cause, and never its past", keeps_history)
 
     // No route can break those three, so they never refuse a closure. And a route that let a
     // trainee do what only the instructor may wouldn't be proved.

@@ -22,20 +22,20 @@ spec fn is_given_back(before: [Assignment], after: [Assignment], pilot: Str, fro
   }
 }
 
-spec fn Assignment.must_be_withdrawn(self, source: Size, now: Minute) -> Bool {
-  @pilot is not none and now <= @flight.takes_off and @flight.needs(source, now)
+spec fn Assignment.must_be_withdrawn(self, place: Place, now: Minute) -> Bool {
+  @pilot is not none and now <= @flight.takes_off and @flight.needs(place, now)
 }
 
 spec fn only_withdraws(
   before: [Assignment],
   after: [Assignment],
-  source: Size,
+  place: Place,
   now: Minute,
 ) -> Bool {
   after.size == before.size and every i, was in before {
     after[i] == was
       or (after[i] == Assignment { ..was, pilot: none } and any cause in before {
-        cause.must_be_withdrawn(source, now)
+        cause.must_be_withdrawn(place, now)
           and cause.pilot == was.pilot
           and cause.flight.takes_off <= was.flight.takes_off
       })
@@ -47,42 +47,55 @@ spec fn Assignment.is_diversion_of(self, was: Assignment, now: Minute) -> Bool {
     and @flight.carries_on(was.flight, now)
 }
 
-spec fn only_diverts(before: [Assignment], after: [Assignment], source: Size, now: Minute) -> Bool {
+spec fn only_diverts(before: [Assignment], after: [Assignment], place: Place, now: Minute) -> Bool {
   after.size == before.size and every i, was in before {
-    after[i] == was or (was.flight.needs(source, now) and after[i].is_diversion_of(was, now))
+    after[i] == was or (was.flight.needs(place, now) and after[i].is_diversion_of(was, now))
+  }
+}
+
+spec fn Exercise.is_open(self, place: Place) -> Bool {
+  match place {
+    :source(index) => @scenario.sources.get(index) is some(source) and source.closed_at is none
+    :fire(index) => @scenario.fires.get(index) is some(fire) and fire.ends > @now
+  }
+}
+
+spec fn Exercise.has_just_closed(self, place: Place) -> Bool {
+  match place {
+    :source(index) => @scenario.sources.get(index)?.closed_at == @now
+    :fire(index) => @scenario.fires.get(index)?.ends == @now
   }
 }
 
 // `left` is what the withdrawals left, and `flying` is its claims once they're diverted.
 proof fn closure_keeps_history(
   before: Exercise,
-  source: Size,
+  place: Place,
   left: [Assignment],
   flying: [Assignment],
   after: Exercise,
 ) {
   require after.now == before.now
-  require before.scenario.sources.get(source) is some(it) and it.closed_at is none
-  require after.scenario.sources.get(source)?.closed_at is not none
-  require only_withdraws(before.assignments, left, source, before.now)
-  require every it in left { not it.must_be_withdrawn(source, before.now) }
-  require only_diverts(claimed_of(left), flying, source, before.now)
+  require before.is_open(place) and after.has_just_closed(place)
+  require only_withdraws(before.assignments, left, place, before.now)
+  require every it in left { not it.must_be_withdrawn(place, before.now) }
+  require only_diverts(claimed_of(left), flying, place, before.now)
   require only_adds_offers(flying, after.assignments)
   claim history.is_kept(before, after)
 
   prove every it in before.assignments {
-    not it.flight.needs(source, before.now) or history.loses_water(before, after, it.flight)
+    not it.flight.needs(place, before.now) or history.loses_place(before, after, it.flight)
   }
 }
 
-// The state in the middle of a closure: only unfinished fills at this source break a rule.
-spec fn Exercise.is_sound_but_for(self, source: Size) -> Bool {
+// The state in the middle of a closure: only unfinished fills at this place break a rule.
+spec fn Exercise.is_sound_but_for(self, place: Place) -> Bool {
   rules.is_workable(@scenario, flights_of(@assignments))
     and are_paired(@assignments, @now)
     and are_claimed_in_order(@assignments)
     and every it in @assignments {
       every stop in it.flight.stops {
-        (stop.task == :fill(source) and stop.leaves > @now)
+        (stop.is_at(place) and stop.leaves > @now)
           or rules.has_fit_water(@scenario, it.flight.aircraft, stop)
       }
     }
