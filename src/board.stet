@@ -6,7 +6,8 @@ import server/verbs { Verbs }
 import ./access
 import ./clock { ClockTime, Span }
 import ./exercise { Assignment, Exercise, Status }
-import ./flight { Flight, Stop }
+import ./flight { Flight, Stop, drop_minutes }
+import ./geography { flying_minutes }
 import ./state { database }
 
 pub fn add_routes(edit router: http.Router<Text>) {
@@ -78,8 +79,13 @@ fn summary(exercise: Exercise, assignment: Assignment, people: Members) -> Assig
 
 // True if the aircraft has the fuel for one more circuit, but goes to get ready for a later flight.
 fn refuels_early(exercise: Exercise, flight: Flight, spare_fuel: Int) -> Bool {
-  [.., fill, drop] = flight.stops else return false
-  period = (drop.leaves - fill.arrives) + (drop.arrives - fill.leaves)
+  [.., drop] = flight.stops else return false
+  fill = flight.stops.last_where(stop => stop.task is :fill(_)) else return false
+
+  // The timetable doesn't show this leg if the aircraft was redirected on its way.
+  (scenario, aircraft) = (exercise.scenario, exercise.scenario.aircraft[flight.aircraft])
+  leg = flying_minutes(fill.position(scenario).meters_to(drop.position(scenario)), aircraft.speed)
+  period = aircraft.fill_minutes + 2 * leg + drop_minutes
   drop.task is :drop(_) and spare_fuel >= period and exercise.assignments.any(other => {
     other.flight.aircraft == flight.aircraft and other.flight.takes_off > flight.lands
   })

@@ -1,4 +1,4 @@
-// What an aircraft in the air does when its source closes, or its fire is put out.
+// What an aircraft in the air does when its source closes, its fire is put out or it's redirected.
 //
 // It always lands at the base that was planned, and no later. So it keeps its reserve and its turn
 // to refuel, and its next flight is still possible.
@@ -6,7 +6,7 @@ part proofs/diversion
 
 import ./circuit { Run }
 import ./clock { Minute }
-import ./flight { Flight, Place, Stop }
+import ./flight { Flight, Place, Stop, drop_minutes }
 import ./geography { Position, flying_minutes }
 import ./rules
 import ./scenario { Scenario }
@@ -37,6 +37,31 @@ pub fn send_home(scenario: Scenario, flight: Flight, now: Minute) -> Flight {
   go_home(scenario, flight, flown) else fly_dry(scenario, flight, now, kept)
 }
 
+// It takes any water that it has straight to the new fire, and then carries on there. Returns none
+// if it could make no drop.
+pub fn redirect(
+  scenario: Scenario,
+  was: Flight,
+  fire: Size,
+  now: Minute,
+  others: Traffic,
+) -> Flight? {
+  flight = Flight { ..was, fire }
+  var stops = stops_until_free(scenario, flight, now, flight.stops_done(now))
+  if stops.last_where(stop => stop.task is not :turn(_))?.task is some(:fill(_)) {
+    (here, leaves) = departure(scenario, flight, stops)
+    distance = here.meters_to(scenario.fires[fire].position)
+    arrives = leaves + flying_minutes(distance, scenario.aircraft[flight.aircraft].speed)
+    if arrives + drop_minutes >= scenario.fires[fire].ends { return none }
+    stops.push(Stop { task: :drop(fire), arrives, leaves: arrives + drop_minutes })
+  }
+
+  home = try go_home(scenario, flight, stops)
+  if not others.has_room_for(home) { return none }
+  redirected = carry_on(scenario, flight, now, others, home)
+  if redirected.needs(:fire(fire), now) { redirected } else { none }
+}
+
 // Flies to the base after these stops, or returns none if it would land later than planned.
 fn go_home(scenario: Scenario, flight: Flight, take stops: List<Stop>) -> Flight? {
   (here, leaves) = departure(scenario, flight, stops)
@@ -58,6 +83,7 @@ fn carry_on(
   (here, leaves) = departure(scenario, flight, flown)
   base = scenario.bases[flight.to_base].position
   homebound = flying_minutes(fire.position.meters_to(base), aircraft.speed)
+  deadline = min(flight.lands - homebound, fire.ends - 1)
 
   var best = home
   for circuit in circuit.choices(scenario, aircraft, fire) {
@@ -65,7 +91,7 @@ fn carry_on(
     soonest = leaves + flying_minutes(here.meters_to(water), aircraft.speed) + circuit.lead()
     first_drop = max(soonest, fire.starts)
     (at_source, at_fire) = (others.sources[circuit.source], others.fires[flight.fire])
-    run = circuit.longest_run(first_drop, flight.lands - homebound, at_source, at_fire)
+    run = circuit.longest_run(first_drop, deadline, at_source, at_fire)
     if run.count == 0 { continue }
 
     // The stops already flown may stretch its stay at a place, so the whole flight has to fit.
@@ -131,7 +157,12 @@ fn stops_until_free(scenario: Scenario, flight: Flight, now: Minute, index: Size
 
   if left >= now { return stops }
 
-  (to, arrives) = (flight.stops[index].position(scenario), flight.stops[index].arrives)
+  (to, arrives) = if flight.stops.get(index) is some(next) {
+    (next.position(scenario), next.arrives)
+  } else {
+    (scenario.bases[flight.to_base].position, flight.lands)
+  }
+
   here = if now >= arrives {
     to
   } else {

@@ -261,6 +261,32 @@ fn Exercise.divert(edit self, index: Size, place: Place) {
   }
 }
 
+// Sends a flight that's in the air to another fire, and plans the offers again.
+pub fn Exercise.redirect(edit self, number: Int, fire: Size) {
+  claim if (old self).is_sound() { @is_sound() and history.is_kept(old self, self) }
+  claim if fails { identical(self, old self) }
+
+  claims = @assignments.filter(it => it.pilot is not none)
+  index = claims.find_where(it => it.number == number and it.status(@now) is :airborne)
+    else fail error.conflict("that flight isn't in the air", code: "not_airborne")
+
+  var others = claims.map(it => it.flight)
+  was = others.remove(index)
+  if was.fire == fire { return }
+  if not (@scenario.fires[fire].starts <= @now < @scenario.fires[fire].ends) {
+    fail error.conflict("that fire hasn't started, or has ended", code: "not_burning")
+  }
+
+  traffic = Traffic(@scenario, others)
+  flight = diversion.redirect(@scenario, was, fire, @now, traffic)
+    else fail error.conflict("the flight could make no drop there", code: "cannot_serve")
+
+  earlier = @take_offers()
+  @assignments[index].flight = flight
+  @assignments[index].is_diverted = true
+  @make_offers(earlier)
+}
+
 // An offer that nobody claimed by its takeoff doesn't fly, so the day is planned again without it.
 pub fn Exercise.advance_to(edit self, now: Minute) {
   claim if (old self).is_sound() { @is_sound() }

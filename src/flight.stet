@@ -67,7 +67,7 @@ pub fn Flight.drops_on(self, fire: Size) -> List<Minute> {
   @stops.filter(stop => stop.task == :drop(fire)).map(stop => stop.leaves)
 }
 
-// The fires that it drops on.
+// The fires that it drops on. There's more than one only if it was redirected.
 pub fn Flight.fires(self) -> List<Size> {
   claim every stop in @stops {
     if stop.task is :drop(fire) { result.has(fire) }
@@ -112,7 +112,7 @@ pub fn Flight.needs(self, place: Place, now: Minute) -> Bool {
 
 // It differs from `was` only in what's still to come at `now`, and lands no later or elsewhere.
 pub fn Flight.carries_on(self, was: Flight, now: Minute) -> Bool {
-  is_same_flight = (@aircraft, @fire, @to_base) == (was.aircraft, was.fire, was.to_base)
+  is_same_flight = (@aircraft, @to_base) == (was.aircraft, was.to_base)
     and (@from_base, @takes_off) == (was.from_base, was.takes_off)
   loses_nothing_done = every i, stop in was.stops { stop.leaves > now or @stops.get(i) == stop }
   adds_nothing_done = every i, stop in @stops {

@@ -9,13 +9,14 @@ import ./access
 import ./board
 import ./clock { ClockTime }
 import ./exercise { Exercise }
-import ./scenario
+import ./scenario { Name }
 
 pub fn add_routes(edit router: http.Router<Text>) {
   router.write("PUT /exercises/:id/clock", set_clock)
   router.write("PUT /exercises/:id/sources/:source*/closure", close_source)
   router.write("DELETE /exercises/:id/sources/:source*/closure", reopen_source)
   router.write("PUT /exercises/:id/fires/:fire*/out", put_out)
+  router.write("PUT /exercises/:id/assignments/:number/fire", redirect)
   router.write("PUT /exercises/:id/assignments/:number/claim", claim_assignment)
   router.write("DELETE /exercises/:id/assignments/:number/claim", release)
   router.write("PUT /exercises/:id/assignments/:number/drops/:circuit", report_drop)
@@ -70,6 +71,23 @@ fn put_out(caller: SignedIn<Text>, request: Request, id: Str, fire: WithSlashes)
 
 fn fire_named(exercise: Exercise, name: Str) -> Size {
   error.found(scenario.find_named(exercise.scenario.fires, name, it => it.name))
+}
+
+data Redirection is Json { fire: Name }
+
+fn redirect(
+  caller: SignedIn<Text>,
+  request: Request,
+  id: Str,
+  number: Int,
+  to: Redirection,
+) -> Response {
+  access.as_instructor(request, caller, id, (exercise, tx) => {
+    _ = exercise.find(number)  // A mistake in the path is told before one in the body.
+    fire = scenario.find_named(exercise.scenario.fires, to.fire, it => it.name)
+    exercise.redirect(number, error.check_field("fire", fire, "isn't a fire of this exercise"))
+    show_assignment(exercise, number, tx)
+  })
 }
 
 fn claim_assignment(caller: SignedIn<Text>, request: Request, id: Str, number: Int) -> Response {

@@ -15,7 +15,8 @@ pub fn is_kept(before: Exercise, after: Exercise) -> Bool {
 }
 
 // No report is lost. Until takeoff a claim may be given back, but its timetable is fixed. After
-// that it keeps its pilot, and the part that's still to be flown changes only if it loses a place.
+// that it keeps its pilot, and the part that's still to be flown changes only if it loses a place
+// or is redirected.
 pub fn may_become(before: Exercise, after: Exercise, was: Assignment, now: Assignment) -> Bool {
   is_unchanged = now.flight == was.flight
   was.reported.all(drop => now.reported.has(drop))
@@ -24,9 +25,16 @@ pub fn may_become(before: Exercise, after: Exercise, was: Assignment, now: Assig
     } else {
       now.pilot == was.pilot
         and (is_unchanged
-          or (loses_place(before, after, was.flight)
+          or (has_cause(before, after, was.flight, now.flight)
             and now.flight.carries_on(was.flight, before.now)))
     }
+}
+
+// A flight is redirected only to a fire that's burning, and that it will drop on.
+pub fn has_cause(before: Exercise, after: Exercise, was: Flight, now: Flight) -> Bool {
+  if now.fire == was.fire { return loses_place(before, after, was) }
+  fire = after.scenario.fires.get(now.fire) else return false
+  fire.starts <= before.now < fire.ends and now.needs(:fire(now.fire), before.now)
 }
 
 // It hasn't taken off, and it loses a place, or else an earlier claim of its pilot's does.

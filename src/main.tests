@@ -7,6 +7,8 @@ import server/scenarios {
   Reply, TestClient, anonymous, as_user, becomes_true, day, kill, start, wait,
 }
 import server/two_worlds
+import ./clock { ClockTime }
+import ./samples { at }
 
 fn with_server(scenario: fn()) { scenarios.run(main, scenario) }
 
@@ -509,6 +511,8 @@ test "putting a fire out sends its flights home, withdraws its claims, and repla
     expect gaps.json_at("fires.0.gaps") == `[{"from":"10:00","until":"10:12","minutes":12}]`
     expect gaps.text_at("fires.1.gaps.0.until") <= "10:46"
 
+    before = board_and_gaps(tom, path)
+    expect send_to(ann, path, 1, "Sertã").status() == 200 and board_and_gaps(tom, path) == before
     expect set_clock(ann, path, "10:35") == 200 and ann.put(out, "").body == nobody
     expect tom.get("{path}/scenario").text_at("fires.0.ends") == "10:30"
   })
@@ -531,6 +535,7 @@ test "a fire that hasn't started is called off" with scenarios {
     later = fire_called("Third").replace("}", `,"starts":"14:00"}`)
     expect ann.post("{path}/fires", later).status() == 201
     expect ann.get("{path}/assignments").contains("Third")
+    expect send_to(ann, path, 1, "Third").text_at("error") == "not_burning"
     expect ann.put("{path}/fires/third/out", "").body == nobody
 
     entered = ann.get("{path}/scenario")
@@ -538,6 +543,146 @@ test "a fire that hasn't started is called off" with scenarios {
       and entered.text_at("fires.2.ends") == "10:30"
     expect ann.get("{path}/gaps").json_at("fires.2.gaps") == "[]"
     expect not ann.get("{path}/assignments").contains("Third")
+  })
+}
+
+fn send_to(client: TestClient, path: Str, number: Int, name: Str) -> Reply {
+  client.put("{path}/assignments/{number}/fire", json.object().put("fire", name).finish())
+}
+
+// Each stop in a few words, such as "fill Cabril 10:31-10:32" or "drop 4 Village 10:35".
+fn stops_of(assignment: Reply) -> List<Text> {
+  List.filled_by(assignment.int_at("timetable.size"), index => {
+    stop = "timetable.{index}"
+    (task, leaves) = (assignment.text_at("{stop}.task"), assignment.text_at("{stop}.leaves"))
+    if task == "turn" { return "turn {leaves}" }
+    place = assignment.text_at("{stop}.place")
+    if task == "fill" {
+      return "fill {place} {assignment.text_at("{stop}.arrives")}-{leaves}"
+    }
+
+    "drop {assignment.int_at("{stop}.circuit")} {place} {leaves}"
+  })
+}
+
+// The stops of regular circuits at Village, the first of which has this number.
+fn circuits(source: Str, number: Int, first_drop: Str, last_drop: Str, period: Int) -> List<Text> {
+  var stops = List<Text>()
+  for drop in at(first_drop)..=at(last_drop) by period {
+    filled = drop - period / 2
+    stops.push("fill {source} {ClockTime(filled - 1)}-{ClockTime(filled)}")
+    stops.push("drop {number + stops.size / 2} Village {ClockTime(drop)}")
+  }
+
+  stops
+}
+
+// The gaps over a fire that begin in this time, each as "10:28-10:36".
+fn gaps_beginning(report: Reply, index: Int, earliest: Str, latest: Str) -> List<Text> {
+  var gaps = List<Text>()
+  for i in 0..report.int_at("fires.{index}.gaps.size") {
+    from = report.text_at("fires.{index}.gaps.{i}.from")
+    if earliest <= from <= latest {
+      gaps.push("{from}-{report.text_at("fires.{index}.gaps.{i}.until")}")
+    }
+  }
+
+  gaps
+}
+
+test "an empty aircraft that's redirected fills first, and keeps what it has flown" with scenarios {
+  at_half_past_ten((path, ann, tom) => {
+    before = [1, 2, 3].map(number => tom.get("{path}/assignments/{number}"))
+    sent = send_to(ann, path, 1, "Village")
+    expect sent.status() == 200 and sent.body == tom.get("{path}/assignments/1").body
+    expect (sent.text_at("fire"), sent.text_at("pilot")) == ("Village", "tom")
+    expect sent.json_at("diverted") == "true" and landing(sent) == "Proença at 12:24 after 21"
+    expect stops_of(sent)[6..] == ["turn 10:30"] + circuits("Cabril", 4, "10:35", "12:17", 6)
+    for i in 0..6 {
+      expect sent.json_at("timetable.{i}") == before[0].json_at("timetable.{i}")
+    }
+
+    expect stops_of(sent)[5] == "drop 3 Sertã 10:28" and sent.int_at("drops_reported") == 3
+
+    gaps = tom.get("{path}/gaps")
+    expect gaps_beginning(gaps, 1, "10:00", "10:34") == ["10:30-10:35"]
+    expect gaps_beginning(gaps, 0, "10:12", "10:31") == []
+    for number in [2, 3] {
+      expect stops_of(tom.get("{path}/assignments/{number}")) == stops_of(before[number - 1])
+    }
+  })
+}
+
+test "a loaded aircraft that's redirected takes its water straight to the new fire" with scenarios {
+  at_half_past_ten((path, ann, tom) => {
+    sent = send_to(ann, path, 2, "village")
+    expect stops_of(sent)[4..7] == ["fill Cabril 10:27-10:28", "turn 10:30", "drop 3 Village 10:32"]
+    expect stops_of(sent)[7..] == circuits("Cabril", 4, "10:38", "11:32", 6)
+    expect landing(sent) == "Proença at 11:39 after 13"
+    expect gaps_beginning(tom.get("{path}/gaps"), 0, "10:12", "10:35") == ["10:28-10:36"]
+  })
+}
+
+fn board_and_gaps(client: TestClient, path: Str) -> Text {
+  client.get("{path}/assignments").body + client.get("{path}/gaps").body
+}
+
+const small_village = village.replace(`"limit":3`, `"limit":1`)
+
+test "a redirect that's refused, or that names the present fire, changes nothing" with scenarios {
+  at_half_past_ten((path, ann, tom) => {
+    expect send_to(ann, path, 2, "Village").status() == 200
+    before = board_and_gaps(tom, path)
+    for (number, code) in [(1, "cannot_serve"), (3, "not_airborne")] {
+      refused = send_to(ann, path, number, "Village")
+      expect refused.status() == 409 and refused.text_at("error") == code
+    }
+
+    expect send_to(ann, path, 3, "Sertã").text_at("error") == "not_airborne"
+    for number in [1, 3] { expect send_to(ann, path, number, "Nowhere").status() == 400 }
+    expect send_to(ann, path, 9_999, "Nowhere").status() == 404
+    expect send_to(ann, path, 2, "Village").status() == 200
+    expect send_to(tom, path, 1, "Village").status() == 403
+    expect tom.put("{path}/fires/Village/out", "").status() == 403
+    expect board_and_gaps(tom, path) == before
+  }, new_fire: small_village)
+}
+
+test "of two flights redirected at once to a fire with room for one, one stays" with scenarios {
+  at_half_past_ten((path, ann, _) => {
+    statuses =
+      simulate(only: [], () => tasks.map([1, 2], it => send_to(ann, path, it, "Village").status()))
+
+    // If 1 is sent first, 2 still has time to drop its load before 1 arrives.
+    circuits_of_2 = ann.get("{path}/assignments/2").int_at("circuits")
+    expect (statuses[0], statuses[1], circuits_of_2) is (409, 200, 13) | (200, 200, 3)
+  }, new_fire: small_village)
+}
+
+test "a redirected flight can be diverted by a closure, and is the same after a restart"
+    with scenarios {
+  at_half_past_ten((path, ann, tom) => {
+    expect send_to(ann, path, 1, "Village").status() == 200 and set_clock(ann, path, "10:35") == 200
+    expect ann.put("{path}/sources/Cabril/closure", "").status() == 200
+    (diverted, board) = (tom.get("{path}/assignments/1"), board_and_gaps(tom, path))
+    expect stops_of(diverted)[8..]
+      == ["drop 4 Village 10:35"] + circuits("Rio Tejo", 5, "10:49", "12:13", 14)
+    expect landing(diverted) == "Proença at 12:20 after 11"
+
+    kill()
+    start([])
+    expect tom.get("{path}/assignments/1").body == diverted.body
+      and board_and_gaps(tom, path) == board
+  })
+}
+
+test "a flight that has left a fire is left alone when that's put out, and can't go back"
+    with scenarios {
+  at_half_past_ten((path, ann, tom) => {
+    sent = send_to(ann, path, 1, "Village")
+    expect ann.put("{path}/fires/{serta}/out", "").body == `{"diverted":[2],"withdrawn":[3]}`
+    expect stops_of(tom.get("{path}/assignments/1")) == stops_of(sent)
+    expect send_to(ann, path, 1, "Sertã").text_at("error") == "not_burning"
   })
 }
 
@@ -578,6 +723,7 @@ fn set_up_customer(name: Str) -> Customer {
   expect instructor.put("{path}/sources/Cabril/closure", "").status() == 200
   expect instructor.delete("{path}/sources/Cabril/closure").status() == 204
   expect instructor.post("{path}/fires", village).status() == 201
+  expect instructor.put("{flown}/fire", `{"fire":"Village"}`).status() == 200
   expect instructor.put("{path}/fires/Village/out", "").status() == 200
 
   next = assignment_of(trainee, path, "A2")
@@ -586,7 +732,10 @@ fn set_up_customer(name: Str) -> Customer {
   expect trainee.put("{next}/claim", "").status() == 200
   Customer {
     people: [instructor, trainee],
-    refused: [(trainee, "POST PUT DELETE /exercises/:id/* except /exercises/:id/assignments/*")],
+    refused: [
+      (trainee, "POST PUT DELETE /exercises/:id/* except /exercises/:id/assignments/*"),
+      (trainee, "PUT /exercises/:id/assignments/:number/fire"),
+    ],
     leavers: [(spare, instructor.new_request("DELETE", "{path}/trainees/{name}2", ""))],
   }
 }
@@ -639,6 +788,8 @@ fn pry(outsider: TestClient, path: Str) {
   }
 
   _ = outsider.put("{path}/sources/Cabril/closure", "")
+  _ = outsider.put("{path}/fires/{serta}/out", "")
+  _ = send_to(outsider, path, 1, "Sertã")
   _ = outsider.put("{path}/clock", `{"now":"10:05"}`)
   _ = outsider.post("{path}/aircraft", fire_boss("A1"))
   _ = outsider.delete("{path}/trainees/tom")

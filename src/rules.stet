@@ -44,15 +44,20 @@ pub spec fn lands_with_reserve(scenario: Scenario, flight: Flight) -> Bool {
     and flight.takes_off >= scenario.sunrise
 }
 
-// There's time to get to this stop and to do its task, and a drop comes straight after a fill.
+// There's time to get to this stop and to do its task, and there's water on board for a drop.
 pub spec fn can_make_stop(scenario: Scenario, flight: Flight, index: Int) -> Bool {
   aircraft = scenario.aircraft.get(flight.aircraft) else return false
   stop = flight.stops.get(index) else return false
   can_reach_stop(scenario, flight, index) and match stop.task {
     :fill(_) => stop.leaves - stop.arrives >= aircraft.fill_minutes
-    :drop(_) => stop.leaves > stop.arrives and flight.stops.get(index - 1)?.task is some(:fill(_))
+    :drop(_) => stop.leaves > stop.arrives and is_loaded_after(flight.stops[..index])
     :turn(_) => stop.leaves >= stop.arrives
   }
+}
+
+// It has filled, and has done nothing since but turn.
+pub spec fn is_loaded_after(stops: [Stop]) -> Bool {
+  stops.last_where(stop => stop.task is not :turn(_))?.task is some(:fill(_))
 }
 
 pub spec fn can_reach_stop(scenario: Scenario, flight: Flight, index: Int) -> Bool {

@@ -48,9 +48,13 @@ fn is_sound_stop(scenario: Scenario, aircraft: Aircraft, stop: Stop) -> Bool {
 }
 
 fn fills_before_each_drop(stops: [Stop]) -> Bool {
-  every i, stop in stops {
-    stop.task is not :drop(_) or (i > 0 and stops[i - 1].task is :fill(_))
+  var is_loaded = false
+  for stop in stops {
+    if stop.task is :drop(_) and not is_loaded { return false }
+    if stop.task is not :turn(_) { is_loaded = stop.task is :fill(_) }
   }
+
+  true
 }
 
 fn has_time_for_each_leg(scenario: Scenario, aircraft: Aircraft, flight: Flight) -> Bool {

@@ -74,3 +74,9 @@ test "a drop is at the fire that it falls on, whichever fire the flight has now"
   moved = Flight { ..sortie(0, 600), fire: 1 }
   expect is_safe(scenario, [moved]) and not is_safe(scenario, [moved, sortie(1, 605)])
 }
+
+test "water stays on board through a turn, but not through a drop" {
+  turn = Stop { task: :turn(north(8)), arrives: 609, leaves: 609 }
+  expect passes_with(it => it.stops.insert(1, turn))
+  expect not passes_with(it => it.stops[0] = turn)
+}
