@@ -1,6 +1,7 @@
 import ./planner
 import ./safety
 import ./samples { lake, north, valley }
+import ./scenario { Fire }
 
 // It takes off at 588, fills at 594, drops at 600 and every 10 minutes to 720, and lands at 730.
 fn planned() -> Flight { planner.plan(valley(1), 540, [])[0] }
@@ -101,4 +102,48 @@ test "a flight may be sent home at any minute, and keeps just the drops that it 
 test "the last resort of a flight that's sent home drops nothing more" {
   dry = send_home(valley(1), Flight { ..planned(), lands: 614 }, 607)
   expect safety.is_safe(valley(1), [Flight { ..dry, lands: 730 }]) and dry.drop_times() == [600]
+}
+
+// The second fire is between the lake and the base, 3 minutes from each.
+fn with_village() -> Scenario {
+  var scenario = valley(2)
+  scenario.fires.push(Fire { ..scenario.fires[0], name: "Village", position: north(3), starts: 0 })
+  scenario
+}
+
+fn to_village(scenario: Scenario, now: Minute, flight: Flight = planned()) -> Flight? {
+  sent = try redirect(scenario, flight, 1, now, Traffic(scenario, []))
+  expect safety.is_safe(scenario, [sent]) and sent.carries_on(flight, now)
+  sent
+}
+
+test "a redirect loses a fill that isn't finished, and keeps the water of a drop that isn't" {
+  expect to_village(with_village(), 604)?.drops_on(1).first() == 609
+  expect to_village(with_village(), 609)?.drops_on(1).first() == 617
+}
+
+test "a redirected flight makes no drop once the fire has ended" {
+  var scenario = with_village()
+  scenario.fires[1].ends = 625
+  expect to_village(scenario, 609)?.drops_on(1) == [617]
+  scenario.fires[1].ends = 617
+  expect to_village(scenario, 609) is none
+}
+
+test "a flight on its way home is redirected only if it would land no later" {
+  // Its fire is out at 607, with water on board. The village is on the way, but a drop takes time.
+  home = send_home(with_village(), planned(), 607)
+  expect to_village(with_village(), each(607..615), home) is none
+  expect to_village(with_village(), each(720..730)) is none
+}
+
+test "a flight may be redirected at any minute, and back again" {
+  scenario = with_village()
+  minutes_later = each(0, 1, 7)
+  for now in 600..680 {
+    sent = to_village(scenario, now) else panic("there's time")
+    back = redirect(scenario, sent, 0, now + minutes_later, Traffic(scenario, []))
+      else panic("there's time")
+    expect safety.is_safe(scenario, [back]) and back.lands <= sent.lands
+  }
 }

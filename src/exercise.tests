@@ -1,7 +1,7 @@
 // Plays random exercises, and after each step holds the plan up to a plain model of the rules. The
 // model is written from SPEC.md and NOTES.md, and calls nothing of the planner's or safety.stet's.
 import random { Rng }
-import ./flight { Task }
+import ./flight { Stop, Task }
 import ./geography { Position, flying_minutes }
 import ./safety
 import ./samples { amphibian, between, lake, north, valley }
@@ -134,12 +134,99 @@ fn expect_straight_home(scenario: Scenario, flight: Flight, now: Minute) {
   expect flight.lands == last.leaves + minutes(aircraft, last.position(scenario), base.position)
 }
 
+// Whether a flight with these stops would be within every limit, beside the others.
+fn has_room(scenario: Scenario, others: [Flight], flight: Flight, stops: List<Stop>) -> Bool {
+  flights = others + [Flight { ..flight, stops }]
+  Set.of(stops.map(stop => stop.task)).all(task => match task {
+    :fill(index) => crowd(flights, task).all(it => it <= scenario.sources[index].limit)
+    :drop(index) => crowd(flights, task).all(it => it <= scenario.fires[index].limit)
+    :turn(_) => true
+  })
+}
+
+// The most drops that this flight could make on the fire from now, by trying one more circuit at a
+// time from each source. It's told where the flight turns, which is the same as for going home.
+fn most_drops(exercise: Exercise, was: Assignment, index: Size) -> Int {
+  (scenario, flight) = (exercise.scenario, was.flight)
+  (aircraft, fire) = (scenario.aircraft[flight.aircraft], scenario.fires[index])
+  others =
+    exercise.assignments.filter(it => it.pilot is not none and it != was).map(it => it.flight)
+  home = minutes(aircraft, fire.position, scenario.bases[flight.to_base].position)
+  flown = diversion.send_home(scenario, flight, exercise.now).stops
+  loads = flown.count(it => it.task is :fill(_)) - flown.count(it => it.task is :drop(_))
+
+  var most = 0
+  for which, source in scenario.sources {
+    is_fit = source.closed_at is none and source.suits.has(aircraft.kind)
+    var stops = copy flown, drops = 0
+    while is_fit or drops < loads {
+      last = stops[stops.size - 1]
+      var here = last.position(scenario), time: Int = last.leaves, fill: (Int, Int)? = none
+      if drops >= loads {
+        arrives = time + minutes(aircraft, here, source.position)
+        (here, time) = (source.position, arrives + aircraft.fill_minutes)
+        fill = (arrives, time)
+      }
+
+      drop = time + minutes(aircraft, here, fire.position) + 1
+      if drop >= fire.ends or drop + home > flight.lands { break }
+      if fill is some((arrives, leaves)) {
+        stops.push(Stop { task: :fill(which), arrives, leaves })
+      }
+
+      stops.push(Stop { task: :drop(index), arrives: drop - 1, leaves: drop })
+      if not has_room(scenario, others, flight, stops) { break }
+      drops += 1
+    }
+
+    most = max(most, drops)
+  }
+
+  most
+}
+
+// It's refused just when the ticket says so, and otherwise changes that one claim.
+fn redirect(edit exercise: Exercise, was: Assignment, index: Size) {
+  before = copy exercise
+  (fire, now) = (before.scenario.fires[index], before.now)
+  refusal: Text = {
+    exercise.redirect(was.number, index)
+    ""
+  } catch e {
+    e.client_code()
+  }
+
+  if was.pilot is none or now <= was.flight.takes_off or now >= was.flight.lands {
+    expect refusal == "not_airborne" and exercise == before
+  } else if was.flight.fire == index {
+    expect refusal == "" and exercise == before
+  } else if now < fire.starts or now >= fire.ends {
+    expect refusal == "not_burning" and exercise == before
+  } else if most_drops(before, was, index) == 0 {
+    expect refusal == "cannot_serve" and exercise == before
+  } else {
+    sent = exercise.assignments[exercise.find(was.number)]
+    ahead = sent.flight.stops.filter(stop => stop.task is :drop(_) and stop.leaves > now)
+    expect refusal == "" and sent.flight.fire == index and sent.flight.to_base == was.flight.to_base
+    expect ahead.size == most_drops(before, was, index) and ahead.all(it => it.task == :drop(index))
+    expect before.assignments.all(
+      it => it == was or it.pilot is none or exercise.assignments.has(it)
+    )
+  }
+}
+
 // A step of an exercise in which the instructor moves the fleet too.
 fn take_command(edit exercise: Exercise, edit rng: Rng, name: Str) {
   fire = rng.below(exercise.scenario.fires.size)
   match rng.below(16) {
     0 => put_out(edit exercise, fire)
     1 => exercise.edit_scenario(it => add_something(edit it, edit rng, name, 3))
+    2 => redirect(edit exercise, rng.choice(copy exercise.assignments) else return, fire)
+    3..=7 => {
+      flying = exercise.assignments.filter(it => it.status(exercise.now) is :airborne)
+      was = rng.choice(flying) else return take_step(edit exercise, edit rng, name)
+      redirect(edit exercise, was, fire)
+    }
     else => take_step(edit exercise, edit rng, name)
   }
 }
@@ -449,12 +536,23 @@ test "sources may close again and again, anywhere on Earth and at the ends of ev
   }
 }
 
-test "fires may be put out anywhere on Earth and at the ends of every range" (seed: u64) {
+test "flights may be redirected and sent home anywhere on Earth, at the ends of every range" (
+  seed: u64,
+) {
   set_time_limit(120s)
 
   var rng = random.new(seed)
   var exercise = extreme_exercise(edit rng)
   for fire in 0..2 {
+    for _ in 0..2 {
+      fly_a_while(edit exercise, edit rng)
+      for was in exercise.assignments.filter(it => it.status(exercise.now) is :airborne) {
+        before = copy exercise
+        redirect(edit exercise, was, 1 - was.flight.fire)
+        expect_sound_step(before, exercise)
+      }
+    }
+
     fly_a_while(edit exercise, edit rng)
     before = copy exercise
     put_out(edit exercise, fire)
