@@ -218,11 +218,12 @@ fn redirect(edit exercise: Exercise, was: Assignment, index: Size) {
 // A step of an exercise in which the instructor moves the fleet too.
 fn take_command(edit exercise: Exercise, edit rng: Rng, name: Str) {
   fire = rng.below(exercise.scenario.fires.size)
-  match rng.below(16) {
+  match rng.below(18) {
     0 => put_out(edit exercise, fire)
     1 => exercise.edit_scenario(it => add_something(edit it, edit rng, name, 3))
     2 => redirect(edit exercise, rng.choice(copy exercise.assignments) else return, fire)
-    3..=7 => {
+    3 | 4 => exercise.edit_scenario(it => it.fires[fire].is_urgent = not it.fires[fire].is_urgent)
+    5..=9 => {
       flying = exercise.assignments.filter(it => it.status(exercise.now) is :airborne)
       was = rng.choice(flying) else return take_step(edit exercise, edit rng, name)
       redirect(edit exercise, was, fire)

@@ -15,6 +15,8 @@ pub fn add_routes(edit router: http.Router<Text>) {
   router.write("PUT /exercises/:id/clock", set_clock)
   router.write("PUT /exercises/:id/sources/:source*/closure", close_source)
   router.write("DELETE /exercises/:id/sources/:source*/closure", reopen_source)
+  router.write("PUT /exercises/:id/fires/:fire*/urgency", mark_urgent)
+  router.write("DELETE /exercises/:id/fires/:fire*/urgency", unmark_urgent)
   router.write("PUT /exercises/:id/fires/:fire*/out", put_out)
   router.write("PUT /exercises/:id/assignments/:number/fire", redirect)
   router.write("PUT /exercises/:id/assignments/:number/claim", claim_assignment)
@@ -60,6 +62,28 @@ fn reopen_source(
 
 fn source_named(exercise: Exercise, name: Str) -> Size {
   error.found(scenario.find_named(exercise.scenario.sources, name, it => it.name))
+}
+
+fn mark_urgent(caller: SignedIn<Text>, request: Request, id: Str, fire: WithSlashes) -> Response {
+  set_urgency(caller, request, id, fire.text, true)
+}
+
+fn unmark_urgent(caller: SignedIn<Text>, request: Request, id: Str, fire: WithSlashes) -> Response {
+  set_urgency(caller, request, id, fire.text, false)
+}
+
+fn set_urgency(
+  caller: SignedIn<Text>,
+  request: Request,
+  id: Str,
+  fire: Str,
+  is_urgent: Bool,
+) -> Response {
+  access.as_instructor(request, caller, id, (exercise, _) => {
+    index = fire_named(exercise, fire)
+    exercise.edit_scenario(it => it.fires[index].is_urgent = is_urgent)
+    http.empty(204)
+  })
 }
 
 fn put_out(caller: SignedIn<Text>, request: Request, id: Str, fire: WithSlashes) -> Response {

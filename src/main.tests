@@ -686,14 +686,70 @@ test "a flight that has left a fire is left alone when that's put out, and can't
   })
 }
 
-test "any fire that can be entered can be put out by that name" with scenarios {
+// The gaps over a fire that begin from its first drop to 18:59.
+fn lapses(report: Reply, index: Int) -> List<Text> {
+  gaps_beginning(report, index, report.text_at("fires.{index}.gaps.0.until"), "18:59")
+}
+
+test "an urgent fire comes first in the offers, until it's unmarked" with scenarios {
+  with_server(() => {
+    ann = sign_up("ann")
+    path = enter_example_day(ann)
+    expect ann.post("{path}/fires", village).json_at("urgent") == "false"
+    (urgency, before) = ("{path}/fires/Village/urgency", ann.get("{path}/gaps"))
+    expect lapses(before, 1).size == 82
+
+    expect ann.put(urgency, "").status() == 204
+    (entered, gaps) = (ann.get("{path}/scenario"), ann.get("{path}/gaps"))
+    expect entered.json_at("fires.0.urgent") == "false"
+      and entered.json_at("fires.1.urgent") == "true"
+    expect lapses(gaps, 1) == [] and gaps.text_at("fires.1.gaps.0.until") <= "10:16"
+    expect gaps.int_at("fires.0.gaps.size") > 0
+
+    expect ann.delete(urgency).status() == 204 and ann.get("{path}/gaps").body == before.body
+    expect ann.get("{path}/scenario").json_at("fires.1.urgent") == "false"
+  })
+}
+
+test "only the instructor marks a fire, and no claim changes" with scenarios {
+  at_half_past_ten((path, ann, tom) => {
+    (urgency, board) = ("{path}/fires/Village/urgency", board_and_gaps(tom, path))
+    expect tom.put(urgency, "").status() == 403 and tom.delete(urgency).status() == 403
+    nowhere = "{path}/fires/Nowhere/urgency"
+    expect ann.put(nowhere, "").status() == 404 and ann.delete(nowhere).status() == 404
+    expect board_and_gaps(tom, path) == board
+
+    before = [1, 2, 3].map(number => stops_of(tom.get("{path}/assignments/{number}")))
+    expect ann.put(urgency, "").status() == 204
+    expect [1, 2, 3].map(number => stops_of(tom.get("{path}/assignments/{number}"))) == before
+  })
+}
+
+test "six aircraft keep the pace of both fires, whichever are urgent" with scenarios {
+  with_server(() => {
+    ann = sign_up("ann")
+    path = enter_example_day(ann, fleet: 6, limit: 6)
+    expect ann.post("{path}/fires", village).status() == 201
+    for name in [serta, "Village"] {
+      if each(false, true) {
+        expect ann.put("{path}/fires/{name}/urgency", "").status() == 204
+      }
+    }
+
+    for index in 0..2 { expect lapses(ann.get("{path}/gaps"), index) == [] }
+  })
+}
+
+test "any fire that can be entered can be marked and put out by that name" with scenarios {
   with_server(() => {
     ann = sign_up("ann")
     for name in odd_names() {
       path = create_exercise(ann)
       entered = ann.post("{path}/fires", fire_called(name))
       if entered.status() == 201 {
-        expect ann.put("{path}/fires/{name.percent_encode()}/out", "").status() == 200
+        named = "{path}/fires/{name.percent_encode()}"
+        expect ann.put("{named}/urgency", "").status() == 204
+        expect ann.put("{named}/out", "").status() == 200
       } else {
         expect entered.status() == 400
       }
@@ -723,6 +779,8 @@ fn set_up_customer(name: Str) -> Customer {
   expect instructor.put("{path}/sources/Cabril/closure", "").status() == 200
   expect instructor.delete("{path}/sources/Cabril/closure").status() == 204
   expect instructor.post("{path}/fires", village).status() == 201
+  expect instructor.put("{path}/fires/Village/urgency", "").status() == 204
+  expect instructor.delete("{path}/fires/Village/urgency").status() == 204
   expect instructor.put("{flown}/fire", `{"fire":"Village"}`).status() == 200
   expect instructor.put("{path}/fires/Village/out", "").status() == 200
 
@@ -789,6 +847,7 @@ fn pry(outsider: TestClient, path: Str) {
 
   _ = outsider.put("{path}/sources/Cabril/closure", "")
   _ = outsider.put("{path}/fires/{serta}/out", "")
+  _ = outsider.put("{path}/fires/{serta}/urgency", "")
   _ = send_to(outsider, path, 1, "Sertã")
   _ = outsider.put("{path}/clock", `{"now":"10:05"}`)
   _ = outsider.post("{path}/aircraft", fire_boss("A1"))

@@ -1,6 +1,8 @@
 // Searches for the plan with the smallest gaps, by drafting the day with different tactics and
 // keeping the best draft. The search is bounded by work and not by time, so the same exercise
 // always gets the same plan.
+part urgency
+
 import bitset { BitSet }
 import ./clock { Minute, Span }
 import ./draft { Chart, Draft, Tactic }
@@ -8,7 +10,7 @@ import ./flight { Flight }
 import ./gaps
 import ./outlook { Outlook }
 import ./rules
-import ./scenario { Scenario }
+import ./scenario { Fire, Scenario }
 
 // In a Draft's units. This takes about a tenth of a second, and other writes wait for it.
 const max_work = 2_000_000
@@ -69,7 +71,7 @@ type Search {
   chart: read Chart,
   now: Minute,
   claimed: [Flight],
-  outlooks: List<Outlook>,
+  outlooks: [Outlook],
   tactics: List<Tactic>,
   score: Score? = none,
   flights: List<Flight> = [],
@@ -82,16 +84,37 @@ pub fn plan(scenario: Scenario, now: Minute, claimed: [Flight]) -> List<Flight> 
   claim rules.can_join(scenario, claimed, result)
 
   chart = Chart(scenario)
-  tactics = scenario.fires.map(fire => Tactic { spacing: fire.pace })
   outlooks = outlook.of_fires(scenario, chart, now, claimed)
+  alike = search_alike(scenario, chart, now, claimed, outlooks)
+  if scenario.fires.all(it => it.is_urgent) or not scenario.fires.any(it => it.is_urgent) {
+    return alike
+  }
+
+  put_urgent_first(scenario, chart, now, claimed, outlooks, alike)
+}
+
+// The search itself, in which all fires count alike.
+fn search_alike(
+  scenario: Scenario,
+  chart: Chart,
+  now: Minute,
+  claimed: [Flight],
+  outlooks: [Outlook],
+) -> List<Flight> {
+  proved require chart.is_for(scenario)
+  claim rules.can_join(scenario, claimed, result)
+
+  tactics = scenario.fires.map(fire => Tactic { spacing: fire.pace })
   var search = Search { scenario, chart, now, claimed, outlooks, tactics }
 
   // One tactic for every fire comes first, as that's all that a large exercise has time for.
   fire_count = scenario.fires.size
   for stagger in staggers { search.try_on(0, fire_count, styles[0], stagger) }
   search.tune(0, fire_count, styles[1..])
-  if fire_count > 1 {
-    for fire in 0..fire_count { search.tune(fire, fire + 1, styles) }
+  if scenario.fires.count(fire => not fire.is_called_off()) > 1 {
+    for index, fire in scenario.fires {
+      if not fire.is_called_off() { search.tune(index, index + 1, styles) }
+    }
   }
 
   search.flights + draft.fill_gaps(scenario, chart, now, claimed + search.flights)
@@ -135,19 +158,24 @@ fn Search.try_on(edit self, first: Size, end: Size, style: Style, stagger: Int) 
 
 fn Search.score_of(self, draft: Draft) -> Score {
   var score = Score {}
-  for index, fire in @scenario.fires {
-    drops = draft.drops_on(index)
-    for gap in gaps.find(drops, Span { from: fire.starts, until: fire.ends }, fire.pace) {
-      overdue = Span { from: gap.from + fire.pace, until: gap.until }
-      score.while_sustainable += lateness_in(@outlooks[index].sustainable, overdue).pow(2)
-      score.while_coverable += lateness_in(@outlooks[index].coverable, overdue).pow(2)
-      score.all_day += (overdue.until - overdue.from).pow(2)
-    }
+  for index, fire in @scenario.fires { score.add(fire, @outlooks[index], draft.drops_on(index)) }
+  score
+}
 
-    score.drops += drops.size
+fn Score.add(edit self, fire: Fire, outlook: Outlook, drops: [Minute]) {
+  for overdue in overdue_spans(fire, drops) {
+    @while_sustainable += lateness_in(outlook.sustainable, overdue).pow(2)
+    @while_coverable += lateness_in(outlook.coverable, overdue).pow(2)
+    @all_day += (overdue.until - overdue.from).pow(2)
   }
 
-  score
+  @drops += drops.size
+}
+
+// The part of each gap that's beyond the pace.
+fn overdue_spans(fire: Fire, drops: [Minute]) -> List<Span> {
+  found = gaps.find(drops, Span { from: fire.starts, until: fire.ends }, fire.pace)
+  found.map(gap => Span { from: gap.from + fire.pace, until: gap.until })
 }
 
 // Counts the overdue minutes that are among `minutes`, less the grace if there are others too.

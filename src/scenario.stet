@@ -38,10 +38,13 @@ pub data Fire {
   pace: Minutes,
   starts: Minute,
   ends: Minute,
+  is_urgent: Bool = false,
 }
 
 // A fire that hasn't started by then is called off.
 pub fn Fire.end_at(edit self, now: Minute) { (@starts, @ends) = (min(@starts, now), now) }
+
+pub fn Fire.is_called_off(self) -> Bool { @starts == @ends }
 
 // An aircraft begins the day at `base`, with full tanks, and is refueled after each landing.
 pub data Aircraft {

@@ -1,6 +1,7 @@
 // The instructor's routes for entering a scenario. Each thing reads back as it was entered, with
 // its defaults filled in.
 import error
+import format { Flat }
 import json { Json }
 import server/http { Created, Reply, Request, Response, SignedIn }
 import server/verbs { Verbs }
@@ -68,8 +69,10 @@ data FireEntry is Json {
   ends: ClockTime? = none,
 }
 
-fn fire_entry(fire: Fire) -> FireEntry {
-  FireEntry {
+data FireView is Json { entry: Flat<FireEntry>, urgent: Bool }
+
+fn fire_view(fire: Fire) -> FireView {
+  entry = FireEntry {
     name: fire.name,
     lat: fire.position.latitude(),
     lon: fire.position.longitude(),
@@ -78,6 +81,8 @@ fn fire_entry(fire: Fire) -> FireEntry {
     starts: ClockTime(fire.starts),
     ends: ClockTime(fire.ends),
   }
+
+  FireView { entry: Flat(entry), urgent: fire.is_urgent }
 }
 
 fn add_fire(caller: SignedIn<Text>, request: Request, id: Str, new: FireEntry) -> Response {
@@ -92,7 +97,7 @@ fn add_fire(caller: SignedIn<Text>, request: Request, id: Str, new: FireEntry) -
     }
 
     exercise.edit_scenario(it => it.add_fire(fire))
-    Created(fire_entry(fire)).respond()
+    Created(fire_view(fire)).respond()
   })
 }
 
@@ -148,7 +153,7 @@ data Entries is Json {
   bases: List<BaseEntry>,
   sources: List<SourceEntry>,
   closed_sources: List<ClosedSource>,
-  fires: List<FireEntry>,
+  fires: List<FireView>,
   aircraft: List<AircraftEntry>,
 }
 
@@ -162,7 +167,7 @@ fn show(caller: SignedIn<Text>, id: Str) -> Entries {
       name: it.name,
       since: ClockTime(try it.closed_at),
     }),
-    fires: fires.map(fire_entry),
+    fires: fires.map(fire_view),
     aircraft: aircraft.map(it => aircraft_entry(it, bases)),
   }
 }
