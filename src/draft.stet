@@ -44,7 +44,7 @@ fn Tactic.cost(self, rank: Int, minutes_per_drop: Int) -> Int {
   if @hurries { rank } else { rank + minutes_per_drop }
 }
 
-// How one aircraft would work one fire, and then fly to the nearest base that suits it.
+// How one aircraft would work one fire, and then fly to a base, usually the nearest that suits it.
 pub data Approach { circuits: List<Circuit>, to_base: Size, minutes_to_base: Size }
 
 // The distances that a pass needs many times.
@@ -53,13 +53,15 @@ pub type Chart {
   base_to_source: List<List<Meters>>,
 }
 
-pub fn Chart.new(scenario: Scenario) -> Chart {
+// The last `returning` aircraft have to land at their own bases.
+pub fn Chart.new(scenario: Scenario, returning: Size = 0) -> Chart {
   claim result.is_for(scenario)
 
+  count = scenario.aircraft.size
   Chart {
-    approaches: scenario.fires.map(
-      fire => scenario.aircraft.map(it => approach(scenario, it, fire))
-    ),
+    approaches: scenario.fires.map(fire => List.filled_by(count, index => {
+      approach(scenario, scenario.aircraft[index], fire, returns: index >= count - returning)
+    })),
     base_to_source: scenario.bases.map(base => {
       scenario.sources.map(source => base.position.meters_to(source.position))
     }),
@@ -70,12 +72,16 @@ pub fn Chart.minutes_to_first_drop(self, aircraft: Aircraft, base: Size, circuit
   flying_minutes(@base_to_source[base][circuit.source], aircraft.speed) + circuit.lead()
 }
 
-fn approach(scenario: Scenario, aircraft: Aircraft, fire: Fire) -> Approach {
+fn approach(scenario: Scenario, aircraft: Aircraft, fire: Fire, returns: Bool) -> Approach {
   claim result.is_for(scenario, aircraft, fire)
 
-  to_base = scenario.bases.find_min_by(base => {
-    (not base.suits.has(aircraft.kind), fire.position.meters_to(base.position))
-  }) else panic("an aircraft has a base")
+  to_base = if returns {
+    aircraft.base
+  } else {
+    scenario.bases.find_min_by(base => {
+      (not base.suits.has(aircraft.kind), fire.position.meters_to(base.position))
+    }) else panic("an aircraft has a base")
+  }
 
   base = scenario.bases[to_base]
   distance = fire.position.meters_to(base.position)

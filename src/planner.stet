@@ -5,12 +5,13 @@ part urgency
 
 import bitset { BitSet }
 import ./clock { Minute, Span }
-import ./draft { Chart, Draft, Tactic }
+import ./draft { Chart, Draft, Tactic, earliest_takeoff }
 import ./flight { Flight }
 import ./gaps
 import ./outlook { Outlook }
 import ./rules
-import ./scenario { Fire, Scenario }
+import ./safety
+import ./scenario { Aircraft, Fire, Scenario, max_aircraft }
 
 // In a Draft's units. This takes about a tenth of a second, and other writes wait for it.
 const max_work = 2_000_000

@@ -149,6 +149,42 @@ test "a faster aircraft doesn't spoil the pace that the others could keep withou
   expect gaps_from_ten(scenario).filter(gap => at("10:12") <= gap.from < at("19:00")) == []
 }
 
+// The valley's fire, and an urgent one that's 4 minutes the other side of the lake.
+fn with_urgent(aircraft_count: Int, starts: Str, ends: Str) -> Scenario {
+  var scenario = valley(aircraft_count)
+  scenario.fires.push(Fire {
+    ..scenario.fires[0],
+    name: "Village",
+    position: north(2),
+    starts: at(starts),
+    ends: at(ends),
+    is_urgent: true,
+  })
+
+  scenario
+}
+
+test "the other fires get the time before an urgent fire starts, and after it ends" {
+  var scenario = with_urgent(3, "14:00", "15:00")
+  if each(false, true) {
+    scenario.bases.push(Base { ..scenario.bases[0], position: north(12) })
+  }
+
+  flights = safe_plan(scenario)
+  expect gaps_over(scenario, flights, 1) == []
+  expect gaps_over(scenario, flights)
+    .all(gap => gap.from >= at("12:45") and gap.until <= at("16:00"))
+}
+
+test "the other fires get the time between two urgent ones" {
+  var scenario = with_urgent(3, "10:00", "11:00")
+  scenario.fires.push(Fire { ..scenario.fires[1], starts: at("16:00"), ends: at("17:00") })
+  flights = safe_plan(scenario)
+  for fire in 1..3 { expect gaps_over(scenario, flights, fire) == [] }
+  expect gaps_over(scenario, flights)
+    .all(gap => gap.until <= at("12:00") or gap.from >= at("14:45"))
+}
+
 test "an aircraft that can only shorten a gap still flies" {
   // The first is away from 12:00 until 12:52, and the second can drop only from 12:01 to 12:03.
   var scenario = valley(2)

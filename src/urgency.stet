@@ -12,8 +12,9 @@ fn put_urgent_first(
   outlooks: [Outlook],
   take alike: List<Flight>,
 ) -> List<Flight> {
-  urgent = plan_only(scenario, chart, now, claimed, is_urgent: true)
-  in_turn = urgent + plan_only(scenario, chart, now, claimed + urgent, is_urgent: false)
+  alone = with_only(scenario, is_urgent: true)
+  urgent = search_alike(alone, chart, now, claimed, outlook.of_fires(alone, chart, now, claimed))
+  in_turn = add_other_fires(scenario, now, claimed, urgent)
 
   var if_alike = Score {}, if_in_turn = Score {}
   for index, fire in scenario.fires {
@@ -41,18 +42,63 @@ fn loses_pace(fire: Fire, outlook: Outlook, drops: [Minute], best: [Minute]) -> 
   })
 }
 
-// The fires that aren't planned for are called off, and not removed, since claims on them count.
-fn plan_only(
-  scenario: Scenario,
-  chart: Chart,
-  now: Minute,
-  claimed: [Flight],
-  is_urgent: Bool,
-) -> List<Flight> {
-  var fewer = copy scenario
-  for edit fire in fewer.fires {
+// Calls off the other fires. They stay in the list, since claims on them still count.
+fn with_only(take scenario: Scenario, is_urgent: Bool) -> Scenario {
+  for edit fire in scenario.fires {
     if fire.is_urgent != is_urgent { fire.ends = fire.starts }
   }
 
-  search_alike(fewer, chart, now, claimed, outlook.of_fires(fewer, chart, now, claimed))
+  scenario
+}
+
+// An aircraft could leave `base` at `from`, and has to be back by `until` for an urgent flight.
+data Lull { aircraft: Size, base: Size, from: Int, until: Int }
+
+// Returns the urgent flights along with the other fires'. A draft only adds to the end of an
+// aircraft's day, so each lull is planned as one more aircraft, which is on duty just then.
+fn add_other_fires(
+  scenario: Scenario,
+  now: Minute,
+  claimed: [Flight],
+  urgent: [Flight],
+) -> List<Flight> {
+  claim if rules.can_join(scenario, claimed, urgent) { rules.can_join(scenario, claimed, result) }
+
+  var rest = with_only(scenario, is_urgent: false), lulls = List<Lull>()
+  booked = claimed + urgent
+  for index, flight in booked {
+    edit aircraft = rest.aircraft[flight.aircraft]
+    from = earliest_takeoff(aircraft, scenario, now)
+    until = flight.takes_off - aircraft.refuel_minutes
+    if index >= claimed.size and from < until {
+      lulls.push(Lull { aircraft: flight.aircraft, base: flight.from_base, from, until })
+    }
+
+    aircraft.duty_starts = min(flight.lands + aircraft.refuel_minutes, aircraft.duty_ends)
+  }
+
+  // A pass takes longer with every aircraft, so it gets just the longest lulls.
+  lulls.sort_by(lull => lull.from - lull.until)
+  lulls.truncate(max_aircraft)
+  for lull in lulls {
+    rest.aircraft.push(Aircraft {
+      ..scenario.aircraft[lull.aircraft],
+      base: lull.base,
+      duty_starts: lull.from,
+      duty_ends: lull.until + scenario.reserve_minutes,
+    })
+  }
+
+  chart = Chart(rest, returning: lulls.size)
+  var flights = search_alike(rest, chart, now, booked, outlook.of_fires(rest, chart, now, booked))
+  for edit flight in flights {
+    if lulls.get(flight.aircraft - scenario.aircraft.size) is some(lull) {
+      flight.aircraft = lull.aircraft
+    }
+  }
+
+  // The planner's proof is about the stand-ins, so the real aircraft's days are checked. If a slip
+  // here failed that, it mustn't refuse a closure.
+  flights = (urgent + flights).sorted_by(flight => flight.takes_off)
+  if safety.is_safe(scenario, claimed + flights) { flights } else { copy urgent }
 }
