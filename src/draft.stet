@@ -335,11 +335,12 @@ fn Draft.best_sortie(edit self, fire: Size, due: Int) -> Sortie? {
 fn Draft.best_source(edit self, aircraft: Size, fire: Size, due: Int) -> Sortie? {
   claim if result is some(sortie) { @can_book(sortie) }
 
-  (soonest, tactic) = (max(due, @fleet[aircraft].at), @demands[fire].tactic)
+  soonest = max(due, @fleet[aircraft].at)
   var best: Sortie? = none
   for circuit in @chart.approaches[fire][aircraft].circuits {
     // The circuits only get longer from here.
-    if best is some(found) and tactic.cost(soonest, circuit.period()) >= found.cost { break }
+    least_cost = @demands[fire].tactic.cost(soonest, circuit.period())
+    if best is some(found) and least_cost >= found.cost { break }
     sortie = @earliest_sortie(aircraft, fire, circuit, due) else continue
     if best is not some(found) or sortie.cost < found.cost { best = sortie }
   }

@@ -72,11 +72,11 @@ type Search {
   chart: read Chart,
   now: Minute,
   claimed: [Flight],
-  outlooks: [Outlook],
+  outlooks: List<Outlook>,
   tactics: List<Tactic>,
   score: Score? = none,
   flights: List<Flight> = [],
-  work: Int = 0,
+  work_left: Int,
 }
   claim @chart.is_for(@scenario) and rules.can_join(@scenario, @claimed, @flights)
 
@@ -85,40 +85,40 @@ pub fn plan(scenario: Scenario, now: Minute, claimed: [Flight]) -> List<Flight> 
   claim rules.can_join(scenario, claimed, result)
 
   chart = Chart(scenario)
-  outlooks = outlook.of_fires(scenario, chart, now, claimed)
-  alike = search_alike(scenario, chart, now, claimed, outlooks)
-  if scenario.fires.all(it => it.is_urgent) or not scenario.fires.any(it => it.is_urgent) {
-    return alike
-  }
-
-  put_urgent_first(scenario, chart, now, claimed, outlooks, alike)
+  var search = Search(scenario, chart, now, claimed)
+  urgent_count = scenario.fires.count(fire => fire.is_urgent)
+  if 0 < urgent_count < scenario.fires.size { search.put_urgent_first() } else { search.run() }
 }
 
-// The search itself, in which all fires count alike.
-fn search_alike(
+fn Search.new(
   scenario: Scenario,
   chart: Chart,
   now: Minute,
   claimed: [Flight],
-  outlooks: [Outlook],
-) -> List<Flight> {
+  work_left: Int = max_work,
+) -> Search {
   proved require chart.is_for(scenario)
-  claim rules.can_join(scenario, claimed, result)
 
   tactics = scenario.fires.map(fire => Tactic { spacing: fire.pace })
-  var search = Search { scenario, chart, now, claimed, outlooks, tactics }
+  outlooks = outlook.of_fires(scenario, chart, now, claimed)
+  Search { scenario, chart, now, claimed, outlooks, tactics, work_left }
+}
+
+// Returns the best plan that it finds, with all fires counting alike.
+fn Search.run(edit self) -> List<Flight> {
+  claim rules.can_join(@scenario, @claimed, result)
 
   // One tactic for every fire comes first, as that's all that a large exercise has time for.
-  fire_count = scenario.fires.size
-  for stagger in staggers { search.try_on(0, fire_count, styles[0], stagger) }
-  search.tune(0, fire_count, styles[1..])
-  if scenario.fires.count(fire => not fire.is_called_off()) > 1 {
-    for index, fire in scenario.fires {
-      if not fire.is_called_off() { search.tune(index, index + 1, styles) }
+  fire_count = @scenario.fires.size
+  for stagger in staggers { @try_on(0, fire_count, styles[0], stagger) }
+  @tune(0, fire_count, styles[1..])
+  if @scenario.fires.count(fire => not fire.is_called_off()) > 1 {
+    for fire in 0..fire_count {
+      if not @scenario.fires[fire].is_called_off() { @tune(fire, fire + 1, styles) }
     }
   }
 
-  search.flights + draft.fill_gaps(scenario, chart, now, claimed + search.flights)
+  @flights + draft.fill_gaps(@scenario, @chart, @now, @claimed + @flights)
 }
 
 // Tries each tactic on the fires from `first` up to `end`, until the pace is kept.
@@ -132,7 +132,7 @@ fn Search.tune(edit self, first: Size, end: Size, choices: [Style]) {
 }
 
 fn Search.try_on(edit self, first: Size, end: Size, style: Style, stagger: Int) {
-  if @work >= max_work or @score?.all_day == 0 { return }
+  if @work_left <= 0 or @score?.all_day == 0 { return }
   var tactics = copy @tactics
   for fire in first..end {
     tactics[fire] = Tactic {
@@ -151,7 +151,7 @@ fn Search.try_on(edit self, first: Size, end: Size, style: Style, stagger: Int) 
 
   draft = Draft(@scenario, @chart, @now, @claimed, tactics)
   score = @score_of(draft)
-  @work += draft.work
+  @work_left -= draft.work
   if @score is not some(best) or score < best {
     (@tactics, @score, @flights) = (tactics, score, draft.flights())
   }

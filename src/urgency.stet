@@ -1,30 +1,44 @@
 // How the offers put urgent fires first.
 part of planner
 
-// The urgent fires are planned as if there were no others, and the others get what's left. That can
-// waste aircraft that the fires could have shared. So `alike`, the plan that ignores the marks, is
-// kept if it does better, and costs the urgent fires no pace.
-fn put_urgent_first(
-  scenario: Scenario,
-  chart: Chart,
-  now: Minute,
-  claimed: [Flight],
-  outlooks: [Outlook],
-  take alike: List<Flight>,
-) -> List<Flight> {
-  alone = with_only(scenario, is_urgent: true)
-  urgent = search_alike(alone, chart, now, claimed, outlook.of_fires(alone, chart, now, claimed))
-  in_turn = add_other_fires(scenario, now, claimed, urgent)
+// The other two searches have to find just what they would by themselves, so only this one can be
+// cut short.
+const max_work_for_others = max_work / 8
 
+// The urgent fires are planned as if there were no others, and the others get what's left. That can
+// waste aircraft that the fires could have shared. So the plan that ignores the marks is kept if it
+// does better, and costs the urgent fires no pace.
+fn Search.put_urgent_first(edit self) -> List<Flight> {
+  claim rules.can_join(@scenario, @claimed, result)
+
+  scenario = with_only(@scenario, is_urgent: true)
+  var alone = Search(scenario, @chart, @now, @claimed)
+  urgent = alone.run()
+  in_turn = add_other_fires(@scenario, @now, @claimed, urgent)
+  if @is_overwhelmed(alone) { return in_turn }
+
+  alike = @run()
+  if @does_better(alike, in_turn) { alike } else { in_turn }
+}
+
+// On a large day it's too slow to look for a plan that keeps every pace, when the urgent fires lose
+// theirs even alone, and arithmetic says that the fleet is never enough for all.
+fn Search.is_overwhelmed(self, alone: Search) -> Bool {
+  alone.work_left <= 0
+    and alone.score?.while_coverable != 0
+    and @outlooks.any(it => it.sustainable.is_empty() and not it.coverable.is_empty())
+}
+
+fn Search.does_better(self, alike: [Flight], in_turn: [Flight]) -> Bool {
   var if_alike = Score {}, if_in_turn = Score {}
-  for index, fire in scenario.fires {
-    (shared, own) = (drops_on(index, claimed, alike), drops_on(index, claimed, in_turn))
-    if fire.is_urgent and loses_pace(fire, outlooks[index], shared, own) { return in_turn }
-    if_alike.add(fire, outlooks[index], shared)
-    if_in_turn.add(fire, outlooks[index], own)
+  for index, fire in @scenario.fires {
+    (shared, own) = (drops_on(index, @claimed, alike), drops_on(index, @claimed, in_turn))
+    if fire.is_urgent and loses_pace(fire, @outlooks[index], shared, own) { return false }
+    if_alike.add(fire, @outlooks[index], shared)
+    if_in_turn.add(fire, @outlooks[index], own)
   }
 
-  if if_alike.lateness() < if_in_turn.lateness() { alike } else { in_turn }
+  if_alike.lateness() < if_in_turn.lateness()
 }
 
 fn Score.lateness(self) -> (Int, Int) { (@while_sustainable, @while_coverable) }
@@ -90,7 +104,7 @@ fn add_other_fires(
   }
 
   chart = Chart(rest, returning: lulls.size)
-  var flights = search_alike(rest, chart, now, booked, outlook.of_fires(rest, chart, now, booked))
+  var search = Search(rest, chart, now, booked, max_work_for_others), flights = search.run()
   for edit flight in flights {
     if lulls.get(flight.aircraft - scenario.aircraft.size) is some(lull) {
       flight.aircraft = lull.aircraft
