@@ -7,7 +7,7 @@ import ./geography { Position, flying_minutes }
 import ./planner
 import ./safety
 import ./samples { amphibian, between, gaps_over, lake, valley }
-import ./scenario { Aircraft, Fire, Scenario, Source }
+import ./scenario { Aircraft, Base, Fire, Scenario, Source }
 
 const start = 600
 const speed = 270
@@ -64,15 +64,16 @@ fn draw_day(edit rng: Rng, duty_ends: Minute, room: Room = :plenty) -> Day {
 }
 
 // In a gap, drops are overdue from one pace after it begins. None may be overdue in `to_keep`.
+fn Day.lost(self, flights: [Flight], index: Size) -> List<Span> {
+  gaps_over(@scenario, flights, index).filter(gap => {
+    gap.until > @to_keep[index].from
+      and gap.from + @scenario.fires[index].pace < @to_keep[index].until
+  })
+}
+
 fn Day.expect_kept(self, flights: [Flight]) {
   expect safety.is_safe(@scenario, flights)
-  for index, fire in @scenario.fires {
-    lost = gaps_over(@scenario, flights, index).filter(gap => {
-      gap.until > @to_keep[index].from and gap.from + fire.pace < @to_keep[index].until
-    })
-
-    expect lost == []
-  }
+  for index in 0..@scenario.fires.size { expect @lost(flights, index) == [] }
 }
 
 // The pace is kept in the first plan, and again when pilots have claimed some of it.
@@ -119,4 +120,96 @@ test "a fleet that's enough keeps the pace when other kinds of aircraft join it"
   }
 
   day.expect_pace_kept(edit rng)
+}
+
+// A day with several fires, of which the first is urgent and the last isn't.
+fn draw_urgent_day(edit rng: Rng) -> Day {
+  loop {
+    var day = draw_day(edit rng, duty_ends: 1_200, room: [Room.plenty, :just_enough][rng.below(2)])
+    if day.scenario.fires.size == 1 { continue }
+    for index in 0..between(edit rng, 1, day.scenario.fires.size - 1) {
+      day.scenario.fires[index].is_urgent = true
+    }
+
+    return day
+  }
+}
+
+fn Day.keeps_pace(self, flights: [Flight]) -> Bool {
+  every index in 0..@scenario.fires.size { @lost(flights, index).is_empty() }
+}
+
+test "a day that keeps every pace unmarked still keeps them, even with few aircraft to spare" {
+  set_time_limit(120s)
+
+  var rng = random.new(u64(each(0..100)))
+  var day = draw_urgent_day(edit rng)
+  day.scenario.aircraft.truncate(day.scenario.aircraft.size - rng.below(3))
+  var unmarked = copy day.scenario
+  for edit fire in unmarked.fires { fire.is_urgent = false }
+  if day.keeps_pace(planner.plan(unmarked, start, [])) {
+    day.expect_kept(planner.plan(day.scenario, start, []))
+  }
+}
+
+fn is_overdue(gaps: [Span], fire: Fire, minute: Int) -> Bool {
+  gaps.any(gap => gap.from + fire.pace <= minute < gap.until)
+}
+
+test "offers to other fires cost urgent ones no pace, however short the fleet and whatever is claimed" {
+  set_time_limit(120s)
+
+  var rng = random.new(u64(each(0..100)))
+  var scenario = draw_urgent_day(edit rng).scenario
+  scenario.aircraft.truncate(between(edit rng, 1, scenario.aircraft.size))
+  scenario.bases.push(Base {
+    ..scenario.bases[0],
+    position: near(edit rng, scenario.bases[0].position, 0.3),
+  })
+
+  for edit fire in scenario.fires {
+    fire.starts = [start, between(edit rng, start, 880)][rng.below(2)]
+  }
+
+  now = between(edit rng, start, 800)
+  claimed = planner.plan(scenario, start, []).filter(flight => flight.takes_off < now)
+
+  var alone = copy scenario
+  for edit fire in alone.fires {
+    if not fire.is_urgent { fire.ends = fire.starts }
+    fire.is_urgent = false
+  }
+
+  (flights, best) =
+    (claimed + planner.plan(scenario, now, claimed), claimed + planner.plan(alone, now, claimed))
+  expect safety.is_safe(scenario, flights)
+  for index, fire in scenario.fires {
+    drops = best.flat_map(flight => flight.drops_on(index)).filter(drop => drop >= now)
+    if not fire.is_urgent or drops.is_empty() { continue }
+    (gaps, gaps_alone) = (gaps_over(scenario, flights, index), gaps_over(scenario, best, index))
+    in_order = drops.sorted()
+    for minute in in_order[0] + a_few_minutes..in_order[drops.size - 1] - a_few_minutes {
+      expect is_overdue(gaps_alone, fire, minute) or not is_overdue(gaps, fire, minute)
+    }
+  }
+}
+
+test "an aircraft that an urgent fire needs in the afternoon serves another in the morning" {
+  set_time_limit(120s)
+
+  var rng = random.new(u64(each(0..100)))
+  var scenario = draw_urgent_day(edit rng).scenario
+  scenario.aircraft.truncate(between(edit rng, 1, 3))
+  scenario.bases.push(Base {
+    ..scenario.bases[0],
+    position: near(edit rng, scenario.bases[0].position, 0.3),
+  })
+
+  for edit fire in scenario.fires {
+    if fire.is_urgent { fire.starts = 840 }
+  }
+
+  flights = planner.plan(scenario, start, [])
+  expect safety.is_safe(scenario, flights)
+  expect flights.any(flight => flight.takes_off == start)
 }

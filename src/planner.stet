@@ -86,8 +86,9 @@ pub fn plan(scenario: Scenario, now: Minute, claimed: [Flight]) -> List<Flight> 
 
   chart = Chart(scenario)
   var search = Search(scenario, chart, now, claimed)
-  urgent_count = scenario.fires.count(fire => fire.is_urgent)
-  if 0 < urgent_count < scenario.fires.size { search.put_urgent_first() } else { search.run() }
+  left = scenario.fires.filter(fire => fire.ends > now)
+  is_mixed = left.any(fire => fire.is_urgent) and left.any(fire => not fire.is_urgent)
+  if is_mixed { search.put_urgent_first() } else { search.run() }
 }
 
 fn Search.new(

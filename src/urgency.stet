@@ -6,8 +6,8 @@ part of planner
 const max_work_for_others = max_work / 8
 
 // The urgent fires are planned as if there were no others, and the others get what's left. That can
-// waste aircraft that the fires could have shared. So the plan that ignores the marks is kept if it
-// does better, and costs the urgent fires no pace.
+// waste aircraft that the fires could have shared. So the plan that ignores the marks is used if it
+// keeps every pace and does better, so long as it costs the urgent fires none.
 fn Search.put_urgent_first(edit self) -> List<Flight> {
   claim rules.can_join(@scenario, @claimed, result)
 
@@ -33,6 +33,7 @@ fn Search.does_better(self, alike: [Flight], in_turn: [Flight]) -> Bool {
   var if_alike = Score {}, if_in_turn = Score {}
   for index, fire in @scenario.fires {
     (shared, own) = (drops_on(index, @claimed, alike), drops_on(index, @claimed, in_turn))
+    if has_lapse(fire, @outlooks[index], @now, shared) { return false }
     if fire.is_urgent and loses_pace(fire, @outlooks[index], shared, own) { return false }
     if_alike.add(fire, @outlooks[index], shared)
     if_in_turn.add(fire, @outlooks[index], own)
@@ -47,11 +48,26 @@ fn drops_on(fire: Size, claimed: [Flight], offers: [Flight]) -> List<Minute> {
   claimed.flat_map(it => it.drops_on(fire)) + offers.flat_map(it => it.drops_on(fire))
 }
 
+// Whether the pace is lost between two of the drops that are still to come.
+fn has_lapse(fire: Fire, outlook: Outlook, now: Minute, drops: [Minute]) -> Bool {
+  ahead = drops.filter(drop => drop >= now)
+  served = Fire {
+    ..fire,
+    starts: ahead.min() else return false,
+    ends: ahead.max() else return false,
+  }
+
+  overdue_spans(served, ahead).any(overdue => lateness_in(outlook.coverable, overdue) > 0)
+}
+
 // Whether `drops` leave the fire overdue when `best` don't, beyond the grace that any plan has.
 fn loses_pace(fire: Fire, outlook: Outlook, drops: [Minute], best: [Minute]) -> Bool {
+  // An aircraft that moves to another base may reach a fire when the outlook says that none can.
+  has_grace = best.all(drop => outlook.coverable.has(drop) or drops.has(drop))
   lost_anyway = overdue_spans(fire, best)
   overdue_spans(fire, drops).any(overdue => {
-    lateness_in(outlook.coverable, overdue) > 0
+    is_excused = has_grace and lateness_in(outlook.coverable, overdue) == 0
+    not is_excused
       and not lost_anyway.any(it => it.from <= overdue.from and overdue.until <= it.until)
   })
 }
