@@ -19,22 +19,36 @@ pub fn divert(scenario: Scenario, flight: Flight, now: Minute, others: Traffic) 
     is_safe_diversion(scenario, flight, now, others, result)
   }
 
+  claim result.fire == flight.fire
+
   kept = flight.next_fill(now) else panic("only a flight that still needs water is diverted")
+  prove if can_divert(scenario, flight, now) { is_cut_at(flight, now, kept) } by {
+    rules.stops_are_in_order(scenario, flight)
+  }
+
   flown = stops_until_free(scenario, flight, now, kept)
-  home = go_home(scenario, flight, flown) else return fly_dry(scenario, flight, now, kept)
-  proof going_home_is_safe(scenario, flight, now, others, home)
+  home = go_home(scenario, flight, proof_only(now), flown)
+    else return fly_dry(scenario, flight, now, kept)
   carry_on(scenario, flight, now, others, home)
 }
 
 // Its fire is out. It goes straight to its base, with any water that it has.
 pub fn send_home(scenario: Scenario, flight: Flight, now: Minute) -> Flight {
+  require now <= flight.lands
   claim if can_divert(scenario, flight, now) {
     is_safe_alone(scenario, flight, now, result) and takes_no_more_room(result, flight)
   }
 
+  claim result.fire == flight.fire
+  claim every stop in result.stops { stop.leaves <= now or stop.task is :turn(_) }
+
   kept = flight.stops_done(now)
+  prove if can_divert(scenario, flight, now) { is_cut_at(flight, now, kept) } by {
+    rules.stops_are_in_order(scenario, flight)
+  }
+
   flown = stops_until_free(scenario, flight, now, kept)
-  go_home(scenario, flight, flown) else fly_dry(scenario, flight, now, kept)
+  go_home(scenario, flight, proof_only(now), flown) else fly_dry(scenario, flight, now, kept)
 }
 
 // It takes any water that it has straight to the new fire, and then carries on there. Returns none
@@ -46,28 +60,70 @@ pub fn redirect(
   now: Minute,
   others: Traffic,
 ) -> Flight? {
+  claim if result is some(new) { new.fire == fire and new.needs(:fire(fire), now) }
+  claim if result is some(new) and can_divert(scenario, was, now) {
+    is_safe_diversion(scenario, was, now, others, new)
+  }
+
   flight = Flight { ..was, fire }
-  var stops = stops_until_free(scenario, flight, now, flight.stops_done(now))
+  kept = flight.stops_done(now)
+  prove if can_divert(scenario, was, now) {
+    can_divert(scenario, flight, now) and is_cut_at(flight, now, kept)
+  } by {
+    rules.stops_are_in_order(scenario, was)
+    rules.same_start(scenario, was, flight, was.stops.size)
+  }
+
+  var stops = stops_until_free(scenario, flight, now, kept)
   if stops.last_where(stop => stop.task is not :turn(_))?.task is some(:fill(_)) {
     (here, leaves) = departure(scenario, flight, stops)
     distance = here.meters_to(scenario.fires[fire].position)
     arrives = leaves + flying_minutes(distance, scenario.aircraft[flight.aircraft].speed)
     if arrives + drop_minutes >= scenario.fires[fire].ends { return none }
+    spec flown = stops
     stops.push(Stop { task: :drop(fire), arrives, leaves: arrives + drop_minutes })
+    prove if can_divert(scenario, flight, now) { is_free_after(scenario, flight, now, stops) } by {
+      rules.same_start(
+        scenario,
+        Flight { ..flight, stops: flown },
+        Flight { ..flight, stops },
+        flown.size,
+      )
+    }
   }
 
-  home = try go_home(scenario, flight, stops)
+  home = try go_home(scenario, flight, proof_only(now), stops)
   if not others.has_room_for(home) { return none }
   redirected = carry_on(scenario, flight, now, others, home)
   if redirected.needs(:fire(fire), now) { redirected } else { none }
 }
 
 // Flies to the base after these stops, or returns none if it would land later than planned.
-fn go_home(scenario: Scenario, flight: Flight, take stops: List<Stop>) -> Flight? {
+fn go_home(
+  scenario: Scenario,
+  flight: Flight,
+  now: ProofOnly<Minute>,
+  take stops: List<Stop>,
+) -> Flight? {
+  claim if result is some(home) { home.stops == old stops and home.fire == flight.fire }
+  claim if result is some(home)
+      and can_divert(scenario, flight, now)
+      and is_free_after(scenario, flight, now, old stops) {
+    is_safe_alone(scenario, flight, now, home)
+  }
+
   (here, leaves) = departure(scenario, flight, stops)
   base = scenario.bases[flight.to_base].position
   lands = leaves + flying_minutes(here.meters_to(base), scenario.aircraft[flight.aircraft].speed)
-  if lands > flight.lands { none } else { Flight { ..flight, stops, lands } }
+  if lands > flight.lands { return none }
+  home = Flight { ..flight, stops, lands }
+  prove if can_divert(scenario, flight, now) and is_free_after(scenario, flight, now, home.stops) {
+    is_safe_alone(scenario, flight, now, home)
+  } by {
+    going_home_is_safe(scenario, flight, now, home)
+  }
+
+  home
 }
 
 // Adds circuits to `home`, from the source that gives the most drops, if any has room.
@@ -78,6 +134,11 @@ fn carry_on(
   others: Traffic,
   home: Flight,
 ) -> Flight {
+  claim result.fire == flight.fire or result == home
+  claim if can_carry_on(scenario, flight, now, others, home) {
+    is_safe_diversion(scenario, flight, now, others, result)
+  }
+
   (aircraft, fire) = (scenario.aircraft[flight.aircraft], scenario.fires[flight.fire])
   flown = home.stops
   (here, leaves) = departure(scenario, flight, flown)
@@ -102,7 +163,7 @@ fn carry_on(
     }
 
     if rerouted.drop_times().size > best.drop_times().size and others.has_room_for(rerouted) {
-      prove if can_divert(scenario, flight, now) {
+      prove if can_carry_on(scenario, flight, now, others, home) {
         is_safe_diversion(scenario, flight, now, others, rerouted)
       } by {
         rerouting_is_safe(scenario, flight, now, others, flown, run, rerouted)
@@ -119,7 +180,9 @@ fn carry_on(
 // the base is never longer than that, but no proof knows it of distances in floats, and a closure
 // mustn't depend on it.
 fn fly_dry(scenario: Scenario, flight: Flight, now: Minute, kept: Size) -> Flight {
-  claim if can_divert(scenario, flight, now) {
+  claim if can_divert(scenario, flight, now)
+      and is_cut_at(flight, now, kept)
+      and now <= flight.lands {
     is_safe_alone(scenario, flight, now, result) and takes_no_more_room(result, flight)
   }
 
@@ -129,7 +192,9 @@ fn fly_dry(scenario: Scenario, flight: Flight, now: Minute, kept: Size) -> Fligh
   })
 
   dry = Flight { ..flight, stops }
-  prove if can_divert(scenario, flight, now) {
+  prove if can_divert(scenario, flight, now)
+      and is_cut_at(flight, now, kept)
+      and now <= flight.lands {
     is_safe_alone(scenario, flight, now, dry) and takes_no_more_room(dry, flight)
   } by {
     flying_dry_is_safe(scenario, flight, now, kept, dry)
@@ -141,14 +206,16 @@ fn fly_dry(scenario: Scenario, flight: Flight, now: Minute, kept: Size) -> Fligh
 // The stops before the one at `index`. If the aircraft has already left the last of those, they end
 // with the point where it turns.
 fn stops_until_free(scenario: Scenario, flight: Flight, now: Minute, index: Size) -> List<Stop> {
-  claim if can_divert(scenario, flight, now) { is_free_after(scenario, flight, now, result) }
+  claim if can_divert(scenario, flight, now) and is_cut_at(flight, now, index) {
+    is_free_after(scenario, flight, now, result)
+  }
+
+  claim every i, stop in result {
+    stop.task is :turn(_) or (i < index and flight.stops.get(i) == stop)
+  }
 
   var stops = copy flight.stops[..index]
   (from, left) = departure(scenario, flight, stops)
-  prove if can_divert(scenario, flight, now) { is_cut_at(flight, now, index) } by {
-    rules.stops_are_in_order(scenario, flight)
-  }
-
   prove if can_divert(scenario, flight, now) {
     every i in 0..index { rules.can_make_stop(scenario, Flight { ..flight, stops }, i) }
   } by {

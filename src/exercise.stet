@@ -155,7 +155,13 @@ pub fn Exercise.close_source(edit self, source: Size) -> Closure {
 }
 
 pub fn Exercise.put_out(edit self, fire: Size) -> Closure {
+  claim @scenario.fires.get(fire)?.ends == min((old @scenario).fires[fire].ends, @now)
   claim if (old self).is_sound() { @is_sound() and history.is_kept(old self, self) }
+
+  // No pilot is still sent to that fire.
+  claim if (old self).is_sound() and (old @scenario).fires[fire].ends > @now {
+    every it in @assignments { it.pilot is none or not it.flight.needs(:fire(fire), @now) }
+  }
 
   if @scenario.fires[fire].ends <= @now { return Closure {} }
   @close(:fire(fire))
@@ -164,6 +170,13 @@ pub fn Exercise.put_out(edit self, fire: Size) -> Closure {
 // Flights in the air that need the place are diverted, claims that haven't taken off are withdrawn,
 // and the rest of the day is planned again.
 fn Exercise.close(edit self, place: Place) -> Closure {
+  proved require @is_open(place)
+  claim @now == old @now and @has_just_closed(place)
+  claim if (old self).is_sound() { @is_sound() and history.is_kept(old self, self) }
+  claim if (old self).is_sound() {
+    every it in @assignments { it.pilot is none or not it.flight.needs(place, @now) }
+  }
+
   withdrawn = @withdraw_claims(place)
   spec left = @assignments
 
@@ -210,7 +223,9 @@ fn Exercise.withdraw_claims(edit self, place: Place) -> List<Int> {
 
 fn Exercise.divert_flights(edit self, place: Place) -> List<Int> {
   claim if (old self).is_sound_but_for(place) {
-    @is_sound() and only_diverts(old @assignments, @assignments, place, @now)
+    @is_sound()
+      and only_diverts(old @assignments, @assignments, place, @now)
+      and every it in @assignments { not it.flight.needs(place, @now) }
   }
 
   var diverted = List<Int>()
@@ -218,7 +233,7 @@ fn Exercise.divert_flights(edit self, place: Place) -> List<Int> {
     invariant if (old self).is_sound_but_for(place) {
       @is_sound_but_for(place)
         and only_diverts(old @assignments, @assignments, place, @now)
-        and every i in 0..index { rules.uses_fit_water(@scenario, @assignments[i].flight) }
+        and every i in 0..index { not @assignments[i].flight.needs(place, @now) }
     }
 
     if not @assignments[index].flight.needs(place, @now) { continue }
@@ -234,7 +249,7 @@ fn Exercise.divert(edit self, index: Size, place: Place) {
   claim every i, was in old @assignments { i == index or @assignments[i] == was }
   claim if (old self).is_sound_but_for(place) {
     @is_sound_but_for(place)
-      and rules.uses_fit_water(@scenario, @assignments[index].flight)
+      and not @assignments[index].flight.needs(place, @now)
       and @assignments[index].is_diversion_of((old @assignments)[index], @now)
   }
 
@@ -265,6 +280,13 @@ fn Exercise.divert(edit self, index: Size, place: Place) {
 pub fn Exercise.redirect(edit self, number: Int, fire: Size) {
   claim if (old self).is_sound() { @is_sound() and history.is_kept(old self, self) }
   claim if fails { identical(self, old self) }
+  claim if succeeds {
+    any it in @assignments { it.number == number and it.flight.fire == fire }
+  }
+
+  claim every was in old @assignments {
+    was.pilot is none or was.number == number or @assignments.has(was)
+  }
 
   claims = @assignments.filter(it => it.pilot is not none)
   index = claims.find_where(it => it.number == number and it.status(@now) is :airborne)
@@ -282,9 +304,17 @@ pub fn Exercise.redirect(edit self, number: Int, fire: Size) {
     else fail error.conflict("the flight could make no drop there", code: "cannot_serve")
 
   earlier = @take_offers()
-  @assignments[index].flight = flight
-  @assignments[index].is_diverted = true
+  spec left = self
+  @assignments[index] = Assignment { ..claims[index], flight, is_diverted: true }
+  prove if (old self).is_sound() { @is_sound() } by {
+    redirecting_is_sound(left, self, index, traffic)
+  }
+
+  spec flying = @assignments
   @make_offers(earlier)
+  prove if (old self).is_sound() { history.is_kept(old self, self) } by {
+    redirect_keeps_history(old self, index, flying, self)
+  }
 }
 
 // An offer that nobody claimed by its takeoff doesn't fly, so the day is planned again without it.

@@ -48,8 +48,14 @@ fn is_sound_stop(scenario: Scenario, aircraft: Aircraft, stop: Stop) -> Bool {
 }
 
 fn fills_before_each_drop(stops: [Stop]) -> Bool {
+  claim result == every i, stop in stops {
+    stop.task is not :drop(_) or rules.is_loaded_after(stops[..i])
+  }
+
   var is_loaded = false
-  for stop in stops {
+  for done, stop in stops {
+    invariant is_loaded == rules.is_loaded_after(stops[..done])
+
     if stop.task is :drop(_) and not is_loaded { return false }
     if stop.task is not :turn(_) { is_loaded = stop.task is :fill(_) }
   }

@@ -14,6 +14,8 @@ fn Search.put_urgent_first(edit self) -> List<Flight> {
   scenario = with_only(@scenario, is_urgent: true)
   var alone = Search(scenario, @chart, @now, @claimed)
   urgent = alone.run()
+  proof rules.stays_safe(@scenario, scenario, @claimed)
+  proof rules.stays_safe(scenario, @scenario, @claimed + urgent)
   in_turn = add_other_fires(@scenario, @now, @claimed, urgent)
   if @is_overwhelmed(alone) { return in_turn }
 
@@ -74,6 +76,8 @@ fn loses_pace(fire: Fire, outlook: Outlook, drops: [Minute], best: [Minute]) -> 
 
 // Calls off the other fires. They stay in the list, since claims on them still count.
 fn with_only(take scenario: Scenario, is_urgent: Bool) -> Scenario {
+  claim result.only_opens_up(old scenario) and (old scenario).only_opens_up(result)
+
   for edit fire in scenario.fires {
     if fire.is_urgent != is_urgent { fire.ends = fire.starts }
   }

@@ -28,14 +28,14 @@ pub spec fn takes_no_more_room(new: Flight, was: Flight) -> Bool {
   every stop in new.stops { stop.task is :turn(_) or was.stops.has(stop) }
 }
 
-// The stop at `index` is a fill. Those before it need no more water, and the rest are unfinished.
+// The stops before `index` need no more water, and the rest are unfinished.
 spec fn is_cut_at(flight: Flight, now: Int, index: Int) -> Bool {
-  flight.stops.get(index)?.task is some(:fill(_)) and every i, stop in flight.stops {
+  index <= flight.stops.size and every i, stop in flight.stops {
     if i < index { stop.task is not :fill(_) or stop.leaves <= now } else { stop.leaves > now }
   }
 }
 
-// These stops can be made. They have all that's finished, and add nothing but a turn.
+// These stops can be made. They have all that's finished, and add to that nothing but a turn.
 spec fn is_free_after(scenario: Scenario, flight: Flight, now: Int, stops: List<Stop>) -> Bool {
   start = Flight { ..flight, stops }
   (every i in 0..stops.size { rules.can_make_stop(scenario, start, i) })
@@ -43,8 +43,23 @@ spec fn is_free_after(scenario: Scenario, flight: Flight, now: Int, stops: List<
     and rules.time_after(start, stops.size) >= now
     and (every i, stop in flight.stops { stop.leaves > now or stops.get(i) == stop })
     and every i, stop in stops {
-      flight.stops.get(i) == stop or (stop.task is :turn(_) and stop.leaves >= now)
+      stop.leaves > now
+        or flight.stops.get(i) == stop
+        or (stop.task is :turn(_) and stop.leaves == now)
     }
+}
+
+// Going home is safe, and leaves the aircraft free to fly more circuits first.
+spec fn can_carry_on(
+  scenario: Scenario,
+  flight: Flight,
+  now: Minute,
+  others: Traffic,
+  home: Flight,
+) -> Bool {
+  can_divert(scenario, flight, now)
+    and is_free_after(scenario, flight, now, home.stops)
+    and is_safe_diversion(scenario, flight, now, others, home)
 }
 
 // It's the same flight as far as its takeoff and its base go, and lands no later.
@@ -52,13 +67,7 @@ spec fn has_same_ends(new: Flight, was: Flight) -> Bool {
   new == Flight { ..was, stops: new.stops, lands: new.lands } and new.lands <= was.lands
 }
 
-proof fn going_home_is_safe(
-  scenario: Scenario,
-  flight: Flight,
-  now: Minute,
-  others: Traffic,
-  home: Flight,
-) {
+proof fn going_home_is_safe(scenario: Scenario, flight: Flight, now: Minute, home: Flight) {
   require rules.is_flyable(scenario, flight) and has_same_ends(home, flight)
   require is_free_after(scenario, flight, now, home.stops)
   require scenario.bases.get(flight.to_base) is some(base)
@@ -69,7 +78,7 @@ proof fn going_home_is_safe(
       base.position,
       home.lands,
     )
-  claim is_safe_diversion(scenario, flight, now, others, home)
+  claim is_safe_alone(scenario, flight, now, home)
 
   rules.same_start(scenario, Flight { ..flight, stops: home.stops }, home, home.stops.size)
 }
@@ -116,7 +125,9 @@ proof fn flying_dry_is_safe(
   first: Size,
   dry: Flight,
 ) {
-  require can_divert(scenario, flight, now) and flight.next_fill(now) == first
+  require can_divert(scenario, flight, now)
+    and is_cut_at(flight, now, first)
+    and now <= flight.lands
   require has_same_ends(dry, flight)
     and dry.lands == flight.lands
     and dry.stops.size == flight.stops.size

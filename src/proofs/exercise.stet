@@ -44,6 +44,7 @@ spec fn only_withdraws(
 
 spec fn Assignment.is_diversion_of(self, was: Assignment, now: Minute) -> Bool {
   self == Assignment { ..was, flight: @flight, is_diverted: true }
+    and @flight.fire == was.flight.fire
     and @flight.carries_on(was.flight, now)
 }
 
@@ -90,7 +91,8 @@ proof fn closure_keeps_history(
 
 // The state in the middle of a closure: only unfinished fills at this place break a rule.
 spec fn Exercise.is_sound_but_for(self, place: Place) -> Bool {
-  rules.is_workable(@scenario, flights_of(@assignments))
+  @has_just_closed(place)
+    and rules.is_workable(@scenario, flights_of(@assignments))
     and are_paired(@assignments, @now)
     and are_claimed_in_order(@assignments)
     and every it in @assignments {
@@ -99,6 +101,52 @@ spec fn Exercise.is_sound_but_for(self, place: Place) -> Bool {
           or rules.has_fit_water(@scenario, it.flight.aircraft, stop)
       }
     }
+}
+
+proof fn redirecting_is_sound(before: Exercise, after: Exercise, index: Int, others: Traffic) {
+  require before.is_sound() and after.scenario == before.scenario and after.now == before.now
+  require 0 <= index < before.assignments.size and after.assignments.size == before.assignments.size
+  require every i, was in before.assignments { i == index or after.assignments[i] == was }
+  require after.assignments[index].pilot == before.assignments[index].pilot
+  require others.tracks(before.scenario, flights_of(before.assignments).without(index))
+  require diversion.is_safe_diversion(
+    before.scenario,
+    before.assignments[index].flight,
+    before.now,
+    others,
+    after.assignments[index].flight,
+  )
+  claim after.is_sound()
+
+  spec (flights, new) = (flights_of(before.assignments), after.assignments[index].flight)
+  prove flights_of(after.assignments) == flights.with_item_at(index, new)
+  diversion.plan_stays_workable(before.scenario, flights, index, before.now, others, new)
+}
+
+// `flying` is the claims, once the one at `index` is redirected.
+proof fn redirect_keeps_history(
+  before: Exercise,
+  index: Int,
+  flying: [Assignment],
+  after: Exercise,
+) {
+  spec claims = claimed_of(before.assignments)
+
+  require after.now == before.now and only_adds_offers(flying, after.assignments)
+  require 0 <= index < claims.size and flying.size == claims.size
+  require every i, was in claims { i == index or flying[i] == was }
+  require flying[index]
+    == Assignment { ..claims[index], flight: flying[index].flight, is_diverted: true }
+  require claims[index].flight.takes_off < before.now
+  require flying[index].flight.carries_on(claims[index].flight, before.now)
+  require history.has_cause(before, after, claims[index].flight, flying[index].flight)
+
+  claim history.is_kept(before, after)
+
+  prove every i, was in claims {
+    after.assignments[i].number == was.number
+      and history.may_become(before, after, was, after.assignments[i])
+  }
 }
 
 // An aircraft's later claims are the same pilot's, so they go back too.
