@@ -218,8 +218,6 @@ fn stops_until_free(scenario: Scenario, flight: Flight, now: Minute, index: Size
   (from, left) = departure(scenario, flight, stops)
   prove if can_divert(scenario, flight, now) {
     every i in 0..index { rules.can_make_stop(scenario, Flight { ..flight, stops }, i) }
-  } by {
-    rules.same_start(scenario, flight, Flight { ..flight, stops }, index)
   }
 
   if left >= now { return stops }

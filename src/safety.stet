@@ -53,9 +53,7 @@ fn fills_before_each_drop(stops: [Stop]) -> Bool {
   }
 
   var is_loaded = false
-  for done, stop in stops {
-    invariant is_loaded == rules.is_loaded_after(stops[..done])
-
+  for stop in stops {
     if stop.task is :drop(_) and not is_loaded { return false }
     if stop.task is not :turn(_) { is_loaded = stop.task is :fill(_) }
   }

@@ -24,8 +24,6 @@ pub proof fn run_can_be_flown(scenario: Scenario, flight: Flight, done: Int, run
   claim rules.position_after(scenario, flight, flight.stops.size)
     == scenario.fires[flight.fire].position
   claim rules.time_after(flight, flight.stops.size) == run.ends()
-
-  prove every i in done..flight.stops.size { rules.can_make_stop(scenario, flight, i) }
 }
 
 pub proof fn fewer_circuits_end_sooner(run: Run, fewer: Run) {

@@ -145,13 +145,10 @@ proof fn flying_dry_is_safe(
 
   claim is_safe_alone(scenario, flight, now, dry) and takes_no_more_room(dry, flight)
 
-  rules.stops_are_in_order(scenario, flight)
   prove every i in 0..dry.stops.size + 1 {
     rules.position_after(scenario, dry, i) == rules.position_after(scenario, flight, i)
       and rules.time_after(dry, i) == rules.time_after(flight, i)
   }
-
-  prove every i in 0..dry.stops.size { rules.can_make_stop(scenario, dry, i) }
 }
 
 // Putting a diversion in place of its flight breaks no rule for any other.
@@ -169,10 +166,6 @@ pub proof fn plan_stays_workable(
   claim rules.is_workable(scenario, flights.with_item_at(index, new))
 
   spec after = flights.with_item_at(index, new)
-  prove every i, flight in after {
-    scenario.aircraft.get(flight.aircraft) is some(aircraft)
-      and flight.from_base == rules.base_after(after[..i], flight.aircraft, aircraft.base)
-  }
 
   prove every place: Place {
     every minute: Int {

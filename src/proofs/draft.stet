@@ -202,7 +202,6 @@ proof fn booking_is_accounted_for(
     sortie_stays_in_its_spans(chart, sortie, flight)
   }
 
-  tracks_one_more(scenario, traffic, traffic_after, flights, flight)
   if rules.is_safe_plan(scenario, flights) {
     limits_hold_with_one_more(scenario, traffic, flights, flight)
   }

@@ -119,7 +119,6 @@ proof fn redirecting_is_sound(before: Exercise, after: Exercise, index: Int, oth
   claim after.is_sound()
 
   spec (flights, new) = (flights_of(before.assignments), after.assignments[index].flight)
-  prove flights_of(after.assignments) == flights.with_item_at(index, new)
   diversion.plan_stays_workable(before.scenario, flights, index, before.now, others, new)
 }
 
@@ -142,11 +141,6 @@ proof fn redirect_keeps_history(
   require history.has_cause(before, after, claims[index].flight, flying[index].flight)
 
   claim history.is_kept(before, after)
-
-  prove every i, was in claims {
-    after.assignments[i].number == was.number
-      and history.may_become(before, after, was, after.assignments[i])
-  }
 }
 
 // An aircraft's later claims are the same pilot's, so they go back too.
@@ -209,7 +203,6 @@ proof fn claims_end_at_the_same_base(all: [Assignment], aircraft: Int, home: Int
 
   if all.last() is some(last) {
     spec earlier = all[..all.size - 1]
-    prove flights_of(all) == flights_of(earlier) + [last.flight]
     claims_end_at_the_same_base(earlier, aircraft, home)
   }
 }
