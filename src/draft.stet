@@ -184,6 +184,7 @@ pub type Draft {
   fleet: List<Readiness>,
   demands: List<Demand>,
   sorties: List<Sortie> = [],
+  rushes_after: Int? = none,
   pub readonly work: Int = 0,  // roughly how many drops the pass tried or booked
 }
   claim @chart.is_for(@scenario)
@@ -198,18 +199,21 @@ pub spec fn Draft.is_around(self, scenario: Scenario, claimed: [Flight]) -> Bool
   identical(@scenario, scenario) and @claimed == claimed
 }
 
-// Plans around the flights that are claimed, with one tactic for each fire.
+// Plans around the flights that are claimed, with one tactic for each fire. After `rushes_after`
+// work, it takes shortcuts that may cost some drops.
 pub fn Draft.new(
   scenario: Scenario,
   chart: Chart,
   now: Minute,
   claimed: [Flight],
   tactics: [Tactic],
+  rushes_after: Int? = none,
 ) -> Draft {
   proved require chart.is_for(scenario)
   claim result.is_around(scenario, claimed)
 
   var draft = Draft.unfilled(scenario, chart, now, claimed, tactics)
+  draft.rushes_after = rushes_after
   draft.fill(max_flights - claimed.size)
   draft.work += draft.demands.sum(demand => demand.drops.size)
   draft
@@ -311,9 +315,11 @@ fn Draft.fill(edit self, most: Int) {
     // An aircraft that would wait on the ground for room is offered to the other fires first.
     is_held_up = sortie.run.first_drop > due and sortie.takes_off > @fleet[sortie.aircraft].at
     @demands[fire].cursor = sortie.run.first_drop
-    if not is_held_up or @work >= max_patient_work { @book(sortie) }
+    if not is_held_up or @work >= max_patient_work or @is_rushed() { @book(sortie) }
   }
 }
+
+fn Draft.is_rushed(self) -> Bool { @rushes_after is some(most) and @work >= most }
 
 // Of the aircraft that can drop soonest, returns the one that spends the least time on each drop.
 fn Draft.best_sortie(edit self, fire: Size, due: Int) -> Sortie? {
@@ -322,7 +328,10 @@ fn Draft.best_sortie(edit self, fire: Size, due: Int) -> Sortie? {
   var best: Sortie? = none
   for aircraft in 0..@fleet.size {
     if best is some(found) and @fleet[aircraft].at >= found.rank { continue }
-    sortie = @best_source(aircraft, fire, due) else continue
+
+    // Looking for room on a crowded day is slow, and a later drop than the best is seldom chosen.
+    latest = if best is some(found) and @is_rushed() { found.rank } else { minutes_per_day }
+    sortie = @best_source(aircraft, fire, due, latest) else continue
     if best is not some(found) or (sortie.rank, sortie.cost) < (found.rank, found.cost) {
       best = sortie
     }
@@ -332,7 +341,13 @@ fn Draft.best_sortie(edit self, fire: Size, due: Int) -> Sortie? {
 }
 
 // Weighs how soon a source gives the first drop against how much time each drop takes.
-fn Draft.best_source(edit self, aircraft: Size, fire: Size, due: Int) -> Sortie? {
+fn Draft.best_source(
+  edit self,
+  aircraft: Size,
+  fire: Size,
+  due: Int,
+  latest: Int = minutes_per_day,
+) -> Sortie? {
   claim if result is some(sortie) { @can_book(sortie) }
 
   soonest = max(due, @fleet[aircraft].at)
@@ -341,7 +356,7 @@ fn Draft.best_source(edit self, aircraft: Size, fire: Size, due: Int) -> Sortie?
     // The circuits only get longer from here.
     least_cost = @demands[fire].tactic.cost(soonest, circuit.period())
     if best is some(found) and least_cost >= found.cost { break }
-    sortie = @earliest_sortie(aircraft, fire, circuit, due) else continue
+    sortie = @earliest_sortie(aircraft, fire, circuit, due, latest) else continue
     if best is not some(found) or sortie.cost < found.cost { best = sortie }
   }
 
@@ -349,13 +364,14 @@ fn Draft.best_source(edit self, aircraft: Size, fire: Size, due: Int) -> Sortie?
 }
 
 // Returns the longest sortie on this circuit whose first drop meets the earliest dry minute that it
-// can, or none if the aircraft can't fly the circuit today.
+// can, or none if the aircraft can't fly the circuit with a first drop by `latest`.
 fn Draft.earliest_sortie(
   edit self,
   index: Size,
   fire: Size,
   circuit: Circuit,
   due: Int,
+  latest: Int,
 ) -> Sortie? {
   proved require @chart.approaches.get(fire) is some(row)
     and row.get(index) is some(it)
@@ -376,7 +392,7 @@ fn Draft.earliest_sortie(
     takes_off = drop - to_first_drop
     lands_by = latest_landing(aircraft, @scenario, takes_off)
     deadline = min(lands_by - homebound, @scenario.fires[fire].ends - 1)
-    if drop > deadline { return none }
+    if drop > deadline or drop > latest { return none }
 
     run = circuit.longest_run(drop, deadline, at_source, at_fire)
     if run.count > 0 {

@@ -76,7 +76,8 @@ type Search {
   tactics: List<Tactic>,
   score: Score? = none,
   flights: List<Flight> = [],
-  work_left: Int,
+  work_left: Int = max_work,
+  rushes_after: Int? = none,  // for each Draft
 }
   claim @chart.is_for(@scenario) and rules.can_join(@scenario, @claimed, @flights)
 
@@ -91,18 +92,12 @@ pub fn plan(scenario: Scenario, now: Minute, claimed: [Flight]) -> List<Flight> 
   if is_mixed { search.put_urgent_first() } else { search.run() }
 }
 
-fn Search.new(
-  scenario: Scenario,
-  chart: Chart,
-  now: Minute,
-  claimed: [Flight],
-  work_left: Int = max_work,
-) -> Search {
+fn Search.new(scenario: Scenario, chart: Chart, now: Minute, claimed: [Flight]) -> Search {
   proved require chart.is_for(scenario)
 
   tactics = scenario.fires.map(fire => Tactic { spacing: fire.pace })
   outlooks = outlook.of_fires(scenario, chart, now, claimed)
-  Search { scenario, chart, now, claimed, outlooks, tactics, work_left }
+  Search { scenario, chart, now, claimed, outlooks, tactics }
 }
 
 // Returns the best plan that it finds, with all fires counting alike.
@@ -150,7 +145,7 @@ fn Search.try_on(edit self, first: Size, end: Size, style: Style, stagger: Int) 
     }
   }
 
-  draft = Draft(@scenario, @chart, @now, @claimed, tactics)
+  draft = Draft(@scenario, @chart, @now, @claimed, tactics, @rushes_after)
   score = @score_of(draft)
   @work_left -= draft.work
   if @score is not some(best) or score < best {

@@ -3,7 +3,7 @@ part of planner
 
 // The other two searches have to find just what they would by themselves, so only this one can be
 // cut short.
-const max_work_for_others = max_work / 8
+const max_work_for_others = max_work / 4
 
 // The urgent fires are planned as if there were no others, and the others get what's left. That can
 // waste aircraft that the fires could have shared. So the plan that ignores the marks is used if it
@@ -17,17 +17,26 @@ fn Search.put_urgent_first(edit self) -> List<Flight> {
   proof rules.stays_safe(@scenario, scenario, @claimed)
   proof rules.stays_safe(scenario, @scenario, @claimed + urgent)
   in_turn = add_other_fires(@scenario, @now, @claimed, urgent)
-  if @is_overwhelmed(alone) { return in_turn }
+
+  // A large day hasn't time for a third search that can only fail.
+  if alone.work_left <= 0 and @is_overwhelmed(in_turn) { return in_turn }
 
   alike = @run()
   if @does_better(alike, in_turn) { alike } else { in_turn }
 }
 
-// On a large day it's too slow to look for a plan that keeps every pace, when the urgent fires lose
-// theirs even alone, and arithmetic says that the fleet is never enough for all.
-fn Search.is_overwhelmed(self, alone: Search) -> Bool {
-  alone.work_left <= 0
-    and alone.score?.while_coverable != 0
+// Arithmetic says that the fleet is never enough, and this plan is overdue a quarter of the time.
+fn Search.is_overwhelmed(self, flights: [Flight]) -> Bool {
+  var coverable = 0, overdue = 0
+  for index, fire in @scenario.fires {
+    minutes = @outlooks[index].coverable
+    coverable += minutes.count_in(fire.starts, fire.ends)
+    for span in overdue_spans(fire, drops_on(index, @claimed, flights)) {
+      overdue += minutes.count_in(span.from, span.until)
+    }
+  }
+
+  4 * overdue > coverable
     and @outlooks.any(it => it.sustainable.is_empty() and not it.coverable.is_empty())
 }
 
@@ -124,7 +133,9 @@ fn add_other_fires(
   }
 
   chart = Chart(rest, returning: lulls.size)
-  var search = Search(rest, chart, now, booked, max_work_for_others), flights = search.run()
+  var search = Search(rest, chart, now, booked)
+  (search.work_left, search.rushes_after) = (max_work_for_others, max_work_for_others)
+  var flights = search.run()
   for edit flight in flights {
     if lulls.get(flight.aircraft - scenario.aircraft.size) is some(lull) {
       flight.aircraft = lull.aircraft
