@@ -27,6 +27,15 @@ pub fn Session.call(edit self, method: Str, path: Url, body: Str = "") -> Text {
   reply.text()
 }
 
+// Returns false for a 409, and true for a 200.
+pub fn Session.try_put(edit self, path: Url, body: Str) -> Bool {
+  began = Clock.monotonic()
+  sent = @api.send(path, web.Request { method: "PUT", body: :bytes("application/json", body) })
+  @slowest = max(@slowest, Clock.monotonic() - began)
+  if sent.status() != 200 and sent.status() != 409 { panic("a command failed") }
+  sent.status() == 200
+}
+
 pub fn Session.sign_up(edit self, name: Str) {
   body = json.object().put("name", name).put("password", "a long password").finish()
   token = json.decode<Joined>(@call("POST", "/join", body)).token
