@@ -1,5 +1,5 @@
-// Marks fires urgent, redirects flights and puts fires out in the largest exercises, and prints each
-// one's slowest command. Any reply but a 2xx fails the script, except for a redirect's 409.
+// Marks fires urgent, redirects flights and puts fires out in the largest exercises, and prints
+// each one's slowest command. Any reply but a 2xx fails the script, except for a redirect's 409.
 import exec
 import json { Json }
 import /test/days { Shape, close_lake, enter, queues }
@@ -26,8 +26,13 @@ fn launch(edit session: Session, id: Str) -> List<Assignment> {
 fn move_fleet(edit session: Session, id: Str, name: Str) {
   flying = launch(edit session, id)
   session.slowest = 0s
-  for i in 0..19 { _ = session.call("PUT", "/exercises/{id}/fires/n{i}/urgency") }
-  for i in 4..19 { _ = session.call("DELETE", "/exercises/{id}/fires/n{i}/urgency") }
+  for i in 0..19 {
+    _ = session.call("PUT", "/exercises/{id}/fires/n{i}/urgency")
+  }
+
+  for i in 4..19 {
+    _ = session.call("DELETE", "/exercises/{id}/fires/n{i}/urgency")
+  }
 
   var redirected = 0
   for flight in flying.first_items(5) {
@@ -51,7 +56,10 @@ fn main() {
   for i in 0..80 { session.sign_up("pilot-n{i}") }
   session.act_as("ann")
 
-  for shape in Shape.all { move_fleet(edit session, enter(edit session, shape), shape.name) }
+  for shape in Shape.all {
+    move_fleet(edit session, enter(edit session, shape), shape.name)
+  }
+
   for queue in queues() {
     move_fleet(edit session, close_lake(edit session, queue), "{queue.ponds.size} ponds")
   }

@@ -292,6 +292,18 @@ test "a dismissed trainee's claims are offered again" with scenarios {
   })
 }
 
+test "a pilot who was dismissed in the air can report once enrolled again" with scenarios {
+  with_class((path, ann, tom, _) => {
+    toms = assignment_of(tom, path, "A1")
+    expect tom.put("{toms}/claim", "").status() == 200 and set_clock(ann, path, "10:12") == 200
+    expect ann.delete("{path}/trainees/tom").status() == 204
+    expect tom.put("{toms}/drops/1", "").status() == 404
+      and ann.put("{toms}/drops/1", "").status() == 403
+    expect ann.put("{path}/trainees/tom", "").status() == 204
+    expect tom.put("{toms}/drops/1", "").int_at("drops_reported") == 1
+  })
+}
+
 test "when two pilots claim at once, one gets it" with scenarios {
   with_class((path, _, tom, una) => {
     first = assignment_of(tom, path, "A1")
@@ -691,6 +703,27 @@ fn lapses(report: Reply, index: Int) -> List<Text> {
   gaps_beginning(report, index, report.text_at("fires.{index}.gaps.0.until"), "18:59")
 }
 
+// The gaps over one of the example day's fires, worked out from what pilots are shown.
+fn gaps_in_timetables(client: TestClient, path: Str, name: Str) -> List<Text> {
+  board = client.get("{path}/assignments")
+  var times: List<Text> = ["10:00", "20:30"]
+  for i in 0..board.int_at("assignments.size") {
+    for stop in stops_of(
+      client.get("{path}/assignments/{board.int_at("assignments.{i}.number")}")
+    ) {
+      if stop.starts_with("drop") and stop.contains(name) { times.push(stop.last_bytes(5)) }
+    }
+  }
+
+  times.sort()
+  var gaps = List<Text>()
+  for i in 1..times.size {
+    if at(times[i]) - at(times[i - 1]) > 4 { gaps.push("{times[i - 1]}-{times[i]}") }
+  }
+
+  gaps
+}
+
 test "an urgent fire comes first in the offers, until it's unmarked" with scenarios {
   with_server(() => {
     ann = sign_up("ann")
@@ -704,7 +737,7 @@ test "an urgent fire comes first in the offers, until it's unmarked" with scenar
     expect entered.json_at("fires.0.urgent") == "false"
       and entered.json_at("fires.1.urgent") == "true"
     expect lapses(gaps, 1) == [] and gaps.text_at("fires.1.gaps.0.until") <= "10:16"
-    expect gaps.int_at("fires.0.gaps.size") > 0
+    expect gaps_beginning(gaps, 0, "10:00", "20:30") == gaps_in_timetables(ann, path, "Sertã")
 
     expect ann.delete(urgency).status() == 204 and ann.get("{path}/gaps").body == before.body
     expect ann.get("{path}/scenario").json_at("fires.1.urgent") == "false"

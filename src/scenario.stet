@@ -44,6 +44,7 @@ pub data Fire {
 // A fire that hasn't started by then is called off.
 pub fn Fire.end_at(edit self, now: Minute) { (@starts, @ends) = (min(@starts, now), now) }
 
+// It never burns.
 pub fn Fire.is_called_off(self) -> Bool { @starts == @ends }
 
 // An aircraft begins the day at `base`, with full tanks, and is refueled after each landing.
