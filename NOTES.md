@@ -5,6 +5,10 @@
 - **May a redirected flight use the fuel that an earlier change left it?** Today "no later" means
   than its present landing. So a flight that was sent home can seldom be redirected, and the way to
   move aircraft off a fire is to redirect them before putting it out.
+- **May an urgent fire's first drop be a little late, to keep another fire's pace all day?** Today
+  only if the urgent fire would begin with a gap anyway, and then by 5 minutes at most. Otherwise
+  rule 11 wins, and the other fire gets what's left. About one drawn day in a thousand that kept
+  every pace from its first drops was such a case.
 
 ## Rules that must always hold
 
@@ -40,13 +44,14 @@
   takes one minute. Fuel is counted in minutes, at one rate.
 - An aircraft starts the day at its base with full tanks, and takes `refuel_minutes` after every
   landing. Duty hours belong to the aircraft's crew, and not to the trainee who plays them.
-- An offer serves one fire, and lands at the base nearest that fire that suits the aircraft.
-  Nothing takes off before sunrise or its duty, and no flight is made just to move an aircraft.
+- An offer serves one fire, and lands at the base nearest that fire that suits the aircraft. One
+  that's fitted in before an urgent flight lands where that one takes off. Nothing takes off before
+  sunrise or its duty, and no flight is made just to move an aircraft.
 - Plans are compared by the squares of the minutes by which gaps exceed the pace, which favors
   several short gaps to one long one.
 - Urgent fires come first in the offers, and count alike among themselves. The other fires get
   what's left, and count alike too. A day that keeps every pace unmarked still keeps them. Marking
-  or unmarking a fire changes no claim.
+  or unmarking a fire changes no claim, and a new fire can't be entered as urgent.
 - The hours in which enough aircraft are on duty to keep the pace come first, and drops are spread
   out at a slower pace only outside them. Time that no aircraft can cover, before the first can
   arrive or after the last must leave, only breaks ties, though it's still reported as a gap. A plan
