@@ -2,6 +2,7 @@
 // would notice if a rule were weakened or removed.
 import ./exercise { Closure }
 import ./samples { valley }
+import ./scenario { Fire }
 
 fn drill(instructor: Str) -> Exercise {
   trainees = Set<Text>.of(["tom", "una"])
@@ -139,4 +140,33 @@ test "a closure leaves what was flown as it was, and puts off no landing" {
 
   if closed.assignments.size > 0 { closed.scenario.aircraft[0].endurance_minutes += 10 }
   expect is_sound(closed) and not is_allowed("ann", state => state.save("0", closed), saved)
+}
+
+test "a redirect goes to a burning fire, and leaves each past drop on its own" {
+  var saved = under_way()
+  saved.scenario.fires.push(Fire { ..saved.scenario.fires[0], name: "Next door" })
+  var sent = copy saved
+  sent.redirect(1, 1)
+  expect is_allowed("ann", state => state.save("0", sent), saved)
+  expect not is_allowed("tom", state => state.save("0", sent), saved)
+
+  // Each of these is safe to fly, so only the rule on history refuses it.
+  match each(0..4) {
+    0 => sent.assignments[0].flight.stops[1].task = :drop(1)
+    1 => sent.assignments[0].flight.fire = 0
+    2 => sent.assignments[1].flight.fire = 1
+    else => sent.scenario.fires[1].starts = 603
+  }
+
+  expect is_sound(sent) and not is_allowed("ann", state => state.save("0", sent), saved)
+}
+
+test "flights are sent home only in the change that puts their fire out" {
+  saved = under_way()
+  var out = copy saved
+  expect out.put_out(0) == Closure { diverted: [1], withdrawn: [saved.assignments[1].number] }
+  expect is_allowed("ann", state => state.save("0", out), saved)
+
+  out.scenario.fires[0].ends += 1
+  expect is_sound(out) and not is_allowed("ann", state => state.save("0", out), saved)
 }
