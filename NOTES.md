@@ -2,13 +2,13 @@
 
 ## Open questions
 
-- **May a redirected flight use the fuel that an earlier change left it?** Today "no later" means
-  than its present landing. So a flight that was sent home can seldom be redirected, and the way to
-  move aircraft off a fire is to redirect them before putting it out.
-- **May an urgent fire's first drop be a little late, to keep another fire's pace all day?** Today
-  only if the urgent fire would begin with a gap anyway, and then by 5 minutes at most. Otherwise
-  rule 11 wins, and the other fire gets what's left. About one drawn day in a thousand that kept
-  every pace from its first drops was such a case.
+- **What should happen when a crew's new end of duty is too early for a claimed flight?** Claims
+  have to stay as they are, but that flight would then land without its reserve of duty time. Rule 1
+  wins, so today the change gets 409 `duty_too_short`, which tells the earliest time that's allowed.
+  The other way would be to withdraw such claims and call flights home, which changes rule 9.
+- **Should a flight that has already landed count for that?** Today it does, since rule 1 is about
+  every assignment. With a reserve of 30 minutes, a crew that landed at 11:42 can't go home before
+  12:12, even once the clock has passed that.
 
 ## Rules that must always hold
 
@@ -30,6 +30,9 @@
     its planned base, no later. A refused command changes nothing.
 11. Offers to other fires never cost urgent fires a pace that they would keep, with the same claims,
     if the other fires were offered nothing.
+12. With nothing claimed, changing when a crew's duty ends gives the offers and gaps that entering
+    the aircraft with that time would, apart from their numbers. A request to change it that doesn't
+    answer 200 changes nothing.
 
 ## Other rules
 
@@ -52,6 +55,8 @@
 - Urgent fires come first in the offers, and count alike among themselves. The other fires get
   what's left, and count alike too. A day that keeps every pace unmarked still keeps them. Marking
   or unmarking a fire changes no claim, and a new fire can't be entered as urgent.
+- An urgent fire's first drop is made late for another fire only if it would begin with a gap
+  anyway, and then by 5 minutes at most. Otherwise rule 11 wins.
 - The hours in which enough aircraft are on duty to keep the pace come first, and drops are spread
   out at a slower pace only outside them. Time that no aircraft can cover, before the first can
   arrive or after the last must leave, only breaks ties, though it's still reported as a gap. A plan
@@ -79,7 +84,8 @@
   If the same flight is offered again after a withdrawal, it has a new number.
 - A redirected flight turns where it is, loses an unfinished fill, and takes any water on board
   straight to the new fire. Then it carries on as after a closure. It keeps its number, pilot,
-  finished stops and reports, its circuits go on counting, and other claims stay.
+  finished stops and reports, its circuits go on counting, and other claims stay. It lands no later
+  than its present landing, even if an earlier change brought that forward.
 - A redirect gets 404 or 410 for the assignment, then 400 for an unknown fire, and then 409
   `not_airborne`. Naming the present fire changes nothing. Any other gets 409 `not_burning` if it
   hasn't started or has ended, and 409 `cannot_serve` if the flight could make no drop there. That
@@ -91,12 +97,17 @@
   never refused because of the plan.
 - Nothing drops on a fire before it starts or once it has ended. A diverted aircraft that would be
   early takes longer over the leg to its new water.
+- A crew's duty can be set to end at any time after it starts, even one that the clock has passed,
+  if each of its aircraft's claimed flights still lands with the reserve. Claims stay as they are,
+  and their minutes of duty left count to the new time. The offers are replanned from the present
+  minute, unless the time is the one that it already has, which changes nothing.
 - When a trainee is dismissed, or their exercise is deleted, repeating any of their earlier writes
   by its idempotency key gets 409 `already_done` in place of the old reply.
 - Entries can't be removed, or edited except by those commands. Their names are unique within a
   list, ignoring case.
-- A source's or a new fire's name has to fit in a path. So it can't have a control character such as
-  a tab, and no part of it between `/`, `\` or `;` can be just `.` or `..`.
+- The name of a source, or of a new fire or aircraft, has to fit in a path. So it can't have a
+  control character such as a tab, and no part of it between `/`, `\` or `;` can be just `.` or
+  `..`. An aircraft that was saved with such a name still flies, but its duty can't be changed.
 - Anyone may join, and any instructor may enroll any member, with no invitation or code.
 - An instructor has at most 100 exercises. Each has at most 200 trainees, 40 bases, 40 sources,
   20 fires, 80 aircraft and 1,000 assignments. If a day would take more assignments, its end is
