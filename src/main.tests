@@ -397,17 +397,20 @@ fn source_called(name: Str) -> Text { reservoir.replace(`"Cabril"`, json.quote(n
 
 fn fire_called(name: Str) -> Text { fire.replace(`"Sertã"`, json.quote(name)) }
 
-test "a source or a fire can't have a name that no path can hold" with scenarios {
+test "a source, a fire or an aircraft can't have a name that no path can hold" with scenarios {
   with_server(() => {
     ann = sign_up("ann")
     path = create_exercise(ann)
+    expect ann.post("{path}/bases", base).status() == 201
     for name in ["Cabril\tnorte", ".."] {
       expect ann.post("{path}/sources", source_called(name)).status() == 400
       expect ann.post("{path}/fires", fire_called(name)).status() == 400
+      expect ann.post("{path}/aircraft", fire_boss(name)).status() == 400
     }
 
     expect ann.post("{path}/sources", source_called("Sta. Luzia / Zêzere")).status() == 201
     expect ann.post("{path}/fires", fire_called("Sta. Luzia / Zêzere")).status() == 201
+    expect ann.post("{path}/aircraft", fire_boss("Bravo 2/PT")).status() == 201
   })
 }
 

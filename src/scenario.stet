@@ -120,8 +120,8 @@ pub fn Scenario.add_base(edit self, take base: Base) {
 
 const path_separators = ascii_set(`/\;`)
 
-// Commands name a source or a fire in their path. The server refuses a path that has a control
-// byte, or a part that's . or ..
+// Commands name a source, a fire or an aircraft in their path. The server refuses a path that has a
+// control byte, or a part that's . or ..
 fn can_be_in_path(name: Str) -> Bool {
   name.bytes.all(byte => byte is not 0..=0x1f | 0x7f)
     and name.split_in(path_separators).all(part => part is not "." | "..")
@@ -147,6 +147,11 @@ pub fn Scenario.add_fire(edit self, take fire: Fire) {
 }
 
 pub fn Scenario.add_aircraft(edit self, take new: Aircraft) {
+  error.check(
+    can_be_in_path(new.name),
+    "an aircraft's name can't have a control character, or a part that's . or ..",
+  )
+
   error.check(new.duty_starts < new.duty_ends, "duty must end after it starts")
   error.check(new.endurance_minutes > @reserve_minutes, "endurance must be more than the reserve")
   error.check(@bases[new.base].suits.has(new.kind), "that base doesn't suit this kind of aircraft")
