@@ -4,7 +4,7 @@
 
 - **What should happen when a crew's new end of duty is too early for a claimed flight?** Claims
   have to stay as they are, but that flight would then land without its reserve of duty time. Rule 1
-  wins, so today the change gets 409 `duty_too_short`, which tells the earliest time that's allowed.
+  wins, so today the change gets 409 `duty_too_short`, which names the last such flight.
   The other way would be to withdraw such claims and call flights home, which changes rule 9.
 - **Should a flight that has already landed count for that?** Today it does, since rule 1 is about
   every assignment. With a reserve of 30 minutes, a crew that landed at 11:42 can't go home before

@@ -103,6 +103,24 @@ pub fn Exercise.edit_scenario(edit self, make_edit: fn(edit Scenario) fails erro
   @replan()
 }
 
+// Claims stay as they are, so a time is refused if one of them would land without its reserve.
+pub fn Exercise.set_duty_end(edit self, aircraft: Size, ends: Minute) {
+  error.check(@scenario.aircraft[aircraft].duty_starts < ends, "duty must end after it starts")
+  if ends == @scenario.aircraft[aircraft].duty_ends { return }
+
+  claims = @assignments.filter(it => it.pilot is not none and it.flight.aircraft == aircraft)
+  if claims.last_where(it => it.flight.lands + @scenario.reserve_minutes > ends) is some(late) {
+    fail error.conflict(
+      "assignment {late.number} is claimed, and would be left without its reserve of duty time",
+      code: "duty_too_short",
+    )
+  }
+
+  earlier = @take_offers()
+  @scenario.aircraft[aircraft].duty_ends = ends
+  @make_offers(earlier)
+}
+
 fn Exercise.replan(edit self) {
   claim if (old self).is_sound() { @is_sound() }
   claim only_adds_offers(claimed_of(old @assignments), @assignments)

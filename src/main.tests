@@ -793,6 +793,179 @@ test "any fire that can be entered can be marked and put out by that name" with 
   })
 }
 
+fn end_duty(client: TestClient, path: Str, aircraft: Str, time: Str) -> Reply {
+  body = json.object().put("duty_ends", time).finish()
+  client.put("{path}/aircraft/{aircraft.percent_encode()}/duty", body)
+}
+
+// Runs a scene on README.md's example day, and gives it the instructor.
+fn on_example_day(scene: fn(Str, TestClient)) {
+  with_server(() => {
+    ann = sign_up("ann")
+    scene(enter_example_day(ann), ann)
+  })
+}
+
+fn whole_exercise(client: TestClient, path: Str) -> Text {
+  client.get("{path}/scenario").body + board_and_gaps(client, path)
+}
+
+// The assignments of one aircraft, by takeoff time.
+fn flights_of(client: TestClient, path: Str, aircraft: Str) -> List<Reply> {
+  board = client.get("{path}/assignments")
+  var flights = List<Reply>()
+  for i in 0..board.int_at("assignments.size") {
+    if board.text_at("assignments.{i}.aircraft") == aircraft {
+      flights.push(client.get("{path}/assignments/{board.int_at("assignments.{i}.number")}"))
+    }
+  }
+
+  flights
+}
+
+fn serta_gaps(client: TestClient, path: Str) -> List<Text> {
+  gaps_beginning(client.get("{path}/gaps"), 0, "00:00", "23:59")
+}
+
+test "a crew that goes home early leaves gaps, until its duty is put back" with scenarios {
+  on_example_day((path, ann) => {
+    changed = end_duty(ann, path, "A3", "15:00")
+    expect changed.status() == 200 and changed.body == fire_boss("A3").replace("20:00", "15:00")
+    expect ann.get("{path}/scenario").json_at("aircraft.2") == changed.body
+    expect ann.get("{path}/assignments").int_at("assignments.size") == 8
+    [only] = flights_of(ann, path, "A3") else panic("A3 should have one offer")
+    expect (only.text_at("takes_off"), only.text_at("lands")) == ("11:24", "13:50")
+    expect only.int_at("minutes_left_on_landing.duty") == 70
+    gaps = serta_gaps(ann, path)
+    expect gaps.size == 20 and gaps[1] == "14:40-14:48"
+
+    before = whole_exercise(ann, path)
+    kill()
+    start([])
+    expect whole_exercise(ann, path) == before
+
+    expect end_duty(ann, path, "A3", "20:00").status() == 200
+    expect ann.get("{path}/assignments").int_at("assignments.size") == 10
+    expect serta_gaps(ann, path) == ["10:00-10:12", "19:24-20:30"]
+  })
+}
+
+test "crews that stay on fly until the last light" with scenarios {
+  on_example_day((path, ann) => {
+    fleet = ["A1", "A2", "A3"]
+    for name in fleet { expect end_duty(ann, path, name, "21:00").status() == 200 }
+    landings = fleet.flat_map(name => flights_of(ann, path, name).map(it => it.text_at("lands")))
+    expect landings.max() == "19:58"
+    expect serta_gaps(ann, path) == ["10:00-10:12", "19:52-20:30"]
+  })
+}
+
+test "a duty may end at a time that the clock has passed" with scenarios {
+  on_example_day((path, ann) => {
+    expect end_duty(ann, path, "a3", "09:00").status() == 200
+    expect flights_of(ann, path, "A3").is_empty() and serta_gaps(ann, path).size == 32
+  })
+}
+
+// Runs a scene on the example day at 10:30, with Tom flying assignment 1, and Una flying 2, which
+// is A2's and lands at 11:42. It's given the instructor and Una.
+fn with_two_flying(scene: fn(Str, TestClient, TestClient)) {
+  on_example_day((path, ann) => {
+    pilots = ["tom", "una"].map(name => enroll(ann, path, name))
+    for i, pilot in pilots {
+      expect pilot.put("{path}/assignments/{i + 1}/claim", "").status() == 200
+    }
+
+    expect set_clock(ann, path, "10:30") == 200
+    scene(path, ann, pilots[1])
+  })
+}
+
+test "claims stay as they are, but for their minutes of duty left" with scenarios {
+  with_two_flying((path, ann, _) => {
+    before = [1, 2].map(number => ann.get("{path}/assignments/{number}"))
+    expect end_duty(ann, path, "A2", "15:00").status() == 200
+    expect ann.get("{path}/assignments/1").body == before[0].body
+
+    second = ann.get("{path}/assignments/2")
+    expect second.body == before[1].body.replace(`"duty":498`, `"duty":198`)
+    expect second.text_at("lands") == "11:42" and second.json_at("diverted") == "false"
+    expect second.int_at("minutes_left_on_landing.duty") == 198
+    expect flights_of(ann, path, "A2").all(it => it.text_at("lands") <= "14:30")
+  })
+}
+
+test "a duty can't end so soon that a flight, in the air or landed, loses its reserve"
+    with scenarios {
+  with_two_flying((path, ann, _) => {
+    expect set_clock(ann, path, each("10:30", "11:42", "16:00")) == 200
+    before = whole_exercise(ann, path)
+    for time in ["09:00", "11:00", "11:42", "12:11"] {
+      refused = end_duty(ann, path, "A2", time)
+      expect refused.status() == 409 and refused.text_at("error") == "duty_too_short"
+      expect refused.text_at("message").starts_with("assignment 2 ")
+    }
+
+    expect end_duty(ann, path, "A2", "08:00").status() == 400
+    expect whole_exercise(ann, path) == before
+    expect end_duty(ann, path, "A2", "12:12").status() == 200
+    expect ann.get("{path}/assignments/2").int_at("minutes_left_on_landing.duty") == 30
+  })
+}
+
+test "a claim that hasn't taken off holds its crew too, until it's given back" with scenarios {
+  with_two_flying((path, ann, una) => {
+    next = assignment_of(una, path, "A2", 1)
+    number = una.put("{next}/claim", "").int_at("number")
+    for time in ["12:11", "12:12"] {
+      expect end_duty(ann, path, "A2", time).text_at("message").starts_with("assignment {number} ")
+    }
+
+    expect una.delete("{next}/claim").status() == 204
+    expect end_duty(ann, path, "A2", "12:12").status() == 200 and una.get(next).status() == 410
+  })
+}
+
+test "a change of duty that's refused, or that names the present time, changes nothing"
+    with scenarios {
+  on_example_day((path, ann) => {
+    (tom, bob) = (enroll(ann, path, "tom"), sign_up("bob"))
+    before = whole_exercise(ann, path)
+    expect end_duty(ann, path, "A1", "20:00").body == fire_boss("A1")
+    for time in ["07:59", "08:00", "24:00", "9:00"] {
+      expect end_duty(ann, path, "A1", time).status() == 400
+    }
+
+    expect ann.put("{path}/aircraft/A1/duty", `{}`).status() == 400
+    expect end_duty(ann, path, "A9", "15:00").status() == 404
+    expect end_duty(tom, path, "A1", "15:00").status() == 403
+    expect end_duty(bob, path, "A1", "15:00").status() == 404
+    expect whole_exercise(ann, path) == before
+  })
+}
+
+test "any aircraft that can be entered can have its duty changed by that name" with scenarios {
+  with_server(() => {
+    ann = sign_up("ann")
+    for name in odd_names() {
+      path = create_exercise(ann)
+      expect ann.post("{path}/bases", base).status() == 201
+      entered = ann.post("{path}/aircraft", fire_boss(name))
+      if entered.status() == 201 {
+        expect end_duty(ann, path, name, "15:00").body == entered.body.replace("20:00", "15:00")
+      } else {
+        expect entered.status() == 400
+      }
+    }
+
+    path = enter_example_day(ann)
+    expect ann.post("{path}/aircraft", fire_boss("..")).status() == 400
+    expect ann.post("{path}/aircraft", fire_boss("Bravo 2/PT")).status() == 201
+    expect end_duty(ann, path, "Bravo 2/PT", "15:00").status() == 200
+    expect ann.get("{path}/scenario").text_at("aircraft.3.duty_ends") == "15:00"
+  })
+}
+
 // The next two tests find each route by themselves, and copy the requests that are sent here.
 fn set_up_customer(name: Str) -> Customer {
   instructor = sign_up(name)
@@ -819,6 +992,7 @@ fn set_up_customer(name: Str) -> Customer {
   expect instructor.delete("{path}/fires/Village/urgency").status() == 204
   expect instructor.put("{flown}/fire", `{"fire":"Village"}`).status() == 200
   expect instructor.put("{path}/fires/Village/out", "").status() == 200
+  expect end_duty(instructor, path, "A3", "15:00").status() == 200
 
   next = assignment_of(trainee, path, "A2")
   expect trainee.put("{next}/claim", "").status() == 200
@@ -886,6 +1060,7 @@ fn pry(outsider: TestClient, path: Str) {
   _ = outsider.put("{path}/fires/{serta}/out", "")
   _ = outsider.put("{path}/fires/{serta}/urgency", "")
   _ = send_to(outsider, path, 1, "Sertã")
+  _ = end_duty(outsider, path, "A1", "09:00")
   _ = outsider.put("{path}/clock", `{"now":"10:05"}`)
   _ = outsider.post("{path}/aircraft", fire_boss("A1"))
   _ = outsider.delete("{path}/trainees/tom")
