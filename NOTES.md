@@ -9,6 +9,9 @@
 - **Should a flight that has already landed count for that?** Today it does, since rule 1 is about
   every assignment. With a reserve of 30 minutes, a crew that landed at 11:42 can't go home before
   12:12, even once the clock has passed that.
+- **Is a failure in the middle of a save a fair exception to rule 12?** The request then gets 500 or
+  no answer, and the store can't tell whether the change reached the disk. It's saved whole or not
+  at all, and sending it again is safe. That's so of every write.
 
 ## Rules that must always hold
 
@@ -32,7 +35,7 @@
     if the other fires were offered nothing.
 12. With nothing claimed, changing when a crew's duty ends gives the offers and gaps that entering
     the aircraft with that time would, apart from their numbers. A request to change it that doesn't
-    answer 200 changes nothing.
+    answer 200 changes nothing, unless the server or its disk fails while saving it.
 
 ## Other rules
 

@@ -232,6 +232,63 @@ fn take_command(edit exercise: Exercise, edit rng: Rng, name: Str) {
   }
 }
 
+// The same exercise at the same minute, with this fleet entered in place of its own.
+fn entered_again(exercise: Exercise, fleet: [Aircraft]) -> Exercise {
+  var fresh = Exercise {
+    name: "Drill",
+    instructor: "ann",
+    scenario: Scenario { ..exercise.scenario, aircraft: [] },
+    now: exercise.now,
+  }
+
+  fresh.edit_scenario(it => for aircraft in fleet { it.add_aircraft(aircraft) })
+  fresh
+}
+
+// It's refused just when the time isn't after the duty starts, or a claim would lose its reserve.
+fn end_duty(edit exercise: Exercise, index: Size, ends: Minute) {
+  before = copy exercise
+  var wanted = copy before.scenario
+  wanted.aircraft[index].duty_ends = ends
+  claims = before.assignments.filter(it => it.pilot is not none)
+  duty_left = claims.filter(it => it.flight.aircraft == index).map(it => ends - it.flight.lands)
+  status: Int = {
+    exercise.set_duty_end(index, ends)
+    200
+  } catch e {
+    e.status
+  }
+
+  if ends <= wanted.aircraft[index].duty_starts {
+    expect status == 400 and exercise == before
+  } else if duty_left.any(left => left < wanted.reserve_minutes) {
+    expect status == 409 and exercise == before
+  } else if wanted == before.scenario {
+    expect status == 200 and exercise == before
+  } else {
+    expect status == 200 and exercise.scenario == wanted
+    expect exercise.assignments.filter(it => it.pilot is not none) == claims
+    if claims.is_empty() {
+      fresh = entered_again(exercise, wanted.aircraft)
+      expect exercise.flights() == fresh.flights()
+      for fire in 0..wanted.fires.size { expect exercise.gaps_over(fire) == fresh.gaps_over(fire) }
+    }
+  }
+}
+
+// Most of the times are within a minute of one at which the answer changes.
+fn end_some_duty(edit exercise: Exercise, edit rng: Rng) {
+  index = rng.below(exercise.scenario.aircraft.size)
+  Aircraft { duty_starts, duty_ends, .. } = exercise.scenario.aircraft[index]
+  var times: List<Int> = [duty_starts, duty_ends, exercise.now, 1_439, rng.below(1_440)]
+  for flight in exercise.flights().filter(it => it.aircraft == index).first_items(4) {
+    times.push(flight.lands + exercise.scenario.reserve_minutes)
+  }
+
+  ends = Minute.of(one_of(edit rng, times) + between(edit rng, -1, 1)) else return
+  end_duty(edit exercise, index, ends)
+}
+
 // By the chord through the Earth, which is another formula than the program's.
 fn kilometers(a: Position, b: Position) -> F64 {
   (north_a, east_a) = (F64(a.north).to_radians() / 1e6, F64(a.east).to_radians() / 1e6)
@@ -446,6 +503,28 @@ test "the rules hold too when the instructor moves the fleet" {
   play(seed: each(0..50), fleet: 5, steps: 40, take_one: take_command)
 }
 
+test "the rules hold too when crews go home early or stay on" {
+  set_time_limit(120s)
+  play(seed: each(0..40), fleet: 5, steps: 40, take_one: (exercise, rng, name) => {
+    if rng.below(3) == 0 {
+      end_some_duty(edit exercise, edit rng)
+    } else {
+      take_command(edit exercise, edit rng, name)
+    }
+  })
+}
+
+test "with nothing claimed, a new end of duty is planned as if it had been entered" {
+  set_time_limit(120s)
+  play(seed: each(0..30), fleet: 5, steps: 12, take_one: (exercise, rng, _) => {
+    match rng.below(6) {
+      0 => exercise.advance_to(exercise.now + [1, 25, 60][rng.below(3)])
+      1 => exercise.edit_scenario(it => it.fires[0].is_urgent = not it.fires[0].is_urgent)
+      else => end_some_duty(edit exercise, edit rng)
+    }
+  })
+}
+
 test "a source may close just after the day's first takeoff, before any fire has started" {
   set_time_limit(120s)
 
@@ -557,6 +636,19 @@ test "flights may be redirected and sent home anywhere on Earth, at the ends of 
     fly_a_while(edit exercise, edit rng)
     before = copy exercise
     put_out(edit exercise, fire)
+    expect_sound_step(before, exercise)
+  }
+}
+
+test "a duty may change anywhere on Earth, at the ends of every range" (seed: u64) {
+  set_time_limit(120s)
+
+  var rng = random.new(seed)
+  var exercise = extreme_exercise(edit rng)
+  for step in 0..6 {
+    if step == 3 { fly_a_while(edit exercise, edit rng) }
+    before = copy exercise
+    end_some_duty(edit exercise, edit rng)
     expect_sound_step(before, exercise)
   }
 }

@@ -944,6 +944,39 @@ test "a change of duty that's refused, or that names the present time, changes n
   })
 }
 
+test "of a claim and an end of duty that's too soon for it, sent at once, one is refused"
+    with scenarios {
+  with_class((path, ann, tom, _) => {
+    first = assignment_of(tom, path, "A1")
+    (claimed, changed) = simulate(
+      only: [],
+      () => tasks.all(() => tom.put("{first}/claim", ""), () => end_duty(ann, path, "A1", "12:00")),
+    )
+
+    ends = ann.get("{path}/scenario").text_at("aircraft.0.duty_ends")
+    expect (claimed.status(), changed.status(), ends) is (200, 409, "20:00") | (410, 200, "12:00")
+    expect flights_of(ann, path, "A1").all(it => it.int_at("minutes_left_on_landing.duty") >= 30)
+  })
+}
+
+test "whatever fails, a change of duty is saved whole or not at all, and can be sent again"
+    with scenarios {
+  on_example_day((path, ann) => {
+    before = whole_exercise(ann, path)
+    changed = simulate(() => end_duty(ann, path, "A3", "15:00"))
+    after = whole_exercise(ann, path)
+    expect end_duty(ann, path, "A3", "15:00").status() == 200 and serta_gaps(ann, path).size == 20
+    if after == before {
+      expect changed.end is not :status(200)
+    } else {
+      expect after == whole_exercise(ann, path)
+
+      // The store answers 500 when a save is cut short, since it can't tell what reached the disk.
+      if changed.end is :status(status) { expect status is 200 | 500 }
+    }
+  })
+}
+
 test "any aircraft that can be entered can have its duty changed by that name" with scenarios {
   with_server(() => {
     ann = sign_up("ann")
