@@ -1,5 +1,6 @@
-// Marks fires urgent, redirects flights and puts fires out in the largest exercises, and prints
-// each one's slowest command. Any reply but a 2xx fails the script, except for a redirect's 409.
+// Marks fires urgent, changes duties, redirects flights and puts fires out in the largest
+// exercises, and prints each one's slowest command. Any reply but a 2xx fails the script, except
+// for a redirect's 409.
 import exec
 import json { Json }
 import /test/days { Shape, close_lake, enter, queues }
@@ -32,6 +33,13 @@ fn move_fleet(edit session: Session, id: Str, name: Str) {
 
   for i in 4..19 {
     _ = session.call("DELETE", "/exercises/{id}/fires/n{i}/urgency")
+  }
+
+  for time in ["13:00", "23:59"] {
+    duty = json.object().put("duty_ends", time).finish()
+    for i in 0..3 {
+      _ = session.call("PUT", "/exercises/{id}/aircraft/n{i}/duty", duty)
+    }
   }
 
   var redirected = 0

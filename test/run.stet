@@ -11,7 +11,7 @@ data Closure is Json { diverted: List<Int> }
 data Board is Json { assignments: List<Assignment> }
 
 // Claims one aircraft's day and everyone's first flights, and closes sources while they fly.
-// Returns the board that's left.
+// Then it sends a crew home early, and returns the board that's left.
 fn play(edit session: Session, id: Str) -> Text {
   for i in 0..80 {
     _ = session.call("PUT", "/exercises/{id}/trainees/pilot-n{i}")
@@ -33,6 +33,10 @@ fn play(edit session: Session, id: Str) -> Text {
   }
 
   if diverted == 0 { panic("no flight was diverted") }
+
+  other = offers.last_where(it => it.aircraft != offers[0].aircraft) else panic("just one flies")
+  duty: Url = "/exercises/{id}/aircraft/{other.aircraft}/duty"
+  _ = session.call("PUT", duty, `{"duty_ends":"13:00"}`)
 
   _ = session.call("GET", "/exercises/{id}/gaps")
   _ = session.call("GET", "/exercises/{id}/scenario")
