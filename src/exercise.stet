@@ -105,6 +105,21 @@ pub fn Exercise.edit_scenario(edit self, make_edit: fn(edit Scenario) fails erro
 
 // Claims stay as they are, so a time is refused if one of them would land without its reserve.
 pub fn Exercise.set_duty_end(edit self, aircraft: Size, ends: Minute) {
+  claim succeeds == (old self).may_end_duty(aircraft, ends)
+  claim if fails or ends == (old @scenario).aircraft[aircraft].duty_ends {
+    identical(self, old self)
+  }
+
+  claim if succeeds { @scenario.only_ends_duty(old @scenario, aircraft, ends) }
+  claim claimed_of(@assignments) == claimed_of(old @assignments)
+  claim if (old self).is_sound() { @is_sound() }
+  claim history.is_kept(old self, self)
+
+  // The offers owe nothing to the old time or the old offers.
+  claim if @scenario != old @scenario and claimed_of(old @assignments).is_empty() {
+    flights_of(@assignments) == planner.plan(@scenario, @now, [])
+  }
+
   error.check(@scenario.aircraft[aircraft].duty_starts < ends, "duty must end after it starts")
   if ends == @scenario.aircraft[aircraft].duty_ends { return }
 
@@ -117,8 +132,14 @@ pub fn Exercise.set_duty_end(edit self, aircraft: Size, ends: Minute) {
   }
 
   earlier = @take_offers()
+  spec left = self
   @scenario.aircraft[aircraft].duty_ends = ends
+  prove if (old self).is_sound() { @is_sound() } by {
+    ending_duty_is_sound(left, self, aircraft, ends)
+  }
+
   @make_offers(earlier)
+  proof replanning_keeps_claims(old self, self)
 }
 
 fn Exercise.replan(edit self) {
@@ -144,6 +165,10 @@ fn Exercise.take_offers(edit self) -> List<Assignment> {
 // so a pilot never claims a flight other than the one that they read.
 fn Exercise.make_offers(edit self, earlier: [Assignment]) {
   claim only_adds_offers(old @assignments, @assignments)
+  claim if (old @assignments).is_empty() {
+    flights_of(@assignments) == planner.plan(@scenario, @now, [])
+  }
+
   claim if (old self).is_sound() { @is_sound() }
 
   flights = planner.plan(@scenario, @now, @flights())

@@ -46,6 +46,16 @@ spec fn is_open_to(assignments: [Assignment], index: Int, pilot: Str, now: Int) 
   }
 }
 
+// The duty has started by then, and each of the aircraft's claims would land with the reserve left.
+spec fn Exercise.may_end_duty(self, aircraft: Size, ends: Minute) -> Bool {
+  was = @scenario.aircraft.get(aircraft) else return false
+  leaves_reserve = every it in claimed_of(@assignments) {
+    it.flight.aircraft != aircraft or ends - it.flight.lands >= @scenario.reserve_minutes
+  }
+
+  ends > was.duty_starts and (ends == was.duty_ends or leaves_reserve)
+}
+
 // The assignment's index and the drop's minute, if it's this pilot's and the minute has come.
 spec fn Exercise.drop_to_report(self, pilot: Str, number: Int, circuit: Int) -> (Int, Int)? {
   index = @assignments.find_where(it => it.number == number) else return none

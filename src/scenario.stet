@@ -72,8 +72,8 @@ pub data Scenario {
   aircraft: List<Aircraft> = [],
 }
 
-// It has all that `was` has, at the same indexes. A source may have closed or reopened, and of a
-// fire only its position and its limit need be the same.
+// It has all that `was` has, at the same indexes. A source may have closed or reopened, a duty may
+// end at another time, and of a fire only its position and its limit need be the same.
 pub spec fn Scenario.builds_on(self, was: Scenario) -> Bool {
   @sunrise == was.sunrise
     and @sunset == was.sunset
@@ -83,17 +83,30 @@ pub spec fn Scenario.builds_on(self, was: Scenario) -> Bool {
     and (every i, fire in was.fires {
       @fires[i].position == fire.position and @fires[i].limit == fire.limit
     })
-    and was.aircraft.is_prefix_of(@aircraft)
+    and was.aircraft.size <= @aircraft.size
+    and (every i, aircraft in was.aircraft {
+      @aircraft[i] == Aircraft { ..aircraft, duty_ends: @aircraft[i].duty_ends }
+    })
     and was.sources.size <= @sources.size
     and every i, source in was.sources {
       @sources[i] == Source { ..source, closed_at: @sources[i].closed_at }
     }
 }
 
-// The same, where no source has closed.
+// The same, where no source has closed and no duty has changed.
 pub spec fn Scenario.only_opens_up(self, was: Scenario) -> Bool {
   @builds_on(was)
+    and was.aircraft.is_prefix_of(@aircraft)
     and every i, source in was.sources { @sources[i].closed_at is none or @sources[i] == source }
+}
+
+// It's just as `was`, but that this aircraft's duty ends at `ends`.
+pub spec fn Scenario.only_ends_duty(self, was: Scenario, index: Size, ends: Minute) -> Bool {
+  self == Scenario { ..was, aircraft: @aircraft }
+    and @aircraft.size == was.aircraft.size
+    and every i, aircraft in was.aircraft {
+      @aircraft[i] == if i == index { Aircraft { ..aircraft, duty_ends: ends } } else { aircraft }
+    }
 }
 
 // Case doesn't matter, and nor does how an accent was typed.

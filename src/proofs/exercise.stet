@@ -143,6 +143,35 @@ proof fn redirect_keeps_history(
   claim history.is_kept(before, after)
 }
 
+proof fn ending_duty_is_sound(before: Exercise, after: Exercise, aircraft: Size, ends: Minute) {
+  require before.is_sound() and after.now == before.now and after.assignments == before.assignments
+  require after.scenario.only_ends_duty(before.scenario, aircraft, ends)
+  require every it in before.assignments {
+    it.flight.aircraft != aircraft or ends - it.flight.lands >= before.scenario.reserve_minutes
+  }
+
+  claim after.is_sound()
+
+  spec flights = flights_of(before.assignments)
+  prove after.scenario.builds_on(before.scenario)
+  prove every flight in flights { rules.lands_with_reserve(after.scenario, flight) }
+  rules.stays_workable(before.scenario, after.scenario, flights)
+}
+
+proof fn replanning_keeps_claims(before: Exercise, after: Exercise) {
+  spec claims = claimed_of(before.assignments)
+
+  require after.now == before.now and only_adds_offers(claims, after.assignments)
+
+  claim claimed_of(after.assignments) == claims
+  claim history.is_kept(before, after)
+
+  spec offers = after.assignments[claims.size..]
+  prove after.assignments == claims + offers
+  prove claimed_of(offers).is_empty()
+  prove claimed_of(claims) == claims
+}
+
 // An aircraft's later claims are the same pilot's, so they go back too.
 proof fn giving_back_is_sound(before: Exercise, after: Exercise, pilot: Str, from: Int) {
   require before.is_sound() and from >= before.now

@@ -65,9 +65,14 @@ pub proof fn stays_safe(was: Scenario, now: Scenario, flights: [Flight]) {
 }
 
 pub proof fn stays_workable(was: Scenario, now: Scenario, flights: [Flight]) {
-  claim if now.builds_on(was) and is_workable(was, flights) { is_workable(now, flights) }
+  spec has_reserves = every flight in flights { lands_with_reserve(now, flight) }
+  spec duties_fit = has_reserves or was.aircraft.is_prefix_of(now.aircraft)
 
-  if now.builds_on(was) and is_workable(was, flights) {
+  claim if now.builds_on(was) and duties_fit and is_workable(was, flights) {
+    is_workable(now, flights)
+  }
+
+  if now.builds_on(was) and duties_fit and is_workable(was, flights) {
     prove every flight in flights { is_flyable(now, flight) } by { stays_flyable(was, now, flight) }
 
     prove every i in was.fires.size..now.fires.size { is_never_over(flights, :fire(i), 0) } by {
@@ -78,6 +83,7 @@ pub proof fn stays_workable(was: Scenario, now: Scenario, flights: [Flight]) {
 
 proof fn stays_flyable(was: Scenario, now: Scenario, flight: Flight) {
   require now.builds_on(was) and is_flyable(was, flight)
+  require lands_with_reserve(now, flight) or was.aircraft.is_prefix_of(now.aircraft)
   claim is_flyable(now, flight)
 
   prove every i in 0..flight.stops.size + 1 {
