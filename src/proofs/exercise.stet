@@ -153,8 +153,6 @@ proof fn ending_duty_is_sound(before: Exercise, after: Exercise, aircraft: Size,
   claim after.is_sound()
 
   spec flights = flights_of(before.assignments)
-  prove after.scenario.builds_on(before.scenario)
-  prove every flight in flights { rules.lands_with_reserve(after.scenario, flight) }
   rules.stays_workable(before.scenario, after.scenario, flights)
 }
 
