@@ -86,3 +86,88 @@ These are as NOTES.md says, but could spoil an exercise. Each was seen on README
 - **A flight whose pilot has gone still counts in the gaps.** Dismiss assignment 1's pilot at 10:05,
   and its 17 drops are still expected and planned around, though nobody can report them unless that
   pilot is enrolled again. If they've closed their account, nobody ever can.
+
+## 2027-01-09, at d4e4dd5
+
+Two more bugs, both in planning with no fire urgent. Neither makes a flight unsafe, and the gap
+report shows the gaps that they cause. The code is as it was for the review above.
+
+### What was tried
+
+All of it went through the built server, over HTTP, and looked where the review above didn't.
+- About 42,000 drawn days of like aircraft and one source, looking for starved fires. Those that
+  kept their pace were given more aircraft, or replanned with some flights claimed. That found both
+  bugs.
+- About 1,800 such days against the plan for a slower pace, which measured bug 1. About 10,000 whose
+  fleet could keep every pace by single drops: none was more than 2 minutes overdue once under way.
+- README.md's day with 8 fleets and paces, replanned at 72 times of day each. None gained a gap.
+- About 24,000 redirects, closures, reopenings and fires put out, often in the same minute, checking
+  the replies' lists, the 410s, circuit numbers, loads and the way home. Nothing failed.
+- 180 exercises saved by the builds at 5eb9a72 and b1105ad. All read back the same, and answered ten
+  more commands as the old build did.
+- Six of the largest exercises with every offer claimed (up to 1,000), and then all 40 sources
+  closed and all 20 fires put out. The slowest request took 0.22 s. While one account replanned on 8
+  connections, another's writes took at most 0.17 s.
+- Each data file cut short, damaged or removed, data behind a link, and a second server on the same
+  data. It either served the right assignments or refused to start. Paging through 130 exercises,
+  and odd numbers in paths.
+
+### Bugs
+
+The days follow the conventions of the review above.
+
+**1. Fires that share a source with a low limit go dry for hours, or all day, while aircraft have no
+assignment.**
+- Base B (39.73, -7.87). Source Cabril (39.93, -8.12), limit 1. Eight aircraft at B.
+- Fires Sertã (39.83, -8.1) and Village (39.88, -8.15), each with limit 3, every 4 minutes.
+
+That pace can't be kept, but the gaps should be short. README.md says that a fleet that's too small
+"is staggered to make several short gaps in place of a long one", and NOTES.md that fires count
+alike. Enter the same day with both paces at 15, and the program itself drops on each fire at least
+every 15 minutes until 19:12. Those flights are just as valid at a pace of 4, where the squares of
+their lateness add up to 19,792.
+
+Instead, Village gets nothing from 10:00 to 12:20 and from 14:32 to 16:42, and Sertã nothing from
+12:20 to 14:34 and from 16:42 to 18:56. The squares add up to 81,280. Five aircraft have no
+assignment all day, and twelve aircraft get the same gaps as three.
+
+With three fires, one can get no water at all:
+- Base B (39.89, -8.1). Source W (39.72, -8.06), limit 1. Twelve aircraft at B.
+- Fire F0 (39.62, -7.91), limit 1, every 4 minutes. Fire F1 (39.59, -7.87), limit 3, every 8. Fire
+  F2 (39.79, -8.07), limit 2, every 5.
+- F1 has no drop from 10:00 to 20:30, and nine aircraft have no assignment. With every pace at 30,
+  each fire gets 19 drops, at most 30 minutes apart.
+
+This is common. Of 230 drawn days whose one source had a limit below the number of fires, 101 had a
+gap of 100 minutes or more that was over twice the longest in the plan for a slower pace. None of
+the other 1,586 days did.
+
+**2. A command that changes nothing can swap a plan that keeps every pace for one that loses it all
+day.**
+- Base B (39.53, -7.97). Source W (39.69, -8.06), limit 3. Aircraft A1 to A8 at B.
+- Fire Slow (39.71, -7.93), limit 2, every 45 minutes. Fire Fast (39.77, -8.03), limit 3, every 3.
+- Fast's only gaps are 10:00 to 10:10 and 19:21 to 20:30, and Slow's is 19:10 to 20:30. Three
+  aircraft are spare. Two pilots claim assignments 5 and 6, which take off at 10:00.
+- Send `DELETE /sources/W/closure`, though W is open. Or send `DELETE /fires/Slow/urgency`, though
+  Slow isn't urgent. Either is what a repeated request would do.
+
+The gaps should be no worse, since the scenario and the clock are the same and the old offers can
+still be flown. README.md also says that several fires keep their pace when there are enough
+aircraft to give each its own. Instead, Fast has 98 gaps, from 10:14 to 10:18 and on through the
+day, and Slow gains one from 12:55 to 13:43.
+
+Setting A1's duty to end at 21:00, in place of that request, gives Fast 100 gaps. So the class would
+see a crew that stays on make the day worse. This is rare: 5 of the drawn days showed it, all with
+two fires.
+
+### For the owner to decide
+
+These are as README.md or NOTES.md says, but could spoil an exercise. Each was seen on README.md's
+day.
+- **Putting out the wrong fire can't be undone,** and entering it again gets 409 `name_taken`. It
+  needs a new name, and so a separate gap report.
+- **Reopening water doesn't bring back a flight that was sent home.** With assignment 1 claimed,
+  close both sources at 10:14 and reopen Cabril in the same minute. It still lands at 10:21, not
+  12:26. Redirecting it to Sertã answers 200 and changes nothing.
+- **A trainee can't leave an exercise** (403), though any member may enroll them in one. They have
+  to be dismissed, or close their account.
