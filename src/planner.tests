@@ -1,7 +1,10 @@
 import ./exercise { Exercise }
 import ./geography { Position }
 import ./safety
-import ./samples { amphibian, at, example_day, gap_minutes, gaps_over, north, valley }
+import ./samples {
+  amphibian, amphibians, at, base_at, example_day, fire_at, gap_minutes, gaps_over, longest_dry,
+  north, valley, water_at,
+}
 import ./scenario { Aircraft, Base, Fire, Source }
 
 fn safe_plan(scenario: Scenario, now: Minute = 540) -> List<Flight> {
@@ -192,4 +195,36 @@ test "an aircraft that can only shorten a gap still flies" {
   (scenario.aircraft[1].duty_starts, scenario.aircraft[1].duty_ends) = (at("11:49"), at("12:43"))
   flights = safe_plan(scenario).filter(flight => flight.aircraft == 1)
   expect flights.size == 1 and at("12:01") <= flights[0].drop_times()[0] <= at("12:03")
+}
+
+test "two fires take turns at water that has room for one" {
+  var scenario = example_day(8, 4)
+  scenario.sources[0].limit = 1
+  scenario.fires.push(fire_at(39.88, -8.15, limit: 3, pace: 4))
+  has_tejo = each(true, false)
+  if not has_tejo { scenario.sources.truncate(1) }
+  if each(false, true) {
+    for edit fire in scenario.fires { fire.is_urgent = true }
+  }
+
+  var exercise = Exercise { name: "Drill", instructor: "ann", scenario, now: at("10:00") }
+  if has_tejo { _ = exercise.close_source(1) }
+  flights = if has_tejo { exercise.flights() } else { safe_plan(exercise.scenario, at("10:00")) }
+  expect longest_dry(exercise.scenario, flights) <= 20
+}
+
+test "three fires take turns at water that has room for one" {
+  scenario = Scenario {
+    ..valley(0),
+    bases: [base_at(39.89, -8.1)],
+    sources: [water_at(39.72, -8.06, limit: 1)],
+    aircraft: amphibians(12),
+    fires: [
+      fire_at(39.62, -7.91, limit: 1, pace: 4),
+      fire_at(39.59, -7.87, limit: 3, pace: 8),
+      fire_at(39.79, -8.07, limit: 2, pace: 5),
+    ],
+  }
+
+  expect longest_dry(scenario, safe_plan(scenario, at("10:00"))) <= 30
 }

@@ -5,7 +5,7 @@ import ./clock { ClockTime, Minute, Span }
 import ./flight { Flight }
 import ./gaps
 import ./geography { Position }
-import ./scenario { Aircraft, Base, Fire, Minutes, Scenario, Source }
+import ./scenario { Aircraft, AircraftLimit, Base, Fire, Kind, Minutes, Scenario, Source }
 
 // At 300 km/h, a minute is a little more than this many degrees.
 pub fn north(minutes: Int) -> Position { Position(39.0 + F64(minutes) * 0.0449, -8.0) }
@@ -80,4 +80,34 @@ pub fn gaps_over(scenario: Scenario, flights: [Flight], fire: Size = 0) -> List<
 
 pub fn gap_minutes(scenario: Scenario, flights: [Flight], fire: Size = 0) -> List<Int> {
   gaps_over(scenario, flights, fire).map(gap => gap.until - gap.from)
+}
+
+// The parts of a day like README.md's. Its bases and its water suit every kind of aircraft.
+pub fn base_at(lat: F64, lon: F64) -> Base {
+  Base { name: "Base", position: Position(lat, lon), suits: Kind.all.map(kind => kind) }
+}
+
+pub fn water_at(lat: F64, lon: F64, limit: AircraftLimit) -> Source {
+  Source { name: "Water", position: Position(lat, lon), suits: Kind.all.map(kind => kind), limit }
+}
+
+pub fn fire_at(lat: F64, lon: F64, limit: AircraftLimit, pace: Minutes) -> Fire {
+  Fire { name: "Fire", position: Position(lat, lon), limit, pace, starts: 600, ends: 1_230 }
+}
+
+pub fn amphibians(count: Int, base: Size = 0) -> List<Aircraft> {
+  List.filled(count, Aircraft { ..amphibian("A"), speed: 270, base })
+}
+
+// The longest that any fire goes without a drop, until 19:00.
+pub fn longest_dry(scenario: Scenario, flights: [Flight]) -> Int {
+  var longest = 0
+  for index, fire in scenario.fires {
+    drops = flights.flat_map(flight => flight.drops_on(index))
+    for dry in gaps.find(drops, Span { from: fire.starts, until: min(fire.ends, 1_140) }, 0) {
+      longest = max(longest, dry.until - dry.from)
+    }
+  }
+
+  longest
 }
