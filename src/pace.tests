@@ -6,7 +6,9 @@ import ./flight { Flight }
 import ./geography { Position, flying_minutes }
 import ./planner
 import ./safety
-import ./samples { amphibian, between, gaps_over, lake, valley }
+import ./samples {
+  amphibian, amphibians, base_at, between, gaps_over, lake, longest_dry, valley, water_at,
+}
 import ./scenario { Aircraft, Base, Fire, Scenario, Source }
 
 const start = 600
@@ -120,6 +122,69 @@ test "a fleet that's enough keeps the pace when other kinds of aircraft join it"
   }
 
   day.expect_pace_kept(edit rng)
+}
+
+// Its fires share their water and a fleet of any size, and may start late or end early. Some crews
+// work half the day, and some aircraft are slower.
+fn draw_shared_day(edit rng: Rng, fire_count: Int, paces: [Int]) -> Scenario {
+  var scenario = Scenario { ..valley(0), bases: [], sources: [], fires: [] }
+  middle = Position(39.75, -8.05)
+  for _ in 0..between(edit rng, 1, 2) {
+    scenario.bases.push(Base { ..base_at(0.0, 0.0), position: near(edit rng, middle, 0.2) })
+  }
+
+  for _ in 0..between(edit rng, 1, 2) {
+    water = water_at(0.0, 0.0, limit: between(edit rng, 1, 3))
+    scenario.sources.push(Source { ..water, position: near(edit rng, middle, 0.2) })
+  }
+
+  for _ in 0..fire_count {
+    scenario.fires.push(Fire {
+      name: "Fire",
+      position: near(edit rng, middle, 0.2),
+      limit: between(edit rng, 1, 3),
+      pace: paces[rng.below(paces.size)],
+      starts: [start, start, between(edit rng, start, 900)][rng.below(3)],
+      ends: [1_230, between(edit rng, 1_080, 1_200)][rng.below(2)],
+    })
+  }
+
+  scenario.aircraft = amphibians(between(edit rng, 3, 12))
+  for edit aircraft in scenario.aircraft {
+    aircraft.base = rng.below(scenario.bases.size)
+    match rng.below(12) {
+      0 => aircraft.duty_starts = between(edit rng, 700, 900)
+      1 => aircraft.duty_ends = between(edit rng, 840, 1_100)
+      2 => (aircraft.speed, aircraft.endurance_minutes) = (200, 120)
+      else => {}
+    }
+  }
+
+  scenario
+}
+
+// Asking for a slower pace mustn't be a way to cut a wait of hours by a third or more.
+fn expect_no_better_if_slower(scenario: Scenario) {
+  flights = planner.plan(scenario, start, [])
+  expect safety.is_safe(scenario, flights)
+  dry = longest_dry(scenario, flights)
+  if dry < 100 { return }
+  for pace in [15, 30, 60] {
+    var slower = copy scenario
+    for edit fire in slower.fires {
+      if not fire.is_urgent { fire.pace = max(fire.pace, pace) }
+    }
+
+    expect 2 * dry < 3 * longest_dry(scenario, planner.plan(slower, start, []))
+  }
+}
+
+test "a faster pace leaves no fire dry for hours that a slower one would serve" {
+  set_time_limit(120s)
+
+  var rng = random.new(u64(each(0..120)))
+  fire_count = between(edit rng, 2, 4)
+  expect_no_better_if_slower(draw_shared_day(edit rng, fire_count, paces: [2, 4, 6, 10, 20]))
 }
 
 // A day with several fires, of which the first is urgent and the last isn't.
