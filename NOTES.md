@@ -36,6 +36,8 @@
 12. With nothing claimed, changing when a crew's duty ends gives the offers and gaps that entering
     the aircraft with that time would, apart from their numbers. A request to change it that doesn't
     answer 200 changes nothing, unless the server or its disk fails while saving it.
+13. Asking for a faster pace doesn't leave a fire dry for hours when the same fleet, asked for a
+    slower one, serves every fire. Rule 11 comes first.
 
 ## Other rules
 
@@ -54,7 +56,8 @@
   that's fitted in before an urgent flight lands where that one takes off. Nothing takes off before
   sunrise or its duty, and no flight is made just to move an aircraft.
 - Plans are compared by the squares of the minutes by which gaps exceed the pace, which favors
-  several short gaps to one long one.
+  several short gaps to one long one. But a plan that leaves a fire overdue for more than an hour,
+  while aircraft could cover it, loses to one that cuts the longest such wait by over a fifth.
 - Urgent fires come first in the offers, and count alike among themselves. The other fires get
   what's left, and count alike too. A day that keeps every pace unmarked still keeps them. Marking
   or unmarking a fire changes no claim, and a new fire can't be entered as urgent.
@@ -63,9 +66,11 @@
 - The hours in which enough aircraft are on duty to keep the pace come first, and drops are spread
   out at a slower pace only outside them. Time that no aircraft can cover, before the first can
   arrive or after the last must leave, only breaks ties, though it's still reported as a gap. A plan
-  may give up 5 minutes at either end to keep the pace in between.
+  may give up 5 minutes at either end to keep the pace in between. A pace that's kept through those
+  hours is given up only to more than halve a wait of over 90 minutes.
 - To keep a pace, a plan may drop more often than was asked, or send flights of a single circuit
-  where a limit leaves no room for longer ones.
+  where a limit leaves no room for longer ones. When it can't be kept, fires may take turns, with
+  flights of one circuit or a few.
 - `refuels_early` means that the aircraft has fuel for another circuit, and flies again later.
 - A gap runs from drop to drop, or from the fire's start, or to its end. Offers count as if they
   will be claimed. A drop whose minute has passed counts only if it was reported, which can be done

@@ -19,6 +19,9 @@ pub const max_flights = 1_000
 // multiply the work by their number.
 const max_patient_work = 2_000_000
 
+// Filling gaps stops after this much work. It takes so much only where most of a large day is gaps.
+const max_work_on_gaps = 300_000
+
 // A pass waits up to this long for a circuit of the length that it favors.
 const minutes_for_favored = 10
 
@@ -30,10 +33,15 @@ pub data Tactic {
   favored_period: Int? = none,  // Circuits of one length keep in step with each other.
   hurries: Bool = false,        // It takes the soonest drop, however long the circuit.
   drops_singly: Bool = false,   // A flight of one circuit hardly counts against a limit.
+  turn: Size? = none,           // A flight ends after this many drops outside `sustainable`.
 
   // In these minutes it never aims slower than the pace, and only in these does it drop singly.
   sustainable: BitSet = BitSet.new(),
 }
+
+// After so much work, a pass takes shortcuts that may cost some drops, or leaves the rest
+// unplanned.
+pub data Effort { rushes_after: Int? = none, stops_after: Int? = none }
 
 fn Tactic.rank(self, first_drop: Int, circuit: Circuit) -> Int {
   is_favored = @favored_period is none or @favored_period == circuit.period()
@@ -42,6 +50,18 @@ fn Tactic.rank(self, first_drop: Int, circuit: Circuit) -> Int {
 
 fn Tactic.cost(self, rank: Int, minutes_per_drop: Int) -> Int {
   if @hurries { rank } else { rank + minutes_per_drop }
+}
+
+fn Tactic.circuits_in_turn(self, run: Run) -> Size {
+  claim result <= run.count and (result > 0 or run.count == 0)
+
+  var left: Int = @turn else return run.count
+  for index in 0..run.count {
+    if not @sustainable.has(run.drop_time(index)) { left -= 1 }
+    if left <= 0 { return index + 1 }
+  }
+
+  run.count
 }
 
 // How one aircraft would work one fire, and then fly to a base, usually the nearest that suits it.
@@ -144,7 +164,7 @@ fn Demand.add_flight(edit self, drops: [Minute]) {
 fn Demand.circuits_wanted(self, run: Run) -> Size {
   claim result <= run.count and (result > 0 or run.count == 0)
 
-  var count = run.count
+  var count = @tactic.circuits_in_turn(run)
   if @tactic.drops_singly and @tactic.sustainable.first_from(run.first_drop) is some(from) {
     while count > 1 and run.drop_time(count - 1) >= from { count -= 1 }
   }
@@ -184,7 +204,7 @@ pub type Draft {
   fleet: List<Readiness>,
   demands: List<Demand>,
   sorties: List<Sortie> = [],
-  rushes_after: Int? = none,
+  effort: Effort = Effort {},
   pub readonly work: Int = 0,  // roughly how many drops the pass tried or booked
 }
   claim @chart.is_for(@scenario)
@@ -199,21 +219,20 @@ pub spec fn Draft.is_around(self, scenario: Scenario, claimed: [Flight]) -> Bool
   identical(@scenario, scenario) and @claimed == claimed
 }
 
-// Plans around the flights that are claimed, with one tactic for each fire. After `rushes_after`
-// work, it takes shortcuts that may cost some drops.
+// Plans around the flights that are claimed, with one tactic for each fire.
 pub fn Draft.new(
   scenario: Scenario,
   chart: Chart,
   now: Minute,
   claimed: [Flight],
   tactics: [Tactic],
-  rushes_after: Int? = none,
+  effort: Effort = Effort {},
 ) -> Draft {
   proved require chart.is_for(scenario)
   claim result.is_around(scenario, claimed)
 
   var draft = Draft.unfilled(scenario, chart, now, claimed, tactics)
-  draft.rushes_after = rushes_after
+  draft.effort = effort
   draft.fill(max_flights - claimed.size)
   draft.work += draft.demands.sum(demand => demand.drops.size)
   draft
@@ -228,6 +247,7 @@ pub fn fill_gaps(scenario: Scenario, chart: Chart, now: Minute, flights: [Flight
   tactics = scenario.fires.map(fire => Tactic { spacing: fire.pace, hurries: true })
   var draft = Draft.unfilled(scenario, chart, now, flights, tactics)
   for edit demand in draft.demands { demand.aim_into_gaps(demand.pace) }
+  draft.effort.stops_after = max_work_on_gaps
   draft.fill(max_flights - flights.size)
 
   // An idle aircraft that can't meet an overdue drop may still shorten a gap with an earlier one.
@@ -302,7 +322,7 @@ pub fn Draft.flights(self) -> List<Flight> {
 pub fn Draft.drops_on(self, fire: Size) -> [Minute] { @demands[fire].drops }
 
 fn Draft.fill(edit self, most: Int) {
-  while @sorties.size < most {
+  while @sorties.size < most and not @is_spent() {
     fire = @demands.find_min_by(demand => demand.next_dry(demand.cursor)) else return
     due = @demands[fire].next_dry(@demands[fire].cursor)
     if due == minutes_per_day { return }
@@ -319,7 +339,9 @@ fn Draft.fill(edit self, most: Int) {
   }
 }
 
-fn Draft.is_rushed(self) -> Bool { @rushes_after is some(most) and @work >= most }
+fn Draft.is_rushed(self) -> Bool { @effort.rushes_after is some(most) and @work >= most }
+
+fn Draft.is_spent(self) -> Bool { @effort.stops_after is some(most) and @work >= most }
 
 // Of the aircraft that can drop soonest, returns the one that spends the least time on each drop.
 fn Draft.best_sortie(edit self, fire: Size, due: Int) -> Sortie? {
@@ -327,6 +349,7 @@ fn Draft.best_sortie(edit self, fire: Size, due: Int) -> Sortie? {
 
   var best: Sortie? = none
   for aircraft in 0..@fleet.size {
+    if best is some(found) and found.rank == due and @is_rushed() { break }
     if best is some(found) and @fleet[aircraft].at >= found.rank { continue }
 
     // Looking for room on a crowded day is slow, and a later drop than the best is seldom chosen.

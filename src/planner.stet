@@ -1,11 +1,11 @@
 // Searches for the plan with the smallest gaps, by drafting the day with different tactics and
 // keeping the best draft. The search is bounded by work and not by time, so the same exercise
 // always gets the same plan.
-part urgency
+part sharing, urgency
 
 import bitset { BitSet }
-import ./clock { Minute, Span }
-import ./draft { Chart, Draft, Tactic, earliest_takeoff }
+import ./clock { Minute, Span, minutes_per_day }
+import ./draft { Chart, Draft, Effort, Tactic, earliest_takeoff }
 import ./flight { Flight }
 import ./gaps
 import ./outlook { Outlook }
@@ -66,7 +66,25 @@ data Score {
 
 Score is Ordered
 
-// `tactics`, `score` and `flights` are those of the best draft so far.
+// A fire that's overdue for longer than this is being starved, if another plan does better.
+const long_wait = 60
+
+// How well a plan serves the fires.
+data Rating {
+  longest_wait: Int = 0,    // that a fire is overdue, in the minutes that aircraft can cover
+  has_lapse: Bool = false,  // The pace is lost between two drops that are still to come.
+  score: Score = Score {},
+}
+
+fn Rating.keeps_pace(self) -> Bool { not @has_lapse and @longest_wait <= long_wait }
+
+// Where a plan stands among those that a search has found. Lower is better, as with a Score.
+data Rank { starves_badly: Bool, spoils_good_hours: Bool, starves: Bool, score: Score }
+
+Rank is Ordered
+
+// Tuning goes on from the `tactics` with the best score. `flights` and `rating` are those of the
+// best plan so far, which is another one if those tactics starve a fire.
 type Search {
   scenario: read Scenario,
   chart: read Chart,
@@ -74,10 +92,13 @@ type Search {
   claimed: [Flight],
   outlooks: List<Outlook>,
   tactics: List<Tactic>,
-  score: Score? = none,
+  tuned_to: Score? = none,
   flights: List<Flight> = [],
+  rating: Rating? = none,
+  least_wait: Int = minutes_per_day,  // The `longest_wait` of each plan so far was at least this.
   work_left: Int = max_work,
-  rushes_after: Int? = none,  // for each Draft
+  work_to_share: Int = max_work_to_share,
+  effort: Effort = Effort {},  // for each Draft in tuning
 }
   claim @chart.is_for(@scenario) and rules.can_join(@scenario, @claimed, @flights)
 
@@ -114,6 +135,7 @@ fn Search.run(edit self) -> List<Flight> {
     }
   }
 
+  @share_out()
   @flights + draft.fill_gaps(@scenario, @chart, @now, @claimed + @flights)
 }
 
@@ -121,14 +143,14 @@ fn Search.run(edit self) -> List<Flight> {
 fn Search.tune(edit self, first: Size, end: Size, choices: [Style]) {
   for stagger in staggers {
     for style in choices {
-      if @score?.while_coverable == 0 { return }
+      if @tuned_to?.while_coverable == 0 { return }
       @try_on(first, end, style, stagger)
     }
   }
 }
 
 fn Search.try_on(edit self, first: Size, end: Size, style: Style, stagger: Int) {
-  if @work_left <= 0 or @score?.all_day == 0 { return }
+  if @work_left <= 0 or @tuned_to?.all_day == 0 { return }
   var tactics = copy @tactics
   for fire in first..end {
     tactics[fire] = Tactic {
@@ -145,28 +167,57 @@ fn Search.try_on(edit self, first: Size, end: Size, style: Style, stagger: Int) 
     }
   }
 
-  draft = Draft(@scenario, @chart, @now, @claimed, tactics, @rushes_after)
-  score = @score_of(draft)
+  draft = Draft(@scenario, @chart, @now, @claimed, tactics, @effort)
+  score = @consider_draft(draft).score
   @work_left -= draft.work
-  if @score is not some(best) or score < best {
-    (@tactics, @score, @flights) = (tactics, score, draft.flights())
+  if @tuned_to is not some(best) or score < best { (@tactics, @tuned_to) = (tactics, score) }
+}
+
+// Keeps the draft if it's the best plan so far.
+fn Search.consider_draft(edit self, draft: Draft) -> Rating {
+  proved require draft.is_around(@scenario, @claimed)
+
+  var rating = Rating {}
+  for index in 0..@scenario.fires.size { @rate_fire(edit rating, index, draft.drops_on(index)) }
+  if @is_new_best(rating) { (@flights, @rating) = (draft.flights(), rating) }
+  rating
+}
+
+fn Search.is_new_best(edit self, new: Rating) -> Bool {
+  @least_wait = min(@least_wait, new.longest_wait)
+  best = @rating else return true
+  @rank(new) < @rank(best)
+}
+
+// The score alone would leave a fire dry for hours, to save a minute elsewhere. But a plan that
+// keeps the pace while it's sustainable is given up only to halve such a wait.
+fn Search.rank(self, rating: Rating) -> Rank {
+  wait = rating.longest_wait
+  Rank {
+    starves_badly: wait > long_wait * 3 / 2 and wait > @least_wait * 2,
+    spoils_good_hours: rating.score.while_sustainable > 0,
+    starves: wait > long_wait and wait > @least_wait * 5 / 4,
+    score: rating.score,
   }
 }
 
-fn Search.score_of(self, draft: Draft) -> Score {
-  var score = Score {}
-  for index, fire in @scenario.fires { score.add(fire, @outlooks[index], draft.drops_on(index)) }
-  score
-}
-
-fn Score.add(edit self, fire: Fire, outlook: Outlook, drops: [Minute]) {
+fn Search.rate_fire(self, edit rating: Rating, index: Size, drops: [Minute]) {
+  (fire, outlook) = (@scenario.fires[index], @outlooks[index])
   for overdue in overdue_spans(fire, drops) {
-    @while_sustainable += lateness_in(outlook.sustainable, overdue).pow(2)
-    @while_coverable += lateness_in(outlook.coverable, overdue).pow(2)
-    @all_day += (overdue.until - overdue.from).pow(2)
+    lateness = lateness_in(outlook.coverable, overdue)
+    rating.score.while_sustainable += lateness_in(outlook.sustainable, overdue).pow(2)
+    rating.score.while_coverable += lateness.pow(2)
+    rating.score.all_day += (overdue.until - overdue.from).pow(2)
+
+    wait = outlook.coverable.count_in(overdue.from, overdue.until)
+    rating.longest_wait = max(rating.longest_wait, wait)
+
+    began = overdue.from - fire.pace
+    follows_drop = began >= @now and (began > fire.starts or drops.has(fire.starts))
+    if lateness > 0 and follows_drop and overdue.until < fire.ends { rating.has_lapse = true }
   }
 
-  @drops += drops.size
+  rating.score.drops += drops.size
 }
 
 // The part of each gap that's beyond the pace.

@@ -41,34 +41,21 @@ fn Search.is_overwhelmed(self, flights: [Flight]) -> Bool {
 }
 
 fn Search.does_better(self, alike: [Flight], in_turn: [Flight]) -> Bool {
-  var if_alike = Score {}, if_in_turn = Score {}
+  var if_alike = Rating {}, if_in_turn = Rating {}
   for index, fire in @scenario.fires {
     (shared, own) = (drops_on(index, @claimed, alike), drops_on(index, @claimed, in_turn))
-    if has_lapse(fire, @outlooks[index], @now, shared) { return false }
     if fire.is_urgent and loses_pace(fire, @outlooks[index], shared, own) { return false }
-    if_alike.add(fire, @outlooks[index], shared)
-    if_in_turn.add(fire, @outlooks[index], own)
+    @rate_fire(edit if_alike, index, shared)
+    @rate_fire(edit if_in_turn, index, own)
   }
 
-  if_alike.lateness() < if_in_turn.lateness()
+  not if_alike.has_lapse and if_alike.score.lateness() < if_in_turn.score.lateness()
 }
 
 fn Score.lateness(self) -> (Int, Int) { (@while_sustainable, @while_coverable) }
 
 fn drops_on(fire: Size, claimed: [Flight], offers: [Flight]) -> List<Minute> {
   claimed.flat_map(it => it.drops_on(fire)) + offers.flat_map(it => it.drops_on(fire))
-}
-
-// Whether the pace is lost between two of the drops that are still to come.
-fn has_lapse(fire: Fire, outlook: Outlook, now: Minute, drops: [Minute]) -> Bool {
-  ahead = drops.filter(drop => drop >= now)
-  served = Fire {
-    ..fire,
-    starts: ahead.min() else return false,
-    ends: ahead.max() else return false,
-  }
-
-  overdue_spans(served, ahead).any(overdue => lateness_in(outlook.coverable, overdue) > 0)
 }
 
 // Whether `drops` leave the fire overdue when `best` don't, beyond the grace that any plan has.
@@ -134,7 +121,7 @@ fn add_other_fires(
 
   chart = Chart(rest, returning: lulls.size)
   var search = Search(rest, chart, now, booked)
-  (search.work_left, search.rushes_after) = (max_work_for_others, max_work_for_others)
+  (search.work_left, search.effort.rushes_after) = (max_work_for_others, max_work_for_others)
   var flights = search.run()
   for edit flight in flights {
     if lulls.get(flight.aircraft - scenario.aircraft.size) is some(lull) {

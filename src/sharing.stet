@@ -1,0 +1,51 @@
+// How fires take turns. A flight holds its place at the water from its first fill to its last, so
+// where water or aircraft are scarce, long flights to one fire leave the others dry for hours.
+part of planner
+
+// This is on top of `max_work`, so that tuning finds all that it would without it.
+const max_work_to_share = max_work / 5
+
+// A draft that takes more work than this is of a large day, which has time for few of them.
+const large_draft = 5_000
+
+// It's not worth taking turns if no fire is ever overdue for longer than this.
+const short_wait = 15
+
+// The most drops that a flight makes in its turn.
+const turns = [1, 2, 4, 8]
+
+// In minutes. The slowest take the least work, so even the largest day has time for some.
+const spacings = [240, 180, 120, 90, 72, 60, 50, 42, 36, 30, 25, 21, 18, 15, 13, 12, 10, 8, 6, 4, 1]
+
+// Tries short flights, evenly spaced, if the best plan so far keeps a fire waiting.
+fn Search.share_out(edit self) {
+  best = @rating else return
+  if @flights.is_empty() or best.keeps_pace() or best.longest_wait <= short_wait { return }
+
+  // The outlook may be wrong that the pace can be kept, since it doesn't know that water is shared.
+  has_good_hours = @outlooks.any(it => not it.sustainable.is_empty())
+  for turn in turns {
+    @try_turns(turn, all_day: true)
+    if has_good_hours { @try_turns(turn, all_day: false) }
+  }
+}
+
+// Unless it's `all_day`, the hours in which the pace can be kept are flown as they were tuned.
+fn Search.try_turns(edit self, turn: Size, all_day: Bool) {
+  for slowed_to in spacings {
+    if @work_to_share <= 0 { return }
+    tactics = List.filled_by(@tactics.size, fire => {
+      spacing = max(slowed_to, @scenario.fires[fire].pace)
+      if all_day {
+        Tactic { spacing, turn, hurries: true }
+      } else {
+        Tactic { ..@tactics[fire], spacing, turn }
+      }
+    })
+
+    effort = Effort { rushes_after: large_draft, stops_after: @work_to_share }
+    draft = Draft(@scenario, @chart, @now, @claimed, tactics, effort)
+    @work_to_share -= draft.work
+    _ = @consider_draft(draft)
+  }
+}
