@@ -228,3 +228,44 @@ test "three fires take turns at water that has room for one" {
 
   expect longest_dry(scenario, safe_plan(scenario, at("10:00"))) <= 30
 }
+
+// Village is urgent, and Far is added.
+test "another fire doesn't take an urgent one's last drop" {
+  village = Fire { ..fire_at(39.65, -8.04, limit: 2, pace: 30), ends: at("19:50"), is_urgent: true }
+  var scenario = Scenario {
+    ..valley(0),
+    bases: [base_at(39.82, -8.07)],
+    sources: [water_at(39.67, -7.97, limit: 1)],
+    aircraft: amphibians(5),
+    fires: [village],
+  }
+
+  expect gaps_from_ten(scenario) == []
+  scenario.fires.push(fire_at(39.11, -7.8, limit: 1, pace: 30))
+  flights = safe_plan(scenario, at("10:00"))
+  expect gaps_over(scenario, flights) == []
+  expect gap_minutes(scenario, flights, 1).size == 1 and longest_dry(scenario, flights) == 30
+}
+
+test "another fire doesn't leave an urgent one a gap where its crews change" {
+  early = Aircraft { ..amphibians(1, base: 1)[0], duty_ends: at("14:30") }
+  late = Aircraft { ..amphibians(1)[0], duty_starts: at("14:00") }
+  village = Fire {
+    ..fire_at(39.73, -8.24, limit: 3, pace: 10),
+    starts: at("12:00"),
+    is_urgent: true,
+  }
+
+  var scenario = Scenario {
+    ..valley(0),
+    bases: [base_at(39.8, -8.14), base_at(39.85, -8.3)],
+    sources: [water_at(39.63, -8.36, limit: 1), water_at(39.81, -8.24, limit: 1)],
+    aircraft: [early, early, late, late, early],
+    fires: [village],
+  }
+
+  expect gaps_from_ten(scenario) == [Span { from: at("19:26"), until: at("20:30") }]
+  scenario.fires.push(Fire { ..fire_at(39.69, -7.92, limit: 2, pace: 20), ends: at("16:45") })
+  found = gaps_from_ten(scenario)
+  expect found.size == 1 and found[0].from >= at("19:21")
+}
