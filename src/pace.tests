@@ -259,6 +259,53 @@ test "offers to other fires cost urgent ones no pace, however short the fleet an
   }
 }
 
+// Just the first of its fires is urgent.
+fn draw_shared_urgent_day(edit rng: Rng) -> Scenario {
+  fire_count = between(edit rng, 2, 3)
+  var scenario = draw_shared_day(edit rng, fire_count, paces: [8, 10, 15, 20, 30, 30])
+  scenario.fires[0].is_urgent = true
+  scenario
+}
+
+// Each gap over the first fire is within one that it has when it's the only fire, except that a gap
+// at the start may end a few minutes later, and one at the end may begin a few minutes sooner.
+fn costs_urgent_nothing(scenario: Scenario, flights: [Flight]) -> Bool {
+  fire = scenario.fires[0]
+  alone = Scenario { ..scenario, fires: [fire] }
+  anyway = gaps_over(alone, planner.plan(alone, start, []))
+  gaps_over(scenario, flights).all(gap => anyway.any(it => {
+    (it.from <= gap.from and gap.until <= it.until)
+      or (gap.from == fire.starts and it.from == gap.from and gap.until <= it.until + a_few_minutes)
+      or (gap.until == fire.ends and it.until == gap.until and gap.from >= it.from - a_few_minutes)
+  }))
+}
+
+test "other fires give an urgent one no new gap, and at most a few minutes on one at either end" {
+  set_time_limit(120s)
+
+  var rng = random.new(u64(each(0..200)))
+  scenario = draw_shared_urgent_day(edit rng)
+  flights = planner.plan(scenario, start, [])
+  expect safety.is_safe(scenario, flights) and costs_urgent_nothing(scenario, flights)
+}
+
+test "a faster pace leaves no fire dry for hours beside an urgent one that keeps its own" {
+  set_time_limit(120s)
+
+  var rng = random.new(u64(each(0..60)))
+  scenario = draw_shared_urgent_day(edit rng)
+  if has_no_lapse(scenario, planner.plan(scenario, start, []), 0) {
+    expect_no_better_if_slower(scenario)
+  }
+}
+
+// The fire has drops, and no gap between the first and the last.
+fn has_no_lapse(scenario: Scenario, flights: [Flight], index: Size) -> Bool {
+  drops = flights.flat_map(flight => flight.drops_on(index))
+  (first, last) = (drops.min() else return false, drops.max() else return false)
+  gaps_over(scenario, flights, index).all(gap => gap.until <= first or gap.from >= last)
+}
+
 test "an aircraft that an urgent fire needs in the afternoon serves another in the morning" {
   set_time_limit(120s)
 
