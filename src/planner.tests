@@ -269,3 +269,55 @@ test "another fire doesn't leave an urgent one a gap where its crews change" {
   found = gaps_from_ten(scenario)
   expect found.size == 1 and found[0].from >= at("19:21")
 }
+
+test "marking a fire doesn't cost another its pace" {
+  scenario = Scenario {
+    ..valley(0),
+    bases: [base_at(39.63, -7.89), base_at(39.51, -7.84)],
+    sources: [water_at(39.67, -8.08, limit: 3), water_at(39.51, -8.15, limit: 3)],
+    aircraft: amphibians(1) + amphibians(4, base: 1),
+    fires: [
+      Fire {
+        ..fire_at(39.56, -7.9, limit: 2, pace: 10),
+        starts: at("10:30"),
+        ends: at("19:00"),
+        is_urgent: each(false, true),
+      },
+      Fire { ..fire_at(39.77, -7.91, limit: 3, pace: 10), starts: at("11:00"), ends: at("19:00") },
+    ],
+  }
+
+  flights = safe_plan(scenario, at("10:00"))
+  expect gaps_over(scenario, flights) == []
+  expect gaps_over(scenario, flights, 1).all(gap => gap.until <= at("11:15"))
+}
+
+test "marking a fire doesn't cost it its own last drop" {
+  light = amphibians(1)[0]
+  helicopter = Aircraft { ..light, kind: :helicopter, speed: 200, endurance_minutes: 120 }
+  scenario = Scenario {
+    ..valley(0),
+    bases: [base_at(39.81, -8.13), base_at(39.71, -8.18)],
+    sources: [
+      water_at(39.59, -7.91, limit: 6),
+      Source { ..water_at(39.7, -7.93, limit: 3), suits: [:helicopter] },
+    ],
+    aircraft: [
+      Aircraft { ..helicopter, base: 1 },
+      Aircraft { ..light, kind: :heavy_amphibian, speed: 330, endurance_minutes: 240 },
+      helicopter,
+      Aircraft { ..light, duty_starts: at("14:00") },
+    ],
+    fires: [
+      Fire {
+        ..fire_at(39.59, -8.14, limit: 6, pace: 20),
+        ends: at("19:45"),
+        is_urgent: each(false, true),
+      },
+      Fire { ..fire_at(39.61, -7.97, limit: 3, pace: 15), ends: at("18:45") },
+    ],
+  }
+
+  flights = safe_plan(scenario, at("10:00"))
+  for fire in 0..2 { expect gaps_over(scenario, flights, fire) == [] }
+}
