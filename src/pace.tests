@@ -306,6 +306,26 @@ fn has_no_lapse(scenario: Scenario, flights: [Flight], index: Size) -> Bool {
   gaps_over(scenario, flights, index).all(gap => gap.until <= first or gap.from >= last)
 }
 
+// Where the unmarked plan would cost the urgent fire its pace, rule 11 may have to win.
+test "marking a fire leaves a day that keeps every pace as good as it was" {
+  set_time_limit(120s)
+
+  var rng = random.new(u64(each(0..200)))
+  scenario = draw_shared_urgent_day(edit rng)
+  var unmarked = copy scenario
+  unmarked.fires[0].is_urgent = false
+  before = planner.plan(unmarked, start, [])
+  keeps_pace = every index in 0..scenario.fires.size { has_no_lapse(scenario, before, index) }
+  if not keeps_pace or longest_dry(scenario, before) > 60 { return }
+  if not costs_urgent_nothing(scenario, before) { return }
+
+  after = planner.plan(scenario, start, [])
+  for index in 0..scenario.fires.size {
+    expect has_no_lapse(scenario, after, index)
+    expect gaps_over(scenario, after, index).size <= gaps_over(scenario, before, index).size
+  }
+}
+
 test "an aircraft that an urgent fire needs in the afternoon serves another in the morning" {
   set_time_limit(120s)
 
