@@ -32,7 +32,7 @@
 10. A flight that's diverted, redirected or sent home keeps its reserve and every limit, and lands at
     its planned base, no later. A refused command changes nothing.
 11. Offers to other fires never cost urgent fires a pace that they would keep, with the same claims,
-    if the other fires were offered nothing.
+    if the other fires were offered nothing. So they gain no gap.
 12. With nothing claimed, changing when a crew's duty ends gives the offers and gaps that entering
     the aircraft with that time would, apart from their numbers. A request to change it that doesn't
     answer 200 changes nothing, unless the server or its disk fails while saving it.
@@ -61,8 +61,8 @@
 - Urgent fires come first in the offers, and count alike among themselves. The other fires get
   what's left, and count alike too. A day that keeps every pace unmarked still keeps them. Marking
   or unmarking a fire changes no claim, and a new fire can't be entered as urgent.
-- An urgent fire's first drop is made late for another fire only if it would begin with a gap
-  anyway, and then by 5 minutes at most. Otherwise rule 11 wins.
+- An urgent fire gives up time to another only at an end of the day where it would have a gap anyway,
+  and then 5 minutes at most. Otherwise rule 11 wins.
 - The hours in which enough aircraft are on duty to keep the pace come first, and drops are spread
   out at a slower pace only outside them. Time that no aircraft can cover, before the first can
   arrive or after the last must leave, only breaks ties, though it's still reported as a gap. A plan

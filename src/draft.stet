@@ -34,6 +34,8 @@ pub data Tactic {
   hurries: Bool = false,        // It takes the soonest drop, however long the circuit.
   drops_singly: Bool = false,   // A flight of one circuit hardly counts against a limit.
   turn: Size? = none,           // A flight ends after this many drops outside `sustainable`.
+  goes_first: Bool = false,     // It's served before a fire whose drop is due in the same minute.
+  last_due: Int = 0,            // A drop is due in this minute, even if the one before was recent.
 
   // In these minutes it never aims slower than the pace, and only in these does it drop singly.
   sustainable: BitSet = BitSet.new(),
@@ -148,7 +150,9 @@ fn Demand.next_dry(self, from: Int) -> Size {
 
 // When the pass wants the next drop after this one.
 fn Demand.due_after(self, drop: Int) -> Int {
-  min(drop + @tactic.spacing, @tactic.sustainable.first_from(drop + @pace) else minutes_per_day)
+  on_pace = @tactic.sustainable.first_from(drop + @pace) else minutes_per_day
+  due = min(drop + @tactic.spacing, on_pace)
+  if drop < @tactic.last_due { min(due, @tactic.last_due) } else { due }
 }
 
 fn Demand.add_flight(edit self, drops: [Minute]) {
@@ -323,7 +327,8 @@ pub fn Draft.drops_on(self, fire: Size) -> [Minute] { @demands[fire].drops }
 
 fn Draft.fill(edit self, most: Int) {
   while @sorties.size < most and not @is_spent() {
-    fire = @demands.find_min_by(demand => demand.next_dry(demand.cursor)) else return
+    fire =
+      @demands.find_min_by(it => (it.next_dry(it.cursor), not it.tactic.goes_first)) else return
     due = @demands[fire].next_dry(@demands[fire].cursor)
     if due == minutes_per_day { return }
 

@@ -58,6 +58,7 @@ const grace = 5
 // one long gap lets a fire recover more than several short ones do. That makes a minute off a long
 // gap worth a whole day of short ones, so gaps that the fleet can't avoid are weighed apart.
 data Score {
+  urgent_losses: Int = 0,  // the gaps that urgent fires have only because of other fires
   while_sustainable: Int = 0,
   while_coverable: Int = 0,
   all_day: Int = 0,
@@ -76,10 +77,18 @@ data Rating {
   score: Score = Score {},
 }
 
-fn Rating.keeps_pace(self) -> Bool { not @has_lapse and @longest_wait <= long_wait }
+fn Rating.keeps_pace(self) -> Bool {
+  not @has_lapse and @longest_wait <= long_wait and @score.urgent_losses == 0
+}
 
 // Where a plan stands among those that a search has found. Lower is better, as with a Score.
-data Rank { starves_badly: Bool, spoils_good_hours: Bool, starves: Bool, score: Score }
+data Rank {
+  urgent_losses: Int,
+  starves_badly: Bool,
+  spoils_good_hours: Bool,
+  starves: Bool,
+  score: Score,
+}
 
 Rank is Ordered
 
@@ -92,6 +101,7 @@ type Search {
   claimed: [Flight],
   outlooks: List<Outlook>,
   tactics: List<Tactic>,
+  gaps_alone: List<List<Span>>? = none,  // By fire. Until it has these, it ignores the marks.
   tuned_to: Score? = none,
   flights: List<Flight> = [],
   rating: Rating? = none,
@@ -125,6 +135,13 @@ fn Search.new(scenario: Scenario, chart: Chart, now: Minute, claimed: [Flight]) 
 fn Search.run(edit self) -> List<Flight> {
   claim rules.can_join(@scenario, @claimed, result)
 
+  @tune_all()
+  @share_out()
+  @fill_gaps()
+  @flights
+}
+
+fn Search.tune_all(edit self) {
   // One tactic for every fire comes first, as that's all that a large exercise has time for.
   fire_count = @scenario.fires.size
   for stagger in staggers { @try_on(0, fire_count, styles[0], stagger) }
@@ -134,16 +151,18 @@ fn Search.run(edit self) -> List<Flight> {
       if not @scenario.fires[fire].is_called_off() { @tune(fire, fire + 1, styles) }
     }
   }
+}
 
-  @share_out()
-  @flights + draft.fill_gaps(@scenario, @chart, @now, @claimed + @flights)
+fn Search.fill_gaps(edit self) {
+  @flights += draft.fill_gaps(@scenario, @chart, @now, @claimed + @flights)
+  @rating = @rate(@flights)
 }
 
 // Tries each tactic on the fires from `first` up to `end`, until the pace is kept.
 fn Search.tune(edit self, first: Size, end: Size, choices: [Style]) {
   for stagger in staggers {
     for style in choices {
-      if @tuned_to?.while_coverable == 0 { return }
+      if @tuned_to?.while_coverable == 0 and @tuned_to?.urgent_losses == 0 { return }
       @try_on(first, end, style, stagger)
     }
   }
@@ -167,7 +186,7 @@ fn Search.try_on(edit self, first: Size, end: Size, style: Style, stagger: Int) 
     }
   }
 
-  draft = Draft(@scenario, @chart, @now, @claimed, tactics, @effort)
+  draft = Draft(@scenario, @chart, @now, @claimed, @favor_urgent(tactics), @effort)
   score = @consider_draft(draft).score
   @work_left -= draft.work
   if @tuned_to is not some(best) or score < best { (@tactics, @tuned_to) = (tactics, score) }
@@ -183,8 +202,16 @@ fn Search.consider_draft(edit self, draft: Draft) -> Rating {
   rating
 }
 
+// The same, for a plan that's already written out.
+fn Search.consider(edit self, offers: [Flight]) {
+  proved require rules.can_join(@scenario, @claimed, offers)
+
+  rating = @rate(offers)
+  if @is_new_best(rating) { (@flights, @rating) = (offers, rating) }
+}
+
 fn Search.is_new_best(edit self, new: Rating) -> Bool {
-  @least_wait = min(@least_wait, new.longest_wait)
+  if new.score.urgent_losses == 0 { @least_wait = min(@least_wait, new.longest_wait) }
   best = @rating else return true
   @rank(new) < @rank(best)
 }
@@ -194,11 +221,25 @@ fn Search.is_new_best(edit self, new: Rating) -> Bool {
 fn Search.rank(self, rating: Rating) -> Rank {
   wait = rating.longest_wait
   Rank {
+    urgent_losses: rating.score.urgent_losses,
     starves_badly: wait > long_wait * 3 / 2 and wait > @least_wait * 2,
     spoils_good_hours: rating.score.while_sustainable > 0,
     starves: wait > long_wait and wait > @least_wait * 5 / 4,
     score: rating.score,
   }
+}
+
+fn Search.rate(self, offers: [Flight]) -> Rating {
+  var rating = Rating {}
+  for index in 0..@scenario.fires.size {
+    @rate_fire(edit rating, index, drops_on(index, @claimed, offers))
+  }
+
+  rating
+}
+
+fn drops_on(fire: Size, claimed: [Flight], offers: [Flight]) -> List<Minute> {
+  claimed.flat_map(it => it.drops_on(fire)) + offers.flat_map(it => it.drops_on(fire))
 }
 
 fn Search.rate_fire(self, edit rating: Rating, index: Size, drops: [Minute]) {
@@ -218,12 +259,19 @@ fn Search.rate_fire(self, edit rating: Rating, index: Size, drops: [Minute]) {
   }
 
   rating.score.drops += drops.size
+  if fire.is_urgent and @gaps_alone is some(alone) {
+    rating.score.urgent_losses += gaps_between(fire, drops)
+      .count(gap => is_loss(fire, gap, alone[index]))
+  }
+}
+
+fn gaps_between(fire: Fire, drops: [Minute]) -> List<Span> {
+  gaps.find(drops, Span { from: fire.starts, until: fire.ends }, fire.pace)
 }
 
 // The part of each gap that's beyond the pace.
 fn overdue_spans(fire: Fire, drops: [Minute]) -> List<Span> {
-  found = gaps.find(drops, Span { from: fire.starts, until: fire.ends }, fire.pace)
-  found.map(gap => Span { from: gap.from + fire.pace, until: gap.until })
+  gaps_between(fire, drops).map(gap => Span { from: gap.from + fire.pace, until: gap.until })
 }
 
 // Counts the overdue minutes that are among `minutes`, less the grace if there are others too.

@@ -23,28 +23,34 @@ fn Search.share_out(edit self) {
   if @flights.is_empty() or best.keeps_pace() or best.longest_wait <= short_wait { return }
 
   // The outlook may be wrong that the pace can be kept, since it doesn't know that water is shared.
-  has_good_hours = @outlooks.any(it => not it.sustainable.is_empty())
+  can_spare = @gaps_alone is not none or @outlooks.any(it => not it.sustainable.is_empty())
   for turn in turns {
-    @try_turns(turn, all_day: true)
-    if has_good_hours { @try_turns(turn, all_day: false) }
+    @try_turns(turn, spares: false)
+    if can_spare { @try_turns(turn, spares: true) }
+  }
+
+  // Where an urgent fire's flights relieve each other decides when there's room for the others.
+  if @gaps_alone is none { return }
+  for stagger in staggers[..4] {
+    for edit tactic in @tactics { tactic.stagger = stagger }
+    @try_turns(1, spares: true)
   }
 }
 
-// Unless it's `all_day`, the hours in which the pace can be kept are flown as they were tuned.
-fn Search.try_turns(edit self, turn: Size, all_day: Bool) {
+// If it `spares`, what comes first is flown as it was tuned. That's the urgent fires, or while the
+// marks are ignored, the hours in which the pace can be kept.
+fn Search.try_turns(edit self, turn: Size, spares: Bool) {
   for slowed_to in spacings {
     if @work_to_share <= 0 { return }
     tactics = List.filled_by(@tactics.size, fire => {
       spacing = max(slowed_to, @scenario.fires[fire].pace)
-      if all_day {
-        Tactic { spacing, turn, hurries: true }
-      } else {
-        Tactic { ..@tactics[fire], spacing, turn }
-      }
+      if spares and @gaps_alone is none { return Tactic { ..@tactics[fire], spacing, turn } }
+      if spares and @scenario.fires[fire].is_urgent { return @tactics[fire] }
+      Tactic { spacing, turn, hurries: true }
     })
 
     effort = Effort { rushes_after: large_draft, stops_after: @work_to_share }
-    draft = Draft(@scenario, @chart, @now, @claimed, tactics, effort)
+    draft = Draft(@scenario, @chart, @now, @claimed, @favor_urgent(tactics), effort)
     @work_to_share -= draft.work
     _ = @consider_draft(draft)
   }

@@ -6,8 +6,9 @@ part of planner
 const max_work_for_others = max_work / 4
 
 // The urgent fires are planned as if there were no others, and the others get what's left. That can
-// waste aircraft that the fires could have shared. So the plan that ignores the marks is used if it
-// keeps every pace and does better, so long as it costs the urgent fires none.
+// waste aircraft and water that the fires could have shared. So if a plan for all of them at once
+// could keep every pace, or if a fire is starved, it looks for one that costs the urgent fires
+// none.
 fn Search.put_urgent_first(edit self) -> List<Flight> {
   claim rules.can_join(@scenario, @claimed, result)
 
@@ -22,7 +23,58 @@ fn Search.put_urgent_first(edit self) -> List<Flight> {
   if alone.work_left <= 0 and @is_overwhelmed(in_turn) { return in_turn }
 
   alike = @run()
-  if @does_better(alike, in_turn) { alike } else { in_turn }
+  could_keep_pace = @keeps_pace()
+  @heed_marks(urgent, alone.tactics)
+  @consider(in_turn)
+  if not could_keep_pace and @rate(in_turn).longest_wait <= long_wait { return in_turn }
+
+  @consider(alike)
+  if not @keeps_pace() {
+    @share_out()
+    @tune_all()
+    @fill_gaps()
+  }
+
+  @flights
+}
+
+fn Search.keeps_pace(self) -> Bool { @rating is some(best) and best.keeps_pace() }
+
+// Starts again, now holding each plan to what these flights and tactics do for the urgent fires.
+fn Search.heed_marks(edit self, urgent: [Flight], tactics: [Tactic]) {
+  @gaps_alone = List.filled_by(@scenario.fires.size, index => {
+    gaps_between(@scenario.fires[index], drops_on(index, @claimed, urgent))
+  })
+
+  (@tactics, @tuned_to, @rating) = (tactics, none, none)
+  (@least_wait, @work_to_share) = (minutes_per_day, max_work_to_share)
+}
+
+// Whether it's a gap that an urgent fire wouldn't have alone. A gap that it has anyway at one end
+// of the day may grow by the grace.
+fn is_loss(fire: Fire, gap: Span, alone: [Span]) -> Bool {
+  not alone.any(anyway => {
+    sooner = if gap.until == fire.ends and anyway.until == fire.ends { grace } else { 0 }
+    later = if gap.from == fire.starts and anyway.from == fire.starts { grace } else { 0 }
+    gap.from >= anyway.from - sooner and gap.until <= anyway.until + later
+  })
+}
+
+// Has each urgent fire aim for its pace, and for a last drop that's late enough to be no loss.
+fn Search.favor_urgent(self, take tactics: List<Tactic>) -> List<Tactic> {
+  alone = @gaps_alone else return tactics
+  for index, fire in @scenario.fires {
+    if not fire.is_urgent { continue }
+    edit tactic = tactics[index]
+    (tactic.spacing, tactic.goes_first) = (min(tactic.spacing, fire.pace), true)
+    tactic.last_due = if alone[index].last() is some(gap) and gap.until == fire.ends {
+      gap.from - grace
+    } else {
+      fire.ends - fire.pace
+    }
+  }
+
+  tactics
 }
 
 // Arithmetic says that the fleet is never enough, and this plan is overdue a quarter of the time.
@@ -38,36 +90,6 @@ fn Search.is_overwhelmed(self, flights: [Flight]) -> Bool {
 
   4 * overdue > coverable
     and @outlooks.any(it => it.sustainable.is_empty() and not it.coverable.is_empty())
-}
-
-fn Search.does_better(self, alike: [Flight], in_turn: [Flight]) -> Bool {
-  var if_alike = Rating {}, if_in_turn = Rating {}
-  for index, fire in @scenario.fires {
-    (shared, own) = (drops_on(index, @claimed, alike), drops_on(index, @claimed, in_turn))
-    if fire.is_urgent and loses_pace(fire, @outlooks[index], shared, own) { return false }
-    @rate_fire(edit if_alike, index, shared)
-    @rate_fire(edit if_in_turn, index, own)
-  }
-
-  not if_alike.has_lapse and if_alike.score.lateness() < if_in_turn.score.lateness()
-}
-
-fn Score.lateness(self) -> (Int, Int) { (@while_sustainable, @while_coverable) }
-
-fn drops_on(fire: Size, claimed: [Flight], offers: [Flight]) -> List<Minute> {
-  claimed.flat_map(it => it.drops_on(fire)) + offers.flat_map(it => it.drops_on(fire))
-}
-
-// Whether `drops` leave the fire overdue when `best` don't, beyond the grace that any plan has.
-fn loses_pace(fire: Fire, outlook: Outlook, drops: [Minute], best: [Minute]) -> Bool {
-  // An aircraft that moves to another base may reach a fire when the outlook says that none can.
-  has_grace = best.all(drop => outlook.coverable.has(drop) or drops.has(drop))
-  lost_anyway = overdue_spans(fire, best)
-  overdue_spans(fire, drops).any(overdue => {
-    is_excused = has_grace and lateness_in(outlook.coverable, overdue) == 0
-    not is_excused
-      and not lost_anyway.any(it => it.from <= overdue.from and overdue.until <= it.until)
-  })
 }
 
 // Calls off the other fires. They stay in the list, since claims on them still count.
