@@ -32,7 +32,8 @@
 10. A flight that's diverted, redirected or sent home keeps its reserve and every limit, and lands at
     its planned base, no later. A refused command changes nothing.
 11. Offers to other fires never cost urgent fires a pace that they would keep, with the same claims,
-    if the other fires were offered nothing. So they gain no gap.
+    if the other fires were offered nothing. So they gain no gap. Short of that, a day that keeps
+    every pace unmarked still keeps them when a fire is marked.
 12. With nothing claimed, changing when a crew's duty ends gives the offers and gaps that entering
     the aircraft with that time would, apart from their numbers. A request to change it that doesn't
     answer 200 changes nothing, unless the server or its disk fails while saving it.
@@ -59,8 +60,8 @@
   several short gaps to one long one. But a plan that leaves a fire overdue for more than an hour,
   while aircraft could cover it, loses to one that cuts the longest such wait by over a fifth.
 - Urgent fires come first in the offers, and count alike among themselves. The other fires get
-  what's left, and count alike too. A day that keeps every pace unmarked still keeps them. Marking
-  or unmarking a fire changes no claim, and a new fire can't be entered as urgent.
+  what's left, and count alike too. Marking or unmarking a fire changes no claim, and a new fire
+  can't be entered as urgent.
 - An urgent fire gives up time to another only at an end of the day where it would have a gap anyway,
   and then 5 minutes at most. Otherwise rule 11 wins.
 - The hours in which enough aircraft are on duty to keep the pace come first, and drops are spread

@@ -84,6 +84,7 @@ fn Rating.keeps_pace(self) -> Bool {
 // Where a plan stands among those that a search has found. Lower is better, as with a Score.
 data Rank {
   urgent_losses: Int,
+  loses_pace: Bool,  // While the marks are ignored, this is left to the score.
   starves_badly: Bool,
   spoils_good_hours: Bool,
   starves: Bool,
@@ -158,6 +159,18 @@ fn Search.fill_gaps(edit self) {
   @rating = @rate(@flights)
 }
 
+// Returns these offers, and more for the aircraft that are free after them.
+fn Search.extended(self, offers: [Flight]) -> List<Flight> {
+  claim if rules.can_join(@scenario, @claimed, offers) {
+    rules.can_join(@scenario, @claimed, result)
+  }
+
+  tactics = @scenario.fires.map(fire => Tactic { spacing: fire.pace, hurries: true })
+  effort = Effort { rushes_after: large_draft, stops_after: max_work_to_share }
+  draft = Draft(@scenario, @chart, @now, @claimed + offers, @favor_urgent(tactics), effort)
+  offers + draft.flights()
+}
+
 // Tries each tactic on the fires from `first` up to `end`, until the pace is kept.
 fn Search.tune(edit self, first: Size, end: Size, choices: [Style]) {
   for stagger in staggers {
@@ -222,6 +235,7 @@ fn Search.rank(self, rating: Rating) -> Rank {
   wait = rating.longest_wait
   Rank {
     urgent_losses: rating.score.urgent_losses,
+    loses_pace: @gaps_alone is not none and (rating.has_lapse or wait > short_wait),
     starves_badly: wait > long_wait * 3 / 2 and wait > @least_wait * 2,
     spoils_good_hours: rating.score.while_sustainable > 0,
     starves: wait > long_wait and wait > @least_wait * 5 / 4,

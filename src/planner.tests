@@ -321,3 +321,24 @@ test "marking a fire doesn't cost it its own last drop" {
   flights = safe_plan(scenario, at("10:00"))
   for fire in 0..2 { expect gaps_over(scenario, flights, fire) == [] }
 }
+
+test "a plan that keeps every pace but for an urgent fire's last drop gains that drop" {
+  scenario = Scenario {
+    ..valley(0),
+    bases: [base_at(39.71, -8.14)],
+    sources: [water_at(39.89, -7.97, limit: 1)],
+    aircraft: amphibians(12),
+    fires: [
+      Fire { ..fire_at(39.86, -7.85, limit: 3, pace: 30), is_urgent: true },
+      fire_at(39.72, -8.16, limit: 2, pace: 20),
+      Fire { ..fire_at(39.68, -8.2, limit: 6, pace: 8), ends: at("18:58") },
+    ],
+  }
+
+  // Alone, its last drop is at 19:17. Unmarked, it's at 19:11.
+  flights = safe_plan(scenario, at("10:00"))
+  expect gaps_over(scenario, flights).all(gap => gap.from >= at("19:12"))
+  for fire in 1..3 {
+    expect gaps_over(scenario, flights, fire).all(gap => gap.from == 600 or gap.until == 1_230)
+  }
+}

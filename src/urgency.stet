@@ -6,9 +6,9 @@ part of planner
 const max_work_for_others = max_work / 4
 
 // The urgent fires are planned as if there were no others, and the others get what's left. That can
-// waste aircraft and water that the fires could have shared. So if a plan for all of them at once
-// could keep every pace, or if a fire is starved, it looks for one that costs the urgent fires
-// none.
+// waste aircraft and water that the fires could have shared. So the plan that ignores the marks is
+// used if it keeps every pace and costs the urgent fires none. If it does cost them, or if a fire
+// is starved, the search goes on for a plan that doesn't.
 fn Search.put_urgent_first(edit self) -> List<Flight> {
   claim rules.can_join(@scenario, @claimed, result)
 
@@ -25,16 +25,21 @@ fn Search.put_urgent_first(edit self) -> List<Flight> {
   alike = @run()
   could_keep_pace = @keeps_pace()
   @heed_marks(urgent, alone.tactics)
-  @consider(in_turn)
-  if not could_keep_pace and @rate(in_turn).longest_wait <= long_wait { return in_turn }
+  if could_keep_pace {
+    if @rate(alike).score.urgent_losses == 0 { return alike }
 
-  @consider(alike)
-  if not @keeps_pace() {
-    @share_out()
-    @tune_all()
-    @fill_gaps()
+    // It may only lack an urgent fire's last drop.
+    @consider(@extended(alike))
   }
 
+  @consider(in_turn)
+  if not @keeps_pace() and (could_keep_pace or @rate(in_turn).longest_wait > long_wait) {
+    @consider(alike)
+    @share_out()
+    @tune_all()
+  }
+
+  @fill_gaps()
   @flights
 }
 
