@@ -977,6 +977,62 @@ test "whatever fails, a change of duty is saved whole or not at all, and can be 
   })
 }
 
+// Runs a scene on a day whose two fires keep their pace, and whose first two flights are claimed.
+// Planned afresh around those, it would lose the pace all day.
+fn with_lucky_plan(scene: fn(Str, TestClient)) {
+  with_server(() => {
+    ann = sign_up("ann")
+    path = create_exercise(ann)
+    var entries: List<(Text, Text)> = [
+      ("bases", `{"name":"Proença","lat":39.53,"lon":-7.97}`),
+      ("sources", `{"name":"W","lat":39.69,"lon":-8.06,"suits":["light_amphibian"],"limit":3}`),
+    ]
+
+    for number in 1..=8 { entries.push(("aircraft", fire_boss("A{number}"))) }
+    entries.extend([
+      ("fires", `{"name":"Slow","lat":39.71,"lon":-7.93,"limit":2,"drop_every_minutes":45}`),
+      ("fires", `{"name":"Fast","lat":39.77,"lon":-8.03,"limit":3,"drop_every_minutes":3}`),
+    ])
+
+    for (list, body) in entries { expect ann.post("{path}/{list}", body).status() == 201 }
+    board = ann.get("{path}/assignments")
+    for i, name in ["tom", "una"] {
+      first = "{path}/assignments/{board.int_at("assignments.{i}.number")}"
+      expect enroll(ann, path, name).put("{first}/claim", "").text_at("takes_off") == "10:00"
+    }
+
+    expect_no_lapse(ann, path)
+    scene(path, ann)
+  })
+}
+
+// Neither fire has a gap between its first and last drops.
+fn expect_no_lapse(client: TestClient, path: Str) {
+  report = client.get("{path}/gaps")
+  for index in 0..2 {
+    gaps = gaps_beginning(report, index, "00:00", "23:59")
+    expect gaps.all(gap => gap.starts_with("10:00") or gap.ends_with("20:30"))
+    expect gaps.all(gap => gap <= "10:00-10:15" or gap >= "19:00")
+  }
+}
+
+test "a command that's repeated changes nothing, not even an offer's number" with scenarios {
+  with_lucky_plan((path, ann) => {
+    (closure, urgency) = ("{path}/sources/W/closure", "{path}/fires/Slow/urgency")
+    var before = whole_exercise(ann, path)
+    expect ann.delete(closure).status() == 204 and ann.delete(urgency).status() == 204
+    expect whole_exercise(ann, path) == before
+
+    expect ann.put(urgency, "").status() == 204
+    before = whole_exercise(ann, path)
+    expect ann.put(urgency, "").status() == 204 and whole_exercise(ann, path) == before
+
+    expect ann.put(closure, "").status() == 200
+    before = whole_exercise(ann, path)
+    expect ann.put(closure, "").body == nobody and whole_exercise(ann, path) == before
+  })
+}
+
 test "any aircraft that can be entered can have its duty changed by that name" with scenarios {
   with_server(() => {
     ann = sign_up("ann")
