@@ -97,6 +97,7 @@ pub fn Exercise.edit_scenario(edit self, make_edit: fn(edit Scenario) fails erro
   }
 
   claim history.is_kept(old self, self)
+  claim if @scenario == old @scenario { @assignments == old @assignments }
 
   make_edit(edit @scenario)
   proof rules.stays_safe(old @scenario, @scenario, flights_of(@assignments))

@@ -463,8 +463,19 @@ fn expect_numbers_kept(before: Exercise, after: Exercise) {
   }
 }
 
+// Whatever the step was, nothing is planned again unless the day or a claimed timetable has
+// changed.
+fn expect_no_needless_change(before: Exercise, after: Exercise) {
+  if after.scenario != before.scenario or after.now != before.now { return }
+  if before.assignments.all(it => it.pilot is none or after.flights().has(it.flight)) {
+    expect after.assignments.map(it => (it.number, it.flight))
+      == before.assignments.map(it => (it.number, it.flight))
+  }
+}
+
 fn expect_sound_step(before: Exercise, after: Exercise) {
   expect_numbers_kept(before, after)
+  expect_no_needless_change(before, after)
   expect_rules_hold(after)
   expect_history_kept(before, after)
 
