@@ -110,6 +110,8 @@
   if each of its aircraft's claimed flights still lands with the reserve. Claims stay as they are,
   and their minutes of duty left count to the new time. The offers are replanned from the present
   minute, unless the time is the one that it already has, which changes nothing.
+- Reopening an open source, closing a closed one, marking an urgent fire or unmarking one that isn't
+  succeeds and changes nothing, not even an offer's number.
 - When a trainee is dismissed, or their exercise is deleted, repeating any of their earlier writes
   by its idempotency key gets 409 `already_done` in place of the old reply.
 - Entries can't be removed, or edited except by those commands. Their names are unique within a

@@ -99,9 +99,10 @@ pub fn Exercise.edit_scenario(edit self, make_edit: fn(edit Scenario) fails erro
   claim history.is_kept(old self, self)
   claim if @scenario == old @scenario { @assignments == old @assignments }
 
+  was = copy @scenario
   make_edit(edit @scenario)
   proof rules.stays_safe(old @scenario, @scenario, flights_of(@assignments))
-  @replan()
+  if @scenario != was { @replan() }
 }
 
 // Claims stay as they are, so a time is refused if one of them would land without its reserve.

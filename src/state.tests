@@ -64,17 +64,23 @@ test "a trainee may leave, but not change the scenario, the clock or the class" 
   expect not may_edit("bo", exercise => exercise.trainees.add("bo"))
 }
 
+// Enters its aircraft as the instructor would, so that it has offers.
+fn enter_fleet(edit exercise: Exercise) {
+  fleet = replace(edit exercise.scenario.aircraft, [])
+  exercise.edit_scenario(it => it.aircraft = fleet)
+}
+
 test "not even the instructor can save a plan that isn't safe" {
-  expect may_edit("ann", exercise => exercise.edit_scenario(_ => {}) catch _ {})
+  expect may_edit("ann", exercise => enter_fleet(edit exercise) catch _ {})
   expect not may_edit("ann", exercise => {
-    exercise.edit_scenario(_ => {}) catch _ {}
+    enter_fleet(edit exercise) catch _ {}
     exercise.scenario.reserve_minutes += 10
   })
 }
 
 test "an aircraft's later flight can't be claimed without its earlier one" {
   var planned = drill("ann")
-  planned.edit_scenario(_ => {})
+  enter_fleet(edit planned)
   later = planned.assignments.find_last_where(it => it.flight.aircraft == 0) else panic("it flies")
   expect may_edit("tom", it => it.assignments[0].pilot = "tom", planned)
   expect not may_edit("tom", it => it.assignments[later].pilot = "tom", planned)
@@ -82,7 +88,7 @@ test "an aircraft's later flight can't be claimed without its earlier one" {
 
 test "a trainee changes only their own claims, and has one aircraft at a time" {
   var flying = drill("ann")
-  flying.edit_scenario(_ => {})
+  enter_fleet(edit flying)
   flying.claim_for("tom", 1)
   expect may_edit("tom", it => it.assignments[0].pilot = none, flying)
   expect may_edit("una", it => it.assignments[1].pilot = "una", flying)
@@ -100,7 +106,7 @@ test "a trainee changes only their own claims, and has one aircraft at a time" {
 // at 604.
 fn under_way() -> Exercise {
   var exercise = drill("ann")
-  exercise.edit_scenario(_ => {})
+  enter_fleet(edit exercise)
   for offer in exercise.assignments.filter(it => it.flight.aircraft == 0)[..2] {
     exercise.claim_for("tom", offer.number)
   }
