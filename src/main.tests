@@ -1033,6 +1033,28 @@ test "a command that's repeated changes nothing, not even an offer's number" wit
   })
 }
 
+test "a crew that stays on, a new aircraft or a mark doesn't lose a pace that was kept"
+    with scenarios {
+  with_lucky_plan((path, ann) => {
+    numbers = [0, 1].map(i => ann.get("{path}/assignments").int_at("assignments.{i}.number"))
+    claims = numbers.map(number => stops_of(ann.get("{path}/assignments/{number}")))
+    for step in 0..3 {
+      reply = match step {
+        0 => end_duty(ann, path, "A1", "21:00")
+        1 => ann.post("{path}/aircraft", fire_boss("A9"))
+        else => ann.put("{path}/fires/Slow/urgency", "")
+      }
+
+      expect reply.status() == [200, 201, 204][step]
+      expect_no_lapse(ann, path)
+      for i, number in numbers {
+        claimed = ann.get("{path}/assignments/{number}")
+        expect claimed.text_at("status") == "claimed" and stops_of(claimed) == claims[i]
+      }
+    }
+  })
+}
+
 test "any aircraft that can be entered can have its duty changed by that name" with scenarios {
   with_server(() => {
     ann = sign_up("ann")
