@@ -53,8 +53,8 @@
   takes one minute. Fuel is counted in minutes, at one rate.
 - An aircraft starts the day at its base with full tanks, and takes `refuel_minutes` after every
   landing. Duty hours belong to the aircraft's crew, and not to the trainee who plays them.
-- An offer serves one fire, and lands at the base nearest that fire that suits the aircraft. One
-  that's fitted in before an urgent flight lands where that one takes off. Nothing takes off before
+- An offer serves one fire, and lands at the base that suits the aircraft and was nearest that fire
+  when it was planned. One that's fitted in before an urgent flight lands where that one takes off. Nothing takes off before
   sunrise or its duty, and no flight is made just to move an aircraft.
 - Plans are compared by the squares of the minutes by which gaps exceed the pace, which favors
   several short gaps to one long one. But a plan that leaves a fire overdue for more than an hour,
@@ -79,6 +79,8 @@
   drop.
 - An offer can be claimed up to and including the minute of its takeoff. Once the clock passes an
   unclaimed one, the offers are replanned. An offer that changes gets a new number.
+- Once something is claimed, a replan keeps the old offers, and may add to them, if they can all still
+  be flown and make the better plan. So a new aircraft or a later duty never makes the plan worse.
 - An aircraft's assignments are claimed in order. Until they have all landed, their pilot can't
   claim another aircraft, and nobody else can claim that one. It's offered no flight before a
   claimed one.

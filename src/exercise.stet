@@ -173,7 +173,9 @@ fn Exercise.make_offers(edit self, earlier: [Assignment]) {
 
   claim if (old self).is_sound() { @is_sound() }
 
-  flights = planner.plan(@scenario, @now, @flights())
+  // Until something is claimed, the offers don't depend on the order in which things were entered.
+  to_beat: List<Flight> = if @assignments.is_empty() { [] } else { earlier.map(it => it.flight) }
+  flights = planner.plan(@scenario, @now, @flights(), to_beat)
   for done, flight in flights {
     invariant flights_of(@assignments) == flights_of(old @assignments) + flights[..done]
 

@@ -113,15 +113,32 @@ type Search {
 }
   claim @chart.is_for(@scenario) and rules.can_join(@scenario, @claimed, @flights)
 
-// Returns the flights to offer, given those that are claimed. Each aircraft's are in order.
-pub fn plan(scenario: Scenario, now: Minute, claimed: [Flight]) -> List<Flight> {
+// Returns the flights to offer, given those that are claimed. Each aircraft's are in order. The
+// search may not find the `earlier` offers again, so they're kept if they stand and do better.
+pub fn plan(
+  scenario: Scenario,
+  now: Minute,
+  claimed: [Flight],
+  earlier: [Flight] = [],
+) -> List<Flight> {
   claim rules.can_join(scenario, claimed, result)
 
   chart = Chart(scenario)
   var search = Search(scenario, chart, now, claimed)
+  standing: [Flight] = if can_still_fly(scenario, now, claimed, earlier) { earlier } else { [] }
   left = scenario.fires.filter(fire => fire.ends > now)
   is_mixed = left.any(fire => fire.is_urgent) and left.any(fire => not fire.is_urgent)
-  if is_mixed { search.put_urgent_first() } else { search.run() }
+  if is_mixed { search.put_urgent_first(standing) } else { search.run(standing) }
+}
+
+fn can_still_fly(scenario: Scenario, now: Minute, claimed: [Flight], offers: [Flight]) -> Bool {
+  claim if result { rules.can_join(scenario, claimed, offers) }
+
+  are_ahead = offers.all(offer => {
+    offer.takes_off >= now and offer.drop_times().all(it => it < scenario.fires[offer.fire].ends)
+  })
+
+  not offers.is_empty() and are_ahead and safety.is_safe(scenario, claimed + offers)
 }
 
 fn Search.new(scenario: Scenario, chart: Chart, now: Minute, claimed: [Flight]) -> Search {
@@ -133,12 +150,19 @@ fn Search.new(scenario: Scenario, chart: Chart, now: Minute, claimed: [Flight]) 
 }
 
 // Returns the best plan that it finds, with all fires counting alike.
-fn Search.run(edit self) -> List<Flight> {
+fn Search.run(edit self, earlier: [Flight] = []) -> List<Flight> {
+  proved require rules.can_join(@scenario, @claimed, earlier)
   claim rules.can_join(@scenario, @claimed, result)
 
   @tune_all()
   @share_out()
   @fill_gaps()
+
+  // If they're beaten as they are, it may only be for not using the time that the fleet has gained.
+  if not earlier.is_empty() and (@consider(earlier) or @consider(@extended(earlier))) {
+    @fill_gaps()
+  }
+
   @flights
 }
 
@@ -215,12 +239,14 @@ fn Search.consider_draft(edit self, draft: Draft) -> Rating {
   rating
 }
 
-// The same, for a plan that's already written out.
-fn Search.consider(edit self, offers: [Flight]) {
+// The same, for a plan that's already written out. Returns whether it's kept.
+fn Search.consider(edit self, offers: [Flight]) -> ignorable Bool {
   proved require rules.can_join(@scenario, @claimed, offers)
 
   rating = @rate(offers)
-  if @is_new_best(rating) { (@flights, @rating) = (offers, rating) }
+  if not @is_new_best(rating) { return false }
+  (@flights, @rating) = (offers, rating)
+  true
 }
 
 fn Search.is_new_best(edit self, new: Rating) -> Bool {

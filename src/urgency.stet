@@ -9,34 +9,38 @@ const max_work_for_others = max_work / 4
 // waste aircraft and water that the fires could have shared. So the plan that ignores the marks is
 // used if it keeps every pace and costs the urgent fires none. If it does cost them, or if a fire
 // is starved, the search goes on for a plan that doesn't.
-fn Search.put_urgent_first(edit self) -> List<Flight> {
+fn Search.put_urgent_first(edit self, earlier: [Flight]) -> List<Flight> {
+  proved require rules.can_join(@scenario, @claimed, earlier)
   claim rules.can_join(@scenario, @claimed, result)
 
   scenario = with_only(@scenario, is_urgent: true)
+  proof rules.stays_safe(scenario, @scenario, @claimed)
+  proof rules.stays_safe(@scenario, scenario, @claimed + earlier)
   var alone = Search(scenario, @chart, @now, @claimed)
-  urgent = alone.run()
+  urgent = alone.run(earlier)
   proof rules.stays_safe(@scenario, scenario, @claimed)
   proof rules.stays_safe(scenario, @scenario, @claimed + urgent)
   in_turn = add_other_fires(@scenario, @now, @claimed, urgent)
 
-  // A large day hasn't time for a third search that can only fail.
-  if alone.work_left <= 0 and @is_overwhelmed(in_turn) { return in_turn }
-
-  alike = @run()
+  // A large day hasn't time for more searches that can only fail.
+  has_time = alone.work_left > 0 or not @is_overwhelmed(in_turn)
+  alike: List<Flight> = if has_time { @run(earlier) } else { [] }
   could_keep_pace = @keeps_pace()
+
   @heed_marks(urgent, alone.tactics)
-  if could_keep_pace {
-    if @rate(alike).score.urgent_losses == 0 { return alike }
-
-    // It may only lack an urgent fire's last drop.
-    @consider(@extended(alike))
-  }
-
-  @consider(in_turn)
-  if not @keeps_pace() and (could_keep_pace or @rate(in_turn).longest_wait > long_wait) {
+  if not earlier.is_empty() { @consider(earlier) }
+  if could_keep_pace and @rate(alike).score.urgent_losses == 0 {
     @consider(alike)
-    @share_out()
-    @tune_all()
+  } else {
+    // It may only lack an urgent fire's last drop.
+    if could_keep_pace { @consider(@extended(alike)) }
+    @consider(in_turn)
+    is_starving = @rating is some(best) and best.longest_wait > long_wait
+    if has_time and (is_starving or (could_keep_pace and not @keeps_pace())) {
+      @consider(alike)
+      @share_out()
+      @tune_all()
+    }
   }
 
   @fill_gaps()
