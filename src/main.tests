@@ -414,6 +414,20 @@ test "a source, a fire or an aircraft can't have a name that no path can hold" w
   })
 }
 
+test "nothing is entered under a name that's just U+FFFD, though a longer name may have it"
+    with scenarios {
+  on_example_day((path, ann) => {
+    before = whole_exercise(ann, path)
+    expect ann.post("{path}/sources", source_called("\u{fffd}")).status() == 400
+    expect ann.post("{path}/fires", fire_called("\u{fffd}")).status() == 400
+    expect ann.post("{path}/aircraft", fire_boss("\u{fffd}")).status() == 400
+    expect whole_exercise(ann, path) == before
+
+    expect ann.post("{path}/sources", source_called("Lago \u{fffd}")).status() == 201
+    expect ann.put("{path}/sources/Lago%20%EF%BF%BD/closure", "").status() == 200
+  })
+}
+
 test "any source that can be entered can be closed and reopened by that name" with scenarios {
   with_server(() => {
     ann = sign_up("ann")
