@@ -83,8 +83,11 @@ test "nobody joins by an email address only to find that they can't be enrolled"
 fn odd_names() -> List<Text> {
   marks = [".", "..", "/", "/./", "/../", `\..\`, ";", "@", "@b.pt", "%2F", "?", "#", "+", " ", "ç"]
   controls = ["\t", "\n", "\u{0}", "\u{7f}", "\u{85}"]
+
+  // Decoders and Unicode's own rules give these a meaning, or drop them.
+  specials = ["\u{fffd}", "\u{feff}", "\u{ffff}", "\u{10ffff}", "\u{a0}", "\u{2028}", "\u{301}"]
   var names = List<Text>()
-  for it in marks[..] + controls { names.extend(["{it}", "a{it}", "{it}b", "c{it}d"]) }
+  for it in marks[..] + controls + specials { names.extend(["{it}", "a{it}", "{it}b", "c{it}d"]) }
   names
 }
 
