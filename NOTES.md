@@ -120,7 +120,8 @@
   list, ignoring case.
 - The name of a source, or of a new fire or aircraft, has to fit in a path. So it can't have a
   control character such as a tab, and no part of it between `/`, `\` or `;` can be just `.` or
-  `..`. An aircraft that was saved with such a name still flies, but its duty can't be changed.
+  `..`. Nor can the whole name be just U+FFFD. Anything that was saved with such a name is still in
+  the plan, but no path finds it.
 - Anyone may join, and any instructor may enroll any member, with no invitation or code.
 - An instructor has at most 100 exercises. Each has at most 200 trainees, 40 bases, 40 sources,
   20 fires, 80 aircraft and 1,000 assignments. If a day would take more assignments, its end is

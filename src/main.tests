@@ -443,6 +443,8 @@ test "any source that can be entered can be closed and reopened by that name" wi
       } else {
         expect entered.status() == 400
       }
+
+      expect ann.delete(path).status() == 204
     }
   })
 }
@@ -806,6 +808,8 @@ test "any fire that can be entered can be marked and put out by that name" with 
       } else {
         expect entered.status() == 400
       }
+
+      expect ann.delete(path).status() == 204
     }
   })
 }
@@ -1084,6 +1088,8 @@ test "any aircraft that can be entered can have its duty changed by that name" w
       } else {
         expect entered.status() == 400
       }
+
+      expect ann.delete(path).status() == 204
     }
 
     path = enter_example_day(ann)

@@ -134,37 +134,30 @@ pub fn Scenario.add_base(edit self, take base: Base) {
 const path_separators = ascii_set(`/\;`)
 
 // Commands name a source, a fire or an aircraft in their path. The server refuses a path that has a
-// control byte, or a part that's . or ..
-fn can_be_in_path(name: Str) -> Bool {
-  name.bytes.all(byte => byte is not 0..=0x1f | 0x7f)
-    and name.split_in(path_separators).all(part => part is not "." | "..")
+// control byte, or a part that's . or .., and it finds nothing by a name that's just U+FFFD.
+fn check_fits_path(name: Str, what: Literal) {
+  error.check(
+    name.bytes.all(byte => byte is not 0..=0x1f | 0x7f)
+      and name.split_in(path_separators).all(part => part is not "." | ".."),
+    "{what}'s name can't have a control character, or a part that's . or ..",
+  )
+
+  error.check(name != "\u{fffd}", "{what}'s name can't be just U+FFFD")
 }
 
 pub fn Scenario.add_source(edit self, take source: Source) {
-  error.check(
-    can_be_in_path(source.name),
-    "a source's name can't have a control character, or a part that's . or ..",
-  )
-
+  check_fits_path(source.name, "a source")
   add_named(edit @sources, source, max_sources, it => it.name)
 }
 
 pub fn Scenario.add_fire(edit self, take fire: Fire) {
-  error.check(
-    can_be_in_path(fire.name),
-    "a fire's name can't have a control character, or a part that's . or ..",
-  )
-
+  check_fits_path(fire.name, "a fire")
   error.check(fire.starts < fire.ends, "a fire must end after it starts")
   add_named(edit @fires, fire, max_fires, it => it.name)
 }
 
 pub fn Scenario.add_aircraft(edit self, take new: Aircraft) {
-  error.check(
-    can_be_in_path(new.name),
-    "an aircraft's name can't have a control character, or a part that's . or ..",
-  )
-
+  check_fits_path(new.name, "an aircraft")
   error.check(new.duty_starts < new.duty_ends, "duty must end after it starts")
   error.check(new.endurance_minutes > @reserve_minutes, "endurance must be more than the reserve")
   error.check(@bases[new.base].suits.has(new.kind), "that base doesn't suit this kind of aircraft")
