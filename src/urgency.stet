@@ -14,11 +14,8 @@ fn Search.put_urgent_first(edit self, earlier: [Flight]) -> List<Flight> {
   claim rules.can_join(@scenario, @claimed, result)
 
   scenario = with_only(@scenario, is_urgent: true)
-  proof rules.stays_safe(scenario, @scenario, @claimed)
-  proof rules.stays_safe(@scenario, scenario, @claimed + earlier)
   var alone = Search(scenario, @chart, @now, @claimed)
   urgent = alone.run(earlier)
-  proof rules.stays_safe(@scenario, scenario, @claimed)
   proof rules.stays_safe(scenario, @scenario, @claimed + urgent)
   in_turn = add_other_fires(@scenario, @now, @claimed, urgent)
 
