@@ -197,6 +197,8 @@ pub fn Exercise.close_source(edit self, source: Size) -> Closure {
     every it in @assignments { not it.flight.needs(:source(source), @now) }
   }
 
+  claim if (old @scenario).sources[source].closed_at is not none { identical(self, old self) }
+
   if @scenario.sources[source].closed_at is not none { return Closure {} }
   @close(:source(source))
 }

@@ -84,10 +84,10 @@ fn Rating.keeps_pace(self) -> Bool {
 // Where a plan stands among those that a search has found. Lower is better, as with a Score.
 data Rank {
   urgent_losses: Int,
-  loses_pace: Bool,  // While the marks are ignored, this is left to the score.
-  starves_badly: Bool,
-  spoils_good_hours: Bool,
-  starves: Bool,
+  loses_pace: Bool,         // While the marks are ignored, this is left to the score.
+  starves_badly: Bool,      // Its longest wait is over twice another plan's.
+  spoils_good_hours: Bool,  // It's late while the pace is sustainable.
+  starves: Bool,            // Its longest wait is over a quarter longer than another plan's.
   score: Score,
 }
 
