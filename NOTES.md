@@ -2,16 +2,13 @@
 
 ## Open questions
 
-- **What should happen when a crew's new end of duty is too early for a claimed flight?** Claims
-  have to stay as they are, but that flight would then land without its reserve of duty time. Rule 1
-  wins, so today the change gets 409 `duty_too_short`, which names the last such flight.
-  The other way would be to withdraw such claims and call flights home, which changes rule 9.
-- **Should a flight that has already landed count for that?** Today it does, since rule 1 is about
-  every assignment. With a reserve of 30 minutes, a crew that landed at 11:42 can't go home before
-  12:12, even once the clock has passed that.
-- **Is a failure in the middle of a save a fair exception to rule 12?** The request then gets 500 or
-  no answer, and the store can't tell whether the change reached the disk. It's saved whole or not
-  at all, and sending it again is safe. That's so of every write.
+- **Should an urgent fire that can't keep its pace still come before a fire that goes dry?** Rules
+  11 and 13 clash there. Take README.md's two fires, eight aircraft and only Cabril, with room for
+  one, and mark just Sertã. Any turn for Village lengthens one of Sertã's gaps, so today rule 11
+  wins, and Village waits over two hours. With both marked, or neither, they share the water.
+- **May ending a long wait cost a plan some of its score?** The squares alone would leave a fire dry
+  for hours to save a few minutes elsewhere, against rule 13. So today the longest wait is compared
+  first, as below. That holds too when a new aircraft or a later duty replaces the offers.
 
 ## Rules that must always hold
 
@@ -29,14 +26,15 @@
 8. No safety rule is bent, and no gap hidden, to keep the pace.
 9. Only a closure, a redirect or putting a fire out changes a claimed timetable. Nothing that was
    flown or reported changes, and every drop counts for just the fire that it fell on.
-10. A flight that's diverted, redirected or sent home keeps its reserve and every limit, and lands at
-    its planned base, no later. A refused command changes nothing.
+10. A flight that's diverted, redirected or sent home keeps its reserve and every limit, and lands
+    at its planned base, no later. A refused command changes nothing.
 11. Offers to other fires never cost urgent fires a pace that they would keep, with the same claims,
     if the other fires were offered nothing. So they gain no gap. Short of that, a day that keeps
     every pace unmarked still keeps them when a fire is marked.
 12. With nothing claimed, changing when a crew's duty ends gives the offers and gaps that entering
     the aircraft with that time would, apart from their numbers. A request to change it that doesn't
-    answer 200 changes nothing, unless the server or its disk fails while saving it.
+    answer 200 changes nothing, unless the server or its disk fails while saving it. It's then saved
+    whole or not at all.
 13. Asking for a faster pace doesn't leave a fire dry for hours when the same fleet, asked for a
     slower one, serves every fire. Rule 11 comes first.
 
@@ -54,16 +52,16 @@
 - An aircraft starts the day at its base with full tanks, and takes `refuel_minutes` after every
   landing. Duty hours belong to the aircraft's crew, and not to the trainee who plays them.
 - An offer serves one fire, and lands at the base that suits the aircraft and was nearest that fire
-  when it was planned. One that's fitted in before an urgent flight lands where that one takes off. Nothing takes off before
-  sunrise or its duty, and no flight is made just to move an aircraft.
+  when it was planned. One that's fitted in before an urgent flight lands where that one takes off.
+  Nothing takes off before sunrise or its duty, and no flight is made just to move an aircraft.
 - Plans are compared by the squares of the minutes by which gaps exceed the pace, which favors
   several short gaps to one long one. But a plan that leaves a fire overdue for more than an hour,
   while aircraft could cover it, loses to one that cuts the longest such wait by over a fifth.
 - Urgent fires come first in the offers, and count alike among themselves. The other fires get
   what's left, and count alike too. Marking or unmarking a fire changes no claim, and a new fire
   can't be entered as urgent.
-- An urgent fire gives up time to another only at an end of the day where it would have a gap anyway,
-  and then 5 minutes at most. Otherwise rule 11 wins.
+- An urgent fire gives up time to another only at an end of the day where it would have a gap
+  anyway, and then 5 minutes at most. Otherwise rule 11 wins.
 - The hours in which enough aircraft are on duty to keep the pace come first, and drops are spread
   out at a slower pace only outside them. Time that no aircraft can cover, before the first can
   arrive or after the last must leave, only breaks ties, though it's still reported as a gap. A plan
@@ -79,8 +77,9 @@
   drop.
 - An offer can be claimed up to and including the minute of its takeoff. Once the clock passes an
   unclaimed one, the offers are replanned. An offer that changes gets a new number.
-- Once something is claimed, a replan keeps the old offers, and may add to them, if they can all still
-  be flown and make the better plan. So a new aircraft or a later duty never makes the plan worse.
+- Once something is claimed, a replan keeps the old offers, and may add to them, if they can all
+  still be flown and make the better plan. So a new aircraft or a later duty never makes the plan
+  worse.
 - An aircraft's assignments are claimed in order. Until they have all landed, their pilot can't
   claim another aircraft, and nobody else can claim that one. It's offered no flight before a
   claimed one.
@@ -109,9 +108,9 @@
 - Nothing drops on a fire before it starts or once it has ended. A diverted aircraft that would be
   early takes longer over the leg to its new water.
 - A crew's duty can be set to end at any time after it starts, even one that the clock has passed,
-  if each of its aircraft's claimed flights still lands with the reserve. Claims stay as they are,
-  and their minutes of duty left count to the new time. The offers are replanned from the present
-  minute, unless the time is the one that it already has, which changes nothing.
+  if each of its aircraft's claimed flights, even one that has landed, still has its reserve. Claims
+  stay as they are, and their minutes of duty left count to the new time. The offers are replanned
+  from the present minute, unless the time is the one that it already has, which changes nothing.
 - Reopening an open source, closing a closed one, marking an urgent fire or unmarking one that isn't
   succeeds and changes nothing, not even an offer's number.
 - When a trainee is dismissed, or their exercise is deleted, repeating any of their earlier writes
