@@ -309,7 +309,7 @@ fn has_no_lapse(scenario: Scenario, flights: [Flight], index: Size) -> Bool {
   gaps_over(scenario, flights, index).all(gap => gap.until <= first or gap.from >= last)
 }
 
-// Where the unmarked plan would cost the urgent fire its pace, rule 11 may have to win.
+// Where the unmarked plan would cost the urgent fire its pace, rule 10 may have to win.
 test "marking a fire leaves a day that keeps every pace as good as it was" {
   set_time_limit(120s)
 
