@@ -1261,3 +1261,115 @@ test "an old session needs the password to delete the account" with scenarios {
     expect ann.call("DELETE", "/me", `{"password":"ann password"}`).status() == 204
   })
 }
+
+test "an urgent fire that can't keep its pace takes the water that two fires shared"
+    with scenarios {
+  with_server(() => {
+    ann = sign_up("ann")
+    path = create_exercise(ann)
+    var entries: List<(Str, Text)> = [("bases", base), ("sources", reservoir.replace(":3}", ":1}"))]
+    for number in 1..=8 { entries.push(("aircraft", fire_boss("A{number}"))) }
+    entries.extend([("fires", fire), ("fires", village)])
+    for (list, body) in entries { expect ann.post("{path}/{list}", body).status() == 201 }
+    (urgency, shared) = ("{path}/fires/Village/urgency", ann.get("{path}/gaps"))
+    expect ann.get("{path}/assignments").int_at("assignments.size") == 69
+    expect (shared.int_at("fires.0.drops"), shared.int_at("fires.1.drops")) == (70, 68)
+
+    expect ann.put(urgency, "").status() == 204
+    marked = ann.get("{path}/gaps")
+    expect ann.get("{path}/assignments").int_at("assignments.size") == 14
+    expect (marked.int_at("fires.0.drops"), marked.int_at("fires.1.drops")) == (9, 94)
+    expect serta_gaps(ann, path)[0] == "10:00-12:25"
+
+    expect ann.delete(urgency).status() == 204 and ann.get("{path}/gaps").body == shared.body
+  })
+}
+
+test "reopening water doesn't bring back a flight that was sent home" with scenarios {
+  on_example_day((path, ann) => {
+    first = "{path}/assignments/1"
+    expect enroll(ann, path, "rui").put("{first}/claim", "").text_at("lands") == "12:26"
+    expect set_clock(ann, path, "10:14") == 200
+    for source in ["Cabril", "Rio%20Tejo"] {
+      expect ann.put("{path}/sources/{source}/closure", "").body
+        == `{"diverted":[1],"withdrawn":[]}`
+    }
+
+    expect ann.delete("{path}/sources/Cabril/closure").status() == 204
+    expect landing(ann.get(first)) == "Proença at 10:21 after 1"
+  })
+}
+
+test "a dismissed pilot's flight flies on, and its drops are still expected" with scenarios {
+  on_example_day((path, ann) => {
+    (first, rui) = ("{path}/assignments/1", enroll(ann, path, "rui"))
+    expect rui.put("{first}/claim", "").status() == 200 and set_clock(ann, path, "10:05") == 200
+    refused = rui.delete("{path}/trainees/rui")
+    expect refused.status() == 403 and refused.text_at("error") == "not_instructor"
+
+    before = ann.get("{path}/gaps")
+    expect ann.delete("{path}/trainees/rui").status() == 204
+    flight = ann.get(first)
+    expect (flight.text_at("status"), flight.text_at("pilot")) == ("airborne", "rui")
+    expect flight.int_at("circuits") == 17 and ann.get("{path}/gaps").body == before.body
+  })
+}
+
+test "a fire is found however its accent is typed, and keeps its name once it's out"
+    with scenarios {
+  on_example_day((path, ann) => {
+    expect ann.put("{path}/fires/Serta%CC%83/out", "").status() == 200
+    expect ann.get("{path}/assignments").int_at("assignments.size") == 0
+    expect serta_gaps(ann, path) == []
+    for name in ["Sertã", "Serta\u{303}"] {
+      refused = ann.post("{path}/fires", fire_called(name))
+      expect refused.status() == 409 and refused.text_at("error") == "name_taken"
+    }
+  })
+}
+
+test "the clock starts at sunrise unless it's set, and a fire starts no sooner" with scenarios {
+  with_server(() => {
+    ann = sign_up("ann")
+    (setting, now) = each(("", "06:30"), (`,"now":"05:00"`, "05:00"))
+    created = ann.post("/exercises", drill.replace(`,"now":"10:00"`, setting))
+    path = "/exercises/{created.text_at("id")}"
+    expect ann.get(path).text_at("now") == now
+
+    entered = ann.post("{path}/fires", fire)
+    expect (entered.text_at("starts"), entered.text_at("ends")) == ("06:30", "20:30")
+    report = ann.get("{path}/gaps")
+    expect report.int_at("fires.0.drops") == 0
+    expect report.json_at("fires.0.gaps") == `[{"from":"06:30","until":"20:30","minutes":840}]`
+  })
+}
+
+test "exercises are listed 50 at a time, and each just once" with scenarios {
+  with_server(() => {
+    ann = sign_up("ann")
+    created = List.filled_by(51, _ => create_exercise(ann))
+    first = ann.get("/exercises")
+    second = ann.get("/exercises?from={first.text_at("next").percent_encode()}")
+    expect first.int_at("exercises.size") == 50 and second.int_at("exercises.size") == 1
+    expect not second.contains(`"next"`)
+
+    listed = [first, second].flat_map(page => List.filled_by(page.int_at("exercises.size"), i => {
+      "/exercises/{page.text_at("exercises.{i}.id")}"
+    }))
+
+    expect listed.sorted() == created.sorted()
+  })
+}
+
+test "logging out ends a session, and only the right password starts another" with scenarios {
+  with_server(() => {
+    ann = sign_up("ann")
+    path = create_exercise(ann)
+    expect ann.post("/logout", "").status() == 204 and ann.get("/exercises").status() == 401
+    expect anonymous().post("/login", "name=ann&password=wrong+password", :form).status() == 401
+
+    login = anonymous().post("/login", "name=ann&password=ann+password", :form)
+    listed = as_user("ann").with_login(login).get("/exercises")
+    expect "/exercises/{listed.text_at("exercises.0.id")}" == path
+  })
+}
