@@ -11,16 +11,10 @@ import ./geography { Meters, flying_minutes }
 import ./rules
 import ./scenario { Aircraft, Fire, Scenario }
 import ./traffic { Traffic, limits_hold_with_one_more, tracks_one_more }
+import ./work { Budget }
 
 // This bounds the work of a pass. It's over twelve flights each for the largest fleet.
 pub const max_flights = 1_000
-
-// After this much work, a pass no longer offers a waiting aircraft to the other fires, which can
-// multiply the work by their number.
-const max_patient_work = 2_000_000
-
-// Filling gaps stops after this much work. It takes so much only where most of a large day is gaps.
-const max_work_on_gaps = 300_000
 
 // A pass waits up to this long for a circuit of the length that it favors.
 const minutes_for_favored = 10
@@ -40,10 +34,6 @@ pub data Tactic {
   // In these minutes it never aims slower than the pace, and only in these does it drop singly.
   sustainable: BitSet = BitSet.new(),
 }
-
-// After so much work, a pass takes shortcuts that may cost some drops, or leaves the rest
-// unplanned.
-pub data Effort { rushes_after: Int? = none, stops_after: Int? = none }
 
 fn Tactic.rank(self, first_drop: Int, circuit: Circuit) -> Int {
   is_favored = @favored_period is none or @favored_period == circuit.period()
@@ -208,7 +198,7 @@ pub type Draft {
   fleet: List<Readiness>,
   demands: List<Demand>,
   sorties: List<Sortie> = [],
-  effort: Effort = Effort {},
+  budget: Budget,
   pub readonly work: Int = 0,  // roughly how many drops the pass tried or booked
 }
   claim @chart.is_for(@scenario)
@@ -230,13 +220,12 @@ pub fn Draft.new(
   now: Minute,
   claimed: [Flight],
   tactics: [Tactic],
-  effort: Effort = Effort {},
+  budget: Budget,
 ) -> Draft {
   proved require chart.is_for(scenario)
   claim result.is_around(scenario, claimed)
 
-  var draft = Draft.unfilled(scenario, chart, now, claimed, tactics)
-  draft.effort = effort
+  var draft = Draft.unfilled(scenario, chart, now, claimed, tactics, budget)
   draft.fill(max_flights - claimed.size)
   draft.work += draft.demands.sum(demand => demand.drops.size)
   draft
@@ -249,9 +238,8 @@ pub fn fill_gaps(scenario: Scenario, chart: Chart, now: Minute, flights: [Flight
   claim rules.can_join(scenario, flights, result)
 
   tactics = scenario.fires.map(fire => Tactic { spacing: fire.pace, hurries: true })
-  var draft = Draft.unfilled(scenario, chart, now, flights, tactics)
+  var draft = Draft.unfilled(scenario, chart, now, flights, tactics, work.for_filling_gaps)
   for edit demand in draft.demands { demand.aim_into_gaps(demand.pace) }
-  draft.effort.stops_after = max_work_on_gaps
   draft.fill(max_flights - flights.size)
 
   // An idle aircraft that can't meet an overdue drop may still shorten a gap with an earlier one.
@@ -281,6 +269,7 @@ fn Draft.unfilled(
   now: Minute,
   claimed: [Flight],
   tactics: [Tactic],
+  budget: Budget,
 ) -> Draft {
   proved require chart.is_for(scenario)
   claim result.is_around(scenario, claimed)
@@ -311,6 +300,7 @@ fn Draft.unfilled(
     traffic: Traffic(scenario, claimed),
     fleet,
     demands,
+    budget,
   }
 }
 
@@ -326,7 +316,7 @@ pub fn Draft.flights(self) -> List<Flight> {
 pub fn Draft.drops_on(self, fire: Size) -> [Minute] { @demands[fire].drops }
 
 fn Draft.fill(edit self, most: Int) {
-  while @sorties.size < most and not @is_spent() {
+  while @sorties.size < most and not @budget.stops_at(@work) {
     fire =
       @demands.find_min_by(it => (it.next_dry(it.cursor), not it.tactic.goes_first)) else return
     due = @demands[fire].next_dry(@demands[fire].cursor)
@@ -340,13 +330,11 @@ fn Draft.fill(edit self, most: Int) {
     // An aircraft that would wait on the ground for room is offered to the other fires first.
     is_held_up = sortie.run.first_drop > due and sortie.takes_off > @fleet[sortie.aircraft].at
     @demands[fire].cursor = sortie.run.first_drop
-    if not is_held_up or @work >= max_patient_work or @is_rushed() { @book(sortie) }
+    if not is_held_up or not @budget.is_patient_at(@work) { @book(sortie) }
   }
 }
 
-fn Draft.is_rushed(self) -> Bool { @effort.rushes_after is some(most) and @work >= most }
-
-fn Draft.is_spent(self) -> Bool { @effort.stops_after is some(most) and @work >= most }
+fn Draft.is_rushed(self) -> Bool { @budget.rushes_at(@work) }
 
 // Of the aircraft that can drop soonest, returns the one that spends the least time on each drop.
 fn Draft.best_sortie(edit self, fire: Size, due: Int) -> Sortie? {

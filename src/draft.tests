@@ -5,7 +5,7 @@ import ./scenario { Base }
 fn plan(scenario: Scenario, now: Minute, claimed: [Flight]) -> List<Flight> {
   chart = Chart(scenario)
   tactics = scenario.fires.map(fire => Tactic { spacing: fire.pace })
-  Draft(scenario, chart, now, claimed, tactics).flights()
+  Draft(scenario, chart, now, claimed, tactics, work.for_tuning).flights()
 }
 
 fn safe_plan(scenario: Scenario, now: Minute = 540) -> List<Flight> {

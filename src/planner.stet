@@ -1,20 +1,17 @@
 // Searches for the plan with the smallest gaps, by drafting the day with different tactics and
-// keeping the best draft. The search is bounded by work and not by time, so the same exercise
-// always gets the same plan.
+// keeping the best draft. work.stet limits how long that takes.
 part sharing, urgency
 
 import bitset { BitSet }
 import ./clock { Minute, Span, minutes_per_day }
-import ./draft { Chart, Draft, Effort, Tactic, earliest_takeoff }
+import ./draft { Chart, Draft, Tactic, earliest_takeoff }
 import ./flight { Flight }
 import ./gaps
 import ./outlook { Outlook }
 import ./rules
 import ./safety
 import ./scenario { Aircraft, Fire, Scenario, max_aircraft }
-
-// In a Draft's units. This takes about a tenth of a second, and other writes wait for it.
-const max_work = 2_000_000
+import ./work { Budget }
 
 // In minutes, with the likeliest to help first.
 const staggers = [0, 40, 20, 60, 10, 30, 50, 15, 80, 25, 5, 35, 45, 70, 100]
@@ -107,9 +104,7 @@ type Search {
   flights: List<Flight> = [],
   rating: Rating? = none,
   least_wait: Int = minutes_per_day,  // The `longest_wait` of each plan so far was at least this.
-  work_left: Int = max_work,
-  work_to_share: Int = max_work_to_share,
-  effort: Effort = Effort {},  // for each Draft in tuning
+  budget: Budget,                     // for tuning
 }
   claim @chart.is_for(@scenario) and rules.can_join(@scenario, @claimed, @flights)
 
@@ -124,7 +119,7 @@ pub fn plan(
   claim rules.can_join(scenario, claimed, result)
 
   chart = Chart(scenario)
-  var search = Search(scenario, chart, now, claimed)
+  var search = Search(scenario, chart, now, claimed, work.for_tuning)
   standing: [Flight] = if can_still_fly(scenario, now, claimed, earlier) { earlier } else { [] }
   left = scenario.fires.filter(fire => fire.ends > now)
   is_mixed = left.any(fire => fire.is_urgent) and left.any(fire => not fire.is_urgent)
@@ -141,12 +136,18 @@ fn can_still_fly(scenario: Scenario, now: Minute, claimed: [Flight], offers: [Fl
   not offers.is_empty() and are_ahead and safety.is_safe(scenario, claimed + offers)
 }
 
-fn Search.new(scenario: Scenario, chart: Chart, now: Minute, claimed: [Flight]) -> Search {
+fn Search.new(
+  scenario: Scenario,
+  chart: Chart,
+  now: Minute,
+  claimed: [Flight],
+  budget: Budget,
+) -> Search {
   proved require chart.is_for(scenario)
 
   tactics = scenario.fires.map(fire => Tactic { spacing: fire.pace })
   outlooks = outlook.of_fires(scenario, chart, now, claimed)
-  Search { scenario, chart, now, claimed, outlooks, tactics }
+  Search { scenario, chart, now, claimed, outlooks, tactics, budget }
 }
 
 // Returns the best plan that it finds, with all fires counting alike.
@@ -190,8 +191,8 @@ fn Search.extended(self, offers: [Flight]) -> List<Flight> {
   }
 
   tactics = @scenario.fires.map(fire => Tactic { spacing: fire.pace, hurries: true })
-  effort = Effort { rushes_after: large_draft, stops_after: max_work_to_share }
-  draft = Draft(@scenario, @chart, @now, @claimed + offers, @favor_urgent(tactics), effort)
+  draft =
+    Draft(@scenario, @chart, @now, @claimed + offers, @favor_urgent(tactics), work.for_extending)
   offers + draft.flights()
 }
 
@@ -206,7 +207,7 @@ fn Search.tune(edit self, first: Size, end: Size, choices: [Style]) {
 }
 
 fn Search.try_on(edit self, first: Size, end: Size, style: Style, stagger: Int) {
-  if @work_left <= 0 or @tuned_to?.all_day == 0 { return }
+  if @budget.is_spent() or @tuned_to?.all_day == 0 { return }
   var tactics = copy @tactics
   for fire in first..end {
     tactics[fire] = Tactic {
@@ -223,9 +224,9 @@ fn Search.try_on(edit self, first: Size, end: Size, style: Style, stagger: Int) 
     }
   }
 
-  draft = Draft(@scenario, @chart, @now, @claimed, @favor_urgent(tactics), @effort)
+  draft = Draft(@scenario, @chart, @now, @claimed, @favor_urgent(tactics), @budget)
   score = @consider_draft(draft).score
-  @work_left -= draft.work
+  @budget.spend(draft.work)
   if @tuned_to is not some(best) or score < best { (@tactics, @tuned_to) = (tactics, score) }
 }
 

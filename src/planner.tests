@@ -15,7 +15,8 @@ fn safe_plan(scenario: Scenario, now: Minute = 540) -> List<Flight> {
 
 fn unstaggered(scenario: Scenario) -> List<Flight> {
   chart = Chart(scenario)
-  Draft(scenario, chart, 540, [], scenario.fires.map(it => Tactic { spacing: it.pace })).flights()
+  tactics = scenario.fires.map(it => Tactic { spacing: it.pace })
+  Draft(scenario, chart, 540, [], tactics, work.for_tuning).flights()
 }
 
 test "one of two aircraft that launch together refuels early, so one spare can relieve both" {

@@ -2,12 +2,6 @@
 // where water or aircraft are scarce, long flights to one fire leave the others dry for hours.
 part of planner
 
-// This is on top of `max_work`, so that tuning finds all that it would without it.
-const max_work_to_share = max_work / 5
-
-// A draft that takes more work than this is of a large day, which has time for few of them.
-const large_draft = 5_000
-
 // It's not worth taking turns if no fire is ever overdue for longer than this.
 const short_wait = 15
 
@@ -24,24 +18,25 @@ fn Search.share_out(edit self) {
 
   // The outlook may be wrong that the pace can be kept, since it doesn't know that water is shared.
   can_spare = @gaps_alone is not none or @outlooks.any(it => not it.sustainable.is_empty())
+  var budget = work.for_turns
   for turn in turns {
-    @try_turns(turn, spares: false)
-    if can_spare { @try_turns(turn, spares: true) }
+    @try_turns(edit budget, turn, spares: false)
+    if can_spare { @try_turns(edit budget, turn, spares: true) }
   }
 
   // Where an urgent fire's flights relieve each other decides when there's room for the others.
   if @gaps_alone is none { return }
   for stagger in staggers[..4] {
     for edit tactic in @tactics { tactic.stagger = stagger }
-    @try_turns(1, spares: true)
+    @try_turns(edit budget, 1, spares: true)
   }
 }
 
 // If it `spares`, what comes first is flown as it was tuned. That's the urgent fires, or while the
 // marks are ignored, the hours in which the pace can be kept.
-fn Search.try_turns(edit self, turn: Size, spares: Bool) {
+fn Search.try_turns(edit self, edit budget: Budget, turn: Size, spares: Bool) {
   for slowed_to in spacings {
-    if @work_to_share <= 0 { return }
+    if budget.is_spent() { return }
     tactics = List.filled_by(@tactics.size, fire => {
       spacing = max(slowed_to, @scenario.fires[fire].pace)
       if spares and @gaps_alone is none { return Tactic { ..@tactics[fire], spacing, turn } }
@@ -49,9 +44,8 @@ fn Search.try_turns(edit self, turn: Size, spares: Bool) {
       Tactic { spacing, turn, hurries: true }
     })
 
-    effort = Effort { rushes_after: large_draft, stops_after: @work_to_share }
-    draft = Draft(@scenario, @chart, @now, @claimed, @favor_urgent(tactics), effort)
-    @work_to_share -= draft.work
+    draft = Draft(@scenario, @chart, @now, @claimed, @favor_urgent(tactics), budget)
+    budget.spend(draft.work)
     _ = @consider_draft(draft)
   }
 }

@@ -1,10 +1,6 @@
 // How the offers put urgent fires first.
 part of planner
 
-// The other two searches have to find just what they would by themselves, so only this one can be
-// cut short.
-const max_work_for_others = max_work / 4
-
 // The urgent fires are planned as if there were no others, and the others get what's left. That can
 // waste aircraft and water that the fires could have shared. So the plan that ignores the marks is
 // used if it keeps every pace and costs the urgent fires none. If it does cost them, or if a fire
@@ -14,13 +10,13 @@ fn Search.put_urgent_first(edit self, earlier: [Flight]) -> List<Flight> {
   claim rules.can_join(@scenario, @claimed, result)
 
   scenario = with_only(@scenario, is_urgent: true)
-  var alone = Search(scenario, @chart, @now, @claimed)
+  var alone = Search(scenario, @chart, @now, @claimed, work.for_tuning)
   urgent = alone.run(earlier)
   proof rules.stays_safe(scenario, @scenario, @claimed + urgent)
   in_turn = add_other_fires(@scenario, @now, @claimed, urgent)
 
   // A large day hasn't time for more searches that can only fail.
-  has_time = alone.work_left > 0 or not @is_overwhelmed(in_turn)
+  has_time = not alone.budget.is_spent() or not @is_overwhelmed(in_turn)
   alike: List<Flight> = if has_time { @run(earlier) } else { [] }
   could_keep_pace = @keeps_pace()
 
@@ -53,7 +49,7 @@ fn Search.heed_marks(edit self, urgent: [Flight], tactics: [Tactic]) {
   })
 
   (@tactics, @tuned_to, @rating) = (tactics, none, none)
-  (@least_wait, @work_to_share) = (minutes_per_day, max_work_to_share)
+  @least_wait = minutes_per_day
 }
 
 // Whether it's a gap that an urgent fire wouldn't have alone. A gap that it has anyway at one end
@@ -148,8 +144,7 @@ fn add_other_fires(
   }
 
   chart = Chart(rest, returning: lulls.size)
-  var search = Search(rest, chart, now, booked)
-  (search.work_left, search.effort.rushes_after) = (max_work_for_others, max_work_for_others)
+  var search = Search(rest, chart, now, booked, work.for_tuning_others)
   var flights = search.run()
   for edit flight in flights {
     if lulls.get(flight.aircraft - scenario.aircraft.size) is some(lull) {
