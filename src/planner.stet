@@ -1,6 +1,6 @@
 // Searches for the plan with the smallest gaps, by drafting the day with different tactics and
 // keeping the best draft. work.stet limits how long that takes.
-part sharing, urgency
+part tuning, sharing, urgency
 
 import bitset { BitSet }
 import ./clock { Minute, Span, minutes_per_day }
@@ -12,41 +12,6 @@ import ./rules
 import ./safety
 import ./scenario { Aircraft, Fire, Scenario, max_aircraft }
 import ./work { Budget }
-
-// In minutes, with the likeliest to help first.
-const staggers = [0, 40, 20, 60, 10, 30, 50, 15, 80, 25, 5, 35, 45, 70, 100]
-
-// A Tactic, apart from what depends on the fire. Its spacing is `percent` of the pace, and `favors`
-// is an index into the fire's `Outlook.periods`.
-data Style {
-  percent: Int = 100,
-  favors: Size? = none,
-  hurries: Bool = false,
-  drops_singly: Bool = false,
-}
-
-// The first is the usual one. The others are for when it loses the pace.
-const styles = [
-  Style {},
-  Style { hurries: true },
-  Style { hurries: true, drops_singly: true },
-
-  // Aircraft whose circuits differ drift together. These avoid mixing them, or leave a margin.
-  Style { favors: 0 },
-  Style { favors: 1 },
-  Style { favors: 2 },
-  Style { percent: 75 },
-  Style { percent: 50 },
-
-  // While there are too few aircraft for the pace, aiming for a slower one spreads their drops
-  // evenly where they would otherwise come in bunches.
-  Style { percent: 150 },
-  Style { percent: 200 },
-  Style { percent: 300 },
-  Style { percent: 125 },
-  Style { percent: 500 },
-  Style { percent: 1_000 },
-]
 
 // A gap that the fleet can't avoid may grow by this many minutes, to keep the pace elsewhere.
 const grace = 5
@@ -90,24 +55,6 @@ data Rank {
 
 Rank is Ordered
 
-// Tuning goes on from the `tactics` with the best score. `flights` and `rating` are those of the
-// best plan so far, which is another one if those tactics starve a fire.
-type Search {
-  scenario: read Scenario,
-  chart: read Chart,
-  now: Minute,
-  claimed: [Flight],
-  outlooks: List<Outlook>,
-  tactics: List<Tactic>,
-  gaps_alone: List<List<Span>>? = none,  // By fire. Until it has these, it ignores the marks.
-  tuned_to: Score? = none,
-  flights: List<Flight> = [],
-  rating: Rating? = none,
-  least_wait: Int = minutes_per_day,  // The `longest_wait` of each plan so far was at least this.
-  budget: Budget,                     // for tuning
-}
-  claim @chart.is_for(@scenario) and rules.can_join(@scenario, @claimed, @flights)
-
 // Returns the flights to offer, given those that are claimed. Each aircraft's are in order. The
 // search may not find the `earlier` offers again, so they're kept if they stand and do better.
 pub fn plan(
@@ -119,11 +66,12 @@ pub fn plan(
   claim rules.can_join(scenario, claimed, result)
 
   chart = Chart(scenario)
-  var search = Search(scenario, chart, now, claimed, work.for_tuning)
+  day = Day(scenario, chart, now, claimed)
   standing: [Flight] = if can_still_fly(scenario, now, claimed, earlier) { earlier } else { [] }
   left = scenario.fires.filter(fire => fire.ends > now)
   is_mixed = left.any(fire => fire.is_urgent) and left.any(fire => not fire.is_urgent)
-  if is_mixed { search.put_urgent_first(standing) } else { search.run(standing) }
+  if is_mixed { return plan_urgent_first(day, standing) }
+  plan_alike(day, standing, work.for_tuning).flights
 }
 
 fn can_still_fly(scenario: Scenario, now: Minute, claimed: [Flight], offers: [Flight]) -> Bool {
@@ -136,119 +84,96 @@ fn can_still_fly(scenario: Scenario, now: Minute, claimed: [Flight], offers: [Fl
   not offers.is_empty() and are_ahead and safety.is_safe(scenario, claimed + offers)
 }
 
-fn Search.new(
-  scenario: Scenario,
-  chart: Chart,
+// What's to be planned. It stays the same through every search.
+type Day {
+  scenario: read Scenario,
+  chart: read Chart,
   now: Minute,
   claimed: [Flight],
-  budget: Budget,
-) -> Search {
+  outlooks: List<Outlook>,
+}
+  claim @chart.is_for(@scenario)
+
+fn Day.new(scenario: Scenario, chart: Chart, now: Minute, claimed: [Flight]) -> Day {
   proved require chart.is_for(scenario)
 
-  tactics = scenario.fires.map(fire => Tactic { spacing: fire.pace })
-  outlooks = outlook.of_fires(scenario, chart, now, claimed)
-  Search { scenario, chart, now, claimed, outlooks, tactics, budget }
+  Day { scenario, chart, now, claimed, outlooks: outlook.of_fires(scenario, chart, now, claimed) }
 }
 
-// Returns the best plan that it finds, with all fires counting alike.
-fn Search.run(edit self, earlier: [Flight] = []) -> List<Flight> {
-  proved require rules.can_join(@scenario, @claimed, earlier)
-  claim rules.can_join(@scenario, @claimed, result)
+spec fn Day.can_take(self, offers: [Flight]) -> Bool { rules.can_join(@scenario, @claimed, offers) }
 
-  @tune_all()
-  @share_out()
-  @fill_gaps()
+// The best plan that a search found, and where its tuning ended.
+data Found { flights: List<Flight>, keeps_pace: Bool, tuning: Tuning }
 
-  // If they're beaten as they are, it may only be for not using the time that the fleet has gained.
-  if not earlier.is_empty() and (@consider(earlier) or @consider(@extended(earlier))) {
-    @fill_gaps()
+// Plans with all fires counting alike, whether or not they're marked.
+fn plan_alike(day: Day, earlier: [Flight], budget: Budget) -> Found {
+  proved require day.can_take(earlier)
+  claim day.can_take(result.flights)
+
+  var search = Search { day }
+  tuning = tune(edit search, budget)
+  take_turns(edit search, tuning.tactics)
+  search.fill_gaps()
+
+  if not earlier.is_empty() {
+    var is_kept = search.keep_if_best(earlier)
+
+    // They may only have lost for not using the time that the fleet has gained.
+    if not is_kept { is_kept = search.keep_if_best(search.extended(earlier)) }
+    if is_kept { search.fill_gaps() }
   }
 
-  @flights
+  Found { keeps_pace: search.keeps_pace(), flights: search.flights, tuning }
 }
 
-fn Search.tune_all(edit self) {
-  // One tactic for every fire comes first, as that's all that a large exercise has time for.
-  fire_count = @scenario.fires.size
-  for stagger in staggers { @try_on(0, fire_count, styles[0], stagger) }
-  @tune(0, fire_count, styles[1..])
-  if @scenario.fires.count(fire => not fire.is_called_off()) > 1 {
-    for fire in 0..fire_count {
-      if not @scenario.fires[fire].is_called_off() { @tune(fire, fire + 1, styles) }
-    }
-  }
+// Keeps the best of the plans that it's shown. Of two that are as good, it keeps the first.
+type Search {
+  day: read Day,
+  gaps_alone: Map<Size, List<Span>> = Map(),  // of each fire that comes first, by its index
+  puts_pace_first: Bool = false,
+  least_wait: Int = minutes_per_day,  // The `longest_wait` of each plan so far was at least this.
+  flights: List<Flight> = [],
+  rating: Rating? = none,
 }
+  claim @day.can_take(@flights)
 
-fn Search.fill_gaps(edit self) {
-  @flights += draft.fill_gaps(@scenario, @chart, @now, @claimed + @flights)
-  @rating = @rate(@flights)
-}
-
-// Returns these offers, and more for the aircraft that are free after them.
-fn Search.extended(self, offers: [Flight]) -> List<Flight> {
-  claim if rules.can_join(@scenario, @claimed, offers) {
-    rules.can_join(@scenario, @claimed, result)
-  }
-
-  tactics = @scenario.fires.map(fire => Tactic { spacing: fire.pace, hurries: true })
-  draft =
-    Draft(@scenario, @chart, @now, @claimed + offers, @favor_urgent(tactics), work.for_extending)
-  offers + draft.flights()
-}
-
-// Tries each tactic on the fires from `first` up to `end`, until the pace is kept.
-fn Search.tune(edit self, first: Size, end: Size, choices: [Style]) {
-  for stagger in staggers {
-    for style in choices {
-      if @tuned_to?.while_coverable == 0 and @tuned_to?.urgent_losses == 0 { return }
-      @try_on(first, end, style, stagger)
-    }
-  }
-}
-
-fn Search.try_on(edit self, first: Size, end: Size, style: Style, stagger: Int) {
-  if @budget.is_spent() or @tuned_to?.all_day == 0 { return }
-  var tactics = copy @tactics
-  for fire in first..end {
-    tactics[fire] = Tactic {
-      spacing: (@scenario.fires[fire].pace * style.percent).ceil_div(100),
-      stagger,
-      favored_period: if style.favors is some(index) {
-        @outlooks[fire].periods.get(index)
-      } else {
-        none
-      },
-      hurries: style.hurries,
-      drops_singly: style.drops_singly,
-      sustainable: @outlooks[fire].sustainable,
-    }
-  }
-
-  draft = Draft(@scenario, @chart, @now, @claimed, @favor_urgent(tactics), @budget)
-  score = @consider_draft(draft).score
-  @budget.spend(draft.work)
-  if @tuned_to is not some(best) or score < best { (@tactics, @tuned_to) = (tactics, score) }
-}
-
-// Keeps the draft if it's the best plan so far.
-fn Search.consider_draft(edit self, draft: Draft) -> Rating {
-  proved require draft.is_around(@scenario, @claimed)
+// Drafts the day, and keeps that plan if it's the best so far.
+fn Search.try_tactics(edit self, tactics: [Tactic], edit budget: Budget) -> ignorable Rating {
+  draft = Draft(@day.scenario, @day.chart, @day.now, @day.claimed, @favor_urgent(tactics), budget)
+  budget.spend(draft.work)
 
   var rating = Rating {}
-  for index in 0..@scenario.fires.size { @rate_fire(edit rating, index, draft.drops_on(index)) }
+  for index in 0..@day.scenario.fires.size { @rate_fire(edit rating, index, draft.drops_on(index)) }
   if @is_new_best(rating) { (@flights, @rating) = (draft.flights(), rating) }
   rating
 }
 
-// The same, for a plan that's already written out. Returns whether it's kept.
-fn Search.consider(edit self, offers: [Flight]) -> ignorable Bool {
-  proved require rules.can_join(@scenario, @claimed, offers)
+// Returns whether it kept them.
+fn Search.keep_if_best(edit self, offers: [Flight]) -> ignorable Bool {
+  proved require @day.can_take(offers)
 
   rating = @rate(offers)
   if not @is_new_best(rating) { return false }
   (@flights, @rating) = (offers, rating)
   true
 }
+
+// Adds to the best plan what idle aircraft can do in its gaps.
+fn Search.fill_gaps(edit self) {
+  @flights += draft.fill_gaps(@day.scenario, @day.chart, @day.now, @day.claimed + @flights)
+  @rating = @rate(@flights)
+}
+
+// Returns these offers, and more for the aircraft that are free after them.
+fn Search.extended(self, offers: [Flight]) -> List<Flight> {
+  claim if @day.can_take(offers) { @day.can_take(result) }
+
+  Day { scenario, chart, now, claimed, .. } = @day
+  tactics = @favor_urgent(scenario.fires.map(fire => Tactic { spacing: fire.pace, hurries: true }))
+  offers + Draft(scenario, chart, now, claimed + offers, tactics, work.for_extending).flights()
+}
+
+fn Search.keeps_pace(self) -> Bool { @rating is some(best) and best.keeps_pace() }
 
 fn Search.is_new_best(edit self, new: Rating) -> Bool {
   if new.score.urgent_losses == 0 { @least_wait = min(@least_wait, new.longest_wait) }
@@ -262,7 +187,7 @@ fn Search.rank(self, rating: Rating) -> Rank {
   wait = rating.longest_wait
   Rank {
     urgent_losses: rating.score.urgent_losses,
-    loses_pace: @gaps_alone is not none and (rating.has_lapse or wait > short_wait),
+    loses_pace: @puts_pace_first and (rating.has_lapse or wait > short_wait),
     starves_badly: wait > long_wait * 3 / 2 and wait > @least_wait * 2,
     spoils_good_hours: rating.score.while_sustainable > 0,
     starves: wait > long_wait and wait > @least_wait * 5 / 4,
@@ -272,8 +197,8 @@ fn Search.rank(self, rating: Rating) -> Rank {
 
 fn Search.rate(self, offers: [Flight]) -> Rating {
   var rating = Rating {}
-  for index in 0..@scenario.fires.size {
-    @rate_fire(edit rating, index, drops_on(index, @claimed, offers))
+  for index in 0..@day.scenario.fires.size {
+    @rate_fire(edit rating, index, drops_on(index, @day.claimed, offers))
   }
 
   rating
@@ -284,7 +209,7 @@ fn drops_on(fire: Size, claimed: [Flight], offers: [Flight]) -> List<Minute> {
 }
 
 fn Search.rate_fire(self, edit rating: Rating, index: Size, drops: [Minute]) {
-  (fire, outlook) = (@scenario.fires[index], @outlooks[index])
+  (fire, outlook) = (@day.scenario.fires[index], @day.outlooks[index])
   for overdue in overdue_spans(fire, drops) {
     lateness = lateness_in(outlook.coverable, overdue)
     rating.score.while_sustainable += lateness_in(outlook.sustainable, overdue).pow(2)
@@ -295,14 +220,13 @@ fn Search.rate_fire(self, edit rating: Rating, index: Size, drops: [Minute]) {
     rating.longest_wait = max(rating.longest_wait, wait)
 
     began = overdue.from - fire.pace
-    follows_drop = began >= @now and (began > fire.starts or drops.has(fire.starts))
+    follows_drop = began >= @day.now and (began > fire.starts or drops.has(fire.starts))
     if lateness > 0 and follows_drop and overdue.until < fire.ends { rating.has_lapse = true }
   }
 
   rating.score.drops += drops.size
-  if fire.is_urgent and @gaps_alone is some(alone) {
-    rating.score.urgent_losses += gaps_between(fire, drops)
-      .count(gap => is_loss(fire, gap, alone[index]))
+  if @gaps_alone.get(index) is some(alone) {
+    rating.score.urgent_losses += gaps_between(fire, drops).count(gap => is_loss(fire, gap, alone))
   }
 }
 

@@ -11,41 +11,65 @@ const turns = [1, 2, 4, 8]
 // In minutes. The slowest take the least work, so even the largest day has time for some.
 const spacings = [240, 180, 120, 90, 72, 60, 50, 42, 36, 30, 25, 21, 18, 15, 13, 12, 10, 8, 6, 4, 1]
 
+// What goes on being flown as it was tuned, while the rest takes turns.
+type Spared = nothing | sustainable_hours | urgent_fires
+
+fn Search.needs_turns(self) -> Bool {
+  best = @rating else return false
+  not @flights.is_empty() and not best.keeps_pace() and best.longest_wait > short_wait
+}
+
 // Tries short flights, evenly spaced, if the best plan so far keeps a fire waiting.
-fn Search.share_out(edit self) {
-  best = @rating else return
-  if @flights.is_empty() or best.keeps_pace() or best.longest_wait <= short_wait { return }
+fn take_turns(edit search: Search, tuned: [Tactic]) {
+  if not search.needs_turns() { return }
 
   // The outlook may be wrong that the pace can be kept, since it doesn't know that water is shared.
-  can_spare = @gaps_alone is not none or @outlooks.any(it => not it.sustainable.is_empty())
+  // So those hours are tried both ways.
+  is_ever_sustainable = search.day.outlooks.any(it => not it.sustainable.is_empty())
   var budget = work.for_turns
   for turn in turns {
-    @try_turns(edit budget, turn, spares: false)
-    if can_spare { @try_turns(edit budget, turn, spares: true) }
-  }
-
-  // Where an urgent fire's flights relieve each other decides when there's room for the others.
-  if @gaps_alone is none { return }
-  for stagger in staggers[..4] {
-    for edit tactic in @tactics { tactic.stagger = stagger }
-    @try_turns(edit budget, 1, spares: true)
+    try_spacings(edit search, edit budget, tuned, turn, :nothing)
+    if is_ever_sustainable {
+      try_spacings(edit search, edit budget, tuned, turn, :sustainable_hours)
+    }
   }
 }
 
-// If it `spares`, what comes first is flown as it was tuned. That's the urgent fires, or while the
-// marks are ignored, the hours in which the pace can be kept.
-fn Search.try_turns(edit self, edit budget: Budget, turn: Size, spares: Bool) {
+// The same, given the tactics that suit the urgent fires when they're alone.
+fn take_turns_beside_urgent(edit search: Search, tuned: [Tactic]) {
+  if not search.needs_turns() { return }
+  var budget = work.for_turns
+  for turn in turns {
+    try_spacings(edit search, edit budget, tuned, turn, :nothing)
+    try_spacings(edit search, edit budget, tuned, turn, :urgent_fires)
+  }
+
+  // Where an urgent fire's flights relieve each other decides when there's room for the others.
+  for stagger in staggers[..4] {
+    staggered = tuned.map(tactic => Tactic { ..tactic, stagger })
+    try_spacings(edit search, edit budget, staggered, 1, :urgent_fires)
+  }
+}
+
+fn try_spacings(
+  edit search: Search,
+  edit budget: Budget,
+  tuned: [Tactic],
+  turn: Size,
+  spared: Spared,
+) {
   for slowed_to in spacings {
     if budget.is_spent() { return }
-    tactics = List.filled_by(@tactics.size, fire => {
-      spacing = max(slowed_to, @scenario.fires[fire].pace)
-      if spares and @gaps_alone is none { return Tactic { ..@tactics[fire], spacing, turn } }
-      if spares and @scenario.fires[fire].is_urgent { return @tactics[fire] }
-      Tactic { spacing, turn, hurries: true }
+    tactics = List.filled_by(tuned.size, index => {
+      fire = search.day.scenario.fires[index]
+      spacing = max(slowed_to, fire.pace)
+      match spared {
+        :sustainable_hours => Tactic { ..tuned[index], spacing, turn }
+        :urgent_fires if fire.is_urgent => tuned[index]
+        :urgent_fires | :nothing => Tactic { spacing, turn, hurries: true }
+      }
     })
 
-    draft = Draft(@scenario, @chart, @now, @claimed, @favor_urgent(tactics), budget)
-    budget.spend(draft.work)
-    _ = @consider_draft(draft)
+    search.try_tactics(tactics, edit budget)
   }
 }

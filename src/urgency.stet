@@ -1,55 +1,73 @@
 // How the offers put urgent fires first.
 part of planner
 
-// The urgent fires are planned as if there were no others, and the others get what's left. That can
-// waste aircraft and water that the fires could have shared. So the plan that ignores the marks is
-// used if it keeps every pace and costs the urgent fires none. If it does cost them, or if a fire
-// is starved, the search goes on for a plan that doesn't.
-fn Search.put_urgent_first(edit self, earlier: [Flight]) -> List<Flight> {
-  proved require rules.can_join(@scenario, @claimed, earlier)
-  claim rules.can_join(@scenario, @claimed, result)
+// The urgent fires are planned alone first, and every plan is then held to the gaps that they have
+// there. These plans are tried, and a tie goes to the one that's listed first:
+// 1. The earlier offers, so that they don't change for nothing.
+// 2. The plan that ignores the marks, which shares the fleet best. If it keeps every pace and costs
+//    the urgent fires none, the search ends there. If it does cost them, it's given more flights.
+// 3. The urgent fires' own flights, with the other fires given what's left. That never costs the
+//    urgent ones, but it can waste aircraft and water that the fires could have shared.
+// 4. Shared plans that favor the urgent fires. These take the longest to find, so they're tried
+//    only if the best so far starves a fire, or loses a pace that the unmarked plan keeps.
+fn plan_urgent_first(day: Day, earlier: [Flight]) -> List<Flight> {
+  proved require day.can_take(earlier)
+  claim day.can_take(result)
 
-  scenario = with_only(@scenario, is_urgent: true)
-  var alone = Search(scenario, @chart, @now, @claimed, work.for_tuning)
-  urgent = alone.run(earlier)
-  proof rules.stays_safe(scenario, @scenario, @claimed + urgent)
-  in_turn = add_other_fires(@scenario, @now, @claimed, urgent)
+  only_urgent = with_only(day.scenario, is_urgent: true)
+  alone = plan_alike(Day(only_urgent, day.chart, day.now, day.claimed), earlier, work.for_tuning)
+  proof rules.stays_safe(only_urgent, day.scenario, day.claimed + alone.flights)
+  with_leftovers = add_other_fires(day.scenario, day.now, day.claimed, alone.flights)
 
-  // A large day hasn't time for more searches that can only fail.
-  has_time = not alone.budget.is_spent() or not @is_overwhelmed(in_turn)
-  alike: List<Flight> = if has_time { @run(earlier) } else { [] }
-  could_keep_pace = @keeps_pace()
-
-  @heed_marks(urgent, alone.tactics)
-  if not earlier.is_empty() { @consider(earlier) }
-  if could_keep_pace and @rate(alike).score.urgent_losses == 0 {
-    @consider(alike)
+  var search = Search { day, gaps_alone: day.urgent_gaps(alone.flights), puts_pace_first: true }
+  if not earlier.is_empty() { search.keep_if_best(earlier) }
+  if alone.tuning.budget.is_spent() and day.overwhelms_fleet(with_leftovers) {
+    // A large day hasn't time for 2 and 4, which could only fail.
+    search.keep_if_best(with_leftovers)
   } else {
+    try_sharing(edit search, alone, with_leftovers, plan_alike(day, earlier, work.for_tuning))
+  }
+
+  search.fill_gaps()
+  search.flights
+}
+
+// Tries plans 2 to 4 of that list.
+fn try_sharing(edit search: Search, alone: Found, with_leftovers: [Flight], unmarked: Found) {
+  proved require search.day.can_take(with_leftovers) and search.day.can_take(unmarked.flights)
+
+  if unmarked.keeps_pace {
+    if search.rate(unmarked.flights).score.urgent_losses == 0 {
+      search.keep_if_best(unmarked.flights)
+      return
+    }
+
     // It may only lack an urgent fire's last drop.
-    if could_keep_pace { @consider(@extended(alike)) }
-    @consider(in_turn)
-    is_starving = @rating is some(best) and best.longest_wait > long_wait
-    if has_time and (is_starving or (could_keep_pace and not @keeps_pace())) {
-      @consider(alike)
-      @share_out()
-      @tune_all()
+    search.keep_if_best(search.extended(unmarked.flights))
+  }
+
+  search.keep_if_best(with_leftovers)
+
+  is_starving = search.rating is some(best) and best.longest_wait > long_wait
+  if is_starving or (unmarked.keeps_pace and not search.keeps_pace()) {
+    search.keep_if_best(unmarked.flights)
+    take_turns_beside_urgent(edit search, alone.tuning.tactics)
+
+    // This tunes the whole day a second time. The two share one budget, to bound a replan's time.
+    _ = tune(edit search, unmarked.tuning.budget)
+  }
+}
+
+// The gaps that these offers leave over each urgent fire.
+fn Day.urgent_gaps(self, offers: [Flight]) -> Map<Size, List<Span>> {
+  var found = Map<Size, List<Span>>()
+  for index, fire in @scenario.fires {
+    if fire.is_urgent {
+      found[index] = gaps_between(fire, drops_on(index, @claimed, offers))
     }
   }
 
-  @fill_gaps()
-  @flights
-}
-
-fn Search.keeps_pace(self) -> Bool { @rating is some(best) and best.keeps_pace() }
-
-// Starts again, now holding each plan to what these flights and tactics do for the urgent fires.
-fn Search.heed_marks(edit self, urgent: [Flight], tactics: [Tactic]) {
-  @gaps_alone = List.filled_by(@scenario.fires.size, index => {
-    gaps_between(@scenario.fires[index], drops_on(index, @claimed, urgent))
-  })
-
-  (@tactics, @tuned_to, @rating) = (tactics, none, none)
-  @least_wait = minutes_per_day
+  found
 }
 
 // Whether it's a gap that an urgent fire wouldn't have alone. A gap that it has anyway at one end
@@ -64,12 +82,11 @@ fn is_loss(fire: Fire, gap: Span, alone: [Span]) -> Bool {
 
 // Has each urgent fire aim for its pace, and for a last drop that's late enough to be no loss.
 fn Search.favor_urgent(self, take tactics: List<Tactic>) -> List<Tactic> {
-  alone = @gaps_alone else return tactics
-  for index, fire in @scenario.fires {
-    if not fire.is_urgent { continue }
+  for index, alone in @gaps_alone {
+    fire = @day.scenario.fires[index]
     edit tactic = tactics[index]
     (tactic.spacing, tactic.goes_first) = (min(tactic.spacing, fire.pace), true)
-    tactic.last_due = if alone[index].last() is some(gap) and gap.until == fire.ends {
+    tactic.last_due = if alone.last() is some(gap) and gap.until == fire.ends {
       gap.from - grace
     } else {
       fire.ends - fire.pace
@@ -80,7 +97,7 @@ fn Search.favor_urgent(self, take tactics: List<Tactic>) -> List<Tactic> {
 }
 
 // Arithmetic says that the fleet is never enough, and this plan is overdue a quarter of the time.
-fn Search.is_overwhelmed(self, flights: [Flight]) -> Bool {
+fn Day.overwhelms_fleet(self, flights: [Flight]) -> Bool {
   var coverable = 0, overdue = 0
   for index, fire in @scenario.fires {
     minutes = @outlooks[index].coverable
@@ -144,8 +161,7 @@ fn add_other_fires(
   }
 
   chart = Chart(rest, returning: lulls.size)
-  var search = Search(rest, chart, now, booked, work.for_tuning_others)
-  var flights = search.run()
+  var flights = plan_alike(Day(rest, chart, now, booked), [], work.for_tuning_others).flights
   for edit flight in flights {
     if lulls.get(flight.aircraft - scenario.aircraft.size) is some(lull) {
       flight.aircraft = lull.aircraft
