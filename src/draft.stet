@@ -35,13 +35,14 @@ pub data Tactic {
   sustainable: BitSet = BitSet.new(),
 }
 
-fn Tactic.rank(self, first_drop: Int, circuit: Circuit) -> Int {
+// A first drop counts as a later one if its circuit isn't the favored one.
+fn Tactic.weigh_drop(self, first_drop: Int, circuit: Circuit) -> Int {
   is_favored = @favored_period is none or @favored_period == circuit.period()
   if is_favored { first_drop } else { first_drop + minutes_for_favored }
 }
 
-fn Tactic.cost(self, rank: Int, minutes_per_drop: Int) -> Int {
-  if @hurries { rank } else { rank + minutes_per_drop }
+fn Tactic.cost(self, counts_as: Int, minutes_per_drop: Int) -> Int {
+  if @hurries { counts_as } else { counts_as + minutes_per_drop }
 }
 
 fn Tactic.circuits_in_turn(self, run: Run) -> Size {
@@ -178,15 +179,15 @@ fn Demand.circuits_wanted(self, run: Run) -> Size {
 
 fn Demand.is_useful(self, drop: Int) -> Bool { @next_dry(drop) < @due_after(drop) }
 
-// A flight before its timetable is written out. `rank` is the minute of its first drop, or a later
-// one if its circuit isn't the favored one. `cost` adds the time that it spends on each drop.
+// A flight before its timetable is written out. Its first drop `counts_as` being in that minute,
+// and `cost` adds the time that it spends on each drop.
 data Sortie {
   aircraft: Size,
   fire: Size,
   from_base: Size,
   takes_off: Int,
   run: Run,
-  rank: Int,
+  counts_as: Int,
   cost: Int,
 }
 
@@ -342,13 +343,13 @@ fn Draft.best_sortie(edit self, fire: Size, due: Int) -> Sortie? {
 
   var best: Sortie? = none
   for aircraft in 0..@fleet.size {
-    if best is some(found) and found.rank == due and @is_rushed() { break }
-    if best is some(found) and @fleet[aircraft].at >= found.rank { continue }
+    if best is some(found) and found.counts_as == due and @is_rushed() { break }
+    if best is some(found) and @fleet[aircraft].at >= found.counts_as { continue }
 
     // Looking for room on a crowded day is slow, and a later drop than the best is seldom chosen.
-    latest = if best is some(found) and @is_rushed() { found.rank } else { minutes_per_day }
+    latest = if best is some(found) and @is_rushed() { found.counts_as } else { minutes_per_day }
     sortie = @best_source(aircraft, fire, due, latest) else continue
-    if best is not some(found) or (sortie.rank, sortie.cost) < (found.rank, found.cost) {
+    if best is not some(found) or (sortie.counts_as, sortie.cost) < (found.counts_as, found.cost) {
       best = sortie
     }
   }
@@ -413,9 +414,17 @@ fn Draft.earliest_sortie(
     run = circuit.longest_run(drop, deadline, at_source, at_fire)
     if run.count > 0 {
       minutes_used = run.last_drop() + homebound + aircraft.refuel_minutes - takes_off
-      rank = @demands[fire].tactic.rank(drop, circuit)
-      cost = @demands[fire].tactic.cost(rank, minutes_used.ceil_div(run.count))
-      return Sortie { aircraft: index, fire, from_base: ready.base, takes_off, run, rank, cost }
+      counts_as = @demands[fire].tactic.weigh_drop(drop, circuit)
+      cost = @demands[fire].tactic.cost(counts_as, minutes_used.ceil_div(run.count))
+      return Sortie {
+        aircraft: index,
+        fire,
+        from_base: ready.base,
+        takes_off,
+        run,
+        counts_as,
+        cost,
+      }
     }
 
     source_has_room = at_source.next_chance(drop - circuit.lead(), circuit.fill) + circuit.lead()

@@ -1,3 +1,4 @@
+import ./clock { Span }
 import ./exercise { Exercise }
 import ./geography { Position }
 import ./safety

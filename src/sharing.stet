@@ -2,8 +2,8 @@
 // where water or aircraft are scarce, long flights to one fire leave the others dry for hours.
 part of planner
 
-// It's not worth taking turns if no fire is ever overdue for longer than this.
-const short_wait = 15
+// Fires take turns only if one would otherwise be overdue for longer than this.
+const wait_worth_turns = 15
 
 // The most drops that a flight makes in its turn.
 const turns = [1, 2, 4, 8]
@@ -16,7 +16,7 @@ type Spared = nothing | sustainable_hours | urgent_fires
 
 fn Search.needs_turns(self) -> Bool {
   best = @rating else return false
-  not @flights.is_empty() and not best.keeps_pace() and best.longest_wait > short_wait
+  not @flights.is_empty() and not best.is_good_enough() and best.longest_wait > wait_worth_turns
 }
 
 // Tries short flights, evenly spaced, if the best plan so far keeps a fire waiting.

@@ -38,7 +38,7 @@ const styles = [
 
 // The tactics with the best score so far, which the next try varies. Their plan needn't be the
 // search's best, since a score takes no account of a fire that's starved.
-data Tuning { tactics: List<Tactic>, score: Score? = none, budget: Budget }
+data Tuning { tactics: List<Tactic>, rating: Rating? = none, budget: Budget }
 
 fn tune(edit search: Search, budget: Budget) -> Tuning {
   fires = search.day.scenario.fires
@@ -63,7 +63,7 @@ fn tune(edit search: Search, budget: Budget) -> Tuning {
 fn Tuning.try_styles(edit self, edit search: Search, first: Size, end: Size, choices: [Style]) {
   for stagger in staggers {
     for style in choices {
-      if @score?.while_coverable == 0 and @score?.urgent_losses == 0 { return }
+      if @rating?.while_coverable == 0 and @rating?.urgent_losses == 0 { return }
       @try_style(edit search, first, end, style, stagger)
     }
   }
@@ -77,15 +77,17 @@ fn Tuning.try_style(
   style: Style,
   stagger: Int,
 ) {
-  if @budget.is_spent() or @score?.all_day == 0 { return }
+  if @budget.is_spent() or @rating?.all_day == 0 { return }
   var tactics = copy @tactics
   for fire in first..end {
     tactics[fire] =
       style.tactic(search.day.scenario.fires[fire], search.day.outlooks[fire], stagger)
   }
 
-  score = search.try_tactics(tactics, edit @budget).score
-  if @score is not some(best) or score < best { (@tactics, @score) = (tactics, score) }
+  rating = search.try_tactics(tactics, edit @budget)
+  if @rating is not some(best) or rating.score() < best.score() {
+    (@tactics, @rating) = (tactics, rating)
+  }
 }
 
 fn Style.tactic(self, fire: Fire, outlook: Outlook, stagger: Int) -> Tactic {

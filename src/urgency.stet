@@ -9,7 +9,7 @@ part of planner
 // 3. The urgent fires' own flights, with the other fires given what's left. That never costs the
 //    urgent ones, but it can waste aircraft and water that the fires could have shared.
 // 4. Shared plans that favor the urgent fires. These take the longest to find, so they're tried
-//    only if the best so far starves a fire, or loses a pace that the unmarked plan keeps.
+//    only if the best so far has a long wait, or loses a pace that the unmarked plan keeps.
 fn plan_urgent_first(day: Day, earlier: [Flight]) -> List<Flight> {
   proved require day.can_take(earlier)
   claim day.can_take(result)
@@ -19,9 +19,9 @@ fn plan_urgent_first(day: Day, earlier: [Flight]) -> List<Flight> {
   proof rules.stays_safe(only_urgent, day.scenario, day.claimed + alone.flights)
   with_leftovers = add_other_fires(day.scenario, day.now, day.claimed, alone.flights)
 
-  var search = Search { day, gaps_alone: day.urgent_gaps(alone.flights), puts_pace_first: true }
+  var search = Search { day, judge: day.judge().for_urgent(alone.flights) }
   if not earlier.is_empty() { search.keep_if_best(earlier) }
-  if alone.tuning.budget.is_spent() and day.overwhelms_fleet(with_leftovers) {
+  if alone.tuning.budget.is_spent() and search.judge.is_hopeless(with_leftovers) {
     // A large day hasn't time for 2 and 4, which could only fail.
     search.keep_if_best(with_leftovers)
   } else {
@@ -36,8 +36,8 @@ fn plan_urgent_first(day: Day, earlier: [Flight]) -> List<Flight> {
 fn try_sharing(edit search: Search, alone: Found, with_leftovers: [Flight], unmarked: Found) {
   proved require search.day.can_take(with_leftovers) and search.day.can_take(unmarked.flights)
 
-  if unmarked.keeps_pace {
-    if search.rate(unmarked.flights).score.urgent_losses == 0 {
+  if unmarked.is_good_enough {
+    if search.judge.rate(unmarked.flights).urgent_losses == 0 {
       search.keep_if_best(unmarked.flights)
       return
     }
@@ -48,8 +48,8 @@ fn try_sharing(edit search: Search, alone: Found, with_leftovers: [Flight], unma
 
   search.keep_if_best(with_leftovers)
 
-  is_starving = search.rating is some(best) and best.longest_wait > long_wait
-  if is_starving or (unmarked.keeps_pace and not search.keeps_pace()) {
+  keeps_fire_waiting = search.rating is some(best) and best.has_long_wait()
+  if keeps_fire_waiting or (unmarked.is_good_enough and not search.is_good_enough()) {
     search.keep_if_best(unmarked.flights)
     take_turns_beside_urgent(edit search, alone.tuning.tactics)
 
@@ -58,57 +58,16 @@ fn try_sharing(edit search: Search, alone: Found, with_leftovers: [Flight], unma
   }
 }
 
-// The gaps that these offers leave over each urgent fire.
-fn Day.urgent_gaps(self, offers: [Flight]) -> Map<Size, List<Span>> {
-  var found = Map<Size, List<Span>>()
-  for index, fire in @scenario.fires {
-    if fire.is_urgent {
-      found[index] = gaps_between(fire, drops_on(index, @claimed, offers))
-    }
-  }
-
-  found
-}
-
-// Whether it's a gap that an urgent fire wouldn't have alone. A gap that it has anyway at one end
-// of the day may grow by the grace.
-fn is_loss(fire: Fire, gap: Span, alone: [Span]) -> Bool {
-  not alone.any(anyway => {
-    sooner = if gap.until == fire.ends and anyway.until == fire.ends { grace } else { 0 }
-    later = if gap.from == fire.starts and anyway.from == fire.starts { grace } else { 0 }
-    gap.from >= anyway.from - sooner and gap.until <= anyway.until + later
-  })
-}
-
 // Has each urgent fire aim for its pace, and for a last drop that's late enough to be no loss.
 fn Search.favor_urgent(self, take tactics: List<Tactic>) -> List<Tactic> {
-  for index, alone in @gaps_alone {
+  for index, alone in @judge.gaps_alone {
     fire = @day.scenario.fires[index]
     edit tactic = tactics[index]
     (tactic.spacing, tactic.goes_first) = (min(tactic.spacing, fire.pace), true)
-    tactic.last_due = if alone.last() is some(gap) and gap.until == fire.ends {
-      gap.from - grace
-    } else {
-      fire.ends - fire.pace
-    }
+    tactic.last_due = rating.earliest_last_drop(fire, alone)
   }
 
   tactics
-}
-
-// Arithmetic says that the fleet is never enough, and this plan is overdue a quarter of the time.
-fn Day.overwhelms_fleet(self, flights: [Flight]) -> Bool {
-  var coverable = 0, overdue = 0
-  for index, fire in @scenario.fires {
-    minutes = @outlooks[index].coverable
-    coverable += minutes.count_in(fire.starts, fire.ends)
-    for span in overdue_spans(fire, drops_on(index, @claimed, flights)) {
-      overdue += minutes.count_in(span.from, span.until)
-    }
-  }
-
-  4 * overdue > coverable
-    and @outlooks.any(it => it.sustainable.is_empty() and not it.coverable.is_empty())
 }
 
 // Calls off the other fires. They stay in the list, since claims on them still count.
