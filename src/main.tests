@@ -9,15 +9,13 @@ import server/scenarios {
 import server/two_worlds
 import ./clock { ClockTime }
 import ./samples { at }
-
-fn with_server(scenario: fn()) { scenarios.run(main, scenario) }
-
-fn sign_up(name: Str) -> TestClient {
-  as_user(name).with_login(anonymous().post("/join", "name={name}&password={name}+password", :form))
+import ./scenes/setup {
+  Day, at_half_past_ten, base, cabril_day, create_exercise, drill, end_duty, enroll, enter, fire,
+  fire_boss, fire_called, on_day, on_example_day, reservoir, river, send_to, serta, set_clock,
+  sign_up, source_called, village, with_class, with_limit, with_new_fire,
 }
 
-const drill =
-  `{"name":"Drill","sunrise":"06:30","sunset":"20:30","reserve_minutes":30,"now":"10:00"}`
+pub fn with_server(scenario: fn()) { scenarios.run(main, scenario) }
 
 test "an exercise is saved once for each idempotency key, even across a crash" with scenarios {
   with_server(() => {
@@ -38,17 +36,6 @@ test "an exercise needs a day that makes sense" with scenarios {
       expect ann.post("/exercises", drill.replace(good, bad)).status() == 400
     }
   })
-}
-
-// Returns the new exercise's path.
-fn create_exercise(instructor: TestClient, name: Str = "Drill") -> Text {
-  "/exercises/{instructor.post("/exercises", drill.replace("Drill", name)).text_at("id")}"
-}
-
-fn enroll(instructor: TestClient, path: Str, name: Str) -> TestClient {
-  trainee = sign_up(name)
-  expect instructor.put("{path}/trainees/{name}", "").status() == 204
-  trainee
 }
 
 test "a trainee sees an exercise only while they're enrolled" with scenarios {
@@ -123,39 +110,8 @@ test "closing an account deletes its own exercises, and leaves the others" with 
   })
 }
 
-const base = `{"name":"Proença","lat":39.73,"lon":-7.87}`
-const reservoir = `{"name":"Cabril","lat":39.93,"lon":-8.12,"suits":["light_amphibian"],"limit":3}`
-const fire = `{"name":"Sertã","lat":39.83,"lon":-8.1,"limit":3,"drop_every_minutes":4}`
-
-fn fire_boss(name: Str) -> Text {
-  json.object()
-    .put("name", name)
-    .put("kind", "light_amphibian")
-    .put("base", "Proença")
-    .put("speed_kmh", 270)
-    .put("endurance_minutes", 180)
-    .put("fill_minutes", 1)
-    .put("refuel_minutes", 30)
-    .put("duty_starts", "08:00")
-    .put("duty_ends", "20:00")
-    .finish()
-}
-
-fn enter_scenario(instructor: TestClient, path: Str) {
-  for (list, body) in [("bases", base), ("sources", reservoir), ("fires", fire)] {
-    expect instructor.post("{path}/{list}", body).status() == 201
-  }
-
-  for name in ["A1", "A2", "A3"] {
-    expect instructor.post("{path}/aircraft", fire_boss(name)).status() == 201
-  }
-}
-
 test "the scenario reads back after a crash, with its defaults" with scenarios {
-  with_server(() => {
-    ann = sign_up("ann")
-    path = create_exercise(ann)
-    enter_scenario(ann, path)
+  on_day(cabril_day, (path, ann) => {
     kill()
     start([])
 
@@ -169,10 +125,7 @@ test "the scenario reads back after a crash, with its defaults" with scenarios {
 }
 
 test "entries that make no sense are refused" with scenarios {
-  with_server(() => {
-    ann = sign_up("ann")
-    path = create_exercise(ann)
-    enter_scenario(ann, path)
+  on_day(cabril_day, (path, ann) => {
     helipad = `{"name":"Helipad","lat":39.8,"lon":-8,"suits":["helicopter"]}`
     expect enroll(ann, path, "tom").post("{path}/bases", helipad).status() == 403
     expect ann.post("{path}/bases", helipad).status() == 201
@@ -189,11 +142,7 @@ test "entries that make no sense are refused" with scenarios {
 }
 
 test "three aircraft keep the pace from their first drop until their duty ends" with scenarios {
-  with_server(() => {
-    ann = sign_up("ann")
-    path = create_exercise(ann)
-    enter_scenario(ann, path)
-
+  on_day(cabril_day, (path, ann) => {
     // The water is 7 minutes from the base, and the fire is 3 from the water and 6 from the base.
     offers = ann.get("{path}/assignments")
     first = ann.get("{path}/assignments/{offers.int_at("assignments.0.number")}")
@@ -212,10 +161,7 @@ test "three aircraft keep the pace from their first drop until their duty ends" 
 }
 
 test "an offer keeps its number until the plan changes it" with scenarios {
-  with_server(() => {
-    ann = sign_up("ann")
-    path = create_exercise(ann)
-    enter_scenario(ann, path)
+  on_day(cabril_day, (path, ann) => {
     before = ann.get("{path}/assignments")
     expect ann.post("{path}/bases", `{"name":"Faro","lat":37.01,"lon":-7.97}`).status() == 201
     expect ann.get("{path}/assignments").body == before.body
@@ -238,20 +184,6 @@ fn assignment_of(client: TestClient, path: Str, aircraft: Str, index: Size = 0) 
   }
 
   "{path}/assignments/{numbers[index]}"
-}
-
-fn set_clock(instructor: TestClient, path: Str, now: Str) -> Int {
-  instructor.put("{path}/clock", json.object().put("now", now).finish()).status()
-}
-
-// Runs a scene with a scenario, its instructor, and two trainees.
-fn with_class(scene: fn(Str, TestClient, TestClient, TestClient)) {
-  with_server(() => {
-    ann = sign_up("ann")
-    path = create_exercise(ann)
-    enter_scenario(ann, path)
-    scene(path, ann, enroll(ann, path, "tom"), enroll(ann, path, "una"))
-  })
 }
 
 test "a pilot claims one aircraft's flights, in order" with scenarios {
@@ -344,19 +276,8 @@ test "a drop that's past shows as a gap until its pilot reports it" with scenari
   })
 }
 
-const river = `{"name":"Rio Tejo","lat":39.66,"lon":-8.05,"suits":["light_amphibian"],"limit":3}`
-
 test "the example day with a drop every 7 minutes has gaps only at its two ends" with scenarios {
-  with_server(() => {
-    ann = sign_up("ann")
-    path = create_exercise(ann)
-    entries = [("bases", base), ("sources", reservoir), ("sources", river)]
-    for (list, body) in entries { expect ann.post("{path}/{list}", body).status() == 201 }
-    for name in ["A1", "A2", "A3"] {
-      expect ann.post("{path}/aircraft", fire_boss(name)).status() == 201
-    }
-
-    expect ann.post("{path}/fires", fire.replace(":4}", ":7}")).status() == 201
+  on_day(Day { fires: [fire.replace(":4}", ":7}")] }, (path, ann) => {
     gaps = ann.get("{path}/gaps")
     expect gaps.int_at("fires.0.gaps.size") == 2
     expect gaps.json_at("fires.0.gaps.0") == `{"from":"10:00","until":"10:12","minutes":12}`
@@ -395,10 +316,6 @@ test "closing a source diverts those in the air, withdraws other claims, and rep
     expect una.get(assignment_of(una, path, "A3")).json_at("sources") == `["Cabril"]`
   })
 }
-
-fn source_called(name: Str) -> Text { reservoir.replace(`"Cabril"`, json.quote(name)) }
-
-fn fire_called(name: Str) -> Text { fire.replace(`"Sertã"`, json.quote(name)) }
 
 test "a source, a fire or an aircraft can't have a name that no path can hold" with scenarios {
   with_server(() => {
@@ -485,53 +402,14 @@ test "whatever fails, an acknowledged report is kept, and a closure is saved who
   })
 }
 
-const village = `{"name":"Village","lat":39.88,"lon":-8.15,"limit":3,"drop_every_minutes":4}`
-
-// Enters README.md's example, with the fire last, and returns its path.
-fn enter_example_day(instructor: TestClient, fleet: Size = 3, limit: Int = 3) -> Text {
-  path = create_exercise(instructor)
-  var entries: List<(Str, Text)> = [("bases", base), ("sources", reservoir), ("sources", river)]
-  for number in 1..=fleet { entries.push(("aircraft", fire_boss("A{number}"))) }
-  entries.push(("fires", fire))
-  for (list, body) in entries {
-    expect instructor.post("{path}/{list}", body.replace(`"limit":3`, "\"limit\":{limit}")).status()
-      == 201
-  }
-
-  path
-}
-
-// Runs a scene in which assignments 1 and 2 are at work on Sertã and have reported every drop, 3 is
-// claimed, and Village has just been entered. It's given the instructor, and the pilot of 1.
-fn at_half_past_ten(scene: fn(Str, TestClient, TestClient), new_fire: Str = village) {
-  with_server(() => {
-    ann = sign_up("ann")
-    path = enter_example_day(ann)
-    pilots = ["tom", "una", "val"].map(name => enroll(ann, path, name))
-    for i, pilot in pilots {
-      expect pilot.put("{path}/assignments/{i + 1}/claim", "").status() == 200
-    }
-
-    expect set_clock(ann, path, "10:30") == 200
-    for (number, circuit) in [(1, 1), (1, 2), (1, 3), (2, 1), (2, 2)] {
-      expect pilots[number - 1].put("{path}/assignments/{number}/drops/{circuit}", "").status()
-        == 200
-    }
-
-    expect ann.post("{path}/fires", new_fire).status() == 201
-    scene(path, ann, pilots[0])
-  })
-}
-
 fn landing(assignment: Reply) -> Text {
   "{assignment.text_at("to")} at {assignment.text_at("lands")} after {assignment.int_at("circuits")}"
 }
 
-const serta = "Sert%C3%A3"
 const nobody = `{"diverted":[],"withdrawn":[]}`
 
 test "putting a fire out sends its flights home, withdraws its claims, and replans" with scenarios {
-  at_half_past_ten((path, ann, tom) => {
+  with_new_fire((path, ann, tom) => {
     out = "{path}/fires/{serta}/out"
     expect tom.put(out, "").status() == 403
     expect ann.put("{path}/fires/Nowhere/out", "").status() == 404
@@ -554,7 +432,7 @@ test "putting a fire out sends its flights home, withdraws its claims, and repla
 
 test "a drop in the minute that its fire is put out stands, and can be reported later"
     with scenarios {
-  at_half_past_ten((path, ann, tom) => {
+  with_new_fire((path, ann, tom) => {
     expect set_clock(ann, path, "10:36") == 200
       and ann.put("{path}/fires/{serta}/out", "").status() == 200
     expect set_clock(ann, path, "11:00") == 200
@@ -565,7 +443,7 @@ test "a drop in the minute that its fire is put out stands, and can be reported 
 }
 
 test "a fire that hasn't started is called off" with scenarios {
-  at_half_past_ten((path, ann, _) => {
+  with_new_fire((path, ann, _) => {
     later = fire_called("Third").replace("}", `,"starts":"14:00"}`)
     expect ann.post("{path}/fires", later).status() == 201
     expect ann.get("{path}/assignments").contains("Third")
@@ -578,10 +456,6 @@ test "a fire that hasn't started is called off" with scenarios {
     expect ann.get("{path}/gaps").json_at("fires.2.gaps") == "[]"
     expect not ann.get("{path}/assignments").contains("Third")
   })
-}
-
-fn send_to(client: TestClient, path: Str, number: Int, name: Str) -> Reply {
-  client.put("{path}/assignments/{number}/fire", json.object().put("fire", name).finish())
 }
 
 // Each stop in a few words, such as "fill Cabril 10:31-10:32" or "drop 4 Village 10:35".
@@ -625,7 +499,7 @@ fn gaps_beginning(report: Reply, index: Int, earliest: Str, latest: Str) -> List
 }
 
 test "an empty aircraft that's redirected fills first, and keeps what it has flown" with scenarios {
-  at_half_past_ten((path, ann, tom) => {
+  with_new_fire((path, ann, tom) => {
     before = [1, 2, 3].map(number => tom.get("{path}/assignments/{number}"))
     sent = send_to(ann, path, 1, "Village")
     expect sent.status() == 200 and sent.body == tom.get("{path}/assignments/1").body
@@ -648,7 +522,7 @@ test "an empty aircraft that's redirected fills first, and keeps what it has flo
 }
 
 test "a loaded aircraft that's redirected takes its water straight to the new fire" with scenarios {
-  at_half_past_ten((path, ann, tom) => {
+  with_new_fire((path, ann, tom) => {
     sent = send_to(ann, path, 2, "village")
     expect stops_of(sent)[4..7] == ["fill Cabril 10:27-10:28", "turn 10:30", "drop 3 Village 10:32"]
     expect stops_of(sent)[7..] == circuits("Cabril", 4, "10:38", "11:32", 6)
@@ -661,10 +535,10 @@ fn board_and_gaps(client: TestClient, path: Str) -> Text {
   client.get("{path}/assignments").body + client.get("{path}/gaps").body
 }
 
-const small_village = village.replace(`"limit":3`, `"limit":1`)
+const small_village = with_limit(village, 1)
 
 test "a redirect that's refused, or that names the present fire, changes nothing" with scenarios {
-  at_half_past_ten((path, ann, tom) => {
+  with_new_fire((path, ann, tom) => {
     expect send_to(ann, path, 2, "Village").status() == 200
     before = board_and_gaps(tom, path)
     for (number, code) in [(1, "cannot_serve"), (3, "not_airborne")] {
@@ -683,7 +557,7 @@ test "a redirect that's refused, or that names the present fire, changes nothing
 }
 
 test "of two flights redirected at once to a fire with room for one, one stays" with scenarios {
-  at_half_past_ten((path, ann, _) => {
+  with_new_fire((path, ann, _) => {
     statuses =
       simulate(only: [], () => tasks.map([1, 2], it => send_to(ann, path, it, "Village").status()))
 
@@ -695,7 +569,7 @@ test "of two flights redirected at once to a fire with room for one, one stays" 
 
 test "a redirected flight can be diverted by a closure, and is the same after a restart"
     with scenarios {
-  at_half_past_ten((path, ann, tom) => {
+  with_new_fire((path, ann, tom) => {
     expect send_to(ann, path, 1, "Village").status() == 200 and set_clock(ann, path, "10:35") == 200
     expect ann.put("{path}/sources/Cabril/closure", "").status() == 200
     (diverted, board) = (tom.get("{path}/assignments/1"), board_and_gaps(tom, path))
@@ -712,7 +586,7 @@ test "a redirected flight can be diverted by a closure, and is the same after a 
 
 test "a flight that has left a fire is left alone when that's put out, and can't go back"
     with scenarios {
-  at_half_past_ten((path, ann, tom) => {
+  with_new_fire((path, ann, tom) => {
     sent = send_to(ann, path, 1, "Village")
     expect ann.put("{path}/fires/{serta}/out", "").body == `{"diverted":[2],"withdrawn":[3]}`
     expect stops_of(tom.get("{path}/assignments/1")) == stops_of(sent)
@@ -747,9 +621,7 @@ fn gaps_in_timetables(client: TestClient, path: Str, name: Str) -> List<Text> {
 }
 
 test "an urgent fire comes first in the offers, until it's unmarked" with scenarios {
-  with_server(() => {
-    ann = sign_up("ann")
-    path = enter_example_day(ann)
+  on_example_day((path, ann) => {
     expect ann.post("{path}/fires", village).json_at("urgent") == "false"
     (urgency, before) = ("{path}/fires/Village/urgency", ann.get("{path}/gaps"))
     expect lapses(before, 1).size == 82
@@ -767,7 +639,7 @@ test "an urgent fire comes first in the offers, until it's unmarked" with scenar
 }
 
 test "only the instructor marks a fire, and no claim changes" with scenarios {
-  at_half_past_ten((path, ann, tom) => {
+  with_new_fire((path, ann, tom) => {
     (urgency, board) = ("{path}/fires/Village/urgency", board_and_gaps(tom, path))
     expect tom.put(urgency, "").status() == 403 and tom.delete(urgency).status() == 403
     nowhere = "{path}/fires/Nowhere/urgency"
@@ -781,10 +653,8 @@ test "only the instructor marks a fire, and no claim changes" with scenarios {
 }
 
 test "six aircraft keep the pace of both fires, whichever are urgent" with scenarios {
-  with_server(() => {
-    ann = sign_up("ann")
-    path = enter_example_day(ann, fleet: 6, limit: 6)
-    expect ann.post("{path}/fires", village).status() == 201
+  sources = [reservoir, river].map(source => with_limit(source, 6))
+  on_day(Day { sources, fleet: 6, fires: [with_limit(fire, 6), village] }, (path, ann) => {
     for name in [serta, "Village"] {
       if each(false, true) {
         expect ann.put("{path}/fires/{name}/urgency", "").status() == 204
@@ -811,19 +681,6 @@ test "any fire that can be entered can be marked and put out by that name" with 
 
       expect ann.delete(path).status() == 204
     }
-  })
-}
-
-fn end_duty(client: TestClient, path: Str, aircraft: Str, time: Str) -> Reply {
-  body = json.object().put("duty_ends", time).finish()
-  client.put("{path}/aircraft/{aircraft.percent_encode()}/duty", body)
-}
-
-// Runs a scene on README.md's example day, and gives it the instructor.
-fn on_example_day(scene: fn(Str, TestClient)) {
-  with_server(() => {
-    ann = sign_up("ann")
-    scene(enter_example_day(ann), ann)
   })
 }
 
@@ -888,22 +745,8 @@ test "a duty may end at a time that the clock has passed" with scenarios {
   })
 }
 
-// Runs a scene on the example day at 10:30, with Tom flying assignment 1, and Una flying 2, which
-// is A2's and lands at 11:42. It's given the instructor and Una.
-fn with_two_flying(scene: fn(Str, TestClient, TestClient)) {
-  on_example_day((path, ann) => {
-    pilots = ["tom", "una"].map(name => enroll(ann, path, name))
-    for i, pilot in pilots {
-      expect pilot.put("{path}/assignments/{i + 1}/claim", "").status() == 200
-    }
-
-    expect set_clock(ann, path, "10:30") == 200
-    scene(path, ann, pilots[1])
-  })
-}
-
 test "claims stay as they are, but for their minutes of duty left" with scenarios {
-  with_two_flying((path, ann, _) => {
+  at_half_past_ten(claims: 2, (path, ann, _) => {
     before = [1, 2].map(number => ann.get("{path}/assignments/{number}"))
     expect end_duty(ann, path, "A2", "15:00").status() == 200
     expect ann.get("{path}/assignments/1").body == before[0].body
@@ -918,7 +761,7 @@ test "claims stay as they are, but for their minutes of duty left" with scenario
 
 test "a duty can't end so soon that a flight, in the air or landed, loses its reserve"
     with scenarios {
-  with_two_flying((path, ann, _) => {
+  at_half_past_ten(claims: 2, (path, ann, _) => {
     expect set_clock(ann, path, each("10:30", "11:42", "16:00")) == 200
     before = whole_exercise(ann, path)
     for time in ["09:00", "11:00", "11:42", "12:11"] {
@@ -935,7 +778,8 @@ test "a duty can't end so soon that a flight, in the air or landed, loses its re
 }
 
 test "a claim that hasn't taken off holds its crew too, until it's given back" with scenarios {
-  with_two_flying((path, ann, una) => {
+  at_half_past_ten(claims: 2, (path, ann, pilots) => {
+    una = pilots[1]
     next = assignment_of(una, path, "A2", 1)
     number = una.put("{next}/claim", "").int_at("number")
     for time in ["12:11", "12:12"] {
@@ -1001,21 +845,17 @@ test "whatever fails, a change of duty is saved whole or not at all, and can be 
 // Runs a scene on a day whose two fires keep their pace, and whose first two flights are claimed.
 // Planned afresh around those, it would lose the pace all day.
 fn with_lucky_plan(scene: fn(Str, TestClient)) {
-  with_server(() => {
-    ann = sign_up("ann")
-    path = create_exercise(ann)
-    var entries: List<(Text, Text)> = [
-      ("bases", `{"name":"Proença","lat":39.53,"lon":-7.97}`),
-      ("sources", `{"name":"W","lat":39.69,"lon":-8.06,"suits":["light_amphibian"],"limit":3}`),
-    ]
+  lucky = Day {
+    bases: [`{"name":"Proença","lat":39.53,"lon":-7.97}`],
+    sources: [`{"name":"W","lat":39.69,"lon":-8.06,"suits":["light_amphibian"],"limit":3}`],
+    fleet: 8,
+    fires: [
+      `{"name":"Slow","lat":39.71,"lon":-7.93,"limit":2,"drop_every_minutes":45}`,
+      `{"name":"Fast","lat":39.77,"lon":-8.03,"limit":3,"drop_every_minutes":3}`,
+    ],
+  }
 
-    for number in 1..=8 { entries.push(("aircraft", fire_boss("A{number}"))) }
-    entries.extend([
-      ("fires", `{"name":"Slow","lat":39.71,"lon":-7.93,"limit":2,"drop_every_minutes":45}`),
-      ("fires", `{"name":"Fast","lat":39.77,"lon":-8.03,"limit":3,"drop_every_minutes":3}`),
-    ])
-
-    for (list, body) in entries { expect ann.post("{path}/{list}", body).status() == 201 }
+  on_day(lucky, (path, ann) => {
     board = ann.get("{path}/assignments")
     for i, name in ["tom", "una"] {
       first = "{path}/assignments/{board.int_at("assignments.{i}.number")}"
@@ -1092,7 +932,8 @@ test "any aircraft that can be entered can have its duty changed by that name" w
       expect ann.delete(path).status() == 204
     }
 
-    path = enter_example_day(ann)
+    path = create_exercise(ann)
+    enter(ann, path, Day {})
     expect ann.post("{path}/aircraft", fire_boss("..")).status() == 400
     expect ann.post("{path}/aircraft", fire_boss("Bravo 2/PT")).status() == 201
     expect end_duty(ann, path, "Bravo 2/PT", "15:00").status() == 200
@@ -1104,7 +945,7 @@ test "any aircraft that can be entered can have its duty changed by that name" w
 fn set_up_customer(name: Str) -> Customer {
   instructor = sign_up(name)
   path = create_exercise(instructor, name)
-  enter_scenario(instructor, path)
+  enter(instructor, path, cabril_day)
   (trainee, spare) = (enroll(instructor, path, "{name}1"), enroll(instructor, path, "{name}2"))
   flown = assignment_of(instructor, path, "A1")
   expect instructor.put("{flown}/claim", "").status() == 200
@@ -1160,20 +1001,9 @@ test "no sequence of requests breaks a rule" (seed: request_search.Seed) with sc
   request_search.run(with_server, seed, set_up_customer)
 }
 
-// two_worlds tries every word and number of a scene in every input, so this scenario is small. Its
-// plan is one assignment of one circuit, which is number 1.
-fn enter_small_scenario(instructor: TestClient, path: Str) {
-  short_fire = fire.replace("}", `,"ends":"10:14"}`)
-  entries = [
-    ("bases", base),
-    ("sources", reservoir),
-    ("fires", short_fire),
-    ("aircraft", fire_boss("A1")),
-  ]
-  for (list, body) in entries {
-    expect instructor.post("{path}/{list}", body).status() == 201
-  }
-}
+// two_worlds tries every word and number of a scene in every input, so this day is small. Its plan
+// is one assignment of one circuit, which is number 1.
+const small_day = Day { ..cabril_day, fleet: 1, fires: [fire.replace("}", `,"ends":"10:14"}`)] }
 
 fn fly_and_close(ann: TestClient, tom: TestClient, path: Str) {
   expect tom.put("{path}/assignments/1/claim", "").status() == 200
@@ -1213,7 +1043,7 @@ test "an outsider can't tell that an exercise exists" with scenarios {
     created = worlds.secretly(owner: ann, outsiders: [bob, anonymous()], () => {
       reply = ann.post("/exercises", drill)
       path = "/exercises/{reply.text_at("id")}"
-      enter_small_scenario(ann, path)
+      enter(ann, path, small_day)
       expect ann.put("{path}/trainees/tom", "").status() == 204
       fly_and_close(ann, tom, path)
       reply
@@ -1229,7 +1059,7 @@ test "a dismissed trainee can't tell what has happened since" with scenarios {
   two_worlds.run(with_server, worlds => {
     ann = sign_up("ann")
     path = create_exercise(ann)
-    enter_small_scenario(ann, path)
+    enter(ann, path, small_day)
     (tom, una) = (enroll(ann, path, "tom"), enroll(ann, path, "una"))
     expect una.put("{path}/assignments/1/claim", "").status() == 200
     expect ann.delete("{path}/trainees/una").status() == 204
@@ -1264,13 +1094,8 @@ test "an old session needs the password to delete the account" with scenarios {
 
 test "an urgent fire that can't keep its pace takes the water that two fires shared"
     with scenarios {
-  with_server(() => {
-    ann = sign_up("ann")
-    path = create_exercise(ann)
-    var entries: List<(Str, Text)> = [("bases", base), ("sources", reservoir.replace(":3}", ":1}"))]
-    for number in 1..=8 { entries.push(("aircraft", fire_boss("A{number}"))) }
-    entries.extend([("fires", fire), ("fires", village)])
-    for (list, body) in entries { expect ann.post("{path}/{list}", body).status() == 201 }
+  scarce = Day { sources: [with_limit(reservoir, 1)], fleet: 8, fires: [fire, village] }
+  on_day(scarce, (path, ann) => {
     (urgency, shared) = ("{path}/fires/Village/urgency", ann.get("{path}/gaps"))
     expect ann.get("{path}/assignments").int_at("assignments.size") == 69
     expect (shared.int_at("fires.0.drops"), shared.int_at("fires.1.drops")) == (70, 68)
