@@ -9,6 +9,10 @@ import server/scenarios {
 import server/two_worlds
 import ./clock { ClockTime }
 import ./samples { at }
+import ./scenes/reading {
+  assignment_of, assignment_paths, board_and_gaps, flights_of, gaps_beginning, landing, nobody,
+  serta_gaps, stops_of, whole_exercise,
+}
 import ./scenes/setup {
   Day, at_half_past_ten, base, cabril_day, create_exercise, drill, end_duty, enroll, enter, fire,
   fire_boss, fire_called, on_day, on_example_day, reservoir, river, send_to, serta, set_clock,
@@ -171,19 +175,6 @@ test "an offer keeps its number until the plan changes it" with scenarios {
     expect ann.get("{path}/assignments/{before.int_at("assignments.0.number")}").status() == 410
     expect ann.get("{path}/assignments/9999").status() == 404
   })
-}
-
-// The path of an aircraft's first assignment, or of a later one.
-fn assignment_of(client: TestClient, path: Str, aircraft: Str, index: Size = 0) -> Text {
-  board = client.get("{path}/assignments")
-  var numbers = List<Int>()
-  for i in 0..board.int_at("assignments.size") {
-    if board.text_at("assignments.{i}.aircraft") == aircraft {
-      numbers.push(board.int_at("assignments.{i}.number"))
-    }
-  }
-
-  "{path}/assignments/{numbers[index]}"
 }
 
 test "a pilot claims one aircraft's flights, in order" with scenarios {
@@ -402,12 +393,6 @@ test "whatever fails, an acknowledged report is kept, and a closure is saved who
   })
 }
 
-fn landing(assignment: Reply) -> Text {
-  "{assignment.text_at("to")} at {assignment.text_at("lands")} after {assignment.int_at("circuits")}"
-}
-
-const nobody = `{"diverted":[],"withdrawn":[]}`
-
 test "putting a fire out sends its flights home, withdraws its claims, and replans" with scenarios {
   with_new_fire((path, ann, tom) => {
     out = "{path}/fires/{serta}/out"
@@ -458,21 +443,6 @@ test "a fire that hasn't started is called off" with scenarios {
   })
 }
 
-// Each stop in a few words, such as "fill Cabril 10:31-10:32" or "drop 4 Village 10:35".
-fn stops_of(assignment: Reply) -> List<Text> {
-  List.filled_by(assignment.int_at("timetable.size"), index => {
-    stop = "timetable.{index}"
-    (task, leaves) = (assignment.text_at("{stop}.task"), assignment.text_at("{stop}.leaves"))
-    if task == "turn" { return "turn {leaves}" }
-    place = assignment.text_at("{stop}.place")
-    if task == "fill" {
-      return "fill {place} {assignment.text_at("{stop}.arrives")}-{leaves}"
-    }
-
-    "drop {assignment.int_at("{stop}.circuit")} {place} {leaves}"
-  })
-}
-
 // The stops of regular circuits at Village, the first of which has this number.
 fn circuits(source: Str, number: Int, first_drop: Str, last_drop: Str, period: Int) -> List<Text> {
   var stops = List<Text>()
@@ -483,19 +453,6 @@ fn circuits(source: Str, number: Int, first_drop: Str, last_drop: Str, period: I
   }
 
   stops
-}
-
-// The gaps over a fire that begin in this time, each as "10:28-10:36".
-fn gaps_beginning(report: Reply, index: Int, earliest: Str, latest: Str) -> List<Text> {
-  var gaps = List<Text>()
-  for i in 0..report.int_at("fires.{index}.gaps.size") {
-    from = report.text_at("fires.{index}.gaps.{i}.from")
-    if earliest <= from <= latest {
-      gaps.push("{from}-{report.text_at("fires.{index}.gaps.{i}.until")}")
-    }
-  }
-
-  gaps
 }
 
 test "an empty aircraft that's redirected fills first, and keeps what it has flown" with scenarios {
@@ -529,10 +486,6 @@ test "a loaded aircraft that's redirected takes its water straight to the new fi
     expect landing(sent) == "Proença at 11:39 after 13"
     expect gaps_beginning(tom.get("{path}/gaps"), 0, "10:12", "10:35") == ["10:28-10:36"]
   })
-}
-
-fn board_and_gaps(client: TestClient, path: Str) -> Text {
-  client.get("{path}/assignments").body + client.get("{path}/gaps").body
 }
 
 const small_village = with_limit(village, 1)
@@ -595,20 +548,15 @@ test "a flight that has left a fire is left alone when that's put out, and can't
 }
 
 // The gaps over a fire that begin from its first drop to 18:59.
-fn lapses(report: Reply, index: Int) -> List<Text> {
+fn lapses(report: Reply, index: Size) -> List<Text> {
   gaps_beginning(report, index, report.text_at("fires.{index}.gaps.0.until"), "18:59")
 }
 
 // The gaps over one of the example day's fires, worked out from what pilots are shown.
 fn gaps_in_timetables(client: TestClient, path: Str, name: Str) -> List<Text> {
-  board = client.get("{path}/assignments")
   var times: List<Text> = ["10:00", "20:30"]
-  for i in 0..board.int_at("assignments.size") {
-    for stop in stops_of(
-      client.get("{path}/assignments/{board.int_at("assignments.{i}.number")}")
-    ) {
-      if stop.starts_with("drop") and stop.contains(name) { times.push(stop.last_bytes(5)) }
-    }
+  for stop in flights_of(client, path).flat_map(stops_of) {
+    if stop.starts_with("drop") and stop.contains(name) { times.push(stop.last_bytes(5)) }
   }
 
   times.sort()
@@ -682,27 +630,6 @@ test "any fire that can be entered can be marked and put out by that name" with 
       expect ann.delete(path).status() == 204
     }
   })
-}
-
-fn whole_exercise(client: TestClient, path: Str) -> Text {
-  client.get("{path}/scenario").body + board_and_gaps(client, path)
-}
-
-// The assignments of one aircraft, by takeoff time.
-fn flights_of(client: TestClient, path: Str, aircraft: Str) -> List<Reply> {
-  board = client.get("{path}/assignments")
-  var flights = List<Reply>()
-  for i in 0..board.int_at("assignments.size") {
-    if board.text_at("assignments.{i}.aircraft") == aircraft {
-      flights.push(client.get("{path}/assignments/{board.int_at("assignments.{i}.number")}"))
-    }
-  }
-
-  flights
-}
-
-fn serta_gaps(client: TestClient, path: Str) -> List<Text> {
-  gaps_beginning(client.get("{path}/gaps"), 0, "00:00", "23:59")
 }
 
 test "a crew that goes home early leaves gaps, until its duty is put back" with scenarios {
@@ -856,10 +783,9 @@ fn with_lucky_plan(scene: fn(Str, TestClient)) {
   }
 
   on_day(lucky, (path, ann) => {
-    board = ann.get("{path}/assignments")
+    offers = assignment_paths(ann, path)
     for i, name in ["tom", "una"] {
-      first = "{path}/assignments/{board.int_at("assignments.{i}.number")}"
-      expect enroll(ann, path, name).put("{first}/claim", "").text_at("takes_off") == "10:00"
+      expect enroll(ann, path, name).put("{offers[i]}/claim", "").text_at("takes_off") == "10:00"
     }
 
     expect_no_lapse(ann, path)
@@ -897,8 +823,8 @@ test "a command that's repeated changes nothing, not even an offer's number" wit
 test "a crew that stays on, a new aircraft or a mark doesn't lose a pace that was kept"
     with scenarios {
   with_lucky_plan((path, ann) => {
-    numbers = [0, 1].map(i => ann.get("{path}/assignments").int_at("assignments.{i}.number"))
-    claims = numbers.map(number => stops_of(ann.get("{path}/assignments/{number}")))
+    first_two = assignment_paths(ann, path)[..2]
+    timetables = first_two.map(it => stops_of(ann.get(it)))
     for step in 0..3 {
       reply = match step {
         0 => end_duty(ann, path, "A1", "21:00")
@@ -908,9 +834,9 @@ test "a crew that stays on, a new aircraft or a mark doesn't lose a pace that wa
 
       expect reply.status() == [200, 201, 204][step]
       expect_no_lapse(ann, path)
-      for i, number in numbers {
-        claimed = ann.get("{path}/assignments/{number}")
-        expect claimed.text_at("status") == "claimed" and stops_of(claimed) == claims[i]
+      for i, assignment in first_two {
+        claimed = ann.get(assignment)
+        expect claimed.text_at("status") == "claimed" and stops_of(claimed) == timetables[i]
       }
     }
   })
