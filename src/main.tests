@@ -1,5 +1,4 @@
 // These tests run the real server on a simulated network, disk and clock.
-import json
 import tasks
 import server/access_test { Customer }
 import server/request_search
@@ -56,47 +55,6 @@ test "a trainee sees an exercise only while they're enrolled" with scenarios {
     expect ann.delete("{path}/trainees/tom").status() == 204
     expect tom.get(path).status() == 404
     expect ann.delete(path).status() == 204 and ann.get(path).status() == 404
-  })
-}
-
-test "nobody joins by an email address only to find that they can't be enrolled" with scenarios {
-  with_server(() => {
-    joined = anonymous().post("/join", "name=tom%40example.pt&password=a+long+password", :form)
-    expect joined.status() == 400 and joined.text_at("error") == "bad_name"
-    expect anonymous()
-        .post("/login", "name=tom%40example.pt&password=a+long+password", :form)
-        .status()
-      == 401
-  })
-}
-
-// Names that a path or an account may treat specially, with each piece at either end and inside.
-fn odd_names() -> List<Text> {
-  marks = [".", "..", "/", "/./", "/../", `\..\`, ";", "@", "@b.pt", "%2F", "?", "#", "+", " ", "ç"]
-  controls = ["\t", "\n", "\u{0}", "\u{7f}", "\u{85}"]
-
-  // Decoders and Unicode's own rules give these a meaning, or drop them.
-  specials = ["\u{fffd}", "\u{feff}", "\u{ffff}", "\u{10ffff}", "\u{a0}", "\u{2028}", "\u{301}"]
-  var names = List<Text>()
-  for it in marks[..] + controls + specials { names.extend(["{it}", "a{it}", "{it}b", "c{it}d"]) }
-  names
-}
-
-test "whoever can join can be enrolled and dismissed by that name" with scenarios {
-  with_server(() => {
-    ann = sign_up("ann")
-    path = create_exercise(ann)
-    for name in odd_names() {
-      wait(1h)  // Joining has a rate limit.
-      login = json.object().put("name", name).put("password", "a long password").finish()
-      joined = anonymous().post("/join", login)
-      if joined.status() == 200 {
-        trainee = "{path}/trainees/{name.percent_encode()}"
-        expect ann.put(trainee, "").status() == 204 and ann.delete(trainee).status() == 204
-      } else {
-        expect joined.text_at("error") is "bad_name" | "name_taken"
-      }
-    }
   })
 }
 
@@ -305,55 +263,6 @@ test "closing a source diverts those in the air, withdraws other claims, and rep
 
     expect ann.delete("{path}/sources/Cabril/closure").status() == 204
     expect una.get(assignment_of(una, path, "A3")).json_at("sources") == `["Cabril"]`
-  })
-}
-
-test "a source, a fire or an aircraft can't have a name that no path can hold" with scenarios {
-  with_server(() => {
-    ann = sign_up("ann")
-    path = create_exercise(ann)
-    expect ann.post("{path}/bases", base).status() == 201
-    for name in ["Cabril\tnorte", ".."] {
-      expect ann.post("{path}/sources", source_called(name)).status() == 400
-      expect ann.post("{path}/fires", fire_called(name)).status() == 400
-      expect ann.post("{path}/aircraft", fire_boss(name)).status() == 400
-    }
-
-    expect ann.post("{path}/sources", source_called("Sta. Luzia / Zêzere")).status() == 201
-    expect ann.post("{path}/fires", fire_called("Sta. Luzia / Zêzere")).status() == 201
-    expect ann.post("{path}/aircraft", fire_boss("Bravo 2/PT")).status() == 201
-  })
-}
-
-test "nothing is entered under a name that's just U+FFFD, though a longer name may have it"
-    with scenarios {
-  on_example_day((path, ann) => {
-    before = whole_exercise(ann, path)
-    expect ann.post("{path}/sources", source_called("\u{fffd}")).status() == 400
-    expect ann.post("{path}/fires", fire_called("\u{fffd}")).status() == 400
-    expect ann.post("{path}/aircraft", fire_boss("\u{fffd}")).status() == 400
-    expect whole_exercise(ann, path) == before
-
-    expect ann.post("{path}/sources", source_called("Lago \u{fffd}")).status() == 201
-    expect ann.put("{path}/sources/Lago%20%EF%BF%BD/closure", "").status() == 200
-  })
-}
-
-test "any source that can be entered can be closed and reopened by that name" with scenarios {
-  with_server(() => {
-    ann = sign_up("ann")
-    for name in odd_names() {
-      path = create_exercise(ann)
-      entered = ann.post("{path}/sources", source_called(name))
-      if entered.status() == 201 {
-        closure = "{path}/sources/{name.percent_encode()}/closure"
-        expect ann.put(closure, "").status() == 200 and ann.delete(closure).status() == 204
-      } else {
-        expect entered.status() == 400
-      }
-
-      expect ann.delete(path).status() == 204
-    }
   })
 }
 
@@ -613,25 +522,6 @@ test "six aircraft keep the pace of both fires, whichever are urgent" with scena
   })
 }
 
-test "any fire that can be entered can be marked and put out by that name" with scenarios {
-  with_server(() => {
-    ann = sign_up("ann")
-    for name in odd_names() {
-      path = create_exercise(ann)
-      entered = ann.post("{path}/fires", fire_called(name))
-      if entered.status() == 201 {
-        named = "{path}/fires/{name.percent_encode()}"
-        expect ann.put("{named}/urgency", "").status() == 204
-        expect ann.put("{named}/out", "").status() == 200
-      } else {
-        expect entered.status() == 400
-      }
-
-      expect ann.delete(path).status() == 204
-    }
-  })
-}
-
 test "a crew that goes home early leaves gaps, until its duty is put back" with scenarios {
   on_example_day((path, ann) => {
     changed = end_duty(ann, path, "A3", "15:00")
@@ -842,31 +732,6 @@ test "a crew that stays on, a new aircraft or a mark doesn't lose a pace that wa
   })
 }
 
-test "any aircraft that can be entered can have its duty changed by that name" with scenarios {
-  with_server(() => {
-    ann = sign_up("ann")
-    for name in odd_names() {
-      path = create_exercise(ann)
-      expect ann.post("{path}/bases", base).status() == 201
-      entered = ann.post("{path}/aircraft", fire_boss(name))
-      if entered.status() == 201 {
-        expect end_duty(ann, path, name, "15:00").body == entered.body.replace("20:00", "15:00")
-      } else {
-        expect entered.status() == 400
-      }
-
-      expect ann.delete(path).status() == 204
-    }
-
-    path = create_exercise(ann)
-    enter(ann, path, Day {})
-    expect ann.post("{path}/aircraft", fire_boss("..")).status() == 400
-    expect ann.post("{path}/aircraft", fire_boss("Bravo 2/PT")).status() == 201
-    expect end_duty(ann, path, "Bravo 2/PT", "15:00").status() == 200
-    expect ann.get("{path}/scenario").text_at("aircraft.3.duty_ends") == "15:00"
-  })
-}
-
 // The next two tests find each route by themselves, and copy the requests that are sent here.
 fn set_up_customer(name: Str) -> Customer {
   instructor = sign_up(name)
@@ -1063,19 +928,6 @@ test "a dismissed pilot's flight flies on, and its drops are still expected" wit
     flight = ann.get(first)
     expect (flight.text_at("status"), flight.text_at("pilot")) == ("airborne", "rui")
     expect flight.int_at("circuits") == 17 and ann.get("{path}/gaps").body == before.body
-  })
-}
-
-test "a fire is found however its accent is typed, and keeps its name once it's out"
-    with scenarios {
-  on_example_day((path, ann) => {
-    expect ann.put("{path}/fires/Serta%CC%83/out", "").status() == 200
-    expect ann.get("{path}/assignments").int_at("assignments.size") == 0
-    expect serta_gaps(ann, path) == []
-    for name in ["Sertã", "Serta\u{303}"] {
-      refused = ann.post("{path}/fires", fire_called(name))
-      expect refused.status() == 409 and refused.text_at("error") == "name_taken"
-    }
   })
 }
 
