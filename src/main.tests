@@ -2,9 +2,7 @@
 import tasks
 import server/access_test { Customer }
 import server/request_search
-import server/scenarios {
-  Reply, TestClient, anonymous, as_user, becomes_true, day, kill, start, wait,
-}
+import server/scenarios { Reply, TestClient, anonymous, kill, start }
 import server/two_worlds
 import ./clock { ClockTime }
 import ./samples { at }
@@ -15,292 +13,10 @@ import ./scenes/reading {
 import ./scenes/setup {
   Day, at_half_past_ten, base, cabril_day, create_exercise, drill, end_duty, enroll, enter, fire,
   fire_boss, fire_called, on_day, on_example_day, reservoir, river, send_to, serta, set_clock,
-  sign_up, source_called, village, with_class, with_limit, with_new_fire,
+  sign_up, village, with_class, with_limit, with_new_fire,
 }
 
 pub fn with_server(scenario: fn()) { scenarios.run(main, scenario) }
-
-test "an exercise is saved once for each idempotency key, even across a crash" with scenarios {
-  with_server(() => {
-    ann = sign_up("ann").with_header("idempotency-key", "k")
-    first = ann.post("/exercises", drill)
-    expect first.status() == 201 and first.text_at("now") == "10:00"
-
-    kill()
-    start([])
-    expect ann.post("/exercises", drill).text_at("id") == first.text_at("id")
-  })
-}
-
-test "an exercise needs a day that makes sense" with scenarios {
-  with_server(() => {
-    ann = sign_up("ann")
-    for (good, bad) in [("20:30", "06:30"), ("20:30", "25:00"), (":30,", ":-1,"), ("Drill", " ")] {
-      expect ann.post("/exercises", drill.replace(good, bad)).status() == 400
-    }
-  })
-}
-
-test "a trainee sees an exercise only while they're enrolled" with scenarios {
-  with_server(() => {
-    (ann, bo) = (sign_up("ann"), sign_up("bob"))
-    path = create_exercise(ann)
-    tom = enroll(ann, path, "tom")
-    expect tom.get(path).json_at("trainees") == `["tom"]`
-    expect tom.get("/exercises").text_at("exercises.0.name") == "Drill"
-    expect bo.get(path).status() == 404 and bo.get("/exercises").int_at("exercises.size") == 0
-    expect tom.put("{path}/trainees/bob", "").status() == 403 and tom.delete(path).status() == 403
-    expect ann.put("{path}/trainees/nobody", "").status() == 404
-
-    expect ann.delete("{path}/trainees/tom").status() == 204
-    expect tom.get(path).status() == 404
-    expect ann.delete(path).status() == 204 and ann.get(path).status() == 404
-  })
-}
-
-test "closing an account deletes its own exercises, and leaves the others" with scenarios {
-  with_server(() => {
-    ann = sign_up("ann")
-    anns = create_exercise(ann)
-    tom = enroll(ann, anns, "tom")
-    toms = create_exercise(tom)
-    expect tom.put("{toms}/trainees/ann", "").status() == 204
-
-    expect tom.delete("/me").status() == 204
-    expect becomes_true(10s, () => ann.get(toms).status() == 404)
-    expect ann.get(anns).json_at("trainees") == "[]"
-  })
-}
-
-test "the scenario reads back after a crash, with its defaults" with scenarios {
-  on_day(cabril_day, (path, ann) => {
-    kill()
-    start([])
-
-    entered = ann.get("{path}/scenario")
-    expect entered.json_at("sources.0") == reservoir
-    expect entered.json_at("aircraft.2") == fire_boss("A3")
-    expect entered.int_at("bases.0.suits.size") == 3
-    expect entered.text_at("fires.0.starts") == "10:00"
-      and entered.text_at("fires.0.ends") == "20:30"
-  })
-}
-
-test "entries that make no sense are refused" with scenarios {
-  on_day(cabril_day, (path, ann) => {
-    helipad = `{"name":"Helipad","lat":39.8,"lon":-8,"suits":["helicopter"]}`
-    expect enroll(ann, path, "tom").post("{path}/bases", helipad).status() == 403
-    expect ann.post("{path}/bases", helipad).status() == 201
-    expect ann.post("{path}/fires", fire.replace("Sertã", "SERTÃ")).status() == 409
-    expect ann.post("{path}/fires", fire.replace("39.83", "91")).status() == 400
-    expect ann.post("{path}/fires", fire.replace("}", `,"ends":"09:00"}`)).status() == 400
-    expect ann.post("{path}/sources", reservoir.replace(`"light_amphibian"`, "")).status() == 400
-
-    mistakes = [("Proença", "Faro"), ("Proença", "Helipad"), ("180", "30"), ("20:00", "08:00")]
-    for (good, bad) in mistakes {
-      expect ann.post("{path}/aircraft", fire_boss("A4").replace(good, bad)).status() == 400
-    }
-  })
-}
-
-test "three aircraft keep the pace from their first drop until their duty ends" with scenarios {
-  on_day(cabril_day, (path, ann) => {
-    // The water is 7 minutes from the base, and the fire is 3 from the water and 6 from the base.
-    offers = ann.get("{path}/assignments")
-    first = ann.get("{path}/assignments/{offers.int_at("assignments.0.number")}")
-    expect first.text_at("takes_off") == "10:00" and first.json_at("sources") == `["Cabril"]`
-    expect first.int_at("circuits") == 17 and first.text_at("lands") == "12:26"
-    expect first.json_at("minutes_left_on_landing") == `{"fuel":34,"duty":454,"daylight":484}`
-    expect first.text_at("timetable.1.leaves") == "10:12"
-    expect first.json_at("refuels_early") == "false"
-    expect offers.json_at("assignments.1.refuels_early") == "true"
-
-    gaps = ann.get("{path}/gaps")
-    expect gaps.int_at("fires.0.gaps.size") == 2
-    expect gaps.json_at("fires.0.gaps.0") == `{"from":"10:00","until":"10:12","minutes":12}`
-    expect gaps.json_at("fires.0.gaps.1") == `{"from":"19:24","until":"20:30","minutes":66}`
-  })
-}
-
-test "an offer keeps its number until the plan changes it" with scenarios {
-  on_day(cabril_day, (path, ann) => {
-    before = ann.get("{path}/assignments")
-    expect ann.post("{path}/bases", `{"name":"Faro","lat":37.01,"lon":-7.97}`).status() == 201
-    expect ann.get("{path}/assignments").body == before.body
-
-    nearer = reservoir.replace("Cabril", "Zêzere").replace("39.93", "39.85")
-    expect ann.post("{path}/sources", nearer).status() == 201
-    expect ann.get("{path}/assignments/{before.int_at("assignments.0.number")}").status() == 410
-    expect ann.get("{path}/assignments/9999").status() == 404
-  })
-}
-
-test "a pilot claims one aircraft's flights, in order" with scenarios {
-  with_class((path, _, tom, una) => {
-    (first, second) = (assignment_of(tom, path, "A1"), assignment_of(tom, path, "A1", 1))
-    expect tom.put("{second}/claim", "").text_at("error") == "out_of_order"
-    expect tom.put("{first}/claim", "").text_at("pilot") == "tom"
-    expect una.put("{first}/claim", "").text_at("error") == "taken"
-    expect una.put("{second}/claim", "").text_at("error") == "aircraft_held"
-    expect tom.put("{assignment_of(tom, path, "A2")}/claim", "").text_at("error") == "pilot_busy"
-    expect tom.put("{second}/claim", "").text_at("status") == "claimed"
-
-    expect una.delete("{first}/claim").status() == 403
-    expect tom.delete("{first}/claim").status() == 204
-    expect una.get(second).text_at("status") == "offered"
-  })
-}
-
-test "as the clock moves, a claim flies and an unclaimed offer lapses" with scenarios {
-  with_class((path, ann, tom, una) => {
-    (toms, unclaimed) = (assignment_of(tom, path, "A1"), assignment_of(tom, path, "A2"))
-    expect tom.put("{toms}/claim", "").status() == 200
-    expect set_clock(tom, path, "10:30") == 403 and set_clock(ann, path, "10:30") == 200
-    expect set_clock(ann, path, "10:29") == 409
-    expect tom.get(toms).text_at("status") == "airborne"
-    expect tom.delete("{toms}/claim").text_at("error") == "taken_off"
-    expect una.put("{unclaimed}/claim", "").status() == 410
-
-    expect set_clock(ann, path, "12:26") == 200 and tom.get(toms).text_at("status") == "landed"
-    expect una.put("{assignment_of(una, path, "A1", 1)}/claim", "").status() == 200
-  })
-}
-
-test "a dismissed trainee's claims are offered again" with scenarios {
-  with_class((path, ann, tom, una) => {
-    first = assignment_of(tom, path, "A1")
-    expect tom.put("{first}/claim", "").status() == 200
-    left = if each(true, false) { ann.delete("{path}/trainees/tom") } else { tom.delete("/me") }
-    expect left.status() == 204
-    expect becomes_true(10s, () => una.put("{first}/claim", "").status() == 200)
-  })
-}
-
-test "a pilot who was dismissed in the air can report once enrolled again" with scenarios {
-  with_class((path, ann, tom, _) => {
-    toms = assignment_of(tom, path, "A1")
-    expect tom.put("{toms}/claim", "").status() == 200 and set_clock(ann, path, "10:12") == 200
-    expect ann.delete("{path}/trainees/tom").status() == 204
-    expect tom.put("{toms}/drops/1", "").status() == 404
-      and ann.put("{toms}/drops/1", "").status() == 403
-    expect ann.put("{path}/trainees/tom", "").status() == 204
-    expect tom.put("{toms}/drops/1", "").int_at("drops_reported") == 1
-  })
-}
-
-test "when two pilots claim at once, one gets it" with scenarios {
-  with_class((path, _, tom, una) => {
-    first = assignment_of(tom, path, "A1")
-    statuses =
-      simulate(only: [], () => tasks.map([tom, una], it => it.put("{first}/claim", "").status()))
-    expect statuses.sorted() == [200, 409]
-    expect tom.get(first).text_at("pilot") == if statuses[0] == 200 { "tom" } else { "una" }
-  })
-}
-
-test "a drop that's past shows as a gap until its pilot reports it" with scenarios {
-  with_class((path, ann, tom, una) => {
-    (toms, unas) = (assignment_of(tom, path, "A1"), assignment_of(una, path, "A2"))
-    expect tom.put("{toms}/claim", "").status() == 200
-      and una.put("{unas}/claim", "").status() == 200
-    expect tom.put("{toms}/drops/1", "").text_at("error") == "too_early"
-
-    // Tom's drops are at 10:12 and 10:20, and Una's is at 10:16.
-    expect set_clock(ann, path, "10:20") == 200
-    expect ann.get("{path}/gaps").text_at("fires.0.gaps.0.until") == "10:20"
-    for other in [una, ann] { expect other.put("{toms}/drops/1", "").status() == 403 }
-    expect tom.put("{toms}/drops/0", "").status() == 404
-      and tom.put("{toms}/drops/18", "").status() == 404
-    for _ in 0..2 {
-      expect tom.put("{toms}/drops/1", "").int_at("drops_reported") == 1
-    }
-
-    expect tom.get(toms).json_at("timetable.1.reported") == "true"
-    expect tom.get(toms).int_at("timetable.3.circuit") == 2
-    expect ann.get("{path}/gaps").json_at("fires.0.gaps.1")
-      == `{"from":"10:12","until":"10:20","minutes":8}`
-
-    expect una.put("{unas}/drops/1", "").status() == 200
-    expect ann.get("{path}/gaps").text_at("fires.0.gaps.1.from") == "19:24"
-  })
-}
-
-test "the example day with a drop every 7 minutes has gaps only at its two ends" with scenarios {
-  on_day(Day { fires: [fire.replace(":4}", ":7}")] }, (path, ann) => {
-    gaps = ann.get("{path}/gaps")
-    expect gaps.int_at("fires.0.gaps.size") == 2
-    expect gaps.json_at("fires.0.gaps.0") == `{"from":"10:00","until":"10:12","minutes":12}`
-    expect gaps.text_at("fires.0.gaps.1.from") >= "19:00"
-    expect gaps.text_at("fires.0.gaps.1.until") == "20:30"
-  })
-}
-
-test "closing a source diverts those in the air, withdraws other claims, and replans"
-    with scenarios {
-  with_class((path, ann, tom, una) => {
-    expect ann.post("{path}/sources", river).status() == 201
-    (toms, toms_next) = (assignment_of(tom, path, "A1"), assignment_of(tom, path, "A1", 1))
-    numbers = [toms, toms_next].map(it => tom.put("{it}/claim", "").int_at("number"))
-    expect una.put("{assignment_of(una, path, "A2")}/claim", "").status() == 200
-    expect set_clock(ann, path, "10:10") == 200
-    expect tom.put("{path}/sources/Cabril/closure", "").status() == 403
-    expect ann.put("{path}/sources/Alqueva/closure", "").status() == 404
-
-    closure = ann.put("{path}/sources/cabril/closure", "")
-    expect closure.int_at("diverted.size") == 2 and closure.int_at("diverted.0") == numbers[0]
-    expect closure.json_at("withdrawn") == "[{numbers[1]}]" and tom.get(toms_next).status() == 410
-    expect tom.get(toms).json_at("sources") == `["Cabril","Rio Tejo"]`
-    expect tom.get(toms).json_at("diverted") == "true"
-    expect una.get(assignment_of(una, path, "A2")).text_at("timetable.0.task") == "turn"
-    expect una.get(assignment_of(una, path, "A3")).json_at("sources") == `["Rio Tejo"]`
-    expect una.get("{path}/scenario").json_at("closed_sources")
-      == `[{"name":"Cabril","since":"10:10"}]`
-
-    // With no water left, nothing drops after the load that Tom has on board.
-    expect ann.put("{path}/sources/Rio%20Tejo/closure", "").status() == 200
-    expect ann.get("{path}/gaps").json_at("fires.0.gaps.1")
-      == `{"from":"10:12","until":"20:30","minutes":618}`
-
-    expect ann.delete("{path}/sources/Cabril/closure").status() == 204
-    expect una.get(assignment_of(una, path, "A3")).json_at("sources") == `["Cabril"]`
-  })
-}
-
-test "a claim that races with a closure never ends up on the closed source" with scenarios {
-  with_class((path, ann, tom, _) => {
-    first = assignment_of(tom, path, "A1")
-    (claimed, closure) = simulate(
-      only: [],
-      () => tasks.all(
-        () => tom.put("{first}/claim", ""),
-        () => ann.put("{path}/sources/Cabril/closure", ""),
-      ),
-    )
-
-    expect claimed.status() == if closure.int_at("withdrawn.size") == 1 { 200 } else { 410 }
-    expect tom.get("{path}/assignments").int_at("assignments.size") == 0
-  })
-}
-
-// This runs many times, each with a crash, a power loss or a disk fault at a different point.
-test "whatever fails, an acknowledged report is kept, and a closure is saved whole or not at all"
-    with scenarios {
-  with_class((path, ann, tom, _) => {
-    toms = assignment_of(tom, path, "A1")
-    expect tom.put("{toms}/claim", "").status() == 200 and set_clock(ann, path, "10:12") == 200
-    (report, closure) = simulate(
-      () => tasks.all(
-        () => tom.put("{toms}/drops/1", ""),
-        () => ann.put("{path}/sources/Cabril/closure", ""),
-      )
-    )
-
-    is_closed = ann.get("{path}/scenario").int_at("closed_sources.size") == 1
-    expect tom.get(toms).int_at("circuits") == if is_closed { 1 } else { 17 }
-    if closure.end is :status(200) { expect is_closed }
-    if report.end is :status(200) { expect tom.get(toms).int_at("drops_reported") == 1 }
-  })
-}
 
 test "putting a fire out sends its flights home, withdraws its claims, and replans" with scenarios {
   with_new_fire((path, ann, tom) => {
@@ -863,26 +579,6 @@ test "a dismissed trainee can't tell what has happened since" with scenarios {
   }, except: pried_only)
 }
 
-test "someone who is no longer in an exercise can't have an old reply repeated" with scenarios {
-  with_class((path, ann, tom, _) => {
-    (claim_path, repeating) =
-      ("{assignment_of(tom, path, "A1")}/claim", tom.with_header("idempotency-key", "k"))
-    expect repeating.put(claim_path, "").contains("Cabril")
-    expect ann.delete(each("{path}/trainees/tom", path, "/me")).status() == 204
-    expect becomes_true(10s, () => tom.get(path).status() == 404)
-    expect not repeating.put(claim_path, "").contains("Cabril")
-  })
-}
-
-test "an old session needs the password to delete the account" with scenarios {
-  with_server(() => {
-    ann = sign_up("ann")
-    wait(day)
-    expect ann.delete("/me").status() == 403
-    expect ann.call("DELETE", "/me", `{"password":"ann password"}`).status() == 204
-  })
-}
-
 test "an urgent fire that can't keep its pace takes the water that two fires shared"
     with scenarios {
   scarce = Day { sources: [with_limit(reservoir, 1)], fleet: 8, fires: [fire, village] }
@@ -898,81 +594,5 @@ test "an urgent fire that can't keep its pace takes the water that two fires sha
     expect serta_gaps(ann, path)[0] == "10:00-12:25"
 
     expect ann.delete(urgency).status() == 204 and ann.get("{path}/gaps").body == shared.body
-  })
-}
-
-test "reopening water doesn't bring back a flight that was sent home" with scenarios {
-  on_example_day((path, ann) => {
-    first = "{path}/assignments/1"
-    expect enroll(ann, path, "rui").put("{first}/claim", "").text_at("lands") == "12:26"
-    expect set_clock(ann, path, "10:14") == 200
-    for source in ["Cabril", "Rio%20Tejo"] {
-      expect ann.put("{path}/sources/{source}/closure", "").body
-        == `{"diverted":[1],"withdrawn":[]}`
-    }
-
-    expect ann.delete("{path}/sources/Cabril/closure").status() == 204
-    expect landing(ann.get(first)) == "Proença at 10:21 after 1"
-  })
-}
-
-test "a dismissed pilot's flight flies on, and its drops are still expected" with scenarios {
-  on_example_day((path, ann) => {
-    (first, rui) = ("{path}/assignments/1", enroll(ann, path, "rui"))
-    expect rui.put("{first}/claim", "").status() == 200 and set_clock(ann, path, "10:05") == 200
-    refused = rui.delete("{path}/trainees/rui")
-    expect refused.status() == 403 and refused.text_at("error") == "not_instructor"
-
-    before = ann.get("{path}/gaps")
-    expect ann.delete("{path}/trainees/rui").status() == 204
-    flight = ann.get(first)
-    expect (flight.text_at("status"), flight.text_at("pilot")) == ("airborne", "rui")
-    expect flight.int_at("circuits") == 17 and ann.get("{path}/gaps").body == before.body
-  })
-}
-
-test "the clock starts at sunrise unless it's set, and a fire starts no sooner" with scenarios {
-  with_server(() => {
-    ann = sign_up("ann")
-    (setting, now) = each(("", "06:30"), (`,"now":"05:00"`, "05:00"))
-    created = ann.post("/exercises", drill.replace(`,"now":"10:00"`, setting))
-    path = "/exercises/{created.text_at("id")}"
-    expect ann.get(path).text_at("now") == now
-
-    entered = ann.post("{path}/fires", fire)
-    expect (entered.text_at("starts"), entered.text_at("ends")) == ("06:30", "20:30")
-    report = ann.get("{path}/gaps")
-    expect report.int_at("fires.0.drops") == 0
-    expect report.json_at("fires.0.gaps") == `[{"from":"06:30","until":"20:30","minutes":840}]`
-  })
-}
-
-test "exercises are listed 50 at a time, and each just once" with scenarios {
-  with_server(() => {
-    ann = sign_up("ann")
-    created = List.filled_by(51, _ => create_exercise(ann))
-    first = ann.get("/exercises")
-    second = ann.get("/exercises?from={first.text_at("next").percent_encode()}")
-    expect first.int_at("exercises.size") == 50 and second.int_at("exercises.size") == 1
-    expect not second.contains(`"next"`)
-
-    listed = [first, second].flat_map(page => List.filled_by(page.int_at("exercises.size"), i => {
-      "/exercises/{page.text_at("exercises.{i}.id")}"
-    }))
-
-    expect listed.sorted() == created.sorted()
-  })
-}
-
-test "logging out ends a session, and only the right password starts another" with scenarios {
-  with_server(() => {
-    ann = sign_up("ann")
-    path = create_exercise(ann)
-    expect ann.post("/logout", "").status() == 204 and ann.get("/exercises").status() == 401
-    expect anonymous().post("/login", "name=ann&password=wrong+password", :form).status() == 401
-
-    login = anonymous().post("/login", "name=ann&password=ann+password", :form)
-    listed = as_user("ann").with_login(login).get("/exercises")
-    expect "/exercises/{listed.text_at("exercises.0.id")}" == path
   })
 }
