@@ -7,6 +7,12 @@ import ./safety
 import ./samples { amphibian, between, lake, north, valley }
 import ./scenario { Aircraft, Base, Fire, Kind, Source }
 
+// Plans an exercise that was built by hand. Other modules' tests use this too.
+pub fn with_offers(take exercise: Exercise) -> Exercise {
+  exercise.replan()
+  exercise
+}
+
 // Some places are on top of each other, and some are too far away to reach.
 fn somewhere(edit rng: Rng) -> Position {
   degrees = [0.0, 0.1, 0.3, 0.3, 0.6, 3.0][rng.below(6)]
@@ -60,9 +66,7 @@ fn random_exercise(edit rng: Rng, fleet: Size) -> Exercise {
     add_something(edit scenario, edit rng, "{index}", choice)
   }
 
-  var exercise = Exercise { name: "Drill", instructor: "ann", scenario, now: 600 }
-  exercise.replan()
-  exercise
+  with_offers(Exercise { name: "Drill", instructor: "ann", scenario, now: 600 })
 }
 
 // The reply has to list just the claims that were lost or changed, and a lost one has to be gone.
@@ -185,7 +189,7 @@ fn most_drops(exercise: Exercise, was: Assignment, index: Size) -> Int {
   most
 }
 
-// It's refused just when the ticket says so, and otherwise changes that one claim.
+// It's refused just when NOTES.md says so, and otherwise changes that one claim.
 fn redirect(edit exercise: Exercise, was: Assignment, index: Size) {
   before = copy exercise
   (fire, now) = (before.scenario.fires[index], before.now)
@@ -594,9 +598,7 @@ fn extreme_exercise(edit rng: Rng) -> Exercise {
     })
   }
 
-  var exercise = Exercise { name: "Drill", instructor: "ann", scenario, now }
-  exercise.replan()
-  exercise
+  with_offers(Exercise { name: "Drill", instructor: "ann", scenario, now })
 }
 
 fn fly_a_while(edit exercise: Exercise, edit rng: Rng) {
@@ -670,8 +672,7 @@ test "a withdrawn claim's number is gone, even if the same flight is offered aga
   scenario.fires[0].ends = 660
   scenario.sources.push(lake("River", 20))
   scenario.fires.push(Fire { ..scenario.fires[0], position: north(22), starts: 900, ends: 960 })
-  var exercise = Exercise { name: "Drill", instructor: "ann", scenario, now: 540 }
-  exercise.replan()
+  var exercise = with_offers(Exercise { name: "Drill", instructor: "ann", scenario, now: 540 })
   later = exercise.assignments[1].flight
   for number in [1, 2] { exercise.claim_for("tom", number) }
 

@@ -3,14 +3,15 @@
 import random { Rng }
 import ./clock { Minute, Span }
 import ./draft { Chart }
-import ./exercise { Exercise }
+import ./exercise { Exercise, with_offers }
 import ./flight { Flight }
 import ./geography { Position, flying_minutes }
 import ./outlook
 import ./planner
 import ./safety
 import ./samples {
-  amphibian, amphibians, base_at, between, fire_at, gaps_over, lake, longest_dry, valley, water_at,
+  amphibian, amphibians, base_at, between, empty_day, fire_at, gaps_over, lake, longest_dry,
+  valley_base, water_at,
 }
 import ./scenario { Aircraft, Base, Fire, Scenario, Source }
 
@@ -37,7 +38,7 @@ type Room = plenty | just_enough | one
 // on station for longer than a refueling takes, so those two could simply take turns. A fire with
 // room for one has enough aircraft for each to refuel after a single drop.
 fn draw_day(edit rng: Rng, duty_ends: Minute, room: Room = :plenty) -> Day {
-  var day = Day { scenario: Scenario { ..valley(0), sources: [], fires: [] } }
+  var day = Day { scenario: Scenario { ..empty_day, bases: [valley_base()] } }
   base = day.scenario.bases[0].position
   aircraft = Aircraft { ..amphibian("A"), speed, duty_ends }
   lands_by = min(duty_ends, day.scenario.sunset) - day.scenario.reserve_minutes
@@ -130,7 +131,7 @@ test "a fleet that's enough keeps the pace when other kinds of aircraft join it"
 // Its fires share their water and a fleet of any size, and may start late or end early. Some crews
 // work half the day, and some aircraft are slower.
 fn draw_shared_day(edit rng: Rng, fire_count: Int, paces: [Int]) -> Scenario {
-  var scenario = Scenario { ..valley(0), bases: [], sources: [], fires: [] }
+  var scenario = copy empty_day
   middle = Position(39.75, -8.05)
   for _ in 0..between(edit rng, 1, 2) {
     scenario.bases.push(Base { ..base_at(0.0, 0.0), position: near(edit rng, middle, 0.2) })
@@ -351,9 +352,7 @@ test "an aircraft that an urgent fire needs in the afternoon serves another in t
 
 // A drawn day, with the flights claimed that take off in its first minutes.
 fn under_way(edit rng: Rng, take scenario: Scenario) -> Exercise {
-  var exercise = Exercise { name: "Drill", instructor: "ann", scenario, now: start }
-  fleet = replace(edit exercise.scenario.aircraft, [])
-  exercise.edit_scenario(it => it.aircraft = fleet)
+  var exercise = with_offers(Exercise { name: "Drill", instructor: "ann", scenario, now: start })
   first = exercise.flights().map(it => it.takes_off).min() else panic("nothing flies")
   until = first + [0, 10, 60][rng.below(3)]
   for offer in exercise.assignments.filter(it => it.flight.takes_off <= until) {

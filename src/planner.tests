@@ -3,8 +3,8 @@ import ./exercise { Exercise }
 import ./geography { Position }
 import ./safety
 import ./samples {
-  amphibian, amphibians, at, base_at, example_day, fire_at, gap_minutes, gaps_over, longest_dry,
-  north, valley, water_at,
+  amphibian, amphibians, at, base_at, empty_day, example_day, fire_at, gap_minutes, gaps_over,
+  longest_dry, north, valley, water_at,
 }
 import ./scenario { Aircraft, Base, Fire, Source }
 
@@ -55,15 +55,18 @@ test "two fires share a fleet" {
 }
 
 test "the largest fleet is staggered as well as a small one" {
-  var scenario = valley(0)
-  (base, water, fire) = (scenario.bases[0], scenario.sources[0], scenario.fires[0])
-  (scenario.bases, scenario.sources, scenario.fires) = ([], [], [])
+  var alone = valley(4)
+  alone.fires[0].pace = 4
+  expect gap_minutes(alone, unstaggered(alone)).size == 8
+  expect gap_minutes(alone, safe_plan(alone)) == [8, 8]
 
-  // Twenty valleys, each with four aircraft, which have under 1% of time to spare at this pace.
+  // Twenty such valleys, whose aircraft have under 1% of time to spare at this pace.
+  (base, water, fire) = (alone.bases[0], alone.sources[0], alone.fires[0])
+  var scenario = copy empty_day
   for index in 0..20 {
     south = index * 25
     scenario.bases.push(Base { ..base, position: north(south) })
-    scenario.fires.push(Fire { ..fire, position: north(south + 10), pace: 4 })
+    scenario.fires.push(Fire { ..fire, position: north(south + 10) })
     for minutes in [6, 18] {
       scenario.sources.push(Source { ..water, position: north(south + minutes) })
     }
@@ -72,11 +75,6 @@ test "the largest fleet is staggered as well as a small one" {
       scenario.aircraft.push(Aircraft { ..amphibian("A"), base: index })
     }
   }
-
-  var alone = valley(4)
-  alone.fires[0].pace = 4
-  expect gap_minutes(alone, unstaggered(alone)).size == 8
-  expect gap_minutes(alone, safe_plan(alone)) == [8, 8]
 
   flights = safe_plan(scenario)
   for index in 0..20 { expect gap_minutes(scenario, flights, index) == [8, 8] }
@@ -217,7 +215,7 @@ test "two fires take turns at water that has room for one" {
 
 test "three fires take turns at water that has room for one" {
   scenario = Scenario {
-    ..valley(0),
+    ..empty_day,
     bases: [base_at(39.89, -8.1)],
     sources: [water_at(39.72, -8.06, limit: 1)],
     aircraft: amphibians(12),
@@ -235,7 +233,7 @@ test "three fires take turns at water that has room for one" {
 test "another fire doesn't take an urgent one's last drop" {
   village = Fire { ..fire_at(39.65, -8.04, limit: 2, pace: 30), ends: at("19:50"), is_urgent: true }
   var scenario = Scenario {
-    ..valley(0),
+    ..empty_day,
     bases: [base_at(39.82, -8.07)],
     sources: [water_at(39.67, -7.97, limit: 1)],
     aircraft: amphibians(5),
@@ -259,7 +257,7 @@ test "another fire doesn't leave an urgent one a gap where its crews change" {
   }
 
   var scenario = Scenario {
-    ..valley(0),
+    ..empty_day,
     bases: [base_at(39.8, -8.14), base_at(39.85, -8.3)],
     sources: [water_at(39.63, -8.36, limit: 1), water_at(39.81, -8.24, limit: 1)],
     aircraft: [early, early, late, late, early],
@@ -274,7 +272,7 @@ test "another fire doesn't leave an urgent one a gap where its crews change" {
 
 test "marking a fire doesn't cost another its pace" {
   scenario = Scenario {
-    ..valley(0),
+    ..empty_day,
     bases: [base_at(39.63, -7.89), base_at(39.51, -7.84)],
     sources: [water_at(39.67, -8.08, limit: 3), water_at(39.51, -8.15, limit: 3)],
     aircraft: amphibians(1) + amphibians(4, base: 1),
@@ -298,7 +296,7 @@ test "marking a fire doesn't cost it its own last drop" {
   light = amphibians(1)[0]
   helicopter = Aircraft { ..light, kind: :helicopter, speed: 200, endurance_minutes: 120 }
   scenario = Scenario {
-    ..valley(0),
+    ..empty_day,
     bases: [base_at(39.81, -8.13), base_at(39.71, -8.18)],
     sources: [
       water_at(39.59, -7.91, limit: 6),
@@ -326,7 +324,7 @@ test "marking a fire doesn't cost it its own last drop" {
 
 test "a plan that keeps every pace but for an urgent fire's last drop gains that drop" {
   scenario = Scenario {
-    ..valley(0),
+    ..empty_day,
     bases: [base_at(39.71, -8.14)],
     sources: [water_at(39.89, -7.97, limit: 1)],
     aircraft: amphibians(12),

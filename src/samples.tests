@@ -28,14 +28,19 @@ pub fn lake(name: Str, minutes_north: Int) -> Source {
   Source { name, position: north(minutes_north), suits: [:light_amphibian], limit: 4 }
 }
 
+// README.md's daylight and reserve, with nothing entered.
+pub const empty_day = Scenario { sunrise: 390, sunset: 1_230, reserve_minutes: 30 }
+
+pub fn valley_base() -> Base {
+  Base { name: "Base", position: north(0), suits: [:light_amphibian, :helicopter] }
+}
+
 // The lake is 6 minutes from the base and the fire is 10, so a circuit takes 10 minutes, and it
 // takes two aircraft to keep the pace.
 pub fn valley(aircraft_count: Int) -> Scenario {
   Scenario {
-    sunrise: 390,
-    sunset: 1_230,
-    reserve_minutes: 30,
-    bases: [Base { name: "Base", position: north(0), suits: [:light_amphibian, :helicopter] }],
+    ..empty_day,
+    bases: [valley_base()],
     sources: [lake("Lake", 6)],
     fires: [
       Fire { name: "Fire", position: north(10), limit: 4, pace: 5, starts: 600, ends: 1_080 },
@@ -51,7 +56,7 @@ pub fn at(time: Str) -> Minute { ClockTime.read(time)?.minute else panic("that i
 // README.md's example, whose clock is at 10:00.
 pub fn example_day(aircraft_count: Int, pace: Minutes) -> Scenario {
   Scenario {
-    ..valley(0),
+    ..empty_day,
     bases: [Base { name: "Proença", position: Position(39.73, -7.87), suits: [:light_amphibian] }],
     sources: [
       Source { ..lake("Cabril", 0), position: Position(39.93, -8.12), limit: 3 },

@@ -1,6 +1,6 @@
 // These tests break each rule in `State.rules` on purpose. The routes never do, so nothing else
 // would notice if a rule were weakened or removed.
-import ./exercise { Closure }
+import ./exercise { Closure, with_offers }
 import ./samples { valley }
 import ./scenario { Fire }
 
@@ -64,31 +64,23 @@ test "a trainee may leave, but not change the scenario, the clock or the class" 
   expect not may_edit("bo", exercise => exercise.trainees.add("bo"))
 }
 
-// Enters its aircraft as the instructor would, so that it has offers.
-fn enter_fleet(edit exercise: Exercise) {
-  fleet = replace(edit exercise.scenario.aircraft, [])
-  exercise.edit_scenario(it => it.aircraft = fleet)
-}
-
 test "not even the instructor can save a plan that isn't safe" {
-  expect may_edit("ann", exercise => enter_fleet(edit exercise) catch _ {})
+  expect may_edit("ann", exercise => exercise = with_offers(exercise))
   expect not may_edit("ann", exercise => {
-    enter_fleet(edit exercise) catch _ {}
+    exercise = with_offers(exercise)
     exercise.scenario.reserve_minutes += 10
   })
 }
 
 test "an aircraft's later flight can't be claimed without its earlier one" {
-  var planned = drill("ann")
-  enter_fleet(edit planned)
+  planned = with_offers(drill("ann"))
   later = planned.assignments.find_last_where(it => it.flight.aircraft == 0) else panic("it flies")
   expect may_edit("tom", it => it.assignments[0].pilot = "tom", planned)
   expect not may_edit("tom", it => it.assignments[later].pilot = "tom", planned)
 }
 
 test "a trainee changes only their own claims, and has one aircraft at a time" {
-  var flying = drill("ann")
-  enter_fleet(edit flying)
+  var flying = with_offers(drill("ann"))
   flying.claim_for("tom", 1)
   expect may_edit("tom", it => it.assignments[0].pilot = none, flying)
   expect may_edit("una", it => it.assignments[1].pilot = "una", flying)
@@ -105,8 +97,7 @@ test "a trainee changes only their own claims, and has one aircraft at a time" {
 // Tom has both of the first aircraft's next flights. He dropped at 600, reported it, and will fill
 // at 604.
 fn under_way() -> Exercise {
-  var exercise = drill("ann")
-  enter_fleet(edit exercise)
+  var exercise = with_offers(drill("ann"))
   for offer in exercise.assignments.filter(it => it.flight.aircraft == 0)[..2] {
     exercise.claim_for("tom", offer.number)
   }
