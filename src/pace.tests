@@ -10,7 +10,7 @@ import ./outlook
 import ./planner
 import ./safety
 import ./samples {
-  amphibian, amphibians, base_at, between, empty_day, fire_at, gaps_over, lake, longest_dry,
+  amphibian, amphibians, base_at, between, empty_day, fire_at, gaps_over, lake, lapses, longest_dry,
   valley_base, water_at,
 }
 import ./scenario { Aircraft, Base, Fire, Scenario, Source }
@@ -69,33 +69,32 @@ fn draw_day(edit rng: Rng, duty_ends: Minute, room: Room = :plenty) -> Day {
   day
 }
 
-// In a gap, drops are overdue from one pace after it begins. None may be overdue in `to_keep`.
-fn Day.lost(self, flights: [Flight], index: Size) -> List<Span> {
-  gaps_over(@scenario, flights, index).filter(gap => {
-    gap.until > @to_keep[index].from
-      and gap.from + @scenario.fires[index].pace < @to_keep[index].until
-  })
+// Each fire's lapses in the time that arithmetic says its pace can be kept. A gap that begins
+// within one pace of that time's end isn't one, since no drop is overdue until after it.
+fn Day.lapses_while_enough(self, flights: [Flight]) -> List<Span> {
+  var found = List<Span>()
+  for index, enough in @to_keep {
+    pace = @scenario.fires[index].pace
+    found += lapses(gaps_over(@scenario, flights, index), enough.from, enough.until - pace)
+  }
+
+  found
 }
 
-fn Day.expect_kept(self, flights: [Flight]) {
-  expect safety.is_safe(@scenario, flights)
-  for index in 0..@scenario.fires.size { expect @lost(flights, index) == [] }
-}
-
-// The pace is kept in the first plan, and again when pilots have claimed some of it.
-fn Day.expect_pace_kept(self, edit rng: Rng) {
+// The first plan is safe and has no lapse, and so is the next, once pilots have claimed some of it.
+fn Day.expect_no_lapses(self, edit rng: Rng) {
   flights = planner.plan(@scenario, start, [])
-  @expect_kept(flights)
-
   now = between(edit rng, start, 1_000)
   claimed_until = @scenario.aircraft.map(_ => now + [0, 0, 100, 600][rng.below(4)])
   claimed = flights.filter(flight => flight.takes_off < claimed_until[flight.aircraft])
-  @expect_kept(claimed + planner.plan(@scenario, now, claimed))
+  for plan in [flights, claimed + planner.plan(@scenario, now, claimed)] {
+    expect safety.is_safe(@scenario, plan) and @lapses_while_enough(plan) == []
+  }
 }
 
 test "a fleet that's enough keeps the pace, however long its fires burn after it has left" {
   var rng = random.new(u64(each(0..200)))
-  draw_day(edit rng, duty_ends: between(edit rng, 1_000, 1_260)).expect_pace_kept(edit rng)
+  draw_day(edit rng, duty_ends: between(edit rng, 1_000, 1_260)).expect_no_lapses(edit rng)
 }
 
 test "a fleet that's enough keeps the pace, though a few other crews work longer and can't" {
@@ -103,7 +102,7 @@ test "a fleet that's enough keeps the pace, though a few other crews work longer
   var day = draw_day(edit rng, duty_ends: between(edit rng, 900, 1_050))
   late_crew = Aircraft { ..day.scenario.aircraft[0], duty_ends: 1_200 }
   day.scenario.aircraft.grow_by(between(edit rng, 1, 2), late_crew)
-  day.expect_pace_kept(edit rng)
+  day.expect_no_lapses(edit rng)
 }
 
 test "a fleet that's enough keeps the pace within tight limits, whatever other water there is" {
@@ -111,7 +110,7 @@ test "a fleet that's enough keeps the pace within tight limits, whatever other w
   var day = draw_day(edit rng, duty_ends: 1_200, room: each(Room.just_enough, :one))
   by_the_base = near(edit rng, day.scenario.bases[0].position, 0.1)
   day.scenario.sources.push(Source { ..day.scenario.sources[0], position: by_the_base })
-  day.expect_pace_kept(edit rng)
+  day.expect_no_lapses(edit rng)
 }
 
 test "a fleet that's enough keeps the pace when other kinds of aircraft join it" {
@@ -125,7 +124,7 @@ test "a fleet that's enough keeps the pace when other kinds of aircraft join it"
     })
   }
 
-  day.expect_pace_kept(edit rng)
+  day.expect_no_lapses(edit rng)
 }
 
 // Its fires share their water and a fleet of any size, and may start late or end early. Some crews
@@ -204,10 +203,6 @@ fn draw_urgent_day(edit rng: Rng) -> Day {
   }
 }
 
-fn Day.keeps_pace(self, flights: [Flight]) -> Bool {
-  every index in 0..@scenario.fires.size { @lost(flights, index).is_empty() }
-}
-
 test "a day that keeps every pace unmarked still keeps them, even with few aircraft to spare" {
   set_time_limit(120s)
 
@@ -216,8 +211,9 @@ test "a day that keeps every pace unmarked still keeps them, even with few aircr
   day.scenario.aircraft.truncate(day.scenario.aircraft.size - rng.below(3))
   var unmarked = copy day.scenario
   for edit fire in unmarked.fires { fire.is_urgent = false }
-  if day.keeps_pace(planner.plan(unmarked, start, [])) {
-    day.expect_kept(planner.plan(day.scenario, start, []))
+  if day.lapses_while_enough(planner.plan(unmarked, start, [])).is_empty() {
+    flights = planner.plan(day.scenario, start, [])
+    expect safety.is_safe(day.scenario, flights) and day.lapses_while_enough(flights) == []
   }
 }
 
@@ -298,16 +294,27 @@ test "a faster pace leaves no fire dry for hours beside an urgent one that keeps
 
   var rng = random.new(u64(each(0..60)))
   scenario = draw_shared_urgent_day(edit rng)
-  if has_no_lapse(scenario, planner.plan(scenario, start, []), 0) {
+  if lapses_between_drops(scenario, planner.plan(scenario, start, []), 0).is_empty() {
     expect_no_better_if_slower(scenario)
   }
 }
 
-// The fire has drops, and no gap between the first and the last.
-fn has_no_lapse(scenario: Scenario, flights: [Flight], index: Size) -> Bool {
-  drops = flights.flat_map(flight => flight.drops_on(index))
-  (first, last) = (drops.min() else return false, drops.max() else return false)
-  gaps_over(scenario, flights, index).all(gap => gap.until <= first or gap.from >= last)
+// A fire's lapses between its first drop and its last, or all day if it has none. This is for days
+// on which nothing says when the fleet is enough.
+fn lapses_between_drops(scenario: Scenario, flights: [Flight], index: Size) -> List<Span> {
+  (fire, drops) = (scenario.fires[index], flights.flat_map(flight => flight.drops_on(index)))
+  lapses(
+    gaps_over(scenario, flights, index),
+    drops.min() else fire.starts,
+    drops.max() else fire.ends,
+  )
+}
+
+// No fire has such a lapse, and none goes dry for over an hour until 19:00.
+fn serves_every_fire(scenario: Scenario, flights: [Flight]) -> Bool {
+  longest_dry(scenario, flights) <= 60 and every index in 0..scenario.fires.size {
+    lapses_between_drops(scenario, flights, index).is_empty()
+  }
 }
 
 // Where the unmarked plan would cost the urgent fire its pace, rule 10 may have to win.
@@ -319,13 +326,13 @@ test "marking a fire leaves a day that keeps every pace as good as it was" {
   var unmarked = copy scenario
   unmarked.fires[0].is_urgent = false
   before = planner.plan(unmarked, start, [])
-  keeps_pace = every index in 0..scenario.fires.size { has_no_lapse(scenario, before, index) }
-  if not keeps_pace or longest_dry(scenario, before) > 60 { return }
-  if not costs_urgent_nothing(scenario, before) { return }
+  if not serves_every_fire(scenario, before) or not costs_urgent_nothing(scenario, before) {
+    return
+  }
 
   after = planner.plan(scenario, start, [])
   for index in 0..scenario.fires.size {
-    expect has_no_lapse(scenario, after, index)
+    expect lapses_between_drops(scenario, after, index) == []
     expect gaps_over(scenario, after, index).size <= gaps_over(scenario, before, index).size
   }
 }
@@ -413,14 +420,13 @@ test "once something is claimed, neither a mark nor a new fire loses a pace that
 
   var rng = random.new(u64(each(0..80)))
   var exercise = under_way(edit rng, draw_shared_day(edit rng, 2, paces: [3, 4, 6, 10, 20, 45]))
-  keeps_pace = every index in 0..2 { has_no_lapse(exercise.scenario, exercise.flights(), index) }
-  if not keeps_pace or longest_dry(exercise.scenario, exercise.flights()) > 60 { return }
+  if not serves_every_fire(exercise.scenario, exercise.flights()) { return }
 
   exercise.edit_scenario(it => it.fires[0].is_urgent = true)
   for index in 0..2 {
-    expect has_no_lapse(exercise.scenario, exercise.flights(), index)
+    expect lapses_between_drops(exercise.scenario, exercise.flights(), index) == []
   }
 
   exercise.edit_scenario(it => it.fires.push(fire_at(39.9, -8.2, limit: 2, pace: 10)))
-  expect has_no_lapse(exercise.scenario, exercise.flights(), 0)
+  expect lapses_between_drops(exercise.scenario, exercise.flights(), 0) == []
 }

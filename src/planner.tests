@@ -4,7 +4,7 @@ import ./geography { Position }
 import ./safety
 import ./samples {
   amphibian, amphibians, at, base_at, empty_day, example_day, fire_at, gap_minutes, gaps_over,
-  longest_dry, north, valley, water_at,
+  lapses, longest_dry, north, valley, water_at,
 }
 import ./scenario { Aircraft, Base, Fire, Source }
 
@@ -84,28 +84,29 @@ fn gaps_from_ten(scenario: Scenario) -> List<Span> {
   gaps_over(scenario, safe_plan(scenario, at("10:00")))
 }
 
-// Expects one gap until the first drop, one from `last_drop` or later until sunset, and no other.
-fn expect_pace_kept(found: [Span], first_drop: Str, last_drop: Str) {
-  expect found.size == 2
+// There's no lapse between these drops, and just one gap on each side. The first drop is in exactly
+// that minute, and the last may be later.
+fn expect_just_two_gaps(found: [Span], first_drop: Str, last_drop: Str) {
+  expect lapses(found, at(first_drop), at(last_drop)) == [] and found.size == 2
   expect found[0] == Span { from: at("10:00"), until: at(first_drop) }
-  expect found[1].from >= at(last_drop) and found[1].until == at("20:30")
+  expect found[1].until == at("20:30")
 }
 
 test "the example day keeps every pace from 4 minutes to 15" {
   found = gaps_from_ten(example_day(3, each(4..16)))
-  expect found.all(gap => gap.until <= at("10:12") or gap.from >= at("19:00"))
+  expect lapses(found, at("10:12"), at("19:00")) == []
 }
 
 test "two aircraft keep the example day's slower paces" {
   found = gaps_from_ten(example_day(2, each(8, 12)))
-  expect found.all(gap => gap.from < at("10:12") or gap.from >= at("19:00"))
+  expect lapses(found, at("10:12"), at("19:00")) == []
 }
 
 test "four aircraft keep the example day's pace from one source" {
   var scenario = example_day(4, 4)
   scenario.sources = [Source { ..scenario.sources[0], position: Position(39.72, -8.01), limit: 4 }]
   scenario.fires[0].limit = 4
-  expect_pace_kept(gaps_from_ten(scenario), "10:09", "18:31")
+  expect_just_two_gaps(gaps_from_ten(scenario), "10:09", "18:31")
 }
 
 test "six aircraft keep the example day's pace after Cabril closes" {
@@ -116,7 +117,7 @@ test "six aircraft keep the example day's pace after Cabril closes" {
   var exercise = Exercise { name: "Drill", instructor: "ann", scenario, now: at("10:00") }
   _ = exercise.close_source(0)
   expect safety.is_safe(exercise.scenario, exercise.flights())
-  expect_pace_kept(exercise.gaps_over(0), "10:11", "18:31")
+  expect_just_two_gaps(exercise.gaps_over(0), "10:11", "18:31")
 }
 
 test "two aircraft are too few for the example day, but fly until evening with only short gaps" {
@@ -129,7 +130,7 @@ test "two aircraft are too few for the example day, but fly until evening with o
 test "an evening with too few crews doesn't cost the pace earlier in the day" {
   var scenario = example_day(4, each(4..16))
   for index in 0..3 { scenario.aircraft[index].duty_ends = at("17:00") }
-  expect gaps_from_ten(scenario).filter(gap => at("10:12") <= gap.from < at("16:00")) == []
+  expect lapses(gaps_from_ten(scenario), at("10:12"), at("16:00")) == []
 }
 
 test "a sooner first drop doesn't fill a fire's limit with a circuit that's too long" {
@@ -137,19 +138,19 @@ test "a sooner first drop doesn't fill a fire's limit with a circuit that's too 
   var scenario = example_day(6, 4)
   scenario.sources.push(Source { ..scenario.sources[0], position: Position(39.72, -8.01) })
   scenario.fires[0].limit = 2
-  expect_pace_kept(gaps_from_ten(scenario), "10:12", "19:00")
+  expect_just_two_gaps(gaps_from_ten(scenario), "10:12", "19:00")
 }
 
 test "a fire with room for one is served a drop at a time, if one aircraft's circuit is too long" {
   var scenario = example_day(8, 7)
   scenario.fires[0].limit = 1
-  expect_pace_kept(gaps_from_ten(scenario), "10:11", "19:00")
+  expect_just_two_gaps(gaps_from_ten(scenario), "10:11", "19:00")
 }
 
 test "a faster aircraft doesn't spoil the pace that the others could keep without it" {
   var scenario = example_day(5, 4)
   scenario.aircraft[0].speed = 400
-  expect gaps_from_ten(scenario).filter(gap => at("10:12") <= gap.from < at("19:00")) == []
+  expect lapses(gaps_from_ten(scenario), at("10:12"), at("19:00")) == []
 }
 
 // The valley's fire, and an urgent one that's 4 minutes the other side of the lake.
@@ -184,8 +185,7 @@ test "the other fires get the time between two urgent ones" {
   scenario.fires.push(Fire { ..scenario.fires[1], starts: at("16:00"), ends: at("17:00") })
   flights = safe_plan(scenario)
   for fire in 1..3 { expect gaps_over(scenario, flights, fire) == [] }
-  expect gaps_over(scenario, flights)
-    .all(gap => gap.until <= at("12:00") or gap.from >= at("14:45"))
+  expect lapses(gaps_over(scenario, flights), at("12:00"), at("14:45")) == []
 }
 
 test "an aircraft that can only shorten a gap still flies" {

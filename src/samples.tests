@@ -83,6 +83,12 @@ pub fn gaps_over(scenario: Scenario, flights: [Flight], fire: Size = 0) -> List<
   gaps.find(drops, Span { from: starts, until: ends }, pace)
 }
 
+// The gaps that reach into this time. The pace is kept through it if there are none, so the tests
+// of a kept pace differ just in the time that they ask about.
+pub fn lapses(gaps: [Span], from: Int, until: Int) -> List<Span> {
+  gaps.filter(gap => gap.until > from and gap.from < until)
+}
+
 pub fn gap_minutes(scenario: Scenario, flights: [Flight], fire: Size = 0) -> List<Int> {
   gaps_over(scenario, flights, fire).map(gap => gap.until - gap.from)
 }

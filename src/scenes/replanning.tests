@@ -1,15 +1,16 @@
 // A command doesn't spoil a good plan by planning again when it needn't.
 import server/scenarios { TestClient }
-import ./reading { assignment_paths, gaps_beginning, nobody, stops_of, whole_exercise }
+import /src/samples { at, lapses }
+import ./reading { assignment_paths, gaps_in, nobody, stops_of, whole_exercise }
 import ./setup { Day, end_duty, enroll, fire_boss, on_day }
 
-// Neither fire has a gap between its first and last drops.
-fn expect_no_lapse(client: TestClient, path: Str) {
+// Neither fire has a lapse from 10:15 until 19:00, nor a gap between two of its drops.
+fn expect_good_plan(client: TestClient, path: Str) {
   report = client.get("{path}/gaps")
-  for index in 0..2 {
-    gaps = gaps_beginning(report, index, "00:00", "23:59")
-    expect gaps.all(gap => gap.starts_with("10:00") or gap.ends_with("20:30"))
-    expect gaps.all(gap => gap <= "10:00-10:15" or gap >= "19:00")
+  for fire in 0..2 {
+    gaps = gaps_in(report, fire)
+    expect lapses(gaps, at("10:15"), at("19:00")) == []
+    expect gaps.all(gap => gap.from == at("10:00") or gap.until == at("20:30"))
   }
 }
 
@@ -32,7 +33,7 @@ fn with_lucky_plan(scene: fn(Str, TestClient)) {
       expect enroll(ann, path, name).put("{offers[i]}/claim", "").text_at("takes_off") == "10:00"
     }
 
-    expect_no_lapse(ann, path)
+    expect_good_plan(ann, path)
     scene(path, ann)
   })
 }
@@ -67,7 +68,7 @@ test "a crew that stays on, a new aircraft or a mark doesn't lose a pace that wa
       }
 
       expect reply.status() == [200, 201, 204][step]
-      expect_no_lapse(ann, path)
+      expect_good_plan(ann, path)
       for i, assignment in first_two {
         claimed = ann.get(assignment)
         expect claimed.text_at("status") == "claimed" and stops_of(claimed) == timetables[i]

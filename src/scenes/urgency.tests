@@ -1,14 +1,16 @@
 // Marking a fire urgent, and unmarking it.
 import server/scenarios { Reply, TestClient }
-import /src/samples { at }
-import ./reading { board_and_gaps, flights_of, gaps_beginning, serta_gaps, stops_of }
+import /src/clock { Span }
+import /src/samples { at, lapses }
+import ./reading { board_and_gaps, flights_of, gaps_beginning, gaps_in, serta_gaps, stops_of }
 import ./setup {
   Day, fire, on_day, on_example_day, reservoir, river, serta, village, with_limit, with_new_fire,
 }
 
-// The gaps over a fire that begin from its first drop to 18:59.
-fn lapses(report: Reply, index: Size) -> List<Text> {
-  gaps_beginning(report, index, report.text_at("fires.{index}.gaps.0.until"), "18:59")
+// A fire's lapses from its first drop until 19:00, when the crews begin to leave.
+fn lapses_until_seven(report: Reply, index: Size) -> List<Span> {
+  gaps = gaps_in(report, index)
+  lapses(gaps, gaps[0].until, at("19:00"))
 }
 
 // The gaps over one of the example day's fires, worked out from what pilots are shown.
@@ -31,13 +33,13 @@ test "an urgent fire comes first in the offers, until it's unmarked" with scenar
   on_example_day((path, ann) => {
     expect ann.post("{path}/fires", village).json_at("urgent") == "false"
     (urgency, before) = ("{path}/fires/Village/urgency", ann.get("{path}/gaps"))
-    expect lapses(before, 1).size == 82
+    expect lapses_until_seven(before, 1).size == 82
 
     expect ann.put(urgency, "").status() == 204
     (entered, gaps) = (ann.get("{path}/scenario"), ann.get("{path}/gaps"))
     expect entered.json_at("fires.0.urgent") == "false"
       and entered.json_at("fires.1.urgent") == "true"
-    expect lapses(gaps, 1) == [] and gaps.text_at("fires.1.gaps.0.until") <= "10:16"
+    expect lapses_until_seven(gaps, 1) == [] and gaps.text_at("fires.1.gaps.0.until") <= "10:16"
     expect gaps_beginning(gaps, 0, "10:00", "20:30") == gaps_in_timetables(ann, path, "Sertã")
 
     expect ann.delete(urgency).status() == 204 and ann.get("{path}/gaps").body == before.body
@@ -72,7 +74,9 @@ test "six aircraft keep the pace of both fires, whichever are urgent" with scena
       }
     }
 
-    for index in 0..2 { expect lapses(ann.get("{path}/gaps"), index) == [] }
+    for index in 0..2 {
+      expect lapses_until_seven(ann.get("{path}/gaps"), index) == []
+    }
   })
 }
 
