@@ -1,3 +1,5 @@
+// Days that were chosen by hand, each for one thing that the planner has to get right. The tests in
+// drawn/ try days that are drawn at random.
 import ./clock { Span }
 import ./exercise { Exercise }
 import ./geography { Position }
