@@ -10,6 +10,7 @@ import ./board
 import ./clock { ClockTime }
 import ./exercise { Exercise }
 import ./scenario { Name }
+import ./scenario_routes { aircraft_entry }
 
 pub fn add_routes(edit router: http.Router<Text>) {
   router.write("PUT /exercises/:id/clock", set_clock)
@@ -18,10 +19,16 @@ pub fn add_routes(edit router: http.Router<Text>) {
   router.write("PUT /exercises/:id/fires/:fire*/urgency", mark_urgent)
   router.write("DELETE /exercises/:id/fires/:fire*/urgency", unmark_urgent)
   router.write("PUT /exercises/:id/fires/:fire*/out", put_out)
+  router.write("PUT /exercises/:id/aircraft/:aircraft*/duty", set_duty)
   router.write("PUT /exercises/:id/assignments/:number/fire", redirect)
   router.write("PUT /exercises/:id/assignments/:number/claim", claim_assignment)
   router.write("DELETE /exercises/:id/assignments/:number/claim", release)
   router.write("PUT /exercises/:id/assignments/:number/drops/:circuit", report_drop)
+}
+
+// Returns the index of the source, fire or aircraft that a path names, or fails with 404.
+fn find_in_path<T>(items: [T], name: WithSlashes, name_of: fn(T) -> Text) -> Size {
+  error.found(scenario.find_named(items, name.text, name_of))
 }
 
 data ClockSetting is Json { now: ClockTime }
@@ -42,7 +49,8 @@ fn close_source(
   source: WithSlashes,
 ) -> Response {
   access.as_instructor(request, caller, id, (exercise, _) => {
-    closure = exercise.close_source(source_named(exercise, source.text))
+    index = find_in_path(exercise.scenario.sources, source, it => it.name)
+    closure = exercise.close_source(index)
     http.json_of(200, ClosureView { diverted: closure.diverted, withdrawn: closure.withdrawn })
   })
 }
@@ -54,33 +62,29 @@ fn reopen_source(
   source: WithSlashes,
 ) -> Response {
   access.as_instructor(request, caller, id, (exercise, _) => {
-    index = source_named(exercise, source.text)
+    index = find_in_path(exercise.scenario.sources, source, it => it.name)
     exercise.edit_scenario(it => it.sources[index].closed_at = none)
     http.empty(204)
   })
 }
 
-fn source_named(exercise: Exercise, name: Str) -> Size {
-  error.found(scenario.find_named(exercise.scenario.sources, name, it => it.name))
-}
-
 fn mark_urgent(caller: SignedIn<Text>, request: Request, id: Str, fire: WithSlashes) -> Response {
-  set_urgency(caller, request, id, fire.text, true)
+  set_urgency(caller, request, id, fire, true)
 }
 
 fn unmark_urgent(caller: SignedIn<Text>, request: Request, id: Str, fire: WithSlashes) -> Response {
-  set_urgency(caller, request, id, fire.text, false)
+  set_urgency(caller, request, id, fire, false)
 }
 
 fn set_urgency(
   caller: SignedIn<Text>,
   request: Request,
   id: Str,
-  fire: Str,
+  fire: WithSlashes,
   is_urgent: Bool,
 ) -> Response {
   access.as_instructor(request, caller, id, (exercise, _) => {
-    index = fire_named(exercise, fire)
+    index = find_in_path(exercise.scenario.fires, fire, it => it.name)
     exercise.edit_scenario(it => it.fires[index].is_urgent = is_urgent)
     http.empty(204)
   })
@@ -88,13 +92,26 @@ fn set_urgency(
 
 fn put_out(caller: SignedIn<Text>, request: Request, id: Str, fire: WithSlashes) -> Response {
   access.as_instructor(request, caller, id, (exercise, _) => {
-    closure = exercise.put_out(fire_named(exercise, fire.text))
+    index = find_in_path(exercise.scenario.fires, fire, it => it.name)
+    closure = exercise.put_out(index)
     http.json_of(200, ClosureView { diverted: closure.diverted, withdrawn: closure.withdrawn })
   })
 }
 
-fn fire_named(exercise: Exercise, name: Str) -> Size {
-  error.found(scenario.find_named(exercise.scenario.fires, name, it => it.name))
+data Duty is Json { duty_ends: ClockTime }
+
+fn set_duty(
+  caller: SignedIn<Text>,
+  request: Request,
+  id: Str,
+  aircraft: WithSlashes,
+  duty: Duty,
+) -> Response {
+  access.as_instructor(request, caller, id, (exercise, _) => {
+    index = find_in_path(exercise.scenario.aircraft, aircraft, it => it.name)
+    exercise.set_duty_end(index, duty.duty_ends.minute)
+    http.json_of(200, aircraft_entry(exercise.scenario.aircraft[index], exercise.scenario.bases))
+  })
 }
 
 data Redirection is Json { fire: Name }

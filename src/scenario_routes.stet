@@ -1,9 +1,9 @@
-// The instructor's routes for entering a scenario, and for changing a crew's duty. Each thing reads
-// back as it was entered, with its defaults filled in.
+// The instructor's routes for entering a scenario. Each thing reads back as it was entered, with
+// its defaults filled in.
 import error
 import format { Flat }
 import json { Json }
-import server/http { Created, Reply, Request, Response, SignedIn, WithSlashes }
+import server/http { Created, Reply, Request, Response, SignedIn }
 import server/verbs { Verbs }
 import ./access
 import ./clock { ClockTime }
@@ -17,7 +17,6 @@ pub fn add_routes(edit router: http.Router<Text>) {
   router.write("POST /exercises/:id/sources", add_source)
   router.write("POST /exercises/:id/fires", add_fire)
   router.write("POST /exercises/:id/aircraft", add_aircraft)
-  router.write("PUT /exercises/:id/aircraft/:aircraft*/duty", set_duty)
 }
 
 type Kinds = List<Kind> where 1 <= it.size <= Kind.all.size, "must list 1 to 3 kinds of aircraft"
@@ -102,7 +101,7 @@ fn add_fire(caller: SignedIn<Text>, request: Request, id: Str, new: FireEntry) -
   })
 }
 
-data AircraftEntry is Json {
+pub data AircraftEntry is Json {
   name: Name,
   kind: Kind,
   base: Name,
@@ -114,7 +113,7 @@ data AircraftEntry is Json {
   duty_ends: ClockTime,
 }
 
-fn aircraft_entry(aircraft: Aircraft, bases: [Base]) -> AircraftEntry {
+pub fn aircraft_entry(aircraft: Aircraft, bases: [Base]) -> AircraftEntry {
   AircraftEntry {
     name: aircraft.name,
     kind: aircraft.kind,
@@ -145,23 +144,6 @@ fn add_aircraft(caller: SignedIn<Text>, request: Request, id: Str, new: Aircraft
 
     exercise.edit_scenario(it => it.add_aircraft(aircraft))
     Created(aircraft_entry(aircraft, exercise.scenario.bases)).respond()
-  })
-}
-
-data Duty is Json { duty_ends: ClockTime }
-
-fn set_duty(
-  caller: SignedIn<Text>,
-  request: Request,
-  id: Str,
-  aircraft: WithSlashes,
-  duty: Duty,
-) -> Response {
-  access.as_instructor(request, caller, id, (exercise, _) => {
-    named = scenario.find_named(exercise.scenario.aircraft, aircraft.text, it => it.name)
-    index = error.found(named)
-    exercise.set_duty_end(index, duty.duty_ends.minute)
-    http.json_of(200, aircraft_entry(exercise.scenario.aircraft[index], exercise.scenario.bases))
   })
 }
 
