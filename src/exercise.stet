@@ -185,10 +185,10 @@ fn Exercise.make_offers(edit self, earlier: [Assignment]) {
   }
 }
 
-// The numbers of the claimed assignments whose pilots need to be told.
-pub data Closure { diverted: List<Int> = [], withdrawn: List<Int> = [] }
+// The numbers of the claims whose pilots need to be told that a source has closed or a fire is out.
+pub data AffectedClaims { diverted: List<Int> = [], withdrawn: List<Int> = [] }
 
-pub fn Exercise.close_source(edit self, source: Size) -> Closure {
+pub fn Exercise.close_source(edit self, source: Size) -> AffectedClaims {
   claim @scenario.sources.get(source)?.closed_at is not none
   claim if (old self).is_sound() { @is_sound() and history.is_kept(old self, self) }
 
@@ -199,11 +199,11 @@ pub fn Exercise.close_source(edit self, source: Size) -> Closure {
 
   claim if (old @scenario).sources[source].closed_at is not none { identical(self, old self) }
 
-  if @scenario.sources[source].closed_at is not none { return Closure {} }
+  if @scenario.sources[source].closed_at is not none { return AffectedClaims {} }
   @close(:source(source))
 }
 
-pub fn Exercise.put_out(edit self, fire: Size) -> Closure {
+pub fn Exercise.put_out(edit self, fire: Size) -> AffectedClaims {
   claim @scenario.fires.get(fire)?.ends == min((old @scenario).fires[fire].ends, @now)
   claim if (old self).is_sound() { @is_sound() and history.is_kept(old self, self) }
 
@@ -212,13 +212,13 @@ pub fn Exercise.put_out(edit self, fire: Size) -> Closure {
     every it in @assignments { it.pilot is none or not it.flight.needs(:fire(fire), @now) }
   }
 
-  if @scenario.fires[fire].ends <= @now { return Closure {} }
+  if @scenario.fires[fire].ends <= @now { return AffectedClaims {} }
   @close(:fire(fire))
 }
 
-// Flights in the air that need the place are diverted, claims that haven't taken off are withdrawn,
-// and the rest of the day is planned again.
-fn Exercise.close(edit self, place: Place) -> Closure {
+// Closes a source or puts out a fire. Flights in the air that need the place are diverted, claims
+// that haven't taken off are withdrawn, and the rest of the day is planned again.
+fn Exercise.close(edit self, place: Place) -> AffectedClaims {
   proved require @is_open(place)
   claim @now == old @now and @has_just_closed(place)
   claim if (old self).is_sound() { @is_sound() and history.is_kept(old self, self) }
@@ -247,7 +247,7 @@ fn Exercise.close(edit self, place: Place) -> Closure {
     closure_keeps_history(old self, place, left, flying, self)
   }
 
-  Closure { diverted, withdrawn }
+  AffectedClaims { diverted, withdrawn }
 }
 
 fn Exercise.withdraw_claims(edit self, place: Place) -> List<Int> {

@@ -72,12 +72,12 @@ fn random_exercise(edit rng: Rng, fleet: Size) -> Exercise {
 // The reply has to list just the claims that were lost or changed, and a lost one has to be gone.
 fn close(edit exercise: Exercise, place: Place) {
   claims = exercise.assignments.filter(it => it.pilot is not none)
-  closure = match place {
+  affected = match place {
     :source(source) => exercise.close_source(source)
     :fire(fire) => exercise.put_out(fire)
   }
 
-  var expected = Closure {}
+  var expected = AffectedClaims {}
   for was in claims {
     if exercise.assignments.first_where(it => it.number == was.number) is some(now) {
       expect now.pilot == was.pilot
@@ -87,7 +87,7 @@ fn close(edit exercise: Exercise, place: Place) {
     }
   }
 
-  expect closure == expected
+  expect affected == expected
 }
 
 fn take_step(edit exercise: Exercise, edit rng: Rng, name: Str) {

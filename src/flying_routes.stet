@@ -8,7 +8,7 @@ import server/verbs { Verbs }
 import ./access
 import ./board
 import ./clock { ClockTime }
-import ./exercise { Exercise }
+import ./exercise { AffectedClaims, Exercise }
 import ./scenario { Name }
 import ./scenario_routes { aircraft_entry }
 
@@ -40,7 +40,11 @@ fn set_clock(caller: SignedIn<Text>, request: Request, id: Str, setting: ClockSe
   })
 }
 
-data ClosureView is Json { diverted: List<Int>, withdrawn: List<Int> }
+data AffectedView is Json { diverted: List<Int>, withdrawn: List<Int> }
+
+fn show_affected(claims: AffectedClaims) -> Response {
+  http.json_of(200, AffectedView { diverted: claims.diverted, withdrawn: claims.withdrawn })
+}
 
 fn close_source(
   caller: SignedIn<Text>,
@@ -50,8 +54,7 @@ fn close_source(
 ) -> Response {
   access.as_instructor(request, caller, id, (exercise, _) => {
     index = find_in_path(exercise.scenario.sources, source, it => it.name)
-    closure = exercise.close_source(index)
-    http.json_of(200, ClosureView { diverted: closure.diverted, withdrawn: closure.withdrawn })
+    show_affected(exercise.close_source(index))
   })
 }
 
@@ -93,8 +96,7 @@ fn set_urgency(
 fn put_out(caller: SignedIn<Text>, request: Request, id: Str, fire: WithSlashes) -> Response {
   access.as_instructor(request, caller, id, (exercise, _) => {
     index = find_in_path(exercise.scenario.fires, fire, it => it.name)
-    closure = exercise.put_out(index)
-    http.json_of(200, ClosureView { diverted: closure.diverted, withdrawn: closure.withdrawn })
+    show_affected(exercise.put_out(index))
   })
 }
 

@@ -1,6 +1,6 @@
 // These tests break each rule in `State.rules` on purpose. The routes never do, so nothing else
 // would notice if a rule were weakened or removed.
-import ./exercise { Closure, with_offers }
+import ./exercise { AffectedClaims, with_offers }
 import ./samples { valley }
 import ./scenario { Fire }
 
@@ -123,7 +123,7 @@ test "a closure leaves what was flown as it was, and puts off no landing" {
   saved = under_way()
   var closed = copy saved
   expect closed.close_source(0)
-    == Closure { diverted: [1], withdrawn: [saved.assignments[1].number] }
+    == AffectedClaims { diverted: [1], withdrawn: [saved.assignments[1].number] }
   expect is_allowed("ann", state => state.save("0", closed), saved)
 
   // Each of these is safe to fly, so only the rule on history refuses it.
@@ -161,7 +161,8 @@ test "a redirect goes to a burning fire, and leaves each past drop on its own" {
 test "flights are sent home only in the change that puts their fire out" {
   saved = under_way()
   var out = copy saved
-  expect out.put_out(0) == Closure { diverted: [1], withdrawn: [saved.assignments[1].number] }
+  expect out.put_out(0)
+    == AffectedClaims { diverted: [1], withdrawn: [saved.assignments[1].number] }
   expect is_allowed("ann", state => state.save("0", out), saved)
 
   out.scenario.fires[0].ends += 1

@@ -7,7 +7,7 @@ import ./days { Shape, close_lake, enter, queues }
 import ./driver { Session, start }
 
 data Assignment is Json { number: Int, aircraft: Text, takes_off: Text }
-data Closure is Json { diverted: List<Int> }
+data Affected is Json { diverted: List<Int> }
 data Board is Json { assignments: List<Assignment> }
 
 // Claims one aircraft's day and everyone's first flights, and closes sources while they fly.
@@ -29,7 +29,7 @@ fn play(edit session: Session, id: Str) -> Text {
     now = json.object().put("now", if i < 5 { "00:03" } else { "00:30" }).finish()
     _ = session.call("PUT", "/exercises/{id}/clock", now)
     closure = session.call("PUT", "/exercises/{id}/sources/n{i}/closure")
-    diverted += json.decode<Closure>(closure).diverted.size
+    diverted += json.decode<Affected>(closure).diverted.size
   }
 
   if diverted == 0 { panic("no flight was diverted") }
