@@ -2,24 +2,16 @@
 // exercises, and prints each one's slowest command. Any reply but a 2xx fails the script, except
 // for a redirect's 409.
 import exec
-import json { Json }
+import json
 import /test/days { Shape, close_lake, enter, queues }
 import /test/driver { Session, start }
-
-data Assignment is Json { number: Int, aircraft: Text, fire: Text, takes_off: Text }
-data Board is Json { assignments: List<Assignment> }
+import /test/pilots { Assignment, claim_all, read_board, sign_up_class }
 
 // Returns the flights that are in the air at 00:01.
 fn launch(edit session: Session, id: Str) -> List<Assignment> {
-  offers = json.decode<Board>(session.call("GET", "/exercises/{id}/assignments")).assignments
+  offers = read_board(session.call("GET", "/exercises/{id}/assignments"))
   first = offers.filter(it => it.takes_off == "00:00")
-  for offer in first {
-    _ = session.call("PUT", "/exercises/{id}/trainees/pilot-{offer.aircraft}")
-    session.act_as("pilot-{offer.aircraft}")
-    _ = session.call("PUT", "/exercises/{id}/assignments/{offer.number}/claim")
-    session.act_as("ann")
-  }
-
+  claim_all(edit session, id, first)
   _ = session.call("PUT", "/exercises/{id}/clock", `{"now":"00:01"}`)
   first
 }
@@ -60,9 +52,7 @@ fn move_fleet(edit session: Session, id: Str, name: Str) {
 
 fn main() {
   var session = Session(), server = start()
-  session.sign_up("ann")
-  for i in 0..80 { session.sign_up("pilot-n{i}") }
-  session.act_as("ann")
+  sign_up_class(edit session)
 
   for shape in Shape.all {
     move_fleet(edit session, enter(edit session, shape), shape.name)

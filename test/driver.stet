@@ -19,21 +19,28 @@ pub fn Session.new() -> Session {
   Session { url, api: web.Client { site: web.site(url) } }
 }
 
+fn Session.send_timed(edit self, path: Url, request: web.Request) -> web.SendResult {
+  began = Clock.monotonic()
+  sent = @api.send(path, request)
+  @slowest = max(@slowest, Clock.monotonic() - began)
+  sent
+}
+
+fn json_request(method: Str, body: Str) -> web.Request {
+  web.Request { method, body: :bytes("application/json", body) }
+}
+
 // Any reply but a 2xx is a failure.
 pub fn Session.call(edit self, method: Str, path: Url, body: Str = "") -> Text {
-  began = Clock.monotonic()
-  reply = @api.request(path, web.Request { method, body: :bytes("application/json", body) })
-  @slowest = max(@slowest, Clock.monotonic() - began)
-  reply.text()
+  request = json_request(method, body)
+  @send_timed(path, request).require_success(request).text()
 }
 
 // Returns false for a 409, and true for a 200.
 pub fn Session.try_put(edit self, path: Url, body: Str) -> Bool {
-  began = Clock.monotonic()
-  sent = @api.send(path, web.Request { method: "PUT", body: :bytes("application/json", body) })
-  @slowest = max(@slowest, Clock.monotonic() - began)
-  if sent.status() != 200 and sent.status() != 409 { panic("a command failed") }
-  sent.status() == 200
+  status = @send_timed(path, json_request("PUT", body)).status()
+  if status != 200 and status != 409 { panic("a command failed") }
+  status == 200
 }
 
 pub fn Session.sign_up(edit self, name: Str) {

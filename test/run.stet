@@ -5,25 +5,17 @@ import json { Json }
 import unix
 import ./days { Shape, close_lake, enter, queues }
 import ./driver { Session, start }
+import ./pilots { claim_all, read_board, sign_up_class }
 
-data Assignment is Json { number: Int, aircraft: Text, takes_off: Text }
 data Affected is Json { diverted: List<Int> }
-data Board is Json { assignments: List<Assignment> }
 
 // Claims one aircraft's day and everyone's first flights, and closes sources while they fly.
 // Then it sends a crew home early, and returns the board that's left.
 fn play(edit session: Session, id: Str) -> Text {
-  for i in 0..80 {
-    _ = session.call("PUT", "/exercises/{id}/trainees/pilot-n{i}")
-  }
+  offers = read_board(session.call("GET", "/exercises/{id}/assignments"))
+  wanted = offers.filter(it => it.takes_off <= "00:30" or it.aircraft == offers[0].aircraft)
+  claim_all(edit session, id, wanted)
 
-  offers = json.decode<Board>(session.call("GET", "/exercises/{id}/assignments")).assignments
-  for offer in offers.filter(it => it.takes_off <= "00:30" or it.aircraft == offers[0].aircraft) {
-    session.act_as("pilot-{offer.aircraft}")
-    _ = session.call("PUT", "/exercises/{id}/assignments/{offer.number}/claim")
-  }
-
-  session.act_as("ann")
   var diverted = 0
   for i in 0..10 {
     now = json.object().put("now", if i < 5 { "00:03" } else { "00:30" }).finish()
@@ -53,9 +45,7 @@ fn play_queues(edit session: Session) {
 
 fn main() {
   var session = Session(), server = start()
-  session.sign_up("ann")
-  for i in 0..80 { session.sign_up("pilot-n{i}") }
-  session.act_as("ann")
+  sign_up_class(edit session)
 
   play_queues(edit session)
 
@@ -64,7 +54,7 @@ fn main() {
     session.slowest = 0s
     id = enter(edit session, shape)
     boards[id] = play(edit session, id)
-    count = json.decode<Board>(boards[id]).assignments.size
+    count = read_board(boards[id]).size
     Console.print("{shape.name}: {count} assignments, and {session.slowest} at the slowest")
   }
 
