@@ -16,9 +16,9 @@ None of these is bent to keep the pace.
    aircraft with no assignment all day could drop within it, inside its reserve and every limit, by
    flying straight from its base to the water, the fire and a base. A day at the cap of 1,000
    assignments is excepted.
-8. Only a closure, a redirect or putting a fire out changes a claimed timetable. A flight in the air
-   then keeps its reserve and every limit, and lands at its planned base, no later. Nothing that was
-   flown or reported changes, and every drop counts for just the fire that it fell on.
+8. Only a closure, a redirect or putting a fire out changes or withdraws a claimed flight. One in
+   the air then keeps its reserve and every limit, and lands at its planned base, no later. Nothing
+   that was flown or reported changes, and every drop counts for just the fire that it fell on.
 9. A command that's refused changes nothing. If the server or its disk fails while saving one, it's
    saved whole or not at all.
 10. Urgent fires come first, even when they can't keep their pace. They have no gap that they
@@ -31,9 +31,6 @@ None of these is bent to keep the pace.
 
 ### Flights
 
-- One reserve, in minutes, applies to fuel, duty time and daylight.
-- `refuels_early` means that the aircraft has fuel for another circuit, and flies again later.
-- A gap runs from drop to drop, or from the fire's start, or to its end.
 - Flights go by the great circle in still air, and each leg is rounded up to whole minutes. A drop
   takes one minute. Fuel is counted in minutes, at one rate.
 - An aircraft starts the day at its base with full tanks, and takes `refuel_minutes` after every
