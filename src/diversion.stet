@@ -241,6 +241,7 @@ fn stops_until_free(scenario: Scenario, flight: Flight, now: Minute, index: Size
   prove if can_divert(scenario, flight, now) {
     every i in 0..index + 1 { rules.can_make_stop(scenario, Flight { ..flight, stops }, i) }
   } by {
+    // Until the turn, its stops are those of the flight as it was planned.
     rules.same_start(scenario, flight, Flight { ..flight, stops }, index)
   }
 
